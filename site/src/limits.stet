@@ -1,0 +1,37 @@
+// Control limits, and how they're learned.
+import ./wafer { Nm }
+
+// Ordinary scatter stays within `reach` of `middle`. The reach is three standard deviations.
+pub data Limits { middle: Nm, reach: Nm }
+
+pub fn Limits.upper(self) -> Nm { @middle + @reach }
+pub fn Limits.lower(self) -> Nm { @middle - @reach }
+
+pub fn mean(values: [Nm]) -> Nm {
+  require not values.is_empty()
+
+  values.sum().div(values.size, :half_even)
+}
+
+// These are the limits of an individuals chart: 2.66 times the average step from one value to the
+// next. The textbook X̄–R limits would be wrong here, because the five spots of one wafer differ by
+// the film's shape, which says little about how much one day differs from another.
+pub fn Limits.learn(values: [Nm]) -> Limits {
+  require values.size >= 2
+
+  var steps: Nm = 0
+  for i in 1..values.size { steps += (values[i] - values[i - 1]).abs() }
+
+  Limits { middle: mean(values), reach: (steps * 266).div(100 * (values.size - 1), :half_even) }
+}
+
+test "the limits come from the steps between neighbors" {
+  // The steps are 2, 1 and 3, so the reach is 2.66 × 2.
+  limits = Limits.learn([100, 102, 101, 98])
+  expect (limits.lower(), limits.middle, limits.upper()) == (94.93, 100.25, 105.57)
+}
+
+test "a slow drift gives narrower limits than the same values in a jumble" {
+  expect Limits.learn([1, 2, 3, 4, 5]) == Limits { middle: 3, reach: 2.66 }
+  expect Limits.learn([3, 1, 5, 2, 4]) == Limits { middle: 3, reach: 7.32 }
+}

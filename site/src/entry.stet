@@ -1,0 +1,35 @@
+// What's written in the log: test wafers, and work on the machine.
+import time { Date }
+import ./wafer { Wafer }
+
+// As in a paper lab notebook, an entry is never erased. It can be corrected, which keeps what it
+// said before, or struck out with a reason, which takes it off the charts.
+pub data Entry {
+  key number: Int,
+  date: Date,
+  wafer: Wafer,
+  operator: Text = "",
+  note: Text = "",
+  earlier_readings: List<Wafer> = [],
+  struck_because: Text? = none,
+}
+
+// A place on the timeline. It's on `date`, after any of that day's entries whose number is up to
+// `after_entry`, so a cleaning can come between the morning's wafer and the evening's.
+pub data Mark { date: Date, after_entry: Int }
+
+pub type Work = cleaning | part_change | recipe_change | other
+
+pub data Maintenance { key id: Int, mark: Mark, work: Work, note: Text = "" }
+
+pub fn Entry.is_before(self, other: Entry) -> Bool {
+  @date < other.date or (@date == other.date and @number < other.number)
+}
+
+pub fn Entry.is_after(self, mark: Mark) -> Bool {
+  @date > mark.date or (@date == mark.date and @number > mark.after_entry)
+}
+
+pub fn Mark.is_before(self, other: Mark) -> Bool {
+  @date < other.date or (@date == other.date and @after_entry < other.after_entry)
+}

@@ -1,0 +1,156 @@
+// What a baseline learns from a settled period, and the warnings that entries raise against it.
+import ./entry { Entry }
+import ./limits { Limits, mean }
+import ./patterns { Pattern, shows }
+import ./wafer { Measure, Nm, Spot }
+
+pub const fewest_to_learn = 10
+pub const best_to_learn = 20
+
+// The machine's usual behavior. It holds numbers, and not formulas over the entries, so nothing
+// that happens to those later can move it.
+pub data Standard {
+  average: Limits,
+  spread: Limits,
+  center: Limits,
+  edge: Limits,
+  spots: [Nm; 5],
+  learned_from: List<Int>,
+}
+
+// `entries` are exactly the ones that make up the pattern, oldest first.
+pub data Warning { measure: Measure, pattern: Pattern, entries: List<Entry> }
+  where not entries.is_empty()
+
+pub type Unsettled = too_few | no_scatter(Measure) | has_pattern(Warning)
+
+pub fn Standard.limits(self, measure: Measure) -> Limits {
+  match measure {
+    :average => @average
+    :spread => @spread
+  }
+}
+
+pub fn Standard.usual(self, spot: Spot) -> Nm { @spots[Int(spot)] }
+
+pub fn values_of(entries: [Entry], measure: Measure) -> List<Nm> {
+  entries.map(entry => entry.wafer.value(measure))
+}
+
+// The standard that these entries would give, whether or not they're settled.
+pub fn Standard.trial(entries: [Entry]) -> Standard {
+  require entries.size >= 2
+
+  var spots: [Nm; 5] = [0; 5]
+  for spot in Spot.all {
+    spots[Int(spot)] = mean(entries.map(entry => entry.wafer.at(spot)))
+  }
+
+  Standard {
+    average: Limits.learn(values_of(entries, :average)),
+    spread: Limits.learn(values_of(entries, :spread)),
+    center: Limits.learn(entries.map(entry => entry.wafer.center)),
+    edge: Limits.learn(entries.map(entry => entry.wafer.edge())),
+    spots,
+    learned_from: entries.map(entry => entry.number),
+  }
+}
+
+// A period is settled if it's long enough, and raises no warning against its own limits.
+pub fn Standard.learn(entries: [Entry]) -> Standard {
+  claim if succeeds { entries.size >= 10 and result.warnings(entries).is_empty() }
+  claim if succeeds { result.average.reach > 0 and result.spread.reach > 0 }
+
+  if entries.size < fewest_to_learn { fail Unsettled.too_few }
+  standard = Standard.trial(entries)
+  if standard.average.reach <= 0 { fail Unsettled.no_scatter(:average) }
+  if standard.spread.reach <= 0 { fail Unsettled.no_scatter(:spread) }
+  if standard.warnings(entries).first() is some(warning) { fail Unsettled.has_pattern(warning) }
+
+  standard
+}
+
+// Returns the start and end of a settled stretch. It's the earliest of the longest ones, since
+// drift has had the least time to creep into that.
+pub fn suggest_settled(entries: [Entry]) -> (Size, Size)? {
+  for size in reverse fewest_to_learn..=min(best_to_learn, entries.size) {
+    for start in 0..=entries.size - size {
+      _ = Standard.learn(entries[start..start + size]) catch _ { continue }
+      return (start, start + size)
+    }
+  }
+
+  none
+}
+
+// The warning names an unbroken stretch of `entries`, and that stretch does show its pattern.
+pub spec fn is_true_of(warning: Warning, standard: Standard, entries: [Entry]) -> Bool {
+  limits = standard.limits(warning.measure)
+  values = values_of(entries, warning.measure)
+  any start in 0..entries.size {
+    end = start + warning.entries.size
+    shows(warning.pattern, limits, values, start, end) and warning.entries == entries[start..end]
+  }
+}
+
+spec fn names_all(
+  warning: Warning,
+  measure: Measure,
+  pattern: Pattern,
+  entries: [Entry],
+  start: Int,
+  end: Int,
+) -> Bool {
+  warning.measure == measure and warning.pattern == pattern and every i, entry in entries {
+    if start <= i < end { warning.entries.has(entry) }
+  }
+}
+
+// Wherever some entries show this pattern, there's a warning of it that names them all.
+pub spec fn misses_none(
+  warnings: [Warning],
+  measure: Measure,
+  pattern: Pattern,
+  standard: Standard,
+  entries: [Entry],
+) -> Bool {
+  every start in 0..entries.size {
+    every end in 0..=entries.size {
+      if shows(pattern, standard.limits(measure), values_of(entries, measure), start, end) {
+        any warning in warnings { names_all(warning, measure, pattern, entries, start, end) }
+      }
+    }
+  }
+}
+
+// `entries` have to be oldest first.
+pub fn Standard.warnings(self, entries: [Entry]) -> List<Warning> {
+  claim every warning in result { is_true_of(warning, self, entries) }
+  claim every measure: Measure {
+    every pattern: Pattern { misses_none(result, measure, pattern, self, entries) }
+  }
+
+  Measure.all.flat_map(measure => {
+    Pattern.all.flat_map(pattern => @warnings_of(measure, pattern, entries))
+  })
+}
+
+fn Standard.warnings_of(
+  self,
+  measure: Measure,
+  pattern: Pattern,
+  entries: [Entry],
+) -> List<Warning> {
+  claim every warning in result { is_true_of(warning, self, entries) }
+  claim misses_none(result, measure, pattern, self, entries)
+
+  spans = pattern.find(values_of(entries, measure), @limits(measure))
+  warnings = spans.map(span => Warning { measure, pattern, entries: entries[span.start..span.end] })
+  prove every span in spans {
+    any warning in warnings {
+      names_all(warning, measure, pattern, entries, span.start, span.end)
+    }
+  }
+
+  warnings
+}

@@ -1,6 +1,7 @@
-// Wafers and entries for the tests of the rules.
+// Wafers, entries and logs for the tests.
 import time { Date }
-import ./entry { Entry }
+import ./entry { Entry, Mark }
+import ./logbook { Logbook }
 import ./wafer { Nm, Wafer }
 
 // Day 1 is March 1, 2021.
@@ -31,4 +32,19 @@ pub fn settled_wafers(count: Size) -> List<Wafer> {
 
 pub fn daily(wafers: [Wafer]) -> List<Entry> {
   List.filled_by(wafers.size, i => Entry { number: i + 1, date: day(i + 1), wafer: wafers[i] })
+}
+
+pub fn morning_of(number: Int) -> Mark { Mark { date: day(number), after_entry: 0 } }
+
+// Adds a wafer a day, so that entry N is on day N.
+pub fn add_daily(edit log: Logbook, wafers: [Wafer]) {
+  for wafer in wafers { log.add_entry(day(log.entries.size + 1), wafer) }
+}
+
+// Ten settled wafers, whose limits have been accepted. The last is below the middle line.
+pub fn accepted_log() -> Logbook {
+  var log = Logbook()
+  add_daily(edit log, settled_wafers(10))
+  log.accept(0, log.entries_of(0)) catch _ { panic("these wafers are settled") }
+  log
 }

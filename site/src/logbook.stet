@@ -1,0 +1,181 @@
+// The whole log of one machine, and every change that can be made to it.
+import time { Date }
+import ./entry { Entry, Maintenance, Mark, Work }
+import ./standard { Standard }
+import ./wafer { Wafer }
+
+// A baseline lasts from the maintenance that caused it until the next baseline starts. The first
+// has no cause. `standard` is none until someone accepts its limits.
+pub data Baseline { cause: Maintenance? = none, standard: Standard? = none }
+
+pub type Refusal =
+  | missing  // Another tab has changed the log since it was shown.
+  | already_accepted
+  // A new baseline has to come after the last one, and all that it learned from.
+  | starts_too_early
+  | baseline_is_needed  // The maintenance started a baseline that's accepted, or isn't the last.
+
+// `routine` is the maintenance that didn't start a baseline.
+pub type Logbook {
+  pub readonly entries: List<Entry> = [],
+  pub readonly baselines: List<Baseline> = [Baseline {}],
+  pub readonly routine: List<Maintenance> = [],
+  last_maintenance_id: Int = 0,
+}
+  // A number names one entry, for good.
+  claim every i, entry in @entries { entry.number == i + 1 }
+  claim are_in_order(@baselines)
+  // Limits stay fixed once they're accepted, whichever method is called.
+  claim every method { keeps_accepted(old @baselines, @baselines) }
+
+spec fn keeps_accepted(before: [Baseline], after: [Baseline]) -> Bool {
+  every i, baseline in before { baseline.standard is none or after.get(i) == baseline }
+}
+
+fn are_in_order(baselines: [Baseline]) -> Bool {
+  baselines.size >= 1 and baselines[0].cause is none and every later in 0..baselines.size {
+    every earlier in 0..later { baselines[earlier].starts_before(baselines[later]) }
+  }
+}
+
+fn Baseline.starts_before(self, other: Baseline) -> Bool {
+  theirs = other.cause else return false
+  ours = @cause else return true
+  ours.mark.is_before(theirs.mark)
+}
+
+pub fn Baseline.had_started(self, entry: Entry) -> Bool {
+  cause = @cause else return true
+  entry.is_after(cause.mark)
+}
+
+pub fn Logbook.new() -> Logbook { Logbook {} }
+
+pub fn Logbook.entry(self, number: Int) -> Entry? { @entries.get(number - 1) }
+
+pub fn Logbook.is_in_baseline(self, index: Size, entry: Entry) -> Bool {
+  require index < @baselines.size
+
+  @baselines[index].had_started(entry)
+    and (index + 1 == @baselines.size or not @baselines[index + 1].had_started(entry))
+}
+
+// The entries that count toward a baseline, oldest first.
+pub fn Logbook.entries_of(self, index: Size) -> List<Entry> {
+  require index < @baselines.size
+  claim every entry in result {
+    @entry(entry.number) == entry and entry.struck_because is none and @is_in_baseline(index, entry)
+  }
+
+  claim every entry in @entries {
+    if entry.struck_because is none and @is_in_baseline(index, entry) { result.has(entry) }
+  }
+
+  claim every i in 1..result.size { not result[i].is_before(result[i - 1]) }
+
+  @entries
+    .filter(entry => entry.struck_because is none and @is_in_baseline(index, entry))
+    .sorted_by(entry => (entry.date, entry.number))
+}
+
+// All the work on the machine, oldest first.
+pub fn Logbook.maintenance(self) -> List<Maintenance> {
+  all = @routine + @baselines.filter_map(baseline => baseline.cause)
+  all.sorted_by(done => (done.mark.date, done.mark.after_entry, done.id))
+}
+
+// Returns the new entry's number.
+pub fn Logbook.add_entry(
+  edit self,
+  date: Date,
+  wafer: Wafer,
+  operator: Str = "",
+  note: Str = "",
+) -> ignorable Int {
+  claim @entries == old @entries + [Entry { number: result, date, wafer, operator, note }]
+
+  @entries.push(Entry { number: @entries.size + 1, date, wafer, operator, note })
+  @entries.size
+}
+
+pub fn Logbook.correct(edit self, number: Int, wafer: Wafer, operator: Str, note: Str) {
+  if not (1 <= number <= @entries.size) { fail Refusal.missing }
+  edit entry = @entries[number - 1]
+  if entry.wafer != wafer {
+    entry.earlier_readings.push(replace(edit entry.wafer, wafer))
+  }
+
+  entry.operator = operator
+  entry.note = note
+}
+
+// A reason strikes the entry out, and none puts it back.
+pub fn Logbook.set_struck(edit self, number: Int, reason: Text?) {
+  if not (1 <= number <= @entries.size) { fail Refusal.missing }
+  @entries[number - 1].struck_because = reason
+}
+
+pub fn Logbook.add_maintenance(
+  edit self,
+  mark: Mark,
+  work: Work,
+  note: Str = "",
+  starts_baseline: Bool = false,
+) {
+  claim if fails { identical(self, old self) }
+
+  done = Maintenance { id: @last_maintenance_id + 1, mark, work, note }
+  if starts_baseline {
+    next = Baseline { cause: done }
+    if not @can_start(next) { fail Refusal.starts_too_early }
+    @baselines.push(next)
+  } else {
+    @routine.push(done)
+  }
+
+  @last_maintenance_id += 1
+}
+
+fn Logbook.can_start(self, next: Baseline) -> Bool {
+  last = @baselines[@baselines.size - 1]
+  if not last.starts_before(next) { return false }
+  standard = last.standard else return true
+  not @entries.any(entry => standard.learned_from.has(entry.number) and next.had_started(entry))
+}
+
+// Maintenance that started a baseline can only be taken back while that's the last, and is still
+// learning.
+pub fn Logbook.can_remove(self, id: Int) -> Bool {
+  last = @baselines[@baselines.size - 1]
+  @routine.any(done => done.id == id) or (last.cause?.id == id and last.standard is none)
+}
+
+pub fn Logbook.remove_maintenance(edit self, id: Int) {
+  if not @can_remove(id) { fail Refusal.baseline_is_needed }
+  if @routine.find_where(done => done.id == id) is some(position) {
+    @routine.remove(position)
+  } else {
+    @baselines.pop()
+  }
+}
+
+// Fixes a baseline's limits. `settled` is the stretch of its entries that the person was shown, so
+// if those have changed since, nothing is accepted.
+pub fn Logbook.accept(edit self, index: Size, settled: [Entry]) {
+  claim if fails { identical(self, old self) }
+  claim if succeeds {
+    @baselines[index].standard is some(standard)
+      and standard.warnings(settled).is_empty()
+      and settled.size >= 10
+  }
+
+  if index >= @baselines.size { fail Refusal.missing }
+  if @baselines[index].standard is not none { fail Refusal.already_accepted }
+  standard = Standard.learn(settled)
+  if not has_stretch(@entries_of(index), settled) { fail Refusal.missing }
+  @baselines[index].standard = standard
+}
+
+fn has_stretch(entries: [Entry], stretch: [Entry]) -> Bool {
+  any end in stretch.size..=entries.size { entries[end - stretch.size..end] == stretch }
+}

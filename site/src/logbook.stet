@@ -73,6 +73,12 @@ pub fn Logbook.entries_of(self, index: Size) -> List<Entry> {
 
   claim every i in 1..result.size { not result[i].is_before(result[i - 1]) }
 
+  // Each of them comes after the start of every earlier baseline, and before that of every later
+  // one.
+  claim every entry in result {
+    every i, baseline in @baselines { baseline.had_started(entry) == (i <= index) }
+  }
+
   @entries
     .filter(entry => entry.struck_because is none and @is_in_baseline(index, entry))
     .sorted_by(entry => (entry.date, entry.number))

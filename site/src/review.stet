@@ -1,0 +1,67 @@
+// Judges a whole log, one baseline at a time.
+import ./entry { Entry }
+import ./logbook { Baseline, Logbook }
+import ./patterns { Pattern }
+import ./standard { Warning, is_true_of, misses_none }
+import ./wafer { Measure }
+
+// A baseline with the entries that count toward it, oldest first, and the warnings that they raise.
+pub data Period {
+  key index: Size,
+  baseline: Baseline,
+  entries: List<Entry>,
+  warnings: List<Warning>,
+}
+
+// No baseline starts between any two of these entries.
+spec fn crosses_no_start(entries: [Entry], log: Logbook) -> Bool {
+  every baseline in log.baselines {
+    every a in entries {
+      every b in entries { baseline.had_started(a) == baseline.had_started(b) }
+    }
+  }
+}
+
+pub fn review(log: Logbook) -> List<Period> {
+  claim result.size == log.baselines.size
+  claim every i, period in result {
+    period.baseline == log.baselines[i] and period.entries == log.entries_of(i)
+  }
+
+  // A run of points is never counted across the start of a new baseline.
+  claim every period in result {
+    every warning in period.warnings { crosses_no_start(warning.entries, log) }
+  }
+
+  // Whoever looks up a warning's entries in the log finds those very ones, and none is struck out.
+  claim every period in result {
+    every warning in period.warnings {
+      every entry in warning.entries {
+        log.entry(entry.number) == entry and entry.struck_because is none
+      }
+    }
+  }
+
+  claim every period in result { is_judged_fairly(period) }
+
+  List.filled_by(log.baselines.size, index => review_period(log, index))
+}
+
+// Every warning is true by the baseline's accepted limits, and none is missing. Until they've been
+// accepted, there are no warnings.
+spec fn is_judged_fairly(period: Period) -> Bool {
+  standard = period.baseline.standard else return period.warnings.is_empty()
+  period.warnings.all(warning => is_true_of(warning, standard, period.entries))
+    and every measure: Measure {
+      every pattern: Pattern {
+        misses_none(period.warnings, measure, pattern, standard, period.entries)
+      }
+    }
+}
+
+fn review_period(log: Logbook, index: Size) -> Period {
+  baseline = log.baselines[index]
+  entries = log.entries_of(index)
+  warnings = if baseline.standard is some(standard) { standard.warnings(entries) } else { [] }
+  Period { index, baseline, entries, warnings }
+}

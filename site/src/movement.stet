@@ -1,0 +1,56 @@
+// Whether it was the center or the edge of the wafer that moved.
+import ./limits { Limits, mean }
+import ./standard { Standard, Warning }
+import ./wafer { Nm, Spot, Wafer }
+
+pub type Direction = thinner | steady | thicker
+
+// `noise` is how far ordinary scatter could take it, which is two standard errors.
+pub data Shift { amount: Nm, noise: Nm }
+
+pub data Movement { center: Shift, edge: Shift, spots: List<Nm> }
+
+pub fn Shift.direction(self) -> Direction {
+  if @amount > @noise { :thicker } else if @amount < -@noise { :thinner } else { :steady }
+}
+
+pub fn Movement.at(self, spot: Spot) -> Nm { @spots[Int(spot)] }
+
+// A climb can pass through the middle line, and average out to nothing. So it's measured from its
+// first wafer to its last, where other patterns are measured from the baseline.
+pub fn Movement.behind(warning: Warning, standard: Standard) -> Movement {
+  wafers = warning.entries.map(entry => entry.wafer)
+  if warning.pattern is :climb | :fall {
+    Movement.between(wafers[0], wafers[wafers.size - 1], standard)
+  } else {
+    Movement.from_usual(wafers, standard)
+  }
+}
+
+pub fn Movement.from_usual(wafers: [Wafer], standard: Standard) -> Movement {
+  require not wafers.is_empty()
+
+  variance = 1.0 / F64(wafers.size)
+  center = mean(wafers.map(wafer => wafer.center)) - standard.center.middle
+  edge = mean(wafers.map(wafer => wafer.edge())) - standard.edge.middle
+  Movement {
+    center: Shift { amount: center, noise: noise(standard.center, variance) },
+    edge: Shift { amount: edge, noise: noise(standard.edge, variance) },
+    spots: Spot.all.map(spot => mean(wafers.map(wafer => wafer.at(spot))) - standard.usual(spot)),
+  }
+}
+
+fn Movement.between(first: Wafer, last: Wafer, standard: Standard) -> Movement {
+  Movement {
+    center: Shift { amount: last.center - first.center, noise: noise(standard.center, 2.0) },
+    edge: Shift { amount: last.edge() - first.edge(), noise: noise(standard.edge, 2.0) },
+    spots: Spot.all.map(spot => last.at(spot) - first.at(spot)),
+  }
+}
+
+// `variance` is that of the shift, as a multiple of one wafer's.
+fn noise(limits: Limits, variance: F64) -> Nm {
+  deviation = F64(limits.reach) / 3.0
+  Nm.from_float(2.0 * deviation * variance.sqrt(), :half_even)
+    else panic("it's less than the reach")
+}

@@ -1,0 +1,34 @@
+import ./patterns { Pattern }
+import ./samples { daily, settled_wafers, wafer_of }
+
+// The center and the edge are both usually 100, with a standard deviation of 2.66 / 3.
+fn movement_of(pattern: Pattern, wafers: [Wafer]) -> Movement {
+  standard = Standard.trial(daily(settled_wafers(10)))
+  Movement.behind(Warning { measure: :average, pattern, entries: daily(wafers) }, standard)
+}
+
+test "a thin edge is told from a thick center, though their spread is the same" {
+  thin_edge = movement_of(:above_limit, [Wafer { ..wafer_of(96), center: 100 }])
+  expect thin_edge.edge == Shift { amount: -4, noise: 1.77 }
+  expect (thin_edge.center.direction(), thin_edge.edge.direction()) == (:steady, :thinner)
+
+  thick_center = movement_of(:above_limit, [Wafer { ..wafer_of(100), center: 104 }])
+  expect (thick_center.center.direction(), thick_center.edge.direction()) == (:thicker, :steady)
+}
+
+test "a shift that's lost in one wafer's scatter shows over nine" {
+  expect movement_of(:above_limit, [wafer_of(101)]).center.direction() == :steady
+  expect movement_of(:run_above, List.filled(9, wafer_of(101))).center
+    == Shift { amount: 1, noise: 0.59 }
+}
+
+test "a climb through the middle line is measured from end to end" {
+  wafers = List.filled_by(7, i => wafer_of(Nm(97 + i)))
+  expect movement_of(:climb, wafers).edge == Shift { amount: 6, noise: 2.51 }
+}
+
+test "a tilt moves neither, but shows at its spots" {
+  tilt = movement_of(:above_limit, [Wafer { ..wafer_of(100), left: 103, right: 97 }])
+  expect (tilt.center.direction(), tilt.edge.direction()) == (:steady, :steady)
+  expect tilt.spots == [0, 0, -3, 0, 3]
+}

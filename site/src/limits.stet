@@ -7,6 +7,9 @@ pub data Limits { middle: Nm, reach: Nm }
 pub fn Limits.upper(self) -> Nm { @middle + @reach }
 pub fn Limits.lower(self) -> Nm { @middle - @reach }
 
+// No figure can be negative, so showing zero for a lower limit that is says the same.
+pub fn Limits.shown_lower(self) -> Nm { max(@lower(), 0) }
+
 pub fn mean(values: [Nm]) -> Nm {
   require not values.is_empty()
 

@@ -30,6 +30,8 @@ pub spec fn shows(pattern: Pattern, limits: Limits, values: [Nm], start: Int, en
   }
 }
 
+pub fn Pattern.is_outlier(self) -> Bool { self is :above_limit | :below_limit }
+
 fn Pattern.admits(self, value: Nm, limits: Limits) -> Bool {
   match self {
     :above_limit => value > limits.upper()

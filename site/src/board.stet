@@ -1,0 +1,117 @@
+// The three charts over one timeline.
+import icons { Icon }
+import messages { translate }
+import ./chart { Chart, DateAxis }
+import ./lab
+import ./rules/entry { Entry, Maintenance, Work }
+import ./rules/plot { Series }
+import ./rules/timeline { Frame, Pin, Timeline }
+import ./words
+
+live timeline = Timeline(lab.periods, lab.maintenance, Frame.latest(lab.charted.size, 60))
+live slots = @timeline.slots()
+
+// The figures beside each chart's title are those of the wafer under the pointer, or else the last.
+var pointed_at: Int? = none
+live read_out = @slots.first_where(slot => slot.entry.number == @pointed_at) else @slots.last()
+
+pub view Board() {
+  <section id="charts" class="panel" aria-labelledby="charts-title">
+    <header>
+      <h2 id="charts-title">{translate("Control charts")}</h2>
+      if @read_out is some(slot) {
+        <span class="badge read-out">{words.entry_name(slot.entry)}</span>
+      }
+    </header>
+    <div class="plots" on.pointerleave={@pointed_at = none}>
+      <Lane/>
+      <TitledChart drawn={[:average]} hint={translate("of the five spots")}/>
+      <TitledChart drawn={[:spread]} hint={translate("thickest spot less thinnest")}/>
+      <TitledChart drawn={[:center, :edge]} hint={translate("average of the four outer spots")}/>
+      <DateAxis timeline={@timeline}/>
+      for slot in @slots key slot.entry.number {
+        <div
+          class="column"
+          data-entry={slot.entry.number}
+          style.left="{slot.x}%"
+          style.width="{@timeline.slot_width}%"
+          on.pointerenter={@pointed_at = slot.entry.number}
+        ></div>
+      }
+      for pin in @timeline.pins { <PinMark pin={pin}/> }
+    </div>
+    <Legend/>
+  </section>
+}
+
+view Lane() {
+  <div class="lane">
+    for band in @timeline.bands {
+      <div
+        class="band"
+        class.learning={band.standard is none}
+        style.left="{band.left}%"
+        style.width="{band.right - band.left}%"
+      >
+        <span>
+          {words.baseline_name(band.index)}
+          if band.standard is none { " · {translate("no limits yet")}" }
+        </span>
+      </div>
+    }
+  </div>
+}
+
+view PinMark(pin: Pin) {
+  live label = pin.work.map(describe).join(" / ")
+  live work = if pin.work.any(done => done.work == :cleaning) {
+    Work.cleaning
+  } else {
+    pin.work[0].work
+  }
+
+  <div class="pin" style.left="{pin.x}%">
+    <span role="img" tabindex="0" aria-label={@label} data-tip={@label}>
+      <WorkIcon work={@work}/>
+    </span>
+  </div>
+}
+
+fn describe(done: Maintenance) -> Text {
+  if done.note.is_empty() {
+    words.maintenance_name(done)
+  } else {
+    "{words.maintenance_name(done)}: {done.note}"
+  }
+}
+
+pub view WorkIcon(work: Work) {
+  match work {
+    :cleaning => <Icon name={icons.sparkles}/>
+    :part_change => <Icon name={icons.wrench}/>
+    :recipe_change => <Icon name={icons.flask_conical}/>
+    :other => <Icon name={icons.flag}/>
+  }
+}
+
+view TitledChart(drawn: List<Series>, hint: Str) {
+  <h3>
+    for series in drawn {
+      <span class="figure" data-series={series.name}>
+        "{words.series_name(series)} "
+        if @read_out is some(slot) { <b>"{series.value(slot.entry.wafer)} nm"</b> }
+      </span>
+    }
+    <small class="wide-only">{hint}</small>
+  </h3>
+  <Chart timeline={@timeline} drawn={drawn}/>
+}
+
+view Legend() {
+  <ul class="legend">
+    <li class="limit">{translate("Fixed limits")}</li>
+    <li class="settled">{translate("Settled period they came from")}</li>
+    <li class="outlier">{translate("Outlier")}</li>
+    <li class="pattern">{translate("Part of a run, climb or fall")}</li>
+  </ul>
+}

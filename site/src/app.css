@@ -12,3 +12,13 @@ h1 { margin: 0 auto 0 0; font-size: 1.25rem; }
   background: radial-gradient(circle at 35% 30%, #f3c969, #d9709c 35%, #5b5bd6 65%, #22b8c4);
   mask: radial-gradient(circle at 50% 100%, transparent 3px, #000 3.5px);
 }
+
+.actions { display: flex; gap: 0.5rem; }
+
+.example { display: flex; flex-wrap: wrap; gap: 0 0.75rem; align-items: center; justify-content: center; margin: 0; padding: 0.375rem 1rem; border-radius: 0.625rem; background: color-mix(in srgb, var(--primary) 12%, transparent); text-align: center; }
+
+@media (width < 40rem) {
+  h1 { flex: 1; font-size: 1rem; }
+  .actions { flex-basis: 100%; }
+  .actions button { flex: 1; }
+}

@@ -1,17 +1,60 @@
 // A lab log that turns daily film thickness checks into control charts.
+import icons { Icon }
 import messages { translate }
+import widgets/toasts
 import widgets/tooltips
 import ./board { Board }
+import ./dialogs { Dialogs }
+import ./lab
 
 view Page() {
   <div class="page">
-    <header class="masthead">
-      <span class="logo" aria-hidden="true"></span>
-      <h1>{translate("Daily Test Wafer Chart")}</h1>
-    </header>
+    <Masthead/>
     <main>
+      <Notices/>
       <Board/>
     </main>
+    <Dialogs/>
+    <toasts.ToastList/>
     <tooltips.Tooltips/>
   </div>
+}
+
+view Masthead() {
+  <header class="masthead">
+    <span class="logo" aria-hidden="true"></span>
+    <h1>{translate("Daily Test Wafer Chart")}</h1>
+    <div class="actions">
+      <button class="primary" on.click={dialogs.open(:new_entry)}>
+        <Icon name={icons.plus}/>{translate("Log a wafer")}
+      </button>
+    </div>
+  </header>
+}
+
+view Notices() {
+  if lab.is_example {
+    <p class="example">
+      <span>
+        {translate("This is an example log. Try anything you like, since nothing here is saved.")}
+      </span>
+      <button class="link" on.click={lab.show_own_log()}>
+        if lab.has_own_log {
+          {translate("Back to your log")}
+        } else {
+          {translate("Start your own log")}
+        }
+      </button>
+    </p>
+  } else if lab.has_save_failed {
+    <p class="alert danger" role="alert">
+      {translate("This browser couldn't save the latest change.")}
+    </p>
+  } else if lab.is_unreadable {
+    <p class="alert danger" role="alert">
+      {translate(
+        "The log that's saved in this browser can't be read. Restore a backup, or start a new one below."
+      )}
+    </p>
+  }
 }

@@ -1,15 +1,44 @@
 // The log that the page shows, and all that follows from it.
 import locale
+import storage
 import time { Date }
 import ./rules/example { example_log }
+import ./rules/logbook { Logbook }
 import ./rules/review { review }
 
-pub var log = example_log(local_today())
+pub var today = local_today()
 
+// This area outlasts a browser that's killed.
+live saved = storage.slot("logbook", Logbook(), area: :unsent)
+
+pub live has_own_log = @saved.found is not none or @saved.is_unreadable
+pub live is_unreadable = @saved.is_unreadable
+pub live has_save_failed = @saved.has_failed
+
+// The example can be changed like any log, but is never saved. Each tab makes its own choice of
+// which to show, so that another tab can't swap the log behind an open form.
+var example = example_log(local_today())
+pub var is_example = not @has_own_log
+
+pub live log = if @is_example { @example } else { @saved.value }
 pub live periods = review(@log)
 pub live maintenance = @log.maintenance()
 
 // The entries that are on the charts, oldest first.
 pub live charted = @periods.flat_map(period => period.entries)
+
+pub fn change<R: Owned, E>(make_change: pure fn(edit Logbook) -> R fails E) -> R fails E {
+  if @is_example { make_change(edit @example) } else { @saved.change(make_change) }
+}
+
+pub fn show_own_log() { @is_example = false }
+
+// A lab's computer may keep the page open for weeks.
+task follow_the_date {
+  loop {
+    await sleep(30s)
+    @today = local_today()
+  }
+}
 
 fn local_today() -> Date { locale.local_date(Clock.now()) else time.date(Clock.now()) }

@@ -4,6 +4,7 @@ import messages { translate }
 import time { Date }
 import ./rules/entry { Entry, Maintenance, Work }
 import ./rules/plot { Series }
+import ./rules/wafer { Spot }
 
 table Say               | text: Literal? {
   baseline(number: Int) | `Baseline {number}`
@@ -23,6 +24,16 @@ pub fn series_name(series: Series) -> Text {
     :spread => translate("Spread")
     :center => translate("Center")
     :edge => translate("Edge")
+  }
+}
+
+pub fn spot_name(spot: Spot) -> Text {
+  match spot {
+    :center => translate("Center")
+    :top => translate("Top")
+    :right => translate("Right")
+    :bottom => translate("Bottom")
+    :left => translate("Left")
   }
 }
 

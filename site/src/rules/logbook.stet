@@ -1,4 +1,5 @@
 // The whole log of one machine, and every change that can be made to it.
+import json { Json }
 import time { Date }
 import ./entry { Entry, Maintenance, Mark, Work }
 import ./standard { Standard }
@@ -27,6 +28,8 @@ pub type Logbook {
   claim are_in_order(@baselines)
   // Limits stay fixed once they're accepted, whichever method is called.
   claim every method { keeps_accepted(old @baselines, @baselines) }
+
+pub Logbook is Json
 
 spec fn keeps_accepted(before: [Baseline], after: [Baseline]) -> Bool {
   every i, baseline in before { baseline.standard is none or after.get(i) == baseline }

@@ -1,0 +1,156 @@
+// The form for a morning's wafer.
+import messages { translate }
+import text_search
+import time { Date }
+import unicode
+import widgets/combobox
+import widgets/dialog
+import widgets/toasts
+import ./lab
+import ./rules/wafer { Spot, Wafer, read_thickness }
+import ./words
+
+table Say                                | text: Literal? {
+  needs_thickness(spot: Text)            | `{spot}: enter a thickness from 0.01 to 100000 nm, with up to two decimals.`
+  is_it_right(spot: Text, reading: Text) | `{spot} reads {reading} nm. Is that right?`
+  logged(number: Int)                    | `Logged wafer #{number}.`
+}
+
+Say is translated
+
+pub view EntryForm(on.close) {
+  var readings: List<Text> = List.filled(Spot.all.size, "")
+  var date: Date? = lab.today
+  var operator = ""
+  var note = ""
+  var problem: Text? = none
+
+  fn refuse(reason: Str, field_id: Str) {
+    @problem = reason
+    Window.focus(field_id)
+  }
+
+  action submit() {
+    skip if running
+
+    if Spot.all.first_where(spot => read_thickness(@readings[Int(spot)]) is none) is some(spot) {
+      return refuse(say(:needs_thickness(words.spot_name(spot))), "spot-{spot.name}")
+    }
+
+    wafer = Wafer.read(@readings) else panic("every reading is a thickness")
+    day = copy (@date else return refuse(translate("Enter the date."), "entry-date"))
+    if day > lab.today {
+      return refuse(translate("That date is in the future."), "entry-date")
+    }
+
+    if await is_meant(wafer) { save(day, wafer) }
+  }
+
+  fn save(day: Date, wafer: Wafer) {
+    (name, remark) = (Text(unicode.trim(@operator)), Text(unicode.trim(@note)))
+    number = lab.change(log => log.add_entry(day, wafer, operator: name, note: remark))
+    if not lab.has_save_failed { toasts.show(say(:logged(number))) }
+    on.close()
+  }
+
+  <dialog.AlertDialog class="roomy" aria-labelledby="entry-title" on.close={on.close()}>
+    <form novalidate on.submit={submit()} on.input={@problem = none}>
+      <h2 id="entry-title">{translate("New test wafer")}</h2>
+      if lab.is_example {
+        <p class="alert">{translate("This goes in the example, and won't be saved.")}</p>
+      }
+      <div class="halves">
+        <SpotFields readings={edit @readings}/>
+        <div class="stack">
+          <label>{translate("Date")}<input id="entry-date" type="date" value={edit @date}/></label>
+          <OperatorField operator={edit @operator}/>
+          <label>{translate("Note")}<input value={edit @note}/></label>
+          <Preview wafer={Wafer.read(@readings)}/>
+        </div>
+      </div>
+      if @problem is some(problem) { <p class="alert danger" role="alert">{problem}</p> }
+      <footer>
+        <button type="button" on.click={on.close()}>{translate("Cancel")}</button>
+        <button class="primary">{translate("Save wafer")}</button>
+      </footer>
+    </form>
+  </dialog.AlertDialog>
+}
+
+fn is_meant(wafer: Wafer) -> Bool {
+  spot = wafer.likely_typo() else return true
+  await dialog.confirm(
+    say(:is_it_right(words.spot_name(spot), "{wafer.at(spot)}")),
+    detail: translate("That's far from the other spots."),
+    accept: translate("Yes, save it"),
+    decline: translate("Go back"),
+  )
+}
+
+// The five fields, each where its spot is on the wafer.
+view SpotFields(edit readings: List<Text>) {
+  fn paste_all(event: TextEvent) {
+    pasted: List<Text> = event.text.replace(",", " ").words().list().map(word => Text(word))
+    if Wafer.read(pasted) is none { return }
+    event.prevent_default()
+    @readings = pasted
+  }
+
+  // Enter goes on to the next blank spot, and only saves once there's none.
+  fn move_on(from: Spot, event: KeyEvent) {
+    next =
+      Spot.all[Int(from) + 1..].first_where(spot => @readings[Int(spot)].is_blank()) else return
+    event.prevent_default()
+    Window.focus("spot-{next.name}")
+  }
+
+  <div class="stack">
+    <div class="wafer" role="group" aria-label={translate("Thickness in nm")}>
+      for spot in Spot.all {
+        <label class="spot-{spot.name}">
+          {words.spot_name(spot)}
+          <input
+            id="spot-{spot.name}"
+            inputmode="decimal"
+            autocomplete="off"
+            placeholder="nm"
+            autofocus={spot == :center}
+            value={edit @readings[Int(spot)]}
+            on.paste={paste_all(event)}
+            on.keydown.enter={move_on(spot, event)}
+          />
+        </label>
+      }
+    </div>
+    <small class="muted">
+      {translate("Notch down. You can paste all five at once: center, top, right, bottom, left.")}
+    </small>
+  </div>
+}
+
+view OperatorField(edit operator: Text) {
+  live known = Set.of(lab.log.entries.reversed().map(entry => entry.operator)).keys()
+  live matches =
+    @known.filter(name => not name.is_empty() and text_search.contains(name, @operator))
+
+  <label>
+    {translate("Operator")}
+    <combobox.Combobox
+      text={@operator}
+      options={@matches}
+      on.input={@operator = value}
+      on.pick={@operator = value}
+    >
+      view row(name) { {name} }
+    </combobox.Combobox>
+  </label>
+}
+
+view Preview(wafer: Wafer?) {
+  <dl class="figures">
+    <div>
+      <dt>{translate("Average")}</dt><dd>{wafer.map(it => "{it.average()} nm") else "–"}</dd>
+    </div>
+    <div><dt>{translate("Spread")}</dt><dd>{wafer.map(it => "{it.spread()} nm") else "–"}</dd></div>
+  </dl>
+}

@@ -1,0 +1,111 @@
+import test_tabs { css, open_blank_tab, open_tab, wait }
+import ./helpers { fill_spots, log_wafer, open_with }
+import ./rules/logbook { Logbook }
+
+with test_tabs
+
+test "a first wafer is charted, and is still there after a reload" {
+  tab = open_tab("/")
+  tab.click("Start your own log")
+  tab.click("Log a wafer")
+  fill_spots(tab, "102 99.5 100 100.25 98.4")
+  expect tab.texts(css(".figures dd")) == ["100.03 nm", "3.60 nm"]
+  tab.click("Save wafer")
+  expect tab.is_visible("Logged wafer #1.")
+
+  tab.reload()
+  expect tab.texts(css(".read-out")) == ["#1 · Mar 1"]
+  expect tab.texts(css(".figure"))
+    == ["Average 100.03 nm", "Spread 3.60 nm", "Center 102.00 nm", "Edge 99.54 nm"]
+}
+
+test "a wafer that's added to the example never reaches the real log" {
+  tab = open_tab("/")
+  log_wafer(tab, "101 100 100 100 100")
+  expect tab.texts(css(".read-out")) == ["#62 · Mar 1"]
+  tab.click("Start your own log")
+  expect tab.count(css(".dot")) == 0
+}
+
+test "a reading that's missing or impossible is pointed out, and the rest are kept" {
+  tab = open_with(Logbook())
+  log_wafer(tab, "100 101 {each("", "abc", "0", "-4", "1.234")} 102 103")
+  expect tab.has_text(css("dialog .alert"), "Right: enter a thickness")
+  expect tab.is_focused("Right") and tab.value("Left") == "103"
+  expect tab.count(css(".dot")) == 0
+}
+
+test "a wafer needs a date that has come" {
+  tab = open_with(Logbook())
+  tab.click("Log a wafer")
+  fill_spots(tab, "100 100 100 100 100")
+  for (date, problem) in [("", "Enter the date."), ("2027-03-02", "That date is in the future.")] {
+    tab.type(css("#entry-date"), date)
+    tab.click("Save wafer")
+    expect tab.is_visible(problem)
+  }
+
+  tab.type(css("#entry-date"), "2027-02-26")
+  tab.click("Save wafer")
+  expect tab.texts(css(".read-out")) == ["#1 · Feb 26"]
+}
+
+test "a likely typo is asked about before it's saved" {
+  tab = open_with(Logbook())
+  log_wafer(tab, "100 1001 100 100 100")
+  expect tab.is_visible("Top reads 1001.00 nm. Is that right?")
+  tab.click("Go back")
+  expect tab.count(css(".dot")) == 0 and tab.value("Top") == "1001"
+
+  tab.click("Save wafer")
+  tab.click("Yes, save it")
+  expect tab.count(css(".column")) == 1 and tab.count(css("dialog")) == 0
+}
+
+test "Enter walks through the spots, and a paste fills all five" {
+  tab = open_with(Logbook())
+  tab.click("Log a wafer")
+  expect tab.is_focused("Center")
+  tab.type("Center", "100")
+  tab.press("enter")
+  expect tab.is_focused("Top") and tab.count(css("dialog .alert")) == 0
+
+  tab.paste("Top", "101\t102.5, 103\n104 105\n")
+  expect ["Center", "Top", "Right", "Bottom", "Left"].map(spot => tab.value(spot))
+    == ["101", "102.5", "103", "104", "105"]
+}
+
+test "a page that's left open overnight offers the new day, in the lab's own time zone" {
+  tab = open_blank_tab()
+  tab.set_time_zone("Asia/Seoul")
+  tab.visit("/")
+  wait(7h)
+  tab.click("Log a wafer")
+  expect tab.value(css("#entry-date")) == "2027-03-02"
+}
+
+test "two people with the form open in two tabs both get their wafer in" {
+  first = open_with(Logbook())
+  second = open_tab("/")
+  first.click("Log a wafer")
+  fill_spots(first, "100 100 100 100 100")
+  log_wafer(second, "101 101 101 101 101")
+  first.click("Save wafer")
+  expect first.is_visible("Logged wafer #2.")
+  expect first.count(css(".column")) == 2 and second.count(css(".column")) == 2
+}
+
+test "a wafer that couldn't be saved isn't said to be logged" {
+  tab = open_with(Logbook())
+  tab.set_storage_full(true)
+  log_wafer(tab, "100 100 100 100 100")
+  expect tab.is_visible("This browser couldn't save the latest change.")
+  expect not tab.is_visible("Logged wafer #1.")
+}
+
+test "a damaged log is reported, and isn't hidden behind the example" {
+  tab = open_tab("/")
+  tab.store(:unsent, "logbook", each("oops", `{"baselines":[]}`))
+  tab.reload()
+  expect tab.has_text(css("main .alert"), "can't be read")
+}

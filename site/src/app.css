@@ -22,3 +22,11 @@ h1 { margin: 0 auto 0 0; font-size: 1.25rem; }
   .actions { flex-basis: 100%; }
   .actions button { flex: 1; }
 }
+
+.workbench { display: grid; grid-template-columns: minmax(0, 1fr); gap: 1rem; }
+
+/* Beside the charts, the warnings scroll within the charts' height. */
+@media screen and (width >= 64rem) {
+  .workbench { grid-template-columns: minmax(0, 1fr) 25rem; }
+  .workbench :global(.warnings) { contain: size; }
+}

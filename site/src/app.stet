@@ -6,13 +6,14 @@ import widgets/tooltips
 import ./board { Board }
 import ./dialogs { Dialogs }
 import ./lab
+import ./warnings { Warnings }
 
 view Page() {
   <div class="page">
     <Masthead/>
     <main>
       <Notices/>
-      <Board/>
+      <div class="workbench"><Board/><Warnings/></div>
     </main>
     <Dialogs/>
     <toasts.ToastList/>

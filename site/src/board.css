@@ -29,3 +29,6 @@ h3 small { color: var(--muted-foreground); font-size: 0.75rem; font-weight: 400;
 .legend .settled::before { width: 1rem; background: var(--settled); outline: 1px solid var(--border); }
 .legend .outlier::before { border-radius: 50%; background: var(--outlier); }
 .legend .pattern::before { border: 2px solid var(--pattern); border-radius: 50%; }
+
+.frame { display: flex; gap: 0.75rem; align-items: center; }
+.frame input { width: 8rem; }

@@ -5,10 +5,11 @@ import ./chart { Chart, DateAxis }
 import ./lab
 import ./rules/entry { Entry, Maintenance, Work }
 import ./rules/plot { Series }
-import ./rules/timeline { Frame, Pin, Timeline }
+import ./rules/timeline { Pin, Timeline }
+import ./spotlight
 import ./words
 
-live timeline = Timeline(lab.periods, lab.maintenance, Frame.latest(lab.charted.size, 60))
+live timeline = Timeline(lab.periods, lab.maintenance, spotlight.frame)
 live slots = @timeline.slots()
 
 // The figures beside each chart's title are those of the wafer under the pointer, or else the last.
@@ -22,6 +23,7 @@ pub view Board() {
       if @read_out is some(slot) {
         <span class="badge read-out">{words.entry_name(slot.entry)}</span>
       }
+      if lab.charted.size > spotlight.frame_sizes[0] { <FramePicker/> }
     </header>
     <div class="plots" on.pointerleave={@pointed_at = none}>
       <Lane/>
@@ -42,6 +44,33 @@ pub view Board() {
     </div>
     <Legend/>
   </section>
+}
+
+view FramePicker() {
+  <div class="frame">
+    if lab.charted.size > spotlight.frame_size {
+      <input
+        type="range"
+        aria-label={translate("Move through time")}
+        min={spotlight.frame_size}
+        max={lab.charted.size}
+        value={spotlight.frame.end}
+        on.input={spotlight.end_frame_at(value)}
+      />
+    }
+    <small id="frame-label" class="muted">{translate("Wafers")}</small>
+    <div class="segmented" role="group" aria-labelledby="frame-label">
+      for size in spotlight.frame_sizes {
+        <button
+          class="small"
+          aria-pressed={size == spotlight.frame_size}
+          on.click={spotlight.set_frame_size(size)}
+        >
+          "{size}"
+        </button>
+      }
+    </div>
+  </div>
 }
 
 view Lane() {
@@ -104,7 +133,7 @@ view TitledChart(drawn: List<Series>, hint: Str) {
     }
     <small class="wide-only">{hint}</small>
   </h3>
-  <Chart timeline={@timeline} drawn={drawn}/>
+  <Chart timeline={@timeline} drawn={drawn} highlighted={spotlight.finding?.warning}/>
 }
 
 view Legend() {

@@ -2,9 +2,12 @@
 import locale
 import messages { translate }
 import time { Date }
+import ./lab
 import ./rules/entry { Entry, Maintenance, Work }
+import ./rules/patterns { Pattern }
 import ./rules/plot { Series }
-import ./rules/wafer { Spot }
+import ./rules/standard { Warning }
+import ./rules/wafer { Measure, Spot }
 
 table Say               | text: Literal? {
   baseline(number: Int) | `Baseline {number}`
@@ -14,7 +17,15 @@ Say is translated
 
 pub fn baseline_name(index: Int) -> Text { say(:baseline(index + 1)) }
 
-pub fn day(date: Date) -> Text { locale.date(date, :month_and_day) }
+// The year is left out of a recent date, where it's obvious.
+pub fn day(date: Date) -> Text {
+  is_recent = time.days_between(date, lab.today).abs() < 300
+  locale.date(date, if is_recent { :month_and_day } else { :medium })
+}
+
+pub fn days(first: Date, last: Date) -> Text {
+  if first == last { day(first) } else { "{day(first)} – {day(last)}" }
+}
 
 pub fn entry_name(entry: Entry) -> Text { "#{entry.number} · {day(entry.date)}" }
 
@@ -24,6 +35,28 @@ pub fn series_name(series: Series) -> Text {
     :spread => translate("Spread")
     :center => translate("Center")
     :edge => translate("Edge")
+  }
+}
+
+pub fn measure_name(measure: Measure) -> Text {
+  match measure {
+    :average => translate("Average")
+    :spread => translate("Spread")
+  }
+}
+
+pub fn warning_name(warning: Warning) -> Text {
+  "{measure_name(warning.measure)}: {pattern_name(warning.pattern)}"
+}
+
+fn pattern_name(pattern: Pattern) -> Text {
+  match pattern {
+    :above_limit => translate("High outlier")
+    :below_limit => translate("Low outlier")
+    :run_above => translate("Long run above")
+    :run_below => translate("Long run below")
+    :climb => translate("Steady climb")
+    :fall => translate("Steady fall")
   }
 }
 

@@ -1,0 +1,74 @@
+import test_tabs { css, open_tab }
+import ./helpers { log_wafer, open_with }
+import ./rules/samples { accepted_log, add_daily, settled_wafers, wafer_of }
+import ./rules/wafer { Nm }
+
+with test_tabs
+
+test "a wafer with a thin edge is named at once, with its limit and what moved" {
+  tab = open_with(accepted_log())
+  expect tab.count(css(".finding")) == 0
+  log_wafer(tab, "100 96 95 94 97")
+
+  expect tab.texts(css(".heading strong")) == ["Average: Low outlier", "Spread: High outlier"]
+  expect tab.is_visible("This wafer is below the lower limit of 97.34 nm.")
+  expect tab.texts(css(".culprit")) == ["#11 · Mar 1 96.40"]
+  expect tab.texts(css(".verdict")) == ["The edge got thinner, while the center held."]
+  expect tab.texts(css(".shift")) == ["Center 0.00 nm", "Edge −4.50 nm"]
+  expect tab.texts(css(".map text")) == ["0.00", "−5.10", "−5.00", "−4.90", "−3.00"]
+  expect tab.texts(css(".map text[x='-33']")) == ["−3.00"]
+  expect tab.texts(css(".map text[y='-33']")) == ["−5.10"]
+
+  tab.click(css(".finding:last-child button"))
+  expect tab.is_visible("This wafer is above the upper limit of 3.26 nm.")
+  expect tab.texts(css(".culprit")) == ["#11 · Mar 1 6.00"]
+}
+
+test "the eighth wafer of a run raises it, and just those eight are ringed on the chart" {
+  var log = accepted_log()
+  add_daily(edit log, List.filled(7, wafer_of(101)))
+  tab = open_with(log)
+  expect tab.count(css(".finding")) == 0
+  log_wafer(tab, "101 102 101 100 101")
+
+  expect tab.texts(css(".heading strong")) == ["Average: Long run above"]
+  expect tab.is_visible("These 8 wafers in a row are above the usual 100.00 nm.")
+  expect tab.count(css(".halo")) == 8 and tab.count(css(".dot.in_pattern")) == 8
+  for number in 11..=18 {
+    expect tab.count(css("[data-series=average] .halo[data-entry='{number}']")) == 1
+    expect tab.texts(css(".culprit"))[number - 11].starts_with("#{number} ")
+  }
+
+  tab.click(css(".finding .heading"))
+  expect tab.count(css(".halo")) == 0
+}
+
+test "a steady fall is named, though it never leaves the limits" {
+  var log = accepted_log()
+  add_daily(edit log, List.filled_by(6, i => wafer_of(102.5 - Nm(i))))
+  tab = open_with(log)
+  expect tab.texts(css(".heading strong")) == ["Average: Steady fall"]
+  expect tab.is_visible("It fell at every step across these 6 wafers.")
+  expect tab.texts(css(".shift")) == ["Center −5.00 nm", "Edge −5.00 nm"]
+}
+
+test "the newest warnings come first, and only those with the latest wafer are current" {
+  tab = open_tab("/")
+  expect tab.texts(css(".heading small")) == [
+    "Feb 18 – Feb 26", "Feb 24 – Feb 26", "Jan 8 – Jan 20", "Jan 18 – Jan 20", "Jan 18 – Jan 20",
+    "Jan 5",
+  ]
+  expect tab.count(css(".finding .badge")) == 2
+}
+
+test "an old warning takes the charts back to it, and a new wafer brings them forward" {
+  var log = accepted_log()
+  add_daily(edit log, [wafer_of(110)] + settled_wafers(80))
+  tab = open_with(log)
+  expect tab.count(css(".dot.outlier")) == 0
+  tab.click(css(".finding .heading"))
+  expect tab.attribute(css(".dot.outlier"), "data-entry") == "11"
+
+  log_wafer(tab, "100 101 100 99 100")
+  expect tab.texts(css(".read-out")) == ["#92 · Mar 1"]
+}

@@ -4,7 +4,7 @@ p { margin: 0; }
 .finding { margin: 0; border: 1px solid transparent; border-radius: 0.75rem; }
 .finding.open { border-color: var(--pattern); }
 
-.heading { display: flex; gap: 0.75rem; align-items: center; width: 100%; padding: 0.5rem; border-radius: 0.7rem; text-align: start; }
+.heading { display: flex; gap: 0.75rem; align-items: center; justify-content: start; width: 100%; padding: 0.5rem; border-radius: 0.7rem; text-align: start; }
 .heading small { display: block; color: var(--muted-foreground); }
 .heading .badge { margin-inline-start: auto; }
 button.heading:hover { background: var(--secondary); }

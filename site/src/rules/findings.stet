@@ -16,13 +16,23 @@ pub fn Finding.movement(self) -> Movement { Movement.behind(@warning, @standard)
 pub fn findings_of(periods: [Period]) -> List<Finding> {
   claim is_permutation(result.map(it => it.warning), periods.flat_map(it => it.warnings))
 
-  latest = periods.last()?.entries.last()
-  found = periods.flat_map(period => period.warnings.map(warning => Finding {
+  var found = List<Finding>()
+  for i, period in periods {
+    invariant found.map(it => it.warning) == periods[..i].flat_map(it => it.warnings)
+
+    found.append(findings_in(period, is_last: i + 1 == periods.size))
+  }
+
+  found.sorted_by(it => (-it.last().date.day_number(), -it.last().number, -it.warning.entries.size))
+}
+
+fn findings_in(period: Period, is_last: Bool = false) -> List<Finding> {
+  claim result.map(it => it.warning) == period.warnings
+
+  period.warnings.map(warning => Finding {
     id: "{warning.measure.name}-{warning.pattern.name}-{warning.entries[0].number}",
     warning,
     standard: period.baseline.standard else panic("only accepted limits raise warnings"),
-    is_current: latest is some(entry) and warning.names(entry.number),
-  }))
-
-  found.sorted_by(it => (-it.last().date.day_number(), -it.last().number, -it.warning.entries.size))
+    is_current: is_last and period.entries.last() is some(latest) and warning.names(latest.number),
+  })
 }

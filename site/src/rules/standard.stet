@@ -132,9 +132,17 @@ pub fn Standard.warnings(self, entries: [Entry]) -> List<Warning> {
     every pattern: Pattern { misses_none(result, measure, pattern, self, entries) }
   }
 
-  Measure.all.flat_map(measure => {
+  all = Measure.all.flat_map(measure => {
     Pattern.all.flat_map(pattern => @warnings_of(measure, pattern, entries))
   })
+
+  prove every measure: Measure {
+    every pattern: Pattern {
+      @warnings_of(measure, pattern, entries).all(it => all.has(it))
+    }
+  }
+
+  all
 }
 
 fn Standard.warnings_of(

@@ -6,6 +6,7 @@ import widgets/tooltips
 import ./board { Board }
 import ./dialogs { Dialogs }
 import ./lab
+import ./status { Status }
 import ./warnings { Warnings }
 
 view Page() {
@@ -13,6 +14,7 @@ view Page() {
     <Masthead/>
     <main>
       <Notices/>
+      <Status/>
       <div class="workbench"><Board/><Warnings/></div>
     </main>
     <Dialogs/>

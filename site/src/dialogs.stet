@@ -1,8 +1,10 @@
 // Which dialog is open. There's only ever one, apart from a question on top of it.
 import widgets/dialog
+import ./accept_form { AcceptForm }
 import ./entry_form { EntryForm }
+import ./lab
 
-pub type Dialog = new_entry
+pub type Dialog = new_entry | accept(baseline: Size)
 
 var current: Dialog? = none
 
@@ -14,6 +16,9 @@ pub view Dialogs() {
   if @current is some(current) {
     match current {
       :new_entry => <EntryForm on.close={close()}/>
+      :accept(index) => if lab.periods.get(index) is some(period) {
+        <AcceptForm key={period.index} period={period} on.close={close()}/>
+      }
     }
   }
   <dialog.ConfirmDialog/>

@@ -4,6 +4,7 @@ import messages { translate }
 import time { Date }
 import ./lab
 import ./rules/entry { Entry, Maintenance, Work }
+import ./rules/limits { Limits }
 import ./rules/patterns { Pattern }
 import ./rules/plot { Series }
 import ./rules/standard { Warning }
@@ -28,6 +29,12 @@ pub fn days(first: Date, last: Date) -> Text {
 }
 
 pub fn entry_name(entry: Entry) -> Text { "#{entry.number} · {day(entry.date)}" }
+
+pub fn range(limits: Limits) -> Text { "{limits.shown_lower()} – {limits.upper()} nm" }
+
+pub fn changed_elsewhere() -> Text {
+  translate("Nothing was saved, because the log has been changed in another tab.")
+}
 
 pub fn series_name(series: Series) -> Text {
   match series {

@@ -2,7 +2,7 @@
 import ./entry { Entry }
 import ./logbook { Baseline, Logbook }
 import ./patterns { Pattern }
-import ./standard { Warning, is_true_of, misses_none }
+import ./standard { Standard, Warning, is_true_of, misses_none }
 import ./wafer { Measure }
 
 // A baseline with the entries that count toward it, oldest first, and the warnings that they raise.
@@ -64,4 +64,13 @@ fn review_period(log: Logbook, index: Size) -> Period {
   entries = log.entries_of(index)
   warnings = if baseline.standard is some(standard) { standard.warnings(entries) } else { [] }
   Period { index, baseline, entries, warnings }
+}
+
+// For a preview of limits that haven't been accepted, in which only `stretch` is judged.
+pub fn Period.as_if(self, trial: Standard, stretch: [Entry]) -> Period {
+  Period {
+    ..self,
+    baseline: Baseline { ..@baseline, standard: trial },
+    warnings: trial.warnings(stretch),
+  }
 }

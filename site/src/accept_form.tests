@@ -1,0 +1,65 @@
+import test_tabs { BrowserTab, css, open_tab }
+import ./helpers { log_wafer, open_with }
+import ./rules/logbook { Logbook }
+import ./rules/samples { add_daily, settled_wafers, wafer_of }
+import ./rules/wafer { Wafer }
+
+with test_tabs
+
+fn open_form(wafers: [Wafer]) -> BrowserTab {
+  var log = Logbook()
+  add_daily(edit log, wafers)
+  tab = open_with(log)
+  tab.click("Set limits")
+  tab
+}
+
+test "the limits that were shown are accepted, and later wafers don't move them" {
+  tab = open_form(settled_wafers(10))
+  expect tab.texts(css(".preview h3")) == ["Average 97.34 – 102.66 nm", "Spread 1.14 – 3.26 nm"]
+  tab.click("Accept limits")
+  for readings in ["102 103 102 101 102", "104 107 104 101 104"] { log_wafer(tab, readings) }
+
+  tab.reload()
+  expect tab.texts(css("text.limit")) == ["102.66", "97.34", "3.26", "1.14"]
+  expect not tab.is_visible("Set limits")
+}
+
+test "a stretch that's unsettled, short or backward can't be accepted" {
+  tab = open_form([wafer_of(80)] + settled_wafers(12))
+  expect (tab.value("From"), tab.value("Through")) == ("2", "13")
+  expect tab.has_text(css("dialog .alert"), "These 12 wafers are settled")
+
+  tab.type("From", "1")
+  expect tab.has_text(
+    css("dialog .alert"),
+    "This stretch isn't settled. Average: Low outlier, at #1.",
+  )
+  expect tab.is_disabled("Accept limits")
+
+  tab.type("From", "5")
+  for last in ["13", "5", "2"] {
+    tab.type("Through", last)
+    expect tab.is_visible("Pick a stretch of at least 10 wafers.")
+      and tab.is_disabled("Accept limits")
+  }
+}
+
+test "ten identical wafers give no limits" {
+  tab = open_form(List.filled(10, wafer_of(100)))
+  expect tab.has_text(css("dialog .alert"), "no scatter to learn from")
+  expect tab.is_disabled("Accept limits")
+}
+
+test "of two tabs that accept different limits, the first one's stand" {
+  slow = open_form(settled_wafers(11))
+  quick = open_tab("/")
+  quick.click("Set limits")
+  quick.type("Through", "10")
+  quick.click("Accept limits")
+
+  slow.click("Accept limits")
+  expect slow.has_text(css("dialog .alert"), "another tab")
+  slow.click("Cancel")
+  expect slow.texts(css("text.limit")) == ["102.66", "97.34", "3.26", "1.14"]
+}

@@ -1,0 +1,83 @@
+// One sentence on how the machine is doing, and the next thing to do.
+import icons { Icon }
+import messages { translate }
+import ./dialogs
+import ./lab
+import ./movement_view { verdict }
+import ./rules/review { Period }
+import ./rules/standard { best_to_learn, fewest_to_learn }
+import ./words
+
+table Say                                     | text: Literal? {
+  learning(baseline: Text)                    | `{baseline} has no limits yet, so nothing is being flagged`
+  progress(count: Int, least: Int, best: Int) | `It has {count, plural, one {# wafer} other {# wafers}}. Limits can be learned from {least}, and {best} are better.`
+  steady(entry: Text)                         | `The latest wafer ({entry}) is inside the limits, and isn''t part of a pattern.`
+  warned(count: Int, entry: Text)             | `{count, plural, one {A warning} other {# warnings}} on the latest wafer ({entry})`
+}
+
+Say is translated
+
+type Tone = neutral | good | bad
+
+live period = lab.periods[lab.periods.size - 1]
+live current = lab.findings.filter(finding => finding.is_current)
+
+pub view Status() {
+  if lab.log.entries.is_empty() {
+    <Banner
+      tone={:neutral}
+      icon={icons.sunrise}
+      title={translate("Begin with this morning's test wafer")}
+      detail={translate(
+        "Enter its thickness at five spots. After ten wafers, the page can learn what's usual."
+      )}
+    />
+  } else if @period.baseline.standard is none {
+    <Learning period={@period}/>
+  } else if @current.first() is some(finding) {
+    <Banner
+      tone={:bad}
+      icon={icons.triangle_alert}
+      title={say(:warned(@current.size, words.entry_name(finding.last())))}
+      detail="{words.warning_name(finding.warning)}. {verdict(finding.movement())}"
+    />
+  } else if @period.entries.last() is some(latest) {
+    <Banner
+      tone={:good}
+      icon={icons.check}
+      title={translate("Only ordinary scatter")}
+      detail={say(:steady(words.entry_name(latest)))}
+    />
+  }
+}
+
+view Learning(period: Period) {
+  live count = period.entries.size
+
+  <Banner
+    tone={:neutral}
+    icon={icons.hourglass}
+    title={say(:learning(words.baseline_name(period.index)))}
+    detail={say(:progress(@count, fewest_to_learn, best_to_learn))}
+  >
+    <span class="tally" aria-hidden="true">
+      for i in 0..best_to_learn { <span class.filled={i < @count}></span> }
+    </span>
+    if @count >= fewest_to_learn {
+      <button on.click={dialogs.open(:accept(period.index))}>
+        <Icon name={icons.lock}/>{translate("Set limits")}
+      </button>
+    }
+  </Banner>
+}
+
+view Banner(tone: Tone, icon: icons.Drawing, title: Str, detail: Str, children: view()) {
+  <section class="banner {tone.name}">
+    <span class="lamp"><Icon name={icon}/></span>
+    <div role="status"><h2>{title}</h2><p>{detail}</p></div>
+    children()
+    if not lab.charted.any(entry => entry.date == lab.today) {
+      <span class="status warning">{translate("No wafer yet today")}</span>
+    }
+  </section>
+}

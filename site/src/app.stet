@@ -28,6 +28,9 @@ view Masthead() {
     <span class="logo" aria-hidden="true"></span>
     <h1>{translate("Daily Test Wafer Chart")}</h1>
     <div class="actions">
+      <button on.click={dialogs.open(:maintenance)}>
+        <Icon name={icons.sparkles}/>{translate("Log maintenance")}
+      </button>
       <button class="primary" on.click={dialogs.open(:new_entry)}>
         <Icon name={icons.plus}/>{translate("Log a wafer")}
       </button>

@@ -3,8 +3,9 @@ import widgets/dialog
 import ./accept_form { AcceptForm }
 import ./entry_form { EntryForm }
 import ./lab
+import ./maintenance_form { MaintenanceForm }
 
-pub type Dialog = new_entry | accept(baseline: Size)
+pub type Dialog = new_entry | maintenance | accept(baseline: Size)
 
 var current: Dialog? = none
 
@@ -16,6 +17,7 @@ pub view Dialogs() {
   if @current is some(current) {
     match current {
       :new_entry => <EntryForm on.close={close()}/>
+      :maintenance => <MaintenanceForm on.close={close()}/>
       :accept(index) => if lab.periods.get(index) is some(period) {
         <AcceptForm key={period.index} period={period} on.close={close()}/>
       }

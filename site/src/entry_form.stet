@@ -38,11 +38,8 @@ pub view EntryForm(on.close) {
     }
 
     wafer = Wafer.read(@readings) else panic("every reading is a thickness")
-    day = copy (@date else return refuse(translate("Enter the date."), "entry-date"))
-    if day > lab.today {
-      return refuse(translate("That date is in the future."), "entry-date")
-    }
-
+    if words.problem_with_date(@date) is some(reason) { return refuse(reason, "entry-date") }
+    day = copy (@date else return)
     if await is_meant(wafer) { save(day, wafer) }
   }
 

@@ -36,6 +36,11 @@ pub fn changed_elsewhere() -> Text {
   translate("Nothing was saved, because the log has been changed in another tab.")
 }
 
+pub fn problem_with_date(date: Date?) -> Text? {
+  entered = date else return translate("Enter the date.")
+  if entered > lab.today { translate("That date is in the future.") } else { none }
+}
+
 pub fn series_name(series: Series) -> Text {
   match series {
     :average => translate("Average")

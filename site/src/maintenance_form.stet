@@ -1,0 +1,104 @@
+// The form for a cleaning or other work on the machine, which may start a new baseline.
+import messages { translate }
+import time { Date }
+import unicode
+import widgets/dialog
+import ./lab
+import ./rules/entry { Mark, Work }
+import ./words
+
+table Say                  | text: Literal? {
+  after_wafer(number: Int) | `After wafer #{number}`
+}
+
+Say is translated
+
+pub view MaintenanceForm(on.close) {
+  var work = Work.cleaning
+  var date: Date? = lab.today
+  var note = ""
+  var starts_baseline = true
+  var problem: Text? = none
+
+  // The wafer is coated in the morning, so the work came after it unless the person says otherwise.
+  var chosen_after: Int? = none
+  live that_day = lab.log.entries.filter(entry => entry.date == @date).map(entry => entry.number)
+  live after_entry = @chosen_after else @that_day.last() else 0
+
+  fn submit() {
+    @problem = words.problem_with_date(@date)
+    if @problem is not none { return }
+    mark = Mark { date: @date else return, after_entry: @after_entry }
+    (done, remark, starts) = (@work, Text(unicode.trim(@note)), @starts_baseline)
+    lab.change(
+      log => log.add_maintenance(mark, done, note: remark, starts_baseline: starts)
+    ) catch _ {
+      @problem = translate(
+        "A new baseline has to start after the current one did, and after the wafers that its limits came from."
+      )
+      return
+    }
+
+    on.close()
+  }
+
+  <dialog.AlertDialog aria-labelledby="maintenance-title" on.close={on.close()}>
+    <form novalidate on.submit={submit()} on.input={@problem = none}>
+      <h2 id="maintenance-title">{translate("Work on the machine")}</h2>
+      <label>
+        {translate("What was done")}
+        <select value={edit @work}>
+          for choice in Work.all {
+            <option value={choice.name}>{words.work_name(choice)}</option>
+          }
+        </select>
+      </label>
+      <label>
+        {translate("Done on")}
+        <input type="date" value={edit @date} on.input={@chosen_after = none}/>
+      </label>
+      if not @that_day.is_empty() {
+        <OrderPicker
+          numbers={@that_day}
+          after_entry={@after_entry}
+          on.pick={@chosen_after = value}
+        />
+      }
+      <label>{translate("Note")}<input value={edit @note}/></label>
+      <BaselineSwitch is_on={edit @starts_baseline}/>
+      if @problem is some(problem) { <p class="alert danger" role="alert">{problem}</p> }
+      <footer>
+        <button type="button" on.click={on.close()}>{translate("Cancel")}</button>
+        <button class="primary">{translate("Save")}</button>
+      </footer>
+    </form>
+  </dialog.AlertDialog>
+}
+
+view OrderPicker(numbers: List<Int>, after_entry: Int, on.pick: Int) {
+  <label>
+    {translate("When that day")}
+    <select value={after_entry} on.change={on.pick(value)}>
+      <option value="0">{translate("Before the first wafer")}</option>
+      for number in numbers {
+        <option value="{number}">{say(:after_wafer(number))}</option>
+      }
+    </select>
+  </label>
+}
+
+view BaselineSwitch(edit is_on: Bool) {
+  <div>
+    <label>
+      <input type="checkbox" role="switch" checked={edit @is_on}/>
+      {translate("Start a new baseline")}
+    </label>
+    <small class="muted">
+      if @is_on {
+        {translate("Runs start over, and later wafers aren't judged until you accept new limits.")}
+      } else {
+        {translate("It's marked on the timeline, and the current limits and runs carry on.")}
+      }
+    </small>
+  </div>
+}

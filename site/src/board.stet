@@ -2,6 +2,7 @@
 import icons { Icon }
 import messages { translate }
 import ./chart { Chart, DateAxis }
+import ./dialogs
 import ./lab
 import ./rules/entry { Entry, Maintenance, Work }
 import ./rules/plot { Series }
@@ -38,6 +39,7 @@ pub view Board() {
           style.left="{slot.x}%"
           style.width="{@timeline.slot_width}%"
           on.pointerenter={@pointed_at = slot.entry.number}
+          on.click={dialogs.open(:entry(slot.entry.number))}
         ></div>
       }
       for pin in @timeline.pins { <PinMark pin={pin}/> }

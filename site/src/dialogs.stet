@@ -2,10 +2,17 @@
 import widgets/dialog
 import ./accept_form { AcceptForm }
 import ./entry_form { EntryForm }
+import ./entry_sheet { EntrySheet }
 import ./lab
 import ./maintenance_form { MaintenanceForm }
+import ./rules/entry { Entry }
 
-pub type Dialog = new_entry | maintenance | accept(baseline: Size)
+pub type Dialog =
+  | new_entry
+  | entry(number: Int)
+  | correct(Entry)
+  | maintenance
+  | accept(baseline: Size)
 
 var current: Dialog? = none
 
@@ -17,6 +24,19 @@ pub view Dialogs() {
   if @current is some(current) {
     match current {
       :new_entry => <EntryForm on.close={close()}/>
+      :entry(number) => if lab.log.entry(number) is some(entry) {
+        <EntrySheet
+          key={number}
+          entry={entry}
+          on.correct={open(:correct(entry))}
+          on.close={close()}
+        />
+      }
+      :correct(entry) => <EntryForm
+        key={entry.number}
+        corrected={entry}
+        on.close={open(:entry(entry.number))}
+      />
       :maintenance => <MaintenanceForm on.close={close()}/>
       :accept(index) => if lab.periods.get(index) is some(period) {
         <AcceptForm key={period.index} period={period} on.close={close()}/>

@@ -1,4 +1,4 @@
-// The form for a morning's wafer.
+// The form for a morning's wafer, or for a correction to an earlier one.
 import messages { translate }
 import text_search
 import time { Date }
@@ -7,22 +7,25 @@ import widgets/combobox
 import widgets/dialog
 import widgets/toasts
 import ./lab
+import ./rules/entry { Entry }
 import ./rules/wafer { Spot, Wafer, read_thickness }
 import ./words
 
 table Say                                | text: Literal? {
   needs_thickness(spot: Text)            | `{spot}: enter a thickness from 0.01 to 100000 nm, with up to two decimals.`
   is_it_right(spot: Text, reading: Text) | `{spot} reads {reading} nm. Is that right?`
+  correct(number: Int)                   | `Correct wafer #{number}`
   logged(number: Int)                    | `Logged wafer #{number}.`
 }
 
 Say is translated
 
-pub view EntryForm(on.close) {
-  var readings: List<Text> = List.filled(Spot.all.size, "")
-  var date: Date? = lab.today
-  var operator = ""
-  var note = ""
+pub view EntryForm(corrected: Entry? = none, on.close) {
+  var readings: List<Text> =
+    Spot.all.map(spot => corrected.map(it => "{it.wafer.at(spot)}") else "")
+  var date: Date? = corrected?.date else lab.today
+  var operator = corrected?.operator else ""
+  var note = corrected?.note else ""
   var problem: Text? = none
 
   fn refuse(reason: Str, field_id: Str) {
@@ -45,21 +48,33 @@ pub view EntryForm(on.close) {
 
   fn save(day: Date, wafer: Wafer) {
     (name, remark) = (Text(unicode.trim(@operator)), Text(unicode.trim(@note)))
-    number = lab.change(log => log.add_entry(day, wafer, operator: name, note: remark))
-    if not lab.has_save_failed { toasts.show(say(:logged(number))) }
+    if copy corrected is some(shown) {
+      lab.change(log => log.correct(shown, wafer, name, remark)) catch _ {
+        return refuse(words.changed_elsewhere(), "spot-center")
+      }
+    } else {
+      number = lab.change(log => log.add_entry(day, wafer, operator: name, note: remark))
+      if not lab.has_save_failed { toasts.show(say(:logged(number))) }
+    }
+
     on.close()
   }
 
   <dialog.AlertDialog class="roomy" aria-labelledby="entry-title" on.close={on.close()}>
     <form novalidate on.submit={submit()} on.input={@problem = none}>
-      <h2 id="entry-title">{translate("New test wafer")}</h2>
+      <h2 id="entry-title">
+        {corrected.map(it => say(:correct(it.number))) else translate("New test wafer")}
+      </h2>
       if lab.is_example {
         <p class="alert">{translate("This goes in the example, and won't be saved.")}</p>
       }
       <div class="halves">
         <SpotFields readings={edit @readings}/>
         <div class="stack">
-          <label>{translate("Date")}<input id="entry-date" type="date" value={edit @date}/></label>
+          <label>
+            {translate("Date")}
+            <input id="entry-date" type="date" disabled={corrected is not none} value={edit @date}/>
+          </label>
           <OperatorField operator={edit @operator}/>
           <label>{translate("Note")}<input value={edit @note}/></label>
           <Preview wafer={Wafer.read(@readings)}/>

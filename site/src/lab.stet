@@ -3,7 +3,7 @@ import locale
 import storage
 import time { Date }
 import ./rules/example { example_log }
-import ./rules/findings { findings_of }
+import ./rules/findings { findings_of, flags_of }
 import ./rules/logbook { Logbook }
 import ./rules/review { review }
 
@@ -24,6 +24,7 @@ pub var is_example = not @has_own_log
 pub live log = if @is_example { @example } else { @saved.value }
 pub live periods = review(@log)
 pub live findings = findings_of(@periods)
+pub live flags = flags_of(@findings)
 pub live maintenance = @log.maintenance()
 
 // The entries that are on the charts, oldest first.

@@ -17,3 +17,4 @@ button.heading:hover { background: var(--secondary); }
 .culprits { display: grid; grid-template-columns: repeat(auto-fill, minmax(5rem, 1fr)); gap: 0.25rem; }
 .culprit { display: block; padding: 0.25rem 0.125rem; border-radius: 0.375rem; background: var(--secondary); font-size: 0.6875rem; line-height: 1.35; text-align: center; }
 .culprit b { display: block; font-size: 0.8125rem; font-variant-numeric: tabular-nums; }
+.culprit:hover { background: var(--accent); }

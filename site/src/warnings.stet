@@ -1,6 +1,7 @@
 // The list of warnings, in which one at a time opens to show its evidence.
 import icons { Icon }
 import messages { translate }
+import ./dialogs
 import ./lab
 import ./movement_view { MovementView }
 import ./rules/findings { Finding }
@@ -75,10 +76,10 @@ view Evidence(finding: Finding) {
     <p>{evidence(finding)}</p>
     <div class="culprits">
       for entry in finding.warning.entries {
-        <span class="culprit">
+        <button class="plain culprit" on.click={dialogs.open(:entry(entry.number))}>
           "{words.entry_name(entry)} "
           <b>"{entry.wafer.value(finding.warning.measure)}"</b>
-        </span>
+        </button>
       }
     </div>
     <MovementView movement={finding.movement()} caption={@caption}/>

@@ -57,8 +57,10 @@ pub fn measure_name(measure: Measure) -> Text {
   }
 }
 
-pub fn warning_name(warning: Warning) -> Text {
-  "{measure_name(warning.measure)}: {pattern_name(warning.pattern)}"
+pub fn warning_name(warning: Warning) -> Text { flag_name(warning.measure, warning.pattern) }
+
+pub fn flag_name(measure: Measure, pattern: Pattern) -> Text {
+  "{measure_name(measure)}: {pattern_name(pattern)}"
 }
 
 fn pattern_name(pattern: Pattern) -> Text {

@@ -1,8 +1,10 @@
 // The whole log's warnings in one list, each with what's needed to explain it.
 import ./entry { Entry }
 import ./movement { Movement }
+import ./patterns { Pattern }
 import ./review { Period }
 import ./standard { Standard, Warning }
+import ./wafer { Measure }
 
 // It `is_current` if it includes the latest wafer, and no baseline has started since. Its `id`
 // stays the same as a run grows.
@@ -35,4 +37,17 @@ fn findings_in(period: Period, is_last: Bool = false) -> List<Finding> {
     standard: period.baseline.standard else panic("only accepted limits raise warnings"),
     is_current: is_last and period.entries.last() is some(latest) and warning.names(latest.number),
   })
+}
+
+// For each entry's number, the patterns that it's a part of.
+pub fn flags_of(findings: [Finding]) -> Map<Int, List<(Measure, Pattern)>> {
+  var flags = Map<Int, List<(Measure, Pattern)>>()
+  for finding in findings {
+    warning = finding.warning
+    for entry in warning.entries {
+      flags.get_or_insert(entry.number, []).push((warning.measure, warning.pattern))
+    }
+  }
+
+  flags
 }

@@ -107,9 +107,10 @@ pub fn Logbook.add_entry(
   @entries.size
 }
 
-pub fn Logbook.correct(edit self, number: Int, wafer: Wafer, operator: Str, note: Str) {
-  if not (1 <= number <= @entries.size) { fail Refusal.missing }
-  edit entry = @entries[number - 1]
+// `shown` is the entry as the person saw it, so one correction can't overwrite another unseen.
+pub fn Logbook.correct(edit self, shown: Entry, wafer: Wafer, operator: Str, note: Str) {
+  if @entry(shown.number) != shown { fail Refusal.missing }
+  edit entry = @entries[shown.number - 1]
   if entry.wafer != wafer {
     entry.earlier_readings.push(replace(edit entry.wafer, wafer))
   }

@@ -21,8 +21,8 @@ test "a struck entry stays in the log, and counts again once it's put back" {
 test "a correction keeps the earlier readings, unless they didn't change" {
   var log = Logbook()
   log.add_entry(day(1), wafer_of(100))
-  log.correct(1, wafer_of(101), "", "")
-  log.correct(1, wafer_of(101), "Minji", "Measured again")
+  log.correct(copy log.entries[0], wafer_of(101), "", "")
+  log.correct(copy log.entries[0], wafer_of(101), "Minji", "Measured again")
   expect log.entries[0].earlier_readings == [wafer_of(100)]
   expect log.entries[0].wafer == wafer_of(101) and log.entries[0].operator == "Minji"
 }

@@ -1,0 +1,67 @@
+import test_tabs { BrowserTab, css, open_tab }
+import ./helpers { fill_spots, log_wafer, open_with }
+import ./rules/samples { accepted_log }
+
+with test_tabs
+
+fn click_point(tab: BrowserTab, number: Int) { tab.click(css(".column[data-entry='{number}']")) }
+
+test "a warning's entry opens, and striking it out lifts the warning until it's put back" {
+  tab = open_with(accepted_log())
+  log_wafer(tab, "104 105 104.5 103 103.5")
+  tab.click(css(".culprit"))
+  expect tab.texts(css("dialog dd"))
+    == ["104.00", "105.00", "104.50", "103.00", "103.50", "104.00 nm", "2.00 nm"]
+  expect tab.texts(css("dialog .badge")) == ["Average: High outlier"]
+
+  tab.click("Strike out")
+  expect tab.is_disabled("Strike out")
+  tab.type("Why shouldn't this wafer count?", "Wrong recipe")
+  tab.click("Strike out")
+  expect tab.is_visible("Struck out: Wrong recipe") and tab.count(css(".finding")) == 0
+
+  tab.click("Put it back")
+  expect tab.count(css(".finding")) == 1
+}
+
+test "correcting a wafer that set the limits keeps its old readings, and the limits too" {
+  tab = open_with(accepted_log())
+  click_point(tab, 3)
+  tab.click("Correct")
+  expect tab.value("Top") == "101.50"
+  fill_spots(tab, "110 111 110 109 110")
+  tab.click("Save wafer")
+
+  expect tab.is_visible("Corrected from 100.50, 101.50, 100.50, 99.50, 100.50")
+  expect tab.texts(css("dialog .badge")) == ["Average: High outlier"]
+  expect tab.texts(css("text.limit")) == ["102.66", "97.34", "3.26", "1.14"]
+  expect tab.count(css(".column")) == 10
+}
+
+test "a correction that's abandoned changes nothing, and doesn't leak into the next form" {
+  tab = open_with(accepted_log())
+  click_point(tab, 3)
+  tab.click("Correct")
+  tab.type("Center", "99")
+  tab.click("Cancel")
+  expect tab.texts(css("dialog dd"))[0] == "100.50"
+
+  tab.click("Close")
+  tab.click("Log a wafer")
+  expect tab.value("Center") == ""
+}
+
+test "a correction doesn't overwrite one that another tab made meanwhile" {
+  slow = open_with(accepted_log())
+  quick = open_tab("/")
+  for (tab, reading) in [(slow, "99"), (quick, "101")] {
+    click_point(tab, 3)
+    tab.click("Correct")
+    tab.type("Center", reading)
+  }
+
+  quick.click("Save wafer")
+  slow.click("Save wafer")
+  expect slow.has_text(css("dialog .alert"), "another tab")
+  expect quick.texts(css("dialog dd"))[0] == "101.00"
+}

@@ -80,10 +80,8 @@ fn objection_to(stretch: [Entry]) -> Text? {
     return match unsettled {
       :too_few => say(:too_few(fewest_to_learn))
       :no_scatter(measure) => say(:no_scatter(words.measure_name(measure)))
-      :has_pattern(warning) => {
-        numbers = warning.entries.map(entry => "#{entry.number}").join(", ")
-        say(:has_pattern(words.warning_name(warning), numbers))
-      }
+      :has_pattern(warning) =>
+        say(:has_pattern(words.warning_name(warning), words.numbers(warning.numbers())))
     }
   }
 

@@ -5,6 +5,7 @@ import widgets/toasts
 import widgets/tooltips
 import ./board { Board }
 import ./dialogs { Dialogs }
+import ./history { History }
 import ./lab
 import ./status { Status }
 import ./warnings { Warnings }
@@ -16,6 +17,7 @@ view Page() {
       <Notices/>
       <Status/>
       <div class="workbench"><Board/><Warnings/></div>
+      <History/>
     </main>
     <Dialogs/>
     <toasts.ToastList/>

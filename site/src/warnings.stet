@@ -57,7 +57,10 @@ view FindingCard(finding: Finding) {
       <PatternIcon pattern={finding.warning.pattern}/>
       <span>
         <strong>{words.warning_name(finding.warning)}</strong>
-        <small>{words.days(finding.first().date, finding.last().date)}</small>
+        <small>
+          "{words.numbers(finding.warning.numbers())} · "
+          {words.days(finding.first().date, finding.last().date)}
+        </small>
       </span>
       if finding.is_current { <span class="badge danger">{translate("Now")}</span> }
     </button>

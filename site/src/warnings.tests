@@ -55,8 +55,12 @@ test "a steady fall is named, though it never leaves the limits" {
 test "the newest warnings come first, and only those with the latest wafer are current" {
   tab = open_tab("/")
   expect tab.texts(css(".heading small")) == [
-    "Feb 18 – Feb 26", "Feb 24 – Feb 26", "Jan 8 – Jan 20", "Jan 18 – Jan 20", "Jan 18 – Jan 20",
-    "Jan 5",
+    "#55–61 · Feb 18 – Feb 26",
+    "#59–61 · Feb 24 – Feb 26",
+    "#26–34 · Jan 8 – Jan 20",
+    "#32–34 · Jan 18 – Jan 20",
+    "#32–34 · Jan 18 – Jan 20",
+    "#23 · Jan 5",
   ]
   expect tab.count(css(".finding .badge")) == 2
 }

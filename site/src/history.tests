@@ -1,0 +1,75 @@
+import test_tabs { css }
+import ./helpers { log_wafer, open_with }
+import ./rules/logbook { Logbook }
+import ./rules/samples { accepted_log, add_daily, morning_of, settled_wafers, wafer_of }
+
+with test_tabs
+
+test "the table has each reading under its own spot, newest first" {
+  var log = accepted_log()
+  log.set_struck(10, "Dropped")
+  tab = open_with(log)
+  log_wafer(tab, "104 105 104.5 103 102.5")
+
+  expect tab.texts(css("thead th"))[3..10]
+    == ["Center", "Top", "Right", "Bottom", "Left", "Average", "Spread"]
+  expect tab.texts(css("tbody tr:first-child > *")) == [
+    "#11",
+    "2027-03-01",
+    "",
+    "104.00",
+    "105.00",
+    "104.50",
+    "103.00",
+    "102.50",
+    "103.80",
+    "2.50",
+    "Average: High outlier",
+  ]
+
+  tab.click("#10")
+  expect tab.is_visible("Struck out: Dropped")
+}
+
+test "each baseline is listed with its own limits, and the wafers that they came from" {
+  var log = accepted_log()
+  add_daily(edit log, settled_wafers(2) + [wafer_of(50)] + settled_wafers(9))
+  log.set_struck(13, "Wrong recipe")
+  log.add_maintenance(morning_of(11), :cleaning, starts_baseline: true)
+  log.accept(1, log.entries_of(1))
+  tab = open_with(log)
+  tab.click("Baselines")
+
+  expect tab.texts(css(".baseline > div small")) == [
+    "Cleaning, Mar 11, 2021 · 11 wafers",
+    "Learned from #11–12, #14–22",
+    "10 wafers",
+    "Learned from #1–10",
+  ]
+  expect tab.texts(css(".baseline dd")) == [
+    "97.39 – 102.71 nm usually 100.05 nm", "1.12 – 3.24 nm usually 2.18 nm",
+    "97.34 – 102.66 nm usually 100.00 nm", "1.14 – 3.26 nm usually 2.20 nm",
+  ]
+
+  tab.click("Maintenance")
+  expect tab.is_visible("Started Baseline 2") and tab.count(css(".work button")) == 0
+}
+
+test "a baseline that was started by mistake can be taken back, and the old limits apply again" {
+  var log = accepted_log()
+  add_daily(edit log, [wafer_of(110)])
+  log.add_maintenance(morning_of(11), :cleaning, starts_baseline: true)
+  tab = open_with(log)
+  tab.click("Maintenance")
+  for (answer, warnings) in [("Cancel", 0), ("Remove", 1)] {
+    tab.click("Remove Cleaning, Mar 11, 2021")
+    tab.click(css("dialog button", text: answer))
+    expect tab.count(css(".finding")) == warnings
+  }
+
+  expect tab.is_visible("No maintenance has been logged.")
+}
+
+test "an empty log's table says so" {
+  expect open_with(Logbook()).is_visible("No wafers have been logged.")
+}

@@ -19,7 +19,7 @@ h1 { margin: 0 auto 0 0; font-size: 1.25rem; }
 
 @media (width < 40rem) {
   h1 { flex: 1; font-size: 1rem; }
-  .actions { flex-basis: 100%; }
+  .actions { flex-basis: 100%; order: 1; }
   .actions button { flex: 1; }
 }
 

@@ -1,14 +1,20 @@
 // A lab log that turns daily film thickness checks into control charts.
 import icons { Icon }
 import messages { translate }
+import widgets/dialog
+import widgets/menus { Menu, MenuItem }
 import widgets/toasts
 import widgets/tooltips
 import ./board { Board }
 import ./dialogs { Dialogs }
+import ./files_sheet
 import ./history { History }
 import ./lab
 import ./status { Status }
 import ./warnings { Warnings }
+
+// Erasing or restoring the whole log is the one way to lose accepted limits, so it needs a yes.
+claim before lab.replace_own_log(_) { dialog.confirm returned true }
 
 view Page() {
   <div class="page">
@@ -37,7 +43,19 @@ view Masthead() {
         <Icon name={icons.plus}/>{translate("Log a wafer")}
       </button>
     </div>
+    <MoreMenu/>
   </header>
+}
+
+view MoreMenu() {
+  <Menu class="icon" aria-label={translate("More")}>
+    view label() { <Icon name={icons.ellipsis}/> }
+    <MenuItem on.click={dialogs.open(:files)}>{translate("Backup and spreadsheets")}</MenuItem>
+    if not lab.is_example {
+      <MenuItem on.click={lab.show_example()}>{translate("See the example")}</MenuItem>
+      <MenuItem on.click={files_sheet.erase_log()}>{translate("Erase the log…")}</MenuItem>
+    }
+  </Menu>
 }
 
 view Notices() {

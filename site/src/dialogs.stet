@@ -3,6 +3,7 @@ import widgets/dialog
 import ./accept_form { AcceptForm }
 import ./entry_form { EntryForm }
 import ./entry_sheet { EntrySheet }
+import ./files_sheet { FilesSheet }
 import ./lab
 import ./maintenance_form { MaintenanceForm }
 import ./rules/entry { Entry }
@@ -12,6 +13,7 @@ pub type Dialog =
   | entry(number: Int)
   | correct(Entry)
   | maintenance
+  | files
   | accept(baseline: Size)
 
 var current: Dialog? = none
@@ -38,6 +40,7 @@ pub view Dialogs() {
         on.close={open(:entry(entry.number))}
       />
       :maintenance => <MaintenanceForm on.close={close()}/>
+      :files => <FilesSheet on.close={close()}/>
       :accept(index) => if lab.periods.get(index) is some(period) {
         <AcceptForm key={period.index} period={period} on.close={close()}/>
       }

@@ -21,7 +21,8 @@ pub live has_save_failed = @saved.has_failed
 var example = example_log(local_today())
 pub var is_example = not @has_own_log
 
-pub live log = if @is_example { @example } else { @saved.value }
+pub live own_log = @saved.value
+pub live log = if @is_example { @example } else { @own_log }
 pub live periods = review(@log)
 pub live findings = findings_of(@periods)
 pub live flags = flags_of(@findings)
@@ -35,6 +36,16 @@ pub fn change<R: Owned, E>(make_change: pure fn(edit Logbook) -> R fails E) -> R
 }
 
 pub fn show_own_log() { @is_example = false }
+
+pub fn show_example() {
+  @example = example_log(@today)
+  @is_example = true
+}
+
+pub fn replace_own_log(replacement: Logbook) {
+  @saved.set(replacement)
+  show_own_log()
+}
 
 // A lab's computer may keep the page open for weeks.
 task follow_the_date {

@@ -1,0 +1,123 @@
+// Getting the log out of the browser and back in. A file always goes into the person's own log,
+// even while the example is showing.
+import browser
+import icons { Icon }
+import messages { translate }
+import uploads { FileButton }
+import widgets/dialog
+import ./lab
+import ./rules/logbook { Logbook }
+import ./rules/transfer { ImportProblem }
+
+table Say                    | text: Literal? {
+  not_csv(line: Int)         | `Line {line} can''t be read as CSV, so nothing was imported.`
+  missing_column(name: Text) | `The file has no column named “{name}”, so nothing was imported.`
+  bad_date(line: Int)        | `Line {line} needs a date such as 2026-03-09, and not in the future. Nothing was imported.`
+  bad_thickness(line: Int)   | `Line {line} needs five thicknesses in nm, with up to two decimals. Nothing was imported.`
+  add(count: Int)            | `Add {count, plural, one {# wafer} other {# wafers}} to your log?`
+  replace(count: Int)        | `Replace your log with this backup of {count, plural, one {# wafer} other {# wafers}}?`
+}
+
+Say is translated
+
+fn explain(problem: ImportProblem) -> Text {
+  match problem {
+    :not_csv(line) => say(:not_csv(line))
+    :missing_column(name) => say(:missing_column(name))
+    :bad_date(line) => say(:bad_date(line))
+    :bad_thickness(line) => say(:bad_thickness(line))
+  }
+}
+
+pub view FilesSheet(on.close) {
+  var problem: Text? = none
+
+  fn refuse(reason: Str) { @problem = reason }
+
+  action import_wafers(file: File) {
+    skip if running
+
+    @problem = none
+    text = await Files.read_text(file)
+      else return refuse(translate("Save the file as “CSV UTF-8”, and try again."))
+    rows = transfer.from_csv(text, lab.today) catch e { return refuse(explain(e)) }
+    count = transfer.new_rows(lab.own_log, rows).size
+    if count == 0 { return refuse(translate("That file has no new wafers.")) }
+    if not await dialog.confirm(say(:add(count)), accept: translate("Add")) { return }
+
+    lab.show_own_log()
+    lab.change(log => transfer.add_rows(edit log, rows))
+    await on.close()
+  }
+
+  action restore(file: File) {
+    skip if running
+
+    @problem = none
+    log = transfer.from_backup(await Files.read_text(file) else "")
+      else return refuse(translate("That file isn't a backup from this page."))
+    if await replace_if_sure(log, say(:replace(log.entries.size)), translate("Replace")) {
+      await on.close()
+    }
+  }
+
+  <dialog.Dialog aria-labelledby="files-title" on.close={on.close()}>
+    <div class="stack">
+      <h2 id="files-title">{translate("Backup and spreadsheets")}</h2>
+      <p>
+        {translate(
+          "Your log is kept only in this browser. A backup has all of it, including baselines and maintenance."
+        )}
+      </p>
+      <div class="row">
+        <button on.click={download(transfer.to_backup(lab.log), "json")}>
+          <Icon name={icons.download}/>{translate("Download a backup")}
+        </button>
+        <FileButton accept=".json" multiple={false} on.files={for file in value { restore(file) }}>
+          <Icon name={icons.upload}/>{translate("Restore a backup")}
+        </FileButton>
+      </div>
+      <p>
+        {translate(
+          "A spreadsheet has just the wafers. It needs these columns, though the last two can be left out:"
+        )}
+        " " <code>"date,center,top,right,bottom,left,operator,note"</code>
+      </p>
+      <div class="row">
+        <button on.click={download(transfer.to_csv(lab.log), "csv")}>
+          <Icon name={icons.download}/>{translate("Export CSV")}
+        </button>
+        <FileButton
+          accept=".csv,.tsv,.txt"
+          multiple={false}
+          on.files={for file in value { import_wafers(file) }}
+        >
+          <Icon name={icons.upload}/>{translate("Import CSV")}
+        </FileButton>
+      </div>
+      if @problem is some(problem) { <p class="alert danger" role="alert">{problem}</p> }
+      <div class="row"><button class="end" on.click={on.close()}>{translate("Close")}</button></div>
+    </div>
+  </dialog.Dialog>
+}
+
+fn download(text: Str, extension: Str) {
+  name = if lab.is_example { "example" } else { "test-wafers" }
+  Files.download(File([text], "{name}-{lab.today}.{extension}"))
+}
+
+fn replace_if_sure(log: Logbook, question: Str, yes: Str) -> ignorable Bool {
+  detail = translate("The wafers, baselines and maintenance that it has now will be lost.")
+  if not await dialog.confirm(question, detail: detail, accept: yes, is_destructive: true) {
+    return false
+  }
+
+  lab.replace_own_log(log)
+  true
+}
+
+pub action erase_log() {
+  skip if running
+
+  await replace_if_sure(Logbook(), translate("Erase your whole log?"), translate("Erase"))
+}

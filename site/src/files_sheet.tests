@@ -1,0 +1,77 @@
+import test_tabs { BrowserTab, css, open_tab }
+import ./helpers { open_with }
+import ./rules/samples { accepted_log }
+
+with test_tabs
+
+fn open_sheet(tab: BrowserTab) {
+  tab.click("More")
+  tab.click("Backup and spreadsheets")
+}
+
+fn choose(tab: BrowserTab, extension: Str, text: Str) {
+  tab.add_file("log.{extension}", "text/plain", text.bytes)
+  tab.type(css("input[accept^='.{extension}']"), "log.{extension}")
+}
+
+test "a backup takes the log and its limits to another computer" {
+  tab = open_with(accepted_log())
+  open_sheet(tab)
+  tab.click("Download a backup")
+  backup = tab.downloads()[0]
+  expect backup.name == "test-wafers-2027-03-01.json"
+
+  other = open_tab("/", browser: "laptop")
+  open_sheet(other)
+  choose(other, "json", backup.text())
+  other.click("Replace")
+  expect other.texts(css("text.limit")) == ["102.66", "97.34", "3.26", "1.14"]
+}
+
+test "a spreadsheet goes into the real log, and only once" {
+  tab = open_tab("/")
+  file = "date,center,top,right,bottom,left\n2027-02-01,101,100,100,100,100\n"
+  open_sheet(tab)
+  choose(tab, "csv", file)
+  expect tab.is_visible("Add 1 wafer to your log?")
+  tab.click("Add")
+  expect tab.texts(css(".read-out")) == ["#1 · Feb 1"]
+
+  open_sheet(tab)
+  choose(tab, "csv", file)
+  expect tab.is_visible("That file has no new wafers.")
+}
+
+test "a wrong file is explained, and changes nothing" {
+  tab = open_with(accepted_log())
+  open_sheet(tab)
+  choose(tab, "json", `{}`)
+  expect tab.is_visible("That file isn't a backup from this page.")
+  choose(
+    tab,
+    "csv",
+    "date,center,top,right,bottom,left\n2027-02-01,1,1,1,1,1\n2027-02-02,1,x,1,1,1",
+  )
+  expect tab.has_text(css("dialog .alert"), "Line 3 needs five thicknesses")
+  expect tab.count(css(".column")) == 10
+}
+
+test "the log is erased only after a yes" {
+  tab = open_with(accepted_log())
+  for (answer, wafers) in [("Cancel", 10), ("Erase", 0)] {
+    tab.click("More")
+    tab.click("Erase the log…")
+    tab.click(answer)
+    tab.reload()
+    expect tab.count(css(".column")) == wafers
+  }
+}
+
+test "looking at the example leaves the real log alone" {
+  tab = open_with(accepted_log())
+  tab.click("More")
+  tab.click("See the example")
+  expect tab.count(css(".column")) == 60
+  tab.click("Back to your log")
+  expect tab.count(css(".column")) == 10
+}

@@ -16,6 +16,8 @@
 html, body { background: light-dark(#f3f4f9, var(--sidebar)); }
 
 .panel {
+  --background: var(--card);
+
   display: flex;
   flex-direction: column;
   gap: 0.75rem;
@@ -36,4 +38,4 @@ dialog.roomy { width: min(44rem, 100vw - 1.5rem); max-width: none; }
 .figures dd { margin: 0; font-size: 1.125rem; font-weight: 600; font-variant-numeric: tabular-nums; }
 .figures dd small { display: block; color: var(--muted-foreground); font-size: 0.75rem; font-weight: 400; }
 
-.badges { display: flex; flex-wrap: wrap; gap: 0.25rem; }
+.badges { display: inline-flex; flex-wrap: wrap; gap: 0.25rem; margin-inline-end: 0.25rem; }

@@ -48,7 +48,7 @@ view Masthead() {
 }
 
 view MoreMenu() {
-  <Menu class="icon" aria-label={translate("More")}>
+  <Menu class="icon more" aria-label={translate("More")}>
     view label() { <Icon name={icons.ellipsis}/> }
     <MenuItem on.click={dialogs.open(:files)}>{translate("Backup and spreadsheets")}</MenuItem>
     if not lab.is_example {

@@ -1,5 +1,7 @@
 .read-out { margin-inline-end: auto; font-variant-numeric: tabular-nums; }
 
+.empty { min-height: 18rem; align-content: center; justify-content: center; }
+
 /* The margins hold the axis on the left, and the limits' values on the right. */
 .plots { position: relative; margin-inline: 2.5rem 2.75rem; }
 

@@ -26,26 +26,44 @@ pub view Board() {
       }
       if lab.charted.size > spotlight.frame_sizes[0] { <FramePicker/> }
     </header>
-    <div class="plots" on.pointerleave={@pointed_at = none}>
-      <Lane/>
-      <TitledChart drawn={[:average]} hint={translate("of the five spots")}/>
-      <TitledChart drawn={[:spread]} hint={translate("thickest spot less thinnest")}/>
-      <TitledChart drawn={[:center, :edge]} hint={translate("average of the four outer spots")}/>
-      <DateAxis timeline={@timeline}/>
-      for slot in @slots key slot.entry.number {
-        <div
-          class="column"
-          data-entry={slot.entry.number}
-          style.left="{slot.x}%"
-          style.width="{@timeline.slot_width}%"
-          on.pointerenter={@pointed_at = slot.entry.number}
-          on.click={dialogs.open(:entry(slot.entry.number))}
-        ></div>
-      }
-      for pin in @timeline.pins { <PinMark pin={pin}/> }
-    </div>
-    <Legend/>
+    if @slots.is_empty() { <NothingYet/> } else { <Plots/><Legend/> }
   </section>
+}
+
+view Plots() {
+  <div class="plots" on.pointerleave={@pointed_at = none}>
+    <Lane/>
+    <TitledChart drawn={[:average]} hint={translate("of the five spots")}/>
+    <TitledChart drawn={[:spread]} hint={translate("thickest spot less thinnest")}/>
+    <TitledChart drawn={[:center, :edge]} hint={translate("average of the four outer spots")}/>
+    <DateAxis timeline={@timeline}/>
+    for slot in @slots key slot.entry.number {
+      <div
+        class="column"
+        data-entry={slot.entry.number}
+        style.left="{slot.x}%"
+        style.width="{@timeline.slot_width}%"
+        on.pointerenter={@pointed_at = slot.entry.number}
+        on.click={dialogs.open(:entry(slot.entry.number))}
+      ></div>
+    }
+    for pin in @timeline.pins { <PinMark pin={pin}/> }
+  </div>
+}
+
+view NothingYet() {
+  <div class="empty">
+    <Icon name={icons.chart_line}/>
+    <p>
+      {translate(
+        "The charts begin with your first wafer. If you have earlier ones in a spreadsheet, bring them in."
+      )}
+    </p>
+    <div class="row">
+      <button on.click={dialogs.open(:new_entry)}>{translate("Log the first wafer")}</button>
+      <button on.click={dialogs.open(:files)}>{translate("Open a file")}</button>
+    </div>
+  </div>
 }
 
 view FramePicker() {

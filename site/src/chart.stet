@@ -1,4 +1,5 @@
 // One chart. It's drawn in percentages, so it fits any width without stretching its text.
+import locale
 import ./rules/plot { Level, Scale, Series }
 import ./rules/standard { Warning }
 import ./rules/timeline { Band, Timeline }
@@ -90,7 +91,7 @@ view Trace(band: Band, series: Series, scale: Scale, highlighted: Warning?) {
 pub view DateAxis(timeline: Timeline) {
   <div class="dates" aria-hidden="true">
     for slot in timeline.dated_slots() key slot.entry.number {
-      <span style.left="{slot.x}%">{words.day(slot.entry.date)}</span>
+      <span style.left="{slot.x}%">{locale.date(slot.entry.date, :month_and_day)}</span>
     }
   </div>
 }

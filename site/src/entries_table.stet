@@ -68,7 +68,7 @@ pub view EntriesTable() {
     row => "{row.number}",
     columns(),
     @query,
-    default_sort: "-date,-number",
+    default_sort: "-number",
     on.query: @query = value,
   )
 

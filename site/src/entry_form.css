@@ -15,7 +15,7 @@ small { text-align: center; }
   mask: radial-gradient(circle at 50% 100%, transparent 7px, #000 8px);
 }
 
-.wafer label { min-width: 0; color: #fff; text-align: center; }
+.wafer label { display: block; min-width: 0; color: #fff; text-align: center; }
 .wafer input { width: 100%; padding-inline: 0.25rem; background: var(--card); color: var(--foreground); outline-color: #fff; text-align: center; }
 
 .spot-center { grid-area: center; }

@@ -1,5 +1,5 @@
-// Getting the log out of the browser and back in. A file always goes into the person's own log,
-// even while the example is showing.
+// Getting the log out of the browser and back in. It's always the person's own log, even
+// while the example is showing.
 import browser
 import icons { Icon }
 import messages { translate }
@@ -70,7 +70,10 @@ pub view FilesSheet(on.close) {
         )}
       </p>
       <div class="row">
-        <button on.click={download(transfer.to_backup(lab.log), "json")}>
+        <button
+          disabled={not lab.has_own_log}
+          on.click={download(transfer.to_backup(lab.own_log), "json")}
+        >
           <Icon name={icons.download}/>{translate("Download a backup")}
         </button>
         <FileButton accept=".json" multiple={false} on.files={for file in value { restore(file) }}>
@@ -84,7 +87,7 @@ pub view FilesSheet(on.close) {
         " " <code>"date,center,top,right,bottom,left,operator,note"</code>
       </p>
       <div class="row">
-        <button on.click={download(transfer.to_csv(lab.log), "csv")}>
+        <button on.click={download(transfer.to_csv(lab.own_log), "csv")}>
           <Icon name={icons.download}/>{translate("Export CSV")}
         </button>
         <FileButton
@@ -102,8 +105,7 @@ pub view FilesSheet(on.close) {
 }
 
 fn download(text: Str, extension: Str) {
-  name = if lab.is_example { "example" } else { "test-wafers" }
-  Files.download(File([text], "{name}-{lab.today}.{extension}"))
+  Files.download(File([text], "test-wafers-{lab.today}.{extension}"))
 }
 
 fn replace_if_sure(log: Logbook, question: Str, yes: Str) -> ignorable Bool {

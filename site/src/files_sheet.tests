@@ -72,6 +72,11 @@ test "looking at the example leaves the real log alone" {
   tab.click("More")
   tab.click("See the example")
   expect tab.count(css(".column")) == 60
+  open_sheet(tab)
+  tab.click("Export CSV")
+  expect tab.downloads()[0].text().lines().size == 11
+  tab.click("Close")
+
   tab.click("Back to your log")
   expect tab.count(css(".column")) == 10
 }

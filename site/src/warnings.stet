@@ -52,8 +52,13 @@ pub view Warnings() {
 view FindingCard(finding: Finding) {
   live is_open = spotlight.finding?.id == finding.id
 
+  fn toggle() {
+    spotlight.toggle(finding)
+    Window.scroll_into_view("finding-{finding.id}")
+  }
+
   <li id="finding-{finding.id}" class="finding" class.open={@is_open}>
-    <button class="plain heading" aria-expanded={@is_open} on.click={spotlight.toggle(finding)}>
+    <button class="plain heading" aria-expanded={@is_open} on.click={toggle()}>
       <PatternIcon pattern={finding.warning.pattern}/>
       <span>
         <strong>{words.warning_name(finding.warning)}</strong>

@@ -62,8 +62,11 @@ view Notices() {
   if lab.is_example {
     <p class="example">
       <span>
-        {translate("This is an example log. Try anything you like, since nothing here is saved.")}
+        {translate(
+          "This is an example, and isn't saved. Its machine is drifting: try a cleaning, and then more wafers."
+        )}
       </span>
+      <button class="link" on.click={lab.extend_example()}>{translate("Simulate a wafer")}</button>
       <button class="link" on.click={lab.show_own_log()}>
         if lab.has_own_log {
           {translate("Back to your log")}

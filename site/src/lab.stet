@@ -2,7 +2,7 @@
 import locale
 import storage
 import time { Date }
-import ./rules/example { example_log }
+import ./rules/example { example_log, simulate_wafer }
 import ./rules/findings { findings_of, flags_of }
 import ./rules/logbook { Logbook }
 import ./rules/review { review }
@@ -41,6 +41,8 @@ pub fn show_example() {
   @example = example_log(@today)
   @is_example = true
 }
+
+pub fn extend_example() { simulate_wafer(edit @example, @today) }
 
 pub fn replace_own_log(replacement: Logbook) {
   @saved.set(replacement)

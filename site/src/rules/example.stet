@@ -8,6 +8,7 @@ import ./wafer { Nm, Thickness, Wafer }
 // This seed was picked for telling the story below clearly.
 const seed = 94
 const wafer_count = 61
+const maintenance_count = 2
 const operators: List<Text> = ["Minji", "Jiho", "Seoyeon", "Doyun", "Haeun"]
 
 // These are the numbers of the wafers at which something happens.
@@ -28,6 +29,14 @@ pub fn example_log(today: Date) -> Logbook {
 
   add_history(edit log, days) catch _ { panic("the example breaks the log's rules") }
   log
+}
+
+// What the made-up machine coats next. Its center goes on thickening until someone logs more work.
+pub fn simulate_wafer(edit log: Logbook, today: Date) {
+  number = log.entries.size + 1
+  is_mended = log.maintenance().any(done => done.id > maintenance_count)
+  var rng = random.stream(seed, number)
+  log.add_entry(today, coat(if is_mended { first_after_cleaning } else { number }, edit rng))
 }
 
 fn add_history(edit log: Logbook, days: [Date]) {

@@ -15,6 +15,9 @@
 
 html, body { background: light-dark(#f3f4f9, var(--sidebar)); }
 
+/* Korean is otherwise broken in the middle of a word. */
+:lang(ko) { word-break: keep-all; }
+
 .panel {
   --background: var(--card);
 

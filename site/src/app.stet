@@ -1,6 +1,8 @@
 // A lab log that turns daily film thickness checks into control charts.
 import icons { Icon }
+import locale
 import messages { translate }
+import site
 import widgets/dialog
 import widgets/menus { Menu, MenuItem }
 import widgets/toasts
@@ -12,6 +14,8 @@ import ./history { History }
 import ./lab
 import ./status { Status }
 import ./warnings { Warnings }
+
+const config = site.Config { base: "./" }
 
 // Erasing or restoring the whole log is the one way to lose accepted limits, so it needs a yes.
 claim before lab.replace_own_log(_) { dialog.confirm returned true }
@@ -35,6 +39,7 @@ view Masthead() {
   <header class="masthead">
     <span class="logo" aria-hidden="true"></span>
     <h1>{translate("Daily Test Wafer Chart")}</h1>
+    <OtherLanguage/>
     <div class="actions">
       <button on.click={dialogs.open(:maintenance)}>
         <Icon name={icons.sparkles}/>{translate("Log maintenance")}
@@ -45,6 +50,15 @@ view Masthead() {
     </div>
     <MoreMenu/>
   </header>
+}
+
+// The build writes a document for each language, and there's no server to choose between them.
+view OtherLanguage() {
+  if locale.language() == "ko" {
+    <a href="index.html" lang="en">"English"</a>
+  } else {
+    <a href="index.ko.html" lang="ko">"한국어"</a>
+  }
 }
 
 view MoreMenu() {

@@ -38,7 +38,9 @@ view Plots() {
     <TitledChart drawn={[:center, :edge]} hint={translate("average of the four outer spots")}/>
     <DateAxis timeline={@timeline}/>
     for slot in @slots key slot.entry.number {
+      // The keyboard opens an entry from the table, or from a warning.
       <div
+        role="presentation"
         class="column"
         data-entry={slot.entry.number}
         style.left="{slot.x}%"

@@ -52,12 +52,13 @@ view Masthead() {
   </header>
 }
 
-// The build writes a document for each language, and there's no server to choose between them.
+// The build writes a document for each language. A plain host goes by its name, and Stet's own by
+// `lang`.
 view OtherLanguage() {
   if locale.language() == "ko" {
-    <a href="index.html" lang="en">"English"</a>
+    <a href="index.html?lang=en" lang="en">"English"</a>
   } else {
-    <a href="index.ko.html" lang="ko">"한국어"</a>
+    <a href="index.ko.html?lang=ko" lang="ko">"한국어"</a>
   }
 }
 

@@ -1,4 +1,7 @@
 import test_tabs { css, open_tab }
+import ./helpers { log_wafer, open_with }
+import ./rules/logbook { Logbook }
+import ./rules/samples { add_daily, morning_of, settled_wafers, wafer_of }
 
 with test_tabs
 
@@ -13,4 +16,47 @@ test "the example drifts until it's cleaned, and then settles under new limits" 
   tab.click("Set limits")
   tab.click("Accept limits")
   expect tab.texts(css(".banner h2")) == ["Only ordinary scatter"]
+}
+
+test "the page fits a phone" {
+  tab = open_tab("/")
+  tab.resize(360, 740)
+  for records in ["Baselines", "Maintenance"] {
+    expect not tab.overflows_horizontally(css("html"))
+    tab.click(records)
+  }
+
+  tab.click("Log a wafer")
+  expect not tab.overflows_horizontally(css("html"))
+    and not tab.overflows_horizontally(css("dialog"))
+}
+
+test "a link leads to the Korean page" {
+  tab = open_tab("/")
+  tab.click("한국어")
+  expect tab.is_visible("웨이퍼 기록")
+  tab.click("English")
+  expect tab.is_visible("Log a wafer")
+}
+
+test "a log of 2,000 wafers and 50 baselines opens, and takes another wafer" {
+  set_time_limit(120s)
+  var log = Logbook()
+  for index in 0..50 {
+    if index > 0 {
+      log.add_maintenance(morning_of(40 * index + 1), :cleaning, starts_baseline: true)
+    }
+
+    add_daily(edit log, settled_wafers(32) + List.filled(8, wafer_of(101)))
+    log.accept(index, log.entries_of(index)[..20])
+  }
+
+  tab = open_with(log)
+  log_wafer(tab, "101 102 101 100 101")
+  expect tab.count(css(".finding")) == 50 and tab.count(css(".culprit")) == 9
+}
+
+test "random use doesn't break the page" {
+  set_time_limit(120s)
+  open_tab("/").run_random_steps(80)
 }

@@ -1,6 +1,55 @@
-import test_tabs { css, open_tab }
+import test_tabs { BrowserTab, css, open_tab }
+import ./helpers { open_with }
+import ./rules/samples { accepted_log, add_daily, morning_of, wafer_of }
+import ./rules/wafer { Wafer }
 
 with test_tabs
+
+fn percent(tab: BrowserTab, selector: Str, attribute: Str) -> F64 {
+  written = tab.attribute(css(selector), attribute) else panic("it has no such attribute")
+  written.replace("%", "").to_float() else panic("that isn't a percentage")
+}
+
+// Reads a point's value off the chart as a person would, by the first and last numbers on its axis.
+fn plotted(tab: BrowserTab, chart: Str, selector: Str, attribute: Str) -> Text {
+  svg = ".chart[aria-label='{chart}']"
+  ticks = tab.texts(css("{svg} .tick")).filter_map(text => text.to_float())
+  low = percent(tab, "{svg} > text:first-of-type", "y")
+  high = percent(tab, "{svg} > text:last-of-type", "y")
+  share = (percent(tab, "{svg} {selector}", attribute) - low) / (high - low)
+  (ticks[0] + share * (ticks[ticks.size - 1] - ticks[0])).to_fixed(2)
+}
+
+test "every point, limit and cleaning is drawn where its numbers say" {
+  var log = accepted_log()
+  add_daily(edit log, [Wafer { ..wafer_of(100), center: 105 }])
+  log.add_maintenance(morning_of(11), :cleaning)
+  tab = open_with(log)
+
+  last = ".dot[data-entry='11']"
+  expect plotted(tab, "Average", last, "cy") == "101.00"
+  expect plotted(tab, "Spread", last, "cy") == "6.10"
+  expect plotted(tab, "Center, Edge", "[data-series=center] {last}", "cy") == "105.00"
+  expect plotted(tab, "Center, Edge", "[data-series=edge] {last}", "cy") == "100.00"
+
+  rails = [".rail.upper", ".rail.middle", ".rail.lower"]
+  expect rails.map(rail => plotted(tab, "Average", rail, "y1")) == ["102.66", "100.00", "97.34"]
+  expect rails.map(rail => plotted(tab, "Spread", rail, "y1")) == ["3.26", "2.20", "1.14"]
+
+  expect tab.count(css(".dot.outlier")) == 1
+    and tab.count(css("[data-series=spread] .outlier")) == 1
+  expect tab.count(css("[aria-label=Average] rect.settled")) == 10
+  pin = tab.bounding_box(css(".pin"))
+  expect tab.bounding_box(css("[data-series=edge] [data-entry='10']")).x < pin.x
+  expect pin.x < tab.bounding_box(css("[data-series=edge] {last}")).x
+}
+
+test "pointing at a wafer reads out its figures" {
+  tab = open_with(accepted_log())
+  tab.hover(css(".column[data-entry='3']"))
+  expect tab.texts(css(".read-out")) == ["#3 · Mar 3, 2021"]
+  expect tab.texts(css(".figure"))[..2] == ["Average 100.50 nm", "Spread 2.00 nm"]
+}
 
 test "the example's wafers are charted, but not the one that's struck out" {
   tab = open_tab("/")

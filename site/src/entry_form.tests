@@ -101,6 +101,9 @@ test "a wafer that couldn't be saved isn't said to be logged" {
   log_wafer(tab, "100 100 100 100 100")
   expect tab.is_visible("This browser couldn't save the latest change.")
   expect not tab.is_visible("Logged wafer #1.")
+
+  // It's still on the page, so a backup can rescue it.
+  expect tab.count(css(".column")) == 1
 }
 
 test "a damaged log is reported, and isn't hidden behind the example" {

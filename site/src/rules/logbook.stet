@@ -74,6 +74,8 @@ pub fn Logbook.entries_of(self, index: Size) -> List<Entry> {
     if entry.struck_because is none and @is_in_baseline(index, entry) { result.has(entry) }
   }
 
+  claim result.size
+    == @entries.count(entry => entry.struck_because is none and @is_in_baseline(index, entry))
   claim every i in 1..result.size { not result[i].is_before(result[i - 1]) }
 
   // Each of them comes after the start of every earlier baseline, and before that of every later
@@ -174,9 +176,10 @@ pub fn Logbook.remove_maintenance(edit self, id: Int) {
 pub fn Logbook.accept(edit self, index: Size, settled: [Entry]) {
   claim if fails { identical(self, old self) }
   claim if succeeds {
-    @baselines[index].standard is some(standard)
+    settled.size >= 10
+      and @baselines[index].standard is some(standard)
+      and standard == Standard.trial(settled)
       and standard.warnings(settled).is_empty()
-      and settled.size >= 10
   }
 
   if index >= @baselines.size { fail Refusal.missing }

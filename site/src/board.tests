@@ -1,6 +1,7 @@
 import test_tabs { BrowserTab, css, open_tab }
 import ./helpers { open_with }
-import ./rules/samples { accepted_log, add_daily, morning_of, wafer_of }
+import ./rules/logbook { Logbook }
+import ./rules/samples { accepted_log, add_daily, morning_of, settled_wafers, wafer_of }
 import ./rules/wafer { Wafer }
 
 with test_tabs
@@ -31,6 +32,8 @@ test "every point, limit and cleaning is drawn where its numbers say" {
   expect plotted(tab, "Spread", last, "cy") == "6.10"
   expect plotted(tab, "Center, Edge", "[data-series=center] {last}", "cy") == "105.00"
   expect plotted(tab, "Center, Edge", "[data-series=edge] {last}", "cy") == "100.00"
+  expect ["y1", "y2"].map(end => plotted(tab, "Average", ".join:last-of-type", end))
+    == ["99.50", "101.00"]
 
   rails = [".rail.upper", ".rail.middle", ".rail.lower"]
   expect rails.map(rail => plotted(tab, "Average", rail, "y1")) == ["102.66", "100.00", "97.34"]
@@ -42,6 +45,16 @@ test "every point, limit and cleaning is drawn where its numbers say" {
   pin = tab.bounding_box(css(".pin"))
   expect tab.bounding_box(css("[data-series=edge] [data-entry='10']")).x < pin.x
   expect pin.x < tab.bounding_box(css("[data-series=edge] {last}")).x
+}
+
+test "the center and the edge each have a line at their own usual thickness" {
+  var log = Logbook()
+  add_daily(edit log, settled_wafers(10)
+    .map(wafer => Wafer { ..wafer, center: wafer.center + 0.5 }))
+  log.accept(0, log.entries_of(0))
+  tab = open_with(log)
+  expect plotted(tab, "Center, Edge", "[data-series=center] .rail", "y1") == "100.50"
+  expect plotted(tab, "Center, Edge", "[data-series=edge] .rail", "y1") == "100.00"
 }
 
 test "pointing at a wafer reads out its figures" {

@@ -43,6 +43,15 @@ test "the eighth wafer of a run raises it, and just those eight are ringed on th
   expect tab.count(css(".halo")) == 0
 }
 
+test "a run below is measured from the middle line, and its bars point left" {
+  var log = accepted_log()
+  add_daily(edit log, [wafer_of(100)] + List.filled(8, wafer_of(98)))
+  tab = open_with(log)
+  expect tab.is_visible("These 8 wafers in a row are below the usual 100.00 nm.")
+  expect tab.texts(css(".shift")) == ["Center −2.00 nm", "Edge −2.00 nm"]
+  expect tab.count(css(".shift .thinner[x='0%'][width='50%']")) == 2
+}
+
 test "a steady fall is named, though it never leaves the limits" {
   var log = accepted_log()
   add_daily(edit log, List.filled_by(6, i => wafer_of(102.5 - Nm(i))))

@@ -38,7 +38,19 @@ dialog.roomy { width: min(44rem, 100vw - 1.5rem); max-width: none; }
 
 .figures { display: flex; flex-wrap: wrap; gap: 0.5rem 1.5rem; margin: 0; }
 .figures dt { color: var(--muted-foreground); font-size: 0.8125rem; font-weight: 400; }
-.figures dd { margin: 0; font-size: 1.125rem; font-weight: 600; font-variant-numeric: tabular-nums; }
-.figures dd small { display: block; color: var(--muted-foreground); font-size: 0.75rem; font-weight: 400; }
+
+.figures dd {
+  margin: 0;
+  font-size: 1.125rem;
+  font-weight: 600;
+  font-variant-numeric: tabular-nums;
+}
+
+.figures dd small {
+  display: block;
+  color: var(--muted-foreground);
+  font-size: 0.75rem;
+  font-weight: 400;
+}
 
 .badges { display: inline-flex; flex-wrap: wrap; gap: 0.25rem; margin-inline-end: 0.25rem; }

@@ -16,7 +16,18 @@ h1 { margin: 0 auto 0 0; font-size: 1.25rem; }
 .actions { display: flex; gap: 0.5rem; }
 .actions button:not(.primary), .more { border: 1px solid var(--border); background: var(--card); }
 
-.example { display: flex; flex-wrap: wrap; gap: 0 0.75rem; align-items: center; justify-content: center; margin: 0; padding: 0.375rem 1rem; border-radius: 0.625rem; background: color-mix(in srgb, var(--primary) 12%, transparent); text-align: center; }
+.example {
+  display: flex;
+  flex-wrap: wrap;
+  gap: 0 0.75rem;
+  align-items: center;
+  justify-content: center;
+  margin: 0;
+  padding: 0.375rem 1rem;
+  border-radius: 0.625rem;
+  background: color-mix(in srgb, var(--primary) 12%, transparent);
+  text-align: center;
+}
 
 @media (width < 40rem) {
   h1 { flex: 1; font-size: 1rem; }

@@ -56,9 +56,13 @@ view Masthead() {
 // `lang`.
 view OtherLanguage() {
   if locale.language() == "ko" {
-    <a href="index.html?lang=en" lang="en">"English"</a>
+    <a class="button ghost" href="index.html?lang=en" lang="en" data-tip="English">
+      <Icon name={icons.globe}/>"EN"
+    </a>
   } else {
-    <a href="index.ko.html?lang=ko" lang="ko">"한국어"</a>
+    <a class="button ghost" href="index.ko.html?lang=ko" lang="ko" data-tip="한국어">
+      <Icon name={icons.globe}/>"KO"
+    </a>
   }
 }
 

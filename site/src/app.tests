@@ -33,9 +33,9 @@ test "the page fits a phone" {
 
 test "a link leads to the Korean page" {
   tab = open_tab("/")
-  tab.click("한국어")
+  tab.click("KO")
   expect tab.is_visible("웨이퍼 기록")
-  tab.click("English")
+  tab.click("EN")
   expect tab.is_visible("Log a wafer")
 }
 

@@ -1,4 +1,9 @@
-.halves { display: grid; grid-template-columns: repeat(auto-fit, minmax(min(16rem, 100%), 1fr)); gap: 1.5rem; }
+.halves {
+  display: grid;
+  grid-template-columns: repeat(auto-fit, minmax(min(16rem, 100%), 1fr));
+  gap: 1.5rem;
+}
+
 small { text-align: center; }
 
 .wafer {
@@ -16,7 +21,15 @@ small { text-align: center; }
 }
 
 .wafer label { display: block; min-width: 0; color: #fff; text-align: center; }
-.wafer input { width: 100%; padding-inline: 0.25rem; background: var(--card); color: var(--foreground); outline-color: #fff; text-align: center; }
+
+.wafer input {
+  width: 100%;
+  padding-inline: 0.25rem;
+  background: var(--card);
+  color: var(--foreground);
+  outline-color: #fff;
+  text-align: center;
+}
 
 .spot-center { grid-area: center; }
 .spot-top { grid-area: top; }

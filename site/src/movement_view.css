@@ -1,4 +1,11 @@
-.movement { display: grid; grid-template-columns: 8.5rem minmax(0, 1fr); gap: 0.5rem 1rem; align-items: center; margin: 0; }
+.movement {
+  display: grid;
+  grid-template-columns: 8.5rem minmax(0, 1fr);
+  gap: 0.5rem 1rem;
+  align-items: center;
+  margin: 0;
+}
+
 figcaption { display: grid; gap: 0.375rem; margin: 0; color: inherit; font-size: 0.8125rem; }
 small { grid-column: 1 / -1; color: var(--muted-foreground); font-size: 0.75rem; }
 .verdict { line-height: 1.35; }
@@ -8,10 +15,30 @@ small { grid-column: 1 / -1; color: var(--muted-foreground); font-size: 0.75rem;
 
 .map { width: 100%; border-radius: 50%; }
 .map circle { filter: blur(7px); }
-.map text { fill: var(--foreground); font-size: 9px; font-weight: 600; text-anchor: middle; dominant-baseline: central; }
+
+.map text {
+  fill: var(--foreground);
+  font-size: 9px;
+  font-weight: 600;
+  text-anchor: middle;
+  dominant-baseline: central;
+}
+
 .disc { fill: var(--secondary); }
 .rim { fill: none; stroke: var(--input); stroke-width: 1.5; }
 
-.shift { display: flex; flex-wrap: wrap; justify-content: space-between; font-variant-numeric: tabular-nums; }
-.shift svg { width: 100%; height: 0.75rem; border: 1px solid var(--border); border-radius: 0.25rem; }
+.shift {
+  display: flex;
+  flex-wrap: wrap;
+  justify-content: space-between;
+  font-variant-numeric: tabular-nums;
+}
+
+.shift svg {
+  width: 100%;
+  height: 0.75rem;
+  border: 1px solid var(--border);
+  border-radius: 0.25rem;
+}
+
 .noise { fill: var(--input); opacity: 0.35; }

@@ -54,11 +54,12 @@ view FindingCard(finding: Finding) {
 
   fn toggle() {
     spotlight.toggle(finding)
+    await next_draw()
     Window.scroll_into_view("finding-{finding.id}")
   }
 
   <li id="finding-{finding.id}" class="finding" class.open={@is_open}>
-    <button class="plain heading" aria-expanded={@is_open} on.click={toggle()}>
+    <button class="plain heading" aria-expanded={@is_open} on.click={await toggle()}>
       <PatternIcon pattern={finding.warning.pattern}/>
       <span>
         <strong>{words.warning_name(finding.warning)}</strong>

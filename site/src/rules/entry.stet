@@ -22,11 +22,27 @@ pub type Work = cleaning | part_change | recipe_change | other
 
 pub data Maintenance { key id: Int, mark: Mark, work: Work, note: Text = "" }
 
-pub fn Entry.is_before(self, other: Entry) -> Bool {
-  @date < other.date or (@date == other.date and @number < other.number)
+// The timeline's order, as the claims state it. The code has comparisons of its own, so that a slip
+// in one of those can't change what's claimed.
+pub spec fn comes_before(entry: Entry, other: Entry) -> Bool {
+  if entry.date == other.date { entry.number < other.number } else { entry.date < other.date }
+}
+
+pub spec fn is_past(entry: Entry, mark: Mark) -> Bool {
+  if entry.date == mark.date { mark.after_entry < entry.number } else { mark.date < entry.date }
+}
+
+pub spec fn is_later(mark: Mark, other: Mark) -> Bool {
+  if mark.date == other.date {
+    other.after_entry < mark.after_entry
+  } else {
+    other.date < mark.date
+  }
 }
 
 pub fn Entry.is_after(self, mark: Mark) -> Bool {
+  claim result == is_past(self, mark)
+
   @date > mark.date or (@date == mark.date and @number > mark.after_entry)
 }
 

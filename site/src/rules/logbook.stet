@@ -1,7 +1,7 @@
 // The whole log of one machine, and every change that can be made to it.
 import json { Json }
 import time { Date }
-import ./entry { Entry, Maintenance, Mark, Work }
+import ./entry { Entry, Maintenance, Mark, Work, comes_before, is_later, is_past }
 import ./standard { Standard }
 import ./wafer { Wafer }
 
@@ -47,41 +47,60 @@ fn Baseline.starts_before(self, other: Baseline) -> Bool {
   ours.mark.is_before(theirs.mark)
 }
 
-pub fn Baseline.had_started(self, entry: Entry) -> Bool {
+fn Baseline.had_started(self, entry: Entry) -> Bool {
   cause = @cause else return true
   entry.is_after(cause.mark)
 }
 
 pub fn Logbook.new() -> Logbook { Logbook {} }
 
-pub fn Logbook.entry(self, number: Int) -> Entry? { @entries.get(number - 1) }
+pub fn Logbook.entry(self, number: Int) -> Entry? {
+  claim every entry in @entries { (result == entry) == (entry.number == number) }
 
-pub fn Logbook.is_in_baseline(self, index: Size, entry: Entry) -> Bool {
+  @entries.get(number - 1)
+}
+
+fn Logbook.is_in_baseline(self, index: Size, entry: Entry) -> Bool {
   require index < @baselines.size
 
   @baselines[index].had_started(entry)
     and (index + 1 == @baselines.size or not @baselines[index + 1].had_started(entry))
 }
 
+// The entry is past the start of this baseline and of each earlier one, and of no later one.
+pub spec fn belongs_to(entry: Entry, baselines: [Baseline], index: Int) -> Bool {
+  every i, baseline in baselines {
+    if baseline.cause is some(cause) { is_past(entry, cause.mark) == (i <= index) }
+  }
+}
+
+// No wafer falls between two baselines, or is in both.
+pub proof fn has_one_baseline(log: Logbook, entry: Entry) {
+  claim any index in 0..log.baselines.size {
+    every i in 0..log.baselines.size { belongs_to(entry, log.baselines, i) == (i == index) }
+  }
+
+  if log.baselines.find_last_where(baseline => baseline.had_started(entry)) is some(index) {
+    prove belongs_to(entry, log.baselines, index)
+  }
+}
+
 // The entries that count toward a baseline, oldest first.
 pub fn Logbook.entries_of(self, index: Size) -> List<Entry> {
   require index < @baselines.size
   claim every entry in result {
-    @entry(entry.number) == entry and entry.struck_because is none and @is_in_baseline(index, entry)
+    @entries.get(entry.number - 1) == entry
+      and entry.struck_because is none
+      and belongs_to(entry, @baselines, index)
   }
 
   claim every entry in @entries {
-    if entry.struck_because is none and @is_in_baseline(index, entry) { result.has(entry) }
+    if entry.struck_because is none and belongs_to(entry, @baselines, index) { result.has(entry) }
   }
 
-  claim result.size
-    == @entries.count(entry => entry.struck_because is none and @is_in_baseline(index, entry))
-  claim every i in 1..result.size { not result[i].is_before(result[i - 1]) }
-
-  // Each of them comes after the start of every earlier baseline, and before that of every later
-  // one.
-  claim every entry in result {
-    every i, baseline in @baselines { baseline.had_started(entry) == (i <= index) }
+  // The order is strict, so no entry counts twice.
+  claim every later in 0..result.size {
+    every earlier in 0..later { comes_before(result[earlier], result[later]) }
   }
 
   @entries
@@ -127,6 +146,16 @@ pub fn Logbook.set_struck(edit self, number: Int, reason: Text?) {
   @entries[number - 1].struck_because = reason
 }
 
+// The mark is after the last baseline's start, and after all the wafers that it learned from.
+spec fn may_start_at(log: Logbook, mark: Mark) -> Bool {
+  last = log.baselines[log.baselines.size - 1]
+  if last.cause is some(cause) and not is_later(mark, cause.mark) { return false }
+  standard = last.standard else return true
+  every entry in log.entries {
+    if standard.learned_from.has(entry.number) { not is_past(entry, mark) }
+  }
+}
+
 pub fn Logbook.add_maintenance(
   edit self,
   mark: Mark,
@@ -134,7 +163,21 @@ pub fn Logbook.add_maintenance(
   note: Str = "",
   starts_baseline: Bool = false,
 ) {
+  spec logged = Maintenance { id: old @last_maintenance_id + 1, mark, work, note }
+  claim succeeds == (not starts_baseline or may_start_at(old self, mark))
   claim if fails { identical(self, old self) }
+  claim @entries == old @entries
+  claim if succeeds { @last_maintenance_id == old @last_maintenance_id + 1 }
+
+  // The new baseline starts at the very mark that was given, and has no limits yet.
+  claim if succeeds and starts_baseline {
+    @baselines == old @baselines + [Baseline { cause: logged, standard: none }]
+      and @routine == old @routine
+  }
+
+  claim if not starts_baseline {
+    @routine == old @routine + [logged] and @baselines == old @baselines
+  }
 
   done = Maintenance { id: @last_maintenance_id + 1, mark, work, note }
   if starts_baseline {

@@ -1,5 +1,5 @@
 // Judges a whole log, one baseline at a time.
-import ./entry { Entry }
+import ./entry { Entry, is_past }
 import ./logbook { Baseline, Logbook }
 import ./patterns { Pattern }
 import ./standard { Standard, Warning, is_true_of, misses_none }
@@ -16,8 +16,10 @@ pub data Period {
 // No baseline starts between any two of these entries.
 spec fn crosses_no_start(entries: [Entry], log: Logbook) -> Bool {
   every baseline in log.baselines {
-    every a in entries {
-      every b in entries { baseline.had_started(a) == baseline.had_started(b) }
+    if baseline.cause is some(cause) {
+      every a in entries {
+        every b in entries { is_past(a, cause.mark) == is_past(b, cause.mark) }
+      }
     }
   }
 }
@@ -37,7 +39,7 @@ pub fn review(log: Logbook) -> List<Period> {
   claim every period in result {
     every warning in period.warnings {
       every entry in warning.entries {
-        log.entry(entry.number) == entry and entry.struck_because is none
+        log.entries.get(entry.number - 1) == entry and entry.struck_because is none
       }
     }
   }

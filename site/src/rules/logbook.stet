@@ -28,11 +28,21 @@ pub type Logbook {
   claim are_in_order(@baselines)
   // Limits stay fixed once they're accepted, whichever method is called.
   claim every method { keeps_accepted(old @baselines, @baselines) }
+  // No method erases an entry, moves it to another day, or loses readings that it once had.
+  claim every method { keeps_history(old @entries, @entries) }
 
 pub Logbook is Json
 
 spec fn keeps_accepted(before: [Baseline], after: [Baseline]) -> Bool {
   every i, baseline in before { baseline.standard is none or after.get(i) == baseline }
+}
+
+spec fn keeps_history(before: [Entry], after: [Entry]) -> Bool {
+  every i, was in before {
+    after.get(i) is some(now)
+      and now.date == was.date
+      and (was.earlier_readings + [was.wafer]).is_prefix_of(now.earlier_readings + [now.wafer])
+  }
 }
 
 fn are_in_order(baselines: [Baseline]) -> Bool {
@@ -114,6 +124,18 @@ pub fn Logbook.maintenance(self) -> List<Maintenance> {
   all.sorted_by(done => (done.mark.date, done.mark.after_entry, done.id))
 }
 
+spec fn changes_only_entries(before: Logbook, after: Logbook) -> Bool {
+  after.baselines == before.baselines
+    and after.routine == before.routine
+    and after.last_maintenance_id == before.last_maintenance_id
+}
+
+spec fn changes_only_entry(number: Int, before: Logbook, after: Logbook) -> Bool {
+  changes_only_entries(before, after)
+    and after.entries.size == before.entries.size
+    and every i, entry in before.entries { entry.number == number or after.entries[i] == entry }
+}
+
 // Returns the new entry's number.
 pub fn Logbook.add_entry(
   edit self,
@@ -123,6 +145,7 @@ pub fn Logbook.add_entry(
   note: Str = "",
 ) -> ignorable Int {
   claim @entries == old @entries + [Entry { number: result, date, wafer, operator, note }]
+  claim changes_only_entries(old self, self)
 
   @entries.push(Entry { number: @entries.size + 1, date, wafer, operator, note })
   @entries.size
@@ -130,6 +153,24 @@ pub fn Logbook.add_entry(
 
 // `shown` is the entry as the person saw it, so one correction can't overwrite another unseen.
 pub fn Logbook.correct(edit self, shown: Entry, wafer: Wafer, operator: Str, note: Str) {
+  claim succeeds == (old @entries).has(shown)
+  claim if fails { identical(self, old self) }
+  claim changes_only_entry(shown.number, old self, self)
+  claim if succeeds {
+    now = @entries[shown.number - 1]
+    now.wafer == wafer
+      and now.operator == operator
+      and now.note == note
+      and now.date == shown.date
+      and now.struck_because == shown.struck_because
+      and now.earlier_readings
+        == if wafer == shown.wafer {
+          shown.earlier_readings
+        } else {
+          shown.earlier_readings + [shown.wafer]
+        }
+  }
+
   if @entry(shown.number) != shown { fail Refusal.missing }
   edit entry = @entries[shown.number - 1]
   if entry.wafer != wafer {
@@ -142,6 +183,13 @@ pub fn Logbook.correct(edit self, shown: Entry, wafer: Wafer, operator: Str, not
 
 // A reason strikes the entry out, and none puts it back.
 pub fn Logbook.set_struck(edit self, number: Int, reason: Text?) {
+  claim succeeds == (old @entries).any(entry => entry.number == number)
+  claim if fails { identical(self, old self) }
+  claim changes_only_entry(number, old self, self)
+  claim if succeeds {
+    @entries[number - 1] == Entry { ..(old @entries)[number - 1], struck_because: reason }
+  }
+
   if not (1 <= number <= @entries.size) { fail Refusal.missing }
   @entries[number - 1].struck_because = reason
 }

@@ -10,8 +10,33 @@ pub fn Limits.lower(self) -> Nm { @middle - @reach }
 // No figure can be negative, so showing zero for a lower limit that is says the same.
 pub fn Limits.shown_lower(self) -> Nm { max(@lower(), 0) }
 
+// The figure is `hundredths / divisor`, to the nearest 0.01 nm.
+spec fn is_rounded_from(figure: Nm, hundredths: Int, divisor: Int) -> Bool {
+  -divisor <= 2 * (figure.units * divisor - hundredths) <= divisor
+}
+
+pub spec fn is_mean_of(figure: Nm, values: [Nm]) -> Bool {
+  is_rounded_from(figure, values.sum(value => value.units), values.size)
+}
+
+// The steps between the first `count` values, added up in hundredths of a nanometer.
+spec fn total_steps(values: [Nm], count: Int) -> Int {
+  range_list(1, count).sum(i => (values[i].units - values[i - 1].units).abs())
+}
+
+// README.md's formula: the mean ± 2.66 × the average step from one value to the next.
+pub spec fn follows_formula(limits: Limits, values: [Nm]) -> Bool {
+  is_mean_of(limits.middle, values)
+    and is_rounded_from(
+      limits.reach,
+      266 * total_steps(values, values.size),
+      100 * (values.size - 1),
+    )
+}
+
 pub fn mean(values: [Nm]) -> Nm {
   require not values.is_empty()
+  claim is_mean_of(result, values)
 
   values.sum().div(values.size, :half_even)
 }
@@ -21,9 +46,14 @@ pub fn mean(values: [Nm]) -> Nm {
 // the film's shape, which says little about how much one day differs from another.
 pub fn Limits.learn(values: [Nm]) -> Limits {
   require values.size >= 2
+  claim follows_formula(result, values)
 
   var steps: Nm = 0
-  for i in 1..values.size { steps += (values[i] - values[i - 1]).abs() }
+  for i in 1..values.size {
+    invariant steps.units == total_steps(values, i)
+
+    steps += (values[i] - values[i - 1]).abs()
+  }
 
   Limits { middle: mean(values), reach: (steps * 266).div(100 * (values.size - 1), :half_even) }
 }

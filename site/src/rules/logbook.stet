@@ -2,7 +2,7 @@
 import json { Json }
 import time { Date }
 import ./entry { Entry, Maintenance, Mark, Work, comes_before, is_later, is_past }
-import ./standard { Standard }
+import ./standard { Standard, is_learned_from, is_settled }
 import ./wafer { Wafer }
 
 // A baseline lasts from the maintenance that caused it until the next baseline starts. The first
@@ -262,15 +262,34 @@ pub fn Logbook.remove_maintenance(edit self, id: Int) {
   }
 }
 
+// They're some of `entries` in a row, with none left out between them.
+spec fn is_stretch_of(stretch: [Entry], entries: [Entry]) -> Bool {
+  any end in 0..=entries.size {
+    any start in 0..=end { entries[start..end] == stretch }
+  }
+}
+
 // Fixes a baseline's limits. `settled` is the stretch of its entries that the person was shown, so
 // if those have changed since, nothing is accepted.
 pub fn Logbook.accept(edit self, index: Size, settled: [Entry]) {
+  claim succeeds
+    == (index < old @baselines.size
+      and (old @baselines)[index].standard is none
+      and is_settled(settled)
+      and is_stretch_of(settled, (old self).entries_of(index)))
   claim if fails { identical(self, old self) }
   claim if succeeds {
     settled.size >= 10
       and @baselines[index].standard is some(standard)
       and standard == Standard.trial(settled)
+      and is_learned_from(standard, settled)
       and standard.warnings(settled).is_empty()
+  }
+
+  // Nothing changes but that one baseline's limits.
+  claim identical(self, Logbook { ..old self, baselines: @baselines })
+  claim @baselines.size == old @baselines.size and every i, was in old @baselines {
+    @baselines[i].cause == was.cause and (i == index or @baselines[i] == was)
   }
 
   if index >= @baselines.size { fail Refusal.missing }
@@ -281,5 +300,7 @@ pub fn Logbook.accept(edit self, index: Size, settled: [Entry]) {
 }
 
 fn has_stretch(entries: [Entry], stretch: [Entry]) -> Bool {
+  claim result == is_stretch_of(stretch, entries)
+
   any end in stretch.size..=entries.size { entries[end - stretch.size..end] == stretch }
 }

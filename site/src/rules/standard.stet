@@ -1,6 +1,6 @@
 // What a baseline learns from a settled period, and the warnings that entries raise against it.
 import ./entry { Entry }
-import ./limits { Limits, mean }
+import ./limits { Limits, follows_formula, is_mean_of, mean }
 import ./patterns { Pattern, shows }
 import ./wafer { Measure, Nm, Spot }
 
@@ -29,6 +29,9 @@ pub fn Warning.numbers(self) -> List<Int> { @entries.map(entry => entry.number) 
 pub fn Warning.names(self, number: Int) -> Bool { @entries.any(entry => entry.number == number) }
 
 pub fn Standard.limits(self, measure: Measure) -> Limits {
+  // The claims about warnings call this, so they couldn't see it swap the two charts.
+  claim result == if measure == :average { @average } else { @spread }
+
   match measure {
     :average => @average
     :spread => @spread
@@ -38,12 +41,30 @@ pub fn Standard.limits(self, measure: Measure) -> Limits {
 pub fn Standard.usual(self, spot: Spot) -> Nm { @spots[Int(spot)] }
 
 pub fn values_of(entries: [Entry], measure: Measure) -> List<Nm> {
+  // The claims about limits and warnings call this too.
+  claim result.size == entries.size and every i, entry in entries {
+    result[i] == if measure == :average { entry.wafer.average() } else { entry.wafer.spread() }
+  }
+
   entries.map(entry => entry.wafer.value(measure))
+}
+
+// Every figure of the standard comes from just these entries, by README.md's formula.
+pub spec fn is_learned_from(standard: Standard, entries: [Entry]) -> Bool {
+  standard.learned_from == entries.map(entry => entry.number)
+    and follows_formula(standard.average, values_of(entries, :average))
+    and follows_formula(standard.spread, values_of(entries, :spread))
+    and follows_formula(standard.center, entries.map(entry => entry.wafer.center))
+    and follows_formula(standard.edge, entries.map(entry => entry.wafer.edge()))
+    and every spot: Spot {
+      is_mean_of(standard.spots[Int(spot)], entries.map(entry => entry.wafer.at(spot)))
+    }
 }
 
 // The standard that these entries would give, whether or not they're settled.
 pub fn Standard.trial(entries: [Entry]) -> Standard {
   require entries.size >= 2
+  claim is_learned_from(result, entries)
 
   var spots: [Nm; 5] = [0; 5]
   for spot in Spot.all {
@@ -60,8 +81,32 @@ pub fn Standard.trial(entries: [Entry]) -> Standard {
   }
 }
 
-// A period is settled if it's long enough, and raises no warning against its own limits.
+// No stretch of the entries shows any pattern, on either chart.
+spec fn shows_nothing(standard: Standard, entries: [Entry]) -> Bool {
+  every measure: Measure {
+    every pattern: Pattern {
+      every start in 0..entries.size {
+        every end in 0..=entries.size {
+          not shows(pattern, standard.limits(measure), values_of(entries, measure), start, end)
+        }
+      }
+    }
+  }
+}
+
+// A period is settled if it's long enough, varies, and shows no pattern against its own limits.
+pub spec fn is_settled(entries: [Entry]) -> Bool {
+  if entries.size < 10 { return false }
+  own = Standard.trial(entries)
+  own.average.reach > 0 and own.spread.reach > 0 and shows_nothing(own, entries)
+}
+
 pub fn Standard.learn(entries: [Entry]) -> Standard {
+  claim succeeds == is_settled(entries)
+  claim if succeeds {
+    result == Standard.trial(entries) and is_learned_from(result, entries)
+  }
+
   claim if succeeds { entries.size >= 10 and result.warnings(entries).is_empty() }
   claim if succeeds { result.average.reach > 0 and result.spread.reach > 0 }
 

@@ -67,7 +67,11 @@ pub fn Wafer.spread(self) -> Nm {
 }
 
 // The average of the four outer spots.
-pub fn Wafer.edge(self) -> Nm { (@top + @right + @bottom + @left).div(4, :half_even) }
+pub fn Wafer.edge(self) -> Nm {
+  claim (result * 4 - (@top + @right + @bottom + @left)).abs() <= 0.02
+
+  (@top + @right + @bottom + @left).div(4, :half_even)
+}
 
 pub fn Wafer.value(self, measure: Measure) -> Nm {
   match measure {

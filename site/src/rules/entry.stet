@@ -24,8 +24,15 @@ pub data Maintenance { key id: Int, mark: Mark, work: Work, note: Text = "" }
 
 // The timeline's order, as the claims state it. The code has comparisons of its own, so that a slip
 // in one of those can't change what's claimed.
-pub spec fn comes_before(entry: Entry, other: Entry) -> Bool {
+spec fn comes_before(entry: Entry, other: Entry) -> Bool {
   if entry.date == other.date { entry.number < other.number } else { entry.date < other.date }
+}
+
+// The order is strict, so no entry is there twice.
+pub spec fn are_oldest_first(entries: [Entry]) -> Bool {
+  every later in 0..entries.size {
+    every earlier in 0..later { comes_before(entries[earlier], entries[later]) }
+  }
 }
 
 pub spec fn is_past(entry: Entry, mark: Mark) -> Bool {

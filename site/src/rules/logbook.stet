@@ -1,7 +1,7 @@
 // The whole log of one machine, and every change that can be made to it.
 import json { Json }
 import time { Date }
-import ./entry { Entry, Maintenance, Mark, Work, comes_before, is_later, is_past }
+import ./entry { Entry, Maintenance, Mark, Work, are_oldest_first, is_later, is_past }
 import ./standard { Standard, is_learned_from, is_settled }
 import ./wafer { Wafer }
 
@@ -108,10 +108,7 @@ pub fn Logbook.entries_of(self, index: Size) -> List<Entry> {
     if entry.struck_because is none and belongs_to(entry, @baselines, index) { result.has(entry) }
   }
 
-  // The order is strict, so no entry counts twice.
-  claim every later in 0..result.size {
-    every earlier in 0..later { comes_before(result[earlier], result[later]) }
-  }
+  claim are_oldest_first(result)
 
   @entries
     .filter(entry => entry.struck_because is none and @is_in_baseline(index, entry))

@@ -77,7 +77,9 @@ pub fn Pattern.find(self, values: [Nm], limits: Limits) -> List<Span> {
   }
 
   // No value is reported twice.
-  claim every i in 1..result.size { result[i - 1].end <= result[i].start }
+  claim every later in 0..result.size {
+    every earlier in 0..later { result[earlier].end <= result[later].start }
+  }
 
   var spans = List<Span>(), at: Size = 0
   while at < values.size {

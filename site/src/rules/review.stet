@@ -2,7 +2,7 @@
 import ./entry { Entry, is_past }
 import ./logbook { Baseline, Logbook }
 import ./patterns { Pattern }
-import ./standard { Standard, Warning, is_true_of, misses_none }
+import ./standard { Standard, Warning, is_true_of, misses_none, repeats_none }
 import ./wafer { Measure }
 
 // A baseline with the entries that count toward it, oldest first, and the warnings that they raise.
@@ -27,7 +27,9 @@ spec fn crosses_no_start(entries: [Entry], log: Logbook) -> Bool {
 pub fn review(log: Logbook) -> List<Period> {
   claim result.size == log.baselines.size
   claim every i, period in result {
-    period.baseline == log.baselines[i] and period.entries == log.entries_of(i)
+    period.index == i
+      and period.baseline == log.baselines[i]
+      and period.entries == log.entries_of(i)
   }
 
   // A run of points is never counted across the start of a new baseline.
@@ -49,11 +51,12 @@ pub fn review(log: Logbook) -> List<Period> {
   List.filled_by(log.baselines.size, index => review_period(log, index))
 }
 
-// Every warning is true by the baseline's accepted limits, and none is missing. Until they've been
-// accepted, there are no warnings.
+// Every warning is true by the baseline's accepted limits, and none is missing or repeated. Until
+// they've been accepted, there are no warnings.
 spec fn is_judged_fairly(period: Period) -> Bool {
   standard = period.baseline.standard else return period.warnings.is_empty()
   period.warnings.all(warning => is_true_of(warning, standard, period.entries))
+    and repeats_none(period.warnings)
     and every measure: Measure {
       every pattern: Pattern {
         misses_none(period.warnings, measure, pattern, standard, period.entries)

@@ -1,5 +1,5 @@
 // What a baseline learns from a settled period, and the warnings that entries raise against it.
-import ./entry { Entry }
+import ./entry { Entry, are_oldest_first }
 import ./limits { Limits, follows_formula, is_mean_of, mean }
 import ./patterns { Pattern, shows }
 import ./wafer { Measure, Nm, Spot }
@@ -172,12 +172,26 @@ pub spec fn misses_none(
   }
 }
 
+spec fn overlap(a: Warning, b: Warning) -> Bool {
+  a.measure == b.measure and a.pattern == b.pattern and a.entries.any(entry => b.entries.has(entry))
+}
+
+// No entry is named twice for one pattern on one chart. With `misses_none`, which asks for a
+// warning of the whole run, that leaves no room for another of just a part.
+pub spec fn repeats_none(warnings: [Warning]) -> Bool {
+  every later in 0..warnings.size {
+    every earlier in 0..later { not overlap(warnings[earlier], warnings[later]) }
+  }
+}
+
 // `entries` have to be oldest first.
 pub fn Standard.warnings(self, entries: [Entry]) -> List<Warning> {
   claim every warning in result { is_true_of(warning, self, entries) }
   claim every measure: Measure {
     every pattern: Pattern { misses_none(result, measure, pattern, self, entries) }
   }
+
+  claim if are_oldest_first(entries) { repeats_none(result) }
 
   all = Measure.all.flat_map(measure => {
     Pattern.all.flat_map(pattern => @warnings_of(measure, pattern, entries))
@@ -200,6 +214,8 @@ fn Standard.warnings_of(
 ) -> List<Warning> {
   claim every warning in result { is_true_of(warning, self, entries) }
   claim misses_none(result, measure, pattern, self, entries)
+  claim every warning in result { warning.measure == measure and warning.pattern == pattern }
+  claim if are_oldest_first(entries) { repeats_none(result) }
 
   spans = pattern.find(values_of(entries, measure), @limits(measure))
   warnings = spans.map(span => Warning { measure, pattern, entries: entries[span.start..span.end] })

@@ -4,6 +4,7 @@ import messages { translate }
 import ./dialogs
 import ./lab
 import ./movement_view { verdict }
+import ./rules/outlook { outlook_of }
 import ./rules/review { Period }
 import ./rules/standard { best_to_learn, fewest_to_learn }
 import ./words
@@ -20,7 +21,7 @@ Say is translated
 type Tone = neutral | good | bad
 
 live period = lab.periods[lab.periods.size - 1]
-live current = lab.findings.filter(finding => finding.is_current)
+live outlook = outlook_of(@period, lab.findings)
 
 pub view Status() {
   if lab.log.entries.is_empty() {
@@ -32,22 +33,23 @@ pub view Status() {
         "Enter its thickness at five spots. After ten wafers, the page can learn what's usual."
       )}
     />
-  } else if @period.baseline.standard is none {
-    <Learning period={@period}/>
-  } else if @current.first() is some(finding) {
-    <Banner
-      tone={:bad}
-      icon={icons.triangle_alert}
-      title={say(:warned(@current.size, words.entry_name(finding.last())))}
-      detail="{words.warning_name(finding.warning)}. {verdict(finding.movement())}"
-    />
-  } else if @period.entries.last() is some(latest) {
-    <Banner
-      tone={:good}
-      icon={icons.check}
-      title={translate("Only ordinary scatter")}
-      detail={say(:steady(words.entry_name(latest)))}
-    />
+  } else {
+    match @outlook {
+      :learning => <Learning period={@period}/>
+      :warned(finding, count) => <Banner
+        tone={:bad}
+        icon={icons.triangle_alert}
+        title={say(:warned(count, words.entry_name(finding.last())))}
+        detail="{words.warning_name(finding.warning)}. {verdict(finding.movement())}"
+      />
+      :ordinary_scatter(latest) => <Banner
+        tone={:good}
+        icon={icons.check}
+        title={translate("Only ordinary scatter")}
+        detail={say(:steady(words.entry_name(latest)))}
+      />
+      :all_struck_out => {}
+    }
   }
 }
 

@@ -1,7 +1,7 @@
 import test_tabs { css }
 import ./helpers { log_wafer, open_with }
 import ./rules/logbook { Logbook }
-import ./rules/samples { accepted_log, add_daily, settled_wafers }
+import ./rules/samples { accepted_log, add_daily, day, morning_of, settled_wafers, wafer_of }
 
 with test_tabs
 
@@ -30,4 +30,39 @@ test "the banner follows the latest wafer, while the list keeps the earlier warn
   log_wafer(tab, "100 101 100 99 100")
   expect tab.texts(css(".banner h2")) == ["Only ordinary scatter"]
   expect tab.count(css(".finding")) == 1
+}
+
+test "the latest wafer is the latest by date that counts, and not the last to be typed in" {
+  var log = accepted_log()
+  add_daily(edit log, [wafer_of(104, tilt: 3), wafer_of(100)])
+  log.set_struck(12, "Dropped")
+  log.add_entry(day(5), wafer_of(100))
+  expect open_with(log).texts(css(".banner h2"))
+    == ["2 warnings on the latest wafer (#11 · Mar 11, 2021)"]
+}
+
+test "an old baseline's last warning keeps its own limit, and isn't current" {
+  var log = accepted_log()
+  add_daily(edit log, [wafer_of(104)])
+  log.add_maintenance(morning_of(12), :recipe_change, starts_baseline: true)
+  for _ in 0..5 {
+    add_daily(edit log, [wafer_of(201, tilt: 1), wafer_of(199, tilt: 2)])
+  }
+
+  log.accept(1, log.entries_of(1))
+  tab = open_with(log)
+  expect tab.texts(css(".banner h2")) == ["Only ordinary scatter"]
+
+  tab.click(css(".finding .heading"))
+  expect tab.is_visible("This wafer is above the upper limit of 102.66 nm.")
+}
+
+test "nothing is said of the machine if every wafer is struck out" {
+  var log = accepted_log()
+  for number in 1..=10 { log.set_struck(number, "Bad gauge") }
+  tab = open_with(log)
+  expect tab.count(css(".banner")) == 0
+
+  log_wafer(tab, "100 101 100 99 100")
+  expect tab.texts(css(".banner h2")) == ["Only ordinary scatter"]
 }

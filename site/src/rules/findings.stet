@@ -14,9 +14,29 @@ pub fn Finding.first(self) -> Entry { @warning.entries[0] }
 pub fn Finding.last(self) -> Entry { @warning.entries[@warning.entries.size - 1] }
 pub fn Finding.movement(self) -> Movement { Movement.behind(@warning, @standard) }
 
+// It's one of the period's warnings, and is explained by that period's own limits.
+spec fn comes_from(finding: Finding, period: Period, is_last: Bool) -> Bool {
+  has_latest = period.entries.last() is some(latest)
+    and finding.warning.entries.any(entry => entry.number == latest.number)
+  period.warnings.has(finding.warning)
+    and period.baseline.standard == finding.standard
+    and finding.is_current == (is_last and has_latest)
+}
+
 // The newest comes first, and the longest of those that end together.
 pub fn findings_of(periods: [Period]) -> List<Finding> {
   claim is_permutation(result.map(it => it.warning), periods.flat_map(it => it.warnings))
+  claim every finding in result {
+    any i, period in periods { comes_from(finding, period, i == periods.size - 1) }
+  }
+
+  claim every i, period in periods {
+    every warning in period.warnings {
+      any finding in result {
+        finding.warning == warning and comes_from(finding, period, i == periods.size - 1)
+      }
+    }
+  }
 
   var found = List<Finding>()
   for i, period in periods {
@@ -30,6 +50,7 @@ pub fn findings_of(periods: [Period]) -> List<Finding> {
 
 fn findings_in(period: Period, is_last: Bool = false) -> List<Finding> {
   claim result.map(it => it.warning) == period.warnings
+  claim every finding in result { comes_from(finding, period, is_last) }
 
   period.warnings.map(warning => Finding {
     id: "{warning.measure.name}-{warning.pattern.name}-{warning.entries[0].number}",

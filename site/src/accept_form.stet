@@ -4,6 +4,7 @@ import widgets/dialog
 import ./chart { Chart, DateAxis }
 import ./lab
 import ./rules/entry { Entry }
+import ./rules/numbering
 import ./rules/plot { Series }
 import ./rules/review { Period }
 import ./rules/standard { Standard, best_to_learn, fewest_to_learn, suggest_settled }
@@ -81,7 +82,7 @@ fn objection_to(stretch: [Entry]) -> Text? {
       :too_few => say(:too_few(fewest_to_learn))
       :no_scatter(measure) => say(:no_scatter(words.measure_name(measure)))
       :has_pattern(warning) =>
-        say(:has_pattern(words.warning_name(warning), words.numbers(warning.numbers())))
+        say(:has_pattern(words.warning_name(warning), numbering.shorten(warning.numbers())))
     }
   }
 

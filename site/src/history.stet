@@ -9,6 +9,7 @@ import ./dialogs
 import ./entries_table { EntriesTable }
 import ./lab
 import ./rules/entry { Maintenance }
+import ./rules/numbering
 import ./rules/review { Period }
 import ./rules/standard { Standard, fewest_to_learn }
 import ./rules/wafer { Measure }
@@ -65,7 +66,7 @@ view BaselineItem(period: Period) {
         {say(:wafers(period.entries.size))}
       </small>
       if period.baseline.standard is some(standard) {
-        <small>{say(:learned_from(words.numbers(standard.learned_from)))}</small>
+        <small>{say(:learned_from(numbering.shorten(standard.learned_from)))}</small>
       }
     </div>
     if period.baseline.standard is some(standard) {

@@ -5,6 +5,7 @@ import ./dialogs
 import ./lab
 import ./movement_view { MovementView }
 import ./rules/findings { Finding }
+import ./rules/numbering
 import ./rules/patterns { Pattern }
 import ./spotlight
 import ./words
@@ -64,7 +65,7 @@ view FindingCard(finding: Finding) {
       <span>
         <strong>{words.warning_name(finding.warning)}</strong>
         <small>
-          "{words.numbers(finding.warning.numbers())} · "
+          "{numbering.shorten(finding.warning.numbers())} · "
           {words.days(finding.first().date, finding.last().date)}
         </small>
       </span>

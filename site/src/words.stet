@@ -30,20 +30,6 @@ pub fn days(first: Date, last: Date) -> Text {
 
 pub fn entry_name(entry: Entry) -> Text { "#{entry.number} · {day(entry.date)}" }
 
-// Shortens entries' numbers without losing any, as in "#3–5, #7".
-pub fn numbers(listed: [Int]) -> Text {
-  var parts = List<Text>(), first: Size = 0
-  for i, number in listed {
-    if listed.get(i + 1) == number + 1 { continue }
-    parts.push(if first == i { "#{number}" } else { "#{listed[first]}–{number}" })
-    first = i + 1
-  }
-
-  parts.join(", ")
-}
-
-expect numbers([3, 4, 5, 7, 2]) == "#3–5, #7, #2"
-
 pub fn range(limits: Limits) -> Text { "{limits.shown_lower()} – {limits.upper()} nm" }
 
 pub fn changed_elsewhere() -> Text {

@@ -62,6 +62,22 @@ fn findings_in(period: Period, is_last: Bool = false) -> List<Finding> {
 
 // For each entry's number, the patterns that it's a part of.
 pub fn flags_of(findings: [Finding]) -> Map<Int, List<(Measure, Pattern)>> {
+  claim every finding in findings {
+    every entry in finding.warning.entries {
+      result.get(entry.number) is some(raised)
+        and raised.has((finding.warning.measure, finding.warning.pattern))
+    }
+  }
+
+  claim every number, raised in result {
+    every flag in raised {
+      any finding in findings {
+        flag == (finding.warning.measure, finding.warning.pattern)
+          and finding.warning.entries.any(entry => entry.number == number)
+      }
+    }
+  }
+
   var flags = Map<Int, List<(Measure, Pattern)>>()
   for finding in findings {
     warning = finding.warning

@@ -49,6 +49,12 @@ fn control_rails(limits: Limits) -> List<Rail> {
 }
 
 pub fn Series.flag(self, band: Band, number: Int) -> Flag {
+  spec naming = band.warnings.filter(
+    it => it.measure == @measure and it.entries.any(entry => entry.number == number)
+  )
+  claim (result == :ordinary) == naming.is_empty()
+  claim (result == :outlier) == naming.any(it => it.pattern is :above_limit | :below_limit)
+
   var flag = Flag.ordinary
   for warning in band.warnings {
     if warning.measure != @measure or not warning.names(number) { continue }

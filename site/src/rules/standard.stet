@@ -24,7 +24,11 @@ pub data Warning { measure: Measure, pattern: Pattern, entries: List<Entry> }
 
 pub type Unsettled = too_few | no_scatter(Measure) | has_pattern(Warning)
 
-pub fn Warning.numbers(self) -> List<Int> { @entries.map(entry => entry.number) }
+pub fn Warning.numbers(self) -> List<Int> {
+  claim result.size == @entries.size and every i, entry in @entries { result[i] == entry.number }
+
+  @entries.map(entry => entry.number)
+}
 
 pub fn Warning.names(self, number: Int) -> Bool { @entries.any(entry => entry.number == number) }
 

@@ -1,6 +1,7 @@
+import json
 import test_tabs { BrowserTab, css, open_tab }
 import ./helpers { open_with }
-import ./rules/samples { accepted_log }
+import ./rules/samples { accepted_log, long_log }
 
 with test_tabs
 
@@ -54,6 +55,48 @@ test "a wrong file is explained, and changes nothing" {
   )
   expect tab.has_text(css("dialog .alert"), "Line 3 needs five thicknesses")
   expect tab.count(css(".column")) == 10
+}
+
+test "a damaged backup is refused before any question, and the log keeps its limits" {
+  (sound, damaged) = each(
+    (`"number":2,`, `"number":1,`),
+    (`{"date":"2021-03-22"`, `{"date":"2021-03-11"`),
+    (`"reach":1.06`, `"reach":-1.06`),
+  )
+  backup = transfer.to_backup(long_log())
+  tab = open_with(accepted_log())
+  open_sheet(tab)
+  choose(tab, "json", backup.replace(sound, damaged))
+  expect tab.is_visible("That file isn't a backup from this page.")
+    and not tab.is_visible("Replace")
+  expect tab.stored(:unsent, "logbook") == json.encode(accepted_log())
+
+  choose(tab, "json", backup)
+  tab.click("Replace")
+  expect tab.stored(:unsent, "logbook") == json.encode(long_log())
+}
+
+test "a backup replaces nothing if the answer is no" {
+  tab = open_with(accepted_log())
+  open_sheet(tab)
+  choose(tab, "json", transfer.to_backup(long_log()))
+  expect tab.is_visible("Replace your log with this backup of 22 wafers?")
+  tab.click("Cancel")
+  expect tab.stored(:unsent, "logbook") == json.encode(accepted_log())
+}
+
+test "a log that's damaged in the browser isn't charted, and its text outlasts a restore" {
+  damaged = json.encode(long_log()).replace(`"reach":1.06`, `"reach":-1.06`)
+  tab = open_tab("/")
+  tab.store(:unsent, "logbook", damaged)
+  tab.reload()
+  expect tab.has_text(css("main .alert"), "can't be read") and tab.count(css(".column")) == 0
+
+  open_sheet(tab)
+  choose(tab, "json", transfer.to_backup(long_log()))
+  tab.click("Replace")
+  expect tab.count(css("main .alert")) == 0 and tab.count(css(".column")) == 22
+  expect tab.stored(:unsent, "logbook.unread") == damaged
 }
 
 test "the log is erased only after a yes" {

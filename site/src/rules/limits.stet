@@ -10,6 +10,11 @@ pub fn Limits.lower(self) -> Nm { @middle - @reach }
 // No figure can be negative, so showing zero for a lower limit that is says the same.
 pub fn Limits.shown_lower(self) -> Nm { max(@lower(), 0) }
 
+// No reading, average or spread is outside this range.
+pub fn is_figure(value: Nm) -> Bool { 0 <= value <= 100_000 }
+
+pub fn Limits.are_possible(self) -> Bool { is_figure(@middle) and 0 <= @reach <= 266_000 }
+
 // The figure is `hundredths / divisor`, to the nearest 0.01 nm.
 spec fn is_rounded_from(figure: Nm, hundredths: Int, divisor: Int) -> Bool {
   -divisor <= 2 * (figure.units * divisor - hundredths) <= divisor
@@ -37,6 +42,7 @@ pub spec fn follows_formula(limits: Limits, values: [Nm]) -> Bool {
 pub fn mean(values: [Nm]) -> Nm {
   require not values.is_empty()
   claim is_mean_of(result, values)
+  claim if values.all(is_figure) { is_figure(result) }
 
   values.sum().div(values.size, :half_even)
 }
@@ -47,10 +53,12 @@ pub fn mean(values: [Nm]) -> Nm {
 pub fn Limits.learn(values: [Nm]) -> Limits {
   require values.size >= 2
   claim follows_formula(result, values)
+  claim if values.all(is_figure) { result.are_possible() }
 
   var steps: Nm = 0
   for i in 1..values.size {
     invariant steps.units == total_steps(values, i)
+    invariant if values.all(is_figure) { 0 <= steps.units <= 10_000_000 * (i - 1) }
 
     steps += (values[i] - values[i - 1]).abs()
   }

@@ -16,16 +16,30 @@ pub type Refusal =
   | starts_too_early
   | baseline_is_needed  // The maintenance started a baseline that's accepted, or isn't the last.
 
-// `routine` is the maintenance that didn't start a baseline.
+// `routine` is the maintenance that didn't start a baseline. A backup, or a log that's saved in the
+// browser, is only read if it meets the claims on these fields.
 pub type Logbook {
   pub readonly entries: List<Entry> = [],
   pub readonly baselines: List<Baseline> = [Baseline {}],
   pub readonly routine: List<Maintenance> = [],
-  last_maintenance_id: Int = 0,
+  pub readonly last_maintenance_id: Int = 0,
 }
   // A number names one entry, for good.
   claim every i, entry in @entries { entry.number == i + 1 }
   claim are_in_order(@baselines)
+  claim every baseline in @baselines {
+    if baseline.standard is some(standard) { standard.is_possible() }
+  }
+  // The wafers that a baseline learned from are its own, and stay so.
+  // allow(slow-guard): a wafer is in only one baseline, so this looks at each at most once.
+  claim every index, baseline in @baselines {
+    if baseline.standard is some(standard) {
+      every number in standard.learned_from {
+        1 <= number <= @entries.size and is_in_baseline(@entries[number - 1], @baselines, index)
+      }
+    }
+  }
+  claim have_own_ids(@routine, @baselines, @last_maintenance_id)
   // Limits stay fixed once they're accepted, whichever method is called.
   claim every method { keeps_accepted(old @baselines, @baselines) }
   // No method erases an entry, moves it to another day, or loses readings that it once had.
@@ -51,6 +65,23 @@ fn are_in_order(baselines: [Baseline]) -> Bool {
   }
 }
 
+// No two pieces of maintenance share an id, and none has one that's yet to be given out.
+fn have_own_ids(routine: [Maintenance], baselines: [Baseline], last_id: Int) -> Bool {
+  are_routine_distinct = every i, done in routine {
+    done.id <= last_id and every earlier in 0..i { routine[earlier].id != done.id }
+  }
+
+  are_routine_distinct and every i, baseline in baselines {
+    if baseline.cause is some(cause) {
+      cause.id <= last_id
+        and routine.all(done => done.id != cause.id)
+        and every earlier in 0..i { baselines[earlier].cause?.id != cause.id }
+    } else {
+      true
+    }
+  }
+}
+
 fn Baseline.starts_before(self, other: Baseline) -> Bool {
   theirs = other.cause else return false
   ours = @cause else return true
@@ -70,11 +101,11 @@ pub fn Logbook.entry(self, number: Int) -> Entry? {
   @entries.get(number - 1)
 }
 
-fn Logbook.is_in_baseline(self, index: Size, entry: Entry) -> Bool {
-  require index < @baselines.size
+fn is_in_baseline(entry: Entry, baselines: [Baseline], index: Size) -> Bool {
+  require index < baselines.size
 
-  @baselines[index].had_started(entry)
-    and (index + 1 == @baselines.size or not @baselines[index + 1].had_started(entry))
+  baselines[index].had_started(entry)
+    and (index + 1 == baselines.size or not baselines[index + 1].had_started(entry))
 }
 
 // The entry is past the start of this baseline and of each earlier one, and of no later one.
@@ -111,7 +142,7 @@ pub fn Logbook.entries_of(self, index: Size) -> List<Entry> {
   claim are_oldest_first(result)
 
   @entries
-    .filter(entry => entry.struck_because is none and @is_in_baseline(index, entry))
+    .filter(entry => entry.struck_because is none and is_in_baseline(entry, @baselines, index))
     .sorted_by(entry => (entry.date, entry.number))
 }
 
@@ -293,6 +324,13 @@ pub fn Logbook.accept(edit self, index: Size, settled: [Entry]) {
   if @baselines[index].standard is not none { fail Refusal.already_accepted }
   standard = Standard.learn(settled)
   if not has_stretch(@entries_of(index), settled) { fail Refusal.missing }
+  prove are_oldest_first(settled)
+  prove every entry in settled { @entries.get(entry.number - 1) == entry }
+  prove every later in 0..settled.size {
+    every earlier in 0..later { settled[earlier].number != settled[later].number }
+  }
+
+  prove standard.is_possible()
   @baselines[index].standard = standard
 }
 

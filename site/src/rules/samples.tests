@@ -48,3 +48,15 @@ pub fn accepted_log() -> Logbook {
   log.accept(0, log.entries_of(0)) catch _ { panic("these wafers are settled") }
   log
 }
+
+// Three baselines, which start on days 1, 12 and 22. The first two are accepted, and learned from
+// #1–10 and #12–21. #11 is an outlier, and there was a routine cleaning on day 5.
+pub fn long_log() -> Logbook {
+  var log = accepted_log()
+  add_daily(edit log, [wafer_of(104)] + settled_wafers(11))
+  log.add_maintenance(morning_of(12), :part_change, starts_baseline: true)
+  log.add_maintenance(morning_of(22), :recipe_change, starts_baseline: true)
+  log.add_maintenance(morning_of(5), :cleaning)
+  log.accept(1, log.entries_of(1))
+  log
+}

@@ -1,6 +1,6 @@
 // What a baseline learns from a settled period, and the warnings that entries raise against it.
 import ./entry { Entry, are_oldest_first }
-import ./limits { Limits, follows_formula, is_mean_of, mean }
+import ./limits { Limits, follows_formula, is_figure, is_mean_of, mean }
 import ./patterns { Pattern, shows }
 import ./wafer { Measure, Nm, Spot }
 
@@ -44,6 +44,29 @@ pub fn Standard.limits(self, measure: Measure) -> Limits {
 
 pub fn Standard.usual(self, spot: Spot) -> Nm { @spots[Int(spot)] }
 
+// Ten or more different wafers could have given figures of this size.
+pub fn Standard.is_possible(self) -> Bool {
+  @is_in_range()
+    and @average.reach > 0
+    and @spread.reach > 0
+    and @learned_from.size >= 10
+    and are_distinct(@learned_from)
+}
+
+fn are_distinct(numbers: [Int]) -> Bool {
+  every later in 0..numbers.size {
+    every earlier in 0..later { numbers[earlier] != numbers[later] }
+  }
+}
+
+fn Standard.is_in_range(self) -> Bool {
+  @average.are_possible()
+    and @spread.are_possible()
+    and @center.are_possible()
+    and @edge.are_possible()
+    and @spots.all(is_figure)
+}
+
 pub fn values_of(entries: [Entry], measure: Measure) -> List<Nm> {
   // The claims about limits and warnings call this too.
   claim result.size == entries.size and every i, entry in entries {
@@ -69,6 +92,7 @@ pub spec fn is_learned_from(standard: Standard, entries: [Entry]) -> Bool {
 pub fn Standard.trial(entries: [Entry]) -> Standard {
   require entries.size >= 2
   claim is_learned_from(result, entries)
+  claim result.is_in_range()
 
   var spots: [Nm; 5] = [0; 5]
   for spot in Spot.all {
@@ -107,6 +131,7 @@ pub spec fn is_settled(entries: [Entry]) -> Bool {
 
 pub fn Standard.learn(entries: [Entry]) -> Standard {
   claim succeeds == is_settled(entries)
+  claim if succeeds and are_distinct(result.learned_from) { result.is_possible() }
   claim if succeeds {
     result == Standard.trial(entries) and is_learned_from(result, entries)
   }

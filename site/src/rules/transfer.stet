@@ -19,7 +19,15 @@ Backup is Json { is_saved = true }
 
 pub fn to_backup(log: Logbook) -> Text { json.encode(Backup { daily_test_wafer_log: log }) }
 
-pub fn from_backup(text: Str) -> Logbook? { json.try_decode<Backup>(text)?.daily_test_wafer_log }
+// Only damage gives a higher id, and counting on from one could overflow.
+const highest_maintenance_id = 1_000_000_000
+
+// It's read strictly, since skipping a misspelled name would drop accepted limits without a word.
+pub fn from_backup(text: Str) -> Logbook? {
+  backup = json.decode_strict<Backup>(text) catch _ { return none }
+  log = backup.daily_test_wafer_log
+  if log.last_maintenance_id <= highest_maintenance_id { log } else { none }
+}
 
 fn spot_columns() -> List<Text> { Spot.all.map(spot => Text(spot.name)) }
 

@@ -1,5 +1,5 @@
 import ./example { example_log }
-import ./samples { day, wafer_of }
+import ./samples { day, long_log, wafer_of }
 
 const header = "date,center,top,right,bottom,left\n"
 
@@ -7,6 +7,63 @@ test "a backup holds the whole log, and other JSON isn't one" {
   log = example_log(day(100))
   expect from_backup(to_backup(log)) == log
   expect from_backup(each(`{}`, `[]`, "", `{"entries":[]}`)) is none
+}
+
+fn restores_with(sound: Str, damaged: Str) -> Bool {
+  backup = to_backup(long_log())
+  if not backup.contains(sound) { panic("the backup has no such text to damage") }
+  from_backup(backup.replace(sound, damaged)) is not none
+}
+
+test restores_with {
+  // A harmless edit, which shows that it's the damage below that's refused.
+  `"operator":""`, `"operator":"김민지"`                => true
+
+  // A wafer's number is repeated or skipped, or its readings or date are impossible.
+  `"number":2,`, `"number":1,`                          => false
+  `"number":22,`, `"number":23,`                        => false
+  `"center":104.00`, `"center":0`                       => false
+  `"center":104.00`, `"center":104.001`                 => false
+  `"center":104.00,`, ""                                => false
+  `"2021-03-11"`, `"2021-02-30"`                        => false
+
+  // Baselines are out of order, start together, or have lost their start.
+  `{"date":"2021-03-22"`, `{"date":"2021-03-11"`        => false
+  `{"date":"2021-03-22"`, `{"date":"2021-03-12"`        => false
+  `"cause":{"id":2`, `"lost":{"id":2`                   => false
+
+  // Limits came from wafers that are another baseline's, aren't in the log, or are too few.
+  `{"date":"2021-03-12"`, `{"date":"2021-03-10"`        => false
+  `{"date":"2021-03-12"`, `{"date":"2021-03-13"`        => false
+  `20,21]`, `20,99]`                                    => false
+  `[1,2,3,`, `[0,2,3,`                                  => false
+  `[1,2,3,`, `[-9223372036854775808,2,3,`               => false
+  `[1,2,3,`, `[2,2,3,`                                  => false
+  `[1,2,3,`, `[2,3,`                                    => false
+
+  // No wafers could have given these limits.
+  `"reach":1.06`, `"reach":-1.06`                       => false
+  `"reach":1.06`, `"reach":0`                           => false
+  `"reach":1.06`, `"reach":92233720368547758.07`        => false
+  `"middle":2.20`, `"middle":-2.20`                     => false
+  `"edge":{"middle":100.00`, `"edge":{"middle":1000000` => false
+  `"spots":[100.00`, `"spots":[-92233720368547758.07`   => false
+
+  // Two pieces of maintenance share an id, or the next one would.
+  `"id":3`, `"id":2`                                    => false
+  `"id":2`, `"id":1`                                    => false
+  `_id":3`, `_id":2`                                    => false
+  `_id":3`, `_id":9223372036854775807`                  => false
+
+  // A name is misspelled, so that a part of the log would be dropped without a word.
+  `"baselines"`, `"baseline"`                           => false
+  `"standard"`, `"standart"`                            => false
+  `"routine"`, `"routin"`                               => false
+}
+
+test "a backup that's cut short anywhere is refused" {
+  backup = to_backup(long_log())
+  for size in 0..backup.size { expect from_backup(backup.first_bytes(size)) is none }
 }
 
 test "exported wafers are imported as they were, and can't run as formulas" {

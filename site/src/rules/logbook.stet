@@ -148,6 +148,12 @@ pub fn Logbook.entries_of(self, index: Size) -> List<Entry> {
 
 // All the work on the machine, oldest first.
 pub fn Logbook.maintenance(self) -> List<Maintenance> {
+  claim every done: Maintenance {
+    result.has(done) == (@routine.has(done) or @baselines.any(baseline => baseline.cause == done))
+  }
+
+  claim every i in 1..result.size { not is_later(result[i - 1].mark, result[i].mark) }
+
   all = @routine + @baselines.filter_map(baseline => baseline.cause)
   all.sorted_by(done => (done.mark.date, done.mark.after_entry, done.id))
 }
@@ -277,11 +283,27 @@ fn Logbook.can_start(self, next: Baseline) -> Bool {
 // Maintenance that started a baseline can only be taken back while that's the last, and is still
 // learning.
 pub fn Logbook.can_remove(self, id: Int) -> Bool {
+  claim result
+    == (@routine.any(done => done.id == id) or any i, baseline in @baselines {
+      baseline.cause?.id == id and baseline.standard is none and i == @baselines.size - 1
+    })
+
   last = @baselines[@baselines.size - 1]
   @routine.any(done => done.id == id) or (last.cause?.id == id and last.standard is none)
 }
 
 pub fn Logbook.remove_maintenance(edit self, id: Int) {
+  claim succeeds == old @can_remove(id)
+  claim if fails { identical(self, old self) }
+
+  // That maintenance goes, along with any baseline that it started, and nothing else changes.
+  claim if succeeds { @routine == (old @routine).filter(done => done.id != id) }
+  claim if succeeds {
+    @baselines == (old @baselines).filter(baseline => baseline.cause?.id != id)
+  }
+
+  claim @entries == old @entries and @last_maintenance_id == old @last_maintenance_id
+
   if not @can_remove(id) { fail Refusal.baseline_is_needed }
   if @routine.find_where(done => done.id == id) is some(position) {
     @routine.remove(position)

@@ -4,7 +4,7 @@ import storage
 import time { Date }
 import ./rules/example { example_log, simulate_wafer }
 import ./rules/findings { findings_of, flags_of }
-import ./rules/logbook { Logbook }
+import ./rules/logbook { Logbook, apply_change }
 import ./rules/review { review }
 
 pub var today = local_today()
@@ -32,7 +32,8 @@ pub live maintenance = @log.maintenance()
 pub live charted = @periods.flat_map(period => period.entries)
 
 pub fn change<R: Owned, E>(make_change: pure fn(edit Logbook) -> R fails E) -> R fails E {
-  if @is_example { make_change(edit @example) } else { @saved.change(make_change) }
+  if @is_example { return apply_change(edit @example, make_change) }
+  @saved.change(own => apply_change(edit own, make_change))
 }
 
 pub fn show_own_log() { @is_example = false }

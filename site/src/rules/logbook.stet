@@ -361,3 +361,15 @@ fn has_stretch(entries: [Entry], stretch: [Entry]) -> Bool {
 
   any end in stretch.size..=entries.size { entries[end - stretch.size..end] == stretch }
 }
+
+// The claims on every method don't stop a caller from assigning a whole new log. So the page makes
+// its changes through here, and this is proved of each closure that it passes.
+pub fn apply_change<R: Owned, E>(
+  edit log: Logbook,
+  make_change: pure fn(edit Logbook) -> R fails E,
+) -> R fails E {
+  claim keeps_accepted(old log.baselines, log.baselines)
+  claim keeps_history(old log.entries, log.entries)
+
+  make_change(edit log)
+}

@@ -1,0 +1,195 @@
+// The lab reads the Korean page, where a slip in the catalog could turn a warning into its
+// opposite.
+import json
+import test_tabs { BrowserTab, css }
+import ./helpers { open_with }
+import ./rules/logbook { Logbook }
+import ./rules/samples { accepted_log, add_daily, settled_wafers, wafer_of }
+import ./rules/wafer { Nm, Wafer }
+
+with test_tabs
+
+fn open_in_korean(log: Logbook) -> BrowserTab {
+  tab = open_with(log)
+  tab.visit("/index.ko.html?lang=ko")
+  tab
+}
+
+// The wafers are numbered from #11, and are judged by 100 ± 2.66 and 2.2 ± 1.06.
+fn open_after(wafers: [Wafer]) -> BrowserTab {
+  var log = accepted_log()
+  add_daily(edit log, wafers)
+  open_in_korean(log)
+}
+
+fn log_wafer(tab: BrowserTab, readings: [Str]) {
+  tab.click("웨이퍼 기록")
+  for i, spot in ["중앙", "위", "오른쪽", "아래", "왼쪽"] { tab.type(spot, readings[i]) }
+  tab.click("웨이퍼 저장")
+}
+
+fn expect_warning(averages: [Nm], name: Str, first: Int, evidence: Str) {
+  tab = open_after(averages.map(average => wafer_of(average)))
+  last = 10 + averages.size
+  expect tab.texts(css(".heading strong")) == [name]
+  expect tab.texts(css(".heading small"))
+    == ["#{first}–{last} · 2021. 3. {first}. – 2021. 3. {last}."]
+  expect tab.texts(css(".evidence > p")) == [evidence]
+  expect tab.texts(css(".culprit")) == List.filled_by(last - first + 1, i => {
+    "#{first + i} · 2021. 3. {first + i}. {averages[first + i - 11]}"
+  })
+}
+
+test "outliers are named in Korean, with their wafers and the limit that they passed" {
+  expect_warning(
+    [102.66, 102.67, 104],
+    "평균: 상한 이탈",
+    12,
+    "웨이퍼 2장이 관리 상한 102.66 nm보다 높습니다.",
+  )
+  expect_warning(
+    [97.34, 97.33, 96],
+    "평균: 하한 이탈",
+    12,
+    "웨이퍼 2장이 관리 하한 97.34 nm보다 낮습니다.",
+  )
+}
+
+test "runs are named in Korean, with their wafers and the middle line" {
+  expect_warning(
+    [100, 101, 102, 101, 102, 101, 102, 101, 102],
+    "평균: 중심선 위 긴 런",
+    12,
+    "웨이퍼 8장이 연속으로 중심선 100.00 nm보다 높습니다.",
+  )
+  expect_warning(
+    [100, 99, 98, 99, 98, 99, 98, 99, 98, 99],
+    "평균: 중심선 아래 긴 런",
+    12,
+    "웨이퍼 9장이 연속으로 중심선 100.00 nm보다 낮습니다.",
+  )
+}
+
+test "a climb and a fall are named in Korean, with their wafers" {
+  expect_warning(
+    [97.5, 98.5, 99.5, 100.5, 101.5, 102.5],
+    "평균: 연속 상승",
+    11,
+    "웨이퍼 6장에 걸쳐 값이 계속 올랐습니다.",
+  )
+  expect_warning(
+    [102.5, 101.5, 100.5, 99.5, 98.5, 97.5],
+    "평균: 연속 하락",
+    11,
+    "웨이퍼 6장에 걸쳐 값이 계속 내렸습니다.",
+  )
+}
+
+test "a struck wafer leaves a gap in a Korean warning's numbers" {
+  var log = accepted_log()
+  add_daily(edit log, List.filled(4, wafer_of(104)))
+  log.set_struck(13, "파손")
+  tab = open_in_korean(log)
+  expect tab.texts(css(".heading small")) == ["#11–12, #14 · 2021. 3. 11. – 2021. 3. 14."]
+  expect tab.texts(css(".evidence > p")) == ["웨이퍼 3장이 관리 상한 102.66 nm보다 높습니다."]
+}
+
+// One wafer's ordinary scatter is 1.77 nm, so 101.77 and 98.23 are the last readings that held.
+test "each verdict on the center and the edge says the same in both languages" {
+  verdicts: List<(Nm, Nm, Str, Str)> = [
+    (
+      101.78,
+      101.78,
+      "Both the center and the edge got thicker.",
+      "중앙과 가장자리가 모두 두꺼워졌습니다.",
+    ),
+    (
+      98.22,
+      98.22,
+      "Both the center and the edge got thinner.",
+      "중앙과 가장자리가 모두 얇아졌습니다.",
+    ),
+    (
+      101.78,
+      101.77,
+      "The center got thicker, while the edge held.",
+      "중앙이 두꺼워졌고, 가장자리는 그대로입니다.",
+    ),
+    (
+      98.22,
+      98.23,
+      "The center got thinner, while the edge held.",
+      "중앙이 얇아졌고, 가장자리는 그대로입니다.",
+    ),
+    (
+      101.77,
+      101.78,
+      "The edge got thicker, while the center held.",
+      "가장자리가 두꺼워졌고, 중앙은 그대로입니다.",
+    ),
+    (
+      98.23,
+      98.22,
+      "The edge got thinner, while the center held.",
+      "가장자리가 얇아졌고, 중앙은 그대로입니다.",
+    ),
+    (
+      101.78,
+      98.22,
+      "The center got thicker, and the edge thinner.",
+      "중앙은 두꺼워지고 가장자리는 얇아졌습니다.",
+    ),
+    (
+      98.22,
+      101.78,
+      "The edge got thicker, and the center thinner.",
+      "가장자리는 두꺼워지고 중앙은 얇아졌습니다.",
+    ),
+    (
+      101.77,
+      98.23,
+      "Neither the center nor the edge as a whole clearly moved.",
+      "중앙과 가장자리 평균 모두 뚜렷한 변화가 없습니다.",
+    ),
+  ]
+  english_tab = open_with(accepted_log())
+  korean_tab = open_in_korean(accepted_log())
+  for (center, edge, english, korean) in verdicts {
+    // The tilt raises a warning on the spread, and moves neither the center nor the edge.
+    var log = accepted_log()
+    add_daily(edit log, [Wafer { ..wafer_of(edge, tilt: 5), center }])
+    korean_tab.store(:unsent, "logbook", json.encode(log))
+    expect korean_tab.texts(css(".verdict")) == [korean]
+    expect english_tab.texts(css(".verdict")) == [english]
+  }
+}
+
+test "a Korean morning goes from accepting limits, through a warning, to a new baseline" {
+  var log = Logbook()
+  add_daily(edit log, settled_wafers(10))
+  tab = open_in_korean(log)
+  tab.click("관리 한계 설정")
+  expect tab.texts(css(".preview h3")) == ["평균 97.34 – 102.66 nm", "범위 1.14 – 3.26 nm"]
+  tab.click("관리 한계 확정")
+  expect tab.texts(css(".banner h2")) == ["평소의 산포 수준입니다"]
+
+  log_wafer(tab, ["100", "98", "97", "96", "99"])
+  expect tab.texts(css(".banner h2")) == ["최근 웨이퍼(#11 · 3월 1일)에 경고 1건"]
+  expect tab.texts(css(".banner p"))
+    == ["범위: 상한 이탈. 가장자리가 얇아졌고, 중앙은 그대로입니다."]
+  expect tab.texts(css(".evidence > p")) == ["웨이퍼 1장이 관리 상한 3.26 nm보다 높습니다."]
+  expect tab.texts(css(".culprit")) == ["#11 · 3월 1일 4.00"]
+  expect tab.texts(css(".shift")) == ["중앙 0.00 nm", "가장자리 −2.50 nm"]
+  expect tab.attribute(css(".map"), "aria-label")
+    == "중앙 0.00, 위 −3.10, 오른쪽 −3.00, 아래 −2.90, 왼쪽 −1.00"
+  expect tab.texts(css(".map text")) == ["0.00", "−3.10", "−3.00", "−2.90", "−1.00"]
+  expect tab.texts(css(".finding .badge")) == ["현재"]
+
+  tab.click("정비 기록")
+  tab.click("저장")
+  expect tab.texts(css(".banner h2"))
+    == ["베이스라인 2에는 아직 관리 한계가 없어 경고를 내지 않습니다"]
+  expect tab.texts(css(".banner p"))
+    == ["현재 웨이퍼 0장입니다. 10장부터 관리 한계를 구할 수 있으며, 20장을 권장합니다."]
+  expect tab.count(css(".finding")) == 1 and tab.count(css(".finding .badge")) == 0
+}

@@ -1,5 +1,5 @@
 import ./example { example_log }
-import ./samples { day, long_log, wafer_of }
+import ./samples { add_daily, day, long_log, wafer_of }
 
 const header = "date,center,top,right,bottom,left\n"
 
@@ -59,6 +59,18 @@ test restores_with {
   `"baselines"`, `"baseline"`                           => false
   `"standard"`, `"standart"`                            => false
   `"routine"`, `"routin"`                               => false
+}
+
+test "the widest limits that real readings can give aren't taken for damage" {
+  var log = Logbook()
+  thickest = wafer_of(100_000, tilt: 0)
+  for _ in 0..5 {
+    add_daily(edit log, [thickest, Wafer { ..wafer_of(0.01, tilt: 0), top: 100_000 }])
+  }
+
+  log.accept(0, log.entries_of(0))
+  expect log.baselines[0].standard?.spread.reach == 265_999.97
+  expect from_backup(to_backup(log)) == log
 }
 
 test "a backup that's cut short anywhere is refused" {

@@ -49,6 +49,7 @@
   "site/src/files_sheet.Say.bad_thickness: Line {line} needs five thicknesses in nm, with up to two decimals. Nothing was imported.": "{line}행에 두께 다섯 개(nm, 소수 둘째 자리 이내)가 필요합니다. 아무것도 가져오지 않았습니다.",
   "site/src/files_sheet.Say.add: Add {count, plural, one {# wafer} other {# wafers}} to your log?": "내 일지에 웨이퍼 {count}장을 추가할까요?",
   "site/src/files_sheet.Say.replace: Replace your log with this backup of {count, plural, one {# wafer} other {# wafers}}?": "내 일지를 이 백업(웨이퍼 {count}장)으로 바꿀까요?",
+  "site/src/files_sheet.Say.future: Wafer #{number} is dated in the future, and will pass for the latest until you strike it out.": "웨이퍼 #{number}의 날짜가 미래입니다. 제외하기 전까지 최근 웨이퍼로 취급됩니다.",
   "site/src/history.Say.wafers: {count, plural, one {# wafer} other {# wafers}}": "웨이퍼 {count}장",
   "site/src/history.Say.learned_from: Learned from {numbers}": "산출 구간: {numbers}",
   "site/src/history.Say.usually: usually {middle} nm": "중심선 {middle} nm",

@@ -16,6 +16,7 @@ table Say                    | text: Literal? {
   bad_thickness(line: Int)   | `Line {line} needs five thicknesses in nm, with up to two decimals. Nothing was imported.`
   add(count: Int)            | `Add {count, plural, one {# wafer} other {# wafers}} to your log?`
   replace(count: Int)        | `Replace your log with this backup of {count, plural, one {# wafer} other {# wafers}}?`
+  future(number: Int)        | `Wafer #{number} is dated in the future, and will pass for the latest until you strike it out.`
 }
 
 Say is translated
@@ -56,9 +57,7 @@ pub view FilesSheet(on.close) {
     @problem = none
     log = transfer.from_backup(await Files.read_text(file) else "")
       else return refuse(translate("That file isn't a backup from this page."))
-    if await replace_if_sure(log, say(:replace(log.entries.size)), translate("Replace")) {
-      await on.close()
-    }
+    if await replace_if_sure(log, restore_question(log), translate("Replace")) { await on.close() }
   }
 
   <dialog.Dialog aria-labelledby="files-title" on.close={on.close()}>
@@ -102,6 +101,14 @@ pub view FilesSheet(on.close) {
       <div class="row"><button class="end" on.click={on.close()}>{translate("Close")}</button></div>
     </div>
   </dialog.Dialog>
+}
+
+// A future date may only mean that this computer's clock is wrong, so it doesn't refuse the backup.
+fn restore_question(log: Logbook) -> Text {
+  question = say(:replace(log.entries.size))
+  future = log.entries.first_where(it => it.date > lab.today and it.struck_because is none)
+    else return question
+  "{question} {say(:future(future.number))}"
 }
 
 fn download(text: Str, extension: Str) {

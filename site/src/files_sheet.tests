@@ -76,6 +76,21 @@ test "a damaged backup is refused before any question, and the log keeps its lim
   expect tab.stored(:unsent, "logbook") == json.encode(long_log())
 }
 
+test "a backup's wafer from the future is pointed out, since the banner would follow it" {
+  tab = open_with(accepted_log())
+  open_sheet(tab)
+  backup = transfer.to_backup(long_log())
+  question = "Replace your log with this backup of 22 wafers?"
+  choose(tab, "json", backup.replace("2021-03-11", "2027-03-01"))
+  expect tab.is_visible(question)
+  tab.click("Cancel")
+
+  choose(tab, "json", backup.replace("2021-03-11", "2027-03-02"))
+  expect tab.is_visible(
+    "{question} Wafer #11 is dated in the future, and will pass for the latest until you strike it out."
+  )
+}
+
 test "a backup replaces nothing if the answer is no" {
   tab = open_with(accepted_log())
   open_sheet(tab)

@@ -28,7 +28,6 @@ fn groups_of(numbers: [Int]) -> List<Group> {
     invariant found.flat_map(it => range_list(it.first, it.last + 1)) == numbers[..first]
 
     if numbers.get(i + 1) == number + 1 { continue }
-    prove range_list(numbers[first], number + 1) == numbers[first..i + 1]
     found.push(Group { first: numbers[first], last: number })
     first = i + 1
   }

@@ -56,10 +56,6 @@ pub proof fn ordinary_scatter_is_true(
     == (last.baseline.standard is some(standard) and ends_quietly(last.entries, standard))
 
   if last.baseline.standard is some(standard) and last.entries.last() is some(latest) {
-    prove every warning in last.warnings {
-      warning.entries.any(entry => entry.number == latest.number) == warning.entries.has(latest)
-    }
-
     prove findings.any(it => it.is_current) == last.warnings.any(it => it.entries.has(latest))
     if last.warnings.first_where(it => it.entries.has(latest)) is some(warning) {
       named_is_not_quiet(warning, standard, last.entries)

@@ -247,12 +247,5 @@ fn Standard.warnings_of(
   claim if are_oldest_first(entries) { repeats_none(result) }
 
   spans = pattern.find(values_of(entries, measure), @limits(measure))
-  warnings = spans.map(span => Warning { measure, pattern, entries: entries[span.start..span.end] })
-  prove every span in spans {
-    any warning in warnings {
-      names_all(warning, measure, pattern, entries, span.start, span.end)
-    }
-  }
-
-  warnings
+  spans.map(span => Warning { measure, pattern, entries: entries[span.start..span.end] })
 }

@@ -45,32 +45,72 @@ The brief leaves these choices open.
 - A correction keeps the earlier readings. A wafer that's struck out stays in the log, and neither
   counts toward a run nor breaks it. For a wrong date, strike the wafer out and log it again.
 - An import leaves out wafers whose date and readings are already in the log.
+- A backup is refused whole if it's cut short, has a name that the page doesn't know, or breaks the
+  log's rules: wafers numbered 1, 2, 3…, baselines in order, no maintenance id used twice, and limits
+  of a possible size that name ten or more of their own baseline's wafers.
+- A backup with a wafer dated in the future is restored after a caution, since it may be the
+  computer's clock that's wrong. The forms and CSV refuse such a date.
 
 ## What's proved
 
-These hold for every log. The rules are in site/src/rules/, which has no vars or views.
+These hold for every log, in every call that doesn't panic. The rules are in site/src/rules/, which
+has no vars or views. The proofs stop at the values that they hand to the views.
 
-- **Limits stay fixed once they're accepted.** No new wafer, correction, strike or maintenance
-  changes or removes an accepted baseline (logbook.stet). Erasing the whole log, or restoring a
-  backup over it, does replace them, and happens only after a yes in a dialog (app.stet).
-- **Every warning identifies the exact entries that triggered it.** They're an unbroken stretch of
-  their baseline's wafers, none is struck out, and they do show the named pattern against the
-  accepted limits. Every stretch that shows a pattern is named in full by a warning (review.stet).
-- **A run is never counted across the start of a new baseline.** No baseline starts between any two
-  entries of a warning (review.stet).
-- A period that has under ten wafers, or shows a pattern against its own limits, is refused.
-- A wafer's average is right to the nearest 0.01 nm, and its spread is exact (wafer.stet).
+**Limits stay fixed once they're accepted** (logbook.stet, standard.stet, limits.stet).
+
+- No method of the log, and nothing that the page passes to `lab.change`, alters or removes an
+  accepted baseline. Erasing the log, or restoring a backup over it, does replace them, and happens
+  only after a yes in a dialog (app.stet). That lab.stet saves in no third way isn't proved.
+- Limits are accepted exactly when the baseline has none yet, and the chosen wafers are settled and
+  are an unbroken stretch of its own. They follow the formula above, to the nearest 0.01 nm.
+- That's a fact about the moment of accepting. Wafers can be corrected later, so a backup's limits
+  aren't worked out again, and one that's been changed to another possible figure goes unnoticed.
+
+**Every warning identifies the exact entries that triggered it** (review.stet, findings.stet,
+numbering.stet, plot.stet).
+
+- They're an unbroken stretch of their baseline's wafers, none is struck out, and they do show the
+  named pattern against that baseline's limits, which are also the ones given to explain it.
+- Every stretch that shows a pattern is named in full, and no wafer is named twice for one pattern
+  on one chart. So no warning is repeated, or is for just a part of a longer run.
+- The short form, such as "#3–5, #7", stands for exactly those numbers, in their order. A wafer gets
+  a badge, or a flagged dot, from just the warnings that name it.
+
+**A run is never counted across the start of a new baseline** (review.stet, logbook.stet).
+
+- No baseline starts between any two entries of a warning, and each wafer is in exactly one baseline.
+  The claims compare dates and numbers themselves, and don't ask the code which side a wafer is on.
+- A new baseline starts at exactly the mark that it was given, and is refused only if that's too early.
+
+**The banner** (outlook.stet) chooses "Only ordinary scatter" exactly when the last baseline has
+limits, and its latest wafer is inside them on both charts and ends no pattern. A warning is current
+exactly when it names that wafer.
+
+**Changes to the log** (logbook.stet) do only what they say. A correction, a strike and taking back
+maintenance each change the one thing that was named, succeed whenever they're allowed, and change
+nothing if they're refused. Short of an erase or a restore, no wafer is ever removed or moved to
+another day, and none loses its earlier readings.
+
+**A wafer's** average and edge are right to the nearest 0.01 nm, and its spread is exact (wafer.stet).
+
+## What's checked as it runs
+
+A backup, and the log that's saved in the browser, are checked against the log's rules each time
+that they're read. It's proved that the page's own changes keep those rules. Unknown names are
+refused only in a backup. Damage that leaves a possible log, such as a changed reading or a part
+that's been cleanly deleted, can't be seen.
 
 ## What's only tested
 
-- The formula for the limits, and that a settled period is accepted.
-- Whether a wafer comes before or after some maintenance. The proof about runs shares that comparison
-  with the code.
 - Whether the center or the edge moved.
-- All that the page draws and says, the forms, saving, two tabs at once, backups and CSV.
+- The order of the warnings, and where wafers and maintenance fall on the timeline. These, and that
+  a backup reads back whole, are tried on generated histories.
+- That the forms pass on what was entered, such as the mark for "Before the first wafer".
+- All that the page draws and says, saving, two tabs at once, damaged backups and CSV.
+- In Korean: each pattern's name, entries and limit, all nine verdicts, and the banner.
 
-The tests check only that the Korean page opens. No native speaker has read it, and it hasn't been
-seen in a Korean font. If two tabs save within a few milliseconds, one change may be lost.
+No native speaker has read the Korean, so its tests only keep it from changing unnoticed, and it
+hasn't been seen in a Korean font. If two tabs save within a few milliseconds, one change may be lost.
 
 ## Stet's parts
 

@@ -1,5 +1,7 @@
 import test_tabs { css }
+import time { Date }
 import ./helpers { log_wafer, open_with }
+import ./rules/entry { Mark }
 import ./rules/logbook { Logbook }
 import ./rules/samples { accepted_log, add_daily, day, morning_of, settled_wafers, wafer_of }
 
@@ -65,4 +67,33 @@ test "nothing is said of the machine if every wafer is struck out" {
 
   log_wafer(tab, "100 101 100 99 100")
   expect tab.texts(css(".banner h2")) == ["Only ordinary scatter"]
+}
+
+const tomorrow = Date { year: 2027, month: 3, day: 2 }
+
+test "a wafer that's dated in the future doesn't pass off today's outlier as ordinary scatter" {
+  var log = accepted_log()
+  log.add_entry(tomorrow, wafer_of(100))
+  tab = open_with(log)
+  log_wafer(tab, "110 111 110 109 110")
+  expect tab.texts(css(".banner h2")) == ["A wafer is dated in the future (#11 · Mar 2)"]
+
+  tab.click("#11")
+  tab.click("Strike out")
+  tab.type("Why shouldn't this wafer count?", "Wrong date")
+  tab.click("Strike out")
+  expect tab.texts(css(".banner h2")) == ["A warning on the latest wafer (#12 · Mar 1)"]
+}
+
+test "a baseline that starts in the future isn't taken for today's" {
+  var log = accepted_log()
+  log.add_maintenance(Mark { date: tomorrow, after_entry: 0 }, :cleaning, starts_baseline: true)
+  tab = open_with(log)
+  log_wafer(tab, "110 111 110 109 110")
+  expect tab.texts(css(".banner h2")) == ["A baseline starts in the future (Cleaning, Mar 2)"]
+
+  tab.click("Maintenance")
+  tab.click("Remove Cleaning, Mar 2")
+  tab.click(css("dialog button", text: "Remove"))
+  expect tab.texts(css(".banner h2")) == ["A warning on the latest wafer (#11 · Mar 1)"]
 }

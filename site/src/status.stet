@@ -21,7 +21,7 @@ Say is translated
 type Tone = neutral | good | bad
 
 live period = lab.periods[lab.periods.size - 1]
-live outlook = outlook_of(@period, lab.findings)
+live outlook = outlook_of(@period, lab.findings, lab.today)
 
 pub view Status() {
   if lab.log.entries.is_empty() {

@@ -1,4 +1,5 @@
 // How the machine is doing now, which is what the banner says.
+import time { Date }
 import ./entry { Entry, are_oldest_first }
 import ./findings { Finding, findings_of }
 import ./logbook { Logbook }
@@ -14,7 +15,7 @@ pub type Outlook =
   | all_struck_out
 
 // `last` is the log's last period, and `findings` are the whole log's.
-pub fn outlook_of(last: Period, findings: [Finding]) -> Outlook {
+pub fn outlook_of(last: Period, findings: [Finding], today: Date) -> Outlook {
   claim (result is :learning) == (last.baseline.standard is none)
   claim if result is :warned(newest, count) {
     newest == findings.first_where(it => it.is_current)
@@ -29,6 +30,23 @@ pub fn outlook_of(last: Period, findings: [Finding]) -> Outlook {
   }
 
   :ordinary_scatter(last.entries.last() else return :all_struck_out)
+}
+
+// Nothing that's dated in the future stands in for how the machine is doing today.
+pub proof fn judges_only_the_past(
+  log: Logbook,
+  periods: List<Period>,
+  outlook: Outlook,
+  today: Date,
+) {
+  require periods == review(log)
+  require outlook == outlook_of(periods[periods.size - 1], findings_of(periods), today)
+  claim if outlook is :learning | :warned(_, _) | :ordinary_scatter(_) {
+    log.entries.all(entry => entry.struck_because is not none or entry.date <= today)
+      and every baseline in log.baselines {
+        if baseline.cause is some(cause) { cause.mark.date <= today }
+      }
+  }
 }
 
 // There's a latest wafer, it's inside the limits of both charts, and no pattern ends at it.
@@ -48,11 +66,12 @@ pub proof fn ordinary_scatter_is_true(
   log: Logbook,
   periods: List<Period>,
   findings: List<Finding>,
+  today: Date,
 ) {
   require periods == review(log) and findings == findings_of(periods)
 
   spec last = periods[periods.size - 1]
-  claim (outlook_of(last, findings) is :ordinary_scatter(_))
+  claim (outlook_of(last, findings, today) is :ordinary_scatter(_))
     == (last.baseline.standard is some(standard) and ends_quietly(last.entries, standard))
 
   if last.baseline.standard is some(standard) and last.entries.last() is some(latest) {

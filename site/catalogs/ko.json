@@ -49,12 +49,14 @@
   "site/src/files_sheet.Say.bad_thickness: Line {line} needs five thicknesses in nm, with up to two decimals. Nothing was imported.": "{line}행에 두께 다섯 개(nm, 소수 둘째 자리 이내)가 필요합니다. 아무것도 가져오지 않았습니다.",
   "site/src/files_sheet.Say.add: Add {count, plural, one {# wafer} other {# wafers}} to your log?": "내 일지에 웨이퍼 {count}장을 추가할까요?",
   "site/src/files_sheet.Say.replace: Replace your log with this backup of {count, plural, one {# wafer} other {# wafers}}?": "내 일지를 이 백업(웨이퍼 {count}장)으로 바꿀까요?",
-  "site/src/files_sheet.Say.future: Wafer #{number} is dated in the future, and will pass for the latest until you strike it out.": "웨이퍼 #{number}의 날짜가 미래입니다. 제외하기 전까지 최근 웨이퍼로 취급됩니다.",
+  "site/src/files_sheet.Say.future: Wafer #{number} is dated in the future.": "웨이퍼 #{number}의 날짜가 미래입니다.",
   "site/src/history.Say.wafers: {count, plural, one {# wafer} other {# wafers}}": "웨이퍼 {count}장",
   "site/src/history.Say.learned_from: Learned from {numbers}": "산출 구간: {numbers}",
   "site/src/history.Say.usually: usually {middle} nm": "중심선 {middle} nm",
   "site/src/history.Say.started: Started {baseline}": "{baseline} 시작",
   "site/src/maintenance_form.Say.after_wafer: After wafer #{number}": "웨이퍼 #{number} 이후",
+  "site/src/status.Say.future_baseline: A baseline starts in the future ({work})": "베이스라인의 시작일이 미래입니다 ({work})",
+  "site/src/status.Say.future_wafer: A wafer is dated in the future ({entry})": "날짜가 미래인 웨이퍼가 있습니다 ({entry})",
   "site/src/status.Say.learning: {baseline} has no limits yet, so nothing is being flagged": "{baseline}에는 아직 관리 한계가 없어 경고를 내지 않습니다",
   "site/src/status.Say.progress: It has {count, plural, one {# wafer} other {# wafers}}. Limits can be learned from {least}, and {best} are better.": "현재 웨이퍼 {count}장입니다. {least}장부터 관리 한계를 구할 수 있으며, {best}장을 권장합니다.",
   "site/src/status.Say.steady: The latest wafer ({entry}) is inside the limits, and isn''t part of a pattern.": "최근 웨이퍼({entry})는 관리 한계 안에 있고, 어떤 패턴에도 속하지 않습니다.",
@@ -187,6 +189,8 @@
   "text: Gray is ordinary scatter.": "회색은 평소의 산포입니다.",
   "text: Begin with this morning's test wafer": "오늘 아침의 테스트 웨이퍼부터 시작하세요",
   "text: Enter its thickness at five spots. After ten wafers, the page can learn what's usual.": "다섯 지점의 두께를 입력하세요. 10장이 모이면 관리 한계를 구할 수 있습니다.",
+  "text: Check this computer's date. If it's right, remove that maintenance.": "이 컴퓨터의 날짜를 확인하세요. 날짜가 맞다면 해당 정비 기록을 삭제하세요.",
+  "text: Check this computer's date. If it's right, strike that wafer out and log it again.": "이 컴퓨터의 날짜를 확인하세요. 날짜가 맞다면 해당 웨이퍼를 제외한 뒤 다시 기록하세요.",
   "text: Only ordinary scatter": "평소의 산포 수준입니다",
   "text: No wafer yet today": "오늘 웨이퍼 미기록",
   "text: Warnings": "경고",

@@ -16,7 +16,7 @@ table Say                    | text: Literal? {
   bad_thickness(line: Int)   | `Line {line} needs five thicknesses in nm, with up to two decimals. Nothing was imported.`
   add(count: Int)            | `Add {count, plural, one {# wafer} other {# wafers}} to your log?`
   replace(count: Int)        | `Replace your log with this backup of {count, plural, one {# wafer} other {# wafers}}?`
-  future(number: Int)        | `Wafer #{number} is dated in the future, and will pass for the latest until you strike it out.`
+  future(number: Int)        | `Wafer #{number} is dated in the future.`
 }
 
 Say is translated

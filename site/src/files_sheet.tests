@@ -76,7 +76,7 @@ test "a damaged backup is refused before any question, and the log keeps its lim
   expect tab.stored(:unsent, "logbook") == json.encode(long_log())
 }
 
-test "a backup's wafer from the future is pointed out, since the banner would follow it" {
+test "a backup's wafer from the future is pointed out before it's restored" {
   tab = open_with(accepted_log())
   open_sheet(tab)
   backup = transfer.to_backup(long_log())
@@ -86,9 +86,7 @@ test "a backup's wafer from the future is pointed out, since the banner would fo
   tab.click("Cancel")
 
   choose(tab, "json", backup.replace("2021-03-11", "2027-03-02"))
-  expect tab.is_visible(
-    "{question} Wafer #11 is dated in the future, and will pass for the latest until you strike it out."
-  )
+  expect tab.is_visible("{question} Wafer #11 is dated in the future.")
 }
 
 test "a backup replaces nothing if the answer is no" {

@@ -4,7 +4,8 @@ import json
 import test_tabs { BrowserTab, css }
 import ./helpers { open_with }
 import ./rules/logbook { Logbook }
-import ./rules/samples { accepted_log, add_daily, settled_wafers, wafer_of }
+import ./rules/samples { accepted_log, add_daily, day, morning_of, settled_wafers, wafer_of }
+import ./rules/transfer
 import ./rules/wafer { Nm, Wafer }
 
 with test_tabs
@@ -192,4 +193,22 @@ test "a Korean morning goes from accepting limits, through a warning, to a new b
   expect tab.texts(css(".banner p"))
     == ["현재 웨이퍼 0장입니다. 10장부터 관리 한계를 구할 수 있으며, 20장을 권장합니다."]
   expect tab.count(css(".finding")) == 1 and tab.count(css(".finding .badge")) == 0
+}
+
+test "future dates are pointed out in Korean, before a restore and after it" {
+  var log = accepted_log()
+  log.add_entry(day(2193), wafer_of(100))
+  tab = open_in_korean(Logbook())
+  tab.click("파일 열기")
+  tab.add_file("log.json", "text/plain", transfer.to_backup(log).bytes)
+  tab.type(css("input[accept='.json']"), "log.json")
+  expect tab.is_visible(
+    "내 일지를 이 백업(웨이퍼 11장)으로 바꿀까요? 웨이퍼 #11의 날짜가 미래입니다."
+  )
+  tab.click("바꾸기")
+  expect tab.texts(css(".banner h2")) == ["날짜가 미래인 웨이퍼가 있습니다 (#11 · 3월 2일)"]
+
+  log.add_maintenance(morning_of(2193), :cleaning, starts_baseline: true)
+  tab.store(:unsent, "logbook", json.encode(log))
+  expect tab.texts(css(".banner h2")) == ["베이스라인의 시작일이 미래입니다 (세정, 3월 2일)"]
 }

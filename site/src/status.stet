@@ -10,6 +10,8 @@ import ./rules/standard { best_to_learn, fewest_to_learn }
 import ./words
 
 table Say                                     | text: Literal? {
+  future_baseline(work: Text)                 | `A baseline starts in the future ({work})`
+  future_wafer(entry: Text)                   | `A wafer is dated in the future ({entry})`
   learning(baseline: Text)                    | `{baseline} has no limits yet, so nothing is being flagged`
   progress(count: Int, least: Int, best: Int) | `It has {count, plural, one {# wafer} other {# wafers}}. Limits can be learned from {least}, and {best} are better.`
   steady(entry: Text)                         | `The latest wafer ({entry}) is inside the limits, and isn''t part of a pattern.`
@@ -35,6 +37,20 @@ pub view Status() {
     />
   } else {
     match @outlook {
+      :future_baseline(cause) => <Banner
+        tone={:bad}
+        icon={icons.calendar_x}
+        title={say(:future_baseline(words.maintenance_name(cause)))}
+        detail={translate("Check this computer's date. If it's right, remove that maintenance.")}
+      />
+      :future_wafer(entry) => <Banner
+        tone={:bad}
+        icon={icons.calendar_x}
+        title={say(:future_wafer(words.entry_name(entry)))}
+        detail={translate(
+          "Check this computer's date. If it's right, strike that wafer out and log it again."
+        )}
+      />
       :learning => <Learning period={@period}/>
       :warned(finding, count) => <Banner
         tone={:bad}

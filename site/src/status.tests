@@ -59,11 +59,12 @@ test "an old baseline's last warning keeps its own limit, and isn't current" {
   expect tab.is_visible("This wafer is above the upper limit of 102.66 nm.")
 }
 
-test "nothing is said of the machine if every wafer is struck out" {
+test "the banner says so if every wafer is struck out, and still asks for today's" {
   var log = accepted_log()
   for number in 1..=10 { log.set_struck(number, "Bad gauge") }
   tab = open_with(log)
-  expect tab.count(css(".banner")) == 0
+  expect tab.texts(css(".banner h2")) == ["Every wafer of Baseline 1 is struck out"]
+  expect tab.is_visible("No wafer yet today")
 
   log_wafer(tab, "100 101 100 99 100")
   expect tab.texts(css(".banner h2")) == ["Only ordinary scatter"]

@@ -98,3 +98,15 @@ test "a baseline that starts in the future isn't taken for today's" {
   tab.click(css("dialog button", text: "Remove"))
   expect tab.texts(css(".banner h2")) == ["A warning on the latest wafer (#11 · Mar 1)"]
 }
+
+test "a log in any state has one banner, which asks for today's wafer" {
+  var log = Logbook()
+  add_daily(edit log, settled_wafers(10) + [wafer_of(104)])
+  if each(true, false) { log.accept(0, log.entries_of(0)[..10]) }
+  if each(true, false) {
+    log.add_maintenance(morning_of(11), :cleaning, starts_baseline: true)
+  }
+
+  for number in each(1, 11, 12)..12 { log.set_struck(number, "Bad gauge") }
+  expect open_with(log).count(css(".banner"), showing: "No wafer yet today") == 1
+}

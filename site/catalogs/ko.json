@@ -61,6 +61,7 @@
   "site/src/status.Say.progress: It has {count, plural, one {# wafer} other {# wafers}}. Limits can be learned from {least}, and {best} are better.": "현재 웨이퍼 {count}장입니다. {least}장부터 관리 한계를 구할 수 있으며, {best}장을 권장합니다.",
   "site/src/status.Say.steady: The latest wafer ({entry}) is inside the limits, and isn''t part of a pattern.": "최근 웨이퍼({entry})는 관리 한계 안에 있고, 어떤 패턴에도 속하지 않습니다.",
   "site/src/status.Say.warned: {count, plural, one {A warning} other {# warnings}} on the latest wafer ({entry})": "최근 웨이퍼({entry})에 경고 {count}건",
+  "site/src/status.Say.all_struck_out: Every wafer of {baseline} is struck out": "{baseline}의 웨이퍼가 모두 제외되었습니다",
   "site/src/warnings.Say.above_limit: {count, plural, one {This wafer is} other {These # wafers are}} above the upper limit of {line} nm.": "웨이퍼 {count}장이 관리 상한 {line} nm보다 높습니다.",
   "site/src/warnings.Say.below_limit: {count, plural, one {This wafer is} other {These # wafers are}} below the lower limit of {line} nm.": "웨이퍼 {count}장이 관리 하한 {line} nm보다 낮습니다.",
   "site/src/warnings.Say.run_above: These {count} wafers in a row are above the usual {line} nm.": "웨이퍼 {count}장이 연속으로 중심선 {line} nm보다 높습니다.",
@@ -192,6 +193,7 @@
   "text: Check this computer's date. If it's right, remove that maintenance.": "이 컴퓨터의 날짜를 확인하세요. 날짜가 맞다면 해당 정비 기록을 삭제하세요.",
   "text: Check this computer's date. If it's right, strike that wafer out and log it again.": "이 컴퓨터의 날짜를 확인하세요. 날짜가 맞다면 해당 웨이퍼를 제외한 뒤 다시 기록하세요.",
   "text: Only ordinary scatter": "평소의 산포 수준입니다",
+  "text: Its limits still apply. To learn new ones, log maintenance that starts a new baseline.": "관리 한계는 그대로 적용됩니다. 새로 구하려면 정비를 기록하여 새 베이스라인을 시작하세요.",
   "text: No wafer yet today": "오늘 웨이퍼 미기록",
   "text: Warnings": "경고",
   "text: Change from the first of these wafers to the last.": "이 구간의 첫 웨이퍼 대비 마지막 웨이퍼의 변화량입니다.",

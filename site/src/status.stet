@@ -16,6 +16,7 @@ table Say                                     | text: Literal? {
   progress(count: Int, least: Int, best: Int) | `It has {count, plural, one {# wafer} other {# wafers}}. Limits can be learned from {least}, and {best} are better.`
   steady(entry: Text)                         | `The latest wafer ({entry}) is inside the limits, and isn''t part of a pattern.`
   warned(count: Int, entry: Text)             | `{count, plural, one {A warning} other {# warnings}} on the latest wafer ({entry})`
+  all_struck_out(baseline: Text)              | `Every wafer of {baseline} is struck out`
 }
 
 Say is translated
@@ -64,7 +65,14 @@ pub view Status() {
         title={translate("Only ordinary scatter")}
         detail={say(:steady(words.entry_name(latest)))}
       />
-      :all_struck_out => {}
+      :all_struck_out => <Banner
+        tone={:neutral}
+        icon={icons.strikethrough}
+        title={say(:all_struck_out(words.baseline_name(@period.index)))}
+        detail={translate(
+          "Its limits still apply. To learn new ones, log maintenance that starts a new baseline."
+        )}
+      />
     }
   }
 }

@@ -19,3 +19,16 @@ test "a wafer that's logged as the computer wakes gets the new day's date" {
   log_wafer(tab, "100 101 100 99 100")
   expect tab.texts(css(".read-out")) == ["#11 · Mar 2"]
 }
+
+test "each dialog that uses the date has the new day's" {
+  tab = open_as_the_day_changes()
+  opener = each("Log maintenance", "Log a wafer", "More")
+  tab.click(opener)
+  if opener == "More" {
+    tab.click("Backup and spreadsheets")
+    tab.click("Download a backup")
+    expect tab.downloads()[0].name == "test-wafers-2027-03-02.json"
+  } else {
+    expect tab.value(css("dialog [type=date]")) == "2027-03-02"
+  }
+}

@@ -18,7 +18,11 @@ pub type Dialog =
 
 var current: Dialog? = none
 
-pub fn open(wanted: Dialog) { @current = wanted }
+pub fn open(wanted: Dialog) {
+  // The computer may have just woken, and no timer runs while it sleeps.
+  lab.check_the_date()
+  @current = wanted
+}
 
 fn close() { @current = none }
 

@@ -50,11 +50,13 @@ pub fn replace_own_log(replacement: Logbook) {
   show_own_log()
 }
 
+pub fn check_the_date() { @today = local_today() }
+
 // A lab's computer may keep the page open for weeks.
 task follow_the_date {
   loop {
     await sleep(30s)
-    @today = local_today()
+    check_the_date()
   }
 }
 

@@ -112,6 +112,19 @@ test "a log that's damaged in the browser isn't charted, and its text outlasts a
   expect tab.stored(:unsent, "logbook.unread") == damaged
 }
 
+test "the backup of a log that can't be read has its text, and restores once that's mended" {
+  tab = open_tab("/")
+  tab.store(:unsent, "logbook", json.encode(long_log()).replace(`"reach":1.06`, `"reach":-1.06`))
+  tab.reload()
+  open_sheet(tab)
+  tab.click("Download a backup")
+
+  choose(tab, "json", tab.downloads()[0].text().replace(`"reach":-1.06`, `"reach":1.06`))
+  tab.click("Replace")
+  expect tab.count(css(".column")) == 22
+  expect tab.stored(:unsent, "logbook") == json.encode(long_log())
+}
+
 test "the log is erased only after a yes" {
   tab = open_with(accepted_log())
   for (answer, wafers) in [("Cancel", 10), ("Erase", 0)] {

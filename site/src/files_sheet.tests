@@ -125,6 +125,22 @@ test "the backup of a log that can't be read has its text, and restores once tha
   expect tab.stored(:unsent, "logbook") == json.encode(long_log())
 }
 
+test "however the saved log is damaged, the backup has all that's left of it" {
+  sound = json.encode(long_log())
+  damaged = each(Text("oops"), Text(sound.first_bytes(2_000)), sound.replace(`"id":3`, `"id":2`))
+  tab = open_with(long_log())
+  tab.store(:unsent, "logbook", damaged)
+
+  // A tab that was open has the sound log until it's reloaded.
+  for i, left in [sound, damaged] {
+    open_sheet(tab)
+    tab.click("Download a backup")
+    expect tab.downloads()[i].text().contains(left)
+    expect tab.is_enabled("Export CSV") == (left == sound)
+    tab.reload()
+  }
+}
+
 test "the log is erased only after a yes" {
   tab = open_with(accepted_log())
   for (answer, wafers) in [("Cancel", 10), ("Erase", 0)] {

@@ -69,10 +69,7 @@ pub view FilesSheet(on.close) {
         )}
       </p>
       <div class="row">
-        <button
-          disabled={not lab.has_own_log}
-          on.click={download(transfer.to_backup(lab.own_log), "json")}
-        >
+        <button disabled={not lab.has_own_log} on.click={download(lab.backup(), "json")}>
           <Icon name={icons.download}/>{translate("Download a backup")}
         </button>
         <FileButton accept=".json" multiple={false} on.files={for file in value { restore(file) }}>
@@ -86,7 +83,10 @@ pub view FilesSheet(on.close) {
         " " <code>"date,center,top,right,bottom,left,operator,note"</code>
       </p>
       <div class="row">
-        <button on.click={download(transfer.to_csv(lab.own_log), "csv")}>
+        <button
+          disabled={lab.has_only_unread_text}
+          on.click={download(transfer.to_csv(lab.own_log), "csv")}
+        >
           <Icon name={icons.download}/>{translate("Export CSV")}
         </button>
         <FileButton

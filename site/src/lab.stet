@@ -6,15 +6,21 @@ import ./rules/example { example_log, simulate_wafer }
 import ./rules/findings { findings_of, flags_of }
 import ./rules/logbook { Logbook, apply_change }
 import ./rules/review { review }
+import ./rules/transfer
+
+const storage_key = "logbook"
 
 pub var today = local_today()
 
 // This area outlasts a browser that's killed.
-live saved = storage.slot("logbook", Logbook(), area: :unsent)
+live saved = storage.slot(storage_key, Logbook(), area: :unsent)
 
 pub live has_own_log = @saved.found is not none or @saved.is_unreadable
 pub live is_unreadable = @saved.is_unreadable
 pub live has_save_failed = @saved.has_failed
+
+// A tab that was open before the damage still has the log. In any other, an empty one stands in.
+pub live has_only_unread_text = @saved.is_unreadable and @saved.found is none
 
 // The example can be changed like any log, but is never saved. Each tab makes its own choice of
 // which to show, so that another tab can't swap the log behind an open form.
@@ -34,6 +40,14 @@ pub live charted = @periods.flat_map(period => period.entries)
 pub fn change<R: Owned, E>(make_change: pure fn(edit Logbook) -> R fails E) -> R fails E {
   if @is_example { return apply_change(edit @example, make_change) }
   @saved.change(own => apply_change(edit own, make_change))
+}
+
+pub fn backup() -> Text {
+  if @has_only_unread_text and Storage.get(:unsent, storage_key) is some(text) {
+    return transfer.unread_to_backup(text)
+  }
+
+  transfer.to_backup(@own_log)
 }
 
 pub fn show_own_log() { @is_example = false }

@@ -19,6 +19,9 @@ Backup is Json { is_saved = true }
 
 pub fn to_backup(log: Logbook) -> Text { json.encode(Backup { daily_test_wafer_log: log }) }
 
+// A log's text as it stands, in a file that can be restored once someone has mended it.
+pub fn unread_to_backup(text: Str) -> Text { `{"daily_test_wafer_log":` + text + "}" }
+
 // Only damage gives a higher id, and counting on from one could overflow.
 const highest_maintenance_id = 1_000_000_000
 

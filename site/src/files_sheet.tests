@@ -141,6 +141,13 @@ test "however the saved log is damaged, the backup has all that's left of it" {
   }
 }
 
+test "a damaged name in the browser's log doesn't let its limits be set again" {
+  tab = open_tab("/")
+  tab.store(:unsent, "logbook", json.encode(accepted_log()).replace(`"standard"`, `"standart"`))
+  tab.reload()
+  expect not tab.is_visible("Set limits") and tab.has_text(css("main .alert"), "can't be read")
+}
+
 test "the log is erased only after a yes" {
   tab = open_with(accepted_log())
   for (answer, wafers) in [("Cancel", 10), ("Erase", 0)] {

@@ -148,6 +148,25 @@ test "a damaged name in the browser's log doesn't let its limits be set again" {
   expect not tab.is_visible("Set limits") and tab.has_text(css("main .alert"), "can't be read")
 }
 
+test "damage to any name in the browser's log is reported" {
+  var log = long_log()
+  log.set_struck(11, "Dropped")
+  sound = json.encode(log)
+  names = Set.of(sound.split('"').list().filter(part => sound.contains("\"{part}\":")))
+  expect names.has("standard") and names.has("struck_because")
+
+  tab = open_with(log)
+  var unnoticed = List<Text>()
+  for name in names {
+    tab.store(:unsent, "logbook", sound.replace("\"{name}\":", "\"{name}x\":"))
+    if tab.count(css("main .alert"), showing: "can't be read") == 0 { unnoticed.push(name) }
+  }
+
+  expect unnoticed == []
+  tab.store(:unsent, "logbook", sound)
+  expect tab.count(css("main .alert")) == 0
+}
+
 test "the log is erased only after a yes" {
   tab = open_with(accepted_log())
   for (answer, wafers) in [("Cancel", 10), ("Erase", 0)] {

@@ -24,7 +24,8 @@ spec fn reaches_future(period: Period, today: Date) -> Bool {
 // `last` is the log's last period, and `findings` are the whole log's.
 pub fn outlook_of(last: Period, findings: [Finding], today: Date) -> Outlook {
   claim (result is :future_baseline(_) | :future_wafer(_)) == reaches_future(last, today)
-  claim (result is :learning) == (last.baseline.standard is none and not reaches_future(last, today))
+  claim (result is :learning)
+    == (last.baseline.standard is none and not reaches_future(last, today))
   claim if result is :warned(newest, count) {
     newest == findings.first_where(it => it.is_current)
       and count == findings.count(it => it.is_current)
@@ -32,7 +33,10 @@ pub fn outlook_of(last: Period, findings: [Finding], today: Date) -> Outlook {
 
   claim if result is :ordinary_scatter(latest) { last.entries.last() == latest }
 
-  if last.baseline.cause is some(cause) and cause.mark.date > today { return :future_baseline(cause) }
+  if last.baseline.cause is some(cause) and cause.mark.date > today {
+    return :future_baseline(cause)
+  }
+
   if last.entries.last() is some(latest) and latest.date > today { return :future_wafer(latest) }
   if last.baseline.standard is none { return :learning }
   if findings.first_where(it => it.is_current) is some(newest) {
@@ -82,7 +86,9 @@ pub proof fn ordinary_scatter_is_true(
 
   spec last = periods[periods.size - 1]
   claim (outlook_of(last, findings, today) is :ordinary_scatter(_))
-    == (not reaches_future(last, today) and last.baseline.standard is some(standard) and ends_quietly(last.entries, standard))
+    == (not reaches_future(last, today)
+      and last.baseline.standard is some(standard)
+      and ends_quietly(last.entries, standard))
 
   if last.baseline.standard is some(standard) and last.entries.last() is some(latest) {
     prove findings.any(it => it.is_current) == last.warnings.any(it => it.entries.has(latest))

@@ -13,7 +13,7 @@ const storage_key = "logbook"
 pub var today = local_today()
 
 // This area outlasts a browser that's killed.
-live saved = storage.slot(storage_key, Logbook(), area: :unsent)
+live saved = storage.slot(storage_key, Logbook(), from_text: transfer.from_storage, area: :unsent)
 
 pub live has_own_log = @saved.found is not none or @saved.is_unreadable
 pub live is_unreadable = @saved.is_unreadable

@@ -1,5 +1,6 @@
 // Generated histories of a log, for what the proofs leave out: backups, the list's keys and order,
 // and the timeline.
+import json
 import ./entry { Mark }
 import ./findings { findings_of }
 import ./logbook { Logbook }
@@ -7,7 +8,7 @@ import ./review { review }
 import ./samples { accepted_log, day, settled_wafers, wafer_of }
 import ./standard { suggest_settled }
 import ./timeline { Frame, Timeline }
-import ./transfer { from_backup, to_backup }
+import ./transfer { from_backup, from_storage, to_backup }
 import ./wafer { Nm }
 
 // With so few days, wafers and maintenance often share one, and are often logged out of order.
@@ -65,9 +66,10 @@ fn log_after(steps: [Step]) -> Logbook {
   log
 }
 
-test "any log comes back whole from its backup" (steps: Steps) {
+test "any log comes back whole from its backup, and from the browser" (steps: Steps) {
   log = log_after(steps)
   expect from_backup(to_backup(log)) == log
+  expect from_storage(json.encode(log)) == log
 }
 
 test "warnings are listed newest first, and each opens by an id of its own" (steps: Steps) {

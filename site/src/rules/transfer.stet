@@ -25,10 +25,18 @@ pub fn unread_to_backup(text: Str) -> Text { `{"daily_test_wafer_log":` + text +
 // Only damage gives a higher id, and counting on from one could overflow.
 const highest_maintenance_id = 1_000_000_000
 
-// It's read strictly, since skipping a misspelled name would drop accepted limits without a word.
+// Both are read strictly, since skipping a misspelled name would drop accepted limits unseen.
 pub fn from_backup(text: Str) -> Logbook? {
   backup = json.decode_strict<Backup>(text) catch _ { return none }
-  log = backup.daily_test_wafer_log
+  if_sound(backup.daily_test_wafer_log)
+}
+
+pub fn from_storage(text: Str) -> Logbook? {
+  log = json.decode_strict<Logbook>(text) catch _ { return none }
+  if_sound(log)
+}
+
+fn if_sound(log: Logbook) -> Logbook? {
   if log.last_maintenance_id <= highest_maintenance_id { log } else { none }
 }
 

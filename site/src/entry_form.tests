@@ -106,6 +106,14 @@ test "a wafer that couldn't be saved isn't said to be logged" {
   expect tab.count(css(".column")) == 1
 }
 
+test "the browser asks before a wafer that couldn't be saved is left behind" {
+  tab = open_with(Logbook())
+  tab.set_storage_full(true)
+  log_wafer(tab, "100 100 100 100 100")
+  tab.click("KO")
+  expect tab.browser_messages() == ["Leave site?"]
+}
+
 test "a damaged log is reported, and isn't hidden behind the example" {
   tab = open_tab("/")
   tab.store(:unsent, "logbook", each("oops", `{"baselines":[]}`))

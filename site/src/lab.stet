@@ -1,5 +1,7 @@
 // The log that the page shows, and all that follows from it.
 import locale
+import messages { translate }
+import router
 import storage
 import time { Date }
 import ./rules/example { example_log, simulate_wafer }
@@ -62,6 +64,17 @@ pub fn extend_example() { simulate_wafer(edit @example, @today) }
 pub fn replace_own_log(replacement: Logbook) {
   @saved.set(replacement)
   show_own_log()
+}
+
+// A change that couldn't be saved is only in this tab's memory.
+task guard_unsaved_changes {
+  run while @has_save_failed
+
+  await router.ask_before_leaving(
+    translate(
+      "The latest change isn't saved, and will be lost unless you've downloaded a backup. Leave anyway?"
+    )
+  )
 }
 
 pub fn check_the_date() { @today = local_today() }

@@ -32,3 +32,9 @@ test "a tilt moves neither, but shows at its spots" {
   expect (tilt.center.direction(), tilt.edge.direction()) == (:steady, :steady)
   expect tilt.spots == [0, 0, -3, 0, 3]
 }
+
+// Ten wafers give the usual edge only to within 0.56 nm, however many are compared with it.
+test "a long run doesn't blame the edge for less than the settled period could be off by" {
+  run = movement_of(:run_above, List.filled(40, Wafer { ..wafer_of(100.4), center: 103 }))
+  expect (run.center.direction(), run.edge.direction()) == (:thicker, :steady)
+}

@@ -1,3 +1,4 @@
+import random
 import ./patterns { Pattern }
 import ./samples { daily, settled_wafers, wafer_of }
 
@@ -37,4 +38,35 @@ test "a tilt moves neither, but shows at its spots" {
 test "a long run doesn't blame the edge for less than the settled period could be off by" {
   run = movement_of(:run_above, List.filled(40, Wafer { ..wafer_of(100.4), center: 103 }))
   expect (run.center.direction(), run.edge.direction()) == (:thicker, :steady)
+}
+
+// Each reading has a standard deviation of 0.5 nm.
+fn coat(count: Size, center: F64, edge: F64, edit rng: random.Rng) -> List<Wafer> {
+  List.filled_by(count, _ => {
+    readings = [center, edge, edge, edge, edge].map(it => (it + 0.5 * rng.normal()).to_fixed(2))
+    Wafer.read(readings) else panic("they're all near 100")
+  })
+}
+
+// Scatter passes two standard errors 5% of the time, or 9% if they come from just ten wafers.
+test "on simulated machines, the part that moved is named, and the other seldom is" {
+  (learned, judged) = (each(10, 20), each(1, 8, 40))
+  has_center_moved = each(true, false)
+  (center, edge) = if has_center_moved { (103.0, 100.0) } else { (100.0, 103.0) }
+  var rng = random.new(1), found = 0, blamed = 0
+  for _ in 0..500 {
+    standard = Standard.trial(daily(coat(learned, 100.0, 100.0, edit rng)))
+    seen = Movement.from_usual(coat(judged, center, edge, edit rng), standard)
+    (moved, held) = if has_center_moved {
+      (seen.center, seen.edge)
+    } else {
+      (seen.edge, seen.center)
+    }
+
+    if moved.direction() == :thicker { found += 1 }
+    if held.direction() != :steady { blamed += 1 }
+  }
+
+  expect found >= 475
+  expect blamed <= 65
 }

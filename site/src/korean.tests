@@ -95,60 +95,60 @@ test "a struck wafer leaves a gap in a Korean warning's numbers" {
   expect tab.texts(css(".evidence > p")) == ["웨이퍼 3장이 관리 상한 102.66 nm보다 높습니다."]
 }
 
-// One wafer's ordinary scatter is 1.77 nm, so 101.77 and 98.23 are the last readings that held.
+// One wafer's ordinary scatter is 1.86 nm, so 101.86 and 98.14 are the last readings that held.
 test "each verdict on the center and the edge says the same in both languages" {
   verdicts: List<(Nm, Nm, Str, Str)> = [
     (
-      101.78,
-      101.78,
+      101.87,
+      101.87,
       "Both the center and the edge got thicker.",
       "중앙과 가장자리가 모두 두꺼워졌습니다.",
     ),
     (
-      98.22,
-      98.22,
+      98.13,
+      98.13,
       "Both the center and the edge got thinner.",
       "중앙과 가장자리가 모두 얇아졌습니다.",
     ),
     (
-      101.78,
-      101.77,
+      101.87,
+      101.86,
       "The center got thicker, while the edge held.",
       "중앙이 두꺼워졌고, 가장자리는 그대로입니다.",
     ),
     (
-      98.22,
-      98.23,
+      98.13,
+      98.14,
       "The center got thinner, while the edge held.",
       "중앙이 얇아졌고, 가장자리는 그대로입니다.",
     ),
     (
-      101.77,
-      101.78,
+      101.86,
+      101.87,
       "The edge got thicker, while the center held.",
       "가장자리가 두꺼워졌고, 중앙은 그대로입니다.",
     ),
     (
-      98.23,
-      98.22,
+      98.14,
+      98.13,
       "The edge got thinner, while the center held.",
       "가장자리가 얇아졌고, 중앙은 그대로입니다.",
     ),
     (
-      101.78,
-      98.22,
+      101.87,
+      98.13,
       "The center got thicker, and the edge thinner.",
       "중앙은 두꺼워지고 가장자리는 얇아졌습니다.",
     ),
     (
-      98.22,
-      101.78,
+      98.13,
+      101.87,
       "The edge got thicker, and the center thinner.",
       "가장자리는 두꺼워지고 중앙은 얇아졌습니다.",
     ),
     (
-      101.77,
-      98.23,
+      101.86,
+      98.14,
       "Neither the center nor the edge as a whole clearly moved.",
       "중앙과 가장자리 평균 모두 뚜렷한 변화가 없습니다.",
     ),

@@ -45,10 +45,10 @@ test "the eighth wafer of a run raises it, and just those eight are ringed on th
 
 test "a run below is measured from the middle line, and its bars point left" {
   var log = accepted_log()
-  add_daily(edit log, [wafer_of(100)] + List.filled(8, wafer_of(98)))
+  add_daily(edit log, [wafer_of(100)] + List.filled(8, wafer_of(97.4)))
   tab = open_with(log)
   expect tab.is_visible("These 8 wafers in a row are below the usual 100.00 nm.")
-  expect tab.texts(css(".shift")) == ["Center −2.00 nm", "Edge −2.00 nm"]
+  expect tab.texts(css(".shift")) == ["Center −2.60 nm", "Edge −2.60 nm"]
   expect tab.count(css(".shift .thinner[x='0%'][width='50%']")) == 2
 }
 

@@ -30,7 +30,8 @@ pub fn Movement.behind(warning: Warning, standard: Standard) -> Movement {
 pub fn Movement.from_usual(wafers: [Wafer], standard: Standard) -> Movement {
   require not wafers.is_empty()
 
-  variance = 1.0 / F64(wafers.size)
+  // The usual figures are means of a few wafers too, so they add an error of their own.
+  variance = 1.0 / F64(wafers.size) + 1.0 / F64(standard.learned_from.size)
   center = mean(wafers.map(wafer => wafer.center)) - standard.center.middle
   edge = mean(wafers.map(wafer => wafer.edge())) - standard.edge.middle
   Movement {

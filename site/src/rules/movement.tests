@@ -10,7 +10,7 @@ fn movement_of(pattern: Pattern, wafers: [Wafer]) -> Movement {
 
 test "a thin edge is told from a thick center, though their spread is the same" {
   thin_edge = movement_of(:above_limit, [Wafer { ..wafer_of(96), center: 100 }])
-  expect thin_edge.edge == Shift { amount: -4, noise: 1.77 }
+  expect thin_edge.edge == Shift { amount: -4, noise: 1.86 }
   expect (thin_edge.center.direction(), thin_edge.edge.direction()) == (:steady, :thinner)
 
   thick_center = movement_of(:above_limit, [Wafer { ..wafer_of(100), center: 104 }])
@@ -20,7 +20,7 @@ test "a thin edge is told from a thick center, though their spread is the same" 
 test "a shift that's lost in one wafer's scatter shows over nine" {
   expect movement_of(:above_limit, [wafer_of(101)]).center.direction() == :steady
   expect movement_of(:run_above, List.filled(9, wafer_of(101))).center
-    == Shift { amount: 1, noise: 0.59 }
+    == Shift { amount: 1, noise: 0.81 }
 }
 
 test "a climb through the middle line is measured from end to end" {

@@ -1,3 +1,4 @@
+import json
 import test_tabs { css }
 import ./helpers { log_wafer, open_with }
 import ./rules/logbook { Logbook }
@@ -68,6 +69,20 @@ test "a baseline that was started by mistake can be taken back, and the old limi
   }
 
   expect tab.is_visible("No maintenance has been logged.")
+}
+
+test "a yes to removing a cleaning takes nothing from a log that another tab has restored" {
+  var log = accepted_log(), restored = accepted_log()
+  log.add_maintenance(morning_of(5), :cleaning)
+  restored.add_maintenance(morning_of(11), :part_change, starts_baseline: true)
+  tab = open_with(log)
+  tab.click("Maintenance")
+  tab.click("Remove Cleaning, Mar 5, 2021")
+  tab.store(:unsent, "logbook", json.encode(restored))
+  tab.click(css("dialog button", text: "Remove"))
+
+  expect tab.texts(css(".work strong")) == ["Part change, Mar 11, 2021"]
+  expect tab.is_visible("Nothing was saved, because the log has been changed in another tab.")
 }
 
 test "an empty log's table says so" {

@@ -127,7 +127,7 @@ action remove(done: Maintenance) {
     is_destructive: true,
   )
   if not is_sure { return }
-  lab.change(log => log.remove_maintenance(done.id)) catch _ {
+  lab.change(log => log.remove_maintenance(done)) catch _ {
     toasts.show(words.changed_elsewhere(), kind: :error)
   }
 }

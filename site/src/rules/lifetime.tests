@@ -51,7 +51,8 @@ fn take_step(edit log: Logbook, step: Step) {
       mark = Mark { date: day(date), after_entry: Int(after) % (size + 1) }
       log.add_maintenance(mark, :cleaning, starts_baseline: starts)
     }
-    :take_back(id) => log.remove_maintenance(id)
+    :take_back(id) =>
+      log.remove_maintenance(log.maintenance().first_where(done => done.id == id) else return)
   }
 }
 

@@ -292,20 +292,21 @@ pub fn Logbook.can_remove(self, id: Int) -> Bool {
   @routine.any(done => done.id == id) or (last.cause?.id == id and last.standard is none)
 }
 
-pub fn Logbook.remove_maintenance(edit self, id: Int) {
-  claim succeeds == old @can_remove(id)
+// `shown` is the maintenance as the person saw it, since its id may be another's in a restored log.
+pub fn Logbook.remove_maintenance(edit self, shown: Maintenance) {
+  claim succeeds == (old @maintenance().has(shown) and old @can_remove(shown.id))
   claim if fails { identical(self, old self) }
 
   // That maintenance goes, along with any baseline that it started, and nothing else changes.
-  claim if succeeds { @routine == (old @routine).filter(done => done.id != id) }
+  claim if succeeds { @routine == (old @routine).filter(done => done != shown) }
   claim if succeeds {
-    @baselines == (old @baselines).filter(baseline => baseline.cause?.id != id)
+    @baselines == (old @baselines).filter(baseline => baseline.cause != shown)
   }
 
   claim @entries == old @entries and @last_maintenance_id == old @last_maintenance_id
 
-  if not @can_remove(id) { fail Refusal.baseline_is_needed }
-  if @routine.find_where(done => done.id == id) is some(position) {
+  if not @can_remove(shown.id) { fail Refusal.baseline_is_needed }
+  if @routine.find_where(done => done.id == shown.id) is some(position) {
     @routine.remove(position)
   } else {
     @baselines.pop()

@@ -66,10 +66,10 @@ test "a baseline can be taken back only until its limits are accepted" {
   var log = accepted_log()
   add_daily(edit log, settled_wafers(10))
   log.add_maintenance(morning_of(11), :cleaning, starts_baseline: true)
-  log.remove_maintenance(1)
+  log.remove_maintenance(log.maintenance()[0])
   expect log.entries_of(0).size == 20
 
   log.add_maintenance(morning_of(11), :cleaning, starts_baseline: true)
   log.accept(1, log.entries_of(1))
-  expect log.remove_maintenance(2) fails :baseline_is_needed
+  expect log.remove_maintenance(log.maintenance()[0]) fails :baseline_is_needed
 }

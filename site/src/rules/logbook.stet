@@ -305,6 +305,7 @@ pub fn Logbook.remove_maintenance(edit self, shown: Maintenance) {
 
   claim @entries == old @entries and @last_maintenance_id == old @last_maintenance_id
 
+  if not @maintenance().has(shown) { fail Refusal.missing }
   if not @can_remove(shown.id) { fail Refusal.baseline_is_needed }
   if @routine.find_where(done => done.id == shown.id) is some(position) {
     @routine.remove(position)

@@ -39,6 +39,12 @@ test "a link leads to the Korean page" {
   expect tab.is_visible("Log a wafer")
 }
 
+test "the example stays away once it's been left, even before the first wafer" {
+  tab = open_tab("/")
+  for label in ["Start your own log", "KO", "EN"] { tab.click(label) }
+  expect tab.texts(css(".banner h2")) == ["Begin with this morning's test wafer"]
+}
+
 test "a log of 2,000 wafers and 50 baselines opens, and takes another wafer" {
   set_time_limit(120s)
   var log = Logbook()

@@ -53,3 +53,9 @@ test "a baseline can't start in the future, or inside the settled period" {
   tab.click("Cancel")
   expect tab.count(css(".pin")) == 0
 }
+
+test "a cleaning that would only go in the example says so" {
+  tab = open_with(accepted_log())
+  for label in ["More", "See the example", "Log maintenance"] { tab.click(label) }
+  expect tab.is_visible("This goes in the example, and won't be saved.")
+}

@@ -1,4 +1,4 @@
-import test_tabs { BrowserTab }
+import test_tabs { BrowserTab, css }
 import ./helpers { log_wafer, open_with }
 import ./rules/samples { add_daily, settled_wafers }
 
@@ -27,4 +27,33 @@ test "the browser asks before a reload exactly when some change isn't saved" {
       expect tab.browser_messages().size == i + 1
     }
   }
+}
+
+test "each form says that it won't be saved exactly when the example is showing" {
+  var settled = Logbook()
+  add_daily(edit settled, settled_wafers(10))
+  tab = open_with(settled)
+  is_in_example = each(true, false)
+  if is_in_example {
+    for label in ["More", "See the example"] { tab.click(label) }
+    make(tab, :maintenance)
+    for _ in 0..10 { tab.click("Simulate a wafer") }
+  }
+
+  latest = css("tbody tr:first-child button")
+  forms: List<List<Text>> = [
+    ["Log a wafer"],
+    ["Log maintenance"],
+    ["Set limits"],
+    [latest, "Strike out"],
+    [latest, "Correct"],
+  ]
+  var warned = List<Bool>()
+  for clicks in forms {
+    for target in clicks { tab.click(target) }
+    warned.push(tab.is_visible("This goes in the example, and won't be saved."))
+    tab.press("escape")
+  }
+
+  expect warned == List.filled(forms.size, is_in_example)
 }

@@ -2,6 +2,7 @@
 import messages { translate }
 import widgets/dialog
 import ./chart { Chart, DateAxis }
+import ./example_note { ExampleNote }
 import ./lab
 import ./rules/entry { Entry }
 import ./rules/numbering
@@ -47,6 +48,7 @@ pub view AcceptForm(period: Period, on.close) {
       <h2 id="accept-title">
         "{words.baseline_name(period.index)}: {translate("pick a settled period")}"
       </h2>
+      <ExampleNote/>
       <div class="ends">
         <EntryPicker label={translate("From")} entries={period.entries} number={edit @ends.0}/>
         <EntryPicker label={translate("Through")} entries={period.entries} number={edit @ends.1}/>

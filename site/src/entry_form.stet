@@ -6,6 +6,7 @@ import unicode
 import widgets/combobox
 import widgets/dialog
 import widgets/toasts
+import ./example_note { ExampleNote }
 import ./lab
 import ./rules/entry { Entry }
 import ./rules/wafer { Spot, Wafer, read_thickness }
@@ -65,9 +66,7 @@ pub view EntryForm(corrected: Entry? = none, on.close) {
       <h2 id="entry-title">
         {corrected.map(it => say(:correct(it.number))) else translate("New test wafer")}
       </h2>
-      if lab.is_example {
-        <p class="alert">{translate("This goes in the example, and won't be saved.")}</p>
-      }
+      <ExampleNote/>
       <div class="halves">
         <SpotFields readings={edit @readings}/>
         <div class="stack">

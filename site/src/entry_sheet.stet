@@ -4,6 +4,7 @@ import locale
 import messages { translate }
 import unicode
 import widgets/dialog
+import ./example_note { ExampleNote }
 import ./lab
 import ./movement_view { MovementView }
 import ./rules/entry { Entry }
@@ -118,6 +119,7 @@ view StrikeForm(on.strike: Text, on.back) {
   live trimmed = Text(unicode.trim(@reason))
 
   <form on.submit={on.strike(@trimmed)}>
+    <ExampleNote/>
     <label>
       {translate("Why shouldn't this wafer count?")}<input autofocus value={edit @reason}/>
     </label>

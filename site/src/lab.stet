@@ -24,10 +24,13 @@ pub live has_save_failed = @saved.has_failed
 // A tab that was open before the damage still has the log. In any other, an empty one stands in.
 pub live has_only_unread_text = @saved.is_unreadable and @saved.found is none
 
+// A new log isn't saved until it has something in it, so this remembers that it was started.
+live has_left_example = storage.slot("has_left_example", false, shows_notice: false)
+
 // The example can be changed like any log, but is never saved. Each tab makes its own choice of
 // which to show, so that another tab can't swap the log behind an open form.
 var example = example_log(local_today())
-pub var is_example = not @has_own_log
+pub var is_example = not (@has_own_log or @has_left_example.value)
 
 pub live own_log = @saved.value
 pub live log = if @is_example { @example } else { @own_log }
@@ -52,7 +55,10 @@ pub fn backup() -> Text {
   transfer.to_backup(@own_log)
 }
 
-pub fn show_own_log() { @is_example = false }
+pub fn show_own_log() {
+  @is_example = false
+  @has_left_example.set(true)
+}
 
 pub fn show_example() {
   @example = example_log(@today)

@@ -3,6 +3,7 @@ import messages { translate }
 import time { Date }
 import unicode
 import widgets/dialog
+import ./example_note { ExampleNote }
 import ./lab
 import ./rules/entry { Mark, Work }
 import ./words
@@ -45,6 +46,7 @@ pub view MaintenanceForm(on.close) {
   <dialog.AlertDialog aria-labelledby="maintenance-title" on.close={on.close()}>
     <form novalidate on.submit={submit()} on.input={@problem = none}>
       <h2 id="maintenance-title">{translate("Work on the machine")}</h2>
+      <ExampleNote/>
       <label>
         {translate("What was done")}
         <select value={edit @work}>

@@ -65,3 +65,10 @@ test "a correction doesn't overwrite one that another tab made meanwhile" {
   expect slow.has_text(css("dialog .alert"), "another tab")
   expect quick.texts(css("dialog dd"))[0] == "101.00"
 }
+
+test "the keyboard can find out a wafer's edge" {
+  tab = open_with(accepted_log())
+  log_wafer(tab, "104 105 104.5 103 102.5")
+  tab.press_in("#11", "enter")
+  expect tab.texts(css("dialog .figures > div")).has("Edge 103.75 nm")
+}

@@ -72,3 +72,14 @@ test "the keyboard can find out a wafer's edge" {
   tab.press_in("#11", "enter")
   expect tab.texts(css("dialog .figures > div")).has("Edge 103.75 nm")
 }
+
+test "a wafer's sheet has every figure that pointing at it reads out" {
+  tab = open_tab("/")
+  tab.hover(css(".column[data-entry='55']"))
+  pointed = tab.texts(css(".figure"))
+  expect not pointed.is_empty()
+
+  tab.press_in("#55", "enter")
+  listed = tab.texts(css("dialog .figures > div"))
+  expect pointed.filter(figure => not listed.any(it => figure.starts_with(it))) == []
+}

@@ -70,6 +70,7 @@ view Readings(entry: Entry) {
     for measure in Measure.all {
       <div><dt>{words.measure_name(measure)}</dt><dd>"{entry.wafer.value(measure)} nm"</dd></div>
     }
+    <div><dt>{words.series_name(:edge)}</dt><dd>"{entry.wafer.edge()} nm"</dd></div>
   </dl>
   if not entry.note.is_empty() { <p>{entry.note}</p> }
   for i, wafer in entry.earlier_readings key i {

@@ -11,7 +11,7 @@ test "a warning's entry opens, and striking it out lifts the warning until it's 
   log_wafer(tab, "104 105 104.5 103 103.5")
   tab.click(css(".culprit"))
   expect tab.texts(css("dialog dd"))
-    == ["104.00", "105.00", "104.50", "103.00", "103.50", "104.00 nm", "2.00 nm"]
+    == ["104.00", "105.00", "104.50", "103.00", "103.50", "104.00 nm", "2.00 nm", "104.00 nm"]
   expect tab.texts(css("dialog .badge")) == ["Average: High outlier"]
 
   tab.click("Strike out")

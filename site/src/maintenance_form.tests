@@ -1,5 +1,5 @@
 import test_tabs { css }
-import ./helpers { log_wafer, open_with }
+import ./helpers { fill_spots, log_wafer, open_with }
 import ./rules/samples { accepted_log, add_daily, wafer_of }
 
 with test_tabs
@@ -58,4 +58,19 @@ test "a cleaning that would only go in the example says so" {
   tab = open_with(accepted_log())
   for label in ["More", "See the example", "Log maintenance"] { tab.click(label) }
   expect tab.is_visible("This goes in the example, and won't be saved.")
+}
+
+test "a morning's wafer that's typed in after the cleaning isn't put past it unannounced" {
+  tab = open_with(accepted_log())
+  for label in ["Log maintenance", "Save", "Log a wafer"] { tab.click(label) }
+  expect tab.texts(css("dialog .alert")) == [
+    "A wafer that's added for the day a baseline started (Cleaning, Mar 1) counts as coated after that. If it came before, remove that maintenance, and log it again after the wafer.",
+  ]
+
+  // That advice works.
+  fill_spots(tab, "110 111 110 109 110")
+  for label in ["Save wafer", "Maintenance", "Remove Cleaning, Mar 1"] { tab.click(label) }
+  tab.click(css("dialog button", text: "Remove"))
+  for label in ["Log maintenance", "Save"] { tab.click(label) }
+  expect tab.has_text(css(".banner p"), "It has 0 wafers.") and tab.count(css(".finding")) == 1
 }

@@ -1,7 +1,7 @@
 import json
 import test_tabs { BrowserTab, css, open_tab }
 import ./helpers { open_with }
-import ./rules/samples { accepted_log, long_log }
+import ./rules/samples { accepted_log, day, long_log }
 
 with test_tabs
 
@@ -41,6 +41,27 @@ test "a spreadsheet goes into the real log, and only once" {
   open_sheet(tab)
   choose(tab, "csv", file)
   expect tab.is_visible("That file has no new wafers.")
+}
+
+test "both ways to add a wafer say so exactly when its date leaves its baseline in doubt" {
+  tab = open_with(long_log())
+  days = [5, 11, 12, 13, 22, 23]
+  var by_form = List<Int>(), by_file = List<Int>()
+  tab.click("Log a wafer")
+  for number in days {
+    tab.type(css("#entry-date"), "{day(number)}")
+    if tab.has_text(css("dialog"), "counts as coated after") { by_form.push(number) }
+  }
+
+  tab.click("Cancel")
+  open_sheet(tab)
+  for number in days {
+    choose(tab, "csv", "date,center,top,right,bottom,left\n{day(number)},1,1,1,1,1\n")
+    if tab.has_text(css("dialog"), "counts as coated after") { by_file.push(number) }
+    tab.click("Cancel")
+  }
+
+  expect by_form == [12, 22] and by_file == [12, 22]
 }
 
 test "a wrong file is explained, and changes nothing" {

@@ -69,6 +69,7 @@
   "site/src/warnings.Say.climb: It rose at every step across these {count} wafers.": "웨이퍼 {count}장에 걸쳐 값이 계속 올랐습니다.",
   "site/src/warnings.Say.fall: It fell at every step across these {count} wafers.": "웨이퍼 {count}장에 걸쳐 값이 계속 내렸습니다.",
   "site/src/words.Say.baseline: Baseline {number}": "베이스라인 {number}",
+  "site/src/words.Say.counts_after: A wafer that''s added for the day a baseline started ({work}) counts as coated after that.": "베이스라인이 시작된 날({work})에 추가하는 웨이퍼는 그 정비 이후에 증착한 것으로 취급됩니다.",
   "document: Daily Test Wafer Chart": "일일 테스트 웨이퍼 관리도",
   "text: This page changed before you could answer “{text}”": "“{text}”에 답하기 전에 페이지가 바뀌었습니다",
   "text: Your changes couldn't be saved on this device.": "변경 내용을 이 기기에 저장하지 못했습니다.",
@@ -211,6 +212,7 @@
   "text: Other work": "기타 작업",
   "text: Enter the date.": "날짜를 입력하세요.",
   "text: That date is in the future.": "미래 날짜는 입력할 수 없습니다.",
+  "text: If it came before, remove that maintenance, and log it again after the wafer.": "정비 전에 증착했다면 해당 정비 기록을 삭제하고, 웨이퍼를 기록한 뒤 정비를 다시 기록하세요.",
   "text: Nothing was saved, because the log has been changed in another tab.": "다른 탭에서 일지가 바뀌어 저장하지 않았습니다.",
   "text: Top": "위",
   "text: Right": "오른쪽",

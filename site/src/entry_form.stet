@@ -79,6 +79,11 @@ pub view EntryForm(corrected: Entry? = none, on.close) {
           <Preview wafer={Wafer.read(@readings)}/>
         </div>
       </div>
+      if corrected is none
+          and @date is some(date)
+          and words.caution_about_order(lab.log, [date]) is some(caution) {
+        <p class="alert warning" role="status">{caution}</p>
+      }
       if @problem is some(problem) { <p class="alert danger" role="alert">{problem}</p> }
       <footer>
         <button type="button" on.click={on.close()}>{translate("Cancel")}</button>

@@ -8,6 +8,7 @@ import widgets/dialog
 import ./lab
 import ./rules/logbook { Logbook }
 import ./rules/transfer { ImportProblem }
+import ./words
 
 table Say                    | text: Literal? {
   not_csv(line: Int)         | `Line {line} can''t be read as CSV, so nothing was imported.`
@@ -42,9 +43,12 @@ pub view FilesSheet(on.close) {
     text = await Files.read_text(file)
       else return refuse(translate("Save the file as “CSV UTF-8”, and try again."))
     rows = transfer.from_csv(text, lab.today) catch e { return refuse(explain(e)) }
-    count = transfer.new_rows(lab.own_log, rows).size
-    if count == 0 { return refuse(translate("That file has no new wafers.")) }
-    if not await dialog.confirm(say(:add(count)), accept: translate("Add")) { return }
+    added = transfer.new_rows(lab.own_log, rows)
+    if added.is_empty() { return refuse(translate("That file has no new wafers.")) }
+    caution = words.caution_about_order(lab.own_log, added.map(row => row.date)) else ""
+    if not await dialog.confirm(say(:add(added.size)), detail: caution, accept: translate("Add")) {
+      return
+    }
 
     lab.show_own_log()
     lab.change(log => transfer.add_rows(edit log, rows))

@@ -5,13 +5,15 @@ import time { Date }
 import ./lab
 import ./rules/entry { Entry, Maintenance, Work }
 import ./rules/limits { Limits }
+import ./rules/logbook { Logbook }
 import ./rules/patterns { Pattern }
 import ./rules/plot { Series }
 import ./rules/standard { Warning }
 import ./rules/wafer { Measure, Spot }
 
-table Say               | text: Literal? {
-  baseline(number: Int) | `Baseline {number}`
+table Say                  | text: Literal? {
+  baseline(number: Int)    | `Baseline {number}`
+  counts_after(work: Text) | `A wafer that''s added for the day a baseline started ({work}) counts as coated after that.`
 }
 
 Say is translated
@@ -39,6 +41,17 @@ pub fn changed_elsewhere() -> Text {
 pub fn problem_with_date(date: Date?) -> Text? {
   entered = date else return translate("Enter the date.")
   if entered > lab.today { translate("That date is in the future.") } else { none }
+}
+
+// Within a day, the order of logging stands for the order of events, which it may not be.
+pub fn caution_about_order(log: Logbook, dates: [Date]) -> Text? {
+  starts = log.starts_on(dates)
+  if starts.is_empty() { return none }
+  caution = say(:counts_after(starts.map(maintenance_name).join(" / ")))
+  if not starts.all(start => log.can_remove(start.id)) { return caution }
+  remedy =
+    translate("If it came before, remove that maintenance, and log it again after the wafer.")
+  "{caution} {remedy}"
 }
 
 pub fn series_name(series: Series) -> Text {

@@ -158,6 +158,12 @@ pub fn Logbook.maintenance(self) -> List<Maintenance> {
   all.sorted_by(done => (done.mark.date, done.mark.after_entry, done.id))
 }
 
+// The work that started a baseline on any of these days. A wafer's date doesn't say which side of
+// that it was coated on.
+pub fn Logbook.starts_on(self, days: [Date]) -> List<Maintenance> {
+  @baselines.filter_map(baseline => baseline.cause).filter(cause => days.has(cause.mark.date))
+}
+
 spec fn changes_only_entries(before: Logbook, after: Logbook) -> Bool {
   after.baselines == before.baselines
     and after.routine == before.routine

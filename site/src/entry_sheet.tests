@@ -1,6 +1,6 @@
 import test_tabs { BrowserTab, css, open_tab }
 import ./helpers { fill_spots, log_wafer, open_with }
-import ./rules/samples { accepted_log }
+import ./rules/samples { accepted_log, day, wafer_of }
 
 with test_tabs
 
@@ -82,4 +82,16 @@ test "a wafer's sheet has every figure that pointing at it reads out" {
   tab.press_in("#55", "enter")
   listed = tab.texts(css("dialog .figures > div"))
   expect pointed.filter(figure => not listed.any(it => figure.starts_with(it))) == []
+}
+
+test "a wafer can be corrected whatever its date" {
+  var log = accepted_log()
+
+  // Day 2193 is tomorrow.
+  log.add_entry(day(2193), wafer_of(100))
+  tab = open_with(log)
+  for label in ["#11", "Correct"] { tab.click(label) }
+  tab.type("Center", "101")
+  tab.click("Save wafer")
+  expect tab.is_visible("Corrected from 100.00, 101.10, 100.00, 98.90, 100.00")
 }

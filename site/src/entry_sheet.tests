@@ -87,8 +87,8 @@ test "a wafer's sheet has every figure that pointing at it reads out" {
 test "a wafer can be corrected whatever its date" {
   var log = accepted_log()
 
-  // Day 2193 is tomorrow.
-  log.add_entry(day(2193), wafer_of(100))
+  // These are in the year 22, today, tomorrow and in a century.
+  log.add_entry(day(each(-730_000, 2192, 2193, 38_717)), wafer_of(100))
   tab = open_with(log)
   for label in ["#11", "Correct"] { tab.click(label) }
   tab.type("Center", "101")

@@ -42,7 +42,10 @@ pub view EntryForm(corrected: Entry? = none, on.close) {
     }
 
     wafer = Wafer.read(@readings) else panic("every reading is a thickness")
-    if words.problem_with_date(@date) is some(reason) { return refuse(reason, "entry-date") }
+    if corrected is none and words.problem_with_date(@date) is some(reason) {
+      return refuse(reason, "entry-date")
+    }
+
     day = copy (@date else return)
     if await is_meant(wafer) { save(day, wafer) }
   }

@@ -110,6 +110,15 @@ test "a backup's wafer from the future is pointed out before it's restored" {
   expect tab.is_visible("{question} Wafer #11 is dated in the future.")
 }
 
+test "limits that were widened in a backup are pointed out before it's restored" {
+  tab = open_with(accepted_log())
+  open_sheet(tab)
+  choose(tab, "json", transfer.to_backup(accepted_log()).replace(`"reach":2.66`, `"reach":9.66`))
+  expect tab.is_visible(
+    "Replace your log with this backup of 10 wafers? The limits of Baseline 1 don't match its wafers, so the file may have been altered."
+  )
+}
+
 test "a backup replaces nothing if the answer is no" {
   tab = open_with(accepted_log())
   open_sheet(tab)

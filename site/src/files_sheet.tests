@@ -119,6 +119,23 @@ test "limits that were widened in a backup are pointed out before it's restored"
   )
 }
 
+test "a change to any figure of a baseline's limits is pointed out, with that baseline's name" {
+  tab = open_with(accepted_log())
+  open_sheet(tab)
+  backup = transfer.to_backup(long_log())
+  second_baseline = backup.cut_text(`"cause"`).0.size
+  var figures = 0, noticed = 0
+  for at in second_baseline..backup.size {
+    if backup[at] != '.' { continue }
+    choose(tab, "json", "{backup[..at]}.7{backup[at + 2..]}")
+    figures += 1
+    if tab.has_text(css("dialog"), "The limits of Baseline 2 don't match") { noticed += 1 }
+    tab.click("Cancel")
+  }
+
+  expect (figures, noticed) == (13, 13)
+}
+
 test "a backup replaces nothing if the answer is no" {
   tab = open_with(accepted_log())
   open_sheet(tab)

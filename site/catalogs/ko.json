@@ -50,6 +50,7 @@
   "site/src/files_sheet.Say.add: Add {count, plural, one {# wafer} other {# wafers}} to your log?": "내 일지에 웨이퍼 {count}장을 추가할까요?",
   "site/src/files_sheet.Say.replace: Replace your log with this backup of {count, plural, one {# wafer} other {# wafers}}?": "내 일지를 이 백업(웨이퍼 {count}장)으로 바꿀까요?",
   "site/src/files_sheet.Say.future: Wafer #{number} is dated in the future.": "웨이퍼 #{number}의 날짜가 미래입니다.",
+  "site/src/files_sheet.Say.altered: The limits of {baseline} don''t match its wafers, so the file may have been altered.": "{baseline}의 관리 한계가 웨이퍼 기록과 맞지 않습니다. 파일이 수정되었을 수 있습니다.",
   "site/src/history.Say.wafers: {count, plural, one {# wafer} other {# wafers}}": "웨이퍼 {count}장",
   "site/src/history.Say.learned_from: Learned from {numbers}": "산출 구간: {numbers}",
   "site/src/history.Say.usually: usually {middle} nm": "중심선 {middle} nm",

@@ -18,6 +18,7 @@ table Say                    | text: Literal? {
   add(count: Int)            | `Add {count, plural, one {# wafer} other {# wafers}} to your log?`
   replace(count: Int)        | `Replace your log with this backup of {count, plural, one {# wafer} other {# wafers}}?`
   future(number: Int)        | `Wafer #{number} is dated in the future.`
+  altered(baseline: Text)    | `The limits of {baseline} don''t match its wafers, so the file may have been altered.`
 }
 
 Say is translated
@@ -107,12 +108,20 @@ pub view FilesSheet(on.close) {
   </dialog.Dialog>
 }
 
-// A future date may only mean that this computer's clock is wrong, so it doesn't refuse the backup.
+// Neither doubt refuses the backup, which may be the only copy, and it may be this computer's clock
+// that's wrong.
 fn restore_question(log: Logbook) -> Text {
-  question = say(:replace(log.entries.size))
-  future = log.entries.first_where(it => it.date > lab.today and it.struck_because is none)
-    else return question
-  "{question} {say(:future(future.number))}"
+  var sentences: List<Text> = [say(:replace(log.entries.size))]
+  if log.entries.first_where(it => it.date > lab.today and it.struck_because is none)
+      is some(entry) {
+    sentences.push(say(:future(entry.number)))
+  }
+
+  if log.find_altered_limits() is some(index) {
+    sentences.push(say(:altered(words.baseline_name(index))))
+  }
+
+  sentences.join(" ")
 }
 
 fn download(text: Str, extension: Str) {

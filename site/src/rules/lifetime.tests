@@ -73,6 +73,10 @@ test "any log comes back whole from its backup, and from the browser" (steps: St
   expect from_storage(json.encode(log)) == log
 }
 
+test "limits that the page accepted are never taken for altered ones" (steps: Steps) {
+  expect log_after(steps).find_altered_limits() is none
+}
+
 test "warnings are listed newest first, and each opens by an id of its own" (steps: Steps) {
   findings = findings_of(review(log_after(steps)))
   expect Set.of(findings.map(it => it.id)).size == findings.size

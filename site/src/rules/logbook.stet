@@ -164,6 +164,16 @@ pub fn Logbook.starts_on(self, days: [Date]) -> List<Maintenance> {
   @baselines.filter_map(baseline => baseline.cause).filter(cause => days.has(cause.mark.date))
 }
 
+// Finds a baseline whose limits aren't the ones that its wafers give. If one of those has been
+// corrected, there's no telling, since the log doesn't say whether that was before they were set.
+pub fn Logbook.find_altered_limits(self) -> Size? {
+  @baselines.find_where(baseline => {
+    standard = baseline.standard else return false
+    settled = standard.learned_from.map(number => @entries[number - 1])
+    settled.all(entry => entry.earlier_readings.is_empty()) and Standard.trial(settled) != standard
+  })
+}
+
 spec fn changes_only_entries(before: Logbook, after: Logbook) -> Bool {
   after.baselines == before.baselines
     and after.routine == before.routine

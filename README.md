@@ -11,6 +11,28 @@ It's written in Stet, whose pages are experimental, and has been tried only in C
     stet prove          # proves the claims
     stet release        # writes the site to site/dist, for any static host
 
+## Questions for the owner
+
+1. **Should the wafer form ask which side of that day's maintenance a wafer was on?** Within a day,
+   the order of typing stands for the order of events. So a morning's wafer that's typed in after
+   the cleaning joins the new baseline. The page says so, and the cure is to remove the maintenance
+   and log it again, which can't be done once its baseline is accepted or another has started.
+2. **Should a baseline's start ever be changed later?** A forgotten cleaning can't start one inside
+   an accepted settled period or before the last baseline, so runs are counted across it. Nor can an
+   accepted baseline's wrong date be mended. Allowing either would move wafers that limits came from.
+3. **Should the old limits apply until new ones are accepted?** For at least ten wafers after each
+   new baseline nothing is flagged, so a machine that gets one every week is never judged.
+4. **Should a warning on the spread compare the center with the edge?** Each is compared with its own
+   past. If the whole film varies much more from day to day than across a wafer, a change of shape
+   is flagged, but is mostly explained as "Neither … clearly moved".
+5. **Is one browser a safe enough home for the log?** Clearing it loses all that isn't in a backup.
+   If two tabs save within a few milliseconds, one change may be lost. A change that couldn't be
+   saved is lost if another tab then saves. Escape or a reload drops a half-filled form.
+6. **Should an import question odd rows?** It takes a row that's twice in one file as two wafers,
+   and takes any date that isn't in the future, even in the year 0027.
+7. **Can someone in the lab read the Korean?** No native speaker has, so its tests only keep it from
+   changing unnoticed, and it hasn't been seen in a Korean font.
+
 ## Using it
 
 A first visit shows an example that you can play with. **Start your own log** leaves it.
@@ -35,7 +57,7 @@ The brief leaves these choices open.
 | Long run | Eight or more in a row on one side of the mean. One exactly on the mean ends it |
 | Steady climb or fall | Six or more in a row that only rise, or only fall. A tie ends it |
 | Settled period | Ten or more wafers in a row, which vary, and show none of those patterns |
-| The center or the edge moved | It's over two standard errors from the settled period's. For a climb or a fall, the last wafer is compared with the first |
+| The center or the edge moved | Its mean differs from the settled period's by over two standard errors, counting the error of both means. For a climb or a fall, the last wafer is compared with the first |
 
 - Figures are rounded to 0.01 nm before they're judged, so what you see is what was judged.
 - Wafers are in order of date, and then of entry. Days with no wafer don't break a run.
@@ -49,7 +71,10 @@ The brief leaves these choices open.
   log's rules: wafers numbered 1, 2, 3…, baselines in order, no maintenance id used twice, and limits
   of a possible size that name ten or more of their own baseline's wafers.
 - A backup with a wafer dated in the future is restored after a caution, since it may be the
-  computer's clock that's wrong. The forms and CSV refuse such a date.
+  computer's clock that's wrong. The forms and CSV refuse such a date. While a wafer that counts, or
+  a baseline's start, is in the future, the banner says so in place of judging the machine.
+- If the browser's log can't be read, **Download a backup** gives its text as it stands, which can be
+  restored once it's mended. If a change can't be saved, the browser asks before the page is left.
 
 ## What's proved
 
@@ -60,11 +85,12 @@ has no vars or views. The proofs stop at the values that they hand to the views.
 
 - No method of the log, and nothing that the page passes to `lab.change`, alters or removes an
   accepted baseline. Erasing the log, or restoring a backup over it, does replace them, and happens
-  only after a yes in a dialog (app.stet). That lab.stet saves in no third way isn't proved.
+  only after a yes to a question that's marked as destructive (app.stet). Just `lab.change`,
+  `lab.replace_own_log` and `lab.show_own_log` can write to the browser. What those three write is
+  only tested.
 - Limits are accepted exactly when the baseline has none yet, and the chosen wafers are settled and
   are an unbroken stretch of its own. They follow the formula above, to the nearest 0.01 nm.
-- That's a fact about the moment of accepting. Wafers can be corrected later, so a backup's limits
-  aren't worked out again, and one that's been changed to another possible figure goes unnoticed.
+  That's a fact about the moment of accepting, since wafers can be corrected later.
 
 **Every warning identifies the exact entries that triggered it** (review.stet, findings.stet,
 numbering.stet, plot.stet).
@@ -83,8 +109,9 @@ numbering.stet, plot.stet).
 - A new baseline starts at exactly the mark that it was given, and is refused only if that's too early.
 
 **The banner** (outlook.stet) chooses "Only ordinary scatter" exactly when the last baseline has
-limits, and its latest wafer is inside them on both charts and ends no pattern. A warning is current
-exactly when it names that wafer.
+limits, its latest wafer is inside them on both charts and ends no pattern, and neither is dated in
+the future. It judges the machine only if no baseline, and no wafer that counts, is dated after the
+day that it's given. A warning is current exactly when it names the last baseline's latest wafer.
 
 **Changes to the log** (logbook.stet) do only what they say. A correction, a strike and taking back
 maintenance each change the one thing that was named, succeed whenever they're allowed, and change
@@ -96,21 +123,23 @@ another day, and none loses its earlier readings.
 ## What's checked as it runs
 
 A backup, and the log that's saved in the browser, are checked against the log's rules each time
-that they're read. It's proved that the page's own changes keep those rules. Unknown names are
-refused only in a backup. Damage that leaves a possible log, such as a changed reading or a part
-that's been cleanly deleted, can't be seen.
+that they're read, and an unknown name is refused in either. It's proved that the page's own changes
+keep those rules.
+
+Before a backup is restored, each baseline's limits are worked out again, unless a wafer that they
+came from has been corrected, and the first that don't match are pointed out. Other damage that
+leaves a possible log, such as another wafer's reading or a part that's cleanly deleted, can't be seen.
 
 ## What's only tested
 
-- Whether the center or the edge moved.
+- Whether the center or the edge moved. On simulated machines, a part that held is blamed in at most
+  13% of cases.
 - The order of the warnings, and where wafers and maintenance fall on the timeline. These, and that
   a backup reads back whole, are tried on generated histories.
 - That the forms pass on what was entered, such as the mark for "Before the first wafer".
-- All that the page draws and says, saving, two tabs at once, damaged backups and CSV.
-- In Korean: each pattern's name, entries and limit, all nine verdicts, and the banner.
-
-No native speaker has read the Korean, so its tests only keep it from changing unnoticed, and it
-hasn't been seen in a Korean font. If two tabs save within a few milliseconds, one change may be lost.
+- All that the page draws and says, today's date, saving, two tabs at once, damaged backups and CSV.
+- In Korean: each pattern's name, entries and limit, all nine verdicts, the usual banners, and future
+  dates.
 
 ## Stet's parts
 

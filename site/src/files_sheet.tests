@@ -1,19 +1,9 @@
 import json
-import test_tabs { BrowserTab, css, open_tab }
-import ./helpers { open_with }
-import ./rules/samples { accepted_log, day, long_log }
+import test_tabs { css, open_tab }
+import ./helpers { choose, open_sheet, open_with }
+import ./rules/samples { accepted_log, day, june_log, long_log }
 
 with test_tabs
-
-fn open_sheet(tab: BrowserTab) {
-  tab.click("More")
-  tab.click("Backup and spreadsheets")
-}
-
-fn choose(tab: BrowserTab, extension: Str, text: Str) {
-  tab.add_file("log.{extension}", "text/plain", text.bytes)
-  tab.type(css("input[accept^='.{extension}']"), "log.{extension}")
-}
 
 test "a backup takes the log and its limits to another computer" {
   tab = open_with(accepted_log())
@@ -41,6 +31,36 @@ test "a spreadsheet goes into the real log, and only once" {
   open_sheet(tab)
   choose(tab, "csv", file)
   expect tab.is_visible("That file has no new wafers.")
+}
+
+test "rows that are twice in a file are added once, and raise no false run" {
+  tab = open_with(june_log())
+  rows = [11, 11, 12, 12, 13, 13, 14, 14].map(it => "2026-06-{it},103.05,102,102,102,102\n")
+  open_sheet(tab)
+  choose(tab, "csv", "date,center,top,right,bottom,left\n{rows.join("")}")
+  expect tab.is_visible("Add 4 wafers to your log?")
+  expect tab.is_visible("4 repeated rows are left out.")
+  tab.click("Add")
+  expect tab.count(css(".column")) == 14 and tab.count(css(".finding")) == 0
+}
+
+test "a repeated row counts if any of its copies isn't struck out" {
+  tab = open_with(june_log())
+  open_sheet(tab)
+  choose(
+    tab,
+    "csv",
+    """
+      date,center,top,right,bottom,left,struck_because
+      2026-06-15,101,100,100,100,100,Typo
+      2026-06-15,101,100,100,100,100,
+      2026-06-15,103.10,102,102,102,102,
+      """,
+  )
+  expect tab.is_visible("Add 2 wafers to your log?")
+  expect tab.is_visible("1 repeated row is left out.")
+  tab.click("Add")
+  expect tab.count(css(".column")) == 12 and not tab.is_visible("#13")
 }
 
 test "both ways to add a wafer say so exactly when its date leaves its baseline in doubt" {

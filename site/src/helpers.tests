@@ -1,6 +1,6 @@
 // Steps that the page tests share. Their clock starts on Monday, March 1, 2027.
 import json
-import test_tabs { BrowserTab, open_tab }
+import test_tabs { BrowserTab, css, open_tab }
 import ./rules/logbook { Logbook }
 
 pub fn open_with(log: Logbook) -> BrowserTab {
@@ -20,4 +20,14 @@ pub fn log_wafer(tab: BrowserTab, readings: Str) {
   tab.click("Log a wafer")
   fill_spots(tab, readings)
   tab.click("Save wafer")
+}
+
+pub fn open_sheet(tab: BrowserTab) {
+  tab.click("More")
+  tab.click("Backup and spreadsheets")
+}
+
+pub fn choose(tab: BrowserTab, extension: Str, text: Str) {
+  tab.add_file("log.{extension}", "text/plain", text.bytes)
+  tab.type(css("input[accept^='.{extension}']"), "log.{extension}")
 }

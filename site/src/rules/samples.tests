@@ -60,3 +60,29 @@ pub fn long_log() -> Logbook {
   log.accept(1, log.entries_of(1))
   log
 }
+
+pub fn june(number: Int) -> Date {
+  Date { year: 2026, month: 6, day: 1 }.plus_days(number - 1) else panic("that's a date")
+}
+
+pub fn domed(center: Nm, edge: Nm) -> Wafer { Wafer { ..wafer_of(edge, tilt: 0), center } }
+
+// The June log's usual wafers, and one that's above the middle line of only the average.
+pub const wafer_a = domed(101, 100)
+pub const wafer_b = domed(103.10, 102)
+pub const wafer_h = domed(103.05, 102)
+
+// Adds A, B, A… on these days of June.
+pub fn alternate(edit log: Logbook, first: Int, last: Int) {
+  for number in first..=last {
+    log.add_entry(june(number), if (number - first) % 2 == 0 { wafer_a } else { wafer_b })
+  }
+}
+
+// #1–10 are on June 1–10, 2026. Their limits are 101.21 ± 5.37 and 1.05 ± 0.27.
+pub fn june_log() -> Logbook {
+  var log = Logbook()
+  alternate(edit log, 1, 10)
+  log.accept(0, log.entries_of(0)) catch _ { panic("these wafers are settled") }
+  log
+}

@@ -1,5 +1,6 @@
 import ./example { example_log }
 import ./samples { add_daily, day, long_log, wafer_of }
+import ./wafer { Nm }
 
 const header = "date,center,top,right,bottom,left\n"
 
@@ -114,4 +115,33 @@ test "a second import adds nothing, even after a correction" {
   log.correct(copy log.entries[0], wafer_of(100), "", "")
   add_rows(edit log, rows)
   expect log.entries.map(entry => entry.date) == [day(1), day(2)]
+}
+
+// With so few days and readings, most files repeat a row, or have one that's in the log.
+type Few = Int where 1 <= it <= 2
+
+test "an import adds each new wafer once, from its first row that counts, or else its first" (
+  logged: List<(Few, Few)>,
+  lines: List<(Few, Few, Bool)>,
+) {
+  var log = Logbook(), file = "date,center,top,right,bottom,left,note,struck_because\n"
+  for (date, center) in logged { log.add_entry(day(date), wafer_of(Nm(center), tilt: 0)) }
+  for i, (date, center, is_struck) in lines {
+    file.add("{day(date)},{"{center},".repeat(5)}{i},{if is_struck { "Typo" } else { "" }}\n")
+  }
+
+  var taken = List<(Int, Int)>()
+  for date in 1..=2 {
+    for center in 1..=2 {
+      if logged.any(it => it == (date, center)) { continue }
+      first = lines.find_where(it => it == (date, center, false))
+        else lines.find_where(it => it == (date, center, true))
+        else continue
+      taken.push((date, first))
+    }
+  }
+
+  add_rows(edit log, from_csv(file, day(2)))
+  expect log.entries[logged.size..].map(it => (it.note, it.struck_because is not none))
+    == taken.sorted().map(((_, i)) => ("{i}", lines[i].2))
 }

@@ -66,7 +66,9 @@ The brief leaves these choices open.
   last can be taken back until its limits are accepted.
 - A correction keeps the earlier readings. A wafer that's struck out stays in the log, and neither
   counts toward a run nor breaks it. For a wrong date, strike the wafer out and log it again.
-- An import leaves out wafers whose date and readings are already in the log.
+- An import leaves out wafers whose date and readings are already in the log. Of a file's rows with
+  the same date and readings, it takes the first that isn't struck out, or else the first. Its
+  question counts the others as repeats, whether or not the log has that wafer.
 - A backup is refused whole if it's cut short, has a name that the page doesn't know, or breaks the
   log's rules: wafers numbered 1, 2, 3…, baselines in order, no maintenance id used twice, and limits
   of a possible size that name ten or more of their own baseline's wafers.

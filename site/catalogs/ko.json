@@ -48,6 +48,7 @@
   "site/src/files_sheet.Say.bad_date: Line {line} needs a date such as 2026-03-09, and not in the future. Nothing was imported.": "{line}행에 2026-03-09 형식의 날짜가 필요하며, 미래 날짜는 쓸 수 없습니다. 아무것도 가져오지 않았습니다.",
   "site/src/files_sheet.Say.bad_thickness: Line {line} needs five thicknesses in nm, with up to two decimals. Nothing was imported.": "{line}행에 두께 다섯 개(nm, 소수 둘째 자리 이내)가 필요합니다. 아무것도 가져오지 않았습니다.",
   "site/src/files_sheet.Say.add: Add {count, plural, one {# wafer} other {# wafers}} to your log?": "내 일지에 웨이퍼 {count}장을 추가할까요?",
+  "site/src/files_sheet.Say.repeats: {count, plural, one {# repeated row is} other {# repeated rows are}} left out.": "중복된 행 {count}개는 가져오지 않습니다.",
   "site/src/files_sheet.Say.replace: Replace your log with this backup of {count, plural, one {# wafer} other {# wafers}}?": "내 일지를 이 백업(웨이퍼 {count}장)으로 바꿀까요?",
   "site/src/files_sheet.Say.future: Wafer #{number} is dated in the future.": "웨이퍼 #{number}의 날짜가 미래입니다.",
   "site/src/files_sheet.Say.altered: The limits of {baseline} don''t match its wafers, so the file may have been altered.": "{baseline}의 관리 한계가 웨이퍼 기록과 맞지 않습니다. 파일이 수정되었을 수 있습니다.",

@@ -7,7 +7,7 @@ import uploads { FileButton }
 import widgets/dialog
 import ./lab
 import ./rules/logbook { Logbook }
-import ./rules/transfer { ImportProblem }
+import ./rules/transfer { ImportProblem, Row }
 import ./words
 
 table Say                    | text: Literal? {
@@ -16,6 +16,7 @@ table Say                    | text: Literal? {
   bad_date(line: Int)        | `Line {line} needs a date such as 2026-03-09, and not in the future. Nothing was imported.`
   bad_thickness(line: Int)   | `Line {line} needs five thicknesses in nm, with up to two decimals. Nothing was imported.`
   add(count: Int)            | `Add {count, plural, one {# wafer} other {# wafers}} to your log?`
+  repeats(count: Int)        | `{count, plural, one {# repeated row is} other {# repeated rows are}} left out.`
   replace(count: Int)        | `Replace your log with this backup of {count, plural, one {# wafer} other {# wafers}}?`
   future(number: Int)        | `Wafer #{number} is dated in the future.`
   altered(baseline: Text)    | `The limits of {baseline} don''t match its wafers, so the file may have been altered.`
@@ -46,8 +47,8 @@ pub view FilesSheet(on.close) {
     rows = transfer.from_csv(text, lab.today) catch e { return refuse(explain(e)) }
     added = transfer.new_rows(lab.own_log, rows)
     if added.is_empty() { return refuse(translate("That file has no new wafers.")) }
-    caution = words.caution_about_order(lab.own_log, added.map(row => row.date)) else ""
-    if not await dialog.confirm(say(:add(added.size)), detail: caution, accept: translate("Add")) {
+    detail = import_detail(rows, added)
+    if not await dialog.confirm(say(:add(added.size)), detail: detail, accept: translate("Add")) {
       return
     }
 
@@ -106,6 +107,17 @@ pub view FilesSheet(on.close) {
       <div class="row"><button class="end" on.click={on.close()}>{translate("Close")}</button></div>
     </div>
   </dialog.Dialog>
+}
+
+fn import_detail(rows: [Row], added: [Row]) -> Text {
+  var sentences = List<Text>()
+  repeats = rows.size - transfer.without_repeats(rows).size
+  if repeats > 0 { sentences.push(say(:repeats(repeats))) }
+  if words.caution_about_order(lab.own_log, added.map(row => row.date)) is some(caution) {
+    sentences.push(caution)
+  }
+
+  sentences.join(" ")
 }
 
 // Neither doubt refuses the backup, which may be the only copy, and it may be this computer's clock

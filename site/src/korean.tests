@@ -2,7 +2,7 @@
 // opposite.
 import json
 import test_tabs { BrowserTab, css }
-import ./helpers { open_with }
+import ./helpers { choose, open_with }
 import ./rules/logbook { Logbook }
 import ./rules/samples { accepted_log, add_daily, day, morning_of, settled_wafers, wafer_of }
 import ./rules/transfer
@@ -211,4 +211,17 @@ test "future dates are pointed out in Korean, before a restore and after it" {
   log.add_maintenance(morning_of(2193), :cleaning, starts_baseline: true)
   tab.store(:unsent, "logbook", json.encode(log))
   expect tab.texts(css(".banner h2")) == ["베이스라인의 시작일이 미래입니다 (세정, 3월 2일)"]
+}
+
+// The rows have a date and five readings.
+fn import_rows(tab: BrowserTab, rows: [Str]) {
+  for label in ["더 보기", "백업과 스프레드시트"] { tab.click(label) }
+  choose(tab, "csv", "date,center,top,right,bottom,left\n{rows.join("\n")}")
+}
+
+test "an import counts its wafers and its repeats in Korean" {
+  tab = open_in_korean(accepted_log())
+  import_rows(tab, List.filled(3, "2026-06-11,1,1,1,1,1"))
+  expect tab.is_visible("내 일지에 웨이퍼 1장을 추가할까요?")
+  expect tab.is_visible("중복된 행 2개는 가져오지 않습니다.")
 }

@@ -101,21 +101,34 @@ fn cell(reader: csv.Reader, name: Str) -> Text {
   csv.unescape_formula((reader.get(name) else "").trim())
 }
 
-// Leaves out the wafers that the log has, even if they've been corrected since. Otherwise a file
-// that's imported twice would double every run.
+fn Row.is_struck(self) -> Bool { not @struck_because.is_empty() }
+
+// Of rows with the same date and readings, keeps the first that counts, or else the first.
+pub fn without_repeats(rows: [Row]) -> List<Row> {
+  var kept = Map<(Date, Wafer), Size>()
+  for i, row in rows {
+    edit best = kept.get_or_insert((row.date, row.wafer), i)
+    if rows[best].is_struck() and not row.is_struck() { best = i }
+  }
+
+  kept.values().sorted().map(i => rows[i])
+}
+
+// Also leaves out the wafers that the log has, even if they've been corrected since. Otherwise a
+// file that's imported twice would double every run.
 pub fn new_rows(log: Logbook, rows: [Row]) -> List<Row> {
   var known = Set<(Date, Wafer)>()
   for entry in log.entries {
     for wafer in entry.earlier_readings + [entry.wafer] { known.add((entry.date, wafer)) }
   }
 
-  rows.filter(row => not known.has((row.date, row.wafer)))
+  without_repeats(rows).filter(row => not known.has((row.date, row.wafer)))
 }
 
 pub fn add_rows(edit log: Logbook, rows: [Row]) {
   for row in new_rows(log, rows).sorted_by(it => it.date) {
     number = log.add_entry(row.date, row.wafer, operator: row.operator, note: row.note)
-    if not row.struck_because.is_empty() {
+    if row.is_struck() {
       log.set_struck(number, row.struck_because) catch _ { panic("it was just added") }
     }
   }

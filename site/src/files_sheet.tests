@@ -98,6 +98,17 @@ test "a wrong file is explained, and changes nothing" {
   expect tab.count(css(".column")) == 10
 }
 
+test "a row from the year 0026, or from 1999, refuses its whole file" {
+  tab = open_with(june_log())
+  open_sheet(tab)
+  early = each("0026-06-11", "1999-12-31")
+  choose(tab, "csv", "date,center,top,right,bottom,left\n2026-06-11,1,1,1,1,1\n{early},1,1,1,1,1")
+  expect tab.texts(css("dialog .alert")) == [
+    "Line 3 needs a date such as 2026-03-09, not before 2000 and not in the future. Nothing was imported.",
+  ]
+  expect tab.count(css(".column")) == 10
+}
+
 test "a damaged backup is refused before any question, and the log keeps its limits" {
   (sound, damaged) = each(
     (`"number":2,`, `"number":1,`),

@@ -69,6 +69,8 @@ The brief leaves these choices open.
 - An import leaves out wafers whose date and readings are already in the log. Of a file's rows with
   the same date and readings, it takes the first that isn't struck out, or else the first. Its
   question counts the others as repeats, whether or not the log has that wafer.
+- The forms and CSV refuse a date before 2000. A log that already has one, or has a wafer twice,
+  opens as it is.
 - A backup is refused whole if it's cut short, has a name that the page doesn't know, or breaks the
   log's rules: wafers numbered 1, 2, 3…, baselines in order, no maintenance id used twice, and limits
   of a possible size that name ten or more of their own baseline's wafers.

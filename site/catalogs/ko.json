@@ -45,7 +45,7 @@
   "site/src/entry_sheet.Say.corrected: Corrected from {readings}": "정정 전: {readings}",
   "site/src/files_sheet.Say.not_csv: Line {line} can''t be read as CSV, so nothing was imported.": "{line}행을 CSV로 읽을 수 없어 아무것도 가져오지 않았습니다.",
   "site/src/files_sheet.Say.missing_column: The file has no column named “{name}”, so nothing was imported.": "파일에 “{name}” 열이 없어 아무것도 가져오지 않았습니다.",
-  "site/src/files_sheet.Say.bad_date: Line {line} needs a date such as 2026-03-09, and not in the future. Nothing was imported.": "{line}행에 2026-03-09 형식의 날짜가 필요하며, 미래 날짜는 쓸 수 없습니다. 아무것도 가져오지 않았습니다.",
+  "site/src/files_sheet.Say.bad_date: Line {line} needs a date such as 2026-03-09, not before 2000 and not in the future. Nothing was imported.": "{line}행에 2026-03-09 형식의 날짜가 필요하며, 2000년보다 이전이거나 미래인 날짜는 쓸 수 없습니다. 아무것도 가져오지 않았습니다.",
   "site/src/files_sheet.Say.bad_thickness: Line {line} needs five thicknesses in nm, with up to two decimals. Nothing was imported.": "{line}행에 두께 다섯 개(nm, 소수 둘째 자리 이내)가 필요합니다. 아무것도 가져오지 않았습니다.",
   "site/src/files_sheet.Say.add: Add {count, plural, one {# wafer} other {# wafers}} to your log?": "내 일지에 웨이퍼 {count}장을 추가할까요?",
   "site/src/files_sheet.Say.repeats: {count, plural, one {# repeated row is} other {# repeated rows are}} left out.": "중복된 행 {count}개는 가져오지 않습니다.",
@@ -213,6 +213,7 @@
   "text: Recipe change": "레시피 변경",
   "text: Other work": "기타 작업",
   "text: Enter the date.": "날짜를 입력하세요.",
+  "text: That date is before 2000.": "2000년보다 이전 날짜는 입력할 수 없습니다.",
   "text: That date is in the future.": "미래 날짜는 입력할 수 없습니다.",
   "text: If it came before, remove that maintenance, and log it again after the wafer.": "정비 전에 증착했다면 해당 정비 기록을 삭제하고, 웨이퍼를 기록한 뒤 정비를 다시 기록하세요.",
   "text: Nothing was saved, because the log has been changed in another tab.": "다른 탭에서 일지가 바뀌어 저장하지 않았습니다.",

@@ -39,7 +39,12 @@ test "a wafer needs a date that has come" {
   tab = open_with(Logbook())
   tab.click("Log a wafer")
   fill_spots(tab, "100 100 100 100 100")
-  for (date, problem) in [("", "Enter the date."), ("2027-03-02", "That date is in the future.")] {
+  problems = [
+    ("", "Enter the date."),
+    ("1999-12-31", "That date is before 2000."),
+    ("2027-03-02", "That date is in the future."),
+  ]
+  for (date, problem) in problems {
     tab.type(css("#entry-date"), date)
     tab.click("Save wafer")
     expect tab.is_visible(problem)

@@ -13,7 +13,7 @@ import ./words
 table Say                    | text: Literal? {
   not_csv(line: Int)         | `Line {line} can''t be read as CSV, so nothing was imported.`
   missing_column(name: Text) | `The file has no column named “{name}”, so nothing was imported.`
-  bad_date(line: Int)        | `Line {line} needs a date such as 2026-03-09, and not in the future. Nothing was imported.`
+  bad_date(line: Int)        | `Line {line} needs a date such as 2026-03-09, not before 2000 and not in the future. Nothing was imported.`
   bad_thickness(line: Int)   | `Line {line} needs five thicknesses in nm, with up to two decimals. Nothing was imported.`
   add(count: Int)            | `Add {count, plural, one {# wafer} other {# wafers}} to your log?`
   repeats(count: Int)        | `{count, plural, one {# repeated row is} other {# repeated rows are}} left out.`

@@ -225,3 +225,17 @@ test "an import counts its wafers and its repeats in Korean" {
   expect tab.is_visible("내 일지에 웨이퍼 1장을 추가할까요?")
   expect tab.is_visible("중복된 행 2개는 가져오지 않습니다.")
 }
+
+test "a date before 2000 is refused in Korean" {
+  tab = open_in_korean(accepted_log())
+  tab.click("정비 기록")
+  tab.type("작업일", "1999-12-31")
+  tab.click("저장")
+  expect tab.is_visible("2000년보다 이전 날짜는 입력할 수 없습니다.")
+
+  tab.click("취소")
+  import_rows(tab, ["1999-12-31,1,1,1,1,1"])
+  expect tab.texts(css("dialog .alert")) == [
+    "2행에 2026-03-09 형식의 날짜가 필요하며, 2000년보다 이전이거나 미래인 날짜는 쓸 수 없습니다. 아무것도 가져오지 않았습니다.",
+  ]
+}

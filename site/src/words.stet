@@ -3,7 +3,7 @@ import locale
 import messages { translate }
 import time { Date }
 import ./lab
-import ./rules/entry { Entry, Maintenance, Work }
+import ./rules/entry { Entry, Maintenance, Work, earliest_date }
 import ./rules/limits { Limits }
 import ./rules/logbook { Logbook }
 import ./rules/patterns { Pattern }
@@ -40,6 +40,7 @@ pub fn changed_elsewhere() -> Text {
 
 pub fn problem_with_date(date: Date?) -> Text? {
   entered = date else return translate("Enter the date.")
+  if entered < earliest_date { return translate("That date is before 2000.") }
   if entered > lab.today { translate("That date is in the future.") } else { none }
 }
 

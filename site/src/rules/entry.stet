@@ -2,6 +2,9 @@
 import time { Date }
 import ./wafer { Wafer }
 
+// An earlier date is refused as a slip where it's entered, though a log that has one still opens.
+pub const earliest_date = Date { year: 2000, month: 1, day: 1 }
+
 // As in a paper lab notebook, an entry is never erased. It can be corrected, which keeps what it
 // said before, or struck out with a reason, which takes it off the charts.
 pub data Entry {

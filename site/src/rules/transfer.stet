@@ -2,6 +2,7 @@
 import csv
 import json { Json }
 import time { Date }
+import ./entry { earliest_date }
 import ./logbook { Logbook }
 import ./wafer { Spot, Wafer }
 
@@ -86,7 +87,7 @@ fn read_rows(text: Str, today: Date) -> List<Row> {
 
 fn read_row(reader: csv.Reader, today: Date) -> Row {
   date = Date.parse(cell(reader, "date")) else fail ImportProblem.bad_date(reader.line)
-  if date > today { fail ImportProblem.bad_date(reader.line) }
+  if not (earliest_date <= date <= today) { fail ImportProblem.bad_date(reader.line) }
   readings = spot_columns().map(name => cell(reader, name))
   Row {
     date,

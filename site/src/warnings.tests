@@ -1,6 +1,6 @@
 import test_tabs { css, open_tab }
-import ./helpers { log_wafer, open_with }
-import ./rules/samples { accepted_log, add_daily, settled_wafers, wafer_of }
+import ./helpers { fill_spots, log_wafer, open_with }
+import ./rules/samples { accepted_log, add_daily, june_log, settled_wafers, wafer_of }
 import ./rules/wafer { Nm }
 
 with test_tabs
@@ -22,6 +22,30 @@ test "a wafer with a thin edge is named at once, with its limit and what moved" 
   tab.click(css(".finding:last-child button"))
   expect tab.is_visible("This wafer is above the upper limit of 3.26 nm.")
   expect tab.texts(css(".culprit")) == ["#11 · Mar 1 6.00"]
+}
+
+test "a warning on the spread compares the edge with the center, and so does the banner" {
+  (readings, verdict) = each(
+    ("102.05 100.40 100.40 100.40 100.40", "Against the center, the edge got 0.60 nm thinner."),
+    (
+      "106.55 104.90 104.90 104.90 104.90",
+      "Both the center and the edge got thicker. Against the center, the edge got 0.60 nm thinner.",
+    ),
+    ("102.05 100.80 101.80 100.80 99.80", "Against the center, the edge got 0.20 nm thinner."),
+    (
+      "102.05 100.81 101.81 100.81 99.81",
+      "Neither the center nor the edge as a whole clearly moved.",
+    ),
+  )
+  tab = open_with(june_log())
+  tab.click("Log a wafer")
+  fill_spots(tab, readings)
+  tab.type(css("#entry-date"), "2026-06-11")
+  tab.click("Save wafer")
+
+  expect tab.texts(css(".heading strong")) == ["Spread: High outlier"]
+  expect tab.texts(css(".verdict")) == [verdict]
+  expect tab.texts(css(".banner p")) == ["Spread: High outlier. {verdict}"]
 }
 
 test "the eighth wafer of a run raises it, and just those eight are ringed on the chart" {

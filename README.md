@@ -58,6 +58,7 @@ The brief leaves these choices open.
 | Steady climb or fall | Six or more in a row that only rise, or only fall. A tie ends it |
 | Settled period | Ten or more wafers in a row, which vary, and show none of those patterns |
 | The center or the edge moved | Its mean differs from the settled period's by over two standard errors, counting the error of both means. For a climb or a fall, the last wafer is compared with the first |
+| The edge moved against the center | Only for a warning on the spread: the edge's shift less the center's is over two standard errors, worked out in the same way from the spread's limits. It replaces "Neither…", and follows any other verdict. The banner gives the verdict of the one warning that it names |
 
 - Figures are rounded to 0.01 nm before they're judged, so what you see is what was judged.
 - Wafers are in order of date, and then of entry. Days with no wafer don't break a run.

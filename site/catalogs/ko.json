@@ -57,6 +57,8 @@
   "site/src/history.Say.usually: usually {middle} nm": "중심선 {middle} nm",
   "site/src/history.Say.started: Started {baseline}": "{baseline} 시작",
   "site/src/maintenance_form.Say.after_wafer: After wafer #{number}": "웨이퍼 #{number} 이후",
+  "site/src/movement_view.Say.edge_thinner: Against the center, the edge got {amount} nm thinner.": "중앙에 비해 가장자리가 {amount} nm 얇아졌습니다.",
+  "site/src/movement_view.Say.edge_thicker: Against the center, the edge got {amount} nm thicker.": "중앙에 비해 가장자리가 {amount} nm 두꺼워졌습니다.",
   "site/src/status.Say.future_baseline: A baseline starts in the future ({work})": "베이스라인의 시작일이 미래입니다 ({work})",
   "site/src/status.Say.future_wafer: A wafer is dated in the future ({entry})": "날짜가 미래인 웨이퍼가 있습니다 ({entry})",
   "site/src/status.Say.learning: {baseline} has no limits yet, so nothing is being flagged": "{baseline}에는 아직 관리 한계가 없어 경고를 내지 않습니다",

@@ -137,18 +137,24 @@ test "each verdict on the center and the edge says the same in both languages" {
     (
       101.87,
       98.13,
-      "The center got thicker, and the edge thinner.",
-      "중앙은 두꺼워지고 가장자리는 얇아졌습니다.",
+      "The center got thicker, and the edge thinner. Against the center, the edge got 3.74 nm thinner.",
+      "중앙은 두꺼워지고 가장자리는 얇아졌습니다. 중앙에 비해 가장자리가 3.74 nm 얇아졌습니다.",
     ),
     (
       98.13,
       101.87,
-      "The edge got thicker, and the center thinner.",
-      "가장자리는 두꺼워지고 중앙은 얇아졌습니다.",
+      "The edge got thicker, and the center thinner. Against the center, the edge got 3.74 nm thicker.",
+      "가장자리는 두꺼워지고 중앙은 얇아졌습니다. 중앙에 비해 가장자리가 3.74 nm 두꺼워졌습니다.",
     ),
     (
       101.86,
       98.14,
+      "Against the center, the edge got 3.72 nm thinner.",
+      "중앙에 비해 가장자리가 3.72 nm 얇아졌습니다.",
+    ),
+    (
+      101.86,
+      101.86,
       "Neither the center nor the edge as a whole clearly moved.",
       "중앙과 가장자리 평균 모두 뚜렷한 변화가 없습니다.",
     ),
@@ -176,8 +182,9 @@ test "a Korean morning goes from accepting limits, through a warning, to a new b
 
   log_wafer(tab, ["100", "98", "97", "96", "99"])
   expect tab.texts(css(".banner h2")) == ["최근 웨이퍼(#11 · 3월 1일)에 경고 1건"]
-  expect tab.texts(css(".banner p"))
-    == ["범위: 상한 이탈. 가장자리가 얇아졌고, 중앙은 그대로입니다."]
+  expect tab.texts(css(".banner p")) == [
+    "범위: 상한 이탈. 가장자리가 얇아졌고, 중앙은 그대로입니다. 중앙에 비해 가장자리가 2.50 nm 얇아졌습니다.",
+  ]
   expect tab.texts(css(".evidence > p")) == ["웨이퍼 1장이 관리 상한 3.26 nm보다 높습니다."]
   expect tab.texts(css(".culprit")) == ["#11 · 3월 1일 4.00"]
   expect tab.texts(css(".shift")) == ["중앙 0.00 nm", "가장자리 −2.50 nm"]

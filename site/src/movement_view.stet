@@ -4,6 +4,13 @@ import ./rules/movement { Movement, Shift }
 import ./rules/wafer { Nm, Spot }
 import ./words
 
+table Say                    | text: Literal? {
+  edge_thinner(amount: Text) | `Against the center, the edge got {amount} nm thinner.`
+  edge_thicker(amount: Text) | `Against the center, the edge got {amount} nm thicker.`
+}
+
+Say is translated
+
 table place_of(spot: Spot) -> (Int, Int) {
   :center => (0, 0)
   :top    => (0, -33)
@@ -16,6 +23,24 @@ table place_of(spot: Spot) -> (Int, Int) {
 const outline = "M -3 49.9 A 50 50 0 1 1 3 49.9 L 0 46 Z"
 
 pub fn verdict(movement: Movement) -> Text {
+  shape = shape_verdict(movement) else return parts_verdict(movement)
+  if movement.center.direction() == :steady and movement.edge.direction() == :steady {
+    shape
+  } else {
+    "{parts_verdict(movement)} {shape}"
+  }
+}
+
+fn shape_verdict(movement: Movement) -> Text? {
+  shape = try movement.shape
+  match shape.direction() {
+    :thinner => say(:edge_thinner("{shape.amount.abs()}"))
+    :thicker => say(:edge_thicker("{shape.amount}"))
+    :steady => none
+  }
+}
+
+fn parts_verdict(movement: Movement) -> Text {
   match (movement.center.direction(), movement.edge.direction()) {
     (:thicker, :thicker) => translate("Both the center and the edge got thicker.")
     (:thinner, :thinner) => translate("Both the center and the edge got thinner.")

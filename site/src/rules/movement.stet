@@ -8,7 +8,9 @@ pub type Direction = thinner | steady | thicker
 // `noise` is how far ordinary scatter could take it, which is two standard errors.
 pub data Shift { amount: Nm, noise: Nm }
 
-pub data Movement { center: Shift, edge: Shift, spots: List<Nm> }
+// `shape` is the edge's shift less the center's, which only a warning on the spread takes. The
+// whole film's daily scatter cancels out of it, so it can be clear when neither of the others is.
+pub data Movement { center: Shift, edge: Shift, spots: List<Nm>, shape: Shift? = none }
 
 pub fn Shift.direction(self) -> Direction {
   if @amount > @noise { :thicker } else if @amount < -@noise { :thinner } else { :steady }
@@ -20,18 +22,29 @@ pub fn Movement.at(self, spot: Spot) -> Nm { @spots[Int(spot)] }
 // first wafer to its last, where other patterns are measured from the baseline.
 pub fn Movement.behind(warning: Warning, standard: Standard) -> Movement {
   wafers = warning.entries.map(entry => entry.wafer)
-  if warning.pattern is :climb | :fall {
-    Movement.between(wafers[0], wafers[wafers.size - 1], standard)
+  (movement, variance) = if warning.pattern is :climb | :fall {
+    (Movement.between(wafers[0], wafers[wafers.size - 1], standard), variance_between)
   } else {
-    Movement.from_usual(wafers, standard)
+    (Movement.from_usual(wafers, standard), variance_from_usual(wafers.size, standard))
   }
+
+  if warning.measure != :spread { return movement }
+  amount = movement.edge.amount - movement.center.amount
+  Movement { ..movement, shape: Shift { amount, noise: noise(standard.spread, variance) } }
+}
+
+// Each of the two wafers has its own scatter.
+const variance_between = 2.0
+
+// The usual figures are means of a few wafers too, so they add an error of their own.
+fn variance_from_usual(count: Size, standard: Standard) -> F64 {
+  1.0 / F64(count) + 1.0 / F64(standard.learned_from.size)
 }
 
 pub fn Movement.from_usual(wafers: [Wafer], standard: Standard) -> Movement {
   require not wafers.is_empty()
 
-  // The usual figures are means of a few wafers too, so they add an error of their own.
-  variance = 1.0 / F64(wafers.size) + 1.0 / F64(standard.learned_from.size)
+  variance = variance_from_usual(wafers.size, standard)
   center = mean(wafers.map(wafer => wafer.center)) - standard.center.middle
   edge = mean(wafers.map(wafer => wafer.edge())) - standard.edge.middle
   Movement {
@@ -43,8 +56,14 @@ pub fn Movement.from_usual(wafers: [Wafer], standard: Standard) -> Movement {
 
 fn Movement.between(first: Wafer, last: Wafer, standard: Standard) -> Movement {
   Movement {
-    center: Shift { amount: last.center - first.center, noise: noise(standard.center, 2.0) },
-    edge: Shift { amount: last.edge() - first.edge(), noise: noise(standard.edge, 2.0) },
+    center: Shift {
+      amount: last.center - first.center,
+      noise: noise(standard.center, variance_between),
+    },
+    edge: Shift {
+      amount: last.edge() - first.edge(),
+      noise: noise(standard.edge, variance_between),
+    },
     spots: Spot.all.map(spot => last.at(spot) - first.at(spot)),
   }
 }

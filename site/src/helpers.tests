@@ -31,3 +31,11 @@ pub fn choose(tab: BrowserTab, extension: Str, text: Str) {
   tab.add_file("log.{extension}", "text/plain", text.bytes)
   tab.type(css("input[accept^='.{extension}']"), "log.{extension}")
 }
+
+// It starts a baseline. With no `time`, it's after that day's wafers.
+pub fn log_cleaning(tab: BrowserTab, date: Str, time: Str? = none) {
+  tab.click("Log maintenance")
+  tab.type("Done on", date)
+  if time is some(option) { tab.type("When that day", option) }
+  tab.click("Save")
+}

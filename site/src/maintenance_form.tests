@@ -1,6 +1,6 @@
 import test_tabs { css }
-import ./helpers { fill_spots, log_wafer, open_with }
-import ./rules/samples { accepted_log, add_daily, wafer_of }
+import ./helpers { fill_spots, log_cleaning, log_wafer, open_with }
+import ./rules/samples { accepted_log, add_daily, june_run_log, wafer_of }
 
 with test_tabs
 
@@ -52,6 +52,55 @@ test "a baseline can't start in the future, or inside the settled period" {
 
   tab.click("Cancel")
   expect tab.count(css(".pin")) == 0
+}
+
+test "a forgotten cleaning splits its baseline and ends the run, until it's taken back" {
+  tab = open_with(june_run_log())
+  expect tab.texts(css(".finding .heading strong")) == ["Average: Long run above"]
+  expect tab.texts(css(".finding .heading small")) == ["#10–18 · Jun 10 – Jun 18"]
+  log_cleaning(tab, "2026-06-14", time: "After wafer #14")
+  expect tab.count(css(".finding")) == 0
+
+  tab.click("Baselines")
+  expect tab.texts(css(".baseline > div > *")) == [
+    "Baseline 3", "Cleaning, Jun 20 · 10 wafers", "Learned from #19–28",
+    "Baseline 2", "Cleaning, Jun 14 · 4 wafers",
+    "Baseline 1", "14 wafers", "Learned from #1–10",
+  ]
+  limits: List<Text> = ["95.84 – 106.58 nm usually 101.21 nm", "0.78 – 1.32 nm usually 1.05 nm"]
+  expect tab.texts(css(".baseline dd")) == limits + limits
+
+  tab.click("Maintenance")
+  expect not tab.is_visible("Remove Cleaning, Jun 20")
+  tab.click("Remove Cleaning, Jun 14")
+  tab.click(css("dialog button", text: "Remove"))
+  expect tab.texts(css(".finding .heading small")) == ["#10–18 · Jun 10 – Jun 18"]
+}
+
+test "a baseline that can't start says why, and names the settled period that's in the way" {
+  tab = open_with(june_run_log())
+  refusals = [
+    (
+      "2026-06-05",
+      "Baseline 1 learned its limits from #1–10, so a new one has to start after those wafers.",
+    ),
+    (
+      "2026-05-31",
+      "Baseline 1 learned its limits from #1–10, so a new one has to start after those wafers.",
+    ),
+    (
+      "2026-06-25",
+      "Baseline 2 learned its limits from #19–28, so a new one has to start after those wafers.",
+    ),
+    ("2026-06-20", "Baseline 2 already starts at that very place."),
+  ]
+  for (date, reason) in refusals {
+    log_cleaning(tab, date)
+    expect tab.texts(css("dialog .alert")) == [reason]
+    tab.click("Cancel")
+  }
+
+  expect tab.count(css(".pin")) == 1
 }
 
 test "a cleaning that would only go in the example says so" {

@@ -86,3 +86,14 @@ pub fn june_log() -> Logbook {
   log.accept(0, log.entries_of(0)) catch _ { panic("these wafers are settled") }
   log
 }
+
+// The June log, with H on June 11–18, which makes a long run of #10–18. A cleaning on June 20 starts
+// a second baseline, which learned from #19–28 on June 21–30.
+pub fn june_run_log() -> Logbook {
+  var log = june_log()
+  for number in 11..=18 { log.add_entry(june(number), wafer_h) }
+  log.add_maintenance(Mark { date: june(20), after_entry: 0 }, :cleaning, starts_baseline: true)
+  alternate(edit log, 21, 30)
+  log.accept(1, log.entries_of(1))
+  log
+}

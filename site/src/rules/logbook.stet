@@ -244,13 +244,25 @@ pub fn Logbook.set_struck(edit self, number: Int, reason: Text?) {
   @entries[number - 1].struck_because = reason
 }
 
-// The mark is after the last baseline's start, and after all the wafers that it learned from.
+// The baseline starts on the mark's day, and no wafer comes between the two.
+spec fn starts_at(baseline: Baseline, mark: Mark, entries: [Entry]) -> Bool {
+  cause = baseline.cause else return false
+  cause.mark.date == mark.date
+    and every entry in entries { is_past(entry, cause.mark) == is_past(entry, mark) }
+}
+
+// The mark is after the baseline's start, and before a wafer that it learned from.
+spec fn is_cut_short(baseline: Baseline, mark: Mark, entries: [Entry]) -> Bool {
+  if baseline.cause is some(cause) and not is_later(mark, cause.mark) { return false }
+  standard = baseline.standard else return false
+  any entry in entries {
+    standard.learned_from.has(entry.number) and is_past(entry, mark)
+  }
+}
+
 spec fn may_start_at(log: Logbook, mark: Mark) -> Bool {
-  last = log.baselines[log.baselines.size - 1]
-  if last.cause is some(cause) and not is_later(mark, cause.mark) { return false }
-  standard = last.standard else return true
-  every entry in log.entries {
-    if standard.learned_from.has(entry.number) { not is_past(entry, mark) }
+  every baseline in log.baselines {
+    not starts_at(baseline, mark, log.entries) and not is_cut_short(baseline, mark, log.entries)
   }
 }
 
@@ -267,10 +279,13 @@ pub fn Logbook.add_maintenance(
   claim @entries == old @entries
   claim if succeeds { @last_maintenance_id == old @last_maintenance_id + 1 }
 
-  // The new baseline starts at the very mark that was given, and has no limits yet.
+  // The new baseline starts at the very mark that was given, and has no limits yet. The others are
+  // as they were.
   claim if succeeds and starts_baseline {
-    @baselines == old @baselines + [Baseline { cause: logged, standard: none }]
-      and @routine == old @routine
+    was = old @baselines
+    @routine == old @routine and any index in 1..=was.size {
+      @baselines == was[..index] + [Baseline { cause: logged, standard: none }] + was[index..]
+    }
   }
 
   claim if not starts_baseline {
@@ -300,9 +315,8 @@ fn Logbook.can_start(self, next: Baseline) -> Bool {
 // learning.
 pub fn Logbook.can_remove(self, id: Int) -> Bool {
   claim result
-    == (@routine.any(done => done.id == id) or any i, baseline in @baselines {
-      baseline.cause?.id == id and baseline.standard is none and i == @baselines.size - 1
-    })
+    == (@routine.any(done => done.id == id)
+      or any baseline in @baselines { baseline.cause?.id == id and baseline.standard is none })
 
   last = @baselines[@baselines.size - 1]
   @routine.any(done => done.id == id) or (last.cause?.id == id and last.standard is none)

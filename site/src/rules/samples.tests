@@ -87,8 +87,8 @@ pub fn june_log() -> Logbook {
   log
 }
 
-// The June log, with H on June 11–18, which makes a long run of #10–18. A cleaning on June 20 starts
-// a second baseline, which learned from #19–28 on June 21–30.
+// The June log, with H on June 11–18, which makes a long run of #10–18. A cleaning on June 20
+// starts a second baseline, which learned from #19–28 on June 21–30.
 pub fn june_run_log() -> Logbook {
   var log = june_log()
   for number in 11..=18 { log.add_entry(june(number), wafer_h) }

@@ -63,8 +63,10 @@ The brief leaves these choices open.
 - Figures are rounded to 0.01 nm before they're judged, so what you see is what was judged.
 - Wafers are in order of date, and then of entry. Days with no wafer don't break a run.
 - **A new baseline raises no warnings until its limits are accepted.** The page says so meanwhile.
-- A baseline starts after the one before it, and after the wafers that that one learned from. The
-  last can be taken back until its limits are accepted.
+- A new baseline splits the one that it falls in. Earlier wafers keep that one's limits, the rest
+  have none, and later baselines are renumbered. It's refused if another starts on that day with no
+  wafer between them, or if a wafer that the split one learned from comes after it.
+- Any baseline can be taken back until its limits are accepted. Its wafers rejoin the one before.
 - A correction keeps the earlier readings. A wafer that's struck out stays in the log, and neither
   counts toward a run nor breaks it. For a wrong date, strike the wafer out and log it again.
 - An import leaves out wafers whose date and readings are already in the log. Of a file's rows with
@@ -111,7 +113,8 @@ numbering.stet, plot.stet).
 
 - No baseline starts between any two entries of a warning, and each wafer is in exactly one baseline.
   The claims compare dates and numbers themselves, and don't ask the code which side a wafer is on.
-- A new baseline starts at exactly the mark that it was given, and is refused only if that's too early.
+- A new baseline starts at exactly the mark that it was given, and leaves the others as they were.
+  It's refused for just the two reasons above, and the one that's given is true.
 
 **The banner** (outlook.stet) chooses "Only ordinary scatter" exactly when the last baseline has
 limits, its latest wafer is inside them on both charts and ends no pattern, and neither is dated in

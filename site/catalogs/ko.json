@@ -57,6 +57,8 @@
   "site/src/history.Say.usually: usually {middle} nm": "중심선 {middle} nm",
   "site/src/history.Say.started: Started {baseline}": "{baseline} 시작",
   "site/src/maintenance_form.Say.after_wafer: After wafer #{number}": "웨이퍼 #{number} 이후",
+  "site/src/maintenance_form.Say.already_starts: {baseline} already starts at that very place.": "바로 그 시점에 이미 {baseline}의 시작이 기록되어 있습니다.",
+  "site/src/maintenance_form.Say.cuts_settled_period: {baseline} learned its limits from {numbers}, so a new one has to start after those wafers.": "{baseline}의 관리 한계는 {numbers} 구간에서 구했으므로, 새 베이스라인은 그 웨이퍼들 이후에 시작해야 합니다.",
   "site/src/movement_view.Say.edge_thinner: Against the center, the edge got {amount} nm thinner.": "중앙에 비해 가장자리가 {amount} nm 얇아졌습니다.",
   "site/src/movement_view.Say.edge_thicker: Against the center, the edge got {amount} nm thicker.": "중앙에 비해 가장자리가 {amount} nm 두꺼워졌습니다.",
   "site/src/status.Say.future_baseline: A baseline starts in the future ({work})": "베이스라인의 시작일이 미래입니다 ({work})",
@@ -172,7 +174,6 @@
   "text: Remove": "삭제",
   "text: Set limits": "관리 한계 설정",
   "text: Take this off the timeline?": "타임라인에서 삭제할까요?",
-  "text: A new baseline has to start after the current one did, and after the wafers that its limits came from.": "새 베이스라인은 현재 베이스라인의 시작과 그 한계를 구한 웨이퍼들보다 뒤에 시작해야 합니다.",
   "text: Start a new baseline": "새 베이스라인 시작",
   "text: Runs start over, and later wafers aren't judged until you accept new limits.": "런을 처음부터 다시 세며, 새 관리 한계를 확정할 때까지 이후 웨이퍼를 판정하지 않습니다.",
   "text: It's marked on the timeline, and the current limits and runs carry on.": "타임라인에만 표시되며, 현재 관리 한계와 런은 그대로 이어집니다.",

@@ -1,7 +1,7 @@
 import test_tabs { BrowserTab, css, open_tab }
-import ./helpers { log_wafer, open_with }
+import ./helpers { log_cleaning, log_wafer, open_with }
 import ./rules/logbook { Logbook }
-import ./rules/samples { add_daily, settled_wafers, wafer_of }
+import ./rules/samples { accepted_log, add_daily, morning_of, settled_wafers, wafer_of }
 import ./rules/wafer { Wafer }
 
 with test_tabs
@@ -62,4 +62,20 @@ test "of two tabs that accept different limits, the first one's stand" {
   expect slow.has_text(css("dialog .alert"), "another tab")
   slow.click("Cancel")
   expect slow.texts(css("text.limit")) == ["102.66", "97.34", "3.26", "1.14"]
+}
+
+test "limits go to the baseline that was shown, even if another tab renumbers it" {
+  var log = accepted_log()
+  add_daily(edit log, settled_wafers(21))
+  log.add_maintenance(morning_of(22), :cleaning, starts_baseline: true)
+  slow = open_with(log)
+  slow.click("Set limits")
+  log_cleaning(open_tab("/"), "2021-03-11")
+  expect slow.is_visible("Baseline 3: pick a settled period")
+
+  for label in ["Accept limits", "Baselines"] { slow.click(label) }
+  expect slow.texts(css(".baseline > div > *"))[..5] == [
+    "Baseline 3", "Cleaning, Mar 22, 2021 · 10 wafers", "Learned from #22–31",
+    "Baseline 2", "Cleaning, Mar 11, 2021 · 10 wafers",
+  ]
 }

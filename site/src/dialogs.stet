@@ -6,7 +6,7 @@ import ./entry_sheet { EntrySheet }
 import ./files_sheet { FilesSheet }
 import ./lab
 import ./maintenance_form { MaintenanceForm }
-import ./rules/entry { Entry }
+import ./rules/entry { Entry, Maintenance }
 
 pub type Dialog =
   | new_entry
@@ -14,7 +14,7 @@ pub type Dialog =
   | correct(Entry)
   | maintenance
   | files
-  | accept(baseline: Size)
+  | accept(cause: Maintenance?)  // Another tab may renumber the baseline that this started.
 
 var current: Dialog? = none
 
@@ -45,8 +45,9 @@ pub view Dialogs() {
       />
       :maintenance => <MaintenanceForm on.close={close()}/>
       :files => <FilesSheet on.close={close()}/>
-      :accept(index) => if lab.periods.get(index) is some(period) {
-        <AcceptForm key={period.index} period={period} on.close={close()}/>
+      :accept(cause) => if lab.periods.first_where(it => it.baseline.cause == cause)
+          is some(period) {
+        <AcceptForm key={cause?.id else 0} period={period} on.close={close()}/>
       }
     }
   }

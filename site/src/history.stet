@@ -72,7 +72,9 @@ view BaselineItem(period: Period) {
     if period.baseline.standard is some(standard) {
       <FixedLimits standard={standard}/>
     } else if period.entries.size >= fewest_to_learn {
-      <button on.click={dialogs.open(:accept(period.index))}>{translate("Set limits")}</button>
+      <button on.click={dialogs.open(:accept(period.baseline.cause))}>
+        {translate("Set limits")}
+      </button>
     } else {
       <span class="badge">{translate("no limits yet")}</span>
     }

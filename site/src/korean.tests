@@ -4,7 +4,9 @@ import json
 import test_tabs { BrowserTab, css }
 import ./helpers { choose, open_with }
 import ./rules/logbook { Logbook }
-import ./rules/samples { accepted_log, add_daily, day, morning_of, settled_wafers, wafer_of }
+import ./rules/samples {
+  accepted_log, add_daily, day, june_run_log, morning_of, settled_wafers, wafer_of,
+}
 import ./rules/transfer
 import ./rules/wafer { Nm, Wafer }
 
@@ -245,4 +247,21 @@ test "a date before 2000 is refused in Korean" {
   expect tab.texts(css("dialog .alert")) == [
     "2행에 2026-03-09 형식의 날짜가 필요하며, 2000년보다 이전이거나 미래인 날짜는 쓸 수 없습니다. 아무것도 가져오지 않았습니다.",
   ]
+}
+
+test "a baseline that can't start says why in Korean" {
+  tab = open_in_korean(june_run_log())
+  tab.click("정비 기록")
+  refusals = [
+    (
+      "2026-06-05",
+      "베이스라인 1의 관리 한계는 #1–10 구간에서 구했으므로, 새 베이스라인은 그 웨이퍼들 이후에 시작해야 합니다.",
+    ),
+    ("2026-06-20", "바로 그 시점에 이미 베이스라인 2의 시작이 기록되어 있습니다."),
+  ]
+  for (date, reason) in refusals {
+    tab.type("작업일", date)
+    tab.click("저장")
+    expect tab.texts(css("dialog .alert")) == [reason]
+  }
 }

@@ -6,13 +6,26 @@ import widgets/dialog
 import ./example_note { ExampleNote }
 import ./lab
 import ./rules/entry { Mark, Work }
+import ./rules/logbook { Refusal }
+import ./rules/numbering
 import ./words
 
-table Say                  | text: Literal? {
-  after_wafer(number: Int) | `After wafer #{number}`
+table Say                        | text: Literal? {
+  after_wafer(number: Int)       | `After wafer #{number}`
+  already_starts(baseline: Text) | `{baseline} already starts at that very place.`
+  cuts_settled_period(baseline: Text, numbers: Text) | `{baseline} learned its limits from {numbers}, so a new one has to start after those wafers.`
 }
 
 Say is translated
+
+fn explain(refusal: Refusal) -> Text {
+  match refusal {
+    :already_starts(index) => say(:already_starts(words.baseline_name(index)))
+    :cuts_settled_period(index, numbers) =>
+      say(:cuts_settled_period(words.baseline_name(index), numbering.shorten(numbers)))
+    else => words.changed_elsewhere()
+  }
+}
 
 pub view MaintenanceForm(on.close) {
   var work = Work.cleaning
@@ -33,10 +46,8 @@ pub view MaintenanceForm(on.close) {
     (done, remark, starts) = (@work, Text(unicode.trim(@note)), @starts_baseline)
     lab.change(
       log => log.add_maintenance(mark, done, note: remark, starts_baseline: starts)
-    ) catch _ {
-      @problem = translate(
-        "A new baseline has to start after the current one did, and after the wafers that its limits came from."
-      )
+    ) catch refusal {
+      @problem = explain(refusal)
       return
     }
 

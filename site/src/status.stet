@@ -90,7 +90,7 @@ view Learning(period: Period) {
       for i in 0..best_to_learn { <span class.filled={i < @count}></span> }
     </span>
     if @count >= fewest_to_learn {
-      <button on.click={dialogs.open(:accept(period.index))}>
+      <button on.click={dialogs.open(:accept(period.baseline.cause))}>
         <Icon name={icons.lock}/>{translate("Set limits")}
       </button>
     }

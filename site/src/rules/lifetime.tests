@@ -39,9 +39,9 @@ fn take_step(edit log: Logbook, step: Step) {
         :other,
         starts_baseline: true,
       )
-      last = log.baselines.size - 1
-      entries = log.entries_of(last)
-      if suggest_settled(entries) is some((start, end)) { log.accept(last, entries[start..end]) }
+      index = log.baselines.find_where(it => it.cause?.id == log.last_maintenance_id) else return
+      entries = log.entries_of(index)
+      if suggest_settled(entries) is some((start, end)) { log.accept(index, entries[start..end]) }
     }
     :correct(which, average) =>
       log.correct(copy log.entries[Int(which) % size], wafer_of(Nm(average)), "김민지", `"again"`)

@@ -12,9 +12,10 @@ pub data Baseline { cause: Maintenance? = none, standard: Standard? = none }
 pub type Refusal =
   | missing  // Another tab has changed the log since it was shown.
   | already_accepted
-  // A new baseline has to come after the last one, and all that it learned from.
-  | starts_too_early
-  | baseline_is_needed  // The maintenance started a baseline that's accepted, or isn't the last.
+  | already_starts(baseline: Size)  // It starts at the very place that a new one was to.
+  // A new baseline would take wafers that this one learned from.
+  | cuts_settled_period(baseline: Size, learned_from: List<Int>)
+  | baseline_is_needed  // The maintenance started a baseline that's accepted.
 
 // `routine` is the maintenance that didn't start a baseline. A backup, or a log that's saved in the
 // browser, is only read if it meets the claims on these fields.
@@ -47,8 +48,9 @@ pub type Logbook {
 
 pub Logbook is Json
 
+// A baseline may be renumbered, but keeps its start, its limits and the wafers that they came from.
 spec fn keeps_accepted(before: [Baseline], after: [Baseline]) -> Bool {
-  every i, baseline in before { baseline.standard is none or after.get(i) == baseline }
+  every baseline in before { baseline.standard is none or after.has(baseline) }
 }
 
 spec fn keeps_history(before: [Entry], after: [Entry]) -> Bool {
@@ -275,6 +277,12 @@ pub fn Logbook.add_maintenance(
 ) {
   spec logged = Maintenance { id: old @last_maintenance_id + 1, mark, work, note }
   claim succeeds == (not starts_baseline or may_start_at(old self, mark))
+  claim if fails Refusal.already_starts(index) { starts_at(@baselines[index], mark, @entries) }
+  claim if fails Refusal.cuts_settled_period(index, numbers) {
+    is_cut_short(@baselines[index], mark, @entries)
+      and @baselines[index].standard?.learned_from == numbers
+  }
+
   claim if fails { identical(self, old self) }
   claim @entries == old @entries
   claim if succeeds { @last_maintenance_id == old @last_maintenance_id + 1 }
@@ -294,9 +302,8 @@ pub fn Logbook.add_maintenance(
 
   done = Maintenance { id: @last_maintenance_id + 1, mark, work, note }
   if starts_baseline {
-    next = Baseline { cause: done }
-    if not @can_start(next) { fail Refusal.starts_too_early }
-    @baselines.push(next)
+    split = @baseline_to_split(mark)
+    @baselines.insert(split + 1, Baseline { cause: done })
   } else {
     @routine.push(done)
   }
@@ -304,22 +311,36 @@ pub fn Logbook.add_maintenance(
   @last_maintenance_id += 1
 }
 
-fn Logbook.can_start(self, next: Baseline) -> Bool {
-  last = @baselines[@baselines.size - 1]
-  if not last.starts_before(next) { return false }
-  standard = last.standard else return true
-  not @entries.any(entry => standard.learned_from.has(entry.number) and next.had_started(entry))
+// Returns the baseline that the mark falls in, or fails if a new one can't start there.
+fn Logbook.baseline_to_split(self, mark: Mark) -> Size {
+  if @baselines.find_where(it => it.cause is some(cause) and @is_same_place(cause.mark, mark))
+      is some(index) {
+    fail Refusal.already_starts(index)
+  }
+
+  index = @baselines.find_last_where(
+    it => it.cause is not some(cause) or cause.mark.is_before(mark)
+  ) else panic("the first baseline has no start")
+  if @baselines[index].standard is some(standard)
+      and standard.learned_from.any(number => @entries[number - 1].is_after(mark)) {
+    fail Refusal.cuts_settled_period(index, standard.learned_from)
+  }
+
+  index
 }
 
-// Maintenance that started a baseline can only be taken back while that's the last, and is still
-// learning.
+fn Logbook.is_same_place(self, mark: Mark, other: Mark) -> Bool {
+  mark.date == other.date and @entries.all(entry => entry.is_after(mark) == entry.is_after(other))
+}
+
+// Maintenance that started a baseline can only be taken back while that has no limits.
 pub fn Logbook.can_remove(self, id: Int) -> Bool {
   claim result
     == (@routine.any(done => done.id == id)
       or any baseline in @baselines { baseline.cause?.id == id and baseline.standard is none })
 
-  last = @baselines[@baselines.size - 1]
-  @routine.any(done => done.id == id) or (last.cause?.id == id and last.standard is none)
+  @routine.any(done => done.id == id)
+    or @baselines.any(baseline => baseline.cause?.id == id and baseline.standard is none)
 }
 
 // `shown` is the maintenance as the person saw it, since its id may be another's in a restored log.
@@ -340,7 +361,9 @@ pub fn Logbook.remove_maintenance(edit self, shown: Maintenance) {
   if @routine.find_where(done => done.id == shown.id) is some(position) {
     @routine.remove(position)
   } else {
-    @baselines.pop()
+    index =
+      @baselines.find_where(it => it.cause == shown) else panic("it's in one of the two lists")
+    @baselines.remove(index)
   }
 }
 

@@ -54,9 +54,13 @@ test "limits aren't accepted from entries that have changed, or are another base
 
 test "a new baseline can't take the entries that the last one learned from" {
   var log = accepted_log()
-  expect log.add_maintenance(morning_of(10), :other, starts_baseline: true) fails :starts_too_early
+  expect log.add_maintenance(
+    morning_of(10),
+    :other,
+    starts_baseline: true,
+  ) fails :cuts_settled_period(0, _)
   log.add_maintenance(morning_of(11), :other, starts_baseline: true)
-  expect log.add_maintenance(morning_of(11), :other, starts_baseline: true) fails :starts_too_early
+  expect log.add_maintenance(morning_of(11), :other, starts_baseline: true) fails :already_starts(1)
 
   log.add_maintenance(morning_of(3), :cleaning)
   expect log.maintenance().map(done => done.mark.date) == [day(3), day(11)]

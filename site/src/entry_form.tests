@@ -1,6 +1,9 @@
-import test_tabs { css, open_blank_tab, open_tab, wait }
-import ./helpers { fill_spots, log_wafer, open_with }
+import test_tabs { BrowserTab, css, open_blank_tab, open_tab, wait }
+import ./helpers {
+  begin_wafer, choose, fill_spots, log_cleaning, log_wafer, open_sheet, open_with, timeline_of,
+}
 import ./rules/logbook { Logbook }
+import ./rules/samples { june_log }
 
 with test_tabs
 
@@ -53,6 +56,72 @@ test "a wafer needs a date that has come" {
   tab.type(css("#entry-date"), "2027-02-26")
   tab.click("Save wafer")
   expect tab.texts(css(".read-out")) == ["#1 · Feb 26"]
+}
+
+const outlier = "111.05 110 110 110 110"
+
+test "a wafer on the day of a cleaning is saved only with a side, and is judged there" {
+  tab = open_with(june_log())
+  log_cleaning(tab, "2026-06-11")
+  begin_wafer(tab, "2026-06-11", outlier)
+  tab.click("Save wafer")
+  expect tab.count(css(".column")) == 10
+  expect tab.texts(css("dialog .alert")) == ["Choose when it was coated."]
+
+  if each(true, false) {
+    for label in ["Before Cleaning, in Baseline 1", "Save wafer"] { tab.click(label) }
+    expect timeline_of(tab) == "1 2 3 4 5 6 7 8 9 10 11 |"
+    expect tab.texts(css(".finding .heading strong")) == ["Average: High outlier"]
+    tab.click(css(".finding .heading"))
+    expect tab.texts(css(".culprit")) == ["#11 · Jun 11 110.21"]
+    expect tab.has_text(css(".banner p"), "It has 0 wafers.")
+  } else {
+    for label in ["After Cleaning, in Baseline 2", "Save wafer"] { tab.click(label) }
+    expect timeline_of(tab) == "1 2 3 4 5 6 7 8 9 10 | 11"
+    expect tab.count(css(".finding")) == 0 and tab.has_text(css(".banner p"), "It has 1 wafer.")
+  }
+}
+
+test "a morning's outlier is flagged after later limits are accepted, and in any copy of the log" {
+  set_time_limit(120s)
+  tab = open_with(june_log())
+  log_cleaning(tab, "2026-06-11")
+  for number in 11..=20 {
+    readings = if number % 2 == 1 { "101 100 100 100 100" } else { "103.10 102 102 102 102" }
+    begin_wafer(tab, "2026-06-{number}", readings)
+    if number == 11 { tab.click("After Cleaning, in Baseline 2") }
+    tab.click("Save wafer")
+  }
+
+  for label in ["Set limits", "Accept limits"] { tab.click(label) }
+  begin_wafer(tab, "2026-06-11", outlier)
+  for label in ["Before Cleaning, in Baseline 1", "Save wafer"] { tab.click(label) }
+  expect_morning_outlier(tab)
+  tab.reload()
+  expect_morning_outlier(tab)
+
+  open_sheet(tab)
+  tab.click("Download a backup")
+  other = open_tab("/", browser: "laptop")
+  open_sheet(other)
+  choose(other, "json", tab.downloads()[0].text())
+  expect other.is_visible("Replace your log with this backup of 21 wafers?")
+  other.click("Replace")
+  expect_morning_outlier(other)
+}
+
+fn expect_morning_outlier(tab: BrowserTab) {
+  expect timeline_of(tab) == "1 2 3 4 5 6 7 8 9 10 21 | 11 12 13 14 15 16 17 18 19 20"
+  expect tab.texts(css(".finding .heading strong")) == ["Average: High outlier"]
+  expect tab.texts(css(".finding .heading small")) == ["#21 · Jun 11"]
+
+  tab.click("Baselines")
+  limits: List<Text> = ["95.84 – 106.58 nm usually 101.21 nm", "0.78 – 1.32 nm usually 1.05 nm"]
+  expect tab.texts(css(".baseline dd")) == limits + limits
+  expect tab.texts(css(".baseline > div small")) == [
+    "Cleaning, Jun 11 · 10 wafers", "Learned from #11–20",
+    "11 wafers", "Learned from #1–10",
+  ]
 }
 
 test "a likely typo is asked about before it's saved" {

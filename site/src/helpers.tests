@@ -39,3 +39,20 @@ pub fn log_cleaning(tab: BrowserTab, date: Str, time: Str? = none) {
   if time is some(option) { tab.type("When that day", option) }
   tab.click("Save")
 }
+
+// Fills in the wafer form, and leaves it open.
+pub fn begin_wafer(tab: BrowserTab, date: Str, readings: Str) {
+  tab.click("Log a wafer")
+  fill_spots(tab, readings)
+  tab.type(css("#entry-date"), date)
+}
+
+// The wafers' numbers from left to right on the charts, with a bar for each pin.
+pub fn timeline_of(tab: BrowserTab) -> Text {
+  var drawn = tab.bounding_boxes(css(".pin")).map(box => (box, Text("|")))
+  for i, box in tab.bounding_boxes(css(".column")) {
+    drawn.push((box, tab.attribute(css(":nth-child({i + 1} of .column)"), "data-entry") else "?"))
+  }
+
+  drawn.sorted_by(((box, _)) => (box.x + box.width / 2.0).to_int() else 0).map(it => it.1).join(" ")
+}

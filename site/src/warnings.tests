@@ -1,5 +1,5 @@
 import test_tabs { css, open_tab }
-import ./helpers { fill_spots, log_wafer, open_with }
+import ./helpers { begin_wafer, log_wafer, open_with }
 import ./rules/samples { accepted_log, add_daily, june_log, settled_wafers, wafer_of }
 import ./rules/wafer { Nm }
 
@@ -38,9 +38,7 @@ test "a warning on the spread compares the edge with the center, and so does the
     ),
   )
   tab = open_with(june_log())
-  tab.click("Log a wafer")
-  fill_spots(tab, readings)
-  tab.type(css("#entry-date"), "2026-06-11")
+  begin_wafer(tab, "2026-06-11", readings)
   tab.click("Save wafer")
 
   expect tab.texts(css(".heading strong")) == ["Spread: High outlier"]

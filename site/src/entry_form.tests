@@ -2,8 +2,9 @@ import test_tabs { BrowserTab, css, open_blank_tab, open_tab, wait }
 import ./helpers {
   begin_wafer, choose, fill_spots, log_cleaning, log_wafer, open_sheet, open_with, timeline_of,
 }
+import ./rules/entry { Mark }
 import ./rules/logbook { Logbook }
-import ./rules/samples { june_log }
+import ./rules/samples { june, june_log, wafer_a }
 
 with test_tabs
 
@@ -122,6 +123,36 @@ fn expect_morning_outlier(tab: BrowserTab) {
     "Cleaning, Jun 11 · 10 wafers", "Learned from #11–20",
     "11 wafers", "Learned from #1–10",
   ]
+}
+
+// On June 11 there's a cleaning, then #11, and then a part change. Both start a baseline.
+fn busy_day_log() -> Logbook {
+  var log = june_log()
+  log.add_entry(june(11), wafer_a)
+  log.add_maintenance(Mark { date: june(11), after_entry: 0 }, :cleaning, starts_baseline: true)
+  log.add_maintenance(Mark { date: june(11), after_entry: 11 }, :part_change, starts_baseline: true)
+  log
+}
+
+test "each place in a day is offered, and a wafer goes last in the one that's chosen" {
+  set_time_limit(120s)
+  places: List<Text> = [
+    "Before Cleaning, in Baseline 1",
+    "Between Cleaning and Part change, in Baseline 2",
+    "After Part change, in Baseline 3",
+  ]
+  var baselines: List<Text> = ["1 2 3 4 5 6 7 8 9 10", "| 11", "|"]
+  tab = open_with(busy_day_log())
+
+  // Each place follows each, itself included.
+  for i, place in [2, 2, 1, 1, 0, 0, 2, 0, 1, 2] {
+    begin_wafer(tab, "2026-06-11", outlier)
+    expect tab.texts(css("dialog fieldset label")) == places
+    expect tab.count(css("dialog :checked")) == 0
+    for label in [places[place], "Save wafer"] { tab.click(label) }
+    baselines[place].add(" {12 + i}")
+    expect timeline_of(tab) == baselines.join(" ")
+  }
 }
 
 test "a likely typo is asked about before it's saved" {

@@ -5,7 +5,7 @@ import unicode
 import widgets/dialog
 import ./example_note { ExampleNote }
 import ./lab
-import ./rules/entry { Mark, Work }
+import ./rules/entry { Work }
 import ./rules/logbook { Refusal }
 import ./rules/numbering
 import ./words
@@ -36,13 +36,17 @@ pub view MaintenanceForm(on.close) {
 
   // The wafer is coated in the morning, so the work came after it unless the person says otherwise.
   var chosen_after: Int? = none
-  live that_day = lab.log.entries.filter(entry => entry.date == @date).map(entry => entry.number)
-  live after_entry = @chosen_after else @that_day.last() else 0
+  live that_day = @date.map(day => lab.log.entries_on(day).map(entry => entry.number)) else []
+  live wafers_before = if @chosen_after == 0 {
+    0
+  } else {
+    @that_day.find_where(number => number == @chosen_after).map(i => i + 1) else @that_day.size
+  }
 
   fn submit() {
     @problem = words.problem_with_date(@date)
     if @problem is not none { return }
-    mark = Mark { date: @date else return, after_entry: @after_entry }
+    mark = lab.log.mark_on(@date else return, @wafers_before)
     (done, remark, starts) = (@work, Text(unicode.trim(@note)), @starts_baseline)
     lab.change(
       log => log.add_maintenance(mark, done, note: remark, starts_baseline: starts)
@@ -73,7 +77,7 @@ pub view MaintenanceForm(on.close) {
       if not @that_day.is_empty() {
         <OrderPicker
           numbers={@that_day}
-          after_entry={@after_entry}
+          after_entry={@that_day[..@wafers_before].last() else 0}
           on.pick={@chosen_after = value}
         />
       }

@@ -15,11 +15,19 @@ pub data Entry {
   note: Text = "",
   earlier_readings: List<Wafer> = [],
   struck_because: Text? = none,
-}
+  late_turn: LateTurn? = none,
+} where late_turn is not some(turn) or turn[turn.size - 1] == number
 
 // A place on the timeline. It's on `date`, after any of that day's entries whose number is up to
-// `after_entry`, so a cleaning can come between the morning's wafer and the evening's.
-pub data Mark { date: Date, after_entry: Int }
+// `after_entry`, so a cleaning can come between the morning's wafer and the evening's. If it has a
+// `late_turn`, it's just before the entry that has the same.
+pub data Mark { date: Date, after_entry: Int, late_turn: LateTurn? = none }
+
+// A day's turns sort like a book's section numbers, so there's room anywhere, and nothing ever has
+// to move. Wafer #11's is [11], and a cleaning after it has [11, ∞]. If #21 is typed in later but
+// came before that cleaning, its turn is [11, 21]. Work just before #21 shares that turn, and
+// if #22 came before that work, it has [11, 20, 22].
+pub type LateTurn = List<Int> where it.size >= 2 and it[it.size - 1] >= 1
 
 pub type Work = cleaning | part_change | recipe_change | other
 
@@ -27,9 +35,16 @@ pub data Maintenance { key id: Int, mark: Mark, work: Work, note: Text = "" }
 
 // The timeline's order, as the claims state it. The code has comparisons of its own, so that a slip
 // in one of those can't change what's claimed.
-spec fn comes_before(entry: Entry, other: Entry) -> Bool {
-  if entry.date == other.date { entry.number < other.number } else { entry.date < other.date }
+pub spec fn comes_before(entry: Entry, other: Entry) -> Bool {
+  opaque
+
+  claim if result { entry.date <= other.date }
+
+  if entry.date == other.date { rank(entry) < rank(other) } else { entry.date < other.date }
 }
+
+spec fn rank(entry: Entry) -> [Int] { entry.late_turn else [entry.number] }
+spec fn mark_rank(mark: Mark) -> [Int] { mark.late_turn else [mark.after_entry, Int.max_value()] }
 
 // The order is strict, so no entry is there twice.
 pub spec fn are_oldest_first(entries: [Entry]) -> Bool {
@@ -39,23 +54,132 @@ pub spec fn are_oldest_first(entries: [Entry]) -> Bool {
 }
 
 pub spec fn is_past(entry: Entry, mark: Mark) -> Bool {
-  if entry.date == mark.date { mark.after_entry < entry.number } else { mark.date < entry.date }
+  opaque
+
+  claim if result { mark.date <= entry.date } else { entry.date <= mark.date }
+
+  if entry.date == mark.date { mark_rank(mark) <= rank(entry) } else { mark.date < entry.date }
 }
 
 pub spec fn is_later(mark: Mark, other: Mark) -> Bool {
-  if mark.date == other.date {
-    other.after_entry < mark.after_entry
-  } else {
-    other.date < mark.date
-  }
+  opaque
+
+  claim if result { other.date <= mark.date } else { mark.date <= other.date }
+
+  if mark.date == other.date { mark_rank(other) < mark_rank(mark) } else { other.date < mark.date }
 }
+
+// Comparing turns is slow to reason about, so the log's proofs go by these three facts instead.
+proof fn is_past_earlier_marks(entry: Entry, mark: Mark, earlier: Mark) {
+  about is_past(entry, mark), is_later(mark, earlier)
+  claim if is_past(entry, mark) and is_later(mark, earlier) { is_past(entry, earlier) }
+}
+
+proof fn is_past_marks_no_later(entry: Entry, mark: Mark, other: Mark) {
+  about is_past(entry, mark), is_later(other, mark)
+  claim if is_past(entry, mark) and not is_later(other, mark) { is_past(entry, other) }
+}
+
+proof fn marks_are_ordered(first: Mark, second: Mark, third: Mark) {
+  about is_later(second, first), is_later(third, second)
+  claim if is_later(second, first) and is_later(third, second) { is_later(third, first) }
+  claim if is_later(third, first) { is_later(second, first) or is_later(third, second) }
+  claim not (is_later(second, first) and is_later(first, second))
+}
+
+// With no late turns, as in any log that's older than they are, a day is in order of its numbers.
+pub proof fn is_ordered_by_number(entry: Entry, other: Entry, mark: Mark, other_mark: Mark) {
+  require entry.late_turn is none and other.late_turn is none
+  require mark.late_turn is none and other_mark.late_turn is none
+  claim comes_before(entry, other) == ((entry.date, entry.number) < (other.date, other.number))
+  claim is_past(entry, mark) == ((mark.date, mark.after_entry) < (entry.date, entry.number))
+  claim is_later(mark, other_mark)
+    == ((other_mark.date, other_mark.after_entry) < (mark.date, mark.after_entry))
+}
+
+pub fn Entry.turn(self) -> List<Int> { @late_turn else [@number] }
+pub fn Mark.turn(self) -> List<Int> { @late_turn else [@after_entry, Int.max_value()] }
 
 pub fn Entry.is_after(self, mark: Mark) -> Bool {
   claim result == is_past(self, mark)
 
-  @date > mark.date or (@date == mark.date and @number > mark.after_entry)
+  @date > mark.date or (@date == mark.date and @turn() >= mark.turn())
 }
 
 pub fn Mark.is_before(self, other: Mark) -> Bool {
-  @date < other.date or (@date == other.date and @after_entry < other.after_entry)
+  claim result == is_later(other, self)
+
+  @date < other.date or (@date == other.date and @turn() < other.turn())
+}
+
+pub fn oldest_first(entries: [Entry]) -> List<Entry> {
+  claim is_permutation(result, entries)
+  claim if have_own_numbers(entries) { are_oldest_first(result) }
+
+  entries.sorted_by(entry => (entry.date, entry.turn()))
+}
+
+spec fn have_own_numbers(entries: [Entry]) -> Bool {
+  every later in 0..entries.size {
+    every earlier in 0..later { entries[earlier].number != entries[later].number }
+  }
+}
+
+// Its turn has only numbers that are lower than this one.
+pub spec fn predates(entry: Entry, number: Int) -> Bool {
+  entry.number < number and rank(entry).all(it => it < number)
+}
+
+pub spec fn mark_predates(mark: Mark, number: Int) -> Bool {
+  mark.after_entry < number and (mark.late_turn else []).all(it => it < number)
+}
+
+// The turn for a new wafer that came just before this mark.
+pub fn Mark.turn_ahead(self, number: Int) -> LateTurn {
+  require number >= 1
+
+  turn = @late_turn else return [@after_entry, number]
+  turn[..turn.size - 1] + [turn[turn.size - 1] - 1, number]
+}
+
+// A new entry with no late turn comes after all that its day already has.
+pub proof fn goes_last(added: Entry) {
+  require added.late_turn is none
+  claim every entry: Entry {
+    if entry.date == added.date and predates(entry, added.number) { comes_before(entry, added) }
+  }
+
+  claim every mark: Mark {
+    if mark.date == added.date and mark_predates(mark, added.number) { is_past(added, mark) }
+  }
+}
+
+// One that's put ahead of a mark comes before it, and after all else that does.
+pub proof fn goes_just_ahead(added: Entry, next: Mark) {
+  require 1 <= added.number < Int.max_value() and added.date == next.date
+  require added.late_turn == next.turn_ahead(added.number) and mark_predates(next, added.number)
+  claim not is_past(added, next)
+  claim every entry: Entry {
+    if entry.date == added.date and predates(entry, added.number) and not is_past(entry, next) {
+      comes_before(entry, added)
+    }
+  }
+
+  claim every mark: Mark {
+    if mark_predates(mark, added.number) and is_later(next, mark) { is_past(added, mark) }
+  }
+}
+
+// The mark that's after the first `count` of one day's entries, and before the rest. Each gap has
+// just one, so work that's logged there stays together.
+pub fn Mark.among(date: Date, entries: [Entry], count: Size) -> Mark {
+  require count <= entries.size
+  claim result.date == date
+  claim if are_oldest_first(entries)
+      and entries.all(it => it.date == date and it.number >= 1 and predates(it, Int.max_value())) {
+    every i, entry in entries { is_past(entry, result) == (i >= count) }
+  }
+
+  after_entry = if count == 0 { 0 } else { entries[count - 1].turn()[0] }
+  Mark { date, after_entry, late_turn: entries.get(count)?.late_turn }
 }

@@ -45,7 +45,10 @@ pub fn findings_of(periods: [Period]) -> List<Finding> {
     found.append(findings_in(period, is_last: i + 1 == periods.size))
   }
 
-  found.sorted_by(it => (-it.last().date.day_number(), -it.last().number, -it.warning.entries.size))
+  // Reversing it twice leaves ties as they were found.
+  found.reversed()
+    .sorted_by(it => (it.last().date, it.last().turn(), it.warning.entries.size))
+    .reversed()
 }
 
 fn findings_in(period: Period, is_last: Bool = false) -> List<Finding> {

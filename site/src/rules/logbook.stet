@@ -1,13 +1,19 @@
 // The whole log of one machine, and every change that can be made to it.
 import json { Json }
 import time { Date }
-import ./entry { Entry, Maintenance, Mark, Work, are_oldest_first, is_later, is_past }
+import ./entry {
+  Entry, Maintenance, Mark, Work, are_oldest_first, comes_before, goes_just_ahead, goes_last,
+  is_later, is_past, mark_predates, oldest_first, predates,
+}
 import ./standard { Standard, is_learned_from, is_settled }
 import ./wafer { Wafer }
 
 // A baseline lasts from the maintenance that caused it until the next baseline starts. The first
 // has no cause. `standard` is none until someone accepts its limits.
 pub data Baseline { cause: Maintenance? = none, standard: Standard? = none }
+
+// The part of one day that's in one baseline, and the work of that day that starts and ends it.
+pub data Side { key baseline: Size, after: Maintenance?, before: Maintenance? }
 
 pub type Refusal =
   | missing  // Another tab has changed the log since it was shown.
@@ -43,7 +49,7 @@ pub type Logbook {
   claim have_own_ids(@routine, @baselines, @last_maintenance_id)
   // Limits stay fixed once they're accepted, whichever method is called.
   claim every method { keeps_accepted(old @baselines, @baselines) }
-  // No method erases an entry, moves it to another day, or loses readings that it once had.
+  // No method erases an entry, moves it on the timeline, or loses readings that it once had.
   claim every method { keeps_history(old @entries, @entries) }
 
 pub Logbook is Json
@@ -57,6 +63,7 @@ spec fn keeps_history(before: [Entry], after: [Entry]) -> Bool {
   every i, was in before {
     after.get(i) is some(now)
       and now.date == was.date
+      and now.late_turn == was.late_turn
       and (was.earlier_readings + [was.wafer]).is_prefix_of(now.earlier_readings + [now.wafer])
   }
 }
@@ -143,9 +150,11 @@ pub fn Logbook.entries_of(self, index: Size) -> List<Entry> {
 
   claim are_oldest_first(result)
 
-  @entries
-    .filter(entry => entry.struck_because is none and is_in_baseline(entry, @baselines, index))
-    .sorted_by(entry => (entry.date, entry.number))
+  oldest_first(
+    @entries.filter(
+      entry => entry.struck_because is none and is_in_baseline(entry, @baselines, index)
+    )
+  )
 }
 
 // All the work on the machine, oldest first.
@@ -157,13 +166,68 @@ pub fn Logbook.maintenance(self) -> List<Maintenance> {
   claim every i in 1..result.size { not is_later(result[i - 1].mark, result[i].mark) }
 
   all = @routine + @baselines.filter_map(baseline => baseline.cause)
-  all.sorted_by(done => (done.mark.date, done.mark.after_entry, done.id))
+  all.sorted_by(done => (done.mark.date, done.mark.turn(), done.id))
 }
 
 // The work that started a baseline on any of these days. A wafer's date doesn't say which side of
 // that it was coated on.
 pub fn Logbook.starts_on(self, days: [Date]) -> List<Maintenance> {
   @baselines.filter_map(baseline => baseline.cause).filter(cause => days.has(cause.mark.date))
+}
+
+// Where a wafer of that day could go, earliest first. There's a choice if a baseline started then.
+pub fn Logbook.sides_on(self, date: Date) -> List<Side> {
+  claim every side in result {
+    side.baseline < @baselines.size and side == @side_of(side.baseline, date)
+  }
+
+  // No baseline that a wafer of that day could be in is left out.
+  claim every entry: Entry {
+    every index in 0..@baselines.size {
+      if entry.date == date and belongs_to(entry, @baselines, index) {
+        any side in result { side.baseline == index }
+      }
+    }
+  }
+
+  List.filled_by(@baselines.size, index => @side_of(index, date)).filter_map(side => side)
+}
+
+fn Logbook.side_of(self, index: Size, date: Date) -> Side? {
+  require index < @baselines.size
+
+  (start, end) = (@baselines[index].cause, @baselines.get(index + 1)?.cause)
+  if start is some(work) and work.mark.date > date { return none }
+  if end is some(work) and work.mark.date < date { return none }
+  Side {
+    baseline: index,
+    after: if start?.mark.date == date { start } else { none },
+    before: if end?.mark.date == date { end } else { none },
+  }
+}
+
+// That day's entries in their order, including any that are struck out.
+pub fn Logbook.entries_on(self, date: Date) -> List<Entry> {
+  oldest_first(@entries.filter(entry => entry.date == date))
+}
+
+// The mark that's after the first `count` of that day's entries, and before the rest.
+pub fn Logbook.mark_on(self, date: Date, count: Size) -> Mark {
+  require count <= @entries_on(date).size
+  claim result.date == date
+  claim if names_only_logged(self) {
+    every i, entry in @entries_on(date) { is_past(entry, result) == (i >= count) }
+  }
+
+  Mark.among(date, @entries_on(date), count)
+}
+
+// No turn has the number of a wafer that's yet to be logged. A backup isn't refused over this.
+spec fn names_only_logged(log: Logbook) -> Bool {
+  next = log.entries.size + 1
+  every entry in log.entries { predates(entry, next) } and every baseline in log.baselines {
+    if baseline.cause is some(cause) { mark_predates(cause.mark, next) }
+  }
 }
 
 // Finds a baseline whose limits aren't the ones that its wafers give. If one of those has been
@@ -188,7 +252,7 @@ spec fn changes_only_entry(number: Int, before: Logbook, after: Logbook) -> Bool
     and every i, entry in before.entries { entry.number == number or after.entries[i] == entry }
 }
 
-// Returns the new entry's number.
+// The wafer goes after all else on its day. Returns the new entry's number.
 pub fn Logbook.add_entry(
   edit self,
   date: Date,
@@ -201,6 +265,49 @@ pub fn Logbook.add_entry(
 
   @entries.push(Entry { number: @entries.size + 1, date, wafer, operator, note })
   @entries.size
+}
+
+// `side` is the one that the person chose, so if that day's baselines have changed since, nothing
+// is added. Returns the new entry's number.
+pub fn Logbook.add_entry_on(
+  edit self,
+  side: Side,
+  date: Date,
+  wafer: Wafer,
+  operator: Str = "",
+  note: Str = "",
+) -> ignorable Int {
+  claim if succeeds { (old self).sides_on(date).has(side) }
+  claim if names_only_logged(old self) and (old self).sides_on(date).has(side) { succeeds }
+  claim if fails { identical(self, old self) }
+  claim changes_only_entries(old self, self)
+  claim if succeeds {
+    added = @entries[result - 1]
+    @entries == old @entries + [added]
+      and added == Entry { number: result, date, wafer, operator, note, late_turn: added.late_turn }
+      and belongs_to(added, @baselines, side.baseline)
+  }
+
+  // It's the last of that day's wafers in that baseline.
+  claim if succeeds and names_only_logged(old self) {
+    every entry in old @entries {
+      if entry.date == date and belongs_to(entry, @baselines, side.baseline) {
+        comes_before(entry, @entries[result - 1])
+      }
+    }
+  }
+
+  if not @sides_on(date).has(side) { fail Refusal.missing }
+  number = @entries.size + 1
+  late_turn = side.before.map(work => work.mark.turn_ahead(number))
+  entry = Entry { number, date, wafer, operator, note, late_turn }
+  proof if names_only_logged(self) {
+    if side.before is some(work) { goes_just_ahead(entry, work.mark) } else { goes_last(entry) }
+  }
+
+  if not is_in_baseline(entry, @baselines, side.baseline) { fail Refusal.missing }
+  @entries.push(entry)
+  number
 }
 
 // `shown` is the entry as the person saw it, so one correction can't overwrite another unseen.
@@ -363,6 +470,8 @@ pub fn Logbook.remove_maintenance(edit self, shown: Maintenance) {
   } else {
     index =
       @baselines.find_where(it => it.cause == shown) else panic("it's in one of the two lists")
+    prove index >= 1 and @baselines[index].standard is none
+    prove if index + 1 < @baselines.size { @baselines[index].starts_before(@baselines[index + 1]) }
     @baselines.remove(index)
   }
 }

@@ -36,6 +36,23 @@ test "a baseline can start between two wafers of one day" {
   expect (numbers_in(log, 0), numbers_in(log, 1)) == ([3, 1], [2])
 }
 
+test "a wafer isn't added on a side that another tab has changed" {
+  var log = accepted_log()
+  whole_day = log.sides_on(day(11))[0]
+  log.add_maintenance(morning_of(11), :cleaning, starts_baseline: true)
+  expect log.add_entry_on(whole_day, day(11), wafer_of(100)) fails :missing
+
+  before = log.sides_on(day(11))[0]
+  log.remove_maintenance(log.maintenance()[0])
+  expect log.add_entry_on(before, day(11), wafer_of(100)) fails :missing
+}
+
+test "a wafer isn't put on the wrong side of a start that names a wafer yet to be logged" {
+  var log = accepted_log()
+  log.add_maintenance(Mark { date: day(11), after_entry: 99 }, :cleaning, starts_baseline: true)
+  expect log.add_entry_on(log.sides_on(day(11))[1], day(11), wafer_of(100)) fails :missing
+}
+
 test "limits are accepted once" {
   var log = accepted_log()
   add_daily(edit log, settled_wafers(10))

@@ -1,4 +1,6 @@
 import ./example { example_log }
+import ./entry { Mark }
+import ./review { review }
 import ./samples { add_daily, day, long_log, wafer_of }
 import ./wafer { Nm }
 
@@ -8,6 +10,28 @@ test "a backup holds the whole log, and other JSON isn't one" {
   log = example_log(day(100))
   expect from_backup(to_backup(log)) == log
   expect from_backup(each(`{}`, `[]`, "", `{"entries":[]}`)) is none
+}
+
+// The page wrote this before a wafer could be put ahead of maintenance. Most of it is on one day.
+const first_backup: Str = embed "first_backup.json"
+
+test "an older backup opens with the order, limits and warnings that it had, and is written alike" {
+  log = from_backup(first_backup) else panic("it's sound")
+  periods = review(log)
+  expect periods.map(period => period.entries.map(it => it.number))
+    == [[1, 2, 3, 4, 5, 6, 7, 8, 9, 10, 12, 11, 13], [14, 15, 16, 17, 18, 19, 20, 21, 22, 23, 24]]
+  expect periods.flat_map(period => period.warnings.map(it => (it.pattern.name, it.numbers())))
+    == [("above_limit", [11, 13]), ("below_limit", [24])]
+  expect to_backup(log) == first_backup
+}
+
+test "a late wafer's turn is refused if it's damaged" {
+  var log = Logbook()
+  log.add_maintenance(Mark { date: day(1), after_entry: 0 }, :cleaning, starts_baseline: true)
+  log.add_entry_on(log.sides_on(day(1))[0], day(1), wafer_of(100))
+  backup = to_backup(log)
+  expect from_backup(backup) == log
+  expect from_backup(backup.replace("[0,1]", each("[]", "[1]", "[0,0]", "[0,2]"))) is none
 }
 
 fn restores_with(sound: Str, damaged: Str) -> Bool {

@@ -62,6 +62,10 @@ The brief leaves these choices open.
 
 - Figures are rounded to 0.01 nm before they're judged, so what you see is what was judged.
 - Wafers are in order of date, and then of entry. Days with no wafer don't break a run.
+- If a baseline starts on a new wafer's date, the form asks which side of that work it was coated on.
+  It goes last among that day's wafers in that baseline, ahead of any other work at the same place
+  as the next start. It keeps that place even if the work is taken back. An imported row always goes
+  after the work, with a caution.
 - **A new baseline raises no warnings until its limits are accepted.** The page says so meanwhile.
 - A new baseline splits the one that it falls in. Earlier wafers keep that one's limits, the rest
   have none, and later baselines are renumbered. It's refused if another starts on that day with no

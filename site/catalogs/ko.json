@@ -40,6 +40,9 @@
   "site/src/entry_form.Say.is_it_right: {spot} reads {reading} nm. Is that right?": "{spot} 값이 {reading} nm입니다. 맞습니까?",
   "site/src/entry_form.Say.correct: Correct wafer #{number}": "웨이퍼 #{number} 정정",
   "site/src/entry_form.Say.logged: Logged wafer #{number}.": "웨이퍼 #{number} 기록 완료.",
+  "site/src/entry_form.Say.before: Before {work}, in {baseline}": "{work} 이전 ({baseline}에 포함)",
+  "site/src/entry_form.Say.between: Between {earlier} and {later}, in {baseline}": "{earlier} 이후, {later} 이전 ({baseline}에 포함)",
+  "site/src/entry_form.Say.after: After {work}, in {baseline}": "{work} 이후 ({baseline}에 포함)",
   "site/src/entry_sheet.Say.title: Wafer #{number}": "웨이퍼 #{number}",
   "site/src/entry_sheet.Say.struck: Struck out: {reason}": "제외됨: {reason}",
   "site/src/entry_sheet.Say.corrected: Corrected from {readings}": "정정 전: {readings}",
@@ -145,6 +148,8 @@
   "text: This goes in the example, and won't be saved.": "예제에만 반영되며 저장되지 않습니다.",
   "text: Note": "메모",
   "text: Save wafer": "웨이퍼 저장",
+  "text: A baseline started that day. When was this wafer coated?": "그날 베이스라인이 시작되었습니다. 이 웨이퍼는 언제 증착했습니까?",
+  "text: Choose when it was coated.": "증착 시점을 고르세요.",
   "text: Why shouldn't this wafer count?": "이 웨이퍼를 제외하는 이유는 무엇입니까?",
   "text: It leaves the charts, but stays in the log and can be put back.": "관리도에서는 빠지지만 일지에는 남으며, 다시 포함할 수 있습니다.",
   "text: Strike out": "제외",

@@ -9,6 +9,7 @@ import widgets/toasts
 import ./example_note { ExampleNote }
 import ./lab
 import ./rules/entry { Entry }
+import ./rules/logbook { Side }
 import ./rules/wafer { Spot, Wafer, read_thickness }
 import ./words
 
@@ -17,6 +18,9 @@ table Say                                | text: Literal? {
   is_it_right(spot: Text, reading: Text) | `{spot} reads {reading} nm. Is that right?`
   correct(number: Int)                   | `Correct wafer #{number}`
   logged(number: Int)                    | `Logged wafer #{number}.`
+  before(work: Text, baseline: Text)     | `Before {work}, in {baseline}`
+  between(earlier: Text, later: Text, baseline: Text) | `Between {earlier} and {later}, in {baseline}`
+  after(work: Text, baseline: Text)      | `After {work}, in {baseline}`
 }
 
 Say is translated
@@ -28,6 +32,11 @@ pub view EntryForm(corrected: Entry? = none, on.close) {
   var operator = corrected?.operator else ""
   var note = corrected?.note else ""
   var problem: Text? = none
+
+  // An answer stops counting if the date changes, or if another tab changes that day's baselines.
+  var answer: Side? = none
+  live sides = @date.map(day => lab.log.sides_on(day)) else []
+  live side = @sides.first_where(it => @sides.size == 1 or it == @answer)
 
   fn refuse(reason: Str, field_id: Str) {
     @problem = reason
@@ -42,25 +51,35 @@ pub view EntryForm(corrected: Entry? = none, on.close) {
     }
 
     wafer = Wafer.read(@readings) else panic("every reading is a thickness")
-    if corrected is none and words.problem_with_date(@date) is some(reason) {
-      return refuse(reason, "entry-date")
+    if copy corrected is some(shown) {
+      if await is_meant(wafer) { correct(shown, wafer) }
+      return
     }
 
+    if words.problem_with_date(@date) is some(reason) { return refuse(reason, "entry-date") }
     day = copy (@date else return)
-    if await is_meant(wafer) { save(day, wafer) }
+    chosen = copy (@side else return refuse(translate("Choose when it was coated."), "side-0"))
+    if await is_meant(wafer) { add(chosen, day, wafer) }
   }
 
-  fn save(day: Date, wafer: Wafer) {
+  fn correct(shown: Entry, wafer: Wafer) {
     (name, remark) = (Text(unicode.trim(@operator)), Text(unicode.trim(@note)))
-    if copy corrected is some(shown) {
-      lab.change(log => log.correct(shown, wafer, name, remark)) catch _ {
-        return refuse(words.changed_elsewhere(), "spot-center")
-      }
-    } else {
-      number = lab.change(log => log.add_entry(day, wafer, operator: name, note: remark))
-      if not lab.has_save_failed { toasts.show(say(:logged(number))) }
+    lab.change(log => log.correct(shown, wafer, name, remark)) catch _ {
+      return refuse(words.changed_elsewhere(), "spot-center")
     }
 
+    on.close()
+  }
+
+  fn add(chosen: Side, day: Date, wafer: Wafer) {
+    (name, remark) = (Text(unicode.trim(@operator)), Text(unicode.trim(@note)))
+    number = lab.change(
+      log => log.add_entry_on(chosen, day, wafer, operator: name, note: remark)
+    ) catch _ {
+      return refuse(words.changed_elsewhere(), "entry-date")
+    }
+
+    if not lab.has_save_failed { toasts.show(say(:logged(number))) }
     on.close()
   }
 
@@ -82,10 +101,8 @@ pub view EntryForm(corrected: Entry? = none, on.close) {
           <Preview wafer={Wafer.read(@readings)}/>
         </div>
       </div>
-      if corrected is none
-          and @date is some(date)
-          and words.caution_about_order(lab.log, [date]) is some(caution) {
-        <p class="alert warning" role="status">{caution}</p>
+      if corrected is none and @sides.size > 1 {
+        <SidePicker sides={@sides} chosen={@side} on.pick={@answer = value}/>
       }
       if @problem is some(problem) { <p class="alert danger" role="alert">{problem}</p> }
       <footer>
@@ -104,6 +121,38 @@ fn is_meant(wafer: Wafer) -> Bool {
     accept: translate("Yes, save it"),
     decline: translate("Go back"),
   )
+}
+
+view SidePicker(sides: List<Side>, chosen: Side?, on.pick: Side) {
+  <fieldset>
+    <legend>{translate("A baseline started that day. When was this wafer coated?")}</legend>
+    for i, side in sides {
+      <label>
+        <input
+          type="radio"
+          name="side"
+          id="side-{i}"
+          checked={side == chosen}
+          on.change={on.pick(side)}
+        />
+        {side_name(side)}
+      </label>
+    }
+  </fieldset>
+}
+
+fn side_name(side: Side) -> Text {
+  baseline = words.baseline_name(side.baseline)
+  (start, end) = (
+    side.after.map(it => words.work_name(it.work)),
+    side.before.map(it => words.work_name(it.work)),
+  )
+  match (start, end) {
+    (none, some(work)) => say(:before(work, baseline))
+    (some(earlier), some(later)) => say(:between(earlier, later, baseline))
+    (some(work), none) => say(:after(work, baseline))
+    (none, none) => baseline
+  }
 }
 
 // The five fields, each where its spot is on the wafer.

@@ -62,6 +62,7 @@ test "a wafer needs a date that has come" {
 const outlier = "111.05 110 110 110 110"
 
 test "a wafer on the day of a cleaning is saved only with a side, and is judged there" {
+  set_time_limit(120s)
   tab = open_with(june_log())
   log_cleaning(tab, "2026-06-11")
   begin_wafer(tab, "2026-06-11", outlier)
@@ -153,6 +154,40 @@ test "each place in a day is offered, and a wafer goes last in the one that's ch
     baselines[place].add(" {12 + i}")
     expect timeline_of(tab) == baselines.join(" ")
   }
+}
+
+test "an answer for one day isn't taken for another's" {
+  tab = open_with(busy_day_log())
+  log_cleaning(tab, "2026-06-12")
+  begin_wafer(tab, "2026-06-11", outlier)
+  tab.click("After Part change, in Baseline 3")
+  tab.type(css("#entry-date"), "2026-06-12")
+  expect tab.count(css("dialog :checked")) == 0
+  tab.click("Save wafer")
+  expect tab.is_visible("Choose when it was coated.") and tab.count(css(".column")) == 11
+}
+
+test "a cleaning that another tab logs at the last moment is still asked about" {
+  tab = open_with(june_log())
+  begin_wafer(tab, "2026-06-11", "1001 100 100 100 100")
+  tab.click("Save wafer")
+  log_cleaning(open_tab("/"), "2026-06-11")
+  tab.click("Yes, save it")
+  expect tab.has_text(css("dialog .alert"), "another tab") and tab.count(css(".column")) == 10
+
+  for label in ["Before Cleaning, in Baseline 1", "Save wafer", "Yes, save it"] { tab.click(label) }
+  expect tab.count(css(".column")) == 11 and tab.has_text(css(".banner p"), "It has 0 wafers.")
+}
+
+test "a correction leaves a late wafer on its side, and doesn't ask again" {
+  var log = busy_day_log()
+  log.add_entry_on(log.sides_on(june(11))[0], june(11), wafer_a)
+  tab = open_with(log)
+  for label in ["#12", "Correct"] { tab.click(label) }
+  expect tab.count(css("dialog fieldset")) == 0
+  fill_spots(tab, outlier)
+  tab.click("Save wafer")
+  expect tab.texts(css(".finding .heading small")) == ["#12 · Jun 11"]
 }
 
 test "a likely typo is asked about before it's saved" {

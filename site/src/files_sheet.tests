@@ -1,6 +1,6 @@
 import json
 import test_tabs { css, open_tab }
-import ./helpers { choose, open_sheet, open_with }
+import ./helpers { choose, log_cleaning, open_sheet, open_with }
 import ./rules/samples { accepted_log, day, june_log, long_log }
 
 with test_tabs
@@ -70,7 +70,7 @@ test "both ways to add a wafer say so exactly when its date leaves its baseline 
   tab.click("Log a wafer")
   for number in days {
     tab.type(css("#entry-date"), "{day(number)}")
-    if tab.has_text(css("dialog"), "counts as coated after") { by_form.push(number) }
+    if tab.has_text(css("dialog"), "When was this wafer coated?") { by_form.push(number) }
   }
 
   tab.click("Cancel")
@@ -82,6 +82,23 @@ test "both ways to add a wafer say so exactly when its date leaves its baseline 
   }
 
   expect by_form == [12, 22] and by_file == [12, 22]
+}
+
+test "a row for the day of a cleaning goes after it, with a caution whose advice works" {
+  tab = open_with(june_log())
+  log_cleaning(tab, "2026-06-11")
+  open_sheet(tab)
+  choose(tab, "csv", "date,center,top,right,bottom,left\n2026-06-11,111.05,110,110,110,110")
+  expect tab.is_visible(
+    "A wafer that's added for the day a baseline started (Cleaning, Jun 11) counts as coated after that. If it came before, remove that maintenance, and log it again after the wafer."
+  )
+  tab.click("Add")
+  expect tab.has_text(css(".banner p"), "It has 1 wafer.") and tab.count(css(".finding")) == 0
+
+  for label in ["Maintenance", "Remove Cleaning, Jun 11"] { tab.click(label) }
+  tab.click(css("dialog button", text: "Remove"))
+  log_cleaning(tab, "2026-06-11")
+  expect tab.has_text(css(".banner p"), "It has 0 wafers.") and tab.count(css(".finding")) == 1
 }
 
 test "a wrong file is explained, and changes nothing" {

@@ -1,6 +1,6 @@
 import test_tabs { css }
-import ./helpers { fill_spots, log_cleaning, log_wafer, open_with }
-import ./rules/samples { accepted_log, add_daily, june_run_log, wafer_of }
+import ./helpers { begin_wafer, log_cleaning, log_wafer, open_with, timeline_of }
+import ./rules/samples { accepted_log, add_daily, june_log, june_run_log, wafer_of }
 
 with test_tabs
 
@@ -109,17 +109,24 @@ test "a cleaning that would only go in the example says so" {
   expect tab.is_visible("This goes in the example, and won't be saved.")
 }
 
-test "a morning's wafer that's typed in after the cleaning isn't put past it unannounced" {
-  tab = open_with(accepted_log())
-  for label in ["Log maintenance", "Save", "Log a wafer"] { tab.click(label) }
-  expect tab.texts(css("dialog .alert")) == [
-    "A wafer that's added for the day a baseline started (Cleaning, Mar 1) counts as coated after that. If it came before, remove that maintenance, and log it again after the wafer.",
-  ]
+test "a forgotten cleaning can go on either side of a wafer that was typed in late" {
+  set_time_limit(120s)
+  tab = open_with(june_log())
+  begin_wafer(tab, "2026-06-11", "101 100 100 100 100")
+  tab.click("Save wafer")
+  log_cleaning(tab, "2026-06-11")
+  for side in ["After Cleaning, in Baseline 2", "Before Cleaning, in Baseline 1"] {
+    begin_wafer(tab, "2026-06-11", "101 100 100 100 100")
+    for label in [side, "Save wafer"] { tab.click(label) }
+  }
 
-  // That advice works.
-  fill_spots(tab, "110 111 110 109 110")
-  for label in ["Save wafer", "Maintenance", "Remove Cleaning, Mar 1"] { tab.click(label) }
-  tab.click(css("dialog button", text: "Remove"))
-  for label in ["Log maintenance", "Save"] { tab.click(label) }
-  expect tab.has_text(css(".banner p"), "It has 0 wafers.") and tab.count(css(".finding")) == 1
+  log_cleaning(tab, "2026-06-11", time: "After wafer #13")
+  expect tab.texts(css("dialog .alert")) == ["Baseline 2 already starts at that very place."]
+  expect tab.texts(css("dialog option"))[4..]
+    == ["Before the first wafer", "After wafer #11", "After wafer #13", "After wafer #12"]
+
+  tab.type("When that day", "After wafer #11")
+  tab.click("Save")
+  log_cleaning(tab, "2026-06-11")
+  expect timeline_of(tab) == "1 2 3 4 5 6 7 8 9 10 11 | 13 | 12 |"
 }

@@ -44,7 +44,7 @@ pub fn problem_with_date(date: Date?) -> Text? {
   if entered > lab.today { translate("That date is in the future.") } else { none }
 }
 
-// Within a day, the order of logging stands for the order of events, which it may not be.
+// An imported wafer goes after all the work of its day, which it may have come before.
 pub fn caution_about_order(log: Logbook, dates: [Date]) -> Text? {
   starts = log.starts_on(dates)
   if starts.is_empty() { return none }

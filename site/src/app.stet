@@ -17,8 +17,10 @@ import ./warnings { Warnings }
 
 const config = site.Config { base: "./" }
 
-// Erasing or restoring the whole log is the one way to lose accepted limits, so it needs a yes.
+// Erasing or restoring the whole log is the one way to lose accepted limits, so it needs a yes,
+// and one to its own question.
 claim before lab.replace_own_log(_) { dialog.confirm(is_destructive: true) returned true }
+claim never uses lab.replace_own_log except [files_sheet.replace_if_sure]
 
 // Nothing else writes to the browser. The last only notes that the example has been left.
 claim never uses Storage.set except [lab.change, lab.replace_own_log, lab.show_own_log]

@@ -63,7 +63,7 @@ pub view FilesSheet(on.close) {
     @problem = none
     log = transfer.from_backup(await Files.read_text(file) else "")
       else return refuse(translate("That file isn't a backup from this page."))
-    if await replace_if_sure(log, restore_question(log), translate("Replace")) { await on.close() }
+    if await replace_if_sure(log) { await on.close() }
   }
 
   <dialog.Dialog aria-labelledby="files-title" on.close={on.close()}>
@@ -140,18 +140,25 @@ fn download(text: Str, extension: Str) {
   Files.download(File([text], "test-wafers-{lab.today}.{extension}"))
 }
 
-fn replace_if_sure(log: Logbook, question: Str, yes: Str) -> ignorable Bool {
+// With no backup, the log is erased. The question is worded here, so no caller can ask another.
+fn replace_if_sure(backup: Logbook?) -> ignorable Bool {
+  (question, yes) = if backup is some(log) {
+    (restore_question(log), translate("Replace"))
+  } else {
+    (translate("Erase your whole log?"), translate("Erase"))
+  }
+
   detail = translate("The wafers, baselines and maintenance that it has now will be lost.")
   if not await dialog.confirm(question, detail: detail, accept: yes, is_destructive: true) {
     return false
   }
 
-  lab.replace_own_log(log)
+  lab.replace_own_log(backup else Logbook())
   true
 }
 
 pub action erase_log() {
   skip if running
 
-  await replace_if_sure(Logbook(), translate("Erase your whole log?"), translate("Erase"))
+  await replace_if_sure(none)
 }

@@ -1,6 +1,7 @@
+import json
 import test_tabs { BrowserTab, css }
 import ./helpers { log_wafer, open_with }
-import ./rules/samples { add_daily, settled_wafers }
+import ./rules/samples { add_daily, june_log, settled_wafers }
 
 with test_tabs
 
@@ -56,4 +57,18 @@ test "each form says that it won't be saved exactly when the example is showing"
   }
 
   expect warned == List.filled(forms.size, is_in_example)
+}
+
+test "a yes to removing the example's maintenance leaves my own log as it was" {
+  tab = open_with(june_log())
+  for label in ["More", "See the example"] { tab.click(label) }
+  make(tab, :maintenance)
+  for label in ["Maintenance", "Remove Cleaning, Mar 1"] { tab.click(label) }
+  tab.click(css("dialog button", text: "Remove"))
+  expect not tab.is_visible("Remove Cleaning, Mar 1")
+
+  tab.reload()
+  expect tab.count(css(".column")) == 10
+  expect tab.texts(css("text.limit")) == ["106.58", "95.84", "1.32", "0.78"]
+  expect tab.stored(:unsent, "logbook") == json.encode(june_log())
 }

@@ -10,6 +10,7 @@ import widgets/tooltips
 import ./board { Board }
 import ./dialogs { Dialogs }
 import ./files_sheet
+import ./first_visit
 import ./history { History }
 import ./lab
 import ./status { Status }
@@ -22,8 +23,12 @@ const config = site.Config { base: "./" }
 claim before lab.replace_own_log(_) { dialog.confirm(is_destructive: true) returned true }
 claim never uses lab.replace_own_log except [files_sheet.replace_if_sure]
 
-// Nothing else writes to the browser. The last only notes that the example has been left.
-claim never uses Storage.set except [lab.change, lab.replace_own_log, lab.show_own_log]
+// Nothing else writes to the browser. The last is in a module that can't reach the saved log.
+claim never uses Storage.set except [
+  lab.change_own_log,
+  lab.replace_own_log,
+  first_visit.leave_example,
+]
 
 view Page() {
   <div class="page">

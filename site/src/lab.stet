@@ -4,6 +4,7 @@ import messages { translate }
 import router
 import storage
 import time { Date }
+import ./first_visit
 import ./rules/example { example_log, simulate_wafer }
 import ./rules/findings { findings_of, flags_of }
 import ./rules/logbook { Logbook, apply_change }
@@ -24,13 +25,10 @@ pub live has_save_failed = @saved.has_failed
 // A tab that was open before the damage still has the log. In any other, an empty one stands in.
 pub live has_only_unread_text = @saved.is_unreadable and @saved.found is none
 
-// A new log isn't saved until it has something in it, so this remembers that it was started.
-live has_left_example = storage.slot("has_left_example", false, shows_notice: false)
-
 // The example can be changed like any log, but is never saved. Each tab makes its own choice of
 // which to show, so that another tab can't swap the log behind an open form.
 var example = example_log(local_today())
-pub var is_example = not (@has_own_log or @has_left_example.value)
+pub var is_example = not (@has_own_log or first_visit.has_left_example)
 
 pub live own_log = @saved.value
 pub live log = if @is_example { @example } else { @own_log }
@@ -44,6 +42,10 @@ pub live charted = @periods.flat_map(period => period.entries)
 
 pub fn change<R: Owned, E>(make_change: pure fn(edit Logbook) -> R fails E) -> R fails E {
   if @is_example { return apply_change(edit @example, make_change) }
+  change_own_log(make_change)
+}
+
+fn change_own_log<R: Owned, E>(make_change: pure fn(edit Logbook) -> R fails E) -> R fails E {
   @saved.change(own => apply_change(edit own, make_change))
 }
 
@@ -56,16 +58,24 @@ pub fn backup() -> Text {
 }
 
 pub fn show_own_log() {
+  claim never uses Storage.set except [first_visit.leave_example]
+
   @is_example = false
-  @has_left_example.set(true)
+  first_visit.leave_example()
 }
 
 pub fn show_example() {
+  claim never uses Storage.set
+
   @example = example_log(@today)
   @is_example = true
 }
 
-pub fn extend_example() { simulate_wafer(edit @example, @today) }
+pub fn extend_example() {
+  claim never uses Storage.set
+
+  simulate_wafer(edit @example, @today)
+}
 
 pub fn replace_own_log(replacement: Logbook) {
   @saved.set(replacement)

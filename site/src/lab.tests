@@ -1,7 +1,7 @@
 import json
-import test_tabs { BrowserTab, css }
+import test_tabs { BrowserTab, css, open_tab }
 import ./helpers { log_wafer, open_with }
-import ./rules/samples { add_daily, june_log, settled_wafers }
+import ./rules/samples { add_daily, june_log, morning_of, settled_wafers }
 
 with test_tabs
 
@@ -71,4 +71,45 @@ test "a yes to removing the example's maintenance leaves my own log as it was" {
   expect tab.count(css(".column")) == 10
   expect tab.texts(css("text.limit")) == ["106.58", "95.84", "1.32", "0.78"]
   expect tab.stored(:unsent, "logbook") == json.encode(june_log())
+}
+
+test "a log with just a cleaning is still there after a look at the example" {
+  tab = open_tab("/")
+  tab.click("Start your own log")
+  make(tab, :maintenance)
+  for label in ["More", "See the example", "Back to your log"] { tab.click(label) }
+  tab.reload()
+  tab.click("Maintenance")
+  expect tab.texts(css(".work strong")) == ["Cleaning, Mar 1"]
+}
+
+test "nothing that's done in the example changes what's saved, however little that is" {
+  set_time_limit(120s)
+  var cleaned = Logbook()
+  cleaned.add_maintenance(morning_of(1), :cleaning)
+  own: Text? =
+    each(none, some(Text("oops")), some(json.encode(cleaned)), some(json.encode(june_log())))
+  tab = open_tab("/")
+  tab.click("Start your own log")
+  tab.store(:unsent, "logbook", own)
+  tab.reload()
+
+  latest = css("tbody tr:first-child button")
+  always(
+    () => tab.stored(:unsent, "logbook") == own,
+    () => {
+      for label in ["More", "See the example"] { tab.click(label) }
+      make(tab, :wafer)
+      for target in [latest, "Correct", "Save wafer", "Strike out"] { tab.click(target) }
+      tab.type("Why shouldn't this wafer count?", "Dropped")
+      for label in ["Strike out", "Put it back", "Close"] { tab.click(label) }
+      make(tab, :maintenance)
+      for label in ["Maintenance", "Remove Cleaning, Mar 1"] { tab.click(label) }
+      tab.click(css("dialog button", text: "Remove"))
+      make(tab, :maintenance)
+      for _ in 0..10 { tab.click("Simulate a wafer") }
+      make(tab, :limits)
+      tab.click(if own is none { "Start your own log" } else { "Back to your log" })
+    },
+  )
 }

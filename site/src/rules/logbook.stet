@@ -51,6 +51,8 @@ pub type Logbook {
   claim every method { keeps_accepted(old @baselines, @baselines) }
   // No method erases an entry, moves it on the timeline, or loses readings that it once had.
   claim every method { keeps_history(old @entries, @entries) }
+  // Nor can a log that has only maintenance be swapped for an empty one.
+  claim every method { old @last_maintenance_id <= @last_maintenance_id }
 
 pub Logbook is Json
 
@@ -534,6 +536,7 @@ pub fn apply_change<R: Owned, E>(
 ) -> R fails E {
   claim keeps_accepted(old log.baselines, log.baselines)
   claim keeps_history(old log.entries, log.entries)
+  claim old log.last_maintenance_id <= log.last_maintenance_id
 
   make_change(edit log)
 }

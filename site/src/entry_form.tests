@@ -2,9 +2,8 @@ import test_tabs { BrowserTab, css, open_blank_tab, open_tab, wait }
 import ./helpers {
   begin_wafer, choose, fill_spots, log_cleaning, log_wafer, open_sheet, open_with, timeline_of,
 }
-import ./rules/entry { Mark }
 import ./rules/logbook { Logbook }
-import ./rules/samples { june, june_log, wafer_a }
+import ./rules/samples { busy_day_log, june, june_log, wafer_a }
 
 with test_tabs
 
@@ -124,15 +123,6 @@ fn expect_morning_outlier(tab: BrowserTab) {
     "Cleaning, Jun 11 · 10 wafers", "Learned from #11–20",
     "11 wafers", "Learned from #1–10",
   ]
-}
-
-// On June 11 there's a cleaning, then #11, and then a part change. Both start a baseline.
-fn busy_day_log() -> Logbook {
-  var log = june_log()
-  log.add_entry(june(11), wafer_a)
-  log.add_maintenance(Mark { date: june(11), after_entry: 0 }, :cleaning, starts_baseline: true)
-  log.add_maintenance(Mark { date: june(11), after_entry: 11 }, :part_change, starts_baseline: true)
-  log
 }
 
 test "each place in a day is offered, and a wafer goes last in the one that's chosen" {

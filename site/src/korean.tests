@@ -1,11 +1,13 @@
 // The lab reads the Korean page, where a slip in the catalog could turn a warning into its
 // opposite.
 import json
+import messages
 import test_tabs { BrowserTab, css }
 import ./helpers { choose, open_with }
 import ./rules/logbook { Logbook }
 import ./rules/samples {
-  accepted_log, add_daily, day, june_run_log, morning_of, settled_wafers, wafer_of,
+  accepted_log, add_daily, busy_day_log, day, june_log, june_run_log, morning_of, settled_wafers,
+  wafer_of,
 }
 import ./rules/transfer
 import ./rules/wafer { Nm, Wafer }
@@ -264,4 +266,82 @@ test "a baseline that can't start says why in Korean" {
     tab.click("저장")
     expect tab.texts(css("dialog .alert")) == [reason]
   }
+}
+
+// How many wafers each baseline has, oldest first.
+fn baseline_sizes(tab: BrowserTab) -> List<Size> {
+  log = transfer.from_storage(tab.stored(:unsent, "logbook") else "") else panic("it's sound")
+  List.filled_by(log.baselines.size, index => log.entries_of(index).size)
+}
+
+test "the Korean caution says that an imported row comes after the work, as it does" {
+  tab = open_in_korean(june_run_log())
+  import_rows(tab, ["2026-06-20,1,1,1,1,1"])
+  expect tab.is_visible(
+    "베이스라인이 시작된 날(세정, 6월 20일)에 추가하는 웨이퍼는 그 정비 이후에 증착한 것으로 취급됩니다."
+  )
+  tab.click("추가")
+  expect baseline_sizes(tab) == [18, 11]
+}
+
+test "each Korean answer in the wafer form puts the wafer on the side that it names" {
+  (answer, sizes) = each(
+    ("세정 이전 (베이스라인 1에 포함)", [11, 1, 0]),
+    ("세정 이후, 부품 교체 이전 (베이스라인 2에 포함)", [10, 2, 0]),
+    ("부품 교체 이후 (베이스라인 3에 포함)", [10, 1, 1]),
+  )
+  tab = open_in_korean(busy_day_log())
+  tab.click("웨이퍼 기록")
+  for spot in ["중앙", "위", "오른쪽", "아래", "왼쪽"] { tab.type(spot, "100") }
+  tab.type(css("#entry-date"), "2026-06-11")
+  tab.click("웨이퍼 저장")
+  expect tab.is_visible("증착 시점을 고르세요.")
+  expect tab.is_visible("그날 베이스라인이 시작되었습니다. 이 웨이퍼는 언제 증착했습니까?")
+
+  for label in [answer, "웨이퍼 저장"] { tab.click(label) }
+  expect baseline_sizes(tab) == sizes
+}
+
+test "each Korean answer in the maintenance form puts the work on the side that it names" {
+  (answer, sizes) = each(("첫 웨이퍼 이전", [10, 1]), ("웨이퍼 #11 이후", [11, 0]))
+  tab = open_in_korean(june_log())
+  log_wafer(tab, ["100", "100", "100", "100", "100"])
+  tab.click("정비 기록")
+  tab.type("그날의 작업 시점", answer)
+  tab.click("저장")
+  expect baseline_sizes(tab) == sizes
+}
+
+const catalog: Str = embed "../catalogs/ko.json"
+
+// The sides that a text speaks of, in order. Each word is given with the side that it stands for.
+fn sides_in(text: Str, words: [(Str, Str)]) -> Text {
+  var sides = ""
+  for at in 0..text.size {
+    for (word, side) in words {
+      if text.bytes[at..].starts_with(word) { sides.add(side) }
+    }
+  }
+
+  sides
+}
+
+test "every translation says before and after where its English does" {
+  english_words = [
+    ("before", "<"), ("earlier", "<"), ("corrected from", "<"),
+    ("after", ">"), ("later", ">"), ("between", "><"),
+  ]
+  korean_words = [("이전", "<"), (" 전에", "<"), (" 전:", "<"), ("이후", ">"), ("뒤", ">")]
+  var compared = 0
+  for key, korean in messages.read_catalog(catalog) {
+    english = key.cut_text(": ").1 else panic("a key has its English")
+    said = sides_in(english.replace("\{earlier} and \{later}", "").lower_ascii(), english_words)
+
+    // The Korean for this one is "once there are ten".
+    if said.is_empty() or english.contains("After ten wafers") { continue }
+    expect (english, sides_in(korean, korean_words)) == (english, said)
+    compared += 1
+  }
+
+  expect compared >= 10
 }

@@ -97,3 +97,12 @@ pub fn june_run_log() -> Logbook {
   log.accept(1, log.entries_of(1))
   log
 }
+
+// On June 11 there's a cleaning, then #11, and then a part change. Both start a baseline.
+pub fn busy_day_log() -> Logbook {
+  var log = june_log()
+  log.add_entry(june(11), wafer_a)
+  log.add_maintenance(Mark { date: june(11), after_entry: 0 }, :cleaning, starts_baseline: true)
+  log.add_maintenance(Mark { date: june(11), after_entry: 11 }, :part_change, starts_baseline: true)
+  log
+}

@@ -210,6 +210,9 @@ fn Logbook.side_of(self, index: Size, date: Date) -> Side? {
 
 // That day's entries in their order, including any that are struck out.
 pub fn Logbook.entries_on(self, date: Date) -> List<Entry> {
+  claim is_permutation(result, @entries.filter(entry => entry.date == date))
+  claim are_oldest_first(result)
+
   oldest_first(@entries.filter(entry => entry.date == date))
 }
 

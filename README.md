@@ -11,27 +11,22 @@ It's written in Stet, whose pages are experimental, and has been tried only in C
     stet prove          # proves the claims
     stet release        # writes the site to site/dist, for any static host
 
-## Questions for the owner
+## What it doesn't do
 
-1. **Should the wafer form ask which side of that day's maintenance a wafer was on?** Within a day,
-   the order of typing stands for the order of events. So a morning's wafer that's typed in after
-   the cleaning joins the new baseline. The page says so, and the cure is to remove the maintenance
-   and log it again, which can't be done once its baseline is accepted or another has started.
-2. **Should a baseline's start ever be changed later?** A forgotten cleaning can't start one inside
-   an accepted settled period or before the last baseline, so runs are counted across it. Nor can an
-   accepted baseline's wrong date be mended. Allowing either would move wafers that limits came from.
-3. **Should the old limits apply until new ones are accepted?** For at least ten wafers after each
-   new baseline nothing is flagged, so a machine that gets one every week is never judged.
-4. **Should a warning on the spread compare the center with the edge?** Each is compared with its own
-   past. If the whole film varies much more from day to day than across a wafer, a change of shape
-   is flagged, but is mostly explained as "Neither … clearly moved".
-5. **Is one browser a safe enough home for the log?** Clearing it loses all that isn't in a backup.
-   If two tabs save within a few milliseconds, one change may be lost. A change that couldn't be
-   saved is lost if another tab then saves. Escape or a reload drops a half-filled form.
-6. **Should an import question odd rows?** It takes a row that's twice in one file as two wafers,
-   and takes any date that isn't in the future, even in the year 0027.
-7. **Can someone in the lab read the Korean?** No native speaker has, so its tests only keep it from
-   changing unnoticed, and it hasn't been seen in a Korean font.
+- **Nothing is flagged in a baseline until its limits are accepted,** which takes at least ten wafers.
+  So a machine that gets a new baseline every week is never judged. Splitting a baseline also drops
+  the warnings on the wafers that move to the new one.
+- **An accepted baseline's start never moves,** even if its date is wrong. Nor can a baseline start
+  ahead of wafers that the one it would split learned from. Work there can be marked on the timeline,
+  but runs are counted across it.
+- **A spreadsheet has no sides.** An imported row goes after its day's work, and an export doesn't say
+  which side a wafer was on. Only a backup keeps that.
+- **The log lives in one browser.** Clearing it loses all that isn't in a backup. If two tabs save
+  within a few milliseconds, one change may be lost. A change that couldn't be saved is lost if
+  another tab then saves. Escape or a reload drops a half-filled form.
+- **An earlier release can't read a log that has a wafer put before a baseline's start.** It says so,
+  and keeps the text. Reload any tab that's been open since then.
+- **No native speaker has read the Korean,** and it hasn't been seen in a Korean font.
 
 ## Using it
 
@@ -69,10 +64,11 @@ The brief leaves these choices open.
 - **A new baseline raises no warnings until its limits are accepted.** The page says so meanwhile.
 - A new baseline splits the one that it falls in. Earlier wafers keep that one's limits, the rest
   have none, and later baselines are renumbered. It's refused if another starts on that day with no
-  wafer between them, or if a wafer that the split one learned from comes after it.
+  wafer between them, not even a struck one, or if a wafer that the split one learned from comes
+  after it.
 - Any baseline can be taken back until its limits are accepted. Its wafers rejoin the one before.
 - A correction keeps the earlier readings. A wafer that's struck out stays in the log, and neither
-  counts toward a run nor breaks it. For a wrong date, strike the wafer out and log it again.
+  counts toward a run nor breaks it. For a wrong date or side, strike it out and log it again.
 - An import leaves out wafers whose date and readings are already in the log. Of a file's rows with
   the same date and readings, it takes the first that isn't struck out, or else the first. Its
   question counts the others as repeats, whether or not the log has that wafer.
@@ -95,10 +91,13 @@ has no vars or views. The proofs stop at the values that they hand to the views.
 **Limits stay fixed once they're accepted** (logbook.stet, standard.stet, limits.stet).
 
 - No method of the log, and nothing that the page passes to `lab.change`, alters or removes an
-  accepted baseline. Erasing the log, or restoring a backup over it, does replace them, and happens
-  only after a yes to a question that's marked as destructive (app.stet). Just `lab.change`,
-  `lab.replace_own_log` and `lab.show_own_log` can write to the browser. What those three write is
-  only tested.
+  accepted baseline. It may be renumbered, but keeps its start, its limits and the wafers that they
+  came from.
+- Erasing the log, or restoring a backup over it, does replace them. Only the function that asks
+  "Erase" or "Replace" can do that, and only after a yes to a destructive question (app.stet).
+- Just `lab.change_own_log`, `lab.replace_own_log` and `first_visit.leave_example` can write to the
+  browser. Showing the example, simulating a wafer and going back can't reach the first two. What
+  those three write is only tested, as is that a form in the example saves nothing.
 - Limits are accepted exactly when the baseline has none yet, and the chosen wafers are settled and
   are an unbroken stretch of its own. They follow the formula above, to the nearest 0.01 nm.
   That's a fact about the moment of accepting, since wafers can be corrected later.
@@ -116,9 +115,17 @@ numbering.stet, plot.stet).
 **A run is never counted across the start of a new baseline** (review.stet, logbook.stet).
 
 - No baseline starts between any two entries of a warning, and each wafer is in exactly one baseline.
-  The claims compare dates and numbers themselves, and don't ask the code which side a wafer is on.
+  The claims compare dates and turns themselves, and don't ask the code which side a wafer is on.
 - A new baseline starts at exactly the mark that it was given, and leaves the others as they were.
   It's refused for just the two reasons above, and the one that's given is true.
+
+**A wafer stays on the side that was chosen** (logbook.stet, entry.stet).
+
+- The log offers every baseline that a wafer of that day could be in. It takes a wafer for any that
+  it offers, and puts it in that baseline, last among that day's. Work goes between just the two
+  wafers that were picked. Apart from a wafer's baseline, these assume that nothing in the log is
+  placed by the number of a wafer that's yet to be logged, which is only tested of the page.
+- Where no wafer has been put before a start, as in any older log, the order is by date and number.
 
 **The banner** (outlook.stet) chooses "Only ordinary scatter" exactly when the last baseline has
 limits, its latest wafer is inside them on both charts and ends no pattern, and neither is dated in
@@ -127,8 +134,8 @@ day that it's given. A warning is current exactly when it names the last baselin
 
 **Changes to the log** (logbook.stet) do only what they say. A correction, a strike and taking back
 maintenance each change the one thing that was named, succeed whenever they're allowed, and change
-nothing if they're refused. Short of an erase or a restore, no wafer is ever removed or moved to
-another day, and none loses its earlier readings.
+nothing if they're refused. Short of an erase or a restore, no wafer is ever removed or moved on
+the timeline, and none loses its earlier readings.
 
 **A wafer's** average and edge are right to the nearest 0.01 nm, and its spread is exact (wafer.stet).
 
@@ -136,7 +143,8 @@ another day, and none loses its earlier readings.
 
 A backup, and the log that's saved in the browser, are checked against the log's rules each time
 that they're read, and an unknown name is refused in either. It's proved that the page's own changes
-keep those rules.
+keep those rules. Each wafer from the form is checked to fall in the chosen baseline, and is refused
+if it wouldn't.
 
 Before a backup is restored, each baseline's limits are worked out again, unless a wafer that they
 came from has been corrected, and the first that don't match are pointed out. Other damage that
@@ -144,14 +152,16 @@ leaves a possible log, such as another wafer's reading or a part that's cleanly 
 
 ## What's only tested
 
-- Whether the center or the edge moved. On simulated machines, a part that held is blamed in at most
-  13% of cases.
-- The order of the warnings, and where wafers and maintenance fall on the timeline. These, and that
-  a backup reads back whole, are tried on generated histories.
-- That the forms pass on what was entered, such as the mark for "Before the first wafer".
-- All that the page draws and says, today's date, saving, two tabs at once, damaged backups and CSV.
-- In Korean: each pattern's name, entries and limit, all nine verdicts, the usual banners, and future
-  dates.
+- Whether the center or the edge moved, or one against the other. On simulated machines, a part or a
+  shape that held is blamed in at most 13% of cases.
+- The order of the warnings, and where wafers and maintenance are drawn. These, and that a backup
+  reads back whole, are tried on generated histories, which order.tests compares with a plain list.
+- That a backup from the first release opens with the same order, limits and warnings.
+- That the forms pass on what was entered, such as a wafer's side or "Before the first wafer".
+- All that the page draws and says, dates, saving, two tabs at once, damaged backups and CSV. Which
+  rows an import takes is tried on generated files.
+- In Korean: each pattern's name, entries and limit, every verdict, the usual banners, refused dates
+  and starts, and that each "before" and "after" is on the same side as in English.
 
 ## Stet's parts
 

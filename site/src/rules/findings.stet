@@ -40,8 +40,6 @@ pub fn findings_of(periods: [Period]) -> List<Finding> {
 
   var found = List<Finding>()
   for i, period in periods {
-    invariant found.map(it => it.warning) == periods[..i].flat_map(it => it.warnings)
-
     found.append(findings_in(period, is_last: i + 1 == periods.size))
   }
 

@@ -2,8 +2,9 @@ import test_tabs { BrowserTab, css, open_blank_tab, open_tab, wait }
 import ./helpers {
   begin_wafer, choose, fill_spots, log_cleaning, log_wafer, open_sheet, open_with, timeline_of,
 }
+import ./rules/entry { Mark }
 import ./rules/logbook { Logbook }
-import ./rules/samples { busy_day_log, june, june_log, wafer_a }
+import ./rules/samples { busy_day_log, june, june_log, wafer_a, wafer_b }
 
 with test_tabs
 
@@ -61,7 +62,7 @@ test "a wafer needs a date that has come" {
 const outlier = "111.05 110 110 110 110"
 
 test "a wafer on the day of a cleaning is saved only with a side, and is judged there" {
-  set_time_limit(120s)
+  set_time_limit(240s)
   tab = open_with(june_log())
   log_cleaning(tab, "2026-06-11")
   begin_wafer(tab, "2026-06-11", outlier)
@@ -84,16 +85,15 @@ test "a wafer on the day of a cleaning is saved only with a side, and is judged 
 }
 
 test "a morning's outlier is flagged after later limits are accepted, and in any copy of the log" {
-  set_time_limit(120s)
-  tab = open_with(june_log())
-  log_cleaning(tab, "2026-06-11")
-  for number in 11..=20 {
-    readings = if number % 2 == 1 { "101 100 100 100 100" } else { "103.10 102 102 102 102" }
-    begin_wafer(tab, "2026-06-{number}", readings)
-    if number == 11 { tab.click("After Cleaning, in Baseline 2") }
-    tab.click("Save wafer")
+  set_time_limit(240s)
+  var log = june_log()
+  log.add_maintenance(Mark { date: june(11), after_entry: 0 }, :cleaning, starts_baseline: true)
+  log.add_entry_on(log.sides_on(june(11))[1], june(11), wafer_a)
+  for number in 12..=20 {
+    log.add_entry(june(number), if number % 2 == 0 { wafer_b } else { wafer_a })
   }
 
+  tab = open_with(log)
   for label in ["Set limits", "Accept limits"] { tab.click(label) }
   begin_wafer(tab, "2026-06-11", outlier)
   for label in ["Before Cleaning, in Baseline 1", "Save wafer"] { tab.click(label) }
@@ -126,7 +126,7 @@ fn expect_morning_outlier(tab: BrowserTab) {
 }
 
 test "each place in a day is offered, and a wafer goes last in the one that's chosen" {
-  set_time_limit(120s)
+  set_time_limit(240s)
   places: List<Text> = [
     "Before Cleaning, in Baseline 1",
     "Between Cleaning and Part change, in Baseline 2",

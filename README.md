@@ -13,19 +13,20 @@ It's written in Stet, whose pages are experimental, and has been tried only in C
 
 ## What it doesn't do
 
-- **Nothing is flagged in a baseline until its limits are accepted,** which takes at least ten wafers.
-  So a machine that gets a new baseline every week is never judged. Splitting a baseline also drops
-  the warnings on the wafers that move to the new one.
+- **Nothing is flagged in a new log, or after a recipe change starts a baseline,** until limits are
+  accepted, which takes at least ten wafers in one baseline.
+- **A baseline that ends with fewer than five wafers is never "Back to usual",** though its wafers
+  still get provisional warnings.
 - **An accepted baseline's start never moves,** even if its date is wrong. Nor can a baseline start
-  ahead of wafers that the one it would split learned from. Work there can be marked on the timeline,
-  but runs are counted across it.
+  ahead of wafers that the one it would split learned from, or was confirmed by. Work there can be
+  marked on the timeline, but runs are counted across it.
 - **A spreadsheet has no sides.** An imported row goes after its day's work, and an export doesn't say
   which side a wafer was on. Only a backup keeps that.
 - **The log lives in one browser.** Clearing it loses all that isn't in a backup. If two tabs save
   within a few milliseconds, one change may be lost. A change that couldn't be saved is lost if
   another tab then saves. Escape or a reload drops a half-filled form.
-- **An earlier release can't read a log that has a wafer put before a baseline's start.** It says so,
-  and keeps the text. Reload any tab that's been open since then.
+- **An earlier release can't read a log that has kept limits, or a wafer put before a baseline's
+  start.** It says so, and keeps the text. Reload any tab that's been open since then.
 - **No native speaker has read the Korean,** and it hasn't been seen in a Korean font.
 
 ## Using it
@@ -36,6 +37,8 @@ A first visit shows an example that you can play with. **Start your own log** le
 2. After ten wafers (twenty are better), **Set limits**: pick a settled period, and accept its limits.
 3. Open a **warning** to find its wafers on the charts. Click a wafer to correct it or strike it out.
 4. **Log maintenance** to mark it on the timeline and, if you choose, start a new baseline.
+5. The page then says whether the machine came back. If it's back to usual, **Keep these limits**.
+   Or **Set limits** afresh, after ten wafers.
 
 There's no server, so the log lives in one browser, such as that of the computer beside the machine.
 The **⋯** menu has backups, and CSV import and export.
@@ -61,11 +64,10 @@ The brief leaves these choices open.
   It goes last among that day's wafers in that baseline, ahead of any other work at the same place
   as the next start. It keeps that place even if the work is taken back. An imported row always goes
   after the work, with a caution.
-- **A new baseline raises no warnings until its limits are accepted.** The page says so meanwhile.
 - A new baseline splits the one that it falls in. Earlier wafers keep that one's limits, the rest
   have none, and later baselines are renumbered. It's refused if another starts on that day with no
-  wafer between them, not even a struck one, or if a wafer that the split one learned from comes
-  after it.
+  wafer between them, not even a struck one, or if a wafer that the split one learned from, or
+  that confirmed its kept limits, comes after it, even one that's struck out.
 - Any baseline can be taken back until its limits are accepted. Its wafers rejoin the one before.
 - A correction keeps the earlier readings. A wafer that's struck out stays in the log, and neither
   counts toward a run nor breaks it. For a wrong date or side, strike it out and log it again.
@@ -76,12 +78,45 @@ The brief leaves these choices open.
   opens as it is.
 - A backup is refused whole if it's cut short, has a name that the page doesn't know, or breaks the
   log's rules: wafers numbered 1, 2, 3…, baselines in order, no maintenance id used twice, and limits
-  of a possible size that name ten or more of their own baseline's wafers.
+  of a possible size that name ten or more of their own baseline's wafers. Kept limits have to be
+  exactly those that an earlier baseline learned, and be confirmed by five of their own baseline's.
 - A backup with a wafer dated in the future is restored after a caution, since it may be the
   computer's clock that's wrong. The forms and CSV refuse such a date. While a wafer that counts, or
   a baseline's start, is in the future, the banner says so in place of judging the machine.
 - If the browser's log can't be read, **Download a backup** gives its text as it stands, which can be
   restored once it's mended. If a change can't be saved, the browser asks before the page is left.
+
+## After maintenance
+
+A baseline without limits is checked against its **reference**: the limits of the nearest earlier
+baseline that has any. It has none if a recipe change started it, or started any baseline in between.
+Then nothing is flagged, and the page says so. A recipe change that's only marked on the timeline
+makes no difference.
+
+The usual patterns apply, within the baseline's own wafers. Its warnings are marked **Provisional**,
+and name the baseline that learned the limits, which may not be the one that last kept them.
+
+It also gets a verdict on its latest five wafers that count. The first row that applies decides.
+
+| | |
+|-|-|
+| Not back | A warning names any of them, even while there are fewer than five |
+| Can't tell yet | There are fewer than five |
+| Not back | On either chart, their mean is over three standard errors from the reference's middle |
+| Can't tell yet | On either chart, it's over two |
+| Back to usual | Otherwise |
+
+- A standard error is a third of the way from that chart's middle to its limit, times
+  √(1/5 + 1/n), for limits that were learned from n wafers. The mean, and two and three standard
+  errors, are each rounded to 0.01 nm, with a tie going to the even digit.
+- If both charts are off by enough to decide the verdict, it names both.
+- The verdict is under **Baselines**, and in the banner for the last baseline, along with any warning
+  on the latest wafer.
+- While it's "Back to usual", the reference can be **kept**. Kept limits are accepted limits, and the
+  baseline's warnings stop being provisional. Nothing is kept if another tab has changed the
+  reference or the five wafers, even by a note, since the question was asked.
+- New limits can be learned whatever the verdict, and replace the provisional warnings. That form
+  shows the reference, and how far each chart's middle would move.
 
 ## What's proved
 

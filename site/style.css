@@ -7,6 +7,7 @@
   --center: light-dark(#7440c8, #bfa0ff);
   --edge: light-dark(#087a80, #52d0d4);
   --limit: light-dark(#bd3a4a, #f58f9b);
+  --provisional: light-dark(#1f66b8, #84b8ff);
   --outlier: light-dark(#dc2640, #ff667a);
   --pattern: light-dark(#d97a06, #ffb74a);
   --settled: light-dark(#eaf6f0, #172a26);

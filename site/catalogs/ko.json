@@ -79,6 +79,7 @@
   "site/src/warnings.Say.fall: It fell at every step across these {count} wafers.": "웨이퍼 {count}장에 걸쳐 값이 계속 내렸습니다.",
   "site/src/words.Say.baseline: Baseline {number}": "베이스라인 {number}",
   "site/src/words.Say.counts_after: A wafer that''s added for the day a baseline started ({work}) counts as coated after that.": "베이스라인이 시작된 날({work})에 추가하는 웨이퍼는 그 정비 이후에 증착한 것으로 취급됩니다.",
+  "site/src/words.Say.provisional: Provisional, against {baseline}": "잠정, {baseline} 기준",
   "document: Daily Test Wafer Chart": "일일 테스트 웨이퍼 관리도",
   "text: This page changed before you could answer “{text}”": "“{text}”에 답하기 전에 페이지가 바뀌었습니다",
   "text: Your changes couldn't be saved on this device.": "변경 내용을 이 기기에 저장하지 못했습니다.",
@@ -209,7 +210,6 @@
   "text: No wafer yet today": "오늘 웨이퍼 미기록",
   "text: Warnings": "경고",
   "text: Change from the first of these wafers to the last.": "이 구간의 첫 웨이퍼 대비 마지막 웨이퍼의 변화량입니다.",
-  "text: There are none. Under accepted limits, both charts are watched for these patterns.": "경고가 없습니다. 확정된 관리 한계를 기준으로 두 관리도에서 다음 패턴을 감시합니다.",
   "text: One wafer outside the limits": "웨이퍼 1장이 관리 한계를 벗어남",
   "text: Long run": "긴 런",
   "text: Eight in a row on one side of the middle line": "8장 연속으로 중심선의 한쪽에 위치",
@@ -235,6 +235,7 @@
   "text: Long run below": "중심선 아래 긴 런",
   "text: Steady climb": "연속 상승",
   "text: Steady fall": "연속 하락",
+  "text: There are none. Under accepted or provisional limits, both charts are watched for these patterns.": "경고가 없습니다. 확정된 관리 한계 또는 잠정 관리 한계를 기준으로 두 관리도에서 다음 패턴을 감시합니다.",
   "text: No matches": "일치하는 항목 없음",
   "text: Suggestions": "추천 항목",
   "text: OK": "확인",

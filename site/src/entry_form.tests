@@ -80,7 +80,8 @@ test "a wafer on the day of a cleaning is saved only with a side, and is judged 
   } else {
     for label in ["After Cleaning, in Baseline 2", "Save wafer"] { tab.click(label) }
     expect timeline_of(tab) == "1 2 3 4 5 6 7 8 9 10 | 11"
-    expect tab.count(css(".finding")) == 0 and tab.has_text(css(".banner p"), "It has 1 wafer.")
+    expect tab.count(css(".finding")) == 1 and tab.count(css(".finding .provisional")) == 1
+    expect tab.has_text(css(".banner p"), "It has 1 wafer.")
   }
 }
 

@@ -103,13 +103,13 @@ view Standing(entry: Entry) {
 
 pub view WarningBadges(number: Int) {
   <span class="badges">
-    for (measure, pattern) in lab.flags.get(number) else [] key "{measure.name} {pattern.name}" {
+    for badge in lab.flags.get(number) else [] key "{badge.measure.name} {badge.pattern.name}" {
       <span
         class="badge"
-        class.danger={pattern.is_outlier()}
-        class.warning={not pattern.is_outlier()}
+        class.danger={badge.pattern.is_outlier()}
+        class.warning={not badge.pattern.is_outlier()}
       >
-        {words.flag_name(measure, pattern)}
+        {words.badge_name(badge)}
       </span>
     }
   </span>

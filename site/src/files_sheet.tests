@@ -93,12 +93,14 @@ test "a row for the day of a cleaning goes after it, with a caution whose advice
     "A wafer that's added for the day a baseline started (Cleaning, Jun 11) counts as coated after that. If it came before, remove that maintenance, and log it again after the wafer."
   )
   tab.click("Add")
-  expect tab.has_text(css(".banner p"), "It has 1 wafer.") and tab.count(css(".finding")) == 0
+  expect tab.has_text(css(".banner p"), "It has 1 wafer.")
+  expect tab.count(css(".finding")) == 1 and tab.count(css(".finding .provisional")) == 1
 
   for label in ["Maintenance", "Remove Cleaning, Jun 11"] { tab.click(label) }
   tab.click(css("dialog button", text: "Remove"))
   log_cleaning(tab, "2026-06-11")
   expect tab.has_text(css(".banner p"), "It has 0 wafers.") and tab.count(css(".finding")) == 1
+  expect tab.count(css(".finding .provisional")) == 0
 }
 
 test "a wrong file is explained, and changes nothing" {

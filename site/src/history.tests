@@ -62,10 +62,11 @@ test "a baseline that was started by mistake can be taken back, and the old limi
   log.add_maintenance(morning_of(11), :cleaning, starts_baseline: true)
   tab = open_with(log)
   tab.click("Maintenance")
-  for (answer, warnings) in [("Cancel", 0), ("Remove", 1)] {
+  for (answer, provisional) in [("Cancel", 1), ("Remove", 0)] {
     tab.click("Remove Cleaning, Mar 11, 2021")
     tab.click(css("dialog button", text: answer))
-    expect tab.count(css(".finding")) == warnings
+    expect tab.count(css(".finding")) == 1
+    expect tab.count(css(".finding .provisional")) == provisional
   }
 
   expect tab.is_visible("No maintenance has been logged.")

@@ -37,8 +37,9 @@ test "this morning's wafer stays in the old baseline, unless the work came befor
     css(".banner p"),
     if came_before { "It has 1 wafer." } else { "It has 0 wafers." },
   )
-  expect tab.count(css(".finding")) == if came_before { 0 } else { 1 }
-  expect tab.count(css(".finding .badge")) == 0
+  expect tab.count(css(".finding")) == 1
+  expect tab.count(css(".finding .provisional")) == if came_before { 1 } else { 0 }
+  expect tab.count(css(".finding .badge")) == if came_before { 1 } else { 0 }
 }
 
 test "a baseline can't start in the future, or inside the settled period" {

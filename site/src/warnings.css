@@ -25,6 +25,7 @@ p { margin: 0; }
 }
 
 .heading small { display: block; color: var(--muted-foreground); }
+.heading .provisional { color: var(--provisional); font-size: 0.8125rem; font-style: italic; }
 .heading .badge { margin-inline-start: auto; }
 button.heading:hover { background: var(--secondary); }
 

@@ -68,6 +68,9 @@ view FindingCard(finding: Finding) {
           "{numbering.shorten(finding.warning.numbers())} · "
           {words.days(finding.first().date, finding.last().date)}
         </small>
+        if finding.provisional_from is some(index) {
+          <span class="provisional">{words.provisional(index)}</span>
+        }
       </span>
       if finding.is_current { <span class="badge danger">{translate("Now")}</span> }
     </button>
@@ -99,7 +102,7 @@ view Evidence(finding: Finding) {
 view WhatIsWatched() {
   <p class="muted">
     {translate(
-      "There are none. Under accepted limits, both charts are watched for these patterns."
+      "There are none. Under accepted or provisional limits, both charts are watched for these patterns."
     )}
   </p>
   <Watched

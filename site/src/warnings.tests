@@ -1,6 +1,8 @@
 import test_tabs { css, open_tab }
 import ./helpers { begin_wafer, log_wafer, open_with }
-import ./rules/samples { accepted_log, add_daily, june_log, settled_wafers, wafer_of }
+import ./rules/samples {
+  accepted_log, add_daily, cleaned_log, june, june_log, settled_wafers, start, wafer_of, wafer_t,
+}
 import ./rules/wafer { Nm }
 
 with test_tabs
@@ -106,4 +108,29 @@ test "an old warning takes the charts back to it, and a new wafer brings them fo
 
   log_wafer(tab, "100 101 100 99 100")
   expect tab.texts(css(".read-out")) == ["#92 · Mar 1"]
+}
+
+test "a warning after a cleaning is provisional in the list, the table and the wafer's sheet" {
+  tab = open_with(cleaned_log([wafer_t]))
+  expect tab.texts(css(".heading strong")) == ["Average: Low outlier"]
+  expect tab.texts(css(".heading .provisional")) == ["Provisional, against Baseline 1"]
+  expect tab.is_visible("This wafer is below the lower limit of 95.84 nm.")
+  expect tab.texts(css(".culprit")) == ["#11 · Jun 12 91.21"]
+  expect tab.texts(css(".verdict")) == ["Both the center and the edge got thinner."]
+
+  badge = "Average: Low outlier (Provisional, against Baseline 1)"
+  expect tab.texts(css("tbody .badge")) == [badge]
+  tab.click(css(".culprit"))
+  expect tab.texts(css("dialog .badge")) == [badge]
+}
+
+test "a warning under accepted limits isn't provisional, though the next one is" {
+  var log = june_log()
+  log.add_entry(june(12), wafer_t)
+  start(edit log, :cleaning, 13)
+  log.add_entry(june(14), wafer_t)
+  expect open_with(log).texts(css(".finding .heading")) == [
+    "Average: Low outlier #12 · Jun 14 Provisional, against Baseline 1 Now",
+    "Average: Low outlier #11 · Jun 12",
+  ]
 }

@@ -4,6 +4,7 @@ import messages { translate }
 import time { Date }
 import ./lab
 import ./rules/entry { Entry, Maintenance, Work, earliest_date }
+import ./rules/findings { Badge }
 import ./rules/limits { Limits }
 import ./rules/logbook { Logbook }
 import ./rules/patterns { Pattern }
@@ -11,9 +12,10 @@ import ./rules/plot { Series }
 import ./rules/standard { Warning }
 import ./rules/wafer { Measure, Spot }
 
-table Say                  | text: Literal? {
-  baseline(number: Int)    | `Baseline {number}`
-  counts_after(work: Text) | `A wafer that''s added for the day a baseline started ({work}) counts as coated after that.`
+table Say                     | text: Literal? {
+  baseline(number: Int)       | `Baseline {number}`
+  provisional(baseline: Text) | `Provisional, against {baseline}`
+  counts_after(work: Text)    | `A wafer that''s added for the day a baseline started ({work}) counts as coated after that.`
 }
 
 Say is translated
@@ -73,7 +75,14 @@ pub fn measure_name(measure: Measure) -> Text {
 
 pub fn warning_name(warning: Warning) -> Text { flag_name(warning.measure, warning.pattern) }
 
-pub fn flag_name(measure: Measure, pattern: Pattern) -> Text {
+pub fn provisional(learned_by: Size) -> Text { say(:provisional(baseline_name(learned_by))) }
+
+pub fn badge_name(badge: Badge) -> Text {
+  name = flag_name(badge.measure, badge.pattern)
+  if badge.provisional_from is some(index) { "{name} ({provisional(index)})" } else { name }
+}
+
+fn flag_name(measure: Measure, pattern: Pattern) -> Text {
   "{measure_name(measure)}: {pattern_name(pattern)}"
 }
 

@@ -12,6 +12,9 @@ import ./wafer { Wafer }
 // has no cause. `standard` is none until someone accepts its limits.
 pub data Baseline { cause: Maintenance? = none, standard: Standard? = none }
 
+// The limits that a baseline is checked against while it has none, and the one that learned them.
+pub data Reference { standard: Standard, learned_by: Size }
+
 // The part of one day that's in one baseline, and the work of that day that starts and ends it.
 pub data Side { key baseline: Size, after: Maintenance?, before: Maintenance? }
 
@@ -157,6 +160,42 @@ pub fn Logbook.entries_of(self, index: Size) -> List<Entry> {
       entry => entry.struck_because is none and is_in_baseline(entry, @baselines, index)
     )
   )
+}
+
+// The baseline at `from` has limits. None after it does, up to and including the one at `to`, and a
+// recipe change started none of those.
+pub spec fn hands_down(baselines: [Baseline], from: Int, to: Int) -> Bool {
+  0 <= from < to < baselines.size
+    and baselines[from].standard is not none
+    and every i in from + 1..=to {
+      baselines[i].standard is none and baselines[i].cause?.work != :recipe_change
+    }
+}
+
+pub fn Logbook.reference(self, index: Size) -> Reference? {
+  require index < @baselines.size
+  claim (result is not none) == any from in 0..index { hands_down(@baselines, from, index) }
+  claim every from in 0..index {
+    if hands_down(@baselines, from, index) { result?.standard == @baselines[from].standard }
+  }
+
+  claim if result is some(found) {
+    found.learned_by < index and @baselines[found.learned_by].standard == found.standard
+  }
+
+  if @baselines[index].standard is not none { return none }
+  standard = try limits_in_force(@baselines[..index + 1])
+  Reference { standard, learned_by: @learner_of(standard) else panic("a baseline has them") }
+}
+
+// The latest limits among these baselines, unless a recipe change has started one since.
+fn limits_in_force(baselines: [Baseline]) -> Standard? {
+  baselines.last_where(it => it.standard is not none or it.cause?.work == :recipe_change)?.standard
+}
+
+// Limits name the wafers that they came from, so no two baselines can learn the same ones.
+pub fn Logbook.learner_of(self, standard: Standard) -> Size? {
+  @baselines.find_where(baseline => baseline.standard == standard)
 }
 
 // All the work on the machine, oldest first.

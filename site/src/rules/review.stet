@@ -1,16 +1,25 @@
 // Judges a whole log, one baseline at a time.
 import ./entry { Entry, is_past }
-import ./logbook { Baseline, Logbook }
+import ./logbook { Baseline, Logbook, Reference }
 import ./patterns { Pattern }
 import ./standard { Standard, Warning, is_true_of, misses_none, repeats_none }
 import ./wafer { Measure }
 
 // A baseline with the entries that count toward it, oldest first, and the warnings that they raise.
+// Those are provisional if it has a `reference`.
 pub data Period {
   key index: Size,
   baseline: Baseline,
+  reference: Reference?,
   entries: List<Entry>,
   warnings: List<Warning>,
+}
+
+// The limits that its wafers are judged by.
+pub fn Period.standard(self) -> Standard? {
+  claim result == if @baseline.standard is none { @reference?.standard } else { @baseline.standard }
+
+  @baseline.standard else @reference?.standard
 }
 
 // No baseline starts between any two of these entries.
@@ -29,6 +38,7 @@ pub fn review(log: Logbook) -> List<Period> {
   claim every i, period in result {
     period.index == i
       and period.baseline == log.baselines[i]
+      and period.reference == log.reference(i)
       and period.entries == log.entries_of(i)
   }
 
@@ -51,10 +61,10 @@ pub fn review(log: Logbook) -> List<Period> {
   List.filled_by(log.baselines.size, index => review_period(log, index))
 }
 
-// Every warning is true by the baseline's accepted limits, and none is missing or repeated. Until
-// they've been accepted, there are no warnings.
+// Every warning is true by the baseline's accepted limits, or else by its reference, and none is
+// missing or repeated. With neither, there are no warnings.
 spec fn is_judged_fairly(period: Period) -> Bool {
-  standard = period.baseline.standard else return period.warnings.is_empty()
+  standard = period.standard() else return period.warnings.is_empty()
   period.warnings.all(warning => is_true_of(warning, standard, period.entries))
     and repeats_none(period.warnings)
     and every measure: Measure {
@@ -65,10 +75,16 @@ spec fn is_judged_fairly(period: Period) -> Bool {
 }
 
 fn review_period(log: Logbook, index: Size) -> Period {
-  baseline = log.baselines[index]
-  entries = log.entries_of(index)
-  warnings = if baseline.standard is some(standard) { standard.warnings(entries) } else { [] }
-  Period { index, baseline, entries, warnings }
+  var period = Period {
+    index,
+    baseline: log.baselines[index],
+    reference: log.reference(index),
+    entries: log.entries_of(index),
+    warnings: [],
+  }
+
+  if period.standard() is some(standard) { period.warnings = standard.warnings(period.entries) }
+  period
 }
 
 // For a preview of limits that haven't been accepted, in which only `stretch` is judged.
@@ -76,6 +92,7 @@ pub fn Period.as_if(self, trial: Standard, stretch: [Entry]) -> Period {
   Period {
     ..self,
     baseline: Baseline { ..@baseline, standard: trial },
+    reference: none,
     warnings: trial.warnings(stretch),
   }
 }

@@ -1,6 +1,6 @@
 // Wafers, entries and logs for the tests.
 import time { Date }
-import ./entry { Entry, Mark }
+import ./entry { Entry, Mark, Work }
 import ./logbook { Logbook }
 import ./wafer { Nm, Wafer }
 
@@ -72,6 +72,21 @@ pub const wafer_a = domed(101, 100)
 pub const wafer_b = domed(103.10, 102)
 pub const wafer_h = domed(103.05, 102)
 
+// M is exactly on both of the June log's middle lines, and T is 10 nm thinner.
+pub const wafer_m = domed(102.05, 101)
+pub const wafer_t = domed(92.05, 91)
+
+// Adds the same wafer on each of these days of June.
+pub fn repeat(edit log: Logbook, wafer: Wafer, first: Int, last: Int) {
+  for number in first..=last { log.add_entry(june(number), wafer) }
+}
+
+// Starts a baseline on a day of June, after that day's wafers.
+pub fn start(edit log: Logbook, work: Work, number: Int) {
+  mark = log.mark_on(june(number), log.entries_on(june(number)).size)
+  log.add_maintenance(mark, work, starts_baseline: true)
+}
+
 // Adds A, B, A… on these days of June.
 pub fn alternate(edit log: Logbook, first: Int, last: Int) {
   for number in first..=last {
@@ -104,5 +119,13 @@ pub fn busy_day_log() -> Logbook {
   log.add_entry(june(11), wafer_a)
   log.add_maintenance(Mark { date: june(11), after_entry: 0 }, :cleaning, starts_baseline: true)
   log.add_maintenance(Mark { date: june(11), after_entry: 11 }, :part_change, starts_baseline: true)
+  log
+}
+
+// The June log, a cleaning on June 11, and then one of these wafers a day, as #11 onward.
+pub fn cleaned_log(wafers: [Wafer]) -> Logbook {
+  var log = june_log()
+  start(edit log, :cleaning, 11)
+  for i, wafer in wafers { log.add_entry(june(12 + i), wafer) }
   log
 }

@@ -103,6 +103,8 @@ h3 small { color: var(--muted-foreground); font-size: 0.75rem; font-weight: 400;
 
 .legend .outlier::before { border-radius: 50%; background: var(--outlier); }
 .legend .pattern::before { border: 2px solid var(--pattern); border-radius: 50%; }
+.legend .provisional::before { width: 1rem; height: 0; border-top: 2px dotted var(--provisional); }
+.legend .provisional-dot::before { border: 2px solid var(--provisional); border-radius: 50%; }
 
 .frame { display: flex; gap: 0.75rem; align-items: center; }
 .frame input { width: 8rem; }

@@ -10,6 +10,12 @@ import ./rules/timeline { Pin, Timeline }
 import ./spotlight
 import ./words
 
+table Say                            | text: Literal? {
+  provisional_limits(baseline: Text) | `Provisional limits, from {baseline}`
+}
+
+Say is translated
+
 live timeline = Timeline(lab.periods, lab.maintenance, spotlight.frame)
 live slots = @timeline.slots()
 
@@ -100,13 +106,14 @@ view Lane() {
     for band in @timeline.bands {
       <div
         class="band"
-        class.learning={band.standard is none}
+        class.learning={band.standard is none or band.provisional_from is not none}
         style.left="{band.left}%"
         style.width="{band.right - band.left}%"
       >
         <span>
           {words.baseline_name(band.index)}
           if band.standard is none { " · {translate("no limits yet")}" }
+          if band.provisional_from is some(index) { " · {words.provisional(index)}" }
         </span>
       </div>
     }
@@ -159,10 +166,18 @@ view TitledChart(drawn: List<Series>, hint: Str) {
 }
 
 view Legend() {
+  live learners = Set.of(@timeline.bands.filter_map(band => band.provisional_from)).keys()
+
   <ul class="legend">
     <li class="limit">{translate("Fixed limits")}</li>
     <li class="settled">{translate("Settled period they came from")}</li>
     <li class="outlier">{translate("Outlier")}</li>
     <li class="pattern">{translate("Part of a run, climb or fall")}</li>
+    for index in @learners {
+      <li class="provisional">{say(:provisional_limits(words.baseline_name(index)))}</li>
+    }
+    if not @learners.is_empty() {
+      <li class="provisional-dot">{translate("Provisional warning")}</li>
+    }
   </ul>
 }

@@ -1,7 +1,10 @@
 import test_tabs { BrowserTab, css, open_tab }
 import ./helpers { open_with }
 import ./rules/logbook { Logbook }
-import ./rules/samples { accepted_log, add_daily, morning_of, settled_wafers, wafer_of }
+import ./rules/samples {
+  accepted_log, add_daily, cleaned_log, june_log, morning_of, settled_wafers, start, wafer_of,
+  wafer_t,
+}
 import ./rules/wafer { Wafer }
 
 with test_tabs
@@ -82,4 +85,25 @@ test "the charts can show fewer wafers, and slide back to earlier ones" {
   tab.type("Move through time", "30")
   expect tab.texts(css(".read-out")) == ["#30 · Jan 14"]
   expect tab.texts(css(".band")) == ["Baseline 1"] and tab.count(css(".pin")) == 0
+}
+
+test "provisional limits are drawn and labeled over their own baseline, apart from accepted ones" {
+  tab = open_with(cleaned_log([wafer_t]))
+  expect tab.texts(css(".provisional text.limit")) == ["106.58", "95.84", "1.32", "0.78"]
+  rails = ["upper", "middle", "lower"].map(level => ".provisional .rail.{level}")
+  expect rails.map(rail => plotted(tab, "Average", rail, "y1")) == ["106.58", "101.21", "95.84"]
+  expect rails.map(rail => plotted(tab, "Spread", rail, "y1")) == ["1.32", "1.05", "0.78"]
+  expect tab.count(css("[data-series=average] .rail")) == 6
+  expect tab.attribute(css(".provisional .dot.outlier"), "data-entry") == "11"
+  expect tab.count(css("[data-series=average] .provisional .dot")) == 1
+  expect tab.texts(css(".legend li"))[4..]
+    == ["Provisional limits, from Baseline 1", "Provisional warning"]
+}
+
+test "no limits are drawn after a recipe change" {
+  var log = june_log()
+  start(edit log, :recipe_change, 11)
+  tab = open_with(log)
+  expect tab.texts(css(".band")) == ["Baseline 1", "Baseline 2 · no limits yet"]
+  expect tab.count(css(".provisional")) == 0 and tab.count(css("text.limit")) == 0
 }

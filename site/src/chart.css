@@ -27,6 +27,12 @@ circle { transform-box: fill-box; transform-origin: center; }
 .dot.outlier { fill: var(--outlier); scale: 1.55; }
 .halo { fill: var(--card); stroke: var(--foreground); stroke-width: 1.25; }
 
+/* Provisional limits differ by more than color, which a printout may lose. */
+.provisional .rail { stroke-width: 2; stroke-dasharray: 2 3; }
+.provisional .rail:not(.middle) { stroke: var(--provisional); }
+.provisional .limit { fill: var(--provisional); font-style: italic; }
+.provisional .dot:not(.ordinary) { stroke: var(--provisional); stroke-width: 1.5; }
+
 .dates { position: relative; height: 1.5rem; color: var(--muted-foreground); font-size: 0.75rem; }
 .dates span { position: absolute; bottom: 0; translate: -50%; white-space: nowrap; }
 

@@ -18,13 +18,15 @@ pub view Chart(timeline: Timeline, drawn: List<Series>, highlighted: Warning? = 
     for series in drawn {
       <g class="series" data-series={series.name}>
         for band in timeline.bands {
-          <Rails
-            band={band}
-            series={series}
-            scale={@scale}
-            is_labeled={band.index == timeline.bands.last()?.index}
-          />
-          <Trace band={band} series={series} scale={@scale} highlighted={highlighted}/>
+          <g class.provisional={band.provisional_from is not none}>
+            <Rails
+              band={band}
+              series={series}
+              scale={@scale}
+              is_labeled={band.index == timeline.bands.last()?.index}
+            />
+            <Trace band={band} series={series} scale={@scale} highlighted={highlighted}/>
+          </g>
         }
       </g>
     }

@@ -17,7 +17,7 @@ test "a cleaning is pinned on the timeline, and ends a run only if it starts a b
 
   expect tab.attribute(css(".pin span"), "aria-label") == "Cleaning, Mar 1: Plasma clean"
   if starts_baseline {
-    expect tab.texts(css(".band")) == ["Baseline 1", "Baseline 2 · no limits yet"]
+    expect tab.texts(css(".band")) == ["Baseline 1", "Baseline 2 · Provisional, against Baseline 1"]
     expect tab.count(css(".finding")) == 0
   } else {
     expect tab.texts(css(".band")) == ["Baseline 1"]

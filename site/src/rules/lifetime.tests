@@ -103,7 +103,9 @@ test "each wafer is drawn once, and on its own side of every cleaning" (steps: S
 
   for band in timeline.bands {
     baseline = log.baselines[band.index]
-    expect band.standard == baseline.standard
+    reference = log.reference(band.index)
+    expect band.standard == (baseline.standard else reference?.standard)
+    expect band.provisional_from == reference?.learned_by
     expect band.slots.all(slot => band.left < slot.x < band.right)
     if baseline.cause is some(cause) {
       expect timeline.pins.first_where(pin => pin.work.has(cause))?.x == band.left

@@ -30,8 +30,8 @@ pub fn Series.value(self, wafer: Wafer) -> Nm {
   }
 }
 
-pub fn Series.rails(self, accepted: Standard?) -> List<Rail> {
-  standard = accepted else return []
+pub fn Series.rails(self, judged_by: Standard?) -> List<Rail> {
+  standard = judged_by else return []
   match self {
     :average => control_rails(standard.average)
     :spread => control_rails(standard.spread)

@@ -9,13 +9,15 @@ const fewest_slots = 12
 
 pub data Slot { entry: Entry, x: F64 }
 
-// The part of one baseline that's in view.
+// The part of one baseline that's in view. If its limits are provisional, `provisional_from` is the
+// baseline that learned them.
 pub data Band {
   key index: Size,
   left: F64,
   right: F64,
   slots: List<Slot>,
   standard: Standard?,
+  provisional_from: Size?,
   warnings: List<Warning>,
 }
 
@@ -76,7 +78,8 @@ fn bands_of(periods: [Period], frame: Frame, slot_width: F64) -> List<Band> {
         entry: period.entries[from - start + n],
         x: left + (F64(n) + 0.5) * slot_width,
       }),
-      standard: period.baseline.standard,
+      standard: period.standard(),
+      provisional_from: period.reference?.learned_by,
       warnings: period.warnings,
     })
   }

@@ -1,7 +1,7 @@
 // Whether it was the center or the edge of the wafer that moved.
 import ./limits { Limits, mean }
 import ./standard { Standard, Warning }
-import ./wafer { Nm, Spot, Wafer }
+import ./wafer { Measure, Nm, Spot, Wafer }
 
 pub type Direction = thinner | steady | thicker
 
@@ -22,15 +22,23 @@ pub fn Movement.at(self, spot: Spot) -> Nm { @spots[Int(spot)] }
 // first wafer to its last, where other patterns are measured from the baseline.
 pub fn Movement.behind(warning: Warning, standard: Standard) -> Movement {
   wafers = warning.entries.map(entry => entry.wafer)
-  (movement, variance) = if warning.pattern is :climb | :fall {
-    (Movement.between(wafers[0], wafers[wafers.size - 1], standard), variance_between)
-  } else {
-    (Movement.from_usual(wafers, standard), variance_from_usual(wafers.size, standard))
+  if warning.pattern is not (:climb | :fall) {
+    return Movement.of_run(wafers, warning.measure, standard)
   }
 
-  if warning.measure != :spread { return movement }
-  amount = movement.edge.amount - movement.center.amount
-  Movement { ..movement, shape: Shift { amount, noise: noise(standard.spread, variance) } }
+  movement = Movement.between(wafers[0], wafers[wafers.size - 1], standard)
+  movement.with_shape(warning.measure, standard, variance_between)
+}
+
+pub fn Movement.of_run(wafers: [Wafer], measure: Measure, standard: Standard) -> Movement {
+  movement = Movement.from_usual(wafers, standard)
+  movement.with_shape(measure, standard, variance_from_usual(wafers.size, standard))
+}
+
+fn Movement.with_shape(self, measure: Measure, standard: Standard, variance: F64) -> Movement {
+  if measure != :spread { return self }
+  amount = @edge.amount - @center.amount
+  Movement { ..self, shape: Shift { amount, noise: noise(standard.spread, variance) } }
 }
 
 // Each of the two wafers has its own scatter.
@@ -73,4 +81,18 @@ fn noise(limits: Limits, variance: F64) -> Nm {
   deviation = F64(limits.reach) / 3.0
   Nm.from_float(2.0 * deviation * variance.sqrt(), :half_even)
     else panic("it's less than the reach")
+}
+
+// Two and three standard errors of a mean's distance from one chart's middle.
+pub data Tolerance { two_errors: Nm, three_errors: Nm }
+
+pub fn Tolerance.of_mean(count: Size, measure: Measure, standard: Standard) -> Tolerance {
+  limits = standard.limits(measure)
+  variance = variance_from_usual(count, standard)
+
+  // The reach is three deviations already. Dividing it by three and multiplying back would tip some
+  // ties the wrong way.
+  three_errors = Nm.from_float(F64(limits.reach) * variance.sqrt(), :half_even)
+    else panic("it's about the size of the reach")
+  Tolerance { two_errors: noise(limits, variance), three_errors }
 }

@@ -65,6 +65,12 @@
   "site/src/maintenance_form.Say.cuts_settled_period: {baseline} learned its limits from {numbers}, so a new one has to start after those wafers.": "{baseline}의 관리 한계는 {numbers} 구간에서 구했으므로, 새 베이스라인은 그 웨이퍼들 이후에 시작해야 합니다.",
   "site/src/movement_view.Say.edge_thinner: Against the center, the edge got {amount} nm thinner.": "중앙에 비해 가장자리가 {amount} nm 얇아졌습니다.",
   "site/src/movement_view.Say.edge_thicker: Against the center, the edge got {amount} nm thicker.": "중앙에 비해 가장자리가 {amount} nm 두꺼워졌습니다.",
+  "site/src/recovery_words.Say.warned: A provisional warning names {numbers}.": "{numbers}에 잠정 경고가 있습니다.",
+  "site/src/recovery_words.Say.too_few: So far there {count, plural, =0 {are no wafers} one {is # wafer} other {are # wafers}}, and it takes {needed} to tell.": "지금까지 웨이퍼는 {count}장이며, 판정에는 {needed}장이 필요합니다.",
+  "site/src/recovery_words.Say.above: {measure} is {amount} nm above usual, which is over {errors} standard errors ({bound} nm).": "{measure} 값이 평소보다 {amount} nm 높아, 표준오차의 {errors}배({bound} nm)를 넘습니다.",
+  "site/src/recovery_words.Say.below: {measure} is {amount} nm below usual, which is over {errors} standard errors ({bound} nm).": "{measure} 값이 평소보다 {amount} nm 낮아, 표준오차의 {errors}배({bound} nm)를 넘습니다.",
+  "site/src/recovery_words.Say.judged_on: Judged on {numbers}, against the limits from {baseline}.": "판정 대상은 {numbers}이며, {baseline}의 관리 한계를 기준으로 했습니다.",
+  "site/src/recovery_words.Say.to_be_judged: They''ll be judged against the limits from {baseline}.": "{baseline}의 관리 한계를 기준으로 판정합니다.",
   "site/src/status.Say.future_baseline: A baseline starts in the future ({work})": "베이스라인의 시작일이 미래입니다 ({work})",
   "site/src/status.Say.future_wafer: A wafer is dated in the future ({entry})": "날짜가 미래인 웨이퍼가 있습니다 ({entry})",
   "site/src/status.Say.learning: {baseline} has no limits yet, so nothing is being flagged": "{baseline}에는 아직 관리 한계가 없어 경고를 내지 않습니다",
@@ -238,6 +244,10 @@
   "text: Steady fall": "연속 하락",
   "text: There are none. Under accepted or provisional limits, both charts are watched for these patterns.": "경고가 없습니다. 확정된 관리 한계 또는 잠정 관리 한계를 기준으로 두 관리도에서 다음 패턴을 감시합니다.",
   "text: Provisional warning": "잠정 경고",
+  "text: Not back": "복귀하지 않음",
+  "text: Can't tell yet": "아직 판단할 수 없음",
+  "text: Back to usual": "평소 수준으로 복귀",
+  "text: Both charts are within 2 standard errors of usual.": "두 관리도 모두 평소와의 차이가 표준오차의 2배 이내입니다.",
   "text: No matches": "일치하는 항목 없음",
   "text: Suggestions": "추천 항목",
   "text: OK": "확인",

@@ -8,6 +8,7 @@ import ./board { WorkIcon }
 import ./dialogs
 import ./entries_table { EntriesTable }
 import ./lab
+import ./recovery_words
 import ./rules/entry { Maintenance }
 import ./rules/numbering
 import ./rules/review { Period }
@@ -58,6 +59,8 @@ pub view History() {
 }
 
 view BaselineItem(period: Period) {
+  live recovery = period.recovery()
+
   <li class="baseline">
     <div>
       <strong>{words.baseline_name(period.index)}</strong>
@@ -67,6 +70,18 @@ view BaselineItem(period: Period) {
       </small>
       if period.baseline.standard is some(standard) {
         <small>{say(:learned_from(numbering.shorten(standard.learned_from)))}</small>
+      }
+      if period.reference is some(reference) and @recovery is some(recovery) {
+        <p class="recovery">
+          <span
+            class="badge"
+            class.success={recovery.verdict is :back}
+            class.danger={recovery.verdict is :warned(_) | :far_off(_)}
+          >
+            {recovery_words.name(recovery.verdict)}
+          </span>
+          " {recovery_words.explain(recovery, reference)}"
+        </p>
       }
     </div>
     if period.baseline.standard is some(standard) {

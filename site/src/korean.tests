@@ -6,8 +6,8 @@ import test_tabs { BrowserTab, css }
 import ./helpers { choose, open_with }
 import ./rules/logbook { Logbook }
 import ./rules/samples {
-  accepted_log, add_daily, busy_day_log, day, june_log, june_run_log, morning_of, settled_wafers,
-  wafer_of,
+  accepted_log, add_daily, busy_day_log, cleaned_log, day, domed, june_log, june_run_log,
+  morning_of, settled_wafers, wafer_m, wafer_of, wafer_t,
 }
 import ./rules/transfer
 import ./rules/wafer { Nm, Wafer }
@@ -199,11 +199,55 @@ test "a Korean morning goes from accepting limits, through a warning, to a new b
 
   tab.click("정비 기록")
   tab.click("저장")
-  expect tab.texts(css(".banner h2"))
-    == ["베이스라인 2에는 아직 관리 한계가 없어 경고를 내지 않습니다"]
+  expect tab.texts(css(".banner h2")) == ["베이스라인 2: 아직 판단할 수 없음"]
+  expect tab.texts(css(".banner .lead")) == [
+    "지금까지 웨이퍼는 0장이며, 판정에는 5장이 필요합니다. 베이스라인 1의 관리 한계를 기준으로 판정합니다.",
+  ]
   expect tab.texts(css(".banner p"))
     == ["현재 웨이퍼 0장입니다. 10장부터 관리 한계를 구할 수 있으며, 20장을 권장합니다."]
   expect tab.count(css(".finding")) == 1 and tab.count(css(".finding .badge")) == 0
+
+  tab.click("정비 기록")
+  tab.type("작업 내용", "레시피 변경")
+  tab.type("그날의 작업 시점", "첫 웨이퍼 이전")
+  tab.click("저장")
+  expect tab.texts(css(".banner h2"))
+    == ["베이스라인 3에는 아직 관리 한계가 없어 경고를 내지 않습니다"]
+}
+
+test "each verdict on coming back is given in Korean" {
+  verdicts: List<(Wafer, Str, Str)> = [
+    (wafer_t, "복귀하지 않음", "#11–15에 잠정 경고가 있습니다."),
+    (
+      domed(101.89, 101),
+      "복귀하지 않음",
+      "범위 값이 평소보다 0.16 nm 낮아, 표준오차의 3배(0.15 nm)를 넘습니다. 중앙에 비해 가장자리가 0.16 nm 두꺼워졌습니다.",
+    ),
+    (
+      domed(104.02, 102.97),
+      "아직 판단할 수 없음",
+      "평균 값이 평소보다 1.97 nm 높아, 표준오차의 2배(1.96 nm)를 넘습니다.",
+    ),
+    (wafer_m, "평소 수준으로 복귀", "두 관리도 모두 평소와의 차이가 표준오차의 2배 이내입니다."),
+  ]
+  tab = open_in_korean(june_log())
+  for (wafer, name, reason) in verdicts {
+    tab.store(:unsent, "logbook", json.encode(cleaned_log(List.filled(5, wafer))))
+    expect tab.texts(css(".banner h2")) == ["베이스라인 2: {name}"]
+    expect tab.texts(css(".banner .lead"))[0]
+      == "{reason} 판정 대상은 #11–15이며, 베이스라인 1의 관리 한계를 기준으로 했습니다."
+  }
+}
+
+test "a provisional warning is marked in Korean wherever it shows" {
+  tab = open_in_korean(cleaned_log([wafer_t]))
+  badge = "평균: 하한 이탈 (잠정, 베이스라인 1 기준)"
+  expect tab.texts(css(".banner .lead"))[1]
+    == "최근 웨이퍼(#11 · 6월 12일)에 경고 1건. {badge}. 중앙과 가장자리가 모두 얇아졌습니다."
+  expect tab.texts(css("tbody .badge")) == [badge]
+  expect tab.texts(css(".heading .provisional")) == ["잠정, 베이스라인 1 기준"]
+  expect tab.texts(css(".legend li"))[4..]
+    == ["잠정 관리 한계 (베이스라인 1에서 산출)", "잠정 경고"]
 }
 
 test "future dates are pointed out in Korean, before a restore and after it" {

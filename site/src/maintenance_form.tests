@@ -64,9 +64,15 @@ test "a forgotten cleaning splits its baseline and ends the run, until it's take
 
   tab.click("Baselines")
   expect tab.texts(css(".baseline > div > *")) == [
-    "Baseline 3", "Cleaning, Jun 20 · 10 wafers", "Learned from #19–28",
-    "Baseline 2", "Cleaning, Jun 14 · 4 wafers",
-    "Baseline 1", "14 wafers", "Learned from #1–10",
+    "Baseline 3",
+    "Cleaning, Jun 20 · 10 wafers",
+    "Learned from #19–28",
+    "Baseline 2",
+    "Cleaning, Jun 14 · 4 wafers",
+    "Can't tell yet So far there are 4 wafers, and it takes 5 to tell. Judged on #15–18, against the limits from Baseline 1.",
+    "Baseline 1",
+    "14 wafers",
+    "Learned from #1–10",
   ]
   limits: List<Text> = ["95.84 – 106.58 nm usually 101.21 nm", "0.78 – 1.32 nm usually 1.05 nm"]
   expect tab.texts(css(".baseline dd")) == limits + limits

@@ -1,10 +1,14 @@
-// One sentence on how the machine is doing, and the next thing to do.
+// How the machine is doing, and the next thing to do.
 import icons { Icon }
 import messages { translate }
 import ./dialogs
 import ./lab
 import ./movement_view { verdict }
+import ./recovery_words
+import ./rules/findings { Finding }
+import ./rules/logbook { Reference }
 import ./rules/outlook { outlook_of }
+import ./rules/recovery { Recovery }
 import ./rules/review { Period }
 import ./rules/standard { best_to_learn, fewest_to_learn }
 import ./words
@@ -52,12 +56,24 @@ pub view Status() {
           "Check this computer's date. If it's right, strike that wafer out and log it again."
         )}
       />
-      :learning => <Learning period={@period}/>
+      :learning => <Banner
+        tone={:neutral}
+        icon={icons.hourglass}
+        title={say(:learning(words.baseline_name(@period.index)))}
+        detail={progress(@period)}
+      >
+        <Learning period={@period}/>
+      </Banner>
+      :recovering(recovery, reference, current) => <Recovering
+        recovery={recovery}
+        reference={reference}
+        current={current}
+      />
       :warned(finding, count) => <Banner
         tone={:bad}
         icon={icons.triangle_alert}
         title={say(:warned(count, words.entry_name(finding.last())))}
-        detail="{words.warning_name(finding.warning)}. {verdict(finding.movement())}"
+        detail={describe(finding)}
       />
       :ordinary_scatter(latest) => <Banner
         tone={:good}
@@ -77,30 +93,66 @@ pub view Status() {
   }
 }
 
-view Learning(period: Period) {
-  live count = period.entries.size
+fn describe(finding: Finding) -> Text {
+  "{words.badge_name(finding.badge())}. {verdict(finding.movement())}"
+}
+
+fn on_latest_wafer(current: [Finding]) -> List<Text> {
+  newest = current.first() else return []
+  ["{say(:warned(current.size, words.entry_name(newest.last())))}. {describe(newest)}"]
+}
+
+fn progress(period: Period) -> Text {
+  say(:progress(period.entries.size, fewest_to_learn, best_to_learn))
+}
+
+view Recovering(recovery: Recovery, reference: Reference, current: List<Finding>) {
+  (tone, icon) = match recovery.verdict {
+    :warned(_) | :far_off(_) => (Tone.bad, icons.triangle_alert)
+    :too_few | :in_doubt(_) => (Tone.neutral, icons.hourglass)
+    :back => (Tone.good, icons.check)
+  }
 
   <Banner
-    tone={:neutral}
-    icon={icons.hourglass}
-    title={say(:learning(words.baseline_name(period.index)))}
-    detail={say(:progress(@count, fewest_to_learn, best_to_learn))}
+    tone={tone}
+    icon={icon}
+    title="{words.baseline_name(@period.index)}: {recovery_words.name(recovery.verdict)}"
+    lead={[recovery_words.explain(recovery, reference)] + on_latest_wafer(current)}
+    detail={progress(@period)}
   >
-    <span class="tally" aria-hidden="true">
-      for i in 0..best_to_learn { <span class.filled={i < @count}></span> }
-    </span>
-    if @count >= fewest_to_learn {
-      <button on.click={dialogs.open(:accept(period.baseline.cause))}>
-        <Icon name={icons.lock}/>{translate("Set limits")}
-      </button>
-    }
+    <Learning period={@period}/>
   </Banner>
 }
 
-view Banner(tone: Tone, icon: icons.Drawing, title: Str, detail: Str, children: view()) {
+view Learning(period: Period) {
+  live count = period.entries.size
+
+  <span class="tally" aria-hidden="true">
+    for i in 0..best_to_learn { <span class.filled={i < @count}></span> }
+  </span>
+  if @count >= fewest_to_learn {
+    <button on.click={dialogs.open(:accept(period.baseline.cause))}>
+      <Icon name={icons.lock}/>{translate("Set limits")}
+    </button>
+  }
+}
+
+// The lines of `lead` come between the title and the detail.
+view Banner(
+  tone: Tone,
+  icon: icons.Drawing,
+  title: Str,
+  detail: Str,
+  lead: List<Text> = [],
+  children: view(),
+) {
   <section class="banner {tone.name}">
     <span class="lamp"><Icon name={icon}/></span>
-    <div role="status"><h2>{title}</h2><p>{detail}</p></div>
+    <div role="status">
+      <h2>{title}</h2>
+      for i, line in lead key i { <div class="lead">{line}</div> }
+      <p class.muted={not lead.is_empty()}>{detail}</p>
+    </div>
     children()
     if not lab.charted.any(entry => entry.date == lab.today) {
       <span class="status warning">{translate("No wafer yet today")}</span>

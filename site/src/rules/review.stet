@@ -2,6 +2,7 @@
 import ./entry { Entry, is_past }
 import ./logbook { Baseline, Logbook, Reference }
 import ./patterns { Pattern }
+import ./recovery { Recovery }
 import ./standard { Standard, Warning, is_true_of, misses_none, repeats_none }
 import ./wafer { Measure }
 
@@ -20,6 +21,13 @@ pub fn Period.standard(self) -> Standard? {
   claim result == if @baseline.standard is none { @reference?.standard } else { @baseline.standard }
 
   @baseline.standard else @reference?.standard
+}
+
+pub fn Period.recovery(self) -> Recovery? {
+  claim (result is none) == (@reference is none)
+  claim if @reference is some(reference) { result == Recovery.judge(@entries, reference.standard) }
+
+  Recovery.judge(@entries, (try @reference).standard)
 }
 
 // No baseline starts between any two of these entries.
@@ -45,6 +53,11 @@ pub fn review(log: Logbook) -> List<Period> {
   // A run of points is never counted across the start of a new baseline.
   claim every period in result {
     every warning in period.warnings { crosses_no_start(warning.entries, log) }
+  }
+
+  // Nor does a verdict count wafers from both sides of one.
+  claim every period in result {
+    if period.recovery() is some(recovery) { crosses_no_start(recovery.wafers, log) }
   }
 
   // Whoever looks up a warning's entries in the log finds those very ones, and none is struck out.

@@ -14,6 +14,7 @@ table Say                        | text: Literal? {
   after_wafer(number: Int)       | `After wafer #{number}`
   already_starts(baseline: Text) | `{baseline} already starts at that very place.`
   cuts_settled_period(baseline: Text, numbers: Text) | `{baseline} learned its limits from {numbers}, so a new one has to start after those wafers.`
+  cuts_confirmation(baseline: Text, numbers: Text) | `The limits that {baseline} kept were confirmed by {numbers}, so a new one has to start after those wafers.`
 }
 
 Say is translated
@@ -23,6 +24,8 @@ fn explain(refusal: Refusal) -> Text {
     :already_starts(index) => say(:already_starts(words.baseline_name(index)))
     :cuts_settled_period(index, numbers) =>
       say(:cuts_settled_period(words.baseline_name(index), numbering.shorten(numbers)))
+    :cuts_confirmation(index, numbers) =>
+      say(:cuts_confirmation(words.baseline_name(index), numbering.shorten(numbers)))
     else => words.changed_elsewhere()
   }
 }

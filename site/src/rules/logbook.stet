@@ -5,12 +5,18 @@ import ./entry {
   Entry, Maintenance, Mark, Work, are_oldest_first, comes_before, goes_just_ahead, goes_last,
   is_later, is_past, mark_predates, oldest_first, predates,
 }
-import ./standard { Standard, is_learned_from, is_settled }
+import ./recovery { Recovery, is_back, latest_five }
+import ./standard { Standard, are_distinct, is_learned_from, is_settled }
 import ./wafer { Wafer }
 
 // A baseline lasts from the maintenance that caused it until the next baseline starts. The first
-// has no cause. `standard` is none until someone accepts its limits.
-pub data Baseline { cause: Maintenance? = none, standard: Standard? = none }
+// has no cause. `standard` is none until someone accepts its limits. If they're an earlier
+// baseline's, which it kept, `confirmed_by` has the five wafers that showed the machine was back.
+pub data Baseline {
+  cause: Maintenance? = none,
+  standard: Standard? = none,
+  confirmed_by: List<Int>? = none,
+}
 
 // The limits that a baseline is checked against while it has none, and the one that learned them.
 pub data Reference { standard: Standard, learned_by: Size }
@@ -24,6 +30,8 @@ pub type Refusal =
   | already_starts(baseline: Size)  // It starts at the very place that a new one was to.
   // A new baseline would take wafers that this one learned from.
   | cuts_settled_period(baseline: Size, learned_from: List<Int>)
+  // Or it would take wafers that confirmed this one's kept limits.
+  | cuts_confirmation(baseline: Size, confirmed_by: List<Int>)
   | baseline_is_needed  // The maintenance started a baseline that's accepted.
 
 // `routine` is the maintenance that didn't start a baseline. A backup, or a log that's saved in the
@@ -43,12 +51,22 @@ pub type Logbook {
   // The wafers that a baseline learned from are its own, and stay so.
   // allow(slow-guard): a wafer is in only one baseline, so this looks at each at most once.
   claim every index, baseline in @baselines {
-    if baseline.standard is some(standard) {
+    if baseline.standard is some(standard) and baseline.confirmed_by is none {
       every number in standard.learned_from {
         1 <= number <= @entries.size and is_in_baseline(@entries[number - 1], @baselines, index)
       }
     }
   }
+  // So are the five that confirmed kept limits.
+  // allow(slow-guard): this looks at five wafers for each baseline.
+  claim every index, baseline in @baselines {
+    if baseline.confirmed_by is some(numbers) {
+      numbers.size == 5 and are_distinct(numbers) and every number in numbers {
+        1 <= number <= @entries.size and is_in_baseline(@entries[number - 1], @baselines, index)
+      }
+    }
+  }
+  claim are_kept_from_earlier(@baselines)
   claim have_own_ids(@routine, @baselines, @last_maintenance_id)
   // Limits stay fixed once they're accepted, whichever method is called.
   claim every method { keeps_accepted(old @baselines, @baselines) }
@@ -76,6 +94,19 @@ spec fn keeps_history(before: [Entry], after: [Entry]) -> Bool {
 fn are_in_order(baselines: [Baseline]) -> Bool {
   baselines.size >= 1 and baselines[0].cause is none and every later in 0..baselines.size {
     every earlier in 0..later { baselines[earlier].starts_before(baselines[later]) }
+  }
+}
+
+// Kept limits are exactly the ones that an earlier baseline learned.
+fn are_kept_from_earlier(baselines: [Baseline]) -> Bool {
+  every index, baseline in baselines {
+    if baseline.confirmed_by is not none {
+      baseline.standard is not none and any earlier in 0..index {
+        baselines[earlier].confirmed_by is none and baselines[earlier].standard == baseline.standard
+      }
+    } else {
+      true
+    }
   }
 }
 
@@ -180,7 +211,9 @@ pub fn Logbook.reference(self, index: Size) -> Reference? {
   }
 
   claim if result is some(found) {
-    found.learned_by < index and @baselines[found.learned_by].standard == found.standard
+    found.learned_by < index
+      and @baselines[found.learned_by].standard == found.standard
+      and @baselines[found.learned_by].confirmed_by is none
   }
 
   if @baselines[index].standard is not none { return none }
@@ -193,8 +226,14 @@ fn limits_in_force(baselines: [Baseline]) -> Standard? {
   baselines.last_where(it => it.standard is not none or it.cause?.work == :recipe_change)?.standard
 }
 
-// Limits name the wafers that they came from, so no two baselines can learn the same ones.
+// Limits name the wafers that they came from, so no two baselines can learn the same ones. Any that
+// keep them come later.
 pub fn Logbook.learner_of(self, standard: Standard) -> Size? {
+  claim (result is none) == @baselines.all(baseline => baseline.standard != standard)
+  claim every index, baseline in @baselines {
+    (result == index) == (baseline.standard == standard and baseline.confirmed_by is none)
+  }
+
   @baselines.find_where(baseline => baseline.standard == standard)
 }
 
@@ -404,12 +443,13 @@ spec fn starts_at(baseline: Baseline, mark: Mark, entries: [Entry]) -> Bool {
     and every entry in entries { is_past(entry, cause.mark) == is_past(entry, mark) }
 }
 
-// The mark is after the baseline's start, and before a wafer that it learned from.
+// The mark is after the baseline's start, and before a wafer that it learned from or, if it kept
+// earlier limits, one that confirmed them.
 spec fn is_cut_short(baseline: Baseline, mark: Mark, entries: [Entry]) -> Bool {
   if baseline.cause is some(cause) and not is_later(mark, cause.mark) { return false }
   standard = baseline.standard else return false
   any entry in entries {
-    standard.learned_from.has(entry.number) and is_past(entry, mark)
+    (baseline.confirmed_by else standard.learned_from).has(entry.number) and is_past(entry, mark)
   }
 }
 
@@ -432,6 +472,11 @@ pub fn Logbook.add_maintenance(
   claim if fails Refusal.cuts_settled_period(index, numbers) {
     is_cut_short(@baselines[index], mark, @entries)
       and @baselines[index].standard?.learned_from == numbers
+      and @baselines[index].confirmed_by is none
+  }
+
+  claim if fails Refusal.cuts_confirmation(index, numbers) {
+    is_cut_short(@baselines[index], mark, @entries) and @baselines[index].confirmed_by == numbers
   }
 
   claim if fails { identical(self, old self) }
@@ -472,7 +517,11 @@ fn Logbook.baseline_to_split(self, mark: Mark) -> Size {
   index = @baselines.find_last_where(
     it => it.cause is not some(cause) or cause.mark.is_before(mark)
   ) else panic("the first baseline has no start")
-  if @baselines[index].standard is some(standard)
+  if @baselines[index].confirmed_by is some(numbers) {
+    if numbers.any(number => @entries[number - 1].is_after(mark)) {
+      fail Refusal.cuts_confirmation(index, numbers)
+    }
+  } else if @baselines[index].standard is some(standard)
       and standard.learned_from.any(number => @entries[number - 1].is_after(mark)) {
     fail Refusal.cuts_settled_period(index, standard.learned_from)
   }
@@ -539,6 +588,7 @@ pub fn Logbook.accept(edit self, index: Size, settled: [Entry]) {
   claim if succeeds {
     settled.size >= 10
       and @baselines[index].standard is some(standard)
+      and @baselines[index].confirmed_by is none
       and standard == Standard.trial(settled)
       and is_learned_from(standard, settled)
       and standard.warnings(settled).is_empty()
@@ -568,6 +618,41 @@ fn has_stretch(entries: [Entry], stretch: [Entry]) -> Bool {
   claim result == is_stretch_of(stretch, entries)
 
   any end in stretch.size..=entries.size { entries[end - stretch.size..end] == stretch }
+}
+
+// The machine is back at the reference of the baseline that `cause` started, by just these wafers.
+spec fn may_keep(log: Logbook, cause: Maintenance, standard: Standard, wafers: [Entry]) -> Bool {
+  any index, baseline in log.baselines {
+    baseline.cause == cause
+      and log.reference(index)?.standard == standard
+      and is_back(log.entries_of(index), standard)
+      and wafers == latest_five(log.entries_of(index))
+  }
+}
+
+// Makes its reference the limits of the baseline that `cause` started. `standard` and `wafers` are
+// what the person was shown, so if either has changed since, nothing is kept.
+pub fn Logbook.keep(edit self, cause: Maintenance, standard: Standard, wafers: [Entry]) {
+  claim succeeds == may_keep(old self, cause, standard, wafers)
+  claim if fails { identical(self, old self) }
+
+  // Nothing changes but that one baseline's limits.
+  claim identical(self, Logbook { ..old self, baselines: @baselines })
+  claim @baselines.size == old @baselines.size and every i, was in old @baselines {
+    if succeeds and was.cause == cause {
+      @baselines[i].cause == cause
+        and @baselines[i].standard == standard
+        and @baselines[i].confirmed_by == wafers.map(entry => entry.number)
+    } else {
+      @baselines[i] == was
+    }
+  }
+
+  index = @baselines.find_where(baseline => baseline.cause == cause) else fail Refusal.missing
+  if @reference(index)?.standard != standard { fail Refusal.missing }
+  recovery = Recovery.judge(@entries_of(index), standard)
+  if recovery.verdict != :back or recovery.wafers != wafers { fail Refusal.missing }
+  @baselines[index] = Baseline { cause, standard, confirmed_by: recovery.numbers() }
 }
 
 // The claims on every method don't stop a caller from assigning a whole new log. So the page makes

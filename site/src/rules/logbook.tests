@@ -1,4 +1,8 @@
-import ./samples { accepted_log, add_daily, day, morning_of, settled_wafers, wafer_of }
+import ./samples {
+  accepted_log, add_daily, cleaned_log, day, domed, june, keep_reference, kept_log, morning_of,
+  recovered_log, settled_wafers, start, wafer_m, wafer_of, wafer_t,
+}
+import ./wafer { Wafer }
 
 fn numbers_in(log: Logbook, index: Size) -> List<Int> { log.entries_of(index).map(it => it.number) }
 
@@ -93,4 +97,61 @@ test "a baseline can be taken back only until its limits are accepted" {
   log.add_maintenance(morning_of(11), :cleaning, starts_baseline: true)
   log.accept(1, log.entries_of(1))
   expect log.remove_maintenance(log.maintenance()[0]) fails :baseline_is_needed
+}
+
+test "limits aren't kept unless the machine is back" {
+  var log = cleaned_log(
+    each<List<Wafer>>(
+      [],
+      List.filled(4, wafer_m),
+      [wafer_t] + List.filled(4, wafer_m),
+      List.filled(5, domed(104.02, 102.97)),
+      List.filled(5, domed(101.89, 101)),
+    )
+  )
+  expect keep_reference(edit log, 1) fails :missing
+}
+
+test "kept limits are the earlier baseline's for good, and can't be taken back or replaced" {
+  var log = kept_log()
+  learned = copy log.baselines[0].standard
+  log.correct(copy log.entries[0], wafer_m, "", "")
+  log.set_struck(16, "Dropped")
+  expect log.baselines.map(it => it.standard) == [learned, learned]
+  expect log.baselines[1].confirmed_by == [12, 13, 14, 15, 16]
+  expect log.remove_maintenance(log.maintenance()[0]) fails :baseline_is_needed
+  expect log.accept(1, log.entries_of(1)) fails Refusal.already_accepted
+}
+
+type Meddling = strike | correct | add | split | new_recipe | take_back | keep
+
+test "nothing is kept if the reference or the five wafers have changed since they were shown" {
+  var log = recovered_log()
+  (cause, shown) = (log.maintenance()[0], log.entries_of(1)[1..].list())
+  reference = log.reference(1) else panic("a cleaning started it")
+  match each(Meddling.all) {
+    :strike => log.set_struck(16, "Dropped")
+    :correct => log.correct(copy log.entries[13], domed(102.06, 101), "", "")
+    :add => log.add_entry(june(18), wafer_m)
+    :split => start(edit log, :cleaning, 12)
+    :new_recipe => start(edit log, :recipe_change, 10)
+    :take_back => log.remove_maintenance(cause)
+    :keep => keep_reference(edit log, 1)
+  }
+
+  expect log.keep(cause, reference.standard, shown) fails :missing
+}
+
+test "a baseline that kept its limits can only be split after the five, even if one is struck" {
+  var log = kept_log()
+  if each(true, false) { log.set_struck(16, "Dropped") }
+  for number in [12, 16] {
+    expect start(edit log, :cleaning, number) fails :cuts_confirmation(1, [12, 13, 14, 15, 16])
+  }
+
+  start(edit log, :cleaning, 17)
+  start(edit log, :recipe_change, 10)
+  learned = log.baselines[0].standard else panic("they're accepted")
+  expect log.baselines.map(it => it.standard == learned) == [true, false, true, false]
+  expect log.reference(3) == Reference { standard: learned, learned_by: 0 }
 }

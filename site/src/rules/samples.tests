@@ -129,3 +129,20 @@ pub fn cleaned_log(wafers: [Wafer]) -> Logbook {
   for i, wafer in wafers { log.add_entry(june(12 + i), wafer) }
   log
 }
+
+// Keeps a baseline's reference, having been shown it and the latest wafers as they are now.
+pub fn keep_reference(edit log: Logbook, index: Size) {
+  cause = copy (log.baselines[index].cause else panic("it isn't the first"))
+  reference = log.reference(index) else panic("it has a reference")
+  entries = log.entries_of(index)
+  log.keep(cause, reference.standard, entries[max(0, entries.size - 5)..])
+}
+
+// After the cleaning, #11 is thin, and #12–16 are back to usual on June 13–17.
+pub fn recovered_log() -> Logbook { cleaned_log([wafer_t] + List.filled(5, wafer_m)) }
+
+pub fn kept_log() -> Logbook {
+  var log = recovered_log()
+  keep_reference(edit log, 1)
+  log
+}

@@ -53,7 +53,7 @@ pub fn Standard.is_possible(self) -> Bool {
     and are_distinct(@learned_from)
 }
 
-fn are_distinct(numbers: [Int]) -> Bool {
+pub fn are_distinct(numbers: [Int]) -> Bool {
   every later in 0..numbers.size {
     every earlier in 0..later { numbers[earlier] != numbers[later] }
   }

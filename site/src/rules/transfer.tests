@@ -1,7 +1,7 @@
 import ./example { example_log }
 import ./entry { Mark }
 import ./review { review }
-import ./samples { add_daily, day, long_log, wafer_of }
+import ./samples { add_daily, day, kept_log, long_log, wafer_of }
 import ./wafer { Nm }
 
 const header = "date,center,top,right,bottom,left\n"
@@ -84,6 +84,48 @@ test restores_with {
   `"baselines"`, `"baseline"`                           => false
   `"standard"`, `"standart"`                            => false
   `"routine"`, `"routin"`                               => false
+}
+
+// The damage is done only from the second baseline on, which kept the first's limits.
+fn restores_kept_with(sound: Str, damaged: Str) -> Bool {
+  backup = to_backup(kept_log())
+  (head, some(tail)) = backup.cut_text(`"cause"`) else panic("a baseline has a cause")
+  if not tail.contains(sound) { panic("the backup has no such text to damage") }
+  from_backup(head + `"cause"` + tail.replace(sound, damaged)) is not none
+}
+
+test restores_kept_with {
+  `"note":""`, `"note":"Plasma"`         => true
+
+  // The limits aren't the earlier baseline's.
+  `"middle":101.21`, `"middle":101.22`   => false
+  `"reach":0.27`, `"reach":0.28`         => false
+  `"spots":[102.05`, `"spots":[102.06`   => false
+  `[1,2,3,`, `[11,2,3,`                  => false
+
+  // They aren't confirmed by five of the baseline's own wafers.
+  `[12,13,14,15,16]`, `[]`               => false
+  `[12,13,`, `[13,`                      => false
+  `[12,13,`, `[11,12,13,`                => false
+  `[12,13,`, `[13,13,`                   => false
+  `[12,13,`, `[10,13,`                   => false
+  `15,16]`, `15,17]`                     => false
+  `,"confirmed_by":[12,13,14,15,16]`, "" => false
+}
+
+test "kept limits come back whole, but not if no earlier baseline learned them" {
+  log = kept_log()
+  backup = to_backup(log)
+  expect from_backup(backup) == log and log.find_altered_limits() is none
+
+  limits = backup.cut_text(`"baselines":[{`).1?.cut_text(`},{"cause"`).0 else panic("it has two")
+  damaged = each(
+    backup.replace(`[{` + limits, `[{`),
+    backup.replace(`[{` + limits, `[{` + limits + `,"confirmed_by":[1,2,3,4,5]`),
+    backup.replace(limits + `,"confirmed_by"`, `"confirmed_by"`),
+  )
+  expect damaged != backup and json.parse_object(damaged) is not none
+  expect from_backup(damaged) is none
 }
 
 test "the widest limits that real readings can give aren't taken for damage" {

@@ -37,7 +37,7 @@ A first visit shows an example that you can play with. **Start your own log** le
 2. After ten wafers (twenty are better), **Set limits**: pick a settled period, and accept its limits.
 3. Open a **warning** to find its wafers on the charts. Click a wafer to correct it or strike it out.
 4. **Log maintenance** to mark it on the timeline and, if you choose, start a new baseline.
-5. The page then says whether the machine came back. If it's back to usual, **Keep these limits**.
+5. The page then says whether the machine came back. If it's back to usual, **Keep earlier limits**.
    Or **Set limits** afresh, after ten wafers.
 
 There's no server, so the log lives in one browser, such as that of the computer beside the machine.

@@ -60,6 +60,10 @@
   "site/src/history.Say.learned_from: Learned from {numbers}": "산출 구간: {numbers}",
   "site/src/history.Say.usually: usually {middle} nm": "중심선 {middle} nm",
   "site/src/history.Say.started: Started {baseline}": "{baseline} 시작",
+  "site/src/history.Say.kept_from: Kept from {baseline}, which learned them from {numbers}": "{baseline}의 관리 한계 유지 (산출 구간: {numbers})",
+  "site/src/history.Say.confirmed_by: Confirmed by {numbers}": "확인 웨이퍼: {numbers}",
+  "site/src/history.Say.limits_from: Limits from {baseline}": "{baseline}의 관리 한계",
+  "site/src/keep_form.Say.is_back: After the maintenance ({work}), {numbers} are back to usual.": "정비({work}) 이후 웨이퍼 {numbers}에서 평소 수준으로 복귀했습니다.",
   "site/src/maintenance_form.Say.after_wafer: After wafer #{number}": "웨이퍼 #{number} 이후",
   "site/src/maintenance_form.Say.already_starts: {baseline} already starts at that very place.": "바로 그 시점에 이미 {baseline}의 시작이 기록되어 있습니다.",
   "site/src/maintenance_form.Say.cuts_settled_period: {baseline} learned its limits from {numbers}, so a new one has to start after those wafers.": "{baseline}의 관리 한계는 {numbers} 구간에서 구했으므로, 새 베이스라인은 그 웨이퍼들 이후에 시작해야 합니다.",
@@ -249,6 +253,10 @@
   "text: Can't tell yet": "아직 판단할 수 없음",
   "text: Back to usual": "평소 수준으로 복귀",
   "text: Both charts are within 2 standard errors of usual.": "두 관리도 모두 평소와의 차이가 표준오차의 2배 이내입니다.",
+  "text: Keep earlier limits": "이전 관리 한계 유지",
+  "text: Keep the earlier limits?": "이전 관리 한계를 유지할까요?",
+  "text: Keep limits": "관리 한계 유지",
+  "text: Kept limits can never be changed, and the maintenance can't be removed.": "유지한 관리 한계는 바꿀 수 없으며, 해당 정비 기록도 삭제할 수 없습니다.",
   "text: No matches": "일치하는 항목 없음",
   "text: Suggestions": "추천 항목",
   "text: OK": "확인",

@@ -4,6 +4,7 @@ import ./accept_form { AcceptForm }
 import ./entry_form { EntryForm }
 import ./entry_sheet { EntrySheet }
 import ./files_sheet { FilesSheet }
+import ./keep_form { KeepForm, Offer }
 import ./lab
 import ./maintenance_form { MaintenanceForm }
 import ./rules/entry { Entry, Maintenance }
@@ -15,6 +16,7 @@ pub type Dialog =
   | maintenance
   | files
   | accept(cause: Maintenance?)  // Another tab may renumber the baseline that this started.
+  | keep(Offer)
 
 var current: Dialog? = none
 
@@ -49,6 +51,7 @@ pub view Dialogs() {
           is some(period) {
         <AcceptForm key={cause?.id else 0} period={period} on.close={close()}/>
       }
+      :keep(offer) => <KeepForm offer={offer} on.close={close()}/>
     }
   }
   <dialog.ConfirmDialog/>

@@ -4,4 +4,7 @@
 .baseline .figures > div { flex: 0 1 14rem; white-space: nowrap; }
 .recovery { margin: 0.25rem 0 0; }
 
+.reference { padding: 0.75rem; border-radius: 0.625rem; background: var(--secondary); }
+.reference h3 { margin: 0 0 0.25rem; font-size: 0.875rem; }
+
 .work { gap: 0.75rem; align-items: center; }

@@ -7,20 +7,25 @@ import widgets/toasts
 import ./board { WorkIcon }
 import ./dialogs
 import ./entries_table { EntriesTable }
+import ./keep_form { KeepButton }
 import ./lab
 import ./recovery_words
 import ./rules/entry { Maintenance }
+import ./rules/logbook { Reference }
 import ./rules/numbering
 import ./rules/review { Period }
 import ./rules/standard { Standard, fewest_to_learn }
 import ./rules/wafer { Measure }
 import ./words
 
-table Say                     | text: Literal? {
-  wafers(count: Int)          | `{count, plural, one {# wafer} other {# wafers}}`
-  learned_from(numbers: Text) | `Learned from {numbers}`
-  usually(middle: Text)       | `usually {middle} nm`
-  started(baseline: Text)     | `Started {baseline}`
+table Say                                  | text: Literal? {
+  wafers(count: Int)                       | `{count, plural, one {# wafer} other {# wafers}}`
+  learned_from(numbers: Text)              | `Learned from {numbers}`
+  kept_from(baseline: Text, numbers: Text) | `Kept from {baseline}, which learned them from {numbers}`
+  confirmed_by(numbers: Text)              | `Confirmed by {numbers}`
+  limits_from(baseline: Text)              | `Limits from {baseline}`
+  usually(middle: Text)                    | `usually {middle} nm`
+  started(baseline: Text)                  | `Started {baseline}`
 }
 
 Say is translated
@@ -69,7 +74,14 @@ view BaselineItem(period: Period) {
         {say(:wafers(period.entries.size))}
       </small>
       if period.baseline.standard is some(standard) {
-        <small>{say(:learned_from(numbering.shorten(standard.learned_from)))}</small>
+        learned_from = numbering.shorten(standard.learned_from)
+        if period.baseline.confirmed_by is some(numbers)
+            and lab.log.learner_of(standard) is some(learner) {
+          <small>{say(:kept_from(words.baseline_name(learner), learned_from))}</small>
+          <small>{say(:confirmed_by(numbering.shorten(numbers)))}</small>
+        } else {
+          <small>{say(:learned_from(learned_from))}</small>
+        }
       }
       if period.reference is some(reference) and @recovery is some(recovery) {
         <p class="recovery">
@@ -84,6 +96,7 @@ view BaselineItem(period: Period) {
         </p>
       }
     </div>
+    if @recovery is some(recovery) { <KeepButton period={period} recovery={recovery}/> }
     if period.baseline.standard is some(standard) {
       <FixedLimits standard={standard}/>
     } else if period.entries.size >= fewest_to_learn {
@@ -94,6 +107,13 @@ view BaselineItem(period: Period) {
       <span class="badge">{translate("no limits yet")}</span>
     }
   </li>
+}
+
+pub view ReferenceLimits(reference: Reference) {
+  <div class="reference">
+    <h3>{say(:limits_from(words.baseline_name(reference.learned_by)))}</h3>
+    <FixedLimits standard={reference.standard}/>
+  </div>
 }
 
 view FixedLimits(standard: Standard) {

@@ -7,7 +7,7 @@ import ./helpers { choose, open_with }
 import ./rules/logbook { Logbook }
 import ./rules/samples {
   accepted_log, add_daily, busy_day_log, cleaned_log, day, domed, june_log, june_run_log,
-  morning_of, settled_wafers, wafer_m, wafer_of, wafer_t,
+  morning_of, settled_wafers, recovered_log, wafer_m, wafer_of, wafer_t,
 }
 import ./rules/transfer
 import ./rules/wafer { Nm, Wafer }
@@ -248,6 +248,25 @@ test "a provisional warning is marked in Korean wherever it shows" {
   expect tab.texts(css(".heading .provisional")) == ["잠정, 베이스라인 1 기준"]
   expect tab.texts(css(".legend li"))[4..]
     == ["잠정 관리 한계 (베이스라인 1에서 산출)", "잠정 경고"]
+}
+
+test "limits are kept in Korean, and then name the baseline and the wafers behind them" {
+  tab = open_in_korean(recovered_log())
+  tab.click("이전 관리 한계 유지")
+  expect tab.texts(css("dialog :is(h2, h3, p)")) == [
+    "이전 관리 한계를 유지할까요?",
+    "베이스라인 1의 관리 한계",
+    "정비(세정, 6월 11일) 이후 웨이퍼 #12–16에서 평소 수준으로 복귀했습니다.",
+  ]
+
+  for label in ["관리 한계 유지", "베이스라인", "정비 기록"] { tab.click(label) }
+  expect tab.texts(css(".baseline > div small"))[1..3]
+    == ["베이스라인 1의 관리 한계 유지 (산출 구간: #1–10)", "확인 웨이퍼: #12–16"]
+  tab.type("작업일", "2026-06-16")
+  tab.click("저장")
+  expect tab.texts(css("dialog .alert")) == [
+    "베이스라인 2에서 유지한 관리 한계는 웨이퍼 #12–16에서 확인했으므로, 새 베이스라인은 그 웨이퍼들 이후에 시작해야 합니다.",
+  ]
 }
 
 test "future dates are pointed out in Korean, before a restore and after it" {

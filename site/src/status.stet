@@ -2,6 +2,7 @@
 import icons { Icon }
 import messages { translate }
 import ./dialogs
+import ./keep_form { KeepButton }
 import ./lab
 import ./movement_view { verdict }
 import ./recovery_words
@@ -121,6 +122,7 @@ view Recovering(recovery: Recovery, reference: Reference, current: List<Finding>
     detail={progress(@period)}
   >
     <Learning period={@period}/>
+    <KeepButton period={@period} recovery={recovery}/>
   </Banner>
 }
 

@@ -36,6 +36,9 @@
   "site/src/accept_form.Say.has_pattern: This stretch isn''t settled. {warning}, at {entries}. Pick another, or log more wafers.": "안정된 구간이 아닙니다. {warning} ({entries}). 다른 구간을 고르거나 웨이퍼를 더 기록하세요.",
   "site/src/accept_form.Say.settled: These {count} wafers are settled: they have no outlier, run, climb or fall.": "이 웨이퍼 {count}장은 안정 상태입니다. 이상점, 런, 연속 상승·하락이 없습니다.",
   "site/src/accept_form.Say.more_is_better: With {best}, the limits would be more reliable.": "{best}장이면 관리 한계를 더 신뢰할 수 있습니다.",
+  "site/src/accept_form.Say.higher: {measure}: the middle would be {amount} nm higher.": "{measure}: 중심선이 {amount} nm 높아집니다.",
+  "site/src/accept_form.Say.lower: {measure}: the middle would be {amount} nm lower.": "{measure}: 중심선이 {amount} nm 낮아집니다.",
+  "site/src/accept_form.Say.same: {measure}: the middle would stay the same.": "{measure}: 중심선이 그대로입니다.",
   "site/src/board.Say.provisional_limits: Provisional limits, from {baseline}": "잠정 관리 한계 ({baseline}에서 산출)",
   "site/src/entry_form.Say.needs_thickness: {spot}: enter a thickness from 0.01 to 100000 nm, with up to two decimals.": "{spot}: 0.01~100000 nm 사이의 두께를 소수 둘째 자리 이내로 입력하세요.",
   "site/src/entry_form.Say.is_it_right: {spot} reads {reading} nm. Is that right?": "{spot} 값이 {reading} nm입니다. 맞습니까?",

@@ -3,8 +3,10 @@ import messages { translate }
 import widgets/dialog
 import ./chart { Chart, DateAxis }
 import ./example_note { ExampleNote }
+import ./history { ReferenceLimits }
 import ./lab
 import ./rules/entry { Entry }
+import ./rules/logbook { Reference }
 import ./rules/numbering
 import ./rules/plot { Series }
 import ./rules/review { Period }
@@ -19,6 +21,9 @@ table Say                                   | text: Literal? {
   has_pattern(warning: Text, entries: Text) | `This stretch isn''t settled. {warning}, at {entries}. Pick another, or log more wafers.`
   settled(count: Int)                       | `These {count} wafers are settled: they have no outlier, run, climb or fall.`
   more_is_better(best: Int)                 | `With {best}, the limits would be more reliable.`
+  higher(measure: Text, amount: Text)       | `{measure}: the middle would be {amount} nm higher.`
+  lower(measure: Text, amount: Text)        | `{measure}: the middle would be {amount} nm lower.`
+  same(measure: Text)                       | `{measure}: the middle would stay the same.`
 }
 
 Say is translated
@@ -55,6 +60,9 @@ pub view AcceptForm(period: Period, on.close) {
       </div>
       if @stretch.size >= 2 {
         <Preview period={period} stretch={@stretch} start={@start}/>
+      }
+      if period.reference is some(reference) {
+        <Comparison reference={reference} stretch={@stretch}/>
       }
       if @is_outdated {
         <p class="alert danger" role="alert">{words.changed_elsewhere()}</p>
@@ -100,6 +108,25 @@ view EntryPicker(label: Str, entries: List<Entry>, edit number: Int) {
       }
     </select>
   </label>
+}
+
+// New limits take in any drift since the last, so this says how much that is.
+view Comparison(reference: Reference, stretch: List<Entry>) {
+  <ReferenceLimits reference={reference}>
+    if stretch.size >= 2 {
+      trial = Standard.trial(stretch)
+      for measure in Measure.all {
+        <p class="move">{describe_move(measure, reference.standard, trial)}</p>
+      }
+    }
+  </ReferenceLimits>
+}
+
+fn describe_move(measure: Measure, from: Standard, to: Standard) -> Text {
+  name = words.measure_name(measure)
+  amount = to.limits(measure).middle - from.limits(measure).middle
+  if amount == 0 { return say(:same(name)) }
+  if amount > 0 { say(:higher(name, "{amount}")) } else { say(:lower(name, "{amount.abs()}")) }
 }
 
 view Judgment(objection: Text?, count: Int) {

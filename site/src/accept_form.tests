@@ -1,7 +1,9 @@
 import test_tabs { BrowserTab, css, open_tab }
-import ./helpers { log_cleaning, log_wafer, open_with }
+import ./helpers { begin_wafer, log_cleaning, log_wafer, open_with }
 import ./rules/logbook { Logbook }
-import ./rules/samples { accepted_log, add_daily, morning_of, settled_wafers, wafer_of }
+import ./rules/samples {
+  accepted_log, add_daily, morning_of, settled_wafers, shifted_log, wafer_of,
+}
 import ./rules/wafer { Wafer }
 
 with test_tabs
@@ -17,6 +19,7 @@ fn open_form(wafers: [Wafer]) -> BrowserTab {
 test "the limits that were shown are accepted, and later wafers don't move them" {
   tab = open_form(settled_wafers(10))
   expect tab.texts(css(".preview h3")) == ["Average 97.34 – 102.66 nm", "Spread 1.14 – 3.26 nm"]
+  expect tab.count(css(".reference")) == 0
   tab.click("Accept limits")
   for readings in ["102 103 102 101 102", "104 107 104 101 104"] { log_wafer(tab, readings) }
 
@@ -78,4 +81,47 @@ test "limits go to the baseline that was shown, even if another tab renumbers it
     "Baseline 3", "Cleaning, Mar 22, 2021 · 10 wafers", "Learned from #22–31",
     "Baseline 2", "Cleaning, Mar 11, 2021 · 10 wafers",
   ]
+}
+
+test "new limits are compared with the reference, and then take its place" {
+  tab = open_with(shifted_log(-10, -10))
+  expect tab.texts(css(".finding .heading")) == [
+    "Average: Low outlier #11–20 · Jun 12 – Jun 21 Provisional, against Baseline 1 Now",
+    "Average: Long run below #11–20 · Jun 12 – Jun 21 Provisional, against Baseline 1 Now",
+  ]
+
+  tab.click("Set limits")
+  expect tab.texts(css(".reference :is(h3, dd, p)")) == [
+    "Limits from Baseline 1",
+    "95.84 – 106.58 nm usually 101.21 nm",
+    "0.78 – 1.32 nm usually 1.05 nm",
+    "Average: the middle would be 10.00 nm lower.",
+    "Spread: the middle would stay the same.",
+  ]
+  expect tab.count(css("dialog .provisional")) == 0
+
+  tab.click("Accept limits")
+  expect tab.texts(css("text.limit"))[..2] == ["96.58", "85.84"] and tab.count(css(".finding")) == 0
+
+  log_cleaning(tab, "2026-06-22")
+  begin_wafer(tab, "2026-06-23", "102.05 101 101 101 101")
+  tab.click("Save wafer")
+  expect tab.texts(css(".finding .heading"))
+    == ["Average: High outlier #21 · Jun 23 Provisional, against Baseline 2 Now"]
+}
+
+test "limits can be learned while the machine is back to usual, and a small move is still shown" {
+  tab = open_with(shifted_log(0.05, 0))
+  expect tab.texts(css(".banner h2")) == ["Baseline 2: Back to usual"]
+  tab.click("Set limits")
+  expect tab.texts(css(".move")) == [
+    "Average: the middle would be 0.01 nm higher.",
+    "Spread: the middle would be 0.05 nm higher.",
+  ]
+
+  tab.type("Through", "11")
+  expect tab.is_visible("Limits from Baseline 1") and tab.count(css(".move")) == 0
+  tab.type("Through", "20")
+  for label in ["Accept limits", "Baselines"] { tab.click(label) }
+  expect tab.is_visible("Learned from #11–20")
 }

@@ -109,10 +109,11 @@ view BaselineItem(period: Period) {
   </li>
 }
 
-pub view ReferenceLimits(reference: Reference) {
+pub view ReferenceLimits(reference: Reference, children: view()) {
   <div class="reference">
     <h3>{say(:limits_from(words.baseline_name(reference.learned_by)))}</h3>
     <FixedLimits standard={reference.standard}/>
+    children()
   </div>
 }
 

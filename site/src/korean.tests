@@ -7,7 +7,7 @@ import ./helpers { choose, open_with }
 import ./rules/logbook { Logbook }
 import ./rules/samples {
   accepted_log, add_daily, busy_day_log, cleaned_log, day, domed, june_log, june_run_log,
-  morning_of, settled_wafers, recovered_log, wafer_m, wafer_of, wafer_t,
+  morning_of, settled_wafers, recovered_log, shifted_log, wafer_m, wafer_of, wafer_t,
 }
 import ./rules/transfer
 import ./rules/wafer { Nm, Wafer }
@@ -267,6 +267,13 @@ test "limits are kept in Korean, and then name the baseline and the wafers behin
   expect tab.texts(css("dialog .alert")) == [
     "베이스라인 2에서 유지한 관리 한계는 웨이퍼 #12–16에서 확인했으므로, 새 베이스라인은 그 웨이퍼들 이후에 시작해야 합니다.",
   ]
+}
+
+test "the Korean says which way new limits would move each middle" {
+  tab = open_in_korean(shifted_log(-9.5, -10))
+  tab.click("관리 한계 설정")
+  expect tab.texts(css(".move"))
+    == ["평균: 중심선이 9.90 nm 낮아집니다.", "범위: 중심선이 0.50 nm 높아집니다."]
 }
 
 test "future dates are pointed out in Korean, before a restore and after it" {

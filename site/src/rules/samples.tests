@@ -146,3 +146,11 @@ pub fn kept_log() -> Logbook {
   keep_reference(edit log, 1)
   log
 }
+
+// After the cleaning, #11–20 on June 12–21 are like the first ten, but moved by this much.
+pub fn shifted_log(center: Nm, edge: Nm) -> Logbook {
+  cleaned_log(List.filled_by(10, i => {
+    usual = if i % 2 == 0 { wafer_a } else { wafer_b }
+    domed(usual.center + center, usual.top + edge)
+  }))
+}

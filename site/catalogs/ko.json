@@ -71,6 +71,7 @@
   "site/src/maintenance_form.Say.already_starts: {baseline} already starts at that very place.": "바로 그 시점에 이미 {baseline}의 시작이 기록되어 있습니다.",
   "site/src/maintenance_form.Say.cuts_settled_period: {baseline} learned its limits from {numbers}, so a new one has to start after those wafers.": "{baseline}의 관리 한계는 {numbers} 구간에서 구했으므로, 새 베이스라인은 그 웨이퍼들 이후에 시작해야 합니다.",
   "site/src/maintenance_form.Say.cuts_confirmation: The limits that {baseline} kept were confirmed by {numbers}, so a new one has to start after those wafers.": "{baseline}에서 유지한 관리 한계는 웨이퍼 {numbers}에서 확인했으므로, 새 베이스라인은 그 웨이퍼들 이후에 시작해야 합니다.",
+  "site/src/maintenance_form.Say.provisional: Runs start over, and later wafers get provisional warnings against the limits from {baseline}.": "런을 처음부터 다시 세며, 이후 웨이퍼에는 {baseline}의 관리 한계를 기준으로 잠정 경고를 냅니다.",
   "site/src/movement_view.Say.edge_thinner: Against the center, the edge got {amount} nm thinner.": "중앙에 비해 가장자리가 {amount} nm 얇아졌습니다.",
   "site/src/movement_view.Say.edge_thicker: Against the center, the edge got {amount} nm thicker.": "중앙에 비해 가장자리가 {amount} nm 두꺼워졌습니다.",
   "site/src/recovery_words.Say.warned: A provisional warning names {numbers}.": "{numbers}에 잠정 경고가 있습니다.",

@@ -6,7 +6,7 @@ import widgets/dialog
 import ./example_note { ExampleNote }
 import ./lab
 import ./rules/entry { Work }
-import ./rules/logbook { Refusal }
+import ./rules/logbook { Reference, Refusal }
 import ./rules/numbering
 import ./words
 
@@ -15,6 +15,7 @@ table Say                        | text: Literal? {
   already_starts(baseline: Text) | `{baseline} already starts at that very place.`
   cuts_settled_period(baseline: Text, numbers: Text) | `{baseline} learned its limits from {numbers}, so a new one has to start after those wafers.`
   cuts_confirmation(baseline: Text, numbers: Text) | `The limits that {baseline} kept were confirmed by {numbers}, so a new one has to start after those wafers.`
+  provisional(baseline: Text)    | `Runs start over, and later wafers get provisional warnings against the limits from {baseline}.`
 }
 
 Say is translated
@@ -46,13 +47,16 @@ pub view MaintenanceForm(on.close) {
     @that_day.find_where(number => number == @chosen_after).map(i => i + 1) else @that_day.size
   }
 
+  live mark = @date.map(day => lab.log.mark_on(day, @wafers_before))
+  live reference = if @mark is some(mark) { lab.log.reference_after(@work, mark) } else { none }
+
   fn submit() {
     @problem = words.problem_with_date(@date)
     if @problem is not none { return }
-    mark = lab.log.mark_on(@date else return, @wafers_before)
+    place = copy (@mark else return)
     (done, remark, starts) = (@work, Text(unicode.trim(@note)), @starts_baseline)
     lab.change(
-      log => log.add_maintenance(mark, done, note: remark, starts_baseline: starts)
+      log => log.add_maintenance(place, done, note: remark, starts_baseline: starts)
     ) catch refusal {
       @problem = explain(refusal)
       return
@@ -85,7 +89,11 @@ pub view MaintenanceForm(on.close) {
         />
       }
       <label>{translate("Note")}<input value={edit @note}/></label>
-      <BaselineSwitch is_on={edit @starts_baseline}/>
+      <BaselineSwitch
+        is_on={edit @starts_baseline}
+        is_dated={@mark is not none}
+        reference={@reference}
+      />
       if @problem is some(problem) { <p class="alert danger" role="alert">{problem}</p> }
       <footer>
         <button type="button" on.click={on.close()}>{translate("Cancel")}</button>
@@ -107,17 +115,19 @@ view OrderPicker(numbers: List<Int>, after_entry: Int, on.pick: Int) {
   </label>
 }
 
-view BaselineSwitch(edit is_on: Bool) {
+view BaselineSwitch(edit is_on: Bool, is_dated: Bool, reference: Reference?) {
   <div>
     <label>
       <input type="checkbox" role="switch" checked={edit @is_on}/>
       {translate("Start a new baseline")}
     </label>
     <small class="muted">
-      if @is_on {
-        {translate("Runs start over, and later wafers aren't judged until you accept new limits.")}
-      } else {
+      if not @is_on {
         {translate("It's marked on the timeline, and the current limits and runs carry on.")}
+      } else if reference is some(earlier) {
+        {say(:provisional(words.baseline_name(earlier.learned_by)))}
+      } else if is_dated {
+        {translate("Runs start over, and later wafers aren't judged until you accept new limits.")}
       }
     </small>
   </div>

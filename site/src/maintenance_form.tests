@@ -1,6 +1,6 @@
 import test_tabs { css }
 import ./helpers { begin_wafer, log_cleaning, log_wafer, open_with, timeline_of }
-import ./rules/samples { accepted_log, add_daily, june_log, june_run_log, wafer_of }
+import ./rules/samples { accepted_log, add_daily, june_log, june_run_log, start, wafer_of }
 
 with test_tabs
 
@@ -136,4 +136,24 @@ test "a forgotten cleaning can go on either side of a wafer that was typed in la
   tab.click("Save")
   log_cleaning(tab, "2026-06-11")
   expect timeline_of(tab) == "1 2 3 4 5 6 7 8 9 10 11 | 13 | 12 |"
+}
+
+test "the form says which limits later wafers will be checked against, if any" {
+  against = "Runs start over, and later wafers get provisional warnings against the limits from"
+  unjudged = "Runs start over, and later wafers aren't judged until you accept new limits."
+  var log = june_run_log()
+  start(edit log, :recipe_change, 35)
+  tab = open_with(log)
+  tab.click("Log maintenance")
+  hints: List<(Str, Str, Text)> = [
+    ("Cleaning", "2026-06-14", "{against} Baseline 1."),
+    ("Part change", "2026-07-01", "{against} Baseline 2."),
+    ("Recipe change", "2026-07-01", unjudged),
+    ("Cleaning", "2026-07-06", unjudged),
+  ]
+  for (work, date, hint) in hints {
+    tab.type("What was done", work)
+    tab.type("Done on", date)
+    expect tab.texts(css("dialog small")) == [hint]
+  }
 }

@@ -217,13 +217,22 @@ pub fn Logbook.reference(self, index: Size) -> Reference? {
   }
 
   if @baselines[index].standard is not none { return none }
-  standard = try limits_in_force(@baselines[..index + 1])
-  Reference { standard, learned_by: @learner_of(standard) else panic("a baseline has them") }
+  @limits_in_force(index)
 }
 
-// The latest limits among these baselines, unless a recipe change has started one since.
-fn limits_in_force(baselines: [Baseline]) -> Standard? {
-  baselines.last_where(it => it.standard is not none or it.cause?.work == :recipe_change)?.standard
+// The reference that a baseline would have, if this work started one at the mark.
+pub fn Logbook.reference_after(self, work: Work, mark: Mark) -> Reference? {
+  if work == :recipe_change { return none }
+  @limits_in_force(@baseline_around(mark))
+}
+
+// The latest limits as of this baseline, unless a recipe change has started one since.
+fn Logbook.limits_in_force(self, index: Size) -> Reference? {
+  require index < @baselines.size
+
+  latest = @baselines[..index + 1].last_where(it => it.standard is not none or it.cause?.work == :recipe_change)
+  standard = try latest?.standard
+  Reference { standard, learned_by: @learner_of(standard) else panic("a baseline has them") }
 }
 
 // Limits name the wafers that they came from, so no two baselines can learn the same ones. Any that
@@ -514,9 +523,7 @@ fn Logbook.baseline_to_split(self, mark: Mark) -> Size {
     fail Refusal.already_starts(index)
   }
 
-  index = @baselines.find_last_where(
-    it => it.cause is not some(cause) or cause.mark.is_before(mark)
-  ) else panic("the first baseline has no start")
+  index = @baseline_around(mark)
   if @baselines[index].confirmed_by is some(numbers) {
     if numbers.any(number => @entries[number - 1].is_after(mark)) {
       fail Refusal.cuts_confirmation(index, numbers)
@@ -527,6 +534,11 @@ fn Logbook.baseline_to_split(self, mark: Mark) -> Size {
   }
 
   index
+}
+
+fn Logbook.baseline_around(self, mark: Mark) -> Size {
+  @baselines.find_last_where(it => it.cause is not some(cause) or cause.mark.is_before(mark))
+    else panic("the first baseline has no start")
 }
 
 fn Logbook.is_same_place(self, mark: Mark, other: Mark) -> Bool {

@@ -1,10 +1,12 @@
 // Compares a log with a plain list of all that happened, in order, while wafers and maintenance are
-// entered late and baselines are split and taken back.
+// entered late and baselines are split, taken back, or keep earlier limits.
 import json
+import ./entry { Work }
 import ./findings { findings_of }
 import ./logbook { Logbook, Refusal }
-import ./review { review }
-import ./samples { day, settled_wafers, wafer_of }
+import ./recovery { Verdict }
+import ./review { Period, review }
+import ./samples { day, keep_reference, settled_wafers, wafer_of }
 import ./timeline { Frame, Timeline }
 import ./transfer { from_backup, from_storage, to_backup }
 import ./wafer { Wafer }
@@ -15,7 +17,55 @@ type Kind = wafer | routine | start
 data Event { day: Int, kind: Kind, id: Int }
 
 // `learned` has each accepted baseline's wafers, by the id of its start. The first's is 0.
-data Model { events: List<Event> = [], learned: Map<Int, List<Int>> = Map() }
+// For one that kept its limits, `kept` has the start of the one that learned them, and the five.
+data Model {
+  events: List<Event> = [],
+  learned: Map<Int, List<Int>> = Map(),
+  kept: Map<Int, (Int, List<Int>)> = Map(),
+  recipe_changes: List<Int> = [],
+  outliers: List<Int> = [],
+}
+
+// Each baseline's start, and its wafers.
+fn Model.baselines(self) -> List<(Int, List<Int>)> {
+  var baselines: List<(Int, List<Int>)> = [(0, [])]
+  for event in @events {
+    if event.kind == :start { baselines.push((event.id, [])) }
+    if event.kind == :wafer { baselines[baselines.size - 1].1.push(event.id) }
+  }
+
+  baselines
+}
+
+// The start of the baseline that learned this one's own limits.
+fn Model.learner(self, start: Int) -> Int? {
+  if @learned.has(start) { start } else { @kept.get(start)?.0 }
+}
+
+// The same for its reference.
+fn Model.reference(self, index: Int) -> Int? {
+  starts = @baselines().map(it => it.0)
+  if @learner(starts[index]) is not none { return none }
+  for i in reverse 1..=index {
+    if @recipe_changes.has(starts[i]) { return none }
+    if @learner(starts[i - 1]) is some(learner) { return learner }
+  }
+
+  none
+}
+
+fn Model.latest_five(self, index: Int) -> List<Int> {
+  wafers = @baselines()[index].1
+  wafers[max(0, wafers.size - 5)..]
+}
+
+// Apart from the outliers, these steps' wafers are all close to usual.
+fn Model.verdict(self, index: Int) -> Verdict? {
+  if @reference(index) is none { return none }
+  named = @latest_five(index).filter(number => @outliers.has(number))
+  if not named.is_empty() { return :warned(named) }
+  if @latest_five(index).size < 5 { :too_few } else { :back }
+}
 
 // The place just before that day's `nth` event of this kind, or else at the day's end.
 fn Model.place(self, date: Int, kind: Kind, nth: Int) -> Int {
@@ -44,6 +94,11 @@ fn Model.refusal(self, date: Int, place: Int) -> Refusal? {
     return :already_starts(index)
   }
 
+  if @kept.get(@start_at(place)) is some((_, five))
+      and @events[place..].any(it => it.kind == :wafer and five.has(it.id)) {
+    return :cuts_confirmation(index, five)
+  }
+
   learned = try @learned.get(@start_at(place))
   is_cut = @events[place..].any(it => it.kind == :wafer and learned.has(it.id))
   if is_cut { :cuts_settled_period(index, learned) } else { none }
@@ -59,6 +114,8 @@ type Step =
   | settle(Day, Pick)
   | maintain(Day, Pick)
   | start(Day, Pick)
+  | change_recipe(Day, Pick)
+  | keep(Day, Pick)
   | take_back(Pick)
 
 type Steps = List<Step> where it.size <= 30
@@ -79,32 +136,57 @@ fn coat(edit log: Logbook, edit model: Model, date: Int, pick: Int, wafer: Wafer
 fn settle(edit log: Logbook, edit model: Model, date: Int, pick: Int) {
   var place = 0
   for wafer in settled_wafers(10) { place = coat(edit log, edit model, date, pick, wafer) }
-  if model.learned.has(model.start_at(place)) { return }
+  if model.learner(model.start_at(place)) is not none { return }
 
   settled = copy log.entries[log.entries.size - 10..]
   log.accept(model.baseline_at(place), settled)
   model.learned[model.start_at(place)] = settled.map(it => it.number)
 }
 
-fn maintain(edit log: Logbook, edit model: Model, date: Int, pick: Int, kind: Kind) {
+// Coats five usual wafers, and then tries to keep their baseline's reference.
+fn keep(edit log: Logbook, edit model: Model, date: Int, pick: Int) {
+  var place = 0
+  for _ in 0..5 {
+    place = coat(edit log, edit model, date, pick, wafer_of(100))
+  }
+
+  index = model.baseline_at(place)
+  learner = model.reference(index) else return
+  if model.verdict(index) == :back {
+    keep_reference(edit log, index)
+    model.kept[model.start_at(place)] = (learner, model.latest_five(index))
+  } else {
+    expect keep_reference(edit log, index) fails :missing
+  }
+}
+
+fn maintain(
+  edit log: Logbook,
+  edit model: Model,
+  date: Int,
+  pick: Int,
+  kind: Kind,
+  work: Work = :cleaning,
+) {
   count = pick % (1 + model.events.count(it => it.day == date and it.kind == :wafer))
   place = model.place(date, :wafer, count)
   expected = if kind == :start { model.refusal(date, place) } else { none }
   mark = log.mark_on(day(date), count)
-  log.add_maintenance(mark, :cleaning, starts_baseline: kind == :start) catch refusal {
+  log.add_maintenance(mark, work, starts_baseline: kind == :start) catch refusal {
     expect expected == refusal
     return
   }
 
   expect expected is none
   model.events.insert(place, Event { day: date, kind, id: log.last_maintenance_id })
+  if work == :recipe_change { model.recipe_changes.push(log.last_maintenance_id) }
 }
 
 fn take_back(edit log: Logbook, edit model: Model, pick: Int) {
   all = log.maintenance()
   if all.is_empty() { return }
   done = all[pick % all.size]
-  if model.learned.has(done.id) {
+  if model.learner(done.id) is not none {
     expect log.remove_maintenance(done) fails :baseline_is_needed
   } else {
     log.remove_maintenance(done)
@@ -120,28 +202,41 @@ fn expect_same(log: Logbook, model: Model) {
   drawn.sort_with((a, b) => a.0 < b.0)
   expect drawn.map(it => (it.1, it.2)) == model.events.map(it => (it.kind == :wafer, it.id))
 
-  var baselines: List<(Int, List<Int>)> = [(0, [])]
-  for event in model.events {
-    if event.kind == :start { baselines.push((event.id, [])) }
-    if event.kind == :wafer { baselines[baselines.size - 1].1.push(event.id) }
-  }
-
+  baselines = model.baselines()
   expect periods.map(it => (it.baseline.cause?.id else 0, it.entries.map(entry => entry.number)))
     == baselines
   expect periods.map(it => it.baseline.standard?.learned_from)
-    == baselines.map(it => model.learned.get(it.0).map(numbers => copy numbers))
+    == baselines.map(it => model.learned.get(try model.learner(it.0)).map(numbers => copy numbers))
+  for period in periods { expect_same_watch(period, log, model) }
 
   charted = baselines.flat_map(it => it.1)
   ends = findings_of(periods).map(it => charted.find(it.last().number) else -1)
   expect ends == ends.sorted().reversed()
 }
 
+fn expect_same_watch(period: Period, log: Logbook, model: Model) {
+  (start, wafers) = model.baselines()[period.index]
+  expect period.baseline.confirmed_by == model.kept.get(start).map(it => copy it.1)
+  expect period.reference.map(it => log.baselines[it.learned_by].cause?.id else 0)
+    == model.reference(period.index)
+  expect period.recovery()?.verdict == model.verdict(period.index)
+
+  learner = model.learner(start) else model.reference(period.index)
+  expect period.standard()
+    == log.baselines.first_where(it => learner == (it.cause?.id else 0))?.standard
+  flagged = period.warnings.filter(it => it.pattern.is_outlier()).flat_map(it => it.numbers())
+  expect flagged.sorted()
+    == wafers.filter(number => learner is not none and model.outliers.has(number)).sorted()
+}
+
 fn play(steps: [Step]) {
   var log = Logbook(), model = Model {}
   for step in steps {
     match step {
-      :coat(date, pick, is_high) =>
+      :coat(date, pick, is_high) => {
         coat(edit log, edit model, date, pick, wafer_of(if is_high { 110 } else { 90 }))
+        model.outliers.push(log.entries.size)
+      }
       :import_row(date) => {
         id = log.add_entry(day(date), wafer_of(100))
         place = model.events.count(it => it.day <= date)
@@ -150,6 +245,9 @@ fn play(steps: [Step]) {
       :settle(date, pick) => settle(edit log, edit model, date, pick)
       :maintain(date, pick) => maintain(edit log, edit model, date, pick, :routine)
       :start(date, pick) => maintain(edit log, edit model, date, pick, :start)
+      :change_recipe(date, pick) =>
+        maintain(edit log, edit model, date, pick, :start, work: :recipe_change)
+      :keep(date, pick) => keep(edit log, edit model, date, pick)
       :take_back(pick) => take_back(edit log, edit model, pick)
     }
 
@@ -162,6 +260,15 @@ fn play(steps: [Step]) {
 
 test "wafers and work stay where they were put, and limits stay with their wafers" (steps: Steps) {
   play(steps)
+}
+
+// Few histories would get this far by chance.
+test "references and verdicts follow whatever happens around a baseline that kept its limits" (
+  steps: Steps,
+) {
+  var all: List<Step> = [:settle(1, 0), :start(1, 10), :coat(1, 1, false), :keep(1, 1)]
+  all.extend(steps)
+  play(all)
 }
 
 test "there's always room for a cleaning before a late wafer, and for a wafer before that" {

@@ -65,11 +65,9 @@ pub view Status() {
       >
         <Learning period={@period}/>
       </Banner>
-      :recovering(recovery, reference, current) => <Recovering
-        recovery={recovery}
-        reference={reference}
-        current={current}
-      />
+      :recovering(reference, current) => if @period.recovery() is some(recovery) {
+        <Recovering recovery={recovery} reference={reference} current={current}/>
+      }
       :warned(finding, count) => <Banner
         tone={:bad}
         icon={icons.triangle_alert}

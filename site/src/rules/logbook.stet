@@ -230,8 +230,10 @@ pub fn Logbook.reference_after(self, work: Work, mark: Mark) -> Reference? {
 fn Logbook.limits_in_force(self, index: Size) -> Reference? {
   require index < @baselines.size
 
-  latest = @baselines[..index + 1].last_where(it => it.standard is not none or it.cause?.work == :recipe_change)
-  standard = try latest?.standard
+  latest = try @baselines[..index + 1].find_last_where(
+    it => it.standard is not none or it.cause?.work == :recipe_change
+  )
+  standard = try @baselines[latest].standard
   Reference { standard, learned_by: @learner_of(standard) else panic("a baseline has them") }
 }
 
@@ -241,6 +243,14 @@ pub fn Logbook.learner_of(self, standard: Standard) -> Size? {
   claim (result is none) == @baselines.all(baseline => baseline.standard != standard)
   claim every index, baseline in @baselines {
     (result == index) == (baseline.standard == standard and baseline.confirmed_by is none)
+  }
+
+  // A wafer is in only one baseline, so the first that they came from tells which learned them.
+  prove every index, baseline in @baselines {
+    if baseline.standard == standard and baseline.confirmed_by is none {
+      1 <= standard.learned_from[0] <= @entries.size
+        and belongs_to(@entries[standard.learned_from[0] - 1], @baselines, index)
+    }
   }
 
   @baselines.find_where(baseline => baseline.standard == standard)
@@ -661,10 +671,22 @@ pub fn Logbook.keep(edit self, cause: Maintenance, standard: Standard, wafers: [
   }
 
   index = @baselines.find_where(baseline => baseline.cause == cause) else fail Refusal.missing
+  prove every i, baseline in @baselines { (baseline.cause == cause) == (i == index) }
   if @reference(index)?.standard != standard { fail Refusal.missing }
   recovery = Recovery.judge(@entries_of(index), standard)
   if recovery.verdict != :back or recovery.wafers != wafers { fail Refusal.missing }
-  @baselines[index] = Baseline { cause, standard, confirmed_by: recovery.numbers() }
+  numbers = recovery.numbers()
+  prove are_oldest_first(wafers)
+  prove every entry in wafers {
+    @entries.get(entry.number - 1) == entry and is_in_baseline(entry, @baselines, index)
+  }
+
+  prove every later in 0..wafers.size {
+    every earlier in 0..later { wafers[earlier].number != wafers[later].number }
+  }
+
+  prove numbers.size == 5 and are_distinct(numbers)
+  @baselines[index] = Baseline { cause, standard, confirmed_by: numbers }
 }
 
 // The claims on every method don't stop a caller from assigning a whole new log. So the page makes

@@ -4,7 +4,6 @@ import ./entry { Entry, Maintenance, are_oldest_first }
 import ./findings { Finding, findings_of }
 import ./logbook { Logbook, Reference }
 import ./patterns { Pattern, shows }
-import ./recovery { Recovery }
 import ./review { Period, review }
 import ./standard { Standard, Warning, is_true_of, misses_none, values_of }
 import ./wafer { Measure }
@@ -13,7 +12,7 @@ pub type Outlook =
   | future_baseline(cause: Maintenance)
   | future_wafer(Entry)
   | learning
-  | recovering(Recovery, Reference, current: List<Finding>)
+  | recovering(Reference, current: List<Finding>)
   | warned(newest: Finding, count: Int)
   | ordinary_scatter(latest: Entry)
   | all_struck_out
@@ -26,14 +25,11 @@ spec fn reaches_future(period: Period, today: Date) -> Bool {
 // `last` is the log's last period, and `findings` are the whole log's.
 pub fn outlook_of(last: Period, findings: [Finding], today: Date) -> Outlook {
   claim (result is :future_baseline(_) | :future_wafer(_)) == reaches_future(last, today)
-  claim (result is :learning)
-    == (last.standard() is none and not reaches_future(last, today))
-  claim (result is :recovering(_, _, _))
+  claim (result is :learning) == (last.standard() is none and not reaches_future(last, today))
+  claim (result is :recovering(_, _))
     == (last.reference is not none and not reaches_future(last, today))
-  claim if result is :recovering(recovery, reference, current) {
-    last.recovery() == recovery
-      and last.reference == reference
-      and current == findings.filter(it => it.is_current)
+  claim if result is :recovering(reference, current) {
+    last.reference == reference and current == findings.filter(it => it.is_current)
   }
 
   claim if result is :warned(newest, count) {
@@ -48,8 +44,8 @@ pub fn outlook_of(last: Period, findings: [Finding], today: Date) -> Outlook {
   }
 
   if last.entries.last() is some(latest) and latest.date > today { return :future_wafer(latest) }
-  if last.reference is some(reference) and last.recovery() is some(recovery) {
-    return :recovering(recovery, reference, findings.filter(it => it.is_current))
+  if last.reference is some(reference) {
+    return :recovering(reference, findings.filter(it => it.is_current))
   }
 
   if last.baseline.standard is none { return :learning }
@@ -69,7 +65,7 @@ pub proof fn judges_only_the_past(
 ) {
   require periods == review(log)
   require outlook == outlook_of(periods[periods.size - 1], findings_of(periods), today)
-  claim if outlook is :learning | :recovering(_, _, _) | :warned(_, _) | :ordinary_scatter(_) {
+  claim if outlook is :learning | :recovering(_, _) | :warned(_, _) | :ordinary_scatter(_) {
     log.entries.all(entry => entry.struck_because is not none or entry.date <= today)
       and every baseline in log.baselines {
         if baseline.cause is some(cause) { cause.mark.date <= today }

@@ -3,7 +3,7 @@ import ./entry { Entry, are_oldest_first }
 import ./limits { mean }
 import ./movement { Movement, Tolerance }
 import ./patterns { Pattern, shows }
-import ./standard { Standard, values_of }
+import ./standard { Standard, Warning, is_true_of, misses_none, values_of }
 import ./wafer { Measure, Nm }
 
 pub const wafers_to_judge = 5
@@ -72,8 +72,7 @@ pub fn Recovery.judge(entries: [Entry], standard: Standard) -> Recovery {
   }
 
   wafers = entries[max(0, entries.size - wafers_to_judge)..]
-  warnings = standard.warnings(entries)
-  named = wafers.filter(entry => warnings.any(warning => warning.entries.has(entry)))
+  named = named_among_latest(entries, standard)
   verdict: Verdict = if not named.is_empty() {
     :warned(named.map(entry => entry.number))
   } else if wafers.size < wafers_to_judge {
@@ -85,8 +84,54 @@ pub fn Recovery.judge(entries: [Entry], standard: Standard) -> Recovery {
   Recovery { wafers, verdict }
 }
 
+// Those of the latest five that a warning names.
+fn named_among_latest(entries: [Entry], standard: Standard) -> List<Entry> {
+  claim if are_oldest_first(entries) {
+    result.is_empty() == not has_late_pattern(entries, standard)
+  }
+
+  warnings = standard.warnings(entries)
+  named = entries[max(0, entries.size - wafers_to_judge)..].filter(
+    entry => warnings.any(warning => warning.entries.has(entry))
+  )
+  proof if are_oldest_first(entries) {
+    if named.first() is some(entry) {
+      if warnings.first_where(it => it.entries.has(entry)) is some(warning) {
+        named_is_late(warning, entry, standard, entries)
+      }
+    } else {
+      unnamed_is_not_late(warnings, standard, entries)
+    }
+  }
+
+  named
+}
+
+proof fn named_is_late(warning: Warning, entry: Entry, standard: Standard, entries: [Entry]) {
+  require are_oldest_first(entries) and is_true_of(warning, standard, entries)
+  require warning.entries.has(entry) and latest_five(entries).has(entry)
+  claim has_late_pattern(entries, standard)
+}
+
+proof fn unnamed_is_not_late(warnings: [Warning], standard: Standard, entries: [Entry]) {
+  require every measure: Measure {
+    every pattern: Pattern { misses_none(warnings, measure, pattern, standard, entries) }
+  }
+
+  require every i in max(0, entries.size - 5)..entries.size {
+    not warnings.any(it => it.entries.has(entries[i]))
+  }
+
+  claim not has_late_pattern(entries, standard)
+}
+
 fn judge_means(wafers: [Entry], standard: Standard) -> Verdict {
   require wafers.size == wafers_to_judge
+  spec is_far = any measure: Measure { is_over_three(wafers, measure, standard) }
+  spec is_doubtful = any measure: Measure { is_over_two(wafers, measure, standard) }
+  claim (result is :far_off(_)) == is_far
+  claim (result is :in_doubt(_)) == (is_doubtful and not is_far)
+  claim (result is :back) == not (is_doubtful or is_far)
 
   var far = List<Offset>(), doubtful = List<Offset>()
   for measure in Measure.all {

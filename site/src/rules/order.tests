@@ -172,6 +172,7 @@ fn maintain(
   place = model.place(date, :wafer, count)
   expected = if kind == :start { model.refusal(date, place) } else { none }
   mark = log.mark_on(day(date), count)
+  foretold = log.reference_after(work, mark)
   log.add_maintenance(mark, work, starts_baseline: kind == :start) catch refusal {
     expect expected == refusal
     return
@@ -179,6 +180,10 @@ fn maintain(
 
   expect expected is none
   model.events.insert(place, Event { day: date, kind, id: log.last_maintenance_id })
+  if kind == :start {
+    expect log.reference(model.baseline_at(place) + 1) == foretold
+  }
+
   if work == :recipe_change { model.recipe_changes.push(log.last_maintenance_id) }
 }
 

@@ -84,6 +84,28 @@ pub fn Recovery.judge(entries: [Entry], standard: Standard) -> Recovery {
   Recovery { wafers, verdict }
 }
 
+// Nobody is told that the machine is back, or is let keep its limits, while one of the five is
+// outside them.
+pub proof fn back_is_inside_limits(entries: [Entry], standard: Standard) {
+  require is_back(entries, standard)
+  claim latest_five(entries).size == 5
+  claim every measure: Measure {
+    (limits, values) = (standard.limits(measure), values_of(entries, measure))
+    every i in entries.size - 5..entries.size {
+      limits.middle - limits.reach <= values[i] <= limits.middle + limits.reach
+    }
+  }
+
+  // A wafer that's beyond a limit would be a pattern by itself.
+  prove every measure: Measure {
+    (limits, values) = (standard.limits(measure), values_of(entries, measure))
+    every i in entries.size - 5..entries.size {
+      not shows(:above_limit, limits, values, i, i + 1)
+        and not shows(:below_limit, limits, values, i, i + 1)
+    }
+  }
+}
+
 // Those of the latest five that a warning names.
 fn named_among_latest(entries: [Entry], standard: Standard) -> List<Entry> {
   claim if are_oldest_first(entries) {

@@ -55,4 +55,4 @@ dialog.roomy { width: min(44rem, 100vw - 1.5rem); max-width: none; }
 }
 
 .badges { display: inline-flex; flex-wrap: wrap; gap: 0.25rem; margin-inline-end: 0.25rem; }
-.badges .badge { white-space: normal; }
+.badges .badge { max-width: 13rem; white-space: normal; }

@@ -74,7 +74,7 @@
   "site/src/maintenance_form.Say.provisional: Runs start over, and later wafers get provisional warnings against the limits from {baseline}.": "런을 처음부터 다시 세며, 이후 웨이퍼에는 {baseline}의 관리 한계를 기준으로 잠정 경고를 냅니다.",
   "site/src/movement_view.Say.edge_thinner: Against the center, the edge got {amount} nm thinner.": "중앙에 비해 가장자리가 {amount} nm 얇아졌습니다.",
   "site/src/movement_view.Say.edge_thicker: Against the center, the edge got {amount} nm thicker.": "중앙에 비해 가장자리가 {amount} nm 두꺼워졌습니다.",
-  "site/src/recovery_words.Say.warned: A provisional warning names {numbers}.": "{numbers}에 잠정 경고가 있습니다.",
+  "site/src/recovery_words.Say.warned: {numbers} {count, plural, one {has} other {have}} a provisional warning.": "웨이퍼 {count}장({numbers})에 잠정 경고가 있습니다.",
   "site/src/recovery_words.Say.too_few: So far there {count, plural, =0 {are no wafers} one {is # wafer} other {are # wafers}}, and it takes {needed} to tell.": "지금까지 웨이퍼는 {count}장이며, 판정에는 {needed}장이 필요합니다.",
   "site/src/recovery_words.Say.above: {measure} is {amount} nm above usual, which is over {errors} standard errors ({bound} nm).": "{measure} 값이 평소보다 {amount} nm 높아, 표준오차의 {errors}배({bound} nm)를 넘습니다.",
   "site/src/recovery_words.Say.below: {measure} is {amount} nm below usual, which is over {errors} standard errors ({bound} nm).": "{measure} 값이 평소보다 {amount} nm 낮아, 표준오차의 {errors}배({bound} nm)를 넘습니다.",

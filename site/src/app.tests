@@ -1,7 +1,7 @@
 import test_tabs { css, open_tab }
 import ./helpers { log_wafer, open_with }
 import ./rules/logbook { Logbook }
-import ./rules/samples { add_daily, morning_of, settled_wafers, wafer_of }
+import ./rules/samples { add_daily, morning_of, settled_wafers, shifted_log, wafer_of }
 
 with test_tabs
 
@@ -29,6 +29,19 @@ test "the page fits a phone" {
   tab.click("Log a wafer")
   expect not tab.overflows_horizontally(css("html"))
     and not tab.overflows_horizontally(css("dialog"))
+}
+
+test "provisional badges fit the table, and a verdict fits a phone" {
+  tab = open_with(shifted_log(-10, -10))
+  badge = tab.bounding_boxes(css("tbody .badge"))[1]
+  panel = tab.bounding_box(css("main > .panel"))
+  expect badge.x + badge.width < panel.x + panel.width
+
+  tab.resize(360, 740)
+  for label in ["Baselines", "Wafers"] {
+    tab.click(label)
+    expect not tab.overflows_horizontally(css("html"))
+  }
 }
 
 test "a link leads to the Korean page" {

@@ -217,7 +217,7 @@ test "a Korean morning goes from accepting limits, through a warning, to a new b
 
 test "each verdict on coming back is given in Korean" {
   verdicts: List<(Wafer, Str, Str)> = [
-    (wafer_t, "복귀하지 않음", "#11–15에 잠정 경고가 있습니다."),
+    (wafer_t, "복귀하지 않음", "웨이퍼 5장(#11–15)에 잠정 경고가 있습니다."),
     (
       domed(101.89, 101),
       "복귀하지 않음",

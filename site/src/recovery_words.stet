@@ -7,7 +7,7 @@ import ./rules/recovery { Offset, Recovery, Verdict, wafers_to_judge }
 import ./words
 
 table Say                                  | text: Literal? {
-  warned(numbers: Text)                    | `A provisional warning names {numbers}.`
+  warned(numbers: Text, count: Int)        | `{numbers} {count, plural, one {has} other {have}} a provisional warning.`
   too_few(count: Int, needed: Int)         | `So far there {count, plural, =0 {are no wafers} one {is # wafer} other {are # wafers}}, and it takes {needed} to tell.`
   above(measure: Text, amount: Text, errors: Int, bound: Text) | `{measure} is {amount} nm above usual, which is over {errors} standard errors ({bound} nm).`
   below(measure: Text, amount: Text, errors: Int, bound: Text) | `{measure} is {amount} nm below usual, which is over {errors} standard errors ({bound} nm).`
@@ -38,7 +38,7 @@ pub fn explain(recovery: Recovery, reference: Reference) -> Text {
 
 fn reason(recovery: Recovery, reference: Reference) -> Text {
   match recovery.verdict {
-    :warned(numbers) => say(:warned(numbering.shorten(numbers)))
+    :warned(numbers) => say(:warned(numbering.shorten(numbers), numbers.size))
     :too_few => say(:too_few(recovery.wafers.size, wafers_to_judge))
     :far_off(offsets) => offsets
       .map(offset => {

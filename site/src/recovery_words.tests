@@ -24,7 +24,7 @@ test "a thin wafer after maintenance is flagged at once, and the machine isn't b
   tab.click("Save wafer")
   expect banner(tab) == [
     "Baseline 2: Not back",
-    "A provisional warning names #11. Judged on #11, against the limits from Baseline 1.",
+    "#11 has a provisional warning. Judged on #11, against the limits from Baseline 1.",
     "A warning on the latest wafer (#11 · Jun 12). Average: Low outlier (Provisional, against Baseline 1). Both the center and the edge got thinner.",
   ]
 }
@@ -85,7 +85,10 @@ test "a machine that was back isn't, once its own wafers make a long run" {
 
   begin_wafer(tab, "2026-06-23", "103.05 102 102 102 102")
   tab.click("Save wafer")
-  expect banner(tab)[0] == "Baseline 2: Not back"
+  expect banner(tab)[..2] == [
+    "Baseline 2: Not back",
+    "#18–22 have a provisional warning. Judged on #18–22, against the limits from Baseline 1.",
+  ]
   expect tab.texts(css(".finding .heading"))
     == ["Average: Long run above #15–22 · Jun 16 – Jun 23 Provisional, against Baseline 1 Now"]
 }

@@ -127,21 +127,33 @@ has no vars or views. The proofs stop at the values that they hand to the views.
 
 - No method of the log, and nothing that the page passes to `lab.change`, alters or removes an
   accepted baseline. It may be renumbered, but keeps its start, its limits and the wafers that they
-  came from.
+  came from or were confirmed by.
 - Erasing the log, or restoring a backup over it, does replace them. Only the function that asks
   "Erase" or "Replace" can do that, and only after a yes to a destructive question (app.stet).
 - Just `lab.change_own_log`, `lab.replace_own_log` and `first_visit.leave_example` can write to the
   browser. Showing the example, simulating a wafer and going back can't reach the first two. What
   those three write is only tested, as is that a form in the example saves nothing.
-- Limits are accepted exactly when the baseline has none yet, and the chosen wafers are settled and
+- New limits are accepted exactly when the baseline has none yet, and the chosen wafers are settled and
   are an unbroken stretch of its own. They follow the formula above, to the nearest 0.01 nm.
   That's a fact about the moment of accepting, since wafers can be corrected later.
+- Earlier limits are kept exactly when they're the baseline's reference, its verdict is "Back to
+  usual", and both they and the five wafers are the ones that were shown. Nothing else changes. From
+  then on they're exactly the ones that an earlier baseline learned, and the five stay its own.
+
+**A baseline without limits is checked against the right ones** (logbook.stet, recovery.stet).
+
+- It has a reference exactly when the rule above gives it one, and those are the limits. The
+  baseline that's found for them is the only one that learned them.
+- The verdict is on its latest five wafers that count, and is the first row of the table that
+  applies. The claims take two and three standard errors from the code, so working those out is only
+  tested. Whatever they are, it's never "Back to usual" while one of the five is outside the limits.
 
 **Every warning identifies the exact entries that triggered it** (review.stet, findings.stet,
 numbering.stet, plot.stet).
 
 - They're an unbroken stretch of their baseline's wafers, none is struck out, and they do show the
-  named pattern against that baseline's limits, which are also the ones given to explain it.
+  named pattern against that baseline's limits, or else its reference. Those are also the ones given
+  to explain it. It's provisional, and so are its badges, exactly when they're a reference.
 - Every stretch that shows a pattern is named in full, and no wafer is named twice for one pattern
   on one chart. So no warning is repeated, or is for just a part of a longer run.
 - The short form, such as "#3–5, #7", stands for exactly those numbers, in their order. A wafer gets
@@ -149,8 +161,9 @@ numbering.stet, plot.stet).
 
 **A run is never counted across the start of a new baseline** (review.stet, logbook.stet).
 
-- No baseline starts between any two entries of a warning, and each wafer is in exactly one baseline.
-  The claims compare dates and turns themselves, and don't ask the code which side a wafer is on.
+- No baseline starts between any two entries of a warning or of a verdict, and each wafer is in
+  exactly one baseline. The claims compare dates and turns themselves, and don't ask the code which
+  side a wafer is on.
 - A new baseline starts at exactly the mark that it was given, and leaves the others as they were.
   It's refused for just the two reasons above, and the one that's given is true.
 
@@ -163,9 +176,11 @@ numbering.stet, plot.stet).
 - Where no wafer has been put before a start, as in any older log, the order is by date and number.
 
 **The banner** (outlook.stet) chooses "Only ordinary scatter" exactly when the last baseline has
-limits, its latest wafer is inside them on both charts and ends no pattern, and neither is dated in
-the future. It judges the machine only if no baseline, and no wafer that counts, is dated after the
-day that it's given. A warning is current exactly when it names the last baseline's latest wafer.
+accepted limits, its latest wafer is inside them on both charts and ends no pattern, and neither is
+dated in the future. It judges the machine only if no baseline, and no wafer that counts, is dated
+after the day that it's given. Future dates aside, it chooses a verdict exactly when the last baseline
+has a reference, and says that nothing is flagged exactly when it has neither that nor limits. A
+warning is current exactly when it names the last baseline's latest wafer.
 
 **Changes to the log** (logbook.stet) do only what they say. A correction, a strike and taking back
 maintenance each change the one thing that was named, succeed whenever they're allowed, and change
@@ -189,8 +204,12 @@ leaves a possible log, such as another wafer's reading or a part that's cleanly 
 
 - Whether the center or the edge moved, or one against the other. On simulated machines, a part or a
   shape that held is blamed in at most 13% of cases.
+- A verdict's standard errors, which are compared with exact arithmetic, and the figures and flagged
+  wafers that it gives as its reason.
+- How far new limits would move each middle, and which limits the maintenance form says will apply.
 - The order of the warnings, and where wafers and maintenance are drawn. These, and that a backup
-  reads back whole, are tried on generated histories, which order.tests compares with a plain list.
+  reads back whole, with any kept limits, are tried on generated histories, which order.tests
+  compares with a plain list.
 - That a backup from the first release opens with the same order, limits and warnings.
 - That the forms pass on what was entered, such as a wafer's side or "Before the first wafer".
 - All that the page draws and says, dates, saving, two tabs at once, damaged backups and CSV. Which
@@ -203,6 +222,7 @@ leaves a possible log, such as another wafer's reading or a part that's cleanly 
 The page uses the starter's look, data_table, dialog, toasts, tabs, menus, tooltips, combobox,
 uploads and icons. There's no part for charts. These were left out:
 
+- data_table for the five wafers in the question about keeping limits, which are a short, fixed list.
 - range_slider, because a settled period's ends are particular wafers, picked by number and date.
 - zoomable, because it would magnify the charts' text and wouldn't refit their axes.
 - panes, because the charts and the warnings have to stack on a phone.

@@ -20,13 +20,16 @@ It's written in Stet, whose pages are experimental, and has been tried only in C
 - **An accepted baseline's start never moves,** even if its date is wrong. Nor can a baseline start
   ahead of wafers that the one it would split learned from, or was confirmed by. Work there can be
   marked on the timeline, but runs are counted across it.
-- **A spreadsheet has no sides.** An imported row goes after its day's work, and an export doesn't say
-  which side a wafer was on. Only a backup keeps that.
+- **A wafer that set or confirmed a baseline's limits can't leave that baseline,** even if its date is
+  wrong. Strike it out and log it again.
+- **A spreadsheet has no sides.** An imported row goes after its day's work. An export is in order of
+  number, and doesn't say which side a wafer was on, where it was in its day, or what dates it had
+  before. Only a backup keeps those.
 - **The log lives in one browser.** Clearing it loses all that isn't in a backup. If two tabs save
   within a few milliseconds, one change may be lost. A change that couldn't be saved is lost if
   another tab then saves. Escape or a reload drops a half-filled form.
-- **An earlier release can't read a log that has kept limits, or a wafer put before a baseline's
-  start.** It says so, and keeps the text. Reload any tab that's been open since then.
+- **An earlier release can't read a log that has a corrected date, kept limits, or a wafer put before a
+  baseline's start.** It says so, and keeps the text. Reload any tab that's been open since then.
 - **No native speaker has read the Korean,** and it hasn't been seen in a Korean font.
 
 ## Using it
@@ -35,7 +38,8 @@ A first visit shows an example that you can play with. **Start your own log** le
 
 1. **Log a wafer** each morning, by typing or pasting its five thicknesses in nm.
 2. After ten wafers (twenty are better), **Set limits**: pick a settled period, and accept its limits.
-3. Open a **warning** to find its wafers on the charts. Click a wafer to correct it or strike it out.
+3. Open a **warning** to find its wafers on the charts. Click a wafer to correct its readings or its
+   date, or to strike it out.
 4. **Log maintenance** to mark it on the timeline and, if you choose, start a new baseline.
 5. The page then says whether the machine came back. If it's back to usual, **Keep earlier limits**.
    Or **Set limits** afresh, after ten wafers.
@@ -59,7 +63,8 @@ The brief leaves these choices open.
 | The edge moved against the center | Only for a warning on the spread: the edge's shift less the center's is over two standard errors, worked out in the same way from the spread's limits. It replaces "Neither…", and follows any other verdict. The banner gives the verdict of the one warning that it names |
 
 - Figures are rounded to 0.01 nm before they're judged, so what you see is what was judged.
-- Wafers are in order of date, and then of entry. Days with no wafer don't break a run.
+- Wafers are in order of date, and then of when they were given that date. Days with no wafer don't
+  break a run.
 - If a baseline starts on a new wafer's date, the form asks which side of that work it was coated on.
   It goes last among that day's wafers in that baseline, ahead of any other work at the same place
   as the next start. It keeps that place even if the work is taken back. An imported row always goes
@@ -69,11 +74,20 @@ The brief leaves these choices open.
   wafer between them, not even a struck one, or if a wafer that the split one learned from, or
   that confirmed its kept limits, comes after it, even one that's struck out.
 - Any baseline can be taken back until its limits are accepted. Its wafers rejoin the one before.
-- A correction keeps the earlier readings. A wafer that's struck out stays in the log, and neither
-  counts toward a run nor breaks it. For a wrong date or side, strike it out and log it again.
-- An import leaves out wafers whose date and readings are already in the log. Of a file's rows with
-  the same date and readings, it takes the first that isn't struck out, or else the first. Its
-  question counts the others as repeats, whether or not the log has that wafer.
+- A correction keeps the earlier readings and dates, and is saved whole or not at all. A wafer that's
+  struck out stays in the log, neither counts toward a run nor breaks it, and has to be put back
+  before it's corrected.
+- A wafer whose date is corrected keeps its number, and goes where a new wafer of that date would.
+  Nothing else moves, even work that was logged as after it. Only a changed date is checked, or asks
+  for a side. So for a wrong side on the right day, strike the wafer out and log it again.
+- A wafer that a baseline learned from, or that confirmed its kept limits, can move within that
+  baseline, and the limits stay as they are. A date or side that would take it out is refused.
+- When a wafer moves away, the work on each side of it is then at one place, in the same order. If
+  that leaves two starts together, both stay, and a wafer can still be put between them.
+- An import leaves out a row that has any of one wafer's dates with any of its readings, whether
+  they're its latest or earlier ones. Of a file's rows with the same date and readings, it takes the
+  first that isn't struck out, or else the first. Its question counts the others as repeats, whether
+  or not the log has that wafer.
 - The forms and CSV refuse a date before 2000. A log that already has one, or has a wafer twice,
   opens as it is.
 - A backup is refused whole if it's cut short, has a name that the page doesn't know, or breaks the

@@ -16,17 +16,26 @@ pub data Entry {
   earlier_readings: List<Wafer> = [],
   struck_because: Text? = none,
   late_turn: LateTurn? = none,
+  // It's none and not empty at first, so that earlier releases can read the log until then.
+  earlier_dates: List<Date>? = none,
 } where late_turn is not some(turn) or turn[turn.size - 1] == number
 
-// A place on the timeline. It's on `date`, after any of that day's entries whose number is up to
-// `after_entry`, so a cleaning can come between the morning's wafer and the evening's. If it has a
-// `late_turn`, it's just before the entry that has the same.
+// Every date that it has had, in the order that they were given.
+pub fn Entry.dates(self) -> List<Date> { (@earlier_dates else []) + [@date] }
+
+// A place on the timeline. It's on `date`, after any of that day's entries whose turn begins with
+// `after_entry` or less, so a cleaning can come between the morning's wafer and the evening's. If
+// it has a `late_turn`, it's just before the entry that has the same, or where that one used to be.
 pub data Mark { date: Date, after_entry: Int, late_turn: LateTurn? = none }
 
 // A day's turns sort like a book's section numbers, so there's room anywhere, and nothing ever has
 // to move. Wafer #11's is [11], and a cleaning after it has [11, ∞]. If #21 is typed in later but
 // came before that cleaning, its turn is [11, 21]. Work just before #21 shares that turn, and
 // if #22 came before that work, it has [11, 20, 22].
+//
+// A wafer that's moved to another day needs a turn as late as a new wafer's. So turns really go by
+// a serial, which counts both new wafers and moves, and is followed by the wafer's number once the
+// two differ. If #11 is moved in a log of 22 wafers, it has [23, 11], and then #23 has [24, 23].
 pub type LateTurn = List<Int> where it.size >= 2 and it[it.size - 1] >= 1
 
 pub type Work = cleaning | part_change | recipe_change | other
@@ -125,48 +134,50 @@ spec fn have_own_numbers(entries: [Entry]) -> Bool {
   }
 }
 
-// Its turn has only numbers that are lower than this one.
-pub spec fn predates(entry: Entry, number: Int) -> Bool {
-  entry.number < number and rank(entry).all(it => it < number)
+// Its turn has only numbers that are lower than this serial.
+pub spec fn predates(entry: Entry, serial: Int) -> Bool {
+  entry.number < serial and rank(entry).all(it => it < serial)
 }
 
-pub spec fn mark_predates(mark: Mark, number: Int) -> Bool {
-  mark.after_entry < number and (mark.late_turn else []).all(it => it < number)
+pub spec fn mark_predates(mark: Mark, serial: Int) -> Bool {
+  mark.after_entry < serial and (mark.late_turn else []).all(it => it < serial)
 }
 
-// The turn for a new wafer that came just before this mark.
-pub fn Mark.turn_ahead(self, number: Int) -> LateTurn {
+// The turn for a wafer that's put just ahead of `next`, or else last on its day.
+pub fn late_turn_for(number: Int, serial: Int, next: Mark? = none) -> LateTurn? {
   require number >= 1
 
-  turn = @late_turn else return [@after_entry, number]
-  turn[..turn.size - 1] + [turn[turn.size - 1] - 1, number]
+  own: List<Int> = if serial == number { [number] } else { [serial, number] }
+  mark = next else return LateTurn.of(own)
+  turn = mark.late_turn else return [mark.after_entry] + own
+  turn[..turn.size - 1] + [turn[turn.size - 1] - 1] + own
 }
 
-// A new entry with no late turn comes after all that its day already has.
-pub proof fn goes_last(added: Entry) {
-  require added.late_turn is none
+// An entry that's put last comes after all that its day already has.
+pub proof fn goes_last(added: Entry, serial: Int) {
+  require added.number >= 1 and added.late_turn == late_turn_for(added.number, serial)
   claim every entry: Entry {
-    if entry.date == added.date and predates(entry, added.number) { comes_before(entry, added) }
+    if entry.date == added.date and predates(entry, serial) { comes_before(entry, added) }
   }
 
   claim every mark: Mark {
-    if mark.date == added.date and mark_predates(mark, added.number) { is_past(added, mark) }
+    if mark.date == added.date and mark_predates(mark, serial) { is_past(added, mark) }
   }
 }
 
 // One that's put ahead of a mark comes before it, and after all else that does.
-pub proof fn goes_just_ahead(added: Entry, next: Mark) {
-  require 1 <= added.number < Int.max_value() and added.date == next.date
-  require added.late_turn == next.turn_ahead(added.number) and mark_predates(next, added.number)
+pub proof fn goes_just_ahead(added: Entry, serial: Int, next: Mark) {
+  require 1 <= added.number <= serial < Int.max_value() and added.date == next.date
+  require added.late_turn == late_turn_for(added.number, serial, next: next)
   claim not is_past(added, next)
   claim every entry: Entry {
-    if entry.date == added.date and predates(entry, added.number) and not is_past(entry, next) {
+    if entry.date == added.date and predates(entry, serial) and not is_past(entry, next) {
       comes_before(entry, added)
     }
   }
 
   claim every mark: Mark {
-    if mark_predates(mark, added.number) and is_later(next, mark) { is_past(added, mark) }
+    if mark_predates(mark, serial) and is_later(next, mark) { is_past(added, mark) }
   }
 }
 

@@ -3,7 +3,7 @@ import json { Json }
 import time { Date }
 import ./entry {
   Entry, Maintenance, Mark, Work, are_oldest_first, comes_before, goes_just_ahead, goes_last,
-  is_later, is_past, mark_predates, oldest_first, predates,
+  is_later, is_past, late_turn_for, mark_predates, oldest_first, predates,
 }
 import ./recovery { Recovery, is_back, latest_five }
 import ./standard { Standard, are_distinct, is_learned_from, is_settled }
@@ -24,6 +24,9 @@ pub data Reference { standard: Standard, learned_by: Size }
 // The part of one day that's in one baseline, and the work of that day that starts and ends it.
 pub data Side { key baseline: Size, after: Maintenance?, before: Maintenance? }
 
+// Where a correction is to put a wafer.
+pub data Place { date: Date, side: Side }
+
 pub type Refusal =
   | missing  // Another tab has changed the log since it was shown.
   | already_accepted
@@ -32,6 +35,9 @@ pub type Refusal =
   | cuts_settled_period(baseline: Size, learned_from: List<Int>)
   // Or it would take wafers that confirmed this one's kept limits.
   | cuts_confirmation(baseline: Size, confirmed_by: List<Int>)
+  // A wafer would leave the baseline that learned from it, or whose kept limits it confirmed.
+  | leaves_settled_period(baseline: Size)
+  | leaves_confirmation(baseline: Size)
   | baseline_is_needed  // The maintenance started a baseline that's accepted.
 
 // `routine` is the maintenance that didn't start a baseline. A backup, or a log that's saved in the
@@ -41,9 +47,12 @@ pub type Logbook {
   pub readonly baselines: List<Baseline> = [Baseline {}],
   pub readonly routine: List<Maintenance> = [],
   pub readonly last_maintenance_id: Int = 0,
+  // Counting these afresh for each new wafer would slow a long import.
+  pub readonly dates_corrected: Int? = none,
 }
   // A number names one entry, for good.
   claim every i, entry in @entries { entry.number == i + 1 }
+  claim (@dates_corrected else 0) == @entries.sum(entry => entry.earlier_dates?.size else 0)
   claim are_in_order(@baselines)
   claim every baseline in @baselines {
     if baseline.standard is some(standard) { standard.is_possible() }
@@ -70,8 +79,10 @@ pub type Logbook {
   claim have_own_ids(@routine, @baselines, @last_maintenance_id)
   // Limits stay fixed once they're accepted, whichever method is called.
   claim every method { keeps_accepted(old @baselines, @baselines) }
-  // No method erases an entry, moves it on the timeline, or loses readings that it once had.
+  // No method erases an entry, or loses dates or readings that it once had.
   claim every method { keeps_history(old @entries, @entries) }
+  // Only a correction moves one on the timeline.
+  claim every method except [correct] { keeps_places(old @entries, @entries) }
   // Nor can a log that has only maintenance be swapped for an empty one.
   claim every method { old @last_maintenance_id <= @last_maintenance_id }
 
@@ -82,13 +93,24 @@ spec fn keeps_accepted(before: [Baseline], after: [Baseline]) -> Bool {
   every baseline in before { baseline.standard is none or after.has(baseline) }
 }
 
+// An entry can only have moved if it has gained a date.
 spec fn keeps_history(before: [Entry], after: [Entry]) -> Bool {
   every i, was in before {
     after.get(i) is some(now)
-      and now.date == was.date
-      and now.late_turn == was.late_turn
+      and dates_of(was).is_prefix_of(dates_of(now))
+      and (dates_of(now).size > dates_of(was).size or is_unmoved(was, now))
       and (was.earlier_readings + [was.wafer]).is_prefix_of(now.earlier_readings + [now.wafer])
   }
+}
+
+spec fn keeps_places(before: [Entry], after: [Entry]) -> Bool {
+  every i, was in before { after.get(i) is some(now) and is_unmoved(was, now) }
+}
+
+spec fn dates_of(entry: Entry) -> [Date] { (entry.earlier_dates else []) + [entry.date] }
+
+spec fn is_unmoved(was: Entry, now: Entry) -> Bool {
+  now.date == was.date and now.late_turn == was.late_turn and now.earlier_dates == was.earlier_dates
 }
 
 fn are_in_order(baselines: [Baseline]) -> Bool {
@@ -324,9 +346,12 @@ pub fn Logbook.mark_on(self, date: Date, count: Size) -> Mark {
   Mark.among(date, @entries_on(date), count)
 }
 
-// No turn has the number of a wafer that's yet to be logged. A backup isn't refused over this.
+// Each new wafer, and each move of one, takes the next of these for its turn.
+fn Logbook.next_serial(self) -> Int { @entries.size + (@dates_corrected else 0) + 1 }
+
+// No turn has a serial that's yet to be given out. A backup isn't refused over this.
 spec fn names_only_logged(log: Logbook) -> Bool {
-  next = log.entries.size + 1
+  next = log.next_serial()
   every entry in log.entries { predates(entry, next) } and every baseline in log.baselines {
     if baseline.cause is some(cause) { mark_predates(cause.mark, next) }
   }
@@ -354,6 +379,15 @@ spec fn changes_only_entry(number: Int, before: Logbook, after: Logbook) -> Bool
     and every i, entry in before.entries { entry.number == number or after.entries[i] == entry }
 }
 
+// It comes after all the wafers that the log has for its day in that baseline.
+spec fn follows_all(placed: Entry, log: Logbook, index: Size) -> Bool {
+  every entry in log.entries {
+    if entry.date == placed.date and belongs_to(entry, log.baselines, index) {
+      comes_before(entry, placed)
+    }
+  }
+}
+
 // The wafer goes after all else on its day. Returns the new entry's number.
 pub fn Logbook.add_entry(
   edit self,
@@ -362,11 +396,27 @@ pub fn Logbook.add_entry(
   operator: Str = "",
   note: Str = "",
 ) -> ignorable Int {
-  claim @entries == old @entries + [Entry { number: result, date, wafer, operator, note }]
-  claim changes_only_entries(old self, self)
+  claim {
+    late_turn = @entries[result - 1].late_turn
+    @entries == old @entries + [Entry { number: result, date, wafer, operator, note, late_turn }]
+      and if @dates_corrected is none { late_turn is none }
+  }
 
-  @entries.push(Entry { number: @entries.size + 1, date, wafer, operator, note })
-  @entries.size
+  claim changes_only_entries(old self, self)
+  claim if names_only_logged(old self) {
+    added = @entries[result - 1]
+    every entry in old @entries {
+      if entry.date == date { comes_before(entry, added) }
+    }
+      and every baseline in @baselines {
+        if baseline.cause is some(cause) and cause.mark.date == date { is_past(added, cause.mark) }
+      }
+  }
+
+  number = @entries.size + 1
+  turn = late_turn_for(number, @next_serial())
+  @entries.push(Entry { number, date, wafer, operator, note, late_turn: turn })
+  number
 }
 
 // `side` is the one that the person chose, so if that day's baselines have changed since, nothing
@@ -390,31 +440,55 @@ pub fn Logbook.add_entry_on(
       and belongs_to(added, @baselines, side.baseline)
   }
 
-  // It's the last of that day's wafers in that baseline.
   claim if succeeds and names_only_logged(old self) {
-    every entry in old @entries {
-      if entry.date == date and belongs_to(entry, @baselines, side.baseline) {
-        comes_before(entry, @entries[result - 1])
-      }
-    }
+    follows_all(@entries[result - 1], old self, side.baseline)
   }
 
-  if not @sides_on(date).has(side) { fail Refusal.missing }
   number = @entries.size + 1
-  late_turn = side.before.map(work => work.mark.turn_ahead(number))
-  entry = Entry { number, date, wafer, operator, note, late_turn }
-  proof if names_only_logged(self) {
-    if side.before is some(work) { goes_just_ahead(entry, work.mark) } else { goes_last(entry) }
-  }
-
-  if not is_in_baseline(entry, @baselines, side.baseline) { fail Refusal.missing }
-  @entries.push(entry)
+  @entries.push(@placed(Entry { number, date, wafer, operator, note }, side))
   number
 }
 
-// `shown` is the entry as the person saw it, so one correction can't overwrite another unseen.
-pub fn Logbook.correct(edit self, shown: Entry, wafer: Wafer, operator: Str, note: Str) {
-  claim succeeds == (old @entries).has(shown)
+// The entry with a turn that makes it the last of its day's wafers on that side.
+fn Logbook.placed(self, entry: Entry, side: Side) -> Entry {
+  if not @sides_on(entry.date).has(side) { fail Refusal.missing }
+  (serial, next) = (@next_serial(), side.before.map(work => work.mark))
+  placed = Entry { ..entry, late_turn: late_turn_for(entry.number, serial, next: next) }
+  proof if names_only_logged(self) {
+    if next is some(mark) {
+      goes_just_ahead(placed, serial, mark)
+    } else {
+      goes_last(placed, serial)
+    }
+  }
+
+  if not is_in_baseline(placed, @baselines, side.baseline) { fail Refusal.missing }
+  placed
+}
+
+// The baseline learned its limits from this wafer or, if it kept earlier ones, was confirmed by it.
+spec fn rests_on(baseline: Baseline, number: Int) -> Bool {
+  baseline.standard is some(standard)
+    and (baseline.confirmed_by else standard.learned_from).has(number)
+}
+
+// That day has that side, and no other baseline's limits rest on the wafer.
+spec fn may_move(log: Logbook, number: Int, to: Place) -> Bool {
+  log.sides_on(to.date).has(to.side) and every index, baseline in log.baselines {
+    index == to.side.baseline or not rests_on(baseline, number)
+  }
+}
+
+// `shown` is the entry as the person saw it, so one correction can't overwrite another unseen. The
+// wafer is only moved if `to` has another date, and then goes where a new one would.
+pub fn Logbook.correct(
+  edit self,
+  shown: Entry,
+  wafer: Wafer,
+  operator: Str,
+  note: Str,
+  to: Place? = none,
+) {
   claim if fails { identical(self, old self) }
   claim changes_only_entry(shown.number, old self, self)
   claim if succeeds {
@@ -422,7 +496,6 @@ pub fn Logbook.correct(edit self, shown: Entry, wafer: Wafer, operator: Str, not
     now.wafer == wafer
       and now.operator == operator
       and now.note == note
-      and now.date == shown.date
       and now.struck_because == shown.struck_because
       and now.earlier_readings
         == if wafer == shown.wafer {
@@ -432,14 +505,61 @@ pub fn Logbook.correct(edit self, shown: Entry, wafer: Wafer, operator: Str, not
         }
   }
 
+  claim if to is none or to?.date == shown.date {
+    succeeds == (old @entries).has(shown) and keeps_places(old @entries, @entries)
+  }
+
+  claim if to is some(place) and place.date != shown.date {
+    is_allowed = (old @entries).has(shown) and may_move(old self, shown.number, place)
+    if succeeds { is_allowed } else { not (is_allowed and names_only_logged(old self)) }
+  }
+
+  claim if succeeds and to is some(place) and place.date != shown.date {
+    now = @entries[shown.number - 1]
+    now.date == place.date
+      and dates_of(now) == dates_of(shown) + [place.date]
+      and belongs_to(now, @baselines, place.side.baseline)
+      and if names_only_logged(old self) { follows_all(now, old self, place.side.baseline) }
+  }
+
+  claim if fails Refusal.leaves_settled_period(index) {
+    rests_on(@baselines[index], shown.number) and @baselines[index].confirmed_by is none
+  }
+
+  claim if fails Refusal.leaves_confirmation(index) {
+    rests_on(@baselines[index], shown.number) and @baselines[index].confirmed_by is not none
+  }
+
   if @entry(shown.number) != shown { fail Refusal.missing }
-  edit entry = @entries[shown.number - 1]
+  var entry = if to is some(place) and place.date != shown.date {
+    @moved(shown, place)
+  } else {
+    shown
+  }
+
   if entry.wafer != wafer {
     entry.earlier_readings.push(replace(edit entry.wafer, wafer))
   }
 
   entry.operator = operator
   entry.note = note
+  if entry.date != shown.date { @dates_corrected = (@dates_corrected else 0) + 1 }
+  @entries[shown.number - 1] = entry
+}
+
+// The entry as it would be at that place. A wafer that limits rest on can't leave their baseline.
+fn Logbook.moved(self, entry: Entry, to: Place) -> Entry {
+  moved = @placed(Entry { ..entry, date: to.date, earlier_dates: entry.dates() }, to.side)
+  for index, baseline in @baselines {
+    if index == to.side.baseline { continue }
+    if baseline.confirmed_by is some(numbers) {
+      if numbers.has(entry.number) { fail Refusal.leaves_confirmation(index) }
+    } else if baseline.standard is some(standard) and standard.learned_from.has(entry.number) {
+      fail Refusal.leaves_settled_period(index)
+    }
+  }
+
+  moved
 }
 
 // A reason strikes the entry out, and none puts it back.

@@ -1,6 +1,6 @@
 import ./samples {
-  accepted_log, add_daily, cleaned_log, day, domed, june, keep_reference, kept_log, morning_of,
-  recovered_log, settled_wafers, start, wafer_m, wafer_of, wafer_t,
+  accepted_log, add_daily, cleaned_log, day, domed, june, june_log, keep_reference, kept_log,
+  morning_of, move, repeat, recovered_log, settled_wafers, start, wafer_m, wafer_of, wafer_t,
 }
 import ./wafer { Wafer }
 
@@ -123,7 +123,7 @@ test "kept limits are the earlier baseline's for good, and can't be taken back o
   expect log.accept(1, log.entries_of(1)) fails Refusal.already_accepted
 }
 
-type Meddling = strike | correct | add | split | new_recipe | take_back | keep
+type Meddling = strike | correct | move | add | split | new_recipe | take_back | keep
 
 test "nothing is kept if the reference or the five wafers have changed since they were shown" {
   var log = recovered_log()
@@ -132,6 +132,7 @@ test "nothing is kept if the reference or the five wafers have changed since the
   match each(Meddling.all) {
     :strike => log.set_struck(16, "Dropped")
     :correct => log.correct(copy log.entries[13], domed(102.06, 101), "", "")
+    :move => move(edit log, 16, 18)
     :add => log.add_entry(june(18), wafer_m)
     :split => start(edit log, :cleaning, 12)
     :new_recipe => start(edit log, :recipe_change, 10)
@@ -154,4 +155,56 @@ test "a baseline that kept its limits can only be split after the five, even if 
   learned = log.baselines[0].standard else panic("they're accepted")
   expect log.baselines.map(it => it.standard == learned) == [true, false, true, false]
   expect log.reference(3) == Reference { standard: learned, learned_by: 0 }
+}
+
+test "a moved wafer goes after all that its new day has, and before all that's logged later" {
+  var log = june_log()
+  for date in [11, 12, 12, 13] { log.add_entry(june(date), wafer_m) }
+  move(edit log, 14, 12)
+  move(edit log, 11, 12)
+  log.add_entry(june(12), wafer_m)
+  log.add_entry_on(log.sides_on(june(12))[0], june(12), wafer_m)
+  expect numbers_in(log, 0)[10..] == [12, 13, 14, 11, 15, 16]
+
+  // Its own date doesn't move it, but going away and coming back does.
+  move(edit log, 12, 12)
+  for date in [11, 12] { move(edit log, 13, date) }
+  expect numbers_in(log, 0)[10..] == [12, 14, 11, 15, 16, 13]
+  expect log.entries[11].dates() == [june(12)]
+  expect log.entries[12].dates() == [june(12), june(11), june(12)]
+}
+
+test "a wafer that a baseline learned from can move within it, but can't leave it" {
+  var log = june_log()
+  start(edit log, :cleaning, 12)
+  was = copy log
+  (date, side) = each((12, 1), (13, 0))
+  expect move(edit log, 3, date, side: side) fails :leaves_settled_period(0)
+  expect log == was
+
+  move(edit log, 3, 12, side: 0)
+  expect numbers_in(log, 0) == [1, 2, 4, 5, 6, 7, 8, 9, 10, 3]
+  expect log.baselines == was.baselines and log.find_altered_limits() is none
+  expect start(edit log, :cleaning, 11) fails :cuts_settled_period(0, _)
+}
+
+test "nor can one that confirmed kept limits, though the baseline's other wafers can" {
+  var log = kept_log()
+  expect move(edit log, 12, 10) fails :leaves_confirmation(1)
+  expect move(edit log, 10, 12) fails :leaves_settled_period(0)
+
+  move(edit log, 12, 20)
+  move(edit log, 11, 10)
+  expect numbers_in(log, 1) == [13, 14, 15, 16, 12]
+  expect log.baselines == kept_log().baselines
+}
+
+test "nothing is corrected if the new day's sides have changed since they were shown" {
+  var log = june_log()
+  repeat(edit log, wafer_m, 11, 11)
+  to = Place { date: june(12), side: log.sides_on(june(12))[0] }
+  start(edit log, :cleaning, 12)
+  was = copy log
+  expect log.correct(was.entries[10], wafer_t, "Minji", "Late", to: to) fails :missing
+  expect log == was
 }

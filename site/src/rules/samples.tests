@@ -1,7 +1,7 @@
 // Wafers, entries and logs for the tests.
 import time { Date }
 import ./entry { Entry, Mark, Work }
-import ./logbook { Logbook }
+import ./logbook { Logbook, Place }
 import ./wafer { Nm, Wafer }
 
 // Day 1 is March 1, 2021.
@@ -85,6 +85,13 @@ pub fn repeat(edit log: Logbook, wafer: Wafer, first: Int, last: Int) {
 pub fn start(edit log: Logbook, work: Work, number: Int) {
   mark = log.mark_on(june(number), log.entries_on(june(number)).size)
   log.add_maintenance(mark, work, starts_baseline: true)
+}
+
+// Corrects just a wafer's date, to a day of June. `side` counts that day's sides from the earliest.
+pub fn move(edit log: Logbook, number: Int, date: Int, side: Int = 0) {
+  shown = copy log.entries[number - 1]
+  to = Place { date: june(date), side: log.sides_on(june(date))[side] }
+  log.correct(shown, shown.wafer, shown.operator, shown.note, to: to)
 }
 
 // Adds A, B, A… on these days of June.

@@ -1,7 +1,7 @@
 import ./example { example_log }
 import ./entry { Mark }
 import ./review { review }
-import ./samples { add_daily, day, kept_log, long_log, wafer_of }
+import ./samples { add_daily, day, june, june_log, kept_log, long_log, move, wafer_of }
 import ./wafer { Nm }
 
 const header = "date,center,top,right,bottom,left\n"
@@ -32,6 +32,21 @@ test "a late wafer's turn is refused if it's damaged" {
   backup = to_backup(log)
   expect from_backup(backup) == log
   expect from_backup(backup.replace("[0,1]", each("[]", "[1]", "[0,0]", "[0,2]"))) is none
+}
+
+test "a backup keeps a wafer's earlier dates, and is refused if one is damaged or lost" {
+  var log = june_log()
+  for date in [20, 5] { move(edit log, 3, date) }
+  backup = to_backup(log)
+  expect from_backup(backup) == log and log.entries[2].dates() == [june(3), june(20), june(5)]
+
+  (sound, damaged) = each(
+    ("2026-06-20", "2026-06-31"),
+    (`,"2026-06-20"`, ""),
+    (`,"dates_corrected":2`, ""),
+    (`"dates_corrected":2`, `"dates_corrected":9223372036854775807`),
+  )
+  expect backup.contains(sound) and from_backup(backup.replace(sound, damaged)) is none
 }
 
 fn restores_with(sound: Str, damaged: Str) -> Bool {

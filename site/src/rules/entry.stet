@@ -181,8 +181,7 @@ pub proof fn goes_just_ahead(added: Entry, serial: Int, next: Mark) {
   }
 }
 
-// The mark that's after the first `count` of one day's entries, and before the rest. Each gap has
-// just one, so work that's logged there stays together.
+// The mark that's after the first `count` of one day's entries, and before the rest.
 pub fn Mark.among(date: Date, entries: [Entry], count: Size) -> Mark {
   require count <= entries.size
   claim result.date == date

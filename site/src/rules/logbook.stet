@@ -343,7 +343,14 @@ pub fn Logbook.mark_on(self, date: Date, count: Size) -> Mark {
     every i, entry in @entries_on(date) { is_past(entry, result) == (i >= count) }
   }
 
-  Mark.among(date, @entries_on(date), count)
+  mark = Mark.among(date, @entries_on(date), count)
+  @marks_at(mark).last() else mark
+}
+
+// The marks of all the work that's at the same place as this one, oldest first. They differ if a
+// wafer that came between them has been moved.
+fn Logbook.marks_at(self, mark: Mark) -> List<Mark> {
+  @maintenance().map(done => done.mark).filter(other => @is_same_place(other, mark))
 }
 
 // Each new wafer, and each move of one, takes the next of these for its turn.
@@ -452,7 +459,7 @@ pub fn Logbook.add_entry_on(
 // The entry with a turn that makes it the last of its day's wafers on that side.
 fn Logbook.placed(self, entry: Entry, side: Side) -> Entry {
   if not @sides_on(entry.date).has(side) { fail Refusal.missing }
-  (serial, next) = (@next_serial(), side.before.map(work => work.mark))
+  (serial, next) = (@next_serial(), @end_of(side))
   placed = Entry { ..entry, late_turn: late_turn_for(entry.number, serial, next: next) }
   proof if names_only_logged(self) {
     if next is some(mark) {
@@ -464,6 +471,15 @@ fn Logbook.placed(self, entry: Entry, side: Side) -> Entry {
 
   if not is_in_baseline(placed, @baselines, side.baseline) { fail Refusal.missing }
   placed
+}
+
+// A wafer on that side goes ahead of the next start, and of the other work that's at the same
+// place.
+fn Logbook.end_of(self, side: Side) -> Mark? {
+  next = (try side.before).mark
+  @marks_at(next).first_where(
+    mark => mark.is_before(next) and (side.after is not some(start) or start.mark.is_before(mark))
+  ) else next
 }
 
 // The baseline learned its limits from this wafer or, if it kept earlier ones, was confirmed by it.

@@ -208,3 +208,19 @@ test "nothing is corrected if the new day's sides have changed since they were s
   expect log.correct(was.entries[10], wafer_t, "Minji", "Late", to: to) fails :missing
   expect log == was
 }
+
+test "work stays as it was when a wafer moves away, and later work and wafers go around it" {
+  var log = june_log()
+  log.add_entry(june(11), wafer_m)
+  log.add_maintenance(log.mark_on(june(11), 0), :other)
+  start(edit log, :cleaning, 11)
+  was = log.maintenance()
+  move(edit log, 11, 12)
+  expect log.maintenance() == was
+  expect start(edit log, :part_change, 11) fails :already_starts(1)
+
+  log.add_maintenance(log.mark_on(june(11), 0), :part_change)
+  expect log.maintenance().map(done => done.work) == [:other, :cleaning, :part_change]
+  move(edit log, 11, 11, side: 0)
+  expect log.maintenance().all(done => not log.entries[10].is_after(done.mark))
+}

@@ -1,9 +1,9 @@
 // Compares a log with a plain list of all that happened, in order, while wafers and maintenance are
-// entered late and baselines are split, taken back, or keep earlier limits.
+// entered late, dates are corrected, and baselines are split, taken back, or keep earlier limits.
 import json
 import ./entry { Work }
 import ./findings { findings_of }
-import ./logbook { Logbook, Refusal }
+import ./logbook { Logbook, Place, Refusal }
 import ./recovery { Verdict }
 import ./review { Period, review }
 import ./samples { day, keep_reference, settled_wafers, wafer_of }
@@ -13,8 +13,9 @@ import ./wafer { Wafer }
 
 type Kind = wafer | routine | start
 
-// `id` is a wafer's number, or the id of maintenance.
-data Event { day: Int, kind: Kind, id: Int }
+// `id` is a wafer's number, or the id of maintenance. Work that's logged where there's already some
+// joins its `batch`, and no wafer can then come between them.
+data Event { day: Int, kind: Kind, id: Int, batch: Int = 0 }
 
 // `learned` has each accepted baseline's wafers, by the id of its start. The first's is 0.
 // For one that kept its limits, `kept` has the start of the one that learned them, and the five.
@@ -24,6 +25,7 @@ data Model {
   kept: Map<Int, (Int, List<Int>)> = Map(),
   recipe_changes: List<Int> = [],
   outliers: List<Int> = [],
+  earlier_days: Map<Int, List<Int>> = Map(),
 }
 
 // Each baseline's start, and its wafers.
@@ -82,6 +84,16 @@ fn Model.place_begins(self, date: Int, place: Int) -> Int {
   @events[..place].find_last_where(it => it.day < date or it.kind == :wafer).map(i => i + 1) else 0
 }
 
+// Where a wafer goes on the `nth` side of that day. That's ahead of the work that's with the next
+// start, unless it would then be ahead of its own baseline's too.
+fn Model.place_on_side(self, date: Int, nth: Int) -> Int {
+  end = @place(date, :start, nth)
+  if nth == @events.count(it => it.day == date and it.kind == :start) { return end }
+  begins = @place_begins(date, end)
+  own_start = @events[begins..end].last_where(it => it.kind == :start) else return begins
+  (@events.find_last_where(it => it.batch == own_start.batch) else panic("it's there")) + 1
+}
+
 fn Model.baseline_at(self, place: Int) -> Int { @events[..place].count(it => it.kind == :start) }
 
 fn Model.start_at(self, place: Int) -> Int {
@@ -90,8 +102,11 @@ fn Model.start_at(self, place: Int) -> Int {
 
 fn Model.refusal(self, date: Int, place: Int) -> Refusal? {
   index = @baseline_at(place)
-  if @events[@place_begins(date, place)..place].any(it => it.kind == :start) {
-    return :already_starts(index)
+
+  // A move can leave several starts at one place, and then the first is named.
+  begins = @place_begins(date, place)
+  if @events[begins..place].any(it => it.kind == :start) {
+    return :already_starts(@baseline_at(begins) + 1)
   }
 
   if @kept.get(@start_at(place)) is some((_, five))
@@ -111,6 +126,7 @@ type Pick = Int where 0 <= it <= 23
 type Step =
   | coat(Day, Pick, is_high: Bool)
   | import_row(Day)
+  | move(from_latest: Pick, Day, Pick)
   | settle(Day, Pick)
   | maintain(Day, Pick)
   | start(Day, Pick)
@@ -126,11 +142,47 @@ fn coat(edit log: Logbook, edit model: Model, date: Int, pick: Int, wafer: Wafer
   expect sides.size == 1 + model.events.count(it => it.day == date and it.kind == :start)
 
   nth = pick % sides.size
-  end = model.place(date, :start, nth)
-  place = if nth + 1 == sides.size { end } else { model.place_begins(date, end) }
+  place = model.place_on_side(date, nth)
   id = log.add_entry_on(sides[nth], day(date), wafer)
   model.events.insert(place, Event { day: date, kind: :wafer, id })
   place
+}
+
+fn move(edit log: Logbook, edit model: Model, from_latest: Int, date: Int, pick: Int) {
+  if log.entries.is_empty() { return }
+  id = log.entries.size - from_latest % log.entries.size
+  from = model.events.find_where(it => it.kind == :wafer and it.id == id) else panic("it's there")
+  (was_on, start) = (model.events[from].day, model.start_at(from))
+  sides = log.sides_on(day(date))
+  nth = pick % sides.size
+  place = model.place_on_side(date, nth)
+
+  var expected: Refusal? = none
+  if was_on != date and model.start_at(place) != start {
+    index = model.baseline_at(from)
+    if model.learned.get(start) is some(numbers) and numbers.has(id) {
+      expected = :leaves_settled_period(index)
+    }
+
+    if model.kept.get(start) is some((_, five)) and five.has(id) {
+      expected = :leaves_confirmation(index)
+    }
+  }
+
+  shown = copy log.entries[id - 1]
+  log.correct(shown, shown.wafer, "", "", to: Place {
+    date: day(date),
+    side: sides[nth],
+  }) catch refusal {
+    expect expected == refusal
+    return
+  }
+
+  expect expected is none
+  if was_on == date { return }
+  model.events.insert(place, Event { day: date, kind: :wafer, id })
+  model.events.remove(if place <= from { from + 1 } else { from })
+  model.earlier_days.get_or_insert(id, []).push(was_on)
 }
 
 fn settle(edit log: Logbook, edit model: Model, date: Int, pick: Int) {
@@ -179,7 +231,9 @@ fn maintain(
   }
 
   expect expected is none
-  model.events.insert(place, Event { day: date, kind, id: log.last_maintenance_id })
+  id = log.last_maintenance_id
+  batch = model.events[model.place_begins(date, place)..place].last()?.batch else id
+  model.events.insert(place, Event { day: date, kind, id, batch })
   if kind == :start {
     expect log.reference(model.baseline_at(place) + 1) == foretold
   }
@@ -206,6 +260,13 @@ fn expect_same(log: Logbook, model: Model) {
   for pin in timeline.pins { drawn.append(pin.work.map(done => (pin.x, false, done.id))) }
   drawn.sort_with((a, b) => a.0 < b.0)
   expect drawn.map(it => (it.1, it.2)) == model.events.map(it => (it.kind == :wafer, it.id))
+
+  expect log.maintenance().map(done => done.mark.date)
+    == model.events.filter(it => it.kind != :wafer).map(it => day(it.day))
+  for event in model.events.filter(it => it.kind == :wafer) {
+    expect log.entries[event.id - 1].dates()
+      == ((model.earlier_days.get(event.id) else []) + [event.day]).map(day)
+  }
 
   baselines = model.baselines()
   expect periods.map(it => (it.baseline.cause?.id else 0, it.entries.map(entry => entry.number)))
@@ -247,6 +308,7 @@ fn play(steps: [Step]) {
         place = model.events.count(it => it.day <= date)
         model.events.insert(place, Event { day: date, kind: :wafer, id })
       }
+      :move(from_latest, date, pick) => move(edit log, edit model, from_latest, date, pick)
       :settle(date, pick) => settle(edit log, edit model, date, pick)
       :maintain(date, pick) => maintain(edit log, edit model, date, pick, :routine)
       :start(date, pick) => maintain(edit log, edit model, date, pick, :start)
@@ -287,4 +349,21 @@ test "there's always room for a cleaning before a late wafer, and for a wafer be
   }
 
   play(steps)
+}
+
+// A move only matters to the work around it if the day is crowded.
+test "work that a moved wafer came between is then at one place, and keeps its order" (
+  steps: Steps,
+) {
+  var all = List<Step>()
+  for count in 0..4 {
+    all.extend([
+      if count % 2 == 0 { :maintain(1, count) } else { :start(1, count) },
+      :import_row(1),
+    ])
+  }
+
+  for from_latest in 1..4 { all.push(:move(from_latest, 2, 0)) }
+  all.extend(steps)
+  play(all)
 }

@@ -120,7 +120,9 @@ pub fn without_repeats(rows: [Row]) -> List<Row> {
 pub fn new_rows(log: Logbook, rows: [Row]) -> List<Row> {
   var known = Set<(Date, Wafer)>()
   for entry in log.entries {
-    for wafer in entry.earlier_readings + [entry.wafer] { known.add((entry.date, wafer)) }
+    for wafer in entry.earlier_readings + [entry.wafer] {
+      for date in entry.dates() { known.add((date, wafer)) }
+    }
   }
 
   without_repeats(rows).filter(row => not known.has((row.date, row.wafer)))

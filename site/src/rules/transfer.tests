@@ -198,6 +198,21 @@ test "a second import adds nothing, even after a correction" {
   expect log.entries.map(entry => entry.date) == [day(1), day(2)]
 }
 
+test "a row is left out if it has any of one wafer's dates with any of its readings" {
+  var log = Logbook()
+  log.add_entry(june(1), wafer_of(101))
+  log.add_entry(june(4), wafer_of(104))
+  for number in 2..=3 {
+    move(edit log, 1, number)
+    log.correct(copy log.entries[0], wafer_of(Nm(100 + number)), "", "")
+  }
+
+  (date, reading) = (each(1..=4), each(1..=4))
+  wafer = wafer_of(Nm(100 + reading))
+  row = Row { date: june(date), wafer, operator: "", note: "", struck_because: "" }
+  expect new_rows(log, [row]).is_empty() == ((date == 4) == (reading == 4))
+}
+
 // With so few days and readings, most files repeat a row, or have one that's in the log.
 type Few = Int where 1 <= it <= 2
 

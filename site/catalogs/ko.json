@@ -47,9 +47,12 @@
   "site/src/entry_form.Say.before: Before {work}, in {baseline}": "{work} 이전 ({baseline}에 포함)",
   "site/src/entry_form.Say.between: Between {earlier} and {later}, in {baseline}": "{earlier} 이후, {later} 이전 ({baseline}에 포함)",
   "site/src/entry_form.Say.after: After {work}, in {baseline}": "{work} 이후 ({baseline}에 포함)",
+  "site/src/entry_form.Say.leaves_settled_period: {baseline} learned its limits from this wafer, so it has to stay in that baseline.": "{baseline}의 관리 한계를 구할 때 쓰인 웨이퍼이므로, 다른 베이스라인으로 옮길 수 없습니다.",
+  "site/src/entry_form.Say.leaves_confirmation: The limits that {baseline} kept were confirmed by this wafer, so it has to stay in that baseline.": "{baseline}에서 유지한 관리 한계를 확인할 때 쓰인 웨이퍼이므로, 다른 베이스라인으로 옮길 수 없습니다.",
   "site/src/entry_sheet.Say.title: Wafer #{number}": "웨이퍼 #{number}",
   "site/src/entry_sheet.Say.struck: Struck out: {reason}": "제외됨: {reason}",
   "site/src/entry_sheet.Say.corrected: Corrected from {readings}": "정정 전: {readings}",
+  "site/src/entry_sheet.Say.redated: Date corrected from {date}": "날짜 정정 전: {date}",
   "site/src/files_sheet.Say.not_csv: Line {line} can''t be read as CSV, so nothing was imported.": "{line}행을 CSV로 읽을 수 없어 아무것도 가져오지 않았습니다.",
   "site/src/files_sheet.Say.missing_column: The file has no column named “{name}”, so nothing was imported.": "파일에 “{name}” 열이 없어 아무것도 가져오지 않았습니다.",
   "site/src/files_sheet.Say.bad_date: Line {line} needs a date such as 2026-03-09, not before 2000 and not in the future. Nothing was imported.": "{line}행에 2026-03-09 형식의 날짜가 필요하며, 2000년보다 이전이거나 미래인 날짜는 쓸 수 없습니다. 아무것도 가져오지 않았습니다.",

@@ -9,7 +9,7 @@ import widgets/toasts
 import ./example_note { ExampleNote }
 import ./lab
 import ./rules/entry { Entry }
-import ./rules/logbook { Side }
+import ./rules/logbook { Place, Refusal, Side }
 import ./rules/wafer { Spot, Wafer, read_thickness }
 import ./words
 
@@ -21,9 +21,19 @@ table Say                                | text: Literal? {
   before(work: Text, baseline: Text)     | `Before {work}, in {baseline}`
   between(earlier: Text, later: Text, baseline: Text) | `Between {earlier} and {later}, in {baseline}`
   after(work: Text, baseline: Text)      | `After {work}, in {baseline}`
+  leaves_settled_period(baseline: Text)  | `{baseline} learned its limits from this wafer, so it has to stay in that baseline.`
+  leaves_confirmation(baseline: Text)    | `The limits that {baseline} kept were confirmed by this wafer, so it has to stay in that baseline.`
 }
 
 Say is translated
+
+fn explain(refusal: Refusal) -> Text {
+  match refusal {
+    :leaves_settled_period(index) => say(:leaves_settled_period(words.baseline_name(index)))
+    :leaves_confirmation(index) => say(:leaves_confirmation(words.baseline_name(index)))
+    else => words.changed_elsewhere()
+  }
+}
 
 pub view EntryForm(corrected: Entry? = none, on.close) {
   var readings: List<Text> =
@@ -32,6 +42,9 @@ pub view EntryForm(corrected: Entry? = none, on.close) {
   var operator = corrected?.operator else ""
   var note = corrected?.note else ""
   var problem: Text? = none
+
+  // A date that's left alone isn't checked, and its wafer stays where it is.
+  live keeps_date = corrected is some(shown) and shown.date == @date
 
   // An answer stops counting if the date changes, or if another tab changes that day's baselines.
   var answer: Side? = none
@@ -51,21 +64,26 @@ pub view EntryForm(corrected: Entry? = none, on.close) {
     }
 
     wafer = Wafer.read(@readings) else panic("every reading is a thickness")
-    if copy corrected is some(shown) {
-      if await is_meant(wafer) { correct(shown, wafer) }
+    if copy corrected is some(shown) and @keeps_date {
+      if await is_meant(wafer) { correct(shown, wafer, none) }
       return
     }
 
     if words.problem_with_date(@date) is some(reason) { return refuse(reason, "entry-date") }
     day = copy (@date else return)
     chosen = copy (@side else return refuse(translate("Choose when it was coated."), "side-0"))
-    if await is_meant(wafer) { add(chosen, day, wafer) }
+    if not await is_meant(wafer) { return }
+    if copy corrected is some(shown) {
+      correct(shown, wafer, Place { date: day, side: chosen })
+    } else {
+      add(chosen, day, wafer)
+    }
   }
 
-  fn correct(shown: Entry, wafer: Wafer) {
+  fn correct(shown: Entry, wafer: Wafer, to: Place?) {
     (name, remark) = (Text(unicode.trim(@operator)), Text(unicode.trim(@note)))
-    lab.change(log => log.correct(shown, wafer, name, remark)) catch _ {
-      return refuse(words.changed_elsewhere(), "spot-center")
+    lab.change(log => log.correct(shown, wafer, name, remark, to: to)) catch refusal {
+      return refuse(explain(refusal), if to is none { "spot-center" } else { "entry-date" })
     }
 
     on.close()
@@ -94,14 +112,14 @@ pub view EntryForm(corrected: Entry? = none, on.close) {
         <div class="stack">
           <label>
             {translate("Date")}
-            <input id="entry-date" type="date" disabled={corrected is not none} value={edit @date}/>
+            <input id="entry-date" type="date" value={edit @date}/>
           </label>
           <OperatorField operator={edit @operator}/>
           <label>{translate("Note")}<input value={edit @note}/></label>
           <Preview wafer={Wafer.read(@readings)}/>
         </div>
       </div>
-      if corrected is none and @sides.size > 1 {
+      if not @keeps_date and @sides.size > 1 {
         <SidePicker sides={@sides} chosen={@side} on.pick={@answer = value}/>
       }
       if @problem is some(problem) { <p class="alert danger" role="alert">{problem}</p> }

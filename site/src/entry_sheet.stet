@@ -16,6 +16,7 @@ table Say                   | text: Literal? {
   title(number: Int)        | `Wafer #{number}`
   struck(reason: Text)      | `Struck out: {reason}`
   corrected(readings: Text) | `Corrected from {readings}`
+  redated(date: Text)       | `Date corrected from {date}`
 }
 
 Say is translated
@@ -77,6 +78,9 @@ view Readings(entry: Entry) {
     <small class="muted">
       {say(:corrected(Spot.all.map(spot => "{wafer.at(spot)}").join(", ")))}
     </small>
+  }
+  for i, date in entry.earlier_dates else [] key i {
+    <small class="muted">{say(:redated(locale.date(date, :full)))}</small>
   }
 }
 

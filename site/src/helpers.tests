@@ -49,7 +49,8 @@ pub fn begin_wafer(tab: BrowserTab, date: Str, readings: Str) {
 
 // The wafers' numbers from left to right on the charts, with a bar for each pin.
 pub fn timeline_of(tab: BrowserTab) -> Text {
-  var drawn = tab.bounding_boxes(css(".pin")).map(box => (box, Text("|")))
+  pins = if tab.count(css(".pin")) == 0 { [] } else { tab.bounding_boxes(css(".pin")) }
+  var drawn = pins.map(box => (box, Text("|")))
   for i, box in tab.bounding_boxes(css(".column")) {
     drawn.push((box, tab.attribute(css(":nth-child({i + 1} of .column)"), "data-entry") else "?"))
   }

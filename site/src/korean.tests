@@ -6,7 +6,7 @@ import test_tabs { BrowserTab, css }
 import ./helpers { choose, open_with }
 import ./rules/logbook { Logbook }
 import ./rules/samples {
-  accepted_log, add_daily, busy_day_log, cleaned_log, day, domed, june_log, june_run_log,
+  accepted_log, add_daily, busy_day_log, cleaned_log, day, domed, june_log, june_run_log, kept_log,
   morning_of, settled_wafers, recovered_log, shifted_log, wafer_m, wafer_of, wafer_t,
 }
 import ./rules/transfer
@@ -336,6 +336,29 @@ test "a baseline that can't start says why in Korean" {
     tab.click("저장")
     expect tab.texts(css("dialog .alert")) == [reason]
   }
+}
+
+test "a date is corrected in Korean, unless the wafer has to stay in its baseline" {
+  (number, outside, inside, reason, earlier) = each(
+    (10, "2026-06-12", "2026-06-09", "베이스라인 1의 관리 한계를 구할 때", "10일 수요일"),
+    (
+      12,
+      "2026-06-09",
+      "2026-06-20",
+      "베이스라인 2에서 유지한 관리 한계를 확인할 때",
+      "13일 토요일",
+    ),
+  )
+  tab = open_in_korean(kept_log())
+  for label in ["#{number}", "정정"] { tab.click(label) }
+  tab.type(css("#entry-date"), outside)
+  tab.click("웨이퍼 저장")
+  expect tab.texts(css("dialog .alert"))
+    == ["{reason} 쓰인 웨이퍼이므로, 다른 베이스라인으로 옮길 수 없습니다."]
+
+  tab.type(css("#entry-date"), inside)
+  tab.click("웨이퍼 저장")
+  expect tab.is_visible("날짜 정정 전: 2026년 6월 {earlier}")
 }
 
 // How many wafers each baseline has, oldest first.

@@ -223,7 +223,7 @@
   "text: Begin with this morning's test wafer": "오늘 아침의 테스트 웨이퍼부터 시작하세요",
   "text: Enter its thickness at five spots. After ten wafers, the page can learn what's usual.": "다섯 지점의 두께를 입력하세요. 10장이 모이면 관리 한계를 구할 수 있습니다.",
   "text: Check this computer's date. If it's right, remove that maintenance.": "이 컴퓨터의 날짜를 확인하세요. 날짜가 맞다면 해당 정비 기록을 삭제하세요.",
-  "text: Check this computer's date. If it's right, strike that wafer out and log it again.": "이 컴퓨터의 날짜를 확인하세요. 날짜가 맞다면 해당 웨이퍼를 제외한 뒤 다시 기록하세요.",
+  "text: Check this computer's date. If it's right, correct that wafer's date.": "이 컴퓨터의 날짜를 확인하세요. 날짜가 맞다면 해당 웨이퍼의 날짜를 정정하세요.",
   "text: Only ordinary scatter": "평소의 산포 수준입니다",
   "text: Its limits still apply. To learn new ones, log maintenance that starts a new baseline.": "관리 한계는 그대로 적용됩니다. 새로 구하려면 정비를 기록하여 새 베이스라인을 시작하세요.",
   "text: No wafer yet today": "오늘 웨이퍼 미기록",

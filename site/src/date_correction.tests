@@ -233,6 +233,8 @@ test "a future date may be left alone, and correcting it lets the banner judge t
   expect tab.has_text(css("dialog"), "Checked twice")
   tab.click("Close")
   expect tab.texts(css(".banner h2")) == ["A wafer is dated in the future (#11 · Jun 11, 2028)"]
+  expect tab.texts(css(".banner p"))
+    == ["Check this computer's date. If it's right, correct that wafer's date."]
 
   correct_date(tab, 11, "2026-06-11")
   expect tab.texts(css(".banner h2")) == ["Only ordinary scatter"]

@@ -288,6 +288,8 @@ test "future dates are pointed out in Korean, before a restore and after it" {
   )
   tab.click("바꾸기")
   expect tab.texts(css(".banner h2")) == ["날짜가 미래인 웨이퍼가 있습니다 (#11 · 3월 2일)"]
+  expect tab.texts(css(".banner p"))
+    == ["이 컴퓨터의 날짜를 확인하세요. 날짜가 맞다면 해당 웨이퍼의 날짜를 정정하세요."]
 
   log.add_maintenance(morning_of(2193), :cleaning, starts_baseline: true)
   tab.store(:unsent, "logbook", json.encode(log))

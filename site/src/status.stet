@@ -54,7 +54,7 @@ pub view Status() {
         icon={icons.calendar_x}
         title={say(:future_wafer(words.entry_name(entry)))}
         detail={translate(
-          "Check this computer's date. If it's right, strike that wafer out and log it again."
+          "Check this computer's date. If it's right, correct that wafer's date."
         )}
       />
       :learning => <Banner

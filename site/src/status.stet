@@ -53,9 +53,7 @@ pub view Status() {
         tone={:bad}
         icon={icons.calendar_x}
         title={say(:future_wafer(words.entry_name(entry)))}
-        detail={translate(
-          "Check this computer's date. If it's right, correct that wafer's date."
-        )}
+        detail={translate("Check this computer's date. If it's right, correct that wafer's date.")}
       />
       :learning => <Banner
         tone={:neutral}

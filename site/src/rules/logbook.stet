@@ -48,7 +48,7 @@ pub type Logbook {
   pub readonly routine: List<Maintenance> = [],
   pub readonly last_maintenance_id: Int = 0,
   // Counting these afresh for each new wafer would slow a long import.
-  pub readonly dates_corrected: Int? = none,
+  pub readonly dates_corrected: Size? = none,
 }
   // A number names one entry, for good.
   claim every i, entry in @entries { entry.number == i + 1 }
@@ -350,6 +350,8 @@ pub fn Logbook.mark_on(self, date: Date, count: Size) -> Mark {
 // The marks of all the work that's at the same place as this one, oldest first. They differ if a
 // wafer that came between them has been moved.
 fn Logbook.marks_at(self, mark: Mark) -> List<Mark> {
+  claim every other in result { @is_same_place(other, mark) }
+
   @maintenance().map(done => done.mark).filter(other => @is_same_place(other, mark))
 }
 
@@ -458,6 +460,16 @@ pub fn Logbook.add_entry_on(
 
 // The entry with a turn that makes it the last of its day's wafers on that side.
 fn Logbook.placed(self, entry: Entry, side: Side) -> Entry {
+  require 1 <= entry.number <= @entries.size + 1
+  claim if fails { fails Refusal.missing }
+  claim if names_only_logged(self) and @sides_on(entry.date).has(side) { succeeds }
+  claim if succeeds {
+    @sides_on(entry.date).has(side)
+      and result == Entry { ..entry, late_turn: result.late_turn }
+      and belongs_to(result, @baselines, side.baseline)
+      and if names_only_logged(self) { follows_all(result, self, side.baseline) }
+  }
+
   if not @sides_on(entry.date).has(side) { fail Refusal.missing }
   (serial, next) = (@next_serial(), @end_of(side))
   placed = Entry { ..entry, late_turn: late_turn_for(entry.number, serial, next: next) }
@@ -476,6 +488,14 @@ fn Logbook.placed(self, entry: Entry, side: Side) -> Entry {
 // A wafer on that side goes ahead of the next start, and of the other work that's at the same
 // place.
 fn Logbook.end_of(self, side: Side) -> Mark? {
+  claim (result is none) == (side.before is none)
+  claim if result is some(mark) and side.before is some(work) {
+    mark == work.mark
+      or (@is_same_place(mark, work.mark)
+        and is_later(work.mark, mark)
+        and if side.after is some(start) { is_later(mark, start.mark) })
+  }
+
   next = (try side.before).mark
   @marks_at(next).first_where(
     mark => mark.is_before(next) and (side.after is not some(start) or start.mark.is_before(mark))
@@ -565,6 +585,28 @@ pub fn Logbook.correct(
 
 // The entry as it would be at that place. A wafer that limits rest on can't leave their baseline.
 fn Logbook.moved(self, entry: Entry, to: Place) -> Entry {
+  require @entry(entry.number) == entry
+  claim if names_only_logged(self) and may_move(self, entry.number, to) { succeeds }
+  claim if succeeds {
+    may_move(self, entry.number, to)
+      and result == Entry {
+        ..entry,
+        date: to.date,
+        earlier_dates: entry.dates(),
+        late_turn: result.late_turn,
+      }
+      and belongs_to(result, @baselines, to.side.baseline)
+      and if names_only_logged(self) { follows_all(result, self, to.side.baseline) }
+  }
+
+  claim if fails Refusal.leaves_settled_period(index) {
+    rests_on(@baselines[index], entry.number) and @baselines[index].confirmed_by is none
+  }
+
+  claim if fails Refusal.leaves_confirmation(index) {
+    rests_on(@baselines[index], entry.number) and @baselines[index].confirmed_by is not none
+  }
+
   moved = @placed(Entry { ..entry, date: to.date, earlier_dates: entry.dates() }, to.side)
   for index, baseline in @baselines {
     if index == to.side.baseline { continue }

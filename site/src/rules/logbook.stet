@@ -413,13 +413,15 @@ pub fn Logbook.add_entry(
 
   claim changes_only_entries(old self, self)
   claim if names_only_logged(old self) {
-    added = @entries[result - 1]
     every entry in old @entries {
-      if entry.date == date { comes_before(entry, added) }
+      if entry.date == date { comes_before(entry, @entries[result - 1]) }
     }
-      and every baseline in @baselines {
-        if baseline.cause is some(cause) and cause.mark.date == date { is_past(added, cause.mark) }
-      }
+  }
+
+  claim every mark: Mark {
+    if mark.date == date and mark_predates(mark, (old self).next_serial()) {
+      is_past(@entries[result - 1], mark)
+    }
   }
 
   number = @entries.size + 1

@@ -21,7 +21,7 @@ It's written in Stet, whose pages are experimental, and has been tried only in C
   ahead of wafers that the one it would split learned from, or was confirmed by. Work there can be
   marked on the timeline, but runs are counted across it.
 - **A wafer that set or confirmed a baseline's limits can't leave that baseline,** even if its date is
-  wrong. Strike it out and log it again.
+  wrong. It can still be struck out.
 - **A spreadsheet has no sides.** An imported row goes after its day's work. An export is in order of
   number, and doesn't say which side a wafer was on, where it was in its day, or what dates it had
   before. Only a backup keeps those.
@@ -91,9 +91,10 @@ The brief leaves these choices open.
 - The forms and CSV refuse a date before 2000. A log that already has one, or has a wafer twice,
   opens as it is.
 - A backup is refused whole if it's cut short, has a name that the page doesn't know, or breaks the
-  log's rules: wafers numbered 1, 2, 3…, baselines in order, no maintenance id used twice, and limits
-  of a possible size that name ten or more of their own baseline's wafers. Kept limits have to be
-  exactly those that an earlier baseline learned, and be confirmed by five of their own baseline's.
+  log's rules: wafers numbered 1, 2, 3…, as many earlier dates as it says were corrected, baselines in
+  order, no maintenance id used twice, and limits of a possible size that name ten or more of their
+  own baseline's wafers. Kept limits have to be exactly those that an earlier baseline learned, and
+  be confirmed by five of their own baseline's.
 - A backup with a wafer dated in the future is restored after a caution, since it may be the
   computer's clock that's wrong. The forms and CSV refuse such a date. While a wafer that counts, or
   a baseline's start, is in the future, the banner says so in place of judging the machine.
@@ -185,9 +186,13 @@ numbering.stet, plot.stet).
 
 - The log offers every baseline that a wafer of that day could be in. It takes a wafer for any that
   it offers, and puts it in that baseline, last among that day's. Work goes between just the two
-  wafers that were picked. Apart from a wafer's baseline, these assume that nothing in the log is
-  placed by the number of a wafer that's yet to be logged, which is only tested of the page.
-- Where no wafer has been put before a start, as in any older log, the order is by date and number.
+  wafers that were picked.
+- A wafer whose date is corrected goes in the same way. The move is taken exactly when the wafer and
+  the side are as they were shown, and no other baseline learned from it or was confirmed by it.
+- Apart from a wafer's baseline, and that a forbidden move is refused, these assume that nothing in
+  the log is placed by a wafer or a move that's yet to be logged, which is only tested of the page.
+- Where no wafer has been put before a start and no date corrected, as in the first release's logs,
+  the order is by date and number.
 
 **The banner** (outlook.stet) chooses "Only ordinary scatter" exactly when the last baseline has
 accepted limits, its latest wafer is inside them on both charts and ends no pattern, and neither is
@@ -198,8 +203,9 @@ warning is current exactly when it names the last baseline's latest wafer.
 
 **Changes to the log** (logbook.stet) do only what they say. A correction, a strike and taking back
 maintenance each change the one thing that was named, succeed whenever they're allowed, and change
-nothing if they're refused. Short of an erase or a restore, no wafer is ever removed or moved on
-the timeline, and none loses its earlier readings.
+nothing if they're refused. So a correction leaves every other wafer, and all maintenance, with its
+date and its place. Short of an erase or a restore, no wafer is ever removed, none loses its earlier
+readings or dates, and one only moves on the timeline when its own date is corrected.
 
 **A wafer's** average and edge are right to the nearest 0.01 nm, and its spread is exact (wafer.stet).
 
@@ -221,15 +227,16 @@ leaves a possible log, such as another wafer's reading or a part that's cleanly 
 - A verdict's standard errors, which are compared with exact arithmetic, and the figures and flagged
   wafers that it gives as its reason.
 - How far new limits would move each middle, and which limits the maintenance form says will apply.
-- The order of the warnings, and where wafers and maintenance are drawn. These, and that a backup
-  reads back whole, with any kept limits, are tried on generated histories, which order.tests
-  compares with a plain list.
+- The order of the warnings, where wafers and maintenance are drawn, and where new ones go among work
+  that's at one place. These, and that a backup reads back whole, with any kept limits and earlier
+  dates, are tried on generated histories, which order.tests compares with a plain list.
 - That a backup from the first release opens with the same order, limits and warnings.
-- That the forms pass on what was entered, such as a wafer's side or "Before the first wafer".
+- That the forms pass on what was entered, such as a wafer's side or "Before the first wafer", that
+  a changed date is checked, and that a struck wafer can't be corrected.
 - All that the page draws and says, dates, saving, two tabs at once, damaged backups and CSV. Which
   rows an import takes is tried on generated files.
-- In Korean: each pattern's name, entries and limit, every verdict, the usual banners, refused dates
-  and starts, and that each "before" and "after" is on the same side as in English.
+- In Korean: each pattern's name, entries and limit, every verdict, the usual banners, refused dates,
+  moves and starts, and that each "before" and "after" is on the same side as in English.
 
 ## Stet's parts
 

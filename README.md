@@ -135,40 +135,47 @@ It also gets a verdict on its latest five wafers that count. The first row that 
 
 ## What's proved
 
-These hold for every log, in every call that doesn't panic. The rules are in site/src/rules/, which
-has no vars or views. The proofs stop at the values that they hand to the views.
+These are proved of the rules in site/src/rules/, in every call that doesn't panic. They share three
+gaps.
 
-**Limits stay fixed once they're accepted** (logbook.stet, standard.stet, limits.stet).
+- What the forms pass to those rules, and what the page then draws and says, is only tested.
+- So is saving. "Never" below doesn't cover the ways to lose a change under "What it doesn't do".
+  And if the browser's log can't be read, the next change starts a new one in its place, without
+  asking, so download a backup first.
+- Rules marked † assume that nothing in the log is placed after a wafer, or a change of date, that
+  hasn't been logged yet. That the page keeps to this is only tested, and a backup that's been edited
+  by hand isn't checked for it.
 
-- No method of the log, and nothing that the page passes to `lab.change`, alters or removes an
-  accepted baseline. It may be renumbered, but keeps its start, its limits and the wafers that they
-  came from or were confirmed by.
-- Erasing the log, or restoring a backup over it, does replace them. Only the function that asks
-  "Erase" or "Replace" can do that, and only after a yes to a destructive question (app.stet).
-- Just `lab.change_own_log`, `lab.replace_own_log` and `first_visit.leave_example` can write to the
-  browser. Showing the example, simulating a wafer and going back can't reach the first two. What
-  those three write is only tested, as is that a form in the example saves nothing.
-- New limits are accepted exactly when the baseline has none yet, and the chosen wafers are settled and
-  are an unbroken stretch of its own. They follow the formula above, to the nearest 0.01 nm.
-  That's a fact about the moment of accepting, since wafers can be corrected later.
+**Limits stay fixed once they're accepted** (logbook.stet, standard.stet, limits.stet, app.stet).
+
+- No change to the log alters or removes an accepted baseline. It may be renumbered, but keeps its
+  start, its limits and the wafers that they came from or were confirmed by.
+- Erasing the log, or restoring a backup over it, does replace them. Only the code that asks "Erase"
+  or "Replace" can do that, and only after a yes.
+- Showing the example, simulating a wafer and going back never write to your saved log. That a form
+  in the example saves nothing is only tested.
+- New limits are accepted exactly when the baseline has none yet, and the chosen wafers are a settled
+  period of its own. They follow the formula above, to the nearest 0.01 nm, for the readings as they
+  were then.
 - Earlier limits are kept exactly when they're the baseline's reference, its verdict is "Back to
   usual", and both they and the five wafers are the ones that were shown. Nothing else changes. From
-  then on they're exactly the ones that an earlier baseline learned, and the five stay its own.
+  then on they're exactly the ones that an earlier baseline learned, and the five stay in their
+  baseline.
 
 **A baseline without limits is checked against the right ones** (logbook.stet, recovery.stet).
 
-- It has a reference exactly when the rule above gives it one, and those are the limits. The
-  baseline that's found for them is the only one that learned them.
-- The verdict is on its latest five wafers that count, and is the first row of the table that
-  applies. The claims take two and three standard errors from the code, so working those out is only
-  tested. Whatever they are, it's never "Back to usual" while one of the five is outside the limits.
+- Its reference is the one that "After maintenance" describes, and is credited to the baseline that
+  learned it.
+- Its verdict is on its latest five wafers that count, and is the first row of that table that
+  applies. The size of two and three standard errors is only tested. Whatever that is, it's never
+  "Back to usual" while one of the five is outside the limits.
 
 **Every warning identifies the exact entries that triggered it** (review.stet, findings.stet,
 numbering.stet, plot.stet).
 
-- They're an unbroken stretch of their baseline's wafers, none is struck out, and they do show the
-  named pattern against that baseline's limits, or else its reference. Those are also the ones given
-  to explain it. It's provisional, and so are its badges, exactly when they're a reference.
+- They're wafers in a row from one baseline, none is struck out, and they do show the named pattern
+  against that baseline's limits, or else its reference. The warning carries those same limits. It's
+  provisional, and so are its badges, exactly when they're a reference.
 - Every stretch that shows a pattern is named in full, and no wafer is named twice for one pattern
   on one chart. So no warning is repeated, or is for just a part of a longer run.
 - The short form, such as "#3–5, #7", stands for exactly those numbers, in their order. A wafer gets
@@ -176,36 +183,43 @@ numbering.stet, plot.stet).
 
 **A run is never counted across the start of a new baseline** (review.stet, logbook.stet).
 
-- No baseline starts between any two entries of a warning or of a verdict, and each wafer is in
-  exactly one baseline. The claims compare dates and turns themselves, and don't ask the code which
-  side a wafer is on.
-- A new baseline starts at exactly the mark that it was given, and leaves the others as they were.
-  It's refused for just the two reasons above, and the one that's given is true.
+- No baseline starts between any two wafers of a warning or of a verdict, and each wafer is in
+  exactly one baseline.
+- Work goes between just the two wafers that were picked.† If it starts a baseline, the others keep
+  their starts and their limits.
+- A start is refused only if another is at the same place, or if it would cut a baseline off from
+  wafers that set or confirmed its limits. The reason that's given is true.
 
-**A wafer stays on the side that was chosen** (logbook.stet, entry.stet).
+**A wafer goes on the side that was chosen** (logbook.stet, entry.stet).
 
-- The log offers every baseline that a wafer of that day could be in. It takes a wafer for any that
-  it offers, and puts it in that baseline, last among that day's. Work goes between just the two
-  wafers that were picked.
-- A wafer whose date is corrected goes in the same way. The move is taken exactly when the wafer and
-  the side are as they were shown, and no other baseline learned from it or was confirmed by it.
-- Apart from a wafer's baseline, and that a forbidden move is refused, these assume that nothing in
-  the log is placed by a wafer or a move that's yet to be logged, which is only tested of the page.
+- Every baseline that a wafer of that day could be in is offered. A new wafer, or one whose date is
+  corrected, never lands in any but the one that was chosen.
+- A change of date is refused if the wafer or the side has changed since it was shown, or if the
+  wafer would leave a baseline whose limits it set or confirmed.
+- Otherwise the log takes the wafer, and puts it last among that day's in that baseline.† Refusing a
+  date that's in the future or before 2000 is the form's job, and is only tested.
 - Where no wafer has been put before a start and no date corrected, as in the first release's logs,
   the order is by date and number.
 
-**The banner** (outlook.stet) chooses "Only ordinary scatter" exactly when the last baseline has
-accepted limits, its latest wafer is inside them on both charts and ends no pattern, and neither is
-dated in the future. It judges the machine only if no baseline, and no wafer that counts, is dated
-after the day that it's given. Future dates aside, it chooses a verdict exactly when the last baseline
-has a reference, and says that nothing is flagged exactly when it has neither that nor limits. A
-warning is current exactly when it names the last baseline's latest wafer.
+**The banner** (outlook.stet).
 
-**Changes to the log** (logbook.stet) do only what they say. A correction, a strike and taking back
-maintenance each change the one thing that was named, succeed whenever they're allowed, and change
-nothing if they're refused. So a correction leaves every other wafer, and all maintenance, with its
-date and its place. Short of an erase or a restore, no wafer is ever removed, none loses its earlier
-readings or dates, and one only moves on the timeline when its own date is corrected.
+- It judges the machine only if no baseline, and no wafer that counts, is dated in the future. The
+  verdicts under **Baselines**, and keeping limits, don't look at today's date.
+- Future dates aside, it says "Only ordinary scatter" exactly when the last baseline has accepted
+  limits, and its latest wafer is inside them on both charts and ends no pattern. That it otherwise
+  names a warning on that wafer is only tested.
+- It gives a verdict exactly when the last baseline has a reference, and says that nothing is flagged
+  exactly when it has neither that nor limits, again apart from future dates.
+- A warning is marked "Now" exactly when it names the last baseline's latest wafer.
+
+**Changes to the log do only what they say** (logbook.stet).
+
+- A correction, a strike and taking back maintenance each change just the thing that was named, and
+  change nothing if they're refused. Each succeeds whenever it's allowed.†
+- A wafer moves only when its own date is corrected. Every other wafer, and all maintenance, keeps its
+  date and its place.
+- Short of an erase or a restore, no wafer is ever removed, or loses its earlier readings or dates.
+  Its earlier notes, operators and reasons for being struck out aren't kept.
 
 **A wafer's** average and edge are right to the nearest 0.01 nm, and its spread is exact (wafer.stet).
 

@@ -2,7 +2,7 @@
 import json
 import test_tabs { BrowserTab, css, open_tab }
 import ./helpers { begin_wafer, choose, log_cleaning, open_sheet, open_with }
-import ./rules/samples { june_log }
+import ./rules/samples { june, june_log, shifted_log, wafer_t }
 
 with test_tabs
 
@@ -65,4 +65,89 @@ test "once it's erased, a new log starts at #1" {
   for label in ["More", "Erase the log…", "Erase"] { tab.click(label) }
   log_m(tab)
   expect tab.texts(css(".read-out")) == ["#1 · Jun 11"] and tab.count(css("main .alert")) == 0
+}
+
+type Change =
+  | wafer
+  | correction
+  | strike
+  | put_back
+  | maintenance
+  | removal
+  | new_limits
+  | kept_limits
+  | spreadsheet
+
+// Takes every step but the last, and returns the button that makes the change.
+fn begin(tab: BrowserTab, change: Change) -> Text {
+  (clicks, last): (List<Text>, Text) = match change {
+    :wafer => ([], "Save wafer")
+    :correction => (["#20", "Correct"], "Save wafer")
+    :strike => (["#20", "Strike out"], "Strike out")
+    :put_back => (["#21"], "Put it back")
+    :maintenance => (["Log maintenance"], "Save")
+    :removal => (["Maintenance", "Remove Cleaning, Jun 11"], css("dialog button", text: "Remove"))
+    :new_limits => (["Set limits"], "Accept limits")
+    :kept_limits => (["Keep earlier limits"], "Keep limits")
+    :spreadsheet => (["More", "Backup and spreadsheets"], "Add")
+  }
+
+  for target in clicks { tab.click(target) }
+  match change {
+    :wafer => begin_wafer(tab, "2026-06-23", "102.05 101 101 101 101")
+    :correction => tab.type("Center", "103")
+    :strike => tab.type("Why shouldn't this wafer count?", "Dropped")
+    :spreadsheet => choose(tab, "csv", file_of_m)
+    else => {}
+  }
+
+  last
+}
+
+// The damage comes at the last moment, so that no check that's made earlier can stand in.
+test "each kind of change is saved exactly when the saved log can be read, or else says why" {
+  set_time_limit(120s)
+  var log = shifted_log(0, 0)
+  log.set_struck(log.add_entry(june(22), wafer_t), "Dropped")
+  sound = json.encode(log)
+  damages: List<Text> = [
+    "",
+    sound.first_bytes(2_000),
+    sound.replace(`"note"`, `"nope"`),
+    sound.replace(`"number":2,`, `"number":1,`),
+  ]
+
+  tab = open_with(log)
+  change = each(Change.all)
+  for saved in damages + [sound] {
+    last = begin(tab, change)
+    tab.store(:unsent, "logbook", saved)
+    tab.click(last)
+    expect (tab.stored(:unsent, "logbook") == saved) == (saved != sound)
+    expect tab.count(css("dialog .alert, .toast"), showing: reason) == Int(saved != sound)
+
+    tab.store(:unsent, "logbook", sound)
+    tab.reload()
+  }
+}
+
+test "nor is the damaged text replaced by a tab that has a change that it couldn't save" {
+  tab = open_with(june_log())
+  tab.set_storage_full(true)
+  log_cleaning(tab, "2026-06-10")
+  tab.set_storage_full(false)
+  tab.store(:unsent, "logbook", misspelled())
+  log_m(tab)
+  expect_refused(tab)
+}
+
+test "an import from the example is refused too, and the example can still be played with" {
+  tab = open_damaged()
+  for label in ["More", "See the example"] { tab.click(label) }
+  open_sheet(tab)
+  choose(tab, "csv", file_of_m)
+  expect_refused(tab)
+
+  log_m(tab)
+  expect tab.is_visible("Logged wafer #62.") and tab.stored(:unsent, "logbook") == misspelled()
 }

@@ -98,8 +98,11 @@ The brief leaves these choices open.
 - A backup with a wafer dated in the future is restored after a caution, since it may be the
   computer's clock that's wrong. The forms and CSV refuse such a date. While a wafer that counts, or
   a baseline's start, is in the future, the banner says so in place of judging the machine.
-- If the browser's log can't be read, **Download a backup** gives its text as it stands, which can be
-  restored once it's mended. If a change can't be saved, the browser asks before the page is left.
+- While the browser's log can't be read, every change to it is refused, in any tab, until it's erased
+  or a backup is restored. The example still works. **Download a backup** gives the text as it stands,
+  which can be restored once it's mended. A tab that was open before the damage gives the log that it
+  still shows, until it's reloaded.
+- If a change can't be saved, the browser asks before the page is left.
 
 ## After maintenance
 
@@ -140,8 +143,6 @@ gaps.
 
 - What the forms pass to those rules, and what the page then draws and says, is only tested.
 - So is saving. "Never" below doesn't cover the ways to lose a change under "What it doesn't do".
-  And if the browser's log can't be read, the next change starts a new one in its place, without
-  asking, so download a backup first.
 - Rules marked † assume that nothing in the log is placed after a wafer, or a change of date, that
   hasn't been logged yet. That the page keeps to this is only tested, and a backup that's been edited
   by hand isn't checked for it.
@@ -152,6 +153,8 @@ gaps.
   start, its limits and the wafers that they came from or were confirmed by.
 - Erasing the log, or restoring a backup over it, does replace them. Only the code that asks "Erase"
   or "Replace" can do that, and only after a yes.
+- Any other change is saved only after the page has looked for a saved log that can't be read, and
+  found none. That it finds one when there is one is only tested.
 - Showing the example, simulating a wafer and going back never write to your saved log. That a form
   in the example saves nothing is only tested.
 - New limits are accepted exactly when the baseline has none yet, and the chosen wafers are a settled

@@ -136,7 +136,7 @@
   "text: Start your own log": "내 일지 시작하기",
   "text: This browser couldn't save the latest change.": "브라우저가 최근 변경 내용을 저장하지 못했습니다.",
   "text: The latest change isn't saved, and will be lost unless you've downloaded a backup. Leave anyway?": "최근 변경 내용이 저장되지 않아, 백업을 내려받지 않았다면 사라집니다. 그래도 나갈까요?",
-  "text: The log that's saved in this browser can't be read. Restore a backup, or start a new one below.": "이 브라우저에 저장된 일지를 읽을 수 없습니다. 백업을 복원하거나 아래에서 새로 시작하세요.",
+  "text: The log that's saved in this browser can't be read, so no change can be saved. In the ⋯ menu, download a backup, and then restore a backup or erase the log.": "이 브라우저에 저장된 일지를 읽을 수 없어 변경 내용을 저장할 수 없습니다. ⋯ 메뉴에서 먼저 백업을 내려받은 다음, 백업을 복원하거나 일지를 지우세요.",
   "text: Fixed limits": "고정된 관리 한계",
   "text: Settled period they came from": "한계를 구한 안정 구간",
   "text: Outlier": "이상점",

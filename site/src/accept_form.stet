@@ -6,7 +6,7 @@ import ./example_note { ExampleNote }
 import ./history { ReferenceLimits }
 import ./lab
 import ./rules/entry { Entry }
-import ./rules/logbook { Reference }
+import ./rules/logbook { Reference, Refusal }
 import ./rules/numbering
 import ./rules/plot { Series }
 import ./rules/review { Period }
@@ -31,7 +31,7 @@ Say is translated
 pub view AcceptForm(period: Period, on.close) {
   // These are the numbers of the stretch's first and last entries.
   var ends = suggested_ends(period.entries)
-  var is_outdated = false
+  var problem: Text? = none
 
   live start = period.entries.find_where(entry => entry.number == @ends.0) else period.entries.size
   live end = period.entries.find_where(entry => entry.number == @ends.1).map(i => i + 1) else 0
@@ -40,8 +40,12 @@ pub view AcceptForm(period: Period, on.close) {
 
   fn accept() {
     (index, shown) = (period.index, copy @stretch)
-    lab.change(log => log.accept(index, shown)) catch _ {
-      @is_outdated = true
+    lab.change(log => log.accept(index, shown)) catch failure {
+      @problem = match failure {
+        Refusal(refusal) => words.not_saved(refusal)
+        else => words.not_saved(:missing)
+      }
+
       return
     }
 
@@ -64,8 +68,8 @@ pub view AcceptForm(period: Period, on.close) {
       if period.reference is some(reference) {
         <Comparison reference={reference} stretch={@stretch}/>
       }
-      if @is_outdated {
-        <p class="alert danger" role="alert">{words.changed_elsewhere()}</p>
+      if @problem is some(problem) {
+        <p class="alert danger" role="alert">{problem}</p>
       } else {
         <Judgment objection={@objection} count={@stretch.size}/>
       }

@@ -15,6 +15,7 @@ import ./history { History }
 import ./lab
 import ./status { Status }
 import ./warnings { Warnings }
+import ./words
 
 const config = site.Config { base: "./" }
 
@@ -22,6 +23,9 @@ const config = site.Config { base: "./" }
 // and one to its own question.
 claim before lab.replace_own_log(_) { dialog.confirm(is_destructive: true) returned true }
 claim never uses lab.replace_own_log except [files_sheet.replace_if_sure]
+
+// Any other change would replace a saved log that can't be read, so it has to look for one first.
+claim before lab.change_own_log(_) { lab.unread_text returned none }
 
 // Nothing else writes to the browser. The last is in a module that can't reach the saved log.
 claim never uses Storage.set except [
@@ -109,10 +113,6 @@ view Notices() {
       {translate("This browser couldn't save the latest change.")}
     </p>
   } else if lab.is_unreadable {
-    <p class="alert danger" role="alert">
-      {translate(
-        "The log that's saved in this browser can't be read. Restore a backup, or start a new one below."
-      )}
-    </p>
+    <p class="alert danger" role="alert">{words.unreadable()}</p>
   }
 }

@@ -31,7 +31,7 @@ fn explain(refusal: Refusal) -> Text {
   match refusal {
     :leaves_settled_period(index) => say(:leaves_settled_period(words.baseline_name(index)))
     :leaves_confirmation(index) => say(:leaves_confirmation(words.baseline_name(index)))
-    else => words.changed_elsewhere()
+    else => words.not_saved(refusal)
   }
 }
 
@@ -93,8 +93,8 @@ pub view EntryForm(corrected: Entry? = none, on.close) {
     (name, remark) = (Text(unicode.trim(@operator)), Text(unicode.trim(@note)))
     number = lab.change(
       log => log.add_entry_on(chosen, day, wafer, operator: name, note: remark)
-    ) catch _ {
-      return refuse(words.changed_elsewhere(), "entry-date")
+    ) catch refusal {
+      return refuse(explain(refusal), "entry-date")
     }
 
     if not lab.has_save_failed { toasts.show(say(:logged(number))) }

@@ -23,10 +23,16 @@ Say is translated
 
 pub view EntrySheet(entry: Entry, on.correct, on.close) {
   var is_striking = false
+  var problem: Text? = none
 
   fn set_struck(reason: Text?) {
     number = entry.number
-    lab.change(log => log.set_struck(number, reason))
+    lab.change(log => log.set_struck(number, reason)) catch refusal {
+      @problem = words.not_saved(refusal)
+      return
+    }
+
+    @problem = none
     @is_striking = false
   }
 
@@ -42,6 +48,7 @@ pub view EntrySheet(entry: Entry, on.correct, on.close) {
       </hgroup>
       <Readings entry={entry}/>
       <Standing entry={entry}/>
+      if @problem is some(problem) { <p class="alert danger" role="alert">{problem}</p> }
       if @is_striking {
         <StrikeForm on.strike={set_struck(value)} on.back={@is_striking = false}/>
       } else {

@@ -42,6 +42,7 @@ pub view FilesSheet(on.close) {
     skip if running
 
     @problem = none
+    if lab.unread_text() is not none { return refuse(words.unreadable()) }
     text = await Files.read_text(file)
       else return refuse(translate("Save the file as “CSV UTF-8”, and try again."))
     rows = transfer.from_csv(text, lab.today) catch e { return refuse(explain(e)) }
@@ -53,7 +54,10 @@ pub view FilesSheet(on.close) {
     }
 
     lab.show_own_log()
-    lab.change(log => transfer.add_rows(edit log, rows))
+    lab.change(log => transfer.add_rows(edit log, rows)) catch refusal {
+      return refuse(words.not_saved(refusal))
+    }
+
     await on.close()
   }
 

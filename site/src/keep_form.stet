@@ -34,7 +34,7 @@ pub view KeepButton(period: Period, recovery: Recovery) {
 }
 
 pub view KeepForm(offer: Offer, on.close) {
-  var is_outdated = false
+  var problem: Text? = none
 
   // Another tab may renumber the baseline that learned them.
   live reference = Reference {
@@ -44,8 +44,8 @@ pub view KeepForm(offer: Offer, on.close) {
 
   fn keep() {
     shown = copy offer
-    lab.change(log => log.keep(shown.cause, shown.reference.standard, shown.wafers)) catch _ {
-      @is_outdated = true
+    lab.change(log => log.keep(shown.cause, shown.reference.standard, shown.wafers)) catch refusal {
+      @problem = words.not_saved(refusal)
       return
     }
 
@@ -78,9 +78,7 @@ pub view KeepForm(offer: Offer, on.close) {
           </li>
         }
       </ul>
-      if @is_outdated {
-        <p class="alert danger" role="alert">{words.changed_elsewhere()}</p>
-      }
+      if @problem is some(problem) { <p class="alert danger" role="alert">{problem}</p> }
       <small class="muted">
         {translate("Kept limits can never be changed, and the maintenance can't be removed.")}
       </small>

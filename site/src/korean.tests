@@ -296,6 +296,14 @@ test "future dates are pointed out in Korean, before a restore and after it" {
   expect tab.texts(css(".banner h2")) == ["베이스라인의 시작일이 미래입니다 (세정, 3월 2일)"]
 }
 
+test "a log that can't be read refuses a wafer in Korean, and says what to do" {
+  reason = "이 브라우저에 저장된 일지를 읽을 수 없어 변경 내용을 저장할 수 없습니다. ⋯ 메뉴에서 먼저 백업을 내려받은 다음, 백업을 복원하거나 일지를 지우세요."
+  tab = open_in_korean(june_log())
+  tab.store(:unsent, "logbook", "oops")
+  log_wafer(tab, ["100", "100", "100", "100", "100"])
+  expect tab.texts(css(".alert")) == [reason, reason]
+}
+
 // The rows have a date and five readings.
 fn import_rows(tab: BrowserTab, rows: [Str]) {
   for label in ["더 보기", "백업과 스프레드시트"] { tab.click(label) }

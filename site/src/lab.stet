@@ -1,4 +1,5 @@
 // The log that the page shows, and all that follows from it.
+import json
 import locale
 import messages { translate }
 import router
@@ -7,7 +8,7 @@ import time { Date }
 import ./first_visit
 import ./rules/example { example_log, simulate_wafer }
 import ./rules/findings { findings_of, flags_of }
-import ./rules/logbook { Logbook, apply_change }
+import ./rules/logbook { Logbook, Refusal, apply_change }
 import ./rules/review { review }
 import ./rules/transfer
 
@@ -40,13 +41,24 @@ pub live maintenance = @log.maintenance()
 // The entries that are on the charts, oldest first.
 pub live charted = @periods.flat_map(period => period.entries)
 
-pub fn change<R: Owned, E>(make_change: pure fn(edit Logbook) -> R fails E) -> R fails E {
+pub fn change<R: Owned, E>(make_change: pure fn(edit Logbook) -> R fails E | Refusal) -> R
+    fails E | Refusal {
   if @is_example { return apply_change(edit @example, make_change) }
+  if unread_text() is not none { fail Refusal.unreadable }
   change_own_log(make_change)
 }
 
 fn change_own_log<R: Owned, E>(make_change: pure fn(edit Logbook) -> R fails E) -> R fails E {
   @saved.change(own => apply_change(edit own, make_change))
+}
+
+// What's saved at this moment, if it can't be read. The slot may not have heard of the damage yet,
+// and while it has an unsaved change it hears of nothing.
+pub fn unread_text() -> Text? {
+  @saved.read_again()
+  if not (@is_unreadable or @has_save_failed) { return none }
+  text = try Storage.get(:unsent, storage_key)
+  if transfer.from_storage(text) is none { text } else { none }
 }
 
 pub fn backup() -> Text {
@@ -79,6 +91,14 @@ pub fn extend_example() {
 
 pub fn replace_own_log(replacement: Logbook) {
   @saved.set(replacement)
+
+  // The slot doesn't save a value that it already has, even one that only stands in for unreadable
+  // text. So this does what it would have done with any other.
+  if not @has_save_failed and unread_text() is some(text) {
+    _ = Storage.set(:unsent, storage_key, json.encode(replacement))
+    _ = Storage.set(:unsent, "{storage_key}.unread", text)
+  }
+
   show_own_log()
 }
 

@@ -27,7 +27,7 @@ fn explain(refusal: Refusal) -> Text {
       say(:cuts_settled_period(words.baseline_name(index), numbering.shorten(numbers)))
     :cuts_confirmation(index, numbers) =>
       say(:cuts_confirmation(words.baseline_name(index), numbering.shorten(numbers)))
-    else => words.changed_elsewhere()
+    else => words.not_saved(refusal)
   }
 }
 

@@ -2,7 +2,9 @@
 import json
 import test_tabs { BrowserTab, css, open_tab }
 import ./helpers { begin_wafer, choose, log_cleaning, open_sheet, open_with }
+import ./rules/logbook { Logbook }
 import ./rules/samples { june, june_log, shifted_log, wafer_t }
+import ./rules/transfer
 
 with test_tabs
 
@@ -150,4 +152,21 @@ test "an import from the example is refused too, and the example can still be pl
 
   log_m(tab)
   expect tab.is_visible("Logged wafer #62.") and tab.stored(:unsent, "logbook") == misspelled()
+}
+
+test "a yes replaces the damaged text, even with the very log that the tab is showing" {
+  tab = open_with(june_log())
+  tab.store(:unsent, "logbook", misspelled())
+  if each(false, true) { tab.reload() }
+  replacement = each(Logbook(), june_log())
+  for (is_full, saved) in [(true, misspelled()), (false, json.encode(replacement))] {
+    tab.set_storage_full(is_full)
+    open_sheet(tab)
+    choose(tab, "json", transfer.to_backup(replacement))
+    tab.click("Replace")
+    expect tab.stored(:unsent, "logbook") == saved
+    expect (tab.count(css("main .alert")) > 0) == is_full
+  }
+
+  expect tab.stored(:unsent, "logbook.unread") == misspelled()
 }

@@ -28,7 +28,8 @@ pub data Side { key baseline: Size, after: Maintenance?, before: Maintenance? }
 pub data Place { date: Date, side: Side }
 
 pub type Refusal =
-  | missing  // Another tab has changed the log since it was shown.
+  | missing     // Another tab has changed the log since it was shown.
+  | unreadable  // The log that's saved can't be read, and a change would replace it.
   | already_accepted
   | already_starts(baseline: Size)  // It starts at the very place that a new one was to.
   // A new baseline would take wafers that this one learned from.

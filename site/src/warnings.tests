@@ -1,9 +1,10 @@
-import test_tabs { css, open_tab }
+import test_tabs { BrowserTab, css, open_tab }
 import ./helpers { begin_wafer, log_wafer, open_with }
 import ./rules/samples {
-  accepted_log, add_daily, cleaned_log, june, june_log, settled_wafers, start, wafer_of, wafer_t,
+  accepted_log, add_daily, cleaned_log, domed, june, june_log, settled_wafers, start, wafer_of,
+  wafer_t,
 }
-import ./rules/wafer { Nm }
+import ./rules/wafer { Nm, Wafer }
 
 with test_tabs
 
@@ -133,4 +134,44 @@ test "a warning under accepted limits isn't provisional, though the next one is"
     "Average: Low outlier #12 · Jun 14 Provisional, against Baseline 1 Now",
     "Average: Low outlier #11 · Jun 12",
   ]
+}
+
+// The wafers follow the June log's, one a day from June 11.
+fn open_after(wafers: [Wafer], is_cleaned: Bool = false) -> BrowserTab {
+  var log = june_log()
+  if is_cleaned { start(edit log, :cleaning, 11) }
+  for i, wafer in wafers { log.add_entry(june(11 + i), wafer) }
+  open_with(log)
+}
+
+test "a thin edge after three thick centers is blamed on the edge, with that wafer's figures" {
+  tab = open_after([domed(114, 101), domed(114.10, 101), domed(114, 101), domed(102.05, 93)])
+  verdict =
+    "The edge got thinner, while the center held. Against the center, the edge got 8.00 nm thinner."
+  expect tab.texts(css(".banner p")) == ["Spread: High outlier. {verdict}"]
+  expect tab.texts(css(".open .heading")) == ["Spread: High outlier #11–14 · Jun 11 – Jun 14 Now"]
+  expect tab.texts(css(".verdict")) == [verdict]
+  expect tab.texts(css(".shift")) == ["Center 0.00 nm", "Edge −8.00 nm"]
+  expect tab.texts(css(".map text")) == ["0.00", "−8.00", "−8.00", "−8.00", "−8.00"]
+  expect tab.texts(css(".movement > small")) == [
+    "Change from the settled period, for the last of these wafers (#14) alone. Gray is ordinary scatter.",
+  ]
+}
+
+test "a thick center and then a thin one don't cancel out, provisional or not" {
+  is_cleaned = each(false, true)
+  tab = open_after([domed(107, 101), domed(97.10, 101)], is_cleaned: is_cleaned)
+  verdict =
+    "The center got thinner, while the edge held. Against the center, the edge got 4.95 nm thicker."
+  expect tab.has_text(css(".banner"), verdict) and tab.texts(css(".verdict")) == [verdict]
+  expect tab.has_text(css(".banner h2"), "Not back") == is_cleaned
+}
+
+test "a long run is still explained by all of its wafers" {
+  tab = open_after(List.filled(7, domed(105.05, 104)) + [domed(102.55, 101.50)])
+  expect tab.texts(css(".open .heading small")) == ["#10–18 · Jun 10 – Jun 18"]
+  expect tab.texts(css(".verdict")) == ["Both the center and the edge got thicker."]
+  expect tab.texts(css(".shift")) == ["Center +2.51 nm", "Edge +2.50 nm"]
+  expect tab.texts(css(".movement > small"))
+    == ["Change from the settled period. Gray is ordinary scatter."]
 }

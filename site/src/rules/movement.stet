@@ -21,6 +21,17 @@ pub fn Movement.at(self, spot: Spot) -> Nm { @spots[Int(spot)] }
 // A climb can pass through the middle line, and average out to nothing. So it's measured from its
 // first wafer to its last, where other patterns are measured from the baseline.
 pub fn Movement.behind(warning: Warning, standard: Standard) -> Movement {
+  // Whatever the outliers before it were like, the figures are those of the one that's named last.
+  claim if warning.pattern is :above_limit | :below_limit {
+    last = warning.entries[warning.entries.size - 1].wafer
+    result.center.amount == last.center - standard.center.middle
+      and result.edge.amount == last.edge() - standard.edge.middle
+      and every spot: Spot { result.at(spot) == last.at(spot) - standard.usual(spot) }
+      and if result.shape is some(shape) {
+        shape.amount == result.edge.amount - result.center.amount
+      }
+  }
+
   wafers = warning.entries.map(entry => entry.wafer)
   if warning.pattern is not (:climb | :fall) {
     return Movement.of_run(wafers, warning.measure, standard)

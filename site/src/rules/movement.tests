@@ -23,6 +23,18 @@ test "a shift that's lost in one wafer's scatter shows over nine" {
     == Shift { amount: 1, noise: 0.81 }
 }
 
+// This covers the noise too, which the claim leaves out.
+test "outliers in a row are explained just as the last would be by itself" (
+  earlier: List<Wafer>,
+  last: Wafer,
+  measure: Measure,
+) {
+  standard = Standard.trial(daily(settled_wafers(10)))
+  pattern = each(Pattern.above_limit, :below_limit)
+  expect Movement.behind(Warning { measure, pattern, entries: daily(earlier + [last]) }, standard)
+    == Movement.behind(Warning { measure, pattern, entries: daily([last]) }, standard)
+}
+
 test "a climb through the middle line is measured from end to end" {
   wafers = List.filled_by(7, i => wafer_of(Nm(97 + i)))
   expect movement_of(:climb, wafers).edge == Shift { amount: 6, noise: 2.51 }

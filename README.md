@@ -59,7 +59,7 @@ The brief leaves these choices open.
 | Long run | Eight or more in a row on one side of the mean. One exactly on the mean ends it |
 | Steady climb or fall | Six or more in a row that only rise, or only fall. A tie ends it |
 | Settled period | Ten or more wafers in a row, which vary, and show none of those patterns |
-| The center or the edge moved | Its mean differs from the settled period's by over two standard errors, counting the error of both means. For a climb or a fall, the last wafer is compared with the first |
+| The center or the edge moved | Its mean differs from the settled period's by over two standard errors, counting the error of both means. For a climb or a fall, the last wafer is compared with the first. Outliers in a row are explained by the last alone, which the warning names |
 | The edge moved against the center | Only for a warning on the spread: the edge's shift less the center's is over two standard errors, worked out in the same way from the spread's limits. It replaces "Neither…", and follows any other verdict. The banner gives the verdict of the one warning that it names |
 
 - Figures are rounded to 0.01 nm before they're judged, so what you see is what was judged.
@@ -183,6 +183,9 @@ numbering.stet, plot.stet).
   on one chart. So no warning is repeated, or is for just a part of a longer run.
 - The short form, such as "#3–5, #7", stands for exactly those numbers, in their order. A wafer gets
   a badge, or a flagged dot, from just the warnings that name it.
+
+**An outlier warning's figures** for the center, the edge and each spot are those of its last wafer
+alone, less the usual ones (movement.stet). The words that go with them are only tested.
 
 **A run is never counted across the start of a new baseline** (review.stet, logbook.stet).
 

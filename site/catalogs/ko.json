@@ -96,6 +96,7 @@
   "site/src/warnings.Say.run_below: These {count} wafers in a row are below the usual {line} nm.": "웨이퍼 {count}장이 연속으로 중심선 {line} nm보다 낮습니다.",
   "site/src/warnings.Say.climb: It rose at every step across these {count} wafers.": "웨이퍼 {count}장에 걸쳐 값이 계속 올랐습니다.",
   "site/src/warnings.Say.fall: It fell at every step across these {count} wafers.": "웨이퍼 {count}장에 걸쳐 값이 계속 내렸습니다.",
+  "site/src/warnings.Say.last_alone: Change from the settled period, for the last of these wafers (#{number}) alone.": "이 중 마지막 웨이퍼(#{number}) 한 장의 안정 구간 대비 변화량입니다.",
   "site/src/words.Say.baseline: Baseline {number}": "베이스라인 {number}",
   "site/src/words.Say.counts_after: A wafer that''s added for the day a baseline started ({work}) counts as coated after that.": "베이스라인이 시작된 날({work})에 추가하는 웨이퍼는 그 정비 이후에 증착한 것으로 취급됩니다.",
   "site/src/words.Say.provisional: Provisional, against {baseline}": "잠정, {baseline} 기준",

@@ -60,6 +60,15 @@ test "outliers are named in Korean, with their wafers and the limit that they pa
   )
 }
 
+test "several outliers say in Korean which wafer's figures are shown" {
+  tab = open_after([wafer_of(110), wafer_of(104)])
+  expect tab.texts(css(".shift")) == ["중앙 +4.00 nm", "가장자리 +4.00 nm"]
+  expect tab.has_text(
+    css(".movement"),
+    "이 중 마지막 웨이퍼(#12) 한 장의 안정 구간 대비 변화량입니다.",
+  )
+}
+
 test "runs are named in Korean, with their wafers and the middle line" {
   expect_warning(
     [100, 101, 102, 101, 102, 101, 102, 101, 102],

@@ -59,12 +59,14 @@ fn coat(count: Size, edge: F64, edit rng: random.Rng) -> List<Wafer> {
 }
 
 test "on simulated machines with much daily scatter, a thin edge is named, and seldom a sound one" {
-  (learned, judged) = (each(10, 20), each(1, 8))
+  learned = each(10, 20)
+  (pattern, judged) =
+    each((Pattern.above_limit, 1), (Pattern.above_limit, 8), (Pattern.run_above, 8))
   var rng = random.new(1), found = 0, blamed = 0
   for _ in 0..500 {
     standard = Standard.trial(daily(coat(learned, 100.0, edit rng)))
-    thin = verdict_on(:spread, :above_limit, coat(judged, 99.4, edit rng), standard)
-    sound = verdict_on(:spread, :above_limit, coat(judged, 100.0, edit rng), standard)
+    thin = verdict_on(:spread, pattern, coat(judged, 99.4, edit rng), standard)
+    sound = verdict_on(:spread, pattern, coat(judged, 100.0, edit rng), standard)
     if thin.ends_with("nm thinner.") { found += 1 }
     if sound.contains("Against the center") { blamed += 1 }
   }

@@ -17,6 +17,7 @@ table Say                             | text: Literal? {
   run_below(count: Int, line: Text)   | `These {count} wafers in a row are below the usual {line} nm.`
   climb(count: Int)                   | `It rose at every step across these {count} wafers.`
   fall(count: Int)                    | `It fell at every step across these {count} wafers.`
+  last_alone(number: Int)             | `Change from the settled period, for the last of these wafers (#{number}) alone.`
 }
 
 Say is translated
@@ -81,6 +82,8 @@ view FindingCard(finding: Finding) {
 view Evidence(finding: Finding) {
   live caption = if finding.warning.pattern is :climb | :fall {
     translate("Change from the first of these wafers to the last.")
+  } else if finding.warning.pattern.is_outlier() and finding.warning.entries.size > 1 {
+    say(:last_alone(finding.last().number))
   } else {
     translate("Change from the settled period.")
   }

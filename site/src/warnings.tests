@@ -21,6 +21,7 @@ test "a wafer with a thin edge is named at once, with its limit and what moved" 
   expect tab.texts(css(".map text")) == ["0.00", "−5.10", "−5.00", "−4.90", "−3.00"]
   expect tab.texts(css(".map text[x='-33']")) == ["−3.00"]
   expect tab.texts(css(".map text[y='-33']")) == ["−5.10"]
+  expect tab.has_text(css(".movement"), "Change from the settled period. Gray")
 
   tab.click(css(".finding:last-child button"))
   expect tab.is_visible("This wafer is above the upper limit of 3.26 nm.")

@@ -19,9 +19,9 @@ pub fn Shift.direction(self) -> Direction {
 pub fn Movement.at(self, spot: Spot) -> Nm { @spots[Int(spot)] }
 
 // A climb can pass through the middle line, and average out to nothing. So it's measured from its
-// first wafer to its last, where other patterns are measured from the baseline.
+// first wafer to its last, where other patterns are measured from the baseline. Outliers in a row
+// may each have a cause of their own, so only the last is measured.
 pub fn Movement.behind(warning: Warning, standard: Standard) -> Movement {
-  // Whatever the outliers before it were like, the figures are those of the one that's named last.
   claim if warning.pattern is :above_limit | :below_limit {
     last = warning.entries[warning.entries.size - 1].wafer
     result.center.amount == last.center - standard.center.middle
@@ -33,12 +33,13 @@ pub fn Movement.behind(warning: Warning, standard: Standard) -> Movement {
   }
 
   wafers = warning.entries.map(entry => entry.wafer)
-  if warning.pattern is not (:climb | :fall) {
-    return Movement.of_run(wafers, warning.measure, standard)
+  latest = wafers[wafers.size - 1]
+  match warning.pattern {
+    :above_limit | :below_limit => Movement.of_run([latest], warning.measure, standard)
+    :run_above | :run_below => Movement.of_run(wafers, warning.measure, standard)
+    :climb | :fall => Movement.between(wafers[0], latest, standard)
+      .with_shape(warning.measure, standard, variance_between)
   }
-
-  movement = Movement.between(wafers[0], wafers[wafers.size - 1], standard)
-  movement.with_shape(warning.measure, standard, variance_between)
 }
 
 pub fn Movement.of_run(wafers: [Wafer], measure: Measure, standard: Standard) -> Movement {

@@ -1,6 +1,11 @@
-import test_tabs { css }
-import ./helpers { begin_wafer, log_cleaning, log_wafer, open_with, timeline_of }
-import ./rules/samples { accepted_log, add_daily, june_log, june_run_log, start, wafer_of }
+import test_tabs { BrowserTab, css, open_tab }
+import ./helpers {
+  begin_wafer, choose, log_cleaning, log_wafer, open_sheet, open_with, timeline_of,
+}
+import ./rules/samples {
+  accepted_log, add_daily, cleaned_log, june_log, june_run_log, keep_reference, start, wafer_m,
+  wafer_of,
+}
 
 with test_tabs
 
@@ -156,4 +161,84 @@ test "the form says which limits later wafers will be checked against, if any" {
     tab.type("Done on", date)
     expect tab.texts(css("dialog small")) == [hint]
   }
+}
+
+fn start_on_june_11(tab: BrowserTab, work: Str) {
+  tab.click("Log maintenance")
+  tab.type("What was done", work)
+  tab.type("Done on", "2026-06-11")
+  tab.click("Save")
+}
+
+fn expect_new_recipe(tab: BrowserTab) {
+  expect tab.texts(css(".banner h2"))
+    == ["Baseline 3 has no limits yet, so nothing is being flagged"]
+  expect tab.count(css(".finding")) == 0
+  tab.click("Baselines")
+  expect tab.texts(css(".baseline strong + small"))
+    == ["Recipe change, Jun 11 · 1 wafer", "Cleaning, Jun 11 · 0 wafers", "10 wafers"]
+}
+
+test "a recipe change starts a baseline right after a cleaning's, and its wafers aren't flagged" {
+  set_time_limit(120s)
+  tab = open_with(june_log())
+  for work in ["Cleaning", "Recipe change"] {
+    start_on_june_11(tab, work)
+    expect tab.count(css("dialog")) == 0
+  }
+
+  begin_wafer(tab, "2026-06-12", "51 50 50 50 50")
+  tab.click("Save wafer")
+  expect_new_recipe(tab)
+  tab.reload()
+  expect_new_recipe(tab)
+
+  open_sheet(tab)
+  tab.click("Download a backup")
+  tab.click("Close")
+  other = open_tab("/", browser: "laptop")
+  open_sheet(other)
+  choose(other, "json", tab.downloads()[0].text())
+  other.click("Replace")
+  expect_new_recipe(other)
+
+  for (work, baseline) in [("Cleaning", 2), ("Recipe change", 3)] {
+    start_on_june_11(tab, work)
+    expect tab.texts(css("dialog .alert"))
+      == ["Baseline {baseline} already starts at that very place."]
+    tab.click("Cancel")
+  }
+
+  for label in ["Maintenance", "Remove Recipe change, Jun 11"] { tab.click(label) }
+  tab.click(css("dialog button", text: "Remove"))
+  expect tab.texts(css(".banner h2")) == ["Baseline 2: Not back"]
+  start_on_june_11(tab, "Recipe change")
+  expect_new_recipe(tab)
+}
+
+test "but not ahead of the wafers that confirmed the cleaning's kept limits" {
+  var log = cleaned_log(List.filled(5, wafer_m))
+  keep_reference(edit log, 1)
+  tab = open_with(log)
+  start_on_june_11(tab, "Recipe change")
+  expect tab.texts(css("dialog .alert")) == [
+    "The limits that Baseline 2 kept were confirmed by #11–15, so a new one has to start after those wafers.",
+  ]
+}
+
+test "a wafer that's typed in late can go before, between or after those two starts" {
+  set_time_limit(120s)
+  tab = open_with(june_log())
+  for work in ["Cleaning", "Recipe change"] { start_on_june_11(tab, work) }
+  sides = [
+    "After Recipe change, in Baseline 3",
+    "Between Cleaning and Recipe change, in Baseline 2",
+    "Before Cleaning, in Baseline 1",
+  ]
+  for side in sides {
+    begin_wafer(tab, "2026-06-11", "101 100 100 100 100")
+    for label in [side, "Save wafer"] { tab.click(label) }
+  }
+
+  expect timeline_of(tab) == "1 2 3 4 5 6 7 8 9 10 13 | 12 | 11"
 }

@@ -643,19 +643,26 @@ spec fn starts_at(baseline: Baseline, mark: Mark, entries: [Entry]) -> Bool {
     and every entry in entries { is_past(entry, cause.mark) == is_past(entry, mark) }
 }
 
-// The mark is after the baseline's start, and before a wafer that it learned from or, if it kept
-// earlier limits, one that confirmed them.
+// Only a recipe change can start a baseline right after other work has, and nothing can right after
+// a recipe change.
+spec fn is_in_the_way(baseline: Baseline, mark: Mark, work: Work, entries: [Entry]) -> Bool {
+  starts_at(baseline, mark, entries)
+    and (work != :recipe_change or baseline.cause?.work == :recipe_change)
+}
+
+// The mark is at or after the baseline's start, and before a wafer that it learned from or, if it
+// kept earlier limits, one that confirmed them.
 spec fn is_cut_short(baseline: Baseline, mark: Mark, entries: [Entry]) -> Bool {
-  if baseline.cause is some(cause) and not is_later(mark, cause.mark) { return false }
+  if baseline.cause is some(cause) and not is_later(mark, cause.mark) and not starts_at(baseline, mark, entries) { return false }
   standard = baseline.standard else return false
   any entry in entries {
     (baseline.confirmed_by else standard.learned_from).has(entry.number) and is_past(entry, mark)
   }
 }
 
-spec fn may_start_at(log: Logbook, mark: Mark) -> Bool {
+spec fn may_start_at(log: Logbook, mark: Mark, work: Work) -> Bool {
   every baseline in log.baselines {
-    not starts_at(baseline, mark, log.entries) and not is_cut_short(baseline, mark, log.entries)
+    not is_in_the_way(baseline, mark, work, log.entries) and not is_cut_short(baseline, mark, log.entries)
   }
 }
 
@@ -667,8 +674,8 @@ pub fn Logbook.add_maintenance(
   starts_baseline: Bool = false,
 ) {
   spec logged = Maintenance { id: old @last_maintenance_id + 1, mark, work, note }
-  claim succeeds == (not starts_baseline or may_start_at(old self, mark))
-  claim if fails Refusal.already_starts(index) { starts_at(@baselines[index], mark, @entries) }
+  claim succeeds == (not starts_baseline or may_start_at(old self, mark, work))
+  claim if fails Refusal.already_starts(index) { is_in_the_way(@baselines[index], mark, work, @entries) }
   claim if fails Refusal.cuts_settled_period(index, numbers) {
     is_cut_short(@baselines[index], mark, @entries)
       and @baselines[index].standard?.learned_from == numbers

@@ -14,7 +14,7 @@ import ./wafer { Wafer }
 type Kind = wafer | routine | start
 
 // `id` is a wafer's number, or the id of maintenance. Work that's logged where there's already some
-// joins its `batch`, and no wafer can then come between them.
+// joins its `batch`, and no wafer can then come between them. A second start there begins a batch.
 data Event { day: Int, kind: Kind, id: Int, batch: Int = 0 }
 
 // `learned` has each accepted baseline's wafers, by the id of its start. The first's is 0.
@@ -100,13 +100,15 @@ fn Model.start_at(self, place: Int) -> Int {
   @events[..place].last_where(it => it.kind == :start)?.id else 0
 }
 
-fn Model.refusal(self, date: Int, place: Int) -> Refusal? {
+fn Model.refusal(self, date: Int, place: Int, work: Work) -> Refusal? {
   index = @baseline_at(place)
 
-  // A move can leave several starts at one place, and then the first is named.
-  begins = @place_begins(date, place)
-  if @events[begins..place].any(it => it.kind == :start) {
-    return :already_starts(@baseline_at(begins) + 1)
+  // There can be several starts at one place, and then the first that's in the way is named.
+  for at in @place_begins(date, place)..place {
+    event = @events[at]
+    if event.kind == :start and (work != :recipe_change or @recipe_changes.has(event.id)) {
+      return :already_starts(@baseline_at(at) + 1)
+    }
   }
 
   if @kept.get(@start_at(place)) is some((_, five))
@@ -222,7 +224,7 @@ fn maintain(
 ) {
   count = pick % (1 + model.events.count(it => it.day == date and it.kind == :wafer))
   place = model.place(date, :wafer, count)
-  expected = if kind == :start { model.refusal(date, place) } else { none }
+  expected = if kind == :start { model.refusal(date, place, work) } else { none }
   mark = log.mark_on(day(date), count)
   foretold = log.reference_after(work, mark)
   log.add_maintenance(mark, work, starts_baseline: kind == :start) catch refusal {
@@ -232,7 +234,9 @@ fn maintain(
 
   expect expected is none
   id = log.last_maintenance_id
-  batch = model.events[model.place_begins(date, place)..place].last()?.batch else id
+  already_there = copy model.events[model.place_begins(date, place)..place]
+  is_second_start = kind == :start and already_there.any(it => it.kind == :start)
+  batch = if is_second_start { id } else { already_there.last()?.batch else id }
   model.events.insert(place, Event { day: date, kind, id, batch })
   if kind == :start {
     expect log.reference(model.baseline_at(place) + 1) == foretold
@@ -366,4 +370,29 @@ test "work that a moved wafer came between is then at one place, and keeps its o
   for from_latest in 1..4 { all.push(:move(from_latest, 2, 0)) }
   all.extend(steps)
   play(all)
+}
+
+// The two starts are before a wafer that was typed in late, before another, or at the day's end.
+test "a recipe change follows other work's start, whatever then happens around the two" (
+  steps: Steps,
+) {
+  var all: List<Step> = [:start(1, 0), :coat(1, 0, true), :import_row(1), :take_back(0)]
+  place = each(0, 1, 2)
+  all.extend([:start(1, place), :maintain(1, place), :change_recipe(1, place), :coat(1, 1, false)])
+  all.extend(steps)
+  play(all)
+}
+
+test "there's always room for a recipe change after a start, and for a wafer between them" {
+  var steps: List<Step> = [:start(1, 0)]
+  for _ in 0..10 {
+    steps.extend([:change_recipe(1, 0), :coat(1, 1, true), :take_back(1)])
+  }
+
+  for count in 1..=10 {
+    steps.extend([:start(1, count), :change_recipe(1, count), :maintain(1, count)])
+  }
+
+  for side in reverse 0..22 { steps.push(:coat(1, side, false)) }
+  play(steps)
 }

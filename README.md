@@ -70,9 +70,11 @@ The brief leaves these choices open.
   as the next start. It keeps that place even if the work is taken back. An imported row always goes
   after the work, with a caution.
 - A new baseline splits the one that it falls in. Earlier wafers keep that one's limits, the rest
-  have none, and later baselines are renumbered. It's refused if another starts on that day with no
-  wafer between them, not even a struck one, or if a wafer that the split one learned from, or
-  that confirmed its kept limits, comes after it, even one that's struck out.
+  have none, and later baselines are renumbered. It's refused if a wafer that the split one learned
+  from, or that confirmed its kept limits, comes after it, even one that's struck out.
+- It's also refused if another starts on that day with no wafer between them, not even a struck one.
+  The one exception is a recipe change, where no other recipe change starts. It goes after all the
+  work at that place, and the baseline before it stays, with no wafers until one is put between them.
 - Any baseline can be taken back until its limits are accepted. Its wafers rejoin the one before.
 - A correction keeps the earlier readings and dates, and is saved whole or not at all. A wafer that's
   struck out stays in the log, neither counts toward a run nor breaks it, and has to be put back
@@ -191,10 +193,11 @@ alone, less the usual ones (movement.stet). The words that go with them are only
 
 - No baseline starts between any two wafers of a warning or of a verdict, and each wafer is in
   exactly one baseline.
-- Work goes between just the two wafers that were picked.† If it starts a baseline, the others keep
-  their starts and their limits.
-- A start is refused only if another is at the same place, or if it would cut a baseline off from
-  wafers that set or confirmed its limits. The reason that's given is true.
+- Work goes between just the two wafers that were picked.† If it starts a baseline, that comes after
+  any others at that place, and they all keep their starts and their limits.
+- A start is refused exactly when another is at the same place, unless it's the first recipe change
+  there, or when it would cut a baseline off from wafers that set or confirmed its limits. The reason
+  that's given is true.
 
 **A wafer goes on the side that was chosen** (logbook.stet, entry.stet).
 
@@ -205,7 +208,8 @@ alone, less the usual ones (movement.stet). The words that go with them are only
 - Otherwise the log takes the wafer, and puts it last among that day's in that baseline.† Refusing a
   date that's in the future or before 2000 is the form's job, and is only tested.
 - Where no wafer has been put before a start and no date corrected, as in the first release's logs,
-  the order is by date and number.
+  the order is by date and number. Making room for a recipe change after another start left the order
+  of every log that an earlier release wrote as it was.
 
 **The banner** (outlook.stet).
 

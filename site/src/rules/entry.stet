@@ -25,13 +25,14 @@ pub fn Entry.dates(self) -> List<Date> { (@earlier_dates else []) + [@date] }
 
 // A place on the timeline. It's on `date`, after any of that day's entries whose turn begins with
 // `after_entry` or less, so a cleaning can come between the morning's wafer and the evening's. If
-// it has a `late_turn`, it's just before the entry that has the same, or where that one used to be.
+// it has a `late_turn`, it's just before the entry that has the same, or where such a one would be.
 pub data Mark { date: Date, after_entry: Int, late_turn: LateTurn? = none }
 
 // A day's turns sort like a book's section numbers, so there's room anywhere, and nothing ever has
 // to move. Wafer #11's is [11], and a cleaning after it has [11, ∞]. If #21 is typed in later but
-// came before that cleaning, its turn is [11, 21]. Work just before #21 shares that turn, and
-// if #22 came before that work, it has [11, 20, 22].
+// came before that cleaning, its turn is [11, 21]. Work just before #21 has [11, 20, ∞], and
+// if #22 came before that work, it has [11, 20, 22]. A recipe change that starts a baseline right
+// after the cleaning's has [11, ∞, 0, ∞], so #23 can still come between them, as [11, ∞, 0, 23].
 //
 // A wafer that's moved to another day needs a turn as late as a new wafer's. So turns really go by
 // a serial, which counts both new wafers and moves, and is followed by the wafer's number once the
@@ -53,7 +54,11 @@ pub spec fn comes_before(entry: Entry, other: Entry) -> Bool {
 }
 
 spec fn rank(entry: Entry) -> [Int] { entry.late_turn else [entry.number] }
-spec fn mark_rank(mark: Mark) -> [Int] { mark.late_turn else [mark.after_entry, Int.max_value()] }
+
+spec fn mark_rank(mark: Mark) -> [Int] {
+  turn = mark.late_turn else return [mark.after_entry, Int.max_value()]
+  turn[..turn.size - 1] + [turn[turn.size - 1] - 1, Int.max_value()]
+}
 
 // The order is strict, so no entry is there twice.
 pub spec fn are_oldest_first(entries: [Entry]) -> Bool {
@@ -106,19 +111,52 @@ pub proof fn is_ordered_by_number(entry: Entry, other: Entry, mark: Mark, other_
     == ((other_mark.date, other_mark.after_entry) < (mark.date, mark.after_entry))
 }
 
+// Earlier releases had no room between a mark and the entry that shared its late turn. They never
+// put ∞ in one, and so their logs are in the same order now.
+pub proof fn is_ordered_as_before(entry: Entry, mark: Mark, other: Mark) {
+  require not rank(entry).has(Int.max_value())
+  require not (mark.late_turn else []).has(Int.max_value())
+  require not (other.late_turn else []).has(Int.max_value())
+  claim is_past(entry, mark) == ((mark.date, rank_before(mark)) <= (entry.date, rank(entry)))
+  claim is_later(mark, other) == ((other.date, rank_before(other)) < (mark.date, rank_before(mark)))
+}
+
+spec fn rank_before(mark: Mark) -> [Int] { mark.late_turn else [mark.after_entry, Int.max_value()] }
+
 pub fn Entry.turn(self) -> List<Int> { @late_turn else [@number] }
-pub fn Mark.turn(self) -> List<Int> { @late_turn else [@after_entry, Int.max_value()] }
+
+pub fn Mark.turn(self) -> List<Int> {
+  claim result == mark_rank(self)
+
+  @stem() + [Int.max_value()]
+}
+
+// What the turn of a wafer that's put just ahead of it begins with.
+fn Mark.stem(self) -> List<Int> {
+  var stem: List<Int> = @late_turn else return [@after_entry]
+  stem[stem.size - 1] -= 1
+  stem
+}
+
+// The turn is at least the stem and then ∞. That list isn't built, since a proof has to allow that
+// a list may fail to grow, and the log's own claims make these comparisons.
+fn is_beyond(turn: [Int], stem: [Int]) -> Bool {
+  if turn.starts_with(stem) { turn.get(stem.size) == Int.max_value() } else { turn > stem }
+}
 
 pub fn Entry.is_after(self, mark: Mark) -> Bool {
   claim result == is_past(self, mark)
 
-  @date > mark.date or (@date == mark.date and @turn() >= mark.turn())
+  @date > mark.date or (@date == mark.date and is_beyond(@turn(), mark.stem()))
 }
 
 pub fn Mark.is_before(self, other: Mark) -> Bool {
   claim result == is_later(other, self)
 
-  @date < other.date or (@date == other.date and @turn() < other.turn())
+  if @date != other.date { return @date < other.date }
+  (ours, theirs) = (@stem(), other.stem())
+  if not ours.starts_with(theirs) { return is_beyond(theirs, ours) }
+  ours != theirs and not is_beyond(ours, theirs)
 }
 
 pub fn oldest_first(entries: [Entry]) -> List<Entry> {
@@ -134,13 +172,17 @@ spec fn have_own_numbers(entries: [Entry]) -> Bool {
   }
 }
 
-// Its turn has only numbers that are lower than this serial.
+// Apart from any ∞ after the first, the turn has only numbers that are lower than this serial.
+spec fn turn_predates(turn: [Int], serial: Int) -> Bool {
+  turn[0] < serial and turn.all(it => it < serial or it == Int.max_value())
+}
+
 pub spec fn predates(entry: Entry, serial: Int) -> Bool {
-  entry.number < serial and rank(entry).all(it => it < serial)
+  entry.number < serial and turn_predates(rank(entry), serial)
 }
 
 pub spec fn mark_predates(mark: Mark, serial: Int) -> Bool {
-  mark.after_entry < serial and (mark.late_turn else []).all(it => it < serial)
+  turn_predates(mark_rank(mark), serial)
 }
 
 // The turn for a wafer that's put just ahead of `next`, or else last on its day.
@@ -149,8 +191,7 @@ pub fn late_turn_for(number: Int, serial: Int, next: Mark? = none) -> LateTurn? 
 
   own: List<Int> = if serial == number { [number] } else { [serial, number] }
   mark = next else return LateTurn.of(own)
-  turn = mark.late_turn else return [mark.after_entry] + own
-  turn[..turn.size - 1] + [turn[turn.size - 1] - 1] + own
+  mark.stem() + own
 }
 
 // An entry that's put last comes after all that its day already has.
@@ -190,6 +231,30 @@ pub fn Mark.among(date: Date, entries: [Entry], count: Size) -> Mark {
     every i, entry in entries { is_past(entry, result) == (i >= count) }
   }
 
-  after_entry = if count == 0 { 0 } else { entries[count - 1].turn()[0] }
-  Mark { date, after_entry, late_turn: entries.get(count)?.late_turn }
+  if count == 0 {
+    return Mark { date, after_entry: 0, late_turn: entries.first()?.late_turn }
+  }
+
+  Mark.between(date, entries[count - 1].turn(), entries.get(count))
+}
+
+// A later mark at the same place as this one. `entries` are that day's.
+pub fn Mark.just_after(self, entries: [Entry]) -> Mark {
+  claim result.date == @date and is_later(result, self)
+  claim if are_oldest_first(entries)
+      and entries.all(it => it.date == @date and it.number < Int.max_value()) {
+    every entry in entries { is_past(entry, result) == is_past(entry, self) }
+  }
+
+  Mark.between(@date, @turn(), entries.first_where(entry => entry.is_after(self)))
+}
+
+// A mark that's after that turn, and before the day's next entry.
+fn Mark.between(date: Date, turn: [Int], next: read Entry?) -> Mark {
+  require not turn.is_empty()
+  claim result.date == date and turn < mark_rank(result)
+  claim if next is some(entry) and turn < rank(entry) { mark_rank(result) <= rank(entry) }
+
+  mark = Mark { date, after_entry: turn[0], late_turn: next?.late_turn }
+  if turn < mark.turn() { mark } else { Mark { ..mark, late_turn: turn + [1] } }
 }

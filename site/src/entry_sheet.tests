@@ -1,6 +1,7 @@
 import test_tabs { BrowserTab, css, open_tab }
-import ./helpers { fill_spots, log_wafer, open_with }
-import ./rules/samples { accepted_log, day, wafer_of }
+import ./helpers { choose, fill_spots, log_wafer, open_sheet, open_with }
+import ./rules/samples { accepted_log, day, june, june_log, wafer_m, wafer_of }
+import ./rules/transfer
 
 with test_tabs
 
@@ -94,4 +95,33 @@ test "a wafer can be corrected whatever its date" {
   tab.type("Center", "101")
   tab.click("Save wafer")
   expect tab.is_visible("Corrected from 100.00, 101.10, 100.00, 98.90, 100.00")
+}
+
+fn type_a_period(tab: BrowserTab, field: Str) { tab.type(field, "{tab.value(field)}.") }
+
+test "an operator and a note of two lines don't run together when they're corrected" {
+  set_time_limit(120s)
+  (line_end, is_from_backup) = (each("\n", "\r\n"), each(false, true))
+  (operator, note) = ("Kim{line_end}Lee", "flow 20{line_end}5 min late")
+  tab = open_with(june_log())
+  open_sheet(tab)
+  if is_from_backup {
+    var log = june_log()
+    log.add_entry(june(11), wafer_m, operator: operator, note: note)
+    choose(tab, "json", transfer.to_backup(log))
+    tab.click("Replace")
+  } else {
+    header = "date,center,top,right,bottom,left,operator,note"
+    choose(
+      tab,
+      "csv",
+      "{header}{line_end}2026-06-11,102.05,101,101,101,101,\"{operator}\",\"{note}\"",
+    )
+    tab.click("Add")
+  }
+
+  for label in ["#11", "Correct"] { tab.click(label) }
+  for field in ["Operator", "Note"] { type_a_period(tab, field) }
+  tab.click("Save wafer")
+  expect tab.texts(css("dialog p")) == ["Thursday, June 11, 2026 · Kim Lee.", "flow 20 5 min late."]
 }

@@ -1,5 +1,7 @@
+import json
 import test_tabs { BrowserTab, css, open_tab }
 import ./helpers { choose, fill_spots, log_wafer, open_sheet, open_with }
+import ./rules/logbook { Logbook }
 import ./rules/samples { accepted_log, day, june, june_log, wafer_m, wafer_of }
 import ./rules/transfer
 
@@ -124,4 +126,51 @@ test "an operator and a note of two lines don't run together when they're correc
   for field in ["Operator", "Note"] { type_a_period(tab, field) }
   tab.click("Save wafer")
   expect tab.texts(css("dialog p")) == ["Thursday, June 11, 2026 · Kim Lee.", "flow 20 5 min late."]
+}
+
+// These are all the characters that end a line in Unicode, and a tab.
+const gaps = "\n\r\u{b}\u{c}\u{85}\u{2028}\u{2029}\t"
+
+fn words_of(text: Str) -> List<Text> {
+  var spaced = Text(text)
+  for gap in gaps.chars { spaced = spaced.replace("{gap}", " ") }
+  spaced.words().list().map(word => Text(word))
+}
+
+type Editing = untouched | typed_in | picked_and_typed_in
+
+test "a correction keeps apart whatever was apart, and leaves alone what isn't touched" {
+  set_time_limit(120s)
+  var text = "0"
+  for first in gaps.chars {
+    for second in gaps.chars { text.add("{first}1{first}{second}2") }
+  }
+
+  var log = june_log()
+  log.add_entry(june(11), wafer_m, operator: text, note: text)
+  tab = open_with(log)
+  for label in ["#11", "Correct"] { tab.click(label) }
+  tab.type("Center", "102")
+  editing = each(Editing.all)
+  if editing == :picked_and_typed_in {
+    tab.type("Operator", "0")
+    for key in ["down", "enter"] { tab.press(key) }
+  }
+
+  if editing != :untouched {
+    for field in ["Operator", "Note"] {
+      for key in ["end", "."] { tab.press_in(field, key) }
+    }
+  }
+
+  tab.click("Save wafer")
+  saved = json.decode<Logbook>(tab.stored(:unsent, "logbook") else "").entries[10]
+  expect saved.wafer.center == 102
+  for now in [saved.operator, saved.note] {
+    if editing == :untouched {
+      expect now == text
+    } else {
+      expect words_of(now) == words_of("{text}.")
+    }
+  }
 }

@@ -79,6 +79,8 @@ The brief leaves these choices open.
 - A correction keeps the earlier readings and dates, and is saved whole or not at all. A wafer that's
   struck out stays in the log, neither counts toward a run nor breaks it, and has to be put back
   before it's corrected.
+- An operator or a note of several lines is shown on one, with a space for each line break. It's saved
+  that way only if that field is edited.
 - A wafer whose date is corrected keeps its number, and goes where a new wafer of that date would.
   Nothing else moves, even work that was logged as after it. Only a changed date is checked, or asks
   for a side. So for a wrong side on the right day, strike the wafer out and log it again.

@@ -115,7 +115,9 @@ pub view EntryForm(corrected: Entry? = none, on.close) {
             <input id="entry-date" type="date" value={edit @date}/>
           </label>
           <OperatorField operator={edit @operator}/>
-          <label>{translate("Note")}<input value={edit @note}/></label>
+          <label>
+            {translate("Note")}<input value={on_one_line(@note)} on.input={@note = value}/>
+          </label>
           <Preview wafer={Wafer.read(@readings)}/>
         </div>
       </div>
@@ -129,6 +131,11 @@ pub view EntryForm(corrected: Entry? = none, on.close) {
       </footer>
     </form>
   </dialog.AlertDialog>
+}
+
+// A field would drop line breaks, and run the lines together. Its var keeps them until it's edited.
+fn on_one_line(text: Str) -> Text {
+  text.replace("\r\n", " ").replace("\r", " ").replace("\n", " ")
 }
 
 fn is_meant(wafer: Wafer) -> Bool {
@@ -215,14 +222,14 @@ view SpotFields(edit readings: List<Text>) {
 }
 
 view OperatorField(edit operator: Text) {
-  live known = Set.of(lab.log.entries.reversed().map(entry => entry.operator)).keys()
-  live matches =
-    @known.filter(name => not name.is_empty() and text_search.contains(name, @operator))
+  live shown = on_one_line(@operator)
+  live known = Set.of(lab.log.entries.reversed().map(entry => on_one_line(entry.operator))).keys()
+  live matches = @known.filter(name => not name.is_empty() and text_search.contains(name, @shown))
 
   <label>
     {translate("Operator")}
     <combobox.Combobox
-      text={@operator}
+      text={@shown}
       options={@matches}
       on.input={@operator = value}
       on.pick={@operator = value}

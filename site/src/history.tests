@@ -2,7 +2,9 @@ import json
 import test_tabs { css }
 import ./helpers { log_wafer, open_with }
 import ./rules/logbook { Logbook }
-import ./rules/samples { accepted_log, add_daily, morning_of, settled_wafers, wafer_of }
+import ./rules/samples {
+  accepted_log, add_daily, june, june_log, morning_of, settled_wafers, wafer_of,
+}
 
 with test_tabs
 
@@ -88,4 +90,24 @@ test "a yes to removing a cleaning takes nothing from a log that another tab has
 
 test "an empty log's table says so" {
   expect open_with(Logbook()).is_visible("No wafers have been logged.")
+}
+
+const long_note = "Wet clean, new lid O-ring. Do not run nitride before Monday."
+
+test "maintenance notes are shown whole on a phone and on a desktop, and can be removed" {
+  notes = [Text(long_note), "x".repeat(200)]
+  var log = june_log()
+  for i, note in notes {
+    log.add_maintenance(log.mark_on(june(12 - i), 0), :cleaning, note: note, starts_baseline: true)
+  }
+
+  tab = open_with(log)
+  tab.resize(each(390, 1280), 800)
+  tab.click("Maintenance")
+  expect tab.texts(css(".work small")) == notes
+  expect not tab.overflows_horizontally(css("html, .work, .work > div, .work small"))
+
+  tab.click("Remove Cleaning, Jun 11")
+  tab.click(css("dialog button", text: "Remove"))
+  expect tab.texts(css(".work small")) == [long_note]
 }

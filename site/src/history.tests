@@ -1,9 +1,10 @@
 import json
 import test_tabs { css }
 import ./helpers { log_wafer, open_with }
+import ./rules/entry { Work }
 import ./rules/logbook { Logbook }
 import ./rules/samples {
-  accepted_log, add_daily, june, june_log, morning_of, settled_wafers, wafer_of,
+  accepted_log, add_daily, june, june_log, kept_log, wafer_m, morning_of, settled_wafers, wafer_of,
 }
 
 with test_tabs
@@ -110,4 +111,35 @@ test "maintenance notes are shown whole on a phone and on a desktop, and can be 
   tab.click("Remove Cleaning, Jun 11")
   tab.click(css("dialog button", text: "Remove"))
   expect tab.texts(css(".work small")) == [long_note]
+}
+
+test "nothing in a list or on a wafer's sheet is cut off, at any width, in either language" {
+  set_time_limit(120s)
+  var log = kept_log()
+  for i, text in ["{long_note} ".repeat(4), "x".repeat(200), "챔버세정".repeat(50)] {
+    work = if i == 1 { Work.recipe_change } else { :part_change }
+    log.add_maintenance(log.mark_on(june(18 + i), 0), work, note: text, starts_baseline: true)
+    log.set_struck(log.add_entry(june(18 + i), wafer_m, operator: text, note: text), text)
+  }
+
+  (address, lists) = each(
+    ("/", ["Maintenance", "Baselines", "Wafers"]),
+    ("/index.ko.html?lang=ko", ["정비", "베이스라인", "웨이퍼"]),
+  )
+  tab = open_with(log)
+  tab.visit(address)
+  var cut = List<(Int, Text)>()
+  for width in [320, 390, 700, 1280] {
+    tab.resize(width, 800)
+    for label in lists[..] + ["#17", "#18", "#19"] {
+      tab.click(label)
+      if tab.overflows_horizontally(css("html, .list, .list > li, .list small, dialog, dialog p")) {
+        cut.push((width, label))
+      }
+
+      tab.press("escape")
+    }
+  }
+
+  expect cut == []
 }

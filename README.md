@@ -24,12 +24,27 @@ It's written in Stet, whose pages are experimental, and has been tried only in C
   wrong. It can still be struck out.
 - **A spreadsheet has no sides.** An imported row goes after its day's work. An export is in order of
   number, and doesn't say which side a wafer was on, where it was in its day, or what dates it had
-  before. Only a backup keeps those.
+  before. Only a backup keeps those. So importing an export can reorder a day, or add a wafer twice
+  if the log doesn't have its corrected date.
+- **An import takes a file at its word.** A day's rows go in the file's order, so a newest-first file
+  can hide the latest outlier. A ditto mark (`"`) can turn the next row into a note. A wild reading
+  isn't questioned. A column with another name, such as "Notes", is ignored without a word, and
+  importing again doesn't fill it in.
+- **Kept limits aren't checked again.** They stay kept across a recipe change that's logged late, and
+  wafers that a backup dates in the future can confirm them.
 - **The log lives in one browser.** Clearing it loses all that isn't in a backup. If two tabs save
   within a few milliseconds, one change may be lost. A change that couldn't be saved is lost if
-  another tab then saves. Escape or a reload drops a half-filled form.
-- **An earlier release can't read a log that has a corrected date, kept limits, or a wafer put before a
-  baseline's start.** It says so, and keeps the text. Reload any tab that's been open since then.
+  another tab then saves, and the first tab then goes on failing to save until it's reloaded. Escape
+  or a reload drops a half-filled form.
+- **Two copies of the page on one host share one log,** so erasing one erases both. Give each machine
+  a host of its own.
+- **An earlier release can damage a newer log.** The first opens one with a corrected date and gives no
+  notice. It may put that wafer in the wrong place, and its next save drops the earlier date. A release
+  that says it can't read a log still replaces it at the next change. So download a backup before
+  going back to one, and reload any tab that's been open since then.
+- **The table isn't the timeline.** Its search doesn't find warnings, or "#11" with its "#", and by
+  date it may not give a day's wafers in the charts' order. On the charts, the next day's work can
+  cover a cleaning's mark, so check **Maintenance**.
 - **No native speaker has read the Korean,** and it hasn't been seen in a Korean font.
 
 ## Using it
@@ -80,7 +95,7 @@ The brief leaves these choices open.
   struck out stays in the log, neither counts toward a run nor breaks it, and has to be put back
   before it's corrected.
 - An operator or a note of several lines is shown on one, with a space for each line break. It's saved
-  that way only if that field is edited.
+  that way only if that field is edited, so a correction never joins two words.
 - A wafer whose date is corrected keeps its number, and goes where a new wafer of that date would.
   Nothing else moves, even work that was logged as after it. Only a changed date is checked, or asks
   for a side. So for a wrong side on the right day, strike the wafer out and log it again.
@@ -104,8 +119,8 @@ The brief leaves these choices open.
   a baseline's start, is in the future, the banner says so in place of judging the machine.
 - While the browser's log can't be read, every change to it is refused, in any tab, until it's erased
   or a backup is restored. The example still works. **Download a backup** gives the text as it stands,
-  which can be restored once it's mended. A tab that was open before the damage gives the log that it
-  still shows, until it's reloaded.
+  which can be restored once it's mended in a text editor. A tab that was open before the damage gives
+  the log that it still shows, until it's reloaded.
 - If a change can't be saved, the browser asks before the page is left.
 
 ## After maintenance
@@ -197,9 +212,9 @@ alone, less the usual ones (movement.stet). The words that go with them are only
   exactly one baseline.
 - Work goes between just the two wafers that were picked.† If it starts a baseline, that comes after
   any others at that place, and they all keep their starts and their limits.
-- A start is refused exactly when another is at the same place, unless it's the first recipe change
-  there, or when it would cut a baseline off from wafers that set or confirmed its limits. The reason
-  that's given is true.
+- A start is refused in exactly two cases: another is at the same place, and this isn't the only recipe
+  change among them, or it would cut a baseline off from wafers that set or confirmed its limits. The
+  reason that's given is true.
 
 **A wafer goes on the side that was chosen** (logbook.stet, entry.stet).
 
@@ -210,8 +225,8 @@ alone, less the usual ones (movement.stet). The words that go with them are only
 - Otherwise the log takes the wafer, and puts it last among that day's in that baseline.† Refusing a
   date that's in the future or before 2000 is the form's job, and is only tested.
 - Where no wafer has been put before a start and no date corrected, as in the first release's logs,
-  the order is by date and number. Making room for a recipe change after another start left the order
-  of every log that an earlier release wrote as it was.
+  the order is by date and number. Any log of an earlier release is in the order that it had, unless
+  its places were edited by hand to use the largest integer.
 
 **The banner** (outlook.stet).
 
@@ -245,6 +260,7 @@ if it wouldn't.
 Before a backup is restored, each baseline's limits are worked out again, unless a wafer that they
 came from has been corrected, and the first that don't match are pointed out. Other damage that
 leaves a possible log, such as another wafer's reading or a part that's cleanly deleted, can't be seen.
+Nor can altered limits, if one of their wafers has been corrected.
 
 ## What's only tested
 
@@ -259,10 +275,15 @@ leaves a possible log, such as another wafer's reading or a part that's cleanly 
 - That a backup from the first release opens with the same order, limits and warnings.
 - That the forms pass on what was entered, such as a wafer's side or "Before the first wafer", that
   a changed date is checked, and that a struck wafer can't be corrected.
+- That each kind of change is refused, with the reason, while the saved log can't be read, and that
+  an erase or a restore then replaces it.
+- That a correction keeps a note's or an operator's lines apart, and that no note is cut off in the
+  lists or on a wafer's sheet.
 - All that the page draws and says, dates, saving, two tabs at once, damaged backups and CSV. Which
   rows an import takes is tried on generated files.
 - In Korean: each pattern's name, entries and limit, every verdict, the usual banners, refused dates,
-  moves and starts, and that each "before" and "after" is on the same side as in English.
+  moves and starts, an unreadable log, and that each "before" and "after" is on the same side as in
+  English.
 
 ## Stet's parts
 

@@ -1,5 +1,5 @@
 import test_tabs { BrowserTab, css, open_tab }
-import ./helpers { begin_wafer, log_cleaning, log_wafer, open_with }
+import ./helpers { begin_wafer, log_wafer, open_with, start_baseline }
 import ./rules/logbook { Logbook }
 import ./rules/samples {
   accepted_log, add_daily, morning_of, settled_wafers, shifted_log, wafer_of,
@@ -73,7 +73,7 @@ test "limits go to the baseline that was shown, even if another tab renumbers it
   log.add_maintenance(morning_of(22), :cleaning, starts_baseline: true)
   slow = open_with(log)
   slow.click("Set limits")
-  log_cleaning(open_tab("/"), "2021-03-11")
+  start_baseline(open_tab("/"), "Cleaning", "2021-03-11")
   expect slow.is_visible("Baseline 3: pick a settled period")
 
   for label in ["Accept limits", "Baselines"] { slow.click(label) }
@@ -103,7 +103,7 @@ test "new limits are compared with the reference, and then take its place" {
   tab.click("Accept limits")
   expect tab.texts(css("text.limit"))[..2] == ["96.58", "85.84"] and tab.count(css(".finding")) == 0
 
-  log_cleaning(tab, "2026-06-22")
+  start_baseline(tab, "Cleaning", "2026-06-22")
   begin_wafer(tab, "2026-06-23", "102.05 101 101 101 101")
   tab.click("Save wafer")
   expect tab.texts(css(".finding .heading"))

@@ -2,7 +2,8 @@
 import test_tabs { BrowserTab, css, open_tab }
 import time { Date }
 import ./helpers {
-  begin_wafer, choose, fill_spots, log_cleaning, open_sheet, open_with, timeline_of,
+  begin_wafer, choose, download, fill_spots, open_files, open_with, restore_elsewhere,
+  start_baseline, strike_out, timeline_of,
 }
 import ./rules/logbook { Logbook }
 import ./rules/samples { domed, june, june_log, kept_log, start, wafer_m, wafer_t }
@@ -41,12 +42,6 @@ fn history_of(tab: BrowserTab, number: Int) -> List<Text> {
   lines
 }
 
-fn download(tab: BrowserTab, button: Str) -> Text {
-  open_sheet(tab)
-  for label in [button, "Close"] { tab.click(label) }
-  tab.downloads().last()?.text() else panic("a file was downloaded")
-}
-
 test "the charts, banner, table and export follow a corrected date, in any copy of the log" {
   set_time_limit(240s)
   tab = open_with(log_with([(wafer_m, 11), (wafer_t, 13), (wafer_m, 13)]))
@@ -58,13 +53,10 @@ test "the charts, banner, table and export follow a corrected date, in any copy 
   tab.reload()
   expect_thirteen_on_june_12(tab)
 
-  other = open_tab("/", browser: "laptop")
-  open_sheet(other)
-  choose(other, "json", download(tab, "Download a backup"))
-  other.click("Replace")
+  other = restore_elsewhere(tab, 13)
   expect_thirteen_on_june_12(other)
 
-  open_sheet(other)
+  open_files(other)
   choose(other, "csv", old_export)
   expect other.texts(css("dialog .alert")) == ["That file has no new wafers."]
 }
@@ -151,7 +143,7 @@ test "a wafer that's moved to the day of a cleaning is saved only with a side, a
 test "a cleaning stays where it was when the wafer that it came after is moved" {
   set_time_limit(240s)
   tab = open_with(log_with([(wafer_m, 11), (wafer_m, 11)]))
-  log_cleaning(tab, "2026-06-11", time: "After wafer #11")
+  start_baseline(tab, "Cleaning", "2026-06-11", time: "After wafer #11")
   correct_date(tab, 11, "2026-06-13")
   expect timeline_of(tab) == "{first_ten} | 12 11"
 
@@ -193,12 +185,11 @@ test "nothing is saved if another tab changes the wafer, or its new day, while t
   match each(Meddling.all) {
     :move => correct_date(other, 11, each("2026-06-12", "2026-06-13"))
     :strike => {
-      for label in ["#11", "Strike out"] { other.click(label) }
-      other.type("Why shouldn't this wafer count?", "Dropped")
-      other.click("Strike out")
+      strike_out(other, 11)
+      other.click("#11")
       expect other.is_visible("Put it back") and not other.is_visible("Correct")
     }
-    :clean => log_cleaning(other, "2026-06-13")
+    :clean => start_baseline(other, "Cleaning", "2026-06-13")
   }
 
   saved = other.stored(:unsent, "logbook")
@@ -225,7 +216,7 @@ test "a future date may be left alone, and correcting it lets the banner judge t
   var log = june_log()
   log.add_entry(Date { year: 2028, month: 6, day: 11 }, wafer_m)
   tab = open_with(Logbook())
-  open_sheet(tab)
+  open_files(tab)
   choose(tab, "json", transfer.to_backup(log))
   for label in ["Replace", "#11", "Correct"] { tab.click(label) }
   tab.type("Note", "Checked twice")

@@ -1,7 +1,7 @@
 import clock { FakeClock }
 import test_tabs { BrowserTab, css, wait }
 import time { Date }
-import ./helpers { choose, fill_spots, log_wafer, open_sheet, open_with }
+import ./helpers { choose, fill_spots, log_wafer, open_files, open_with }
 import ./rules/entry { Mark }
 import ./rules/samples { accepted_log, wafer_of }
 import ./rules/transfer
@@ -52,7 +52,7 @@ fn enter(tab: BrowserTab, way: Way, date: Str) {
       tab.click("Save")
     }
     :spreadsheet => {
-      open_sheet(tab)
+      open_files(tab)
       choose(tab, "csv", "date,center,top,right,bottom,left\n{date},1,1,1,1,1")
       if tab.is_visible("Add") { tab.click("Add") }
     }

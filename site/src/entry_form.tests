@@ -1,6 +1,6 @@
 import test_tabs { BrowserTab, css, open_blank_tab, open_tab, wait }
 import ./helpers {
-  begin_wafer, choose, fill_spots, log_cleaning, log_wafer, open_sheet, open_with, timeline_of,
+  begin_wafer, fill_spots, log_wafer, open_with, restore_elsewhere, start_baseline, timeline_of,
 }
 import ./rules/entry { Mark }
 import ./rules/logbook { Logbook }
@@ -64,7 +64,7 @@ const outlier = "111.05 110 110 110 110"
 test "a wafer on the day of a cleaning is saved only with a side, and is judged there" {
   set_time_limit(240s)
   tab = open_with(june_log())
-  log_cleaning(tab, "2026-06-11")
+  start_baseline(tab, "Cleaning", "2026-06-11")
   begin_wafer(tab, "2026-06-11", outlier)
   tab.click("Save wafer")
   expect tab.count(css(".column")) == 10
@@ -102,14 +102,7 @@ test "a morning's outlier is flagged after later limits are accepted, and in any
   tab.reload()
   expect_morning_outlier(tab)
 
-  open_sheet(tab)
-  tab.click("Download a backup")
-  other = open_tab("/", browser: "laptop")
-  open_sheet(other)
-  choose(other, "json", tab.downloads()[0].text())
-  expect other.is_visible("Replace your log with this backup of 21 wafers?")
-  other.click("Replace")
-  expect_morning_outlier(other)
+  expect_morning_outlier(restore_elsewhere(tab, 21))
 }
 
 fn expect_morning_outlier(tab: BrowserTab) {
@@ -149,7 +142,7 @@ test "each place in a day is offered, and a wafer goes last in the one that's ch
 
 test "an answer for one day isn't taken for another's" {
   tab = open_with(busy_day_log())
-  log_cleaning(tab, "2026-06-12")
+  start_baseline(tab, "Cleaning", "2026-06-12")
   begin_wafer(tab, "2026-06-11", outlier)
   tab.click("After Part change, in Baseline 3")
   tab.type(css("#entry-date"), "2026-06-12")
@@ -162,7 +155,7 @@ test "a cleaning that another tab logs at the last moment is still asked about" 
   tab = open_with(june_log())
   begin_wafer(tab, "2026-06-11", "1001 100 100 100 100")
   tab.click("Save wafer")
-  log_cleaning(open_tab("/"), "2026-06-11")
+  start_baseline(open_tab("/"), "Cleaning", "2026-06-11")
   tab.click("Yes, save it")
   expect tab.has_text(css("dialog .alert"), "another tab") and tab.count(css(".column")) == 10
 

@@ -1,6 +1,6 @@
 import json
 import test_tabs { BrowserTab, css, open_tab }
-import ./helpers { choose, fill_spots, log_wafer, open_sheet, open_with }
+import ./helpers { begin_strike, choose, fill_spots, log_wafer, open_files, open_with }
 import ./rules/logbook { Logbook }
 import ./rules/samples { accepted_log, day, june, june_log, wafer_m, wafer_of }
 import ./rules/transfer
@@ -19,7 +19,8 @@ test "a warning's entry opens, and striking it out lifts the warning until it's 
 
   tab.click("Strike out")
   expect tab.is_disabled("Strike out")
-  tab.type("Why shouldn't this wafer count?", "Wrong recipe")
+  tab.click("Cancel")
+  begin_strike(tab, "Wrong recipe")
   tab.click("Strike out")
   expect tab.is_visible("Struck out: Wrong recipe") and tab.count(css(".finding")) == 0
 
@@ -106,7 +107,7 @@ test "an operator and a note of two lines don't run together when they're correc
   (line_end, is_from_backup) = (each("\n", "\r\n"), each(false, true))
   (operator, note) = ("Kim{line_end}Lee", "flow 20{line_end}5 min late")
   tab = open_with(june_log())
-  open_sheet(tab)
+  open_files(tab)
   if is_from_backup {
     var log = june_log()
     log.add_entry(june(11), wafer_m, operator: operator, note: note)

@@ -1,34 +1,29 @@
 import json
 import test_tabs { css, open_tab }
-import ./helpers { choose, log_cleaning, open_sheet, open_with }
+import ./helpers {
+  choose, open_files, open_with, remove_maintenance, restore_elsewhere, start_baseline,
+}
 import ./rules/samples { accepted_log, day, june_log, long_log }
 
 with test_tabs
 
 test "a backup takes the log and its limits to another computer" {
   tab = open_with(accepted_log())
-  open_sheet(tab)
-  tab.click("Download a backup")
-  backup = tab.downloads()[0]
-  expect backup.name == "test-wafers-2027-03-01.json"
-
-  other = open_tab("/", browser: "laptop")
-  open_sheet(other)
-  choose(other, "json", backup.text())
-  other.click("Replace")
+  other = restore_elsewhere(tab, 10)
+  expect tab.downloads()[0].name == "test-wafers-2027-03-01.json"
   expect other.texts(css("text.limit")) == ["102.66", "97.34", "3.26", "1.14"]
 }
 
 test "a spreadsheet goes into the real log, and only once" {
   tab = open_tab("/")
   file = "date,center,top,right,bottom,left\n2027-02-01,101,100,100,100,100\n"
-  open_sheet(tab)
+  open_files(tab)
   choose(tab, "csv", file)
   expect tab.is_visible("Add 1 wafer to your log?")
   tab.click("Add")
   expect tab.texts(css(".read-out")) == ["#1 · Feb 1"]
 
-  open_sheet(tab)
+  open_files(tab)
   choose(tab, "csv", file)
   expect tab.is_visible("That file has no new wafers.")
 }
@@ -36,7 +31,7 @@ test "a spreadsheet goes into the real log, and only once" {
 test "rows that are twice in a file are added once, and raise no false run" {
   tab = open_with(june_log())
   rows = [11, 11, 12, 12, 13, 13, 14, 14].map(it => "2026-06-{it},103.05,102,102,102,102\n")
-  open_sheet(tab)
+  open_files(tab)
   choose(tab, "csv", "date,center,top,right,bottom,left\n{rows.join("")}")
   expect tab.is_visible("Add 4 wafers to your log?")
   expect tab.is_visible("4 repeated rows are left out.")
@@ -46,7 +41,7 @@ test "rows that are twice in a file are added once, and raise no false run" {
 
 test "a repeated row counts if any of its copies isn't struck out" {
   tab = open_with(june_log())
-  open_sheet(tab)
+  open_files(tab)
   choose(
     tab,
     "csv",
@@ -74,7 +69,7 @@ test "both ways to add a wafer say so exactly when its date leaves its baseline 
   }
 
   tab.click("Cancel")
-  open_sheet(tab)
+  open_files(tab)
   for number in days {
     choose(tab, "csv", "date,center,top,right,bottom,left\n{day(number)},1,1,1,1,1\n")
     if tab.has_text(css("dialog"), "counts as coated after") { by_file.push(number) }
@@ -86,8 +81,8 @@ test "both ways to add a wafer say so exactly when its date leaves its baseline 
 
 test "a row for the day of a cleaning goes after it, with a caution whose advice works" {
   tab = open_with(june_log())
-  log_cleaning(tab, "2026-06-11")
-  open_sheet(tab)
+  start_baseline(tab, "Cleaning", "2026-06-11")
+  open_files(tab)
   choose(tab, "csv", "date,center,top,right,bottom,left\n2026-06-11,111.05,110,110,110,110")
   expect tab.is_visible(
     "A wafer that's added for the day a baseline started (Cleaning, Jun 11) counts as coated after that. If it came before, remove that maintenance, and log it again after the wafer."
@@ -96,16 +91,15 @@ test "a row for the day of a cleaning goes after it, with a caution whose advice
   expect tab.has_text(css(".banner p"), "It has 1 wafer.")
   expect tab.count(css(".finding")) == 1 and tab.count(css(".finding .provisional")) == 1
 
-  for label in ["Maintenance", "Remove Cleaning, Jun 11"] { tab.click(label) }
-  tab.click(css("dialog button", text: "Remove"))
-  log_cleaning(tab, "2026-06-11")
+  remove_maintenance(tab, "Cleaning, Jun 11")
+  start_baseline(tab, "Cleaning", "2026-06-11")
   expect tab.has_text(css(".banner p"), "It has 0 wafers.") and tab.count(css(".finding")) == 1
   expect tab.count(css(".finding .provisional")) == 0
 }
 
 test "a wrong file is explained, and changes nothing" {
   tab = open_with(accepted_log())
-  open_sheet(tab)
+  open_files(tab)
   choose(tab, "json", `{}`)
   expect tab.is_visible("That file isn't a backup from this page.")
   choose(
@@ -119,7 +113,7 @@ test "a wrong file is explained, and changes nothing" {
 
 test "a row from the year 0026, or from 1999, refuses its whole file" {
   tab = open_with(june_log())
-  open_sheet(tab)
+  open_files(tab)
   early = each("0026-06-11", "1999-12-31")
   choose(tab, "csv", "date,center,top,right,bottom,left\n2026-06-11,1,1,1,1,1\n{early},1,1,1,1,1")
   expect tab.texts(css("dialog .alert")) == [
@@ -136,7 +130,7 @@ test "a damaged backup is refused before any question, and the log keeps its lim
   )
   backup = transfer.to_backup(long_log())
   tab = open_with(accepted_log())
-  open_sheet(tab)
+  open_files(tab)
   choose(tab, "json", backup.replace(sound, damaged))
   expect tab.is_visible("That file isn't a backup from this page.")
     and not tab.is_visible("Replace")
@@ -149,7 +143,7 @@ test "a damaged backup is refused before any question, and the log keeps its lim
 
 test "a backup's wafer from the future is pointed out before it's restored" {
   tab = open_with(accepted_log())
-  open_sheet(tab)
+  open_files(tab)
   backup = transfer.to_backup(long_log())
   question = "Replace your log with this backup of 22 wafers?"
   choose(tab, "json", backup.replace("2021-03-11", "2027-03-01"))
@@ -162,7 +156,7 @@ test "a backup's wafer from the future is pointed out before it's restored" {
 
 test "limits that were widened in a backup are pointed out before it's restored" {
   tab = open_with(accepted_log())
-  open_sheet(tab)
+  open_files(tab)
   choose(tab, "json", transfer.to_backup(accepted_log()).replace(`"reach":2.66`, `"reach":9.66`))
   expect tab.is_visible(
     "Replace your log with this backup of 10 wafers? The limits of Baseline 1 don't match its wafers, so the file may have been altered."
@@ -171,7 +165,7 @@ test "limits that were widened in a backup are pointed out before it's restored"
 
 test "a change to any figure of a baseline's limits is pointed out, with that baseline's name" {
   tab = open_with(accepted_log())
-  open_sheet(tab)
+  open_files(tab)
   backup = transfer.to_backup(long_log())
   second_baseline = backup.cut_text(`"cause"`).0.size
   var figures = 0, noticed = 0
@@ -188,7 +182,7 @@ test "a change to any figure of a baseline's limits is pointed out, with that ba
 
 test "a backup replaces nothing if the answer is no" {
   tab = open_with(accepted_log())
-  open_sheet(tab)
+  open_files(tab)
   choose(tab, "json", transfer.to_backup(long_log()))
   expect tab.is_visible("Replace your log with this backup of 22 wafers?")
   tab.click("Cancel")
@@ -202,7 +196,7 @@ test "a log that's damaged in the browser isn't charted, and its text outlasts a
   tab.reload()
   expect tab.has_text(css("main .alert"), "can't be read") and tab.count(css(".column")) == 0
 
-  open_sheet(tab)
+  open_files(tab)
   choose(tab, "json", transfer.to_backup(long_log()))
   tab.click("Replace")
   expect tab.count(css("main .alert")) == 0 and tab.count(css(".column")) == 22
@@ -213,7 +207,7 @@ test "the backup of a log that can't be read has its text, and restores once tha
   tab = open_tab("/")
   tab.store(:unsent, "logbook", json.encode(long_log()).replace(`"reach":1.06`, `"reach":-1.06`))
   tab.reload()
-  open_sheet(tab)
+  open_files(tab)
   tab.click("Download a backup")
 
   choose(tab, "json", tab.downloads()[0].text().replace(`"reach":-1.06`, `"reach":1.06`))
@@ -230,7 +224,7 @@ test "however the saved log is damaged, the backup has all that's left of it" {
 
   // A tab that was open has the sound log until it's reloaded.
   for i, left in [sound, damaged] {
-    open_sheet(tab)
+    open_files(tab)
     tab.click("Download a backup")
     expect tab.downloads()[i].text().contains(left)
     expect tab.is_enabled("Export CSV") == (left == sound)
@@ -280,7 +274,7 @@ test "looking at the example leaves the real log alone" {
   tab.click("More")
   tab.click("See the example")
   expect tab.count(css(".column")) == 60
-  open_sheet(tab)
+  open_files(tab)
   tab.click("Export CSV")
   expect tab.downloads()[0].text().lines().size == 11
   tab.click("Close")

@@ -22,7 +22,48 @@ pub fn log_wafer(tab: BrowserTab, readings: Str) {
   tab.click("Save wafer")
 }
 
-pub fn open_sheet(tab: BrowserTab) {
+// Fills in the wafer form, and leaves it open.
+pub fn begin_wafer(tab: BrowserTab, date: Str, readings: Str) {
+  tab.click("Log a wafer")
+  fill_spots(tab, readings)
+  tab.type(css("#entry-date"), date)
+}
+
+// From a wafer's sheet, gives a reason to strike it out, and stops short of the last click.
+pub fn begin_strike(tab: BrowserTab, reason: Str) {
+  tab.click("Strike out")
+  tab.type("Why shouldn't this wafer count?", reason)
+}
+
+pub fn strike_out(tab: BrowserTab, number: Int, reason: Str = "Dropped") {
+  tab.click("#{number}")
+  begin_strike(tab, reason)
+  for label in ["Strike out", "Close"] { tab.click(label) }
+}
+
+// With no `time`, the work is after that day's wafers.
+pub fn start_baseline(tab: BrowserTab, work: Str, date: Str, time: Str? = none) {
+  tab.click("Log maintenance")
+  tab.type("What was done", work)
+  tab.type("Done on", date)
+  if time is some(option) { tab.type("When that day", option) }
+  tab.click("Save")
+}
+
+// `name` is as the list has it, such as "Cleaning, Jun 11". This leaves the question open.
+pub fn begin_removal(tab: BrowserTab, name: Str) {
+  for label in ["Maintenance", "Remove {name}"] { tab.click(label) }
+}
+
+// A button of the open dialog, for when the page behind it has one with the same words.
+pub fn in_dialog(label: Str) -> Text { css("dialog button", text: label) }
+
+pub fn remove_maintenance(tab: BrowserTab, name: Str) {
+  begin_removal(tab, name)
+  tab.click(in_dialog("Remove"))
+}
+
+pub fn open_files(tab: BrowserTab) {
   tab.click("More")
   tab.click("Backup and spreadsheets")
 }
@@ -32,19 +73,22 @@ pub fn choose(tab: BrowserTab, extension: Str, text: Str) {
   tab.type(css("input[accept^='.{extension}']"), "log.{extension}")
 }
 
-// It starts a baseline. With no `time`, it's after that day's wafers.
-pub fn log_cleaning(tab: BrowserTab, date: Str, time: Str? = none) {
-  tab.click("Log maintenance")
-  tab.type("Done on", date)
-  if time is some(option) { tab.type("When that day", option) }
-  tab.click("Save")
+pub fn download(tab: BrowserTab, button: Str) -> Text {
+  open_files(tab)
+  for label in [button, "Close"] { tab.click(label) }
+  tab.downloads().last()?.text() else panic("a file was downloaded")
 }
 
-// Fills in the wafer form, and leaves it open.
-pub fn begin_wafer(tab: BrowserTab, date: Str, readings: Str) {
-  tab.click("Log a wafer")
-  fill_spots(tab, readings)
-  tab.type(css("#entry-date"), date)
+// Takes a backup of the tab's log to another browser, which has to ask about that many wafers, with
+// no caution. Returns that browser's tab.
+pub fn restore_elsewhere(tab: BrowserTab, wafers: Int) -> BrowserTab {
+  backup = download(tab, "Download a backup")
+  other = open_tab("/", browser: "laptop")
+  open_files(other)
+  choose(other, "json", backup)
+  expect other.is_visible("Replace your log with this backup of {wafers} wafers?")
+  other.click("Replace")
+  other
 }
 
 // The wafers' numbers from left to right on the charts, with a bar for each pin.

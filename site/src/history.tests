@@ -1,10 +1,10 @@
 import json
 import test_tabs { css }
-import ./helpers { log_wafer, open_with }
+import ./helpers { begin_removal, in_dialog, log_wafer, open_with, remove_maintenance }
 import ./rules/entry { Work }
 import ./rules/logbook { Logbook }
 import ./rules/samples {
-  accepted_log, add_daily, june, june_log, kept_log, wafer_m, morning_of, settled_wafers, wafer_of,
+  accepted_log, add_daily, june, june_log, kept_log, morning_of, settled_wafers, wafer_m, wafer_of,
 }
 
 with test_tabs
@@ -64,10 +64,9 @@ test "a baseline that was started by mistake can be taken back, and the old limi
   add_daily(edit log, [wafer_of(110)])
   log.add_maintenance(morning_of(11), :cleaning, starts_baseline: true)
   tab = open_with(log)
-  tab.click("Maintenance")
   for (answer, provisional) in [("Cancel", 1), ("Remove", 0)] {
-    tab.click("Remove Cleaning, Mar 11, 2021")
-    tab.click(css("dialog button", text: answer))
+    begin_removal(tab, "Cleaning, Mar 11, 2021")
+    tab.click(in_dialog(answer))
     expect tab.count(css(".finding")) == 1
     expect tab.count(css(".finding .provisional")) == provisional
   }
@@ -80,10 +79,9 @@ test "a yes to removing a cleaning takes nothing from a log that another tab has
   log.add_maintenance(morning_of(5), :cleaning)
   restored.add_maintenance(morning_of(11), :part_change, starts_baseline: true)
   tab = open_with(log)
-  tab.click("Maintenance")
-  tab.click("Remove Cleaning, Mar 5, 2021")
+  begin_removal(tab, "Cleaning, Mar 5, 2021")
   tab.store(:unsent, "logbook", json.encode(restored))
-  tab.click(css("dialog button", text: "Remove"))
+  tab.click(in_dialog("Remove"))
 
   expect tab.texts(css(".work strong")) == ["Part change, Mar 11, 2021"]
   expect tab.is_visible("Nothing was saved, because the log has been changed in another tab.")
@@ -108,8 +106,7 @@ test "maintenance notes are shown whole on a phone and on a desktop, and can be 
   expect tab.texts(css(".work small")) == notes
   expect not tab.overflows_horizontally(css("html, .work, .work > div, .work small"))
 
-  tab.click("Remove Cleaning, Jun 11")
-  tab.click(css("dialog button", text: "Remove"))
+  remove_maintenance(tab, "Cleaning, Jun 11")
   expect tab.texts(css(".work small")) == [long_note]
 }
 

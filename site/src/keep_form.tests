@@ -1,5 +1,7 @@
 import test_tabs { BrowserTab, css, open_tab }
-import ./helpers { begin_wafer, choose, fill_spots, log_cleaning, open_sheet, open_with }
+import ./helpers {
+  begin_wafer, fill_spots, open_with, restore_elsewhere, start_baseline, strike_out,
+}
 import ./rules/samples {
   cleaned_log, domed, june, kept_log, recovered_log, start, wafer_m, wafer_t,
 }
@@ -10,12 +12,6 @@ const june_limits: List<Text> = [
   "95.84 – 106.58 nm usually 101.21 nm",
   "0.78 – 1.32 nm usually 1.05 nm",
 ]
-
-fn strike_out(tab: BrowserTab, number: Int) {
-  for label in ["#{number}", "Strike out"] { tab.click(label) }
-  tab.type("Why shouldn't this wafer count?", "Dropped")
-  for label in ["Strike out", "Close"] { tab.click(label) }
-}
 
 test "keeping is offered once the thin wafer has left the five, and shows what it would keep" {
   tab = open_with(cleaned_log([wafer_t] + List.filled(4, wafer_m)))
@@ -72,14 +68,7 @@ test "kept limits outlast a correction, a strike, a reload and a backup" {
   tab.reload()
   expect_kept(tab)
 
-  open_sheet(tab)
-  tab.click("Download a backup")
-  other = open_tab("/", browser: "laptop")
-  open_sheet(other)
-  choose(other, "json", tab.downloads()[0].text())
-  expect other.is_visible("Replace your log with this backup of 16 wafers?")
-  other.click("Replace")
-  expect_kept(other)
+  expect_kept(restore_elsewhere(tab, 16))
 }
 
 // With six good wafers, the verdict is still "Back to usual", but on another five.
@@ -97,7 +86,7 @@ test "nothing is kept if another tab strikes out one of the five while the quest
 test "limits go to the baseline that was asked about, even if another tab renumbers it" {
   slow = open_with(recovered_log())
   slow.click("Keep earlier limits")
-  log_cleaning(open_tab("/"), "2026-06-10")
+  start_baseline(open_tab("/"), "Cleaning", "2026-06-10")
   for label in ["Keep limits", "Baselines"] { slow.click(label) }
   expect slow.texts(css(".baseline:first-child > div > *")) == [
     "Baseline 3",
@@ -127,14 +116,14 @@ test "a start can't cut off the five, and one elsewhere leaves the kept limits a
   set_time_limit(120s)
   tab = open_with(kept_log())
   for date in ["2026-06-12", "2026-06-16"] {
-    log_cleaning(tab, date)
+    start_baseline(tab, "Cleaning", date)
     expect tab.texts(css("dialog .alert")) == [
       "The limits that Baseline 2 kept were confirmed by #12–16, so a new one has to start after those wafers.",
     ]
     tab.click("Cancel")
   }
 
-  log_cleaning(tab, "2026-06-17")
+  start_baseline(tab, "Cleaning", "2026-06-17")
   tab.click("Log maintenance")
   tab.type("What was done", "Recipe change")
   tab.type("Done on", "2026-06-10")

@@ -1,6 +1,6 @@
 import json
 import test_tabs { BrowserTab, css, open_tab }
-import ./helpers { log_wafer, open_with }
+import ./helpers { begin_strike, log_wafer, open_with, remove_maintenance }
 import ./rules/samples { add_daily, june_log, morning_of, settled_wafers }
 
 with test_tabs
@@ -63,8 +63,7 @@ test "a yes to removing the example's maintenance leaves my own log as it was" {
   tab = open_with(june_log())
   for label in ["More", "See the example"] { tab.click(label) }
   make(tab, :maintenance)
-  for label in ["Maintenance", "Remove Cleaning, Mar 1"] { tab.click(label) }
-  tab.click(css("dialog button", text: "Remove"))
+  remove_maintenance(tab, "Cleaning, Mar 1")
   expect not tab.is_visible("Remove Cleaning, Mar 1")
 
   tab.reload()
@@ -100,12 +99,11 @@ test "nothing that's done in the example changes what's saved, however little th
     () => {
       for label in ["More", "See the example"] { tab.click(label) }
       make(tab, :wafer)
-      for target in [latest, "Correct", "Save wafer", "Strike out"] { tab.click(target) }
-      tab.type("Why shouldn't this wafer count?", "Dropped")
+      for target in [latest, "Correct", "Save wafer"] { tab.click(target) }
+      begin_strike(tab, "Dropped")
       for label in ["Strike out", "Put it back", "Close"] { tab.click(label) }
       make(tab, :maintenance)
-      for label in ["Maintenance", "Remove Cleaning, Mar 1"] { tab.click(label) }
-      tab.click(css("dialog button", text: "Remove"))
+      remove_maintenance(tab, "Cleaning, Mar 1")
       make(tab, :maintenance)
       for _ in 0..10 { tab.click("Simulate a wafer") }
       make(tab, :limits)

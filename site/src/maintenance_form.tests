@@ -1,6 +1,7 @@
 import test_tabs { BrowserTab, css, open_tab }
 import ./helpers {
-  begin_wafer, choose, log_cleaning, log_wafer, open_sheet, open_with, timeline_of,
+  begin_wafer, log_wafer, open_with, remove_maintenance, restore_elsewhere, start_baseline,
+  timeline_of,
 }
 import ./rules/samples {
   accepted_log, add_daily, cleaned_log, june_log, june_run_log, keep_reference, start, wafer_m,
@@ -64,7 +65,7 @@ test "a forgotten cleaning splits its baseline and ends the run, until it's take
   tab = open_with(june_run_log())
   expect tab.texts(css(".finding .heading strong")) == ["Average: Long run above"]
   expect tab.texts(css(".finding .heading small")) == ["#10–18 · Jun 10 – Jun 18"]
-  log_cleaning(tab, "2026-06-14", time: "After wafer #14")
+  start_baseline(tab, "Cleaning", "2026-06-14", time: "After wafer #14")
   expect tab.count(css(".finding")) == 0
 
   tab.click("Baselines")
@@ -84,8 +85,7 @@ test "a forgotten cleaning splits its baseline and ends the run, until it's take
 
   tab.click("Maintenance")
   expect not tab.is_visible("Remove Cleaning, Jun 20")
-  tab.click("Remove Cleaning, Jun 14")
-  tab.click(css("dialog button", text: "Remove"))
+  remove_maintenance(tab, "Cleaning, Jun 14")
   expect tab.texts(css(".finding .heading small")) == ["#10–18 · Jun 10 – Jun 18"]
 }
 
@@ -107,7 +107,7 @@ test "a baseline that can't start says why, and names the settled period that's 
     ("2026-06-20", "Baseline 2 already starts at that very place."),
   ]
   for (date, reason) in refusals {
-    log_cleaning(tab, date)
+    start_baseline(tab, "Cleaning", date)
     expect tab.texts(css("dialog .alert")) == [reason]
     tab.click("Cancel")
   }
@@ -126,20 +126,20 @@ test "a forgotten cleaning can go on either side of a wafer that was typed in la
   tab = open_with(june_log())
   begin_wafer(tab, "2026-06-11", "101 100 100 100 100")
   tab.click("Save wafer")
-  log_cleaning(tab, "2026-06-11")
+  start_baseline(tab, "Cleaning", "2026-06-11")
   for side in ["After Cleaning, in Baseline 2", "Before Cleaning, in Baseline 1"] {
     begin_wafer(tab, "2026-06-11", "101 100 100 100 100")
     for label in [side, "Save wafer"] { tab.click(label) }
   }
 
-  log_cleaning(tab, "2026-06-11", time: "After wafer #13")
+  start_baseline(tab, "Cleaning", "2026-06-11", time: "After wafer #13")
   expect tab.texts(css("dialog .alert")) == ["Baseline 2 already starts at that very place."]
   expect tab.texts(css("dialog option"))[4..]
     == ["Before the first wafer", "After wafer #11", "After wafer #13", "After wafer #12"]
 
   tab.type("When that day", "After wafer #11")
   tab.click("Save")
-  log_cleaning(tab, "2026-06-11")
+  start_baseline(tab, "Cleaning", "2026-06-11")
   expect timeline_of(tab) == "1 2 3 4 5 6 7 8 9 10 11 | 13 | 12 |"
 }
 
@@ -163,13 +163,6 @@ test "the form says which limits later wafers will be checked against, if any" {
   }
 }
 
-fn start_on_june_11(tab: BrowserTab, work: Str) {
-  tab.click("Log maintenance")
-  tab.type("What was done", work)
-  tab.type("Done on", "2026-06-11")
-  tab.click("Save")
-}
-
 fn expect_new_recipe(tab: BrowserTab) {
   expect tab.texts(css(".banner h2"))
     == ["Baseline 3 has no limits yet, so nothing is being flagged"]
@@ -183,7 +176,7 @@ test "a recipe change starts a baseline right after a cleaning's, and its wafers
   set_time_limit(120s)
   tab = open_with(june_log())
   for work in ["Cleaning", "Recipe change"] {
-    start_on_june_11(tab, work)
+    start_baseline(tab, work, "2026-06-11")
     expect tab.count(css("dialog")) == 0
   }
 
@@ -193,26 +186,18 @@ test "a recipe change starts a baseline right after a cleaning's, and its wafers
   tab.reload()
   expect_new_recipe(tab)
 
-  open_sheet(tab)
-  tab.click("Download a backup")
-  tab.click("Close")
-  other = open_tab("/", browser: "laptop")
-  open_sheet(other)
-  choose(other, "json", tab.downloads()[0].text())
-  other.click("Replace")
-  expect_new_recipe(other)
+  expect_new_recipe(restore_elsewhere(tab, 11))
 
   for (work, baseline) in [("Cleaning", 2), ("Recipe change", 3)] {
-    start_on_june_11(tab, work)
+    start_baseline(tab, work, "2026-06-11")
     expect tab.texts(css("dialog .alert"))
       == ["Baseline {baseline} already starts at that very place."]
     tab.click("Cancel")
   }
 
-  for label in ["Maintenance", "Remove Recipe change, Jun 11"] { tab.click(label) }
-  tab.click(css("dialog button", text: "Remove"))
+  remove_maintenance(tab, "Recipe change, Jun 11")
   expect tab.texts(css(".banner h2")) == ["Baseline 2: Not back"]
-  start_on_june_11(tab, "Recipe change")
+  start_baseline(tab, "Recipe change", "2026-06-11")
   expect_new_recipe(tab)
 }
 
@@ -220,7 +205,7 @@ test "but not ahead of the wafers that confirmed the cleaning's kept limits" {
   var log = cleaned_log(List.filled(5, wafer_m))
   keep_reference(edit log, 1)
   tab = open_with(log)
-  start_on_june_11(tab, "Recipe change")
+  start_baseline(tab, "Recipe change", "2026-06-11")
   expect tab.texts(css("dialog .alert")) == [
     "The limits that Baseline 2 kept were confirmed by #11–15, so a new one has to start after those wafers.",
   ]
@@ -229,7 +214,7 @@ test "but not ahead of the wafers that confirmed the cleaning's kept limits" {
 test "a wafer that's typed in late can go before, between or after those two starts" {
   set_time_limit(120s)
   tab = open_with(june_log())
-  for work in ["Cleaning", "Recipe change"] { start_on_june_11(tab, work) }
+  for work in ["Cleaning", "Recipe change"] { start_baseline(tab, work, "2026-06-11") }
   sides = [
     "After Recipe change, in Baseline 3",
     "Between Cleaning and Recipe change, in Baseline 2",

@@ -1,6 +1,6 @@
 import json
 import test_tabs { BrowserTab, css }
-import ./helpers { begin_wafer, open_with }
+import ./helpers { begin_wafer, open_with, remove_maintenance }
 import ./rules/entry { Work }
 import ./rules/samples {
   cleaned_log, domed, june, june_log, repeat, start, wafer_h, wafer_m, wafer_t,
@@ -104,8 +104,7 @@ test "after a recipe change there's no verdict, until it's taken back" {
   expect banner(tab) == ["Baseline 3 has no limits yet, so nothing is being flagged"]
   expect tab.count(css(".recovery")) == 0 and tab.count(css(".finding")) == 0
 
-  for label in ["Maintenance", "Remove Recipe change, Jun 11"] { tab.click(label) }
-  tab.click(css("dialog button", text: "Remove"))
+  remove_maintenance(tab, "Recipe change, Jun 11")
   expect banner(tab)[0] == "Baseline 2: Not back"
   expect tab.count(css(".finding")) == 2 and tab.count(css(".finding .provisional")) == 1
 }

@@ -1,6 +1,6 @@
 import test_tabs { css }
 import time { Date }
-import ./helpers { log_wafer, open_with }
+import ./helpers { log_wafer, open_with, remove_maintenance, strike_out }
 import ./rules/entry { Mark }
 import ./rules/logbook { Logbook }
 import ./rules/samples { accepted_log, add_daily, day, morning_of, settled_wafers, wafer_of }
@@ -79,10 +79,7 @@ test "a wafer that's dated in the future doesn't pass off today's outlier as ord
   log_wafer(tab, "110 111 110 109 110")
   expect tab.texts(css(".banner h2")) == ["A wafer is dated in the future (#11 · Mar 2)"]
 
-  tab.click("#11")
-  tab.click("Strike out")
-  tab.type("Why shouldn't this wafer count?", "Wrong date")
-  tab.click("Strike out")
+  strike_out(tab, 11, reason: "Wrong date")
   expect tab.texts(css(".banner h2")) == ["A warning on the latest wafer (#12 · Mar 1)"]
 }
 
@@ -93,9 +90,7 @@ test "a baseline that starts in the future isn't taken for today's" {
   log_wafer(tab, "110 111 110 109 110")
   expect tab.texts(css(".banner h2")) == ["A baseline starts in the future (Cleaning, Mar 2)"]
 
-  tab.click("Maintenance")
-  tab.click("Remove Cleaning, Mar 2")
-  tab.click(css("dialog button", text: "Remove"))
+  remove_maintenance(tab, "Cleaning, Mar 2")
   expect tab.texts(css(".banner h2")) == ["A warning on the latest wafer (#11 · Mar 1)"]
 }
 

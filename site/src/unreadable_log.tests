@@ -1,7 +1,10 @@
 // While the browser's log can't be read, only a yes to erasing or restoring it may replace it.
 import json
 import test_tabs { BrowserTab, css, open_tab }
-import ./helpers { begin_wafer, choose, log_cleaning, open_sheet, open_with }
+import ./helpers {
+  begin_removal, begin_strike, begin_wafer, choose, in_dialog, open_files, open_with,
+  start_baseline,
+}
 import ./rules/logbook { Logbook }
 import ./rules/samples { june, june_log, shifted_log, wafer_t }
 import ./rules/transfer
@@ -37,16 +40,16 @@ test "a log with a misspelled name takes no wafer, cleaning or import until it's
   tab = open_damaged()
   log_m(tab)
   expect_refused(tab)
-  log_cleaning(tab, "2026-06-11")
+  start_baseline(tab, "Cleaning", "2026-06-11")
   expect_refused(tab)
-  open_sheet(tab)
+  open_files(tab)
   choose(tab, "csv", file_of_m)
   expect_refused(tab)
   log_m(earlier_tab)
   expect_refused(earlier_tab)
   expect tab.texts(css("main .alert")) == [reason]
 
-  open_sheet(tab)
+  open_files(tab)
   tab.click("Download a backup")
   backup = tab.downloads()[0].text()
   expect backup.contains(misspelled())
@@ -69,41 +72,41 @@ test "once it's erased, a new log starts at #1" {
   expect tab.texts(css(".read-out")) == ["#1 · Jun 11"] and tab.count(css("main .alert")) == 0
 }
 
-type Change =
-  | wafer
-  | correction
-  | strike
-  | put_back
-  | maintenance
-  | removal
-  | new_limits
-  | kept_limits
-  | spreadsheet
+// Each kind of change, with the button that makes it.
+table Change  | button: Str {
+  wafer       | "Save wafer"
+  correction  | "Save wafer"
+  strike      | "Strike out"
+  put_back    | "Put it back"
+  maintenance | "Save"
+  removal     | "Remove"
+  new_limits  | "Accept limits"
+  kept_limits | "Keep limits"
+  spreadsheet | "Add"
+}
 
-// Takes every step but the last, and returns the button that makes the change.
-fn begin(tab: BrowserTab, change: Change) -> Text {
-  (clicks, last): (List<Text>, Text) = match change {
-    :wafer => ([], "Save wafer")
-    :correction => (["#20", "Correct"], "Save wafer")
-    :strike => (["#20", "Strike out"], "Strike out")
-    :put_back => (["#21"], "Put it back")
-    :maintenance => (["Log maintenance"], "Save")
-    :removal => (["Maintenance", "Remove Cleaning, Jun 11"], css("dialog button", text: "Remove"))
-    :new_limits => (["Set limits"], "Accept limits")
-    :kept_limits => (["Keep earlier limits"], "Keep limits")
-    :spreadsheet => (["More", "Backup and spreadsheets"], "Add")
-  }
-
-  for target in clicks { tab.click(target) }
+// Takes every step but the last.
+fn begin(tab: BrowserTab, change: Change) {
   match change {
     :wafer => begin_wafer(tab, "2026-06-23", "102.05 101 101 101 101")
-    :correction => tab.type("Center", "103")
-    :strike => tab.type("Why shouldn't this wafer count?", "Dropped")
-    :spreadsheet => choose(tab, "csv", file_of_m)
-    else => {}
+    :correction => {
+      for label in ["#20", "Correct"] { tab.click(label) }
+      tab.type("Center", "103")
+    }
+    :strike => {
+      tab.click("#20")
+      begin_strike(tab, "Dropped")
+    }
+    :put_back => tab.click("#21")
+    :maintenance => tab.click("Log maintenance")
+    :removal => begin_removal(tab, "Cleaning, Jun 11")
+    :new_limits => tab.click("Set limits")
+    :kept_limits => tab.click("Keep earlier limits")
+    :spreadsheet => {
+      open_files(tab)
+      choose(tab, "csv", file_of_m)
+    }
   }
-
-  last
 }
 
 // The damage comes at the last moment, so that no check that's made earlier can stand in.
@@ -122,9 +125,9 @@ test "each kind of change is saved exactly when the saved log can be read, or el
   tab = open_with(log)
   change = each(Change.all)
   for saved in damages + [sound] {
-    last = begin(tab, change)
+    begin(tab, change)
     tab.store(:unsent, "logbook", saved)
-    tab.click(last)
+    tab.click(in_dialog(change.button))
     expect (tab.stored(:unsent, "logbook") == saved) == (saved != sound)
     expect tab.count(css("dialog .alert, .toast"), showing: reason) == Int(saved != sound)
 
@@ -136,7 +139,7 @@ test "each kind of change is saved exactly when the saved log can be read, or el
 test "nor is the damaged text replaced by a tab that has a change that it couldn't save" {
   tab = open_with(june_log())
   tab.set_storage_full(true)
-  log_cleaning(tab, "2026-06-10")
+  start_baseline(tab, "Cleaning", "2026-06-10")
   tab.set_storage_full(false)
   tab.store(:unsent, "logbook", misspelled())
   log_m(tab)
@@ -146,7 +149,7 @@ test "nor is the damaged text replaced by a tab that has a change that it couldn
 test "an import from the example is refused too, and the example can still be played with" {
   tab = open_damaged()
   for label in ["More", "See the example"] { tab.click(label) }
-  open_sheet(tab)
+  open_files(tab)
   choose(tab, "csv", file_of_m)
   expect_refused(tab)
 
@@ -161,7 +164,7 @@ test "a yes replaces the damaged text, even with the very log that the tab is sh
   replacement = each(Logbook(), june_log())
   for (is_full, saved) in [(true, misspelled()), (false, json.encode(replacement))] {
     tab.set_storage_full(is_full)
-    open_sheet(tab)
+    open_files(tab)
     choose(tab, "json", transfer.to_backup(replacement))
     tab.click("Replace")
     expect tab.stored(:unsent, "logbook") == saved

@@ -2,16 +2,14 @@ import test_tabs { BrowserTab, css, open_tab }
 import ./helpers { begin_wafer, log_wafer, open_with, start_baseline }
 import ./rules/logbook { Logbook }
 import ./rules/samples {
-  accepted_log, add_daily, morning_of, settled_wafers, shifted_log, wafer_of,
+  add_daily, march_log, morning_of, settled_wafers, shifted_log, wafer_of, with_wafers,
 }
 import ./rules/wafer { Wafer }
 
 with test_tabs
 
 fn open_form(wafers: [Wafer]) -> BrowserTab {
-  var log = Logbook()
-  add_daily(edit log, wafers)
-  tab = open_with(log)
+  tab = open_with(with_wafers(Logbook(), wafers))
   tab.click("Set limits")
   tab
 }
@@ -68,7 +66,7 @@ test "of two tabs that accept different limits, the first one's stand" {
 }
 
 test "limits go to the baseline that was shown, even if another tab renumbers it" {
-  var log = accepted_log()
+  var log = march_log()
   add_daily(edit log, settled_wafers(21))
   log.add_maintenance(morning_of(22), :cleaning, starts_baseline: true)
   slow = open_with(log)

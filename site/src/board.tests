@@ -2,8 +2,7 @@ import test_tabs { BrowserTab, css, open_tab }
 import ./helpers { open_with }
 import ./rules/logbook { Logbook }
 import ./rules/samples {
-  accepted_log, add_daily, cleaned_log, june_log, morning_of, settled_wafers, start, wafer_of,
-  wafer_t,
+  add_daily, cleaned_log, june_log, march_log, morning_of, settled_wafers, start, wafer_of, wafer_t,
 }
 import ./rules/wafer { Wafer }
 
@@ -25,7 +24,7 @@ fn plotted(tab: BrowserTab, chart: Str, selector: Str, attribute: Str) -> Text {
 }
 
 test "every point, limit and cleaning is drawn where its numbers say" {
-  var log = accepted_log()
+  var log = march_log()
   add_daily(edit log, [Wafer { ..wafer_of(100), center: 105 }])
   log.add_maintenance(morning_of(11), :cleaning)
   tab = open_with(log)
@@ -61,7 +60,7 @@ test "the center and the edge each have a line at their own usual thickness" {
 }
 
 test "pointing at a wafer reads out its figures" {
-  tab = open_with(accepted_log())
+  tab = open_with(march_log())
   tab.hover(css(".column[data-entry='3']"))
   expect tab.texts(css(".read-out")) == ["#3 · Mar 3, 2021"]
   expect tab.texts(css(".figure"))[..2] == ["Average 100.50 nm", "Spread 2.00 nm"]

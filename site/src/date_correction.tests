@@ -6,22 +6,15 @@ import ./helpers {
   start_baseline, strike_out, timeline_of,
 }
 import ./rules/logbook { Logbook }
-import ./rules/samples { domed, june, june_log, kept_log, start, wafer_m, wafer_t }
+import ./rules/samples { domed, june, june_log, kept_log, start, wafer_m, wafer_t, with_wafers }
 import ./rules/transfer
-import ./rules/wafer { Wafer }
+import ./rules/wafer { Nm }
 
 with test_tabs
 
 const readings_m = "102.05 101 101 101 101"
 const readings_t = "92.05 91 91 91 91"
 const first_ten = "1 2 3 4 5 6 7 8 9 10"
-
-// The June log, and then these wafers on these days of June, as #11 onward.
-fn log_with(wafers: [(Wafer, Int)]) -> Logbook {
-  var log = june_log()
-  for (wafer, date) in wafers { log.add_entry(june(date), wafer) }
-  log
-}
 
 // Leaves the form open.
 fn begin_correction(tab: BrowserTab, number: Int, date: Str) {
@@ -44,7 +37,7 @@ fn history_of(tab: BrowserTab, number: Int) -> List<Text> {
 
 test "the charts, banner, table and export follow a corrected date, in any copy of the log" {
   set_time_limit(240s)
-  tab = open_with(log_with([(wafer_m, 11), (wafer_t, 13), (wafer_m, 13)]))
+  tab = open_with(with_wafers(june_log(), [wafer_m, wafer_t, wafer_m], on: [11, 13, 13].map(june)))
   expect tab.texts(css(".banner h2")) == ["Only ordinary scatter"]
   old_export = download(tab, "Export CSV")
 
@@ -71,14 +64,8 @@ fn expect_thirteen_on_june_12(tab: BrowserTab) {
 }
 
 test "a corrected date can make a climb and end it, and each earlier date is listed" {
-  tab = open_with(log_with([
-    (domed(99.05, 98), 11),
-    (domed(100.05, 99), 12),
-    (domed(102.05, 101), 14),
-    (domed(103.05, 102), 15),
-    (domed(104.05, 103), 16),
-    (domed(101.05, 100), 17),
-  ]))
+  wafers = [98, 99, 101, 102, 103, 100].map(edge => domed(Nm(edge) + 1.05, Nm(edge)))
+  tab = open_with(with_wafers(june_log(), wafers, on: [11, 12, 14, 15, 16, 17].map(june)))
   expect tab.count(css(".finding")) == 0
 
   correct_date(tab, 16, "2026-06-13")
@@ -96,7 +83,7 @@ test "a corrected date can make a climb and end it, and each earlier date is lis
 
 test "a wafer goes last on its new day, and one whose date is left alone doesn't move" {
   set_time_limit(240s)
-  tab = open_with(log_with([(wafer_m, 11), (wafer_m, 12), (wafer_m, 12)]))
+  tab = open_with(with_wafers(june_log(), [wafer_m, wafer_m, wafer_m], on: [11, 12, 12].map(june)))
   correct_date(tab, 11, "2026-06-12")
   expect timeline_of(tab) == "{first_ten} 12 13 11"
 
@@ -116,7 +103,7 @@ test "a wafer goes last on its new day, and one whose date is left alone doesn't
 
 test "a wafer that's moved to the day of a cleaning is saved only with a side, and is judged there" {
   set_time_limit(240s)
-  var log = log_with([(wafer_t, 11), (wafer_m, 12)])
+  var log = with_wafers(june_log(), [wafer_t, wafer_m])
   start(edit log, :cleaning, 12)
   log.add_entry(june(12), wafer_m)
   tab = open_with(log)
@@ -142,7 +129,7 @@ test "a wafer that's moved to the day of a cleaning is saved only with a side, a
 
 test "a cleaning stays where it was when the wafer that it came after is moved" {
   set_time_limit(240s)
-  tab = open_with(log_with([(wafer_m, 11), (wafer_m, 11)]))
+  tab = open_with(with_wafers(june_log(), [wafer_m, wafer_m], on: [11, 11].map(june)))
   start_baseline(tab, "Cleaning", "2026-06-11", time: "After wafer #11")
   correct_date(tab, 11, "2026-06-13")
   expect timeline_of(tab) == "{first_ten} | 12 11"
@@ -158,7 +145,7 @@ test "a date that a new wafer couldn't have is refused, along with the rest of t
     ("1999-12-31", "That date is before 2000."),
     ("", "Enter the date."),
   )
-  tab = open_with(log_with([(wafer_m, 11)]))
+  tab = open_with(with_wafers(june_log(), [wafer_m]))
   saved = tab.stored(:unsent, "logbook")
   begin_correction(tab, 11, date)
   fill_spots(tab, readings_t)
@@ -176,7 +163,7 @@ type Meddling = move | strike | clean
 
 test "nothing is saved if another tab changes the wafer, or its new day, while the form is open" {
   set_time_limit(120s)
-  tab = open_with(log_with([(wafer_m, 11)]))
+  tab = open_with(with_wafers(june_log(), [wafer_m]))
   begin_correction(tab, 11, "2026-06-13")
   fill_spots(tab, "920.5 91 91 91 91")
   tab.click("Save wafer")
@@ -200,7 +187,7 @@ test "nothing is saved if another tab changes the wafer, or its new day, while t
 }
 
 test "a form that leaves the date alone doesn't undo another tab's correction of it" {
-  tab = open_with(log_with([(wafer_m, 11)]))
+  tab = open_with(with_wafers(june_log(), [wafer_m]))
   for label in ["#11", "Correct"] { tab.click(label) }
   fill_spots(tab, readings_t)
   correct_date(open_tab("/"), 11, "2026-06-12")

@@ -3,7 +3,7 @@ import test_tabs { BrowserTab, css, wait }
 import time { Date }
 import ./helpers { choose, fill_spots, log_wafer, open_files, open_with }
 import ./rules/entry { Mark }
-import ./rules/samples { accepted_log, wafer_of }
+import ./rules/samples { march_log, wafer_of }
 import ./rules/transfer
 
 // It's ten seconds before the end of March 1, 2027.
@@ -12,7 +12,7 @@ with Clock = FakeClock { ms: 1_803_945_590_000 }, test_tabs
 // A page test can't put the computer to sleep. Waking leaves the page in just this state, in which
 // the day has changed and no timer has run since.
 fn open_as_the_day_changes() -> BrowserTab {
-  tab = open_with(accepted_log())
+  tab = open_with(march_log())
   wait(15s)
   tab
 }
@@ -79,7 +79,7 @@ test "each way into the log takes a date exactly when it's from 2000 through tod
 
 test "a log that has early dates and a repeated wafer opens as it is, and can be corrected" {
   early = Date { year: 26, month: 6, day: 11 }
-  var log = accepted_log()
+  var log = march_log()
   for _ in 0..2 { log.add_entry(early, wafer_of(100)) }
   log.add_maintenance(Mark { date: early, after_entry: 11 }, :cleaning)
   expect transfer.from_backup(transfer.to_backup(log)) == log

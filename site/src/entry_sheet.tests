@@ -2,7 +2,7 @@ import json
 import test_tabs { BrowserTab, css, open_tab }
 import ./helpers { begin_strike, choose, fill_spots, log_wafer, open_files, open_with }
 import ./rules/logbook { Logbook }
-import ./rules/samples { accepted_log, day, june, june_log, wafer_m, wafer_of }
+import ./rules/samples { day, june, june_log, march_log, wafer_m, wafer_of }
 import ./rules/transfer
 
 with test_tabs
@@ -10,7 +10,7 @@ with test_tabs
 fn click_point(tab: BrowserTab, number: Int) { tab.click(css(".column[data-entry='{number}']")) }
 
 test "a warning's entry opens, and striking it out lifts the warning until it's put back" {
-  tab = open_with(accepted_log())
+  tab = open_with(march_log())
   log_wafer(tab, "104 105 104.5 103 103.5")
   tab.click(css(".culprit"))
   expect tab.texts(css("dialog dd"))
@@ -29,7 +29,7 @@ test "a warning's entry opens, and striking it out lifts the warning until it's 
 }
 
 test "correcting a wafer that set the limits keeps its old readings, and the limits too" {
-  tab = open_with(accepted_log())
+  tab = open_with(march_log())
   click_point(tab, 3)
   tab.click("Correct")
   expect tab.value("Top") == "101.50"
@@ -43,7 +43,7 @@ test "correcting a wafer that set the limits keeps its old readings, and the lim
 }
 
 test "a correction that's abandoned changes nothing, and doesn't leak into the next form" {
-  tab = open_with(accepted_log())
+  tab = open_with(march_log())
   click_point(tab, 3)
   tab.click("Correct")
   tab.type("Center", "99")
@@ -56,7 +56,7 @@ test "a correction that's abandoned changes nothing, and doesn't leak into the n
 }
 
 test "a correction doesn't overwrite one that another tab made meanwhile" {
-  slow = open_with(accepted_log())
+  slow = open_with(march_log())
   quick = open_tab("/")
   for (tab, reading) in [(slow, "99"), (quick, "101")] {
     click_point(tab, 3)
@@ -71,7 +71,7 @@ test "a correction doesn't overwrite one that another tab made meanwhile" {
 }
 
 test "the keyboard can find out a wafer's edge" {
-  tab = open_with(accepted_log())
+  tab = open_with(march_log())
   log_wafer(tab, "104 105 104.5 103 102.5")
   tab.press_in("#11", "enter")
   expect tab.texts(css("dialog .figures > div")).has("Edge 103.75 nm")
@@ -89,7 +89,7 @@ test "a wafer's sheet has every figure that pointing at it reads out" {
 }
 
 test "a wafer can be corrected whatever its date" {
-  var log = accepted_log()
+  var log = march_log()
 
   // These are in the year 22, today, tomorrow and in a century.
   log.add_entry(day(each(-730_000, 2192, 2193, 38_717)), wafer_of(100))

@@ -3,12 +3,12 @@ import test_tabs { css, open_tab }
 import ./helpers {
   choose, open_files, open_with, remove_maintenance, restore_elsewhere, start_baseline,
 }
-import ./rules/samples { accepted_log, day, june_log, long_log }
+import ./rules/samples { day, june_log, long_log, march_log }
 
 with test_tabs
 
 test "a backup takes the log and its limits to another computer" {
-  tab = open_with(accepted_log())
+  tab = open_with(march_log())
   other = restore_elsewhere(tab, 10)
   expect tab.downloads()[0].name == "test-wafers-2027-03-01.json"
   expect other.texts(css("text.limit")) == ["102.66", "97.34", "3.26", "1.14"]
@@ -98,7 +98,7 @@ test "a row for the day of a cleaning goes after it, with a caution whose advice
 }
 
 test "a wrong file is explained, and changes nothing" {
-  tab = open_with(accepted_log())
+  tab = open_with(march_log())
   open_files(tab)
   choose(tab, "json", `{}`)
   expect tab.is_visible("That file isn't a backup from this page.")
@@ -129,12 +129,12 @@ test "a damaged backup is refused before any question, and the log keeps its lim
     (`"reach":1.06`, `"reach":-1.06`),
   )
   backup = transfer.to_backup(long_log())
-  tab = open_with(accepted_log())
+  tab = open_with(march_log())
   open_files(tab)
   choose(tab, "json", backup.replace(sound, damaged))
   expect tab.is_visible("That file isn't a backup from this page.")
     and not tab.is_visible("Replace")
-  expect tab.stored(:unsent, "logbook") == json.encode(accepted_log())
+  expect tab.stored(:unsent, "logbook") == json.encode(march_log())
 
   choose(tab, "json", backup)
   tab.click("Replace")
@@ -142,7 +142,7 @@ test "a damaged backup is refused before any question, and the log keeps its lim
 }
 
 test "a backup's wafer from the future is pointed out before it's restored" {
-  tab = open_with(accepted_log())
+  tab = open_with(march_log())
   open_files(tab)
   backup = transfer.to_backup(long_log())
   question = "Replace your log with this backup of 22 wafers?"
@@ -155,16 +155,16 @@ test "a backup's wafer from the future is pointed out before it's restored" {
 }
 
 test "limits that were widened in a backup are pointed out before it's restored" {
-  tab = open_with(accepted_log())
+  tab = open_with(march_log())
   open_files(tab)
-  choose(tab, "json", transfer.to_backup(accepted_log()).replace(`"reach":2.66`, `"reach":9.66`))
+  choose(tab, "json", transfer.to_backup(march_log()).replace(`"reach":2.66`, `"reach":9.66`))
   expect tab.is_visible(
     "Replace your log with this backup of 10 wafers? The limits of Baseline 1 don't match its wafers, so the file may have been altered."
   )
 }
 
 test "a change to any figure of a baseline's limits is pointed out, with that baseline's name" {
-  tab = open_with(accepted_log())
+  tab = open_with(march_log())
   open_files(tab)
   backup = transfer.to_backup(long_log())
   second_baseline = backup.cut_text(`"cause"`).0.size
@@ -181,12 +181,12 @@ test "a change to any figure of a baseline's limits is pointed out, with that ba
 }
 
 test "a backup replaces nothing if the answer is no" {
-  tab = open_with(accepted_log())
+  tab = open_with(march_log())
   open_files(tab)
   choose(tab, "json", transfer.to_backup(long_log()))
   expect tab.is_visible("Replace your log with this backup of 22 wafers?")
   tab.click("Cancel")
-  expect tab.stored(:unsent, "logbook") == json.encode(accepted_log())
+  expect tab.stored(:unsent, "logbook") == json.encode(march_log())
 }
 
 test "a log that's damaged in the browser isn't charted, and its text outlasts a restore" {
@@ -234,7 +234,7 @@ test "however the saved log is damaged, the backup has all that's left of it" {
 
 test "a damaged name in the browser's log doesn't let its limits be set again" {
   tab = open_tab("/")
-  tab.store(:unsent, "logbook", json.encode(accepted_log()).replace(`"standard"`, `"standart"`))
+  tab.store(:unsent, "logbook", json.encode(march_log()).replace(`"standard"`, `"standart"`))
   tab.reload()
   expect not tab.is_visible("Set limits") and tab.has_text(css("main .alert"), "can't be read")
 }
@@ -259,7 +259,7 @@ test "damage to any name in the browser's log is reported" {
 }
 
 test "the log is erased only after a yes" {
-  tab = open_with(accepted_log())
+  tab = open_with(march_log())
   for (answer, wafers) in [("Cancel", 10), ("Erase", 0)] {
     tab.click("More")
     tab.click("Erase the log…")
@@ -270,7 +270,7 @@ test "the log is erased only after a yes" {
 }
 
 test "looking at the example leaves the real log alone" {
-  tab = open_with(accepted_log())
+  tab = open_with(march_log())
   tab.click("More")
   tab.click("See the example")
   expect tab.count(css(".column")) == 60

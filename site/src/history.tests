@@ -4,13 +4,13 @@ import ./helpers { begin_removal, in_dialog, log_wafer, open_with, remove_mainte
 import ./rules/entry { Work }
 import ./rules/logbook { Logbook }
 import ./rules/samples {
-  accepted_log, add_daily, june, june_log, kept_log, morning_of, settled_wafers, wafer_m, wafer_of,
+  add_daily, june, june_log, kept_log, march_log, morning_of, settled_wafers, wafer_m, wafer_of,
 }
 
 with test_tabs
 
 test "the table has each reading under its own spot, newest first" {
-  var log = accepted_log()
+  var log = march_log()
   log.set_struck(10, "Dropped")
   tab = open_with(log)
   log_wafer(tab, "104 105 104.5 103 102.5")
@@ -36,7 +36,7 @@ test "the table has each reading under its own spot, newest first" {
 }
 
 test "each baseline is listed with its own limits, and the wafers that they came from" {
-  var log = accepted_log()
+  var log = march_log()
   add_daily(edit log, settled_wafers(2) + [wafer_of(50)] + settled_wafers(9))
   log.set_struck(13, "Wrong recipe")
   log.add_maintenance(morning_of(11), :cleaning, starts_baseline: true)
@@ -60,7 +60,7 @@ test "each baseline is listed with its own limits, and the wafers that they came
 }
 
 test "a baseline that was started by mistake can be taken back, and the old limits apply again" {
-  var log = accepted_log()
+  var log = march_log()
   add_daily(edit log, [wafer_of(110)])
   log.add_maintenance(morning_of(11), :cleaning, starts_baseline: true)
   tab = open_with(log)
@@ -75,7 +75,7 @@ test "a baseline that was started by mistake can be taken back, and the old limi
 }
 
 test "a yes to removing a cleaning takes nothing from a log that another tab has restored" {
-  var log = accepted_log(), restored = accepted_log()
+  var log = march_log(), restored = march_log()
   log.add_maintenance(morning_of(5), :cleaning)
   restored.add_maintenance(morning_of(11), :part_change, starts_baseline: true)
   tab = open_with(log)

@@ -6,8 +6,8 @@ import test_tabs { BrowserTab, css }
 import ./helpers { choose, open_with }
 import ./rules/logbook { Logbook }
 import ./rules/samples {
-  accepted_log, add_daily, busy_day_log, cleaned_log, day, domed, june_log, june_run_log, kept_log,
-  morning_of, settled_wafers, recovered_log, shifted_log, wafer_m, wafer_of, wafer_t,
+  add_daily, busy_day_log, cleaned_log, day, domed, june_log, june_run_log, kept_log, march_log,
+  morning_of, recovered_log, settled_wafers, shifted_log, wafer_m, wafer_of, wafer_t, with_wafers,
 }
 import ./rules/transfer
 import ./rules/wafer { Nm, Wafer }
@@ -20,21 +20,15 @@ fn open_in_korean(log: Logbook) -> BrowserTab {
   tab
 }
 
-// The wafers are numbered from #11, and are judged by 100 ± 2.66 and 2.2 ± 1.06.
-fn open_after(wafers: [Wafer]) -> BrowserTab {
-  var log = accepted_log()
-  add_daily(edit log, wafers)
-  open_in_korean(log)
-}
-
 fn log_wafer(tab: BrowserTab, readings: [Str]) {
   tab.click("웨이퍼 기록")
   for i, spot in ["중앙", "위", "오른쪽", "아래", "왼쪽"] { tab.type(spot, readings[i]) }
   tab.click("웨이퍼 저장")
 }
 
+// The wafers are numbered from #11, and are judged by 100 ± 2.66 and 2.2 ± 1.06.
 fn expect_warning(averages: [Nm], name: Str, first: Int, evidence: Str) {
-  tab = open_after(averages.map(average => wafer_of(average)))
+  tab = open_in_korean(with_wafers(march_log(), averages.map(average => wafer_of(average))))
   last = 10 + averages.size
   expect tab.texts(css(".heading strong")) == [name]
   expect tab.texts(css(".heading small"))
@@ -61,7 +55,7 @@ test "outliers are named in Korean, with their wafers and the limit that they pa
 }
 
 test "several outliers say in Korean which wafer's figures are shown" {
-  tab = open_after([wafer_of(110), wafer_of(104)])
+  tab = open_in_korean(with_wafers(march_log(), [wafer_of(110), wafer_of(104)]))
   expect tab.texts(css(".shift")) == ["중앙 +4.00 nm", "가장자리 +4.00 nm"]
   expect tab.has_text(
     css(".movement"),
@@ -100,7 +94,7 @@ test "a climb and a fall are named in Korean, with their wafers" {
 }
 
 test "a struck wafer leaves a gap in a Korean warning's numbers" {
-  var log = accepted_log()
+  var log = march_log()
   add_daily(edit log, List.filled(4, wafer_of(104)))
   log.set_struck(13, "파손")
   tab = open_in_korean(log)
@@ -172,11 +166,11 @@ test "each verdict on the center and the edge says the same in both languages" {
       "중앙과 가장자리 평균 모두 뚜렷한 변화가 없습니다.",
     ),
   ]
-  english_tab = open_with(accepted_log())
-  korean_tab = open_in_korean(accepted_log())
+  english_tab = open_with(march_log())
+  korean_tab = open_in_korean(march_log())
   for (center, edge, english, korean) in verdicts {
     // The tilt raises a warning on the spread, and moves neither the center nor the edge.
-    var log = accepted_log()
+    var log = march_log()
     add_daily(edit log, [Wafer { ..wafer_of(edge, tilt: 5), center }])
     korean_tab.store(:unsent, "logbook", json.encode(log))
     expect korean_tab.texts(css(".verdict")) == [korean]
@@ -286,7 +280,7 @@ test "the Korean says which way new limits would move each middle" {
 }
 
 test "future dates are pointed out in Korean, before a restore and after it" {
-  var log = accepted_log()
+  var log = march_log()
   log.add_entry(day(2193), wafer_of(100))
   tab = open_in_korean(Logbook())
   tab.click("파일 열기")
@@ -320,14 +314,14 @@ fn import_rows(tab: BrowserTab, rows: [Str]) {
 }
 
 test "an import counts its wafers and its repeats in Korean" {
-  tab = open_in_korean(accepted_log())
+  tab = open_in_korean(march_log())
   import_rows(tab, List.filled(3, "2026-06-11,1,1,1,1,1"))
   expect tab.is_visible("내 일지에 웨이퍼 1장을 추가할까요?")
   expect tab.is_visible("중복된 행 2개는 가져오지 않습니다.")
 }
 
 test "a date before 2000 is refused in Korean" {
-  tab = open_in_korean(accepted_log())
+  tab = open_in_korean(march_log())
   tab.click("정비 기록")
   tab.type("작업일", "1999-12-31")
   tab.click("저장")

@@ -4,7 +4,7 @@ import ./helpers {
   timeline_of,
 }
 import ./rules/samples {
-  accepted_log, add_daily, cleaned_log, june_log, june_run_log, keep_reference, start, wafer_m,
+  add_daily, cleaned_log, june_log, june_run_log, keep_reference, march_log, start, wafer_m,
   wafer_of,
 }
 
@@ -12,7 +12,7 @@ with test_tabs
 
 test "a cleaning is pinned on the timeline, and ends a run only if it starts a baseline" {
   starts_baseline = each(true, false)
-  var log = accepted_log()
+  var log = march_log()
   add_daily(edit log, List.filled(7, wafer_of(101)))
   tab = open_with(log)
   tab.click("Log maintenance")
@@ -33,7 +33,7 @@ test "a cleaning is pinned on the timeline, and ends a run only if it starts a b
 
 test "this morning's wafer stays in the old baseline, unless the work came before it" {
   came_before = each(false, true)
-  tab = open_with(accepted_log())
+  tab = open_with(march_log())
   log_wafer(tab, "104 105 104 103 104")
   tab.click("Log maintenance")
   if came_before { tab.type("When that day", "Before the first wafer") }
@@ -49,7 +49,7 @@ test "this morning's wafer stays in the old baseline, unless the work came befor
 }
 
 test "a baseline can't start in the future, or inside the settled period" {
-  tab = open_with(accepted_log())
+  tab = open_with(march_log())
   tab.click("Log maintenance")
   for (date, problem) in [("2027-03-02", "in the future"), ("2021-03-05", "has to start after")] {
     tab.type("Done on", date)
@@ -116,7 +116,7 @@ test "a baseline that can't start says why, and names the settled period that's 
 }
 
 test "a cleaning that would only go in the example says so" {
-  tab = open_with(accepted_log())
+  tab = open_with(march_log())
   for label in ["More", "See the example", "Log maintenance"] { tab.click(label) }
   expect tab.is_visible("This goes in the example, and won't be saved.")
 }

@@ -3,7 +3,7 @@ import time { Date }
 import ./helpers { log_wafer, open_with, remove_maintenance, strike_out }
 import ./rules/entry { Mark }
 import ./rules/logbook { Logbook }
-import ./rules/samples { accepted_log, add_daily, day, morning_of, settled_wafers, wafer_of }
+import ./rules/samples { add_daily, day, march_log, morning_of, settled_wafers, wafer_of }
 
 with test_tabs
 
@@ -24,7 +24,7 @@ test "limits are offered from the tenth wafer that counts" {
 }
 
 test "the banner follows the latest wafer, while the list keeps the earlier warning" {
-  tab = open_with(accepted_log())
+  tab = open_with(march_log())
   log_wafer(tab, "104 105 104 103 104")
   expect tab.texts(css(".banner h2")) == ["A warning on the latest wafer (#11 · Mar 1)"]
   expect tab.is_visible("Average: High outlier. Both the center and the edge got thicker.")
@@ -35,7 +35,7 @@ test "the banner follows the latest wafer, while the list keeps the earlier warn
 }
 
 test "the latest wafer is the latest by date that counts, and not the last to be typed in" {
-  var log = accepted_log()
+  var log = march_log()
   add_daily(edit log, [wafer_of(104, tilt: 3), wafer_of(100)])
   log.set_struck(12, "Dropped")
   log.add_entry(day(5), wafer_of(100))
@@ -44,7 +44,7 @@ test "the latest wafer is the latest by date that counts, and not the last to be
 }
 
 test "an old baseline's last warning keeps its own limit, and isn't current" {
-  var log = accepted_log()
+  var log = march_log()
   add_daily(edit log, [wafer_of(104)])
   log.add_maintenance(morning_of(12), :recipe_change, starts_baseline: true)
   for _ in 0..5 {
@@ -60,7 +60,7 @@ test "an old baseline's last warning keeps its own limit, and isn't current" {
 }
 
 test "the banner says so if every wafer is struck out, and still asks for today's" {
-  var log = accepted_log()
+  var log = march_log()
   for number in 1..=10 { log.set_struck(number, "Bad gauge") }
   tab = open_with(log)
   expect tab.texts(css(".banner h2")) == ["Every wafer of Baseline 1 is struck out"]
@@ -73,7 +73,7 @@ test "the banner says so if every wafer is struck out, and still asks for today'
 const tomorrow = Date { year: 2027, month: 3, day: 2 }
 
 test "a wafer that's dated in the future doesn't pass off today's outlier as ordinary scatter" {
-  var log = accepted_log()
+  var log = march_log()
   log.add_entry(tomorrow, wafer_of(100))
   tab = open_with(log)
   log_wafer(tab, "110 111 110 109 110")
@@ -84,7 +84,7 @@ test "a wafer that's dated in the future doesn't pass off today's outlier as ord
 }
 
 test "a baseline that starts in the future isn't taken for today's" {
-  var log = accepted_log()
+  var log = march_log()
   log.add_maintenance(Mark { date: tomorrow, after_entry: 0 }, :cleaning, starts_baseline: true)
   tab = open_with(log)
   log_wafer(tab, "110 111 110 109 110")

@@ -1,15 +1,15 @@
 import test_tabs { BrowserTab, css, open_tab }
 import ./helpers { begin_wafer, log_wafer, open_with }
 import ./rules/samples {
-  accepted_log, add_daily, cleaned_log, domed, june, june_log, settled_wafers, start, wafer_of,
-  wafer_t,
+  add_daily, cleaned_log, domed, june, june_log, march_log, settled_wafers, start, wafer_of,
+  wafer_t, with_wafers,
 }
-import ./rules/wafer { Nm, Wafer }
+import ./rules/wafer { Nm }
 
 with test_tabs
 
 test "a wafer with a thin edge is named at once, with its limit and what moved" {
-  tab = open_with(accepted_log())
+  tab = open_with(march_log())
   expect tab.count(css(".finding")) == 0
   log_wafer(tab, "100 96 95 94 97")
 
@@ -51,7 +51,7 @@ test "a warning on the spread compares the edge with the center, and so does the
 }
 
 test "the eighth wafer of a run raises it, and just those eight are ringed on the chart" {
-  var log = accepted_log()
+  var log = march_log()
   add_daily(edit log, List.filled(7, wafer_of(101)))
   tab = open_with(log)
   expect tab.count(css(".finding")) == 0
@@ -70,7 +70,7 @@ test "the eighth wafer of a run raises it, and just those eight are ringed on th
 }
 
 test "a run below is measured from the middle line, and its bars point left" {
-  var log = accepted_log()
+  var log = march_log()
   add_daily(edit log, [wafer_of(100)] + List.filled(8, wafer_of(97.4)))
   tab = open_with(log)
   expect tab.is_visible("These 8 wafers in a row are below the usual 100.00 nm.")
@@ -79,7 +79,7 @@ test "a run below is measured from the middle line, and its bars point left" {
 }
 
 test "a steady fall is named, though it never leaves the limits" {
-  var log = accepted_log()
+  var log = march_log()
   add_daily(edit log, List.filled_by(6, i => wafer_of(102.5 - Nm(i))))
   tab = open_with(log)
   expect tab.texts(css(".heading strong")) == ["Average: Steady fall"]
@@ -101,7 +101,7 @@ test "the newest warnings come first, and only those with the latest wafer are c
 }
 
 test "an old warning takes the charts back to it, and a new wafer brings them forward" {
-  var log = accepted_log()
+  var log = march_log()
   add_daily(edit log, [wafer_of(110)] + settled_wafers(80))
   tab = open_with(log)
   expect tab.count(css(".dot.outlier")) == 0
@@ -137,16 +137,9 @@ test "a warning under accepted limits isn't provisional, though the next one is"
   ]
 }
 
-// The wafers follow the June log's, one a day from June 11.
-fn open_after(wafers: [Wafer], is_cleaned: Bool = false) -> BrowserTab {
-  var log = june_log()
-  if is_cleaned { start(edit log, :cleaning, 11) }
-  for i, wafer in wafers { log.add_entry(june(11 + i), wafer) }
-  open_with(log)
-}
-
 test "a thin edge after three thick centers is blamed on the edge, with that wafer's figures" {
-  tab = open_after([domed(114, 101), domed(114.10, 101), domed(114, 101), domed(102.05, 93)])
+  wafers = [domed(114, 101), domed(114.10, 101), domed(114, 101), domed(102.05, 93)]
+  tab = open_with(with_wafers(june_log(), wafers))
   verdict =
     "The edge got thinner, while the center held. Against the center, the edge got 8.00 nm thinner."
   expect tab.texts(css(".banner p")) == ["Spread: High outlier. {verdict}"]
@@ -161,7 +154,9 @@ test "a thin edge after three thick centers is blamed on the edge, with that waf
 
 test "a thick center and then a thin one don't cancel out, provisional or not" {
   is_cleaned = each(false, true)
-  tab = open_after([domed(107, 101), domed(97.10, 101)], is_cleaned: is_cleaned)
+  var log = june_log()
+  if is_cleaned { start(edit log, :cleaning, 11) }
+  tab = open_with(with_wafers(log, [domed(107, 101), domed(97.10, 101)]))
   verdict =
     "The center got thinner, while the edge held. Against the center, the edge got 4.95 nm thicker."
   expect tab.has_text(css(".banner"), verdict) and tab.texts(css(".verdict")) == [verdict]
@@ -169,7 +164,8 @@ test "a thick center and then a thin one don't cancel out, provisional or not" {
 }
 
 test "a long run is still explained by all of its wafers" {
-  tab = open_after(List.filled(7, domed(105.05, 104)) + [domed(102.55, 101.50)])
+  wafers = List.filled(7, domed(105.05, 104)) + [domed(102.55, 101.50)]
+  tab = open_with(with_wafers(june_log(), wafers))
   expect tab.texts(css(".open .heading small")) == ["#10–18 · Jun 10 – Jun 18"]
   expect tab.texts(css(".verdict")) == ["Both the center and the edge got thicker."]
   expect tab.texts(css(".shift")) == ["Center +2.51 nm", "Edge +2.50 nm"]

@@ -5,7 +5,7 @@ import ./entry { Mark }
 import ./findings { findings_of }
 import ./logbook { Logbook }
 import ./review { review }
-import ./samples { accepted_log, day, settled_wafers, wafer_of }
+import ./samples { day, march_log, settled_wafers, wafer_of }
 import ./standard { suggest_settled }
 import ./timeline { Frame, Timeline }
 import ./transfer { from_backup, from_storage, to_backup }
@@ -57,7 +57,7 @@ fn take_step(edit log: Logbook, step: Step) {
 }
 
 fn log_after(steps: [Step]) -> Logbook {
-  var log = accepted_log()
+  var log = march_log()
 
   // It's proved which steps are refused.
   for step in steps {

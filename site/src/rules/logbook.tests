@@ -1,6 +1,6 @@
 import ./samples {
-  accepted_log, add_daily, cleaned_log, day, domed, june, june_log, keep_reference, kept_log,
-  morning_of, move, repeat, recovered_log, settled_wafers, start, wafer_m, wafer_of, wafer_t,
+  add_daily, cleaned_log, day, domed, june, june_log, keep_reference, kept_log, march_log,
+  morning_of, move, recovered_log, repeat, settled_wafers, start, wafer_m, wafer_of, wafer_t,
 }
 import ./wafer { Wafer }
 
@@ -41,7 +41,7 @@ test "a baseline can start between two wafers of one day" {
 }
 
 test "a wafer isn't added on a side that another tab has changed" {
-  var log = accepted_log()
+  var log = march_log()
   whole_day = log.sides_on(day(11))[0]
   log.add_maintenance(morning_of(11), :cleaning, starts_baseline: true)
   expect log.add_entry_on(whole_day, day(11), wafer_of(100)) fails :missing
@@ -52,13 +52,13 @@ test "a wafer isn't added on a side that another tab has changed" {
 }
 
 test "a wafer isn't put on the wrong side of a start that names a wafer yet to be logged" {
-  var log = accepted_log()
+  var log = march_log()
   log.add_maintenance(Mark { date: day(11), after_entry: 99 }, :cleaning, starts_baseline: true)
   expect log.add_entry_on(log.sides_on(day(11))[1], day(11), wafer_of(100)) fails :missing
 }
 
 test "limits are accepted once" {
-  var log = accepted_log()
+  var log = march_log()
   add_daily(edit log, settled_wafers(10))
   expect log.accept(0, log.entries_of(0)) fails Refusal.already_accepted
 }
@@ -74,7 +74,7 @@ test "limits aren't accepted from entries that have changed, or are another base
 }
 
 test "a new baseline can't take the entries that the last one learned from" {
-  var log = accepted_log()
+  var log = march_log()
   expect log.add_maintenance(
     morning_of(10),
     :other,
@@ -88,7 +88,7 @@ test "a new baseline can't take the entries that the last one learned from" {
 }
 
 test "a baseline can be taken back only until its limits are accepted" {
-  var log = accepted_log()
+  var log = march_log()
   add_daily(edit log, settled_wafers(10))
   log.add_maintenance(morning_of(11), :cleaning, starts_baseline: true)
   log.remove_maintenance(log.maintenance()[0])

@@ -1,6 +1,6 @@
 import ./entry { Mark, Work }
 import ./samples {
-  accepted_log, add_daily, cleaned_log, june, june_log, morning_of, repeat, settled_wafers, start,
+  add_daily, cleaned_log, june, june_log, march_log, morning_of, repeat, settled_wafers, start,
   wafer_h, wafer_of, wafer_t,
 }
 import ./wafer { Nm }
@@ -12,7 +12,7 @@ fn warned(log: Logbook) -> List<(Pattern, List<Int>)> {
 
 test "a run goes on through a routine cleaning, but not into a new baseline" {
   starts_baseline = each(false, true)
-  var log = accepted_log()
+  var log = march_log()
   add_daily(edit log, List.filled(7, wafer_of(101)) + settled_wafers(10))
   log.add_maintenance(morning_of(15), :cleaning, starts_baseline: starts_baseline)
   if starts_baseline {
@@ -26,7 +26,7 @@ test "a run goes on through a routine cleaning, but not into a new baseline" {
 }
 
 test "a slow drift crosses the limits instead of widening them" {
-  var log = accepted_log()
+  var log = march_log()
   for step in 1..=30 { add_daily(edit log, [wafer_of(100 + Nm.units(10 * step))]) }
 
   expect warned(log).map(it => it.0) == [:above_limit, :run_above, :climb]
@@ -34,7 +34,7 @@ test "a slow drift crosses the limits instead of widening them" {
 }
 
 test "a struck entry neither counts toward a run nor breaks it" {
-  var log = accepted_log()
+  var log = march_log()
   add_daily(
     edit log,
     List.filled(4, wafer_of(101)) + [wafer_of(50)] + List.filled(4, wafer_of(101)),
@@ -45,7 +45,7 @@ test "a struck entry neither counts toward a run nor breaks it" {
 }
 
 test "a new recipe isn't judged by the old one's limits" {
-  var log = accepted_log()
+  var log = march_log()
   add_daily(edit log, [wafer_of(120)])
   log.add_maintenance(morning_of(11), :recipe_change, starts_baseline: true)
   expect warned(log) == []

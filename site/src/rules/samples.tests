@@ -1,13 +1,14 @@
-// Wafers, entries and logs for the tests.
+// Wafers, entries and logs for the tests, on two calendars. Keep each test to one of them.
+//
+// Use June 2026 unless there's a reason not to. Its wafers and limits are those of README.md's
+// example, and it has the samples of all that follows maintenance.
+//
+// Use March 2021 for limits that are round numbers, for dates old enough to be shown with their
+// year, or for a log that's too long to fit between June 2026 and the page tests' today.
 import time { Date }
 import ./entry { Entry, Mark, Work }
 import ./logbook { Logbook, Place }
 import ./wafer { Nm, Wafer }
-
-// Day 1 is March 1, 2021.
-pub fn day(number: Int) -> Date {
-  Date { year: 2021, month: 3, day: 1 }.plus_days(number - 1) else panic("that's a date")
-}
 
 // The wafer's average is `average`, and its spread is twice `tilt`.
 pub fn wafer_of(average: Nm, tilt: Nm = 1.1) -> Wafer {
@@ -18,6 +19,27 @@ pub fn wafer_of(average: Nm, tilt: Nm = 1.1) -> Wafer {
     bottom: average - tilt,
     left: average,
   }
+}
+
+pub fn domed(center: Nm, edge: Nm) -> Wafer { Wafer { ..wafer_of(edge, tilt: 0), center } }
+
+// The log with more wafers. The first ones take the dates in `on`, and any others each come a day
+// after the wafer before. An empty log's first is on day 1 of March.
+pub fn with_wafers(take log: Logbook, wafers: [Wafer], on: [Date] = []) -> Logbook {
+  for i, wafer in wafers {
+    log.add_entry(on.get(i) else log.entries.last()?.date.plus_days(1) else day(1), wafer)
+  }
+
+  log
+}
+
+pub fn add_daily(edit log: Logbook, wafers: [Wafer]) { log = with_wafers(log, wafers) }
+
+// The March calendar. In its logs, entry N is on day N.
+
+// Day 1 is March 1, 2021.
+pub fn day(number: Int) -> Date {
+  Date { year: 2021, month: 3, day: 1 }.plus_days(number - 1) else panic("that's a date")
 }
 
 // An even number of these gives limits of 100 ± 2.66 for the average, and 2.2 ± 1.06 for the
@@ -36,13 +58,8 @@ pub fn daily(wafers: [Wafer]) -> List<Entry> {
 
 pub fn morning_of(number: Int) -> Mark { Mark { date: day(number), after_entry: 0 } }
 
-// Adds a wafer a day, so that entry N is on day N.
-pub fn add_daily(edit log: Logbook, wafers: [Wafer]) {
-  for wafer in wafers { log.add_entry(day(log.entries.size + 1), wafer) }
-}
-
 // Ten settled wafers, whose limits have been accepted. The last is below the middle line.
-pub fn accepted_log() -> Logbook {
+pub fn march_log() -> Logbook {
   var log = Logbook()
   add_daily(edit log, settled_wafers(10))
   log.accept(0, log.entries_of(0)) catch _ { panic("these wafers are settled") }
@@ -52,7 +69,7 @@ pub fn accepted_log() -> Logbook {
 // Three baselines, which start on days 1, 12 and 22. The first two are accepted, and learned from
 // #1–10 and #12–21. #11 is an outlier, and there was a routine cleaning on day 5.
 pub fn long_log() -> Logbook {
-  var log = accepted_log()
+  var log = march_log()
   add_daily(edit log, [wafer_of(104)] + settled_wafers(11))
   log.add_maintenance(morning_of(12), :part_change, starts_baseline: true)
   log.add_maintenance(morning_of(22), :recipe_change, starts_baseline: true)
@@ -61,11 +78,11 @@ pub fn long_log() -> Logbook {
   log
 }
 
+// The June calendar.
+
 pub fn june(number: Int) -> Date {
   Date { year: 2026, month: 6, day: 1 }.plus_days(number - 1) else panic("that's a date")
 }
-
-pub fn domed(center: Nm, edge: Nm) -> Wafer { Wafer { ..wafer_of(edge, tilt: 0), center } }
 
 // The June log's usual wafers, and one that's above the middle line of only the average.
 pub const wafer_a = domed(101, 100)
@@ -133,8 +150,7 @@ pub fn busy_day_log() -> Logbook {
 pub fn cleaned_log(wafers: [Wafer]) -> Logbook {
   var log = june_log()
   start(edit log, :cleaning, 11)
-  for i, wafer in wafers { log.add_entry(june(12 + i), wafer) }
-  log
+  with_wafers(log, wafers, on: [june(12)])
 }
 
 // Keeps a baseline's reference, having been shown it and the latest wafers as they are now.

@@ -237,10 +237,3 @@ test "the browser asks before a wafer that couldn't be saved is left behind" {
   tab.click("KO")
   expect tab.browser_messages() == ["Leave site?"]
 }
-
-test "a damaged log is reported, and isn't hidden behind the example" {
-  tab = open_tab("/")
-  tab.store(:unsent, "logbook", each("oops", `{"baselines":[]}`))
-  tab.reload()
-  expect tab.has_text(css("main .alert"), "can't be read")
-}

@@ -189,75 +189,6 @@ test "a backup replaces nothing if the answer is no" {
   expect tab.stored(:unsent, "logbook") == json.encode(march_log())
 }
 
-test "a log that's damaged in the browser isn't charted, and its text outlasts a restore" {
-  damaged = json.encode(long_log()).replace(`"reach":1.06`, `"reach":-1.06`)
-  tab = open_tab("/")
-  tab.store(:unsent, "logbook", damaged)
-  tab.reload()
-  expect tab.has_text(css("main .alert"), "can't be read") and tab.count(css(".column")) == 0
-
-  open_files(tab)
-  choose(tab, "json", transfer.to_backup(long_log()))
-  tab.click("Replace")
-  expect tab.count(css("main .alert")) == 0 and tab.count(css(".column")) == 22
-  expect tab.stored(:unsent, "logbook.unread") == damaged
-}
-
-test "the backup of a log that can't be read has its text, and restores once that's mended" {
-  tab = open_tab("/")
-  tab.store(:unsent, "logbook", json.encode(long_log()).replace(`"reach":1.06`, `"reach":-1.06`))
-  tab.reload()
-  open_files(tab)
-  tab.click("Download a backup")
-
-  choose(tab, "json", tab.downloads()[0].text().replace(`"reach":-1.06`, `"reach":1.06`))
-  tab.click("Replace")
-  expect tab.count(css(".column")) == 22
-  expect tab.stored(:unsent, "logbook") == json.encode(long_log())
-}
-
-test "however the saved log is damaged, the backup has all that's left of it" {
-  sound = json.encode(long_log())
-  damaged = each(Text("oops"), Text(sound.first_bytes(2_000)), sound.replace(`"id":3`, `"id":2`))
-  tab = open_with(long_log())
-  tab.store(:unsent, "logbook", damaged)
-
-  // A tab that was open has the sound log until it's reloaded.
-  for i, left in [sound, damaged] {
-    open_files(tab)
-    tab.click("Download a backup")
-    expect tab.downloads()[i].text().contains(left)
-    expect tab.is_enabled("Export CSV") == (left == sound)
-    tab.reload()
-  }
-}
-
-test "a damaged name in the browser's log doesn't let its limits be set again" {
-  tab = open_tab("/")
-  tab.store(:unsent, "logbook", json.encode(march_log()).replace(`"standard"`, `"standart"`))
-  tab.reload()
-  expect not tab.is_visible("Set limits") and tab.has_text(css("main .alert"), "can't be read")
-}
-
-test "damage to any name in the browser's log is reported" {
-  var log = long_log()
-  log.set_struck(11, "Dropped")
-  sound = json.encode(log)
-  names = Set.of(sound.split('"').list().filter(part => sound.contains("\"{part}\":")))
-  expect names.has("standard") and names.has("struck_because")
-
-  tab = open_with(log)
-  var unnoticed = List<Text>()
-  for name in names {
-    tab.store(:unsent, "logbook", sound.replace("\"{name}\":", "\"{name}x\":"))
-    if tab.count(css("main .alert"), showing: "can't be read") == 0 { unnoticed.push(name) }
-  }
-
-  expect unnoticed == []
-  tab.store(:unsent, "logbook", sound)
-  expect tab.count(css("main .alert")) == 0
-}
-
 test "the log is erased only after a yes" {
   tab = open_with(march_log())
   for (answer, wafers) in [("Cancel", 10), ("Erase", 0)] {

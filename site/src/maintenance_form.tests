@@ -201,7 +201,7 @@ test "a recipe change starts a baseline right after a cleaning's, and its wafers
   expect_new_recipe(tab)
 }
 
-test "but not ahead of the wafers that confirmed the cleaning's kept limits" {
+test "a recipe change can't start ahead of the wafers that confirmed a cleaning's kept limits" {
   var log = cleaned_log(List.filled(5, wafer_m))
   keep_reference(edit log, 1)
   tab = open_with(log)
@@ -211,7 +211,7 @@ test "but not ahead of the wafers that confirmed the cleaning's kept limits" {
   ]
 }
 
-test "a wafer that's typed in late can go before, between or after those two starts" {
+test "a wafer that's typed in late can go before, between or after two starts at one place" {
   set_time_limit(120s)
   tab = open_with(june_log())
   for work in ["Cleaning", "Recipe change"] { start_baseline(tab, work, "2026-06-11") }

@@ -1,4 +1,5 @@
-// While the browser's log can't be read, only a yes to erasing or restoring it may replace it.
+// While the browser's log can't be read, the page says so, a backup has its text, and only a yes to
+// erasing or restoring it may replace it.
 import json
 import test_tabs { BrowserTab, css, open_tab }
 import ./helpers {
@@ -6,7 +7,7 @@ import ./helpers {
   start_baseline,
 }
 import ./rules/logbook { Logbook }
-import ./rules/samples { june, june_log, shifted_log, wafer_t }
+import ./rules/samples { june, june_log, long_log, march_log, shifted_log, wafer_t }
 import ./rules/transfer
 
 with test_tabs
@@ -61,7 +62,7 @@ test "a log with a misspelled name takes no wafer, cleaning or import until it's
   expect tab.texts(css(".read-out")) == ["#11 · Jun 11"]
 }
 
-test "once it's erased, a new log starts at #1" {
+test "once a log that can't be read is erased, a new one starts at #1" {
   tab = open_damaged()
   for label in ["More", "Erase the log…", "Cancel"] { tab.click(label) }
   log_m(tab)
@@ -136,7 +137,7 @@ test "each kind of change is saved exactly when the saved log can be read, or el
   }
 }
 
-test "nor is the damaged text replaced by a tab that has a change that it couldn't save" {
+test "a tab that has a change that it couldn't save doesn't replace a damaged log" {
   tab = open_with(june_log())
   tab.set_storage_full(true)
   start_baseline(tab, "Cleaning", "2026-06-10")
@@ -146,7 +147,7 @@ test "nor is the damaged text replaced by a tab that has a change that it couldn
   expect_refused(tab)
 }
 
-test "an import from the example is refused too, and the example can still be played with" {
+test "a damaged log refuses an import from the example, which can still be played with" {
   tab = open_damaged()
   for label in ["More", "See the example"] { tab.click(label) }
   open_files(tab)
@@ -172,4 +173,80 @@ test "a yes replaces the damaged text, even with the very log that the tab is sh
   }
 
   expect tab.stored(:unsent, "logbook.unread") == misspelled()
+}
+
+test "a damaged log is reported, and isn't hidden behind the example" {
+  tab = open_tab("/")
+  tab.store(:unsent, "logbook", each("oops", `{"baselines":[]}`))
+  tab.reload()
+  expect tab.has_text(css("main .alert"), "can't be read")
+}
+
+test "a log that's damaged in the browser isn't charted, and its text outlasts a restore" {
+  damaged = json.encode(long_log()).replace(`"reach":1.06`, `"reach":-1.06`)
+  tab = open_tab("/")
+  tab.store(:unsent, "logbook", damaged)
+  tab.reload()
+  expect tab.has_text(css("main .alert"), "can't be read") and tab.count(css(".column")) == 0
+
+  open_files(tab)
+  choose(tab, "json", transfer.to_backup(long_log()))
+  tab.click("Replace")
+  expect tab.count(css("main .alert")) == 0 and tab.count(css(".column")) == 22
+  expect tab.stored(:unsent, "logbook.unread") == damaged
+}
+
+test "the backup of a log that can't be read has its text, and restores once that's mended" {
+  tab = open_tab("/")
+  tab.store(:unsent, "logbook", json.encode(long_log()).replace(`"reach":1.06`, `"reach":-1.06`))
+  tab.reload()
+  open_files(tab)
+  tab.click("Download a backup")
+
+  choose(tab, "json", tab.downloads()[0].text().replace(`"reach":-1.06`, `"reach":1.06`))
+  tab.click("Replace")
+  expect tab.count(css(".column")) == 22
+  expect tab.stored(:unsent, "logbook") == json.encode(long_log())
+}
+
+test "however the saved log is damaged, the backup has all that's left of it" {
+  sound = json.encode(long_log())
+  damaged = each(Text("oops"), Text(sound.first_bytes(2_000)), sound.replace(`"id":3`, `"id":2`))
+  tab = open_with(long_log())
+  tab.store(:unsent, "logbook", damaged)
+
+  // A tab that was open has the sound log until it's reloaded.
+  for i, left in [sound, damaged] {
+    open_files(tab)
+    tab.click("Download a backup")
+    expect tab.downloads()[i].text().contains(left)
+    expect tab.is_enabled("Export CSV") == (left == sound)
+    tab.reload()
+  }
+}
+
+test "a damaged name in the browser's log doesn't let its limits be set again" {
+  tab = open_tab("/")
+  tab.store(:unsent, "logbook", json.encode(march_log()).replace(`"standard"`, `"standart"`))
+  tab.reload()
+  expect not tab.is_visible("Set limits") and tab.has_text(css("main .alert"), "can't be read")
+}
+
+test "damage to any name in the browser's log is reported" {
+  var log = long_log()
+  log.set_struck(11, "Dropped")
+  sound = json.encode(log)
+  names = Set.of(sound.split('"').list().filter(part => sound.contains("\"{part}\":")))
+  expect names.has("standard") and names.has("struck_because")
+
+  tab = open_with(log)
+  var unnoticed = List<Text>()
+  for name in names {
+    tab.store(:unsent, "logbook", sound.replace("\"{name}\":", "\"{name}x\":"))
+    if tab.count(css("main .alert"), showing: "can't be read") == 0 { unnoticed.push(name) }
+  }
+
+  expect unnoticed == []
+  tab.store(:unsent, "logbook", sound)
+  expect tab.count(css("main .alert")) == 0
 }

@@ -188,7 +188,7 @@ test "a wafer that a baseline learned from can move within it, but can't leave i
   expect start(edit log, :cleaning, 11) fails :cuts_settled_period(0, _)
 }
 
-test "nor can one that confirmed kept limits, though the baseline's other wafers can" {
+test "a wafer that confirmed kept limits can't leave their baseline, though its other wafers can" {
   var log = kept_log()
   expect move(edit log, 12, 10) fails :leaves_confirmation(1)
   expect move(edit log, 10, 12) fails :leaves_settled_period(0)

@@ -53,7 +53,7 @@ test "a new recipe isn't judged by the old one's limits" {
 
 fn learners(log: Logbook) -> List<Size?> { review(log).map(period => period.reference?.learned_by) }
 
-test "any other work leaves the machine watched by the earlier limits" {
+test "work that isn't a recipe change leaves the machine watched by the earlier limits" {
   var log = june_log()
   start(edit log, each(Work.cleaning, :part_change, :other), 11)
   log.add_entry(june(12), wafer_t)

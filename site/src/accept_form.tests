@@ -1,5 +1,5 @@
 import test_tabs { BrowserTab, css, open_tab }
-import ./helpers { begin_wafer, log_wafer, open_with, start_baseline }
+import ./helpers { log_wafer, log_wafer_on, open_with, readings_m, start_baseline }
 import ./rules/logbook { Logbook }
 import ./rules/samples {
   add_daily, march_log, morning_of, settled_wafers, shifted_log, wafer_of, with_wafers,
@@ -102,8 +102,7 @@ test "new limits are compared with the reference, and then take its place" {
   expect tab.texts(css("text.limit"))[..2] == ["96.58", "85.84"] and tab.count(css(".finding")) == 0
 
   start_baseline(tab, "Cleaning", "2026-06-22")
-  begin_wafer(tab, "2026-06-23", "102.05 101 101 101 101")
-  tab.click("Save wafer")
+  log_wafer_on(tab, "2026-06-23", readings_m)
   expect tab.texts(css(".finding .heading"))
     == ["Average: High outlier #21 · Jun 23 Provisional, against Baseline 2 Now"]
 }

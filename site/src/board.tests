@@ -1,8 +1,9 @@
 import test_tabs { BrowserTab, css, open_tab }
-import ./helpers { open_with }
+import ./helpers { cells_m, import_rows, open_with, timeline_of }
 import ./rules/logbook { Logbook }
 import ./rules/samples {
-  add_daily, cleaned_log, june_log, march_log, morning_of, settled_wafers, start, wafer_of, wafer_t,
+  add_daily, cleaned_log, june, june_log, march_log, morning_of, settled_wafers, start, wafer_m,
+  wafer_of, wafer_t, with_wafers,
 }
 import ./rules/wafer { Wafer }
 
@@ -105,4 +106,32 @@ test "no limits are drawn after a recipe change" {
   tab = open_with(log)
   expect tab.texts(css(".band")) == ["Baseline 1", "Baseline 2 · no limits yet"]
   expect tab.count(css(".provisional")) == 0 and tab.count(css("text.limit")) == 0
+}
+
+test "work on two days with no wafer between them has one mark, which names both" {
+  tab = open_with(with_wafers(june_log(), [wafer_m, wafer_m], on: [11, 14].map(june)))
+  for (work, date, note) in [
+    ("Part change", "2026-06-12", "New lid"), ("Cleaning", "2026-06-13", "Wet"),
+  ] {
+    for label in ["Log maintenance", "Start a new baseline"] { tab.click(label) }
+    for (field, text) in [("What was done", work), ("Done on", date), ("Note", note)] {
+      tab.type(field, text)
+    }
+
+    tab.click("Save")
+  }
+
+  expect timeline_of(tab) == "1 2 3 4 5 6 7 8 9 10 11 | 12"
+  expect tab.attribute(css(".pin span"), "aria-label")
+    == "Part change, Jun 12: New lid / Cleaning, Jun 13: Wet"
+}
+
+test "earlier wafers that are imported go first, and a date 300 days back is read out with its year" {
+  tab = open_with(june_log())
+  import_rows(tab, ["2026-05-05,{cells_m}", "2026-05-06,{cells_m}"])
+  expect timeline_of(tab) == "11 12 1 2 3 4 5 6 7 8 9 10"
+  for (number, name) in [(11, "#11 · May 5, 2026"), (12, "#12 · May 6")] {
+    tab.hover(css(".column[data-entry='{number}']"))
+    expect tab.texts(css(".read-out")) == [name]
+  }
 }

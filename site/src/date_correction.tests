@@ -2,8 +2,8 @@
 import test_tabs { BrowserTab, css, open_tab }
 import time { Date }
 import ./helpers {
-  begin_wafer, choose, download, fill_spots, open_files, open_with, restore_elsewhere,
-  start_baseline, strike_out, timeline_of,
+  choose, download, fill_spots, log_wafer_on, open_files, open_with, readings_m, readings_t,
+  restore_elsewhere, start_baseline, strike_out, timeline_of,
 }
 import ./rules/logbook { Logbook }
 import ./rules/samples { domed, june, june_log, kept_log, start, wafer_m, wafer_t, with_wafers }
@@ -12,8 +12,6 @@ import ./rules/wafer { Nm }
 
 with test_tabs
 
-const readings_m = "102.05 101 101 101 101"
-const readings_t = "92.05 91 91 91 91"
 const first_ten = "1 2 3 4 5 6 7 8 9 10"
 
 // Leaves the form open.
@@ -87,8 +85,7 @@ test "a wafer goes last on its new day, and one whose date is left alone doesn't
   correct_date(tab, 11, "2026-06-12")
   expect timeline_of(tab) == "{first_ten} 12 13 11"
 
-  begin_wafer(tab, "2026-06-12", readings_m)
-  tab.click("Save wafer")
+  log_wafer_on(tab, "2026-06-12", readings_m)
 
   // A date that's changed and changed back has been left alone.
   begin_correction(tab, 12, "2026-06-13")

@@ -1,6 +1,7 @@
 import test_tabs { BrowserTab, css, open_blank_tab, open_tab, wait }
 import ./helpers {
-  begin_wafer, fill_spots, log_wafer, open_with, restore_elsewhere, start_baseline, timeline_of,
+  begin_wafer, cells_m, download, fill_spots, import_rows, log_wafer, log_wafer_on, open_with,
+  readings_m, restore_elsewhere, start_baseline, timeline_of,
 }
 import ./rules/entry { Mark }
 import ./rules/logbook { Logbook }
@@ -65,8 +66,7 @@ test "a wafer on the day of a cleaning is saved only with a side, and is judged 
   set_time_limit(240s)
   tab = open_with(june_log())
   start_baseline(tab, "Cleaning", "2026-06-11")
-  begin_wafer(tab, "2026-06-11", outlier)
-  tab.click("Save wafer")
+  log_wafer_on(tab, "2026-06-11", outlier)
   expect tab.count(css(".column")) == 10
   expect tab.texts(css("dialog .alert")) == ["Choose when it was coated."]
 
@@ -153,8 +153,7 @@ test "an answer for one day isn't taken for another's" {
 
 test "a cleaning that another tab logs at the last moment is still asked about" {
   tab = open_with(june_log())
-  begin_wafer(tab, "2026-06-11", "1001 100 100 100 100")
-  tab.click("Save wafer")
+  log_wafer_on(tab, "2026-06-11", "1001 100 100 100 100")
   start_baseline(open_tab("/"), "Cleaning", "2026-06-11")
   tab.click("Yes, save it")
   expect tab.has_text(css("dialog .alert"), "another tab") and tab.count(css(".column")) == 10
@@ -236,4 +235,19 @@ test "the browser asks before a wafer that couldn't be saved is left behind" {
   log_wafer(tab, "100 100 100 100 100")
   tab.click("KO")
   expect tab.browser_messages() == ["Leave site?"]
+}
+
+test "matching operators are offered, and an operator and a note lose the spaces around them" {
+  tab = open_with(june_log())
+  rows = ["2026-06-11,{cells_m},Minji", "2026-06-12,{cells_m},Jiho", "2026-06-13,{cells_m},Doyun"]
+  import_rows(tab, rows, more_columns: ",operator")
+  begin_wafer(tab, "2026-06-14", readings_m)
+  tab.type("Operator", "ji")
+  expect tab.texts(css("dialog [role=option]")) == ["Jiho", "Minji"]
+
+  tab.type("Operator", "  Haeun ")
+  tab.type("Note", "  ok  ")
+  tab.click("Save wafer")
+  expect download(tab, "Export CSV").lines()[14]
+    == "14,2026-06-14,102.05,101.00,101.00,101.00,101.00,101.21,1.05,Haeun,ok,"
 }

@@ -1,6 +1,8 @@
 import json
 import test_tabs { BrowserTab, css, open_tab }
-import ./helpers { begin_strike, choose, fill_spots, log_wafer, open_files, open_with }
+import ./helpers {
+  begin_strike, choose, fill_spots, log_wafer, log_wafer_on, open_files, open_with, readings_m,
+}
 import ./rules/logbook { Logbook }
 import ./rules/samples { day, june, june_log, march_log, wafer_m, wafer_of }
 import ./rules/transfer
@@ -173,5 +175,16 @@ test "a correction keeps apart whatever was apart, and leaves alone what isn't t
     } else {
       expect words_of(now) == words_of("{text}.")
     }
+  }
+}
+
+test "a wafer's sheet says that it helped to set the limits only if it did" {
+  tab = open_with(june_log())
+  log_wafer_on(tab, "2026-06-11", readings_m)
+  helped = "This wafer helped to set the limits. They'll stay as they are, even if you change it."
+  for number in [10, 11] {
+    click_point(tab, number)
+    expect tab.is_visible("Wafer #{number}") and tab.is_visible(helped) == (number == 10)
+    tab.click("Close")
   }
 }

@@ -1,7 +1,7 @@
 import json
 import test_tabs { css, open_tab }
 import ./helpers {
-  choose, open_files, open_with, remove_maintenance, restore_elsewhere, start_baseline,
+  cells_m, choose, open_files, open_with, remove_maintenance, restore_elsewhere, start_baseline,
 }
 import ./rules/samples { day, june_log, long_log, march_log }
 
@@ -212,4 +212,26 @@ test "looking at the example leaves the real log alone" {
 
   tab.click("Back to your log")
   expect tab.count(css(".column")) == 10
+}
+
+test "a file with tabs is imported by its columns' names, and one that isn't UTF-8 is refused" {
+  tab = open_with(june_log())
+  open_files(tab)
+  choose(
+    tab,
+    "csv",
+    "Left\tDate\tCenter\tTop\tRight\tBottom\n101\t2026-06-11\t102.05\t101\t101\t101",
+  )
+  tab.click("Add")
+  expect tab.texts(css("tbody tr:first-child td"))[..8]
+    == ["#11", "2026-06-11", "", "102.05", "101.00", "101.00", "101.00", "101.00"]
+
+  // These two bytes are "김" in EUC-KR.
+  saved = tab.stored(:unsent, "logbook")
+  start = "date,center,top,right,bottom,left,operator\n2026-06-12,{cells_m},"
+  open_files(tab)
+  tab.add_file("old.csv", "text/csv", concat([start, [0xb1, 0xe8]]))
+  tab.type(css("input[accept^='.csv']"), "old.csv")
+  expect tab.texts(css("dialog .alert")) == ["Save the file as “CSV UTF-8”, and try again."]
+  expect tab.stored(:unsent, "logbook") == saved
 }

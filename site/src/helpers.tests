@@ -3,6 +3,12 @@ import json
 import test_tabs { BrowserTab, css, open_tab }
 import ./rules/logbook { Logbook }
 
+// The June samples' M and T, as they're typed into the form and as a row has them.
+pub const readings_m = "102.05 101 101 101 101"
+pub const readings_t = "92.05 91 91 91 91"
+pub const cells_m = "102.05,101,101,101,101"
+pub const cells_t = "92.05,91,91,91,91"
+
 pub fn open_with(log: Logbook) -> BrowserTab {
   tab = open_tab("/")
   tab.store(:unsent, "logbook", json.encode(log))
@@ -27,6 +33,11 @@ pub fn begin_wafer(tab: BrowserTab, date: Str, readings: Str) {
   tab.click("Log a wafer")
   fill_spots(tab, readings)
   tab.type(css("#entry-date"), date)
+}
+
+pub fn log_wafer_on(tab: BrowserTab, date: Str, readings: Str) {
+  begin_wafer(tab, date, readings)
+  tab.click("Save wafer")
 }
 
 // From a wafer's sheet, gives a reason to strike it out, and stops short of the last click.
@@ -71,6 +82,13 @@ pub fn open_files(tab: BrowserTab) {
 pub fn choose(tab: BrowserTab, extension: Str, text: Str) {
   tab.add_file("log.{extension}", "text/plain", text.bytes)
   tab.type(css("input[accept^='.{extension}']"), "log.{extension}")
+}
+
+// The file has a date and five readings in each row, and then any `more_columns`.
+pub fn import_rows(tab: BrowserTab, rows: [Text], more_columns: Str = "") {
+  open_files(tab)
+  choose(tab, "csv", "date,center,top,right,bottom,left{more_columns}\n{rows.join("\n")}")
+  tab.click("Add")
 }
 
 pub fn download(tab: BrowserTab, button: Str) -> Text {

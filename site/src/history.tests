@@ -1,6 +1,9 @@
 import json
-import test_tabs { css }
-import ./helpers { begin_removal, in_dialog, log_wafer, open_with, remove_maintenance }
+import test_tabs { css, open_tab }
+import ./helpers {
+  begin_removal, cells_m, import_rows, in_dialog, log_wafer, open_with, remove_maintenance,
+  start_baseline,
+}
 import ./rules/entry { Work }
 import ./rules/logbook { Logbook }
 import ./rules/samples {
@@ -84,6 +87,20 @@ test "a yes to removing a cleaning takes nothing from a log that another tab has
   tab.click(in_dialog("Remove"))
 
   expect tab.texts(css(".work strong")) == ["Part change, Mar 11, 2021"]
+  expect tab.is_visible("Nothing was saved, because the log has been changed in another tab.")
+}
+
+test "a yes to removing a cleaning is refused if another tab has since kept limits after it" {
+  tab = open_with(june_log())
+  start_baseline(tab, "Cleaning", "2026-06-11")
+  begin_removal(tab, "Cleaning, Jun 11")
+
+  other = open_tab("/")
+  import_rows(other, List.filled_by(5, i => "2026-06-{12 + i},{cells_m}"))
+  for label in ["Keep earlier limits", "Keep limits"] { other.click(label) }
+
+  tab.click(in_dialog("Remove"))
+  expect tab.texts(css(".work strong")) == ["Cleaning, Jun 11"]
   expect tab.is_visible("Nothing was saved, because the log has been changed in another tab.")
 }
 

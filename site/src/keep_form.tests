@@ -1,6 +1,6 @@
 import test_tabs { BrowserTab, css, open_tab }
 import ./helpers {
-  begin_wafer, fill_spots, open_with, restore_elsewhere, start_baseline, strike_out,
+  fill_spots, log_wafer_on, open_with, readings_m, restore_elsewhere, start_baseline, strike_out,
 }
 import ./rules/samples {
   cleaned_log, domed, june, kept_log, recovered_log, start, wafer_m, wafer_t,
@@ -19,8 +19,7 @@ test "keeping is offered once the thin wafer has left the five, and shows what i
   expect tab.texts(css(".banner h2")) == ["Baseline 2: Not back"]
   expect not tab.is_visible("Keep earlier limits")
 
-  begin_wafer(tab, "2026-06-17", "102.05 101 101 101 101")
-  tab.click("Save wafer")
+  log_wafer_on(tab, "2026-06-17", readings_m)
   expect tab.texts(css(".banner h2")) == ["Baseline 2: Back to usual"]
   tab.click(css(".banner button"))
   expect tab.texts(css("dialog h3")) == ["Limits from Baseline 1"]
@@ -62,7 +61,7 @@ test "kept limits outlast a correction, a strike, a reload and a backup" {
 
   tab.click(css(".column[data-entry='1']"))
   tab.click("Correct")
-  fill_spots(tab, "102.05 101 101 101 101")
+  fill_spots(tab, readings_m)
   for label in ["Save wafer", "Close"] { tab.click(label) }
   strike_out(tab, 16)
   tab.reload()

@@ -308,14 +308,14 @@ test "a log that can't be read refuses a wafer in Korean, and says what to do" {
 }
 
 // The rows have a date and five readings.
-fn import_rows(tab: BrowserTab, rows: [Str]) {
+fn choose_rows(tab: BrowserTab, rows: [Str]) {
   for label in ["더 보기", "백업과 스프레드시트"] { tab.click(label) }
   choose(tab, "csv", "date,center,top,right,bottom,left\n{rows.join("\n")}")
 }
 
 test "an import counts its wafers and its repeats in Korean" {
   tab = open_in_korean(march_log())
-  import_rows(tab, List.filled(3, "2026-06-11,1,1,1,1,1"))
+  choose_rows(tab, List.filled(3, "2026-06-11,1,1,1,1,1"))
   expect tab.is_visible("내 일지에 웨이퍼 1장을 추가할까요?")
   expect tab.is_visible("중복된 행 2개는 가져오지 않습니다.")
 }
@@ -328,7 +328,7 @@ test "a date before 2000 is refused in Korean" {
   expect tab.is_visible("2000년보다 이전 날짜는 입력할 수 없습니다.")
 
   tab.click("취소")
-  import_rows(tab, ["1999-12-31,1,1,1,1,1"])
+  choose_rows(tab, ["1999-12-31,1,1,1,1,1"])
   expect tab.texts(css("dialog .alert")) == [
     "2행에 2026-03-09 형식의 날짜가 필요하며, 2000년보다 이전이거나 미래인 날짜는 쓸 수 없습니다. 아무것도 가져오지 않았습니다.",
   ]
@@ -382,7 +382,7 @@ fn baseline_sizes(tab: BrowserTab) -> List<Size> {
 
 test "the Korean caution says that an imported row comes after the work, as it does" {
   tab = open_in_korean(june_run_log())
-  import_rows(tab, ["2026-06-20,1,1,1,1,1"])
+  choose_rows(tab, ["2026-06-20,1,1,1,1,1"])
   expect tab.is_visible(
     "베이스라인이 시작된 날(세정, 6월 20일)에 추가하는 웨이퍼는 그 정비 이후에 증착한 것으로 취급됩니다."
   )

@@ -1,7 +1,7 @@
 import test_tabs { BrowserTab, css, open_tab }
 import ./helpers {
-  begin_wafer, log_wafer, open_with, remove_maintenance, restore_elsewhere, start_baseline,
-  timeline_of,
+  begin_wafer, log_wafer, log_wafer_on, open_with, readings_m, readings_t, remove_maintenance,
+  restore_elsewhere, start_baseline, timeline_of,
 }
 import ./rules/samples {
   add_daily, cleaned_log, june_log, june_run_log, keep_reference, march_log, start, wafer_m,
@@ -124,8 +124,7 @@ test "a cleaning that would only go in the example says so" {
 test "a forgotten cleaning can go on either side of a wafer that was typed in late" {
   set_time_limit(120s)
   tab = open_with(june_log())
-  begin_wafer(tab, "2026-06-11", "101 100 100 100 100")
-  tab.click("Save wafer")
+  log_wafer_on(tab, "2026-06-11", "101 100 100 100 100")
   start_baseline(tab, "Cleaning", "2026-06-11")
   for side in ["After Cleaning, in Baseline 2", "Before Cleaning, in Baseline 1"] {
     begin_wafer(tab, "2026-06-11", "101 100 100 100 100")
@@ -180,8 +179,7 @@ test "a recipe change starts a baseline right after a cleaning's, and its wafers
     expect tab.count(css("dialog")) == 0
   }
 
-  begin_wafer(tab, "2026-06-12", "51 50 50 50 50")
-  tab.click("Save wafer")
+  log_wafer_on(tab, "2026-06-12", "51 50 50 50 50")
   expect_new_recipe(tab)
   tab.reload()
   expect_new_recipe(tab)
@@ -226,4 +224,45 @@ test "a wafer that's typed in late can go before, between or after two starts at
   }
 
   expect timeline_of(tab) == "1 2 3 4 5 6 7 8 9 10 13 | 12 | 11"
+}
+
+test "two starts ahead of a late wafer have room for another between them, in any copy of the log" {
+  set_time_limit(240s)
+  tab = open_with(june_log())
+  start_baseline(tab, "Cleaning", "2026-06-11")
+  begin_wafer(tab, "2026-06-11", readings_m)
+  for label in ["Before Cleaning, in Baseline 1", "Save wafer"] { tab.click(label) }
+  for work in ["Part change", "Recipe change"] {
+    start_baseline(tab, work, "2026-06-11", time: "Before the first wafer")
+  }
+
+  begin_wafer(tab, "2026-06-11", readings_t)
+  sides: List<Text> = [
+    "Before Part change, in Baseline 1",
+    "Between Part change and Recipe change, in Baseline 2",
+    "Between Recipe change and Cleaning, in Baseline 3",
+    "After Cleaning, in Baseline 4",
+  ]
+  expect tab.texts(css("dialog fieldset label")) == sides
+  for label in [sides[1], "Save wafer"] { tab.click(label) }
+  expect_four_baselines(tab)
+  tab.reload()
+  expect_four_baselines(tab)
+  expect_four_baselines(restore_elsewhere(tab, 12))
+}
+
+fn expect_four_baselines(tab: BrowserTab) {
+  expect timeline_of(tab) == "1 2 3 4 5 6 7 8 9 10 | 12 | 11 |"
+  expect tab.texts(css(".finding .heading"))
+    == ["Average: Low outlier #12 · Jun 11 Provisional, against Baseline 1"]
+
+  tab.click("Baselines")
+  expect tab.texts(css(".baseline strong + small")) == [
+    "Cleaning, Jun 11 · 0 wafers",
+    "Recipe change, Jun 11 · 1 wafer",
+    "Part change, Jun 11 · 1 wafer",
+    "10 wafers",
+  ]
+  expect tab.texts(css(".baseline:nth-child(3) :is(strong, .recovery .badge)"))
+    == ["Baseline 2", "Not back"]
 }

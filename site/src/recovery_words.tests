@@ -1,6 +1,6 @@
 import json
 import test_tabs { BrowserTab, css }
-import ./helpers { begin_wafer, open_with, remove_maintenance }
+import ./helpers { log_wafer_on, open_with, readings_t, remove_maintenance }
 import ./rules/entry { Work }
 import ./rules/samples {
   cleaned_log, domed, june, june_log, repeat, start, wafer_h, wafer_m, wafer_t,
@@ -20,8 +20,7 @@ test "a thin wafer after maintenance is flagged at once, and the machine isn't b
     "So far there are no wafers, and it takes 5 to tell. They'll be judged against the limits from Baseline 1.",
   ]
 
-  begin_wafer(tab, "2026-06-12", "92.05 91 91 91 91")
-  tab.click("Save wafer")
+  log_wafer_on(tab, "2026-06-12", readings_t)
   expect banner(tab) == [
     "Baseline 2: Not back",
     "#11 has a provisional warning. Judged on #11, against the limits from Baseline 1.",
@@ -83,8 +82,7 @@ test "a machine that was back isn't, once its own wafers make a long run" {
   tab = open_with(log)
   expect banner(tab)[0] == "Baseline 2: Back to usual" and banner(tab)[1].contains("on #17–21,")
 
-  begin_wafer(tab, "2026-06-23", "103.05 102 102 102 102")
-  tab.click("Save wafer")
+  log_wafer_on(tab, "2026-06-23", "103.05 102 102 102 102")
   expect banner(tab)[..2] == [
     "Baseline 2: Not back",
     "#18–22 have a provisional warning. Judged on #18–22, against the limits from Baseline 1.",

@@ -1,9 +1,12 @@
 import test_tabs { css }
 import time { Date }
-import ./helpers { log_wafer, open_with, remove_maintenance, strike_out }
+import ./helpers {
+  cells_t, choose, download, import_rows, log_wafer, open_files, open_with, remove_maintenance,
+  strike_out,
+}
 import ./rules/entry { Mark }
 import ./rules/logbook { Logbook }
-import ./rules/samples { add_daily, day, march_log, morning_of, settled_wafers, wafer_of }
+import ./rules/samples { add_daily, day, june_log, march_log, morning_of, settled_wafers, wafer_of }
 
 with test_tabs
 
@@ -104,4 +107,23 @@ test "a log in any state has one banner, which asks for today's wafer" {
 
   for number in each(1, 11, 12)..12 { log.set_struck(number, "Bad gauge") }
   expect open_with(log).count(css(".banner"), showing: "No wafer yet today") == 1
+}
+
+test "a struck wafer that's dated in the future raises no doubt until it's put back" {
+  tab = open_with(june_log())
+  import_rows(tab, ["2026-06-11,{cells_t},Late"], more_columns: ",note")
+  remarks = css("tbody tr:first-child td:last-child")
+  expect tab.texts(remarks) == ["Average: Low outlier Late"]
+  strike_out(tab, 11, reason: "Dropped")
+  expect tab.texts(remarks) == ["Struck out Dropped"]
+
+  backup = download(tab, "Download a backup")
+  open_files(tab)
+  choose(tab, "json", backup.replace("2026-06-11", "2028-06-11"))
+  expect tab.is_visible("Replace your log with this backup of 11 wafers?")
+  tab.click("Replace")
+  expect tab.texts(css(".banner h2")) == ["Only ordinary scatter"]
+
+  for label in ["#11", "Put it back"] { tab.click(label) }
+  expect tab.texts(css(".banner h2")) == ["A wafer is dated in the future (#11 · Jun 11, 2028)"]
 }

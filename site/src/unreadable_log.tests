@@ -3,8 +3,8 @@
 import json
 import test_tabs { BrowserTab, css, open_tab }
 import ./helpers {
-  begin_removal, begin_strike, begin_wafer, choose, in_dialog, open_files, open_with,
-  start_baseline,
+  begin_removal, begin_strike, begin_wafer, choose, in_dialog, log_wafer_on, open_files, open_with,
+  readings_m, start_baseline,
 }
 import ./rules/logbook { Logbook }
 import ./rules/samples { june, june_log, long_log, march_log, shifted_log, wafer_t }
@@ -25,10 +25,7 @@ fn open_damaged() -> BrowserTab {
   tab
 }
 
-fn log_m(tab: BrowserTab) {
-  begin_wafer(tab, "2026-06-11", "102.05 101 101 101 101")
-  tab.click("Save wafer")
-}
+fn log_m(tab: BrowserTab) { log_wafer_on(tab, "2026-06-11", readings_m) }
 
 fn expect_refused(tab: BrowserTab) {
   expect tab.stored(:unsent, "logbook") == misspelled()
@@ -89,7 +86,7 @@ table Change  | button: Str {
 // Takes every step but the last.
 fn begin(tab: BrowserTab, change: Change) {
   match change {
-    :wafer => begin_wafer(tab, "2026-06-23", "102.05 101 101 101 101")
+    :wafer => begin_wafer(tab, "2026-06-23", readings_m)
     :correction => {
       for label in ["#20", "Correct"] { tab.click(label) }
       tab.type("Center", "103")

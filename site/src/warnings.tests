@@ -1,5 +1,5 @@
 import test_tabs { BrowserTab, css, open_tab }
-import ./helpers { begin_wafer, log_wafer, open_with }
+import ./helpers { log_wafer, log_wafer_on, open_with }
 import ./rules/samples {
   add_daily, cleaned_log, domed, june, june_log, march_log, settled_wafers, start, wafer_of,
   wafer_t, with_wafers,
@@ -42,8 +42,7 @@ test "a warning on the spread compares the edge with the center, and so does the
     ),
   )
   tab = open_with(june_log())
-  begin_wafer(tab, "2026-06-11", readings)
-  tab.click("Save wafer")
+  log_wafer_on(tab, "2026-06-11", readings)
 
   expect tab.texts(css(".heading strong")) == ["Spread: High outlier"]
   expect tab.texts(css(".verdict")) == [verdict]

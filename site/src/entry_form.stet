@@ -29,8 +29,8 @@ Say is translated
 
 fn explain(refusal: Refusal) -> Text {
   match refusal {
-    :leaves_settled_period(index) => say(:leaves_settled_period(words.baseline_name(index)))
-    :leaves_confirmation(index) => say(:leaves_confirmation(words.baseline_name(index)))
+    :leaves(index, :settled_period(_)) => say(:leaves_settled_period(words.baseline_name(index)))
+    :leaves(index, :confirmation(_)) => say(:leaves_confirmation(words.baseline_name(index)))
     else => words.not_saved(refusal)
   }
 }

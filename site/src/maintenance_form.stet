@@ -23,9 +23,9 @@ Say is translated
 fn explain(refusal: Refusal) -> Text {
   match refusal {
     :already_starts(index) => say(:already_starts(words.baseline_name(index)))
-    :cuts_settled_period(index, numbers) =>
+    :cuts_off(index, :settled_period(numbers)) =>
       say(:cuts_settled_period(words.baseline_name(index), numbering.shorten(numbers)))
-    :cuts_confirmation(index, numbers) =>
+    :cuts_off(index, :confirmation(numbers)) =>
       say(:cuts_confirmation(words.baseline_name(index), numbering.shorten(numbers)))
     else => words.not_saved(refusal)
   }

@@ -21,19 +21,19 @@ pub data Baseline {
   confirmed_by: List<Int>? = none,
 }
 
+// The wafers that a baseline's limits rest on, by number. They can never leave that baseline.
+pub type Footing =
+  | settled_period(List<Int>)  // It learned its limits from these.
+  | confirmation(List<Int>)  // It kept earlier limits, once these showed that the machine was back.
+
 pub type Refusal =
   | missing     // Another tab has changed the log since it was shown.
   | unreadable  // The log that's saved can't be read, and a change would replace it.
   | already_accepted
-  | already_starts(baseline: Size)  // It starts at the very place that a new one was to.
-  // A new baseline would take wafers that this one learned from.
-  | cuts_settled_period(baseline: Size, learned_from: List<Int>)
-  // Or it would take wafers that confirmed this one's kept limits.
-  | cuts_confirmation(baseline: Size, confirmed_by: List<Int>)
-  // A wafer would leave the baseline that learned from it, or whose kept limits it confirmed.
-  | leaves_settled_period(baseline: Size)
-  | leaves_confirmation(baseline: Size)
-  | baseline_is_needed  // The maintenance started a baseline that's accepted.
+  | already_starts(baseline: Size)     // It starts at the very place that a new one was to.
+  | cuts_off(baseline: Size, Footing)  // A new baseline would take some of these wafers from it.
+  | leaves(baseline: Size, Footing)    // One of these wafers would be moved out of it.
+  | baseline_is_needed                 // The maintenance started a baseline that's accepted.
 
 // `routine` is the maintenance that didn't start a baseline. A backup, or a log that's saved in the
 // browser, is only read if it meets the claims on these fields.
@@ -164,10 +164,30 @@ fn is_in_baseline(entry: Entry, baselines: [Baseline], index: Size) -> Bool {
     and (index + 1 == baselines.size or not baselines[index + 1].had_started(entry))
 }
 
+fn Baseline.footing(self) -> Footing? {
+  if @confirmed_by is some(numbers) { return :confirmation(numbers) }
+  :settled_period((try @standard).learned_from)
+}
+
+fn Footing.numbers(self) -> [Int] {
+  match self {
+    :settled_period(numbers) | :confirmation(numbers) => numbers
+  }
+}
+
 // The baseline learned its limits from this wafer or, if it kept earlier ones, was confirmed by it.
 spec fn rests_on(baseline: Baseline, number: Int) -> Bool {
   baseline.standard is some(standard)
     and (baseline.confirmed_by else standard.learned_from).has(number)
+}
+
+// A refusal that gives this footing names the right wafers, and the right reason.
+spec fn is_footing_of(footing: Footing, baseline: Baseline) -> Bool {
+  match footing {
+    :settled_period(numbers) =>
+      baseline.standard?.learned_from == numbers and baseline.confirmed_by is none
+    :confirmation(numbers) => baseline.confirmed_by == numbers
+  }
 }
 
 // The claims on every method don't stop a caller from assigning a whole new log. So the page makes

@@ -75,11 +75,10 @@ test "limits aren't accepted from entries that have changed, or are another base
 
 test "a new baseline can't take the entries that the last one learned from" {
   var log = march_log()
-  expect log.add_maintenance(
-    morning_of(10),
-    :other,
-    starts_baseline: true,
-  ) fails :cuts_settled_period(0, _)
+  expect log.add_maintenance(morning_of(10), :other, starts_baseline: true) fails :cuts_off(
+    0,
+    :settled_period(_),
+  )
   log.add_maintenance(morning_of(11), :other, starts_baseline: true)
   expect log.add_maintenance(morning_of(11), :other, starts_baseline: true) fails :already_starts(1)
 
@@ -147,7 +146,9 @@ test "a baseline that kept its limits can only be split after the five, even if 
   var log = kept_log()
   if each(true, false) { log.set_struck(16, "Dropped") }
   for number in [12, 16] {
-    expect start(edit log, :cleaning, number) fails :cuts_confirmation(1, [12, 13, 14, 15, 16])
+    expect start(edit log, :cleaning, number) fails :cuts_off(1, :confirmation([
+      12, 13, 14, 15, 16,
+    ]))
   }
 
   start(edit log, :cleaning, 17)
@@ -179,19 +180,19 @@ test "a wafer that a baseline learned from can move within it, but can't leave i
   start(edit log, :cleaning, 12)
   was = copy log
   (date, side) = each((12, 1), (13, 0))
-  expect move(edit log, 3, date, side: side) fails :leaves_settled_period(0)
+  expect move(edit log, 3, date, side: side) fails :leaves(0, :settled_period(_))
   expect log == was
 
   move(edit log, 3, 12, side: 0)
   expect numbers_in(log, 0) == [1, 2, 4, 5, 6, 7, 8, 9, 10, 3]
   expect log.baselines == was.baselines and log.find_altered_limits() is none
-  expect start(edit log, :cleaning, 11) fails :cuts_settled_period(0, _)
+  expect start(edit log, :cleaning, 11) fails :cuts_off(0, :settled_period(_))
 }
 
 test "a wafer that confirmed kept limits can't leave their baseline, though its other wafers can" {
   var log = kept_log()
-  expect move(edit log, 12, 10) fails :leaves_confirmation(1)
-  expect move(edit log, 10, 12) fails :leaves_settled_period(0)
+  expect move(edit log, 12, 10) fails :leaves(1, :confirmation(_))
+  expect move(edit log, 10, 12) fails :leaves(0, :settled_period(_))
 
   move(edit log, 12, 20)
   move(edit log, 11, 10)

@@ -113,12 +113,12 @@ fn Model.refusal(self, date: Int, place: Int, work: Work) -> Refusal? {
 
   if @kept.get(@start_at(place)) is some((_, five))
       and @events[place..].any(it => it.kind == :wafer and five.has(it.id)) {
-    return :cuts_confirmation(index, five)
+    return :cuts_off(index, :confirmation(five))
   }
 
   learned = try @learned.get(@start_at(place))
   is_cut = @events[place..].any(it => it.kind == :wafer and learned.has(it.id))
-  if is_cut { :cuts_settled_period(index, learned) } else { none }
+  if is_cut { :cuts_off(index, :settled_period(learned)) } else { none }
 }
 
 // With so few days, most steps share one. A Pick chooses among whatever is on offer.
@@ -163,11 +163,11 @@ fn move(edit log: Logbook, edit model: Model, from_latest: Int, date: Int, pick:
   if was_on != date and model.start_at(place) != start {
     index = model.baseline_at(from)
     if model.learned.get(start) is some(numbers) and numbers.has(id) {
-      expected = :leaves_settled_period(index)
+      expected = :leaves(index, :settled_period(numbers))
     }
 
     if model.kept.get(start) is some((_, five)) and five.has(id) {
-      expected = :leaves_confirmation(index)
+      expected = :leaves(index, :confirmation(five))
     }
   }
 

@@ -8,8 +8,7 @@ spec fn is_in_the_way(baseline: Baseline, mark: Mark, work: Work, entries: [Entr
     and (work != :recipe_change or baseline.cause?.work == :recipe_change)
 }
 
-// The mark is at or after the baseline's start, and before a wafer that it learned from or, if it
-// kept earlier limits, one that confirmed them.
+// The mark is at or after the baseline's start, and before a wafer that its limits rest on.
 spec fn is_cut_short(baseline: Baseline, mark: Mark, entries: [Entry]) -> Bool {
   if baseline.cause is some(cause)
       and not is_later(mark, cause.mark)
@@ -17,10 +16,7 @@ spec fn is_cut_short(baseline: Baseline, mark: Mark, entries: [Entry]) -> Bool {
     return false
   }
 
-  standard = baseline.standard else return false
-  any entry in entries {
-    (baseline.confirmed_by else standard.learned_from).has(entry.number) and is_past(entry, mark)
-  }
+  any entry in entries { rests_on(baseline, entry.number) and is_past(entry, mark) }
 }
 
 spec fn may_start_at(log: Logbook, mark: Mark, work: Work) -> Bool {
@@ -43,14 +39,8 @@ pub fn Logbook.add_maintenance(
     is_in_the_way(@baselines[index], mark, work, @entries)
   }
 
-  claim if fails Refusal.cuts_settled_period(index, numbers) {
-    is_cut_short(@baselines[index], mark, @entries)
-      and @baselines[index].standard?.learned_from == numbers
-      and @baselines[index].confirmed_by is none
-  }
-
-  claim if fails Refusal.cuts_confirmation(index, numbers) {
-    is_cut_short(@baselines[index], mark, @entries) and @baselines[index].confirmed_by == numbers
+  claim if fails Refusal.cuts_off(index, footing) {
+    is_cut_short(@baselines[index], mark, @entries) and is_footing_of(footing, @baselines[index])
   }
 
   claim if fails { identical(self, old self) }
@@ -149,13 +139,9 @@ fn Logbook.mark_to_start_at(self, mark: Mark, work: Work) -> Mark {
 // Returns the baseline that the mark falls in, or fails if a new one can't start there.
 fn Logbook.baseline_to_split(self, mark: Mark) -> Size {
   index = @baseline_around(mark)
-  if @baselines[index].confirmed_by is some(numbers) {
-    if numbers.any(number => @entries[number - 1].is_after(mark)) {
-      fail Refusal.cuts_confirmation(index, numbers)
-    }
-  } else if @baselines[index].standard is some(standard)
-      and standard.learned_from.any(number => @entries[number - 1].is_after(mark)) {
-    fail Refusal.cuts_settled_period(index, standard.learned_from)
+  if @baselines[index].footing() is some(footing)
+      and footing.numbers().any(number => @entries[number - 1].is_after(mark)) {
+    fail Refusal.cuts_off(index, footing)
   }
 
   index

@@ -126,12 +126,8 @@ pub fn Logbook.correct(
       and if names_only_logged(old self) { follows_all(now, old self, place.side.baseline) }
   }
 
-  claim if fails Refusal.leaves_settled_period(index) {
-    rests_on(@baselines[index], shown.number) and @baselines[index].confirmed_by is none
-  }
-
-  claim if fails Refusal.leaves_confirmation(index) {
-    rests_on(@baselines[index], shown.number) and @baselines[index].confirmed_by is not none
+  claim if fails Refusal.leaves(index, footing) {
+    rests_on(@baselines[index], shown.number) and is_footing_of(footing, @baselines[index])
   }
 
   if @entry(shown.number) != shown { fail Refusal.missing }
@@ -167,21 +163,15 @@ fn Logbook.moved(self, entry: Entry, to: Place) -> Entry {
       and if names_only_logged(self) { follows_all(result, self, to.side.baseline) }
   }
 
-  claim if fails Refusal.leaves_settled_period(index) {
-    rests_on(@baselines[index], entry.number) and @baselines[index].confirmed_by is none
-  }
-
-  claim if fails Refusal.leaves_confirmation(index) {
-    rests_on(@baselines[index], entry.number) and @baselines[index].confirmed_by is not none
+  claim if fails Refusal.leaves(index, footing) {
+    rests_on(@baselines[index], entry.number) and is_footing_of(footing, @baselines[index])
   }
 
   moved = @placed(Entry { ..entry, date: to.date, earlier_dates: entry.dates() }, to.side)
   for index, baseline in @baselines {
-    if index == to.side.baseline { continue }
-    if baseline.confirmed_by is some(numbers) {
-      if numbers.has(entry.number) { fail Refusal.leaves_confirmation(index) }
-    } else if baseline.standard is some(standard) and standard.learned_from.has(entry.number) {
-      fail Refusal.leaves_settled_period(index)
+    footing = baseline.footing() else continue
+    if index != to.side.baseline and footing.numbers().has(entry.number) {
+      fail Refusal.leaves(index, footing)
     }
   }
 

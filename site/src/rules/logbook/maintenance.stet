@@ -68,27 +68,8 @@ pub fn Logbook.add_maintenance(
   var done = Maintenance { id: @last_maintenance_id + 1, mark, work, note }
   if starts_baseline {
     done.mark = @mark_to_start_at(mark, work)
-
-    // The two marks are at one place, so they cut the same baselines short, and only the one that's
-    // split can be.
-    prove every baseline in @baselines {
-      starts_at(baseline, done.mark, @entries) == starts_at(baseline, mark, @entries)
-    }
-
-    prove every baseline in @baselines {
-      is_cut_short(baseline, done.mark, @entries) == is_cut_short(baseline, mark, @entries)
-    }
-
-    prove every baseline in @baselines {
-      if baseline.cause is some(cause) {
-        is_later(done.mark, cause.mark) or is_later(cause.mark, done.mark)
-      }
-    }
-
-    split = @baseline_to_split(done.mark)
-    prove every i in split + 1..@baselines.size { not starts_at(@baselines[i], mark, @entries) }
-    prove every i in 0..split { not is_cut_short(@baselines[i], done.mark, @entries) }
-    @baselines.insert(split + 1, Baseline { cause: done })
+    proof splits_alike(self, done.mark, mark)
+    @baselines.insert(@baseline_to_split(done.mark) + 1, Baseline { cause: done })
   } else {
     @routine.push(done)
   }
@@ -145,6 +126,37 @@ fn Logbook.baseline_to_split(self, mark: Mark) -> Size {
   }
 
   index
+}
+
+// `start` is at the same place as `mark`, and after any baseline's start that's there. So it would
+// cut the same baselines short, and only the one that it falls in can be.
+proof fn splits_alike(log: Logbook, start: Mark, mark: Mark) {
+  require start.date == mark.date
+  require every entry in log.entries { is_past(entry, start) == is_past(entry, mark) }
+  require every baseline in log.baselines {
+    if baseline.cause is some(cause) and starts_at(baseline, mark, log.entries) {
+      is_later(start, cause.mark)
+    }
+  }
+
+  spec split = log.baseline_around(start)
+  claim every baseline in log.baselines {
+    starts_at(baseline, start, log.entries) == starts_at(baseline, mark, log.entries)
+  }
+
+  claim every baseline in log.baselines {
+    is_cut_short(baseline, start, log.entries) == is_cut_short(baseline, mark, log.entries)
+  }
+
+  claim every baseline in log.baselines {
+    if baseline.cause is some(cause) { is_later(start, cause.mark) or is_later(cause.mark, start) }
+  }
+
+  claim every i in split + 1..log.baselines.size {
+    not starts_at(log.baselines[i], mark, log.entries)
+  }
+
+  claim every i in 0..split { not is_cut_short(log.baselines[i], start, log.entries) }
 }
 
 // Maintenance that started a baseline can only be taken back while that has no limits.

@@ -1,7 +1,9 @@
 import ./example { example_log }
 import ./entry { Mark }
 import ./review { review }
-import ./samples { add_daily, day, june, june_log, kept_log, long_log, move, wafer_of }
+import ./samples {
+  add_daily, day, june, june_log, kept_log, long_log, move, start, wafer_m, wafer_of, with_wafers,
+}
 import ./wafer { Nm }
 
 const header = "date,center,top,right,bottom,left\n"
@@ -23,6 +25,32 @@ test "an older backup opens with the order, limits and warnings that it had, and
   expect periods.flat_map(period => period.warnings.map(it => (it.pattern.name, it.numbers())))
     == [("above_limit", [11, 13]), ("below_limit", [24])]
   expect to_backup(log) == first_backup
+}
+
+test "each kind of turn is saved under the names and values that earlier releases wrote" {
+  var log = with_wafers(june_log(), [wafer_m])
+  start(edit log, :cleaning, 11)
+  log.add_entry_on(log.sides_on(june(11))[0], june(11), wafer_m)
+  log.add_maintenance(log.mark_on(june(11), 1), :part_change, starts_baseline: true)
+  log.add_entry_on(log.sides_on(june(11))[0], june(11), wafer_m)
+  start(edit log, :recipe_change, 11)
+  log.add_entry_on(log.sides_on(june(11))[2], june(11), wafer_m)
+  move(edit log, 11, 12)
+  log.add_entry(june(12), wafer_m)
+
+  backup = to_backup(log)
+  places = [
+    `"late_turn":[15,11],`,
+    `"late_turn":[11,12]}`,
+    `"late_turn":[11,11,13]}`,
+    `"late_turn":[11,9223372036854775807,0,14]}`,
+    `"late_turn":[16,15]}`,
+    `{"date":"2026-06-11","after_entry":11,"late_turn":[11,12]},"work":"part_change"`,
+    `{"date":"2026-06-11","after_entry":11},"work":"cleaning"`,
+    `{"date":"2026-06-11","after_entry":11,"late_turn":[11,9223372036854775807,1]},"work":"recipe_`,
+  ]
+  expect places.filter(place => not backup.contains(place)) == []
+  expect from_backup(backup) == log
 }
 
 test "a late wafer's turn is refused if it's damaged" {

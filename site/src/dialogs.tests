@@ -81,7 +81,7 @@ test "a log that has early dates and a repeated wafer opens as it is, and can be
   early = Date { year: 26, month: 6, day: 11 }
   var log = march_log()
   for _ in 0..2 { log.add_entry(early, wafer_of(100)) }
-  log.add_maintenance(Mark { date: early, after_entry: 11 }, :cleaning)
+  log.add_maintenance(Mark { date: early, after_serial: 11 }, :cleaning)
   expect transfer.from_backup(transfer.to_backup(log)) == log
 
   tab = open_with(log)

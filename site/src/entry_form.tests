@@ -88,7 +88,7 @@ test "a wafer on the day of a cleaning is saved only with a side, and is judged 
 test "a morning's outlier is flagged after later limits are accepted, and in any copy of the log" {
   set_time_limit(240s)
   var log = june_log()
-  log.add_maintenance(Mark { date: june(11), after_entry: 0 }, :cleaning, starts_baseline: true)
+  log.add_maintenance(Mark { date: june(11), after_serial: 0 }, :cleaning, starts_baseline: true)
   log.add_entry_on(log.sides_on(june(11))[1], june(11), wafer_a)
   for number in 12..=20 {
     log.add_entry(june(number), if number % 2 == 0 { wafer_b } else { wafer_a })

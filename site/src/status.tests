@@ -88,7 +88,7 @@ test "a wafer that's dated in the future doesn't pass off today's outlier as ord
 
 test "a baseline that starts in the future isn't taken for today's" {
   var log = march_log()
-  log.add_maintenance(Mark { date: tomorrow, after_entry: 0 }, :cleaning, starts_baseline: true)
+  log.add_maintenance(Mark { date: tomorrow, after_serial: 0 }, :cleaning, starts_baseline: true)
   tab = open_with(log)
   log_wafer(tab, "110 111 110 109 110")
   expect tab.texts(css(".banner h2")) == ["A baseline starts in the future (Cleaning, Mar 2)"]

@@ -47,7 +47,9 @@ fn add_history(edit log: Logbook, days: [Date]) {
   log.set_struck(misloaded, "Wrong recipe")
 }
 
-fn morning_of(number: Int, days: [Date]) -> Mark { Mark { date: days[number - 1], after_entry: 0 } }
+fn morning_of(number: Int, days: [Date]) -> Mark {
+  Mark { date: days[number - 1], after_serial: 0 }
+}
 
 fn working_days_before(today: Date) -> List<Date> {
   var days = List<Date>(), day = today

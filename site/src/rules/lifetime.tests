@@ -35,7 +35,7 @@ fn take_step(edit log: Logbook, step: Step) {
     :settle(date) => {
       for wafer in settled_wafers(10) { log.add_entry(day(date), wafer) }
       log.add_maintenance(
-        Mark { date: day(date), after_entry: size },
+        Mark { date: day(date), after_serial: size },
         :other,
         starts_baseline: true,
       )
@@ -48,7 +48,7 @@ fn take_step(edit log: Logbook, step: Step) {
     :strike(which, is_struck) =>
       log.set_struck(Int(which) % size + 1, if is_struck { "" } else { none })
     :maintain(date, after, starts) => {
-      mark = Mark { date: day(date), after_entry: Int(after) % (size + 1) }
+      mark = Mark { date: day(date), after_serial: Int(after) % (size + 1) }
       log.add_maintenance(mark, :cleaning, starts_baseline: starts)
     }
     :take_back(id) =>
@@ -95,7 +95,7 @@ test "each wafer is drawn once, and on its own side of every cleaning" (steps: S
   for pin in timeline.pins {
     for done in pin.work {
       expect timeline.slots().all(slot => {
-        came_after = (slot.entry.date, slot.entry.number) > (done.mark.date, done.mark.after_entry)
+        came_after = (slot.entry.date, slot.entry.number) > (done.mark.date, done.mark.after_serial)
         (slot.x > pin.x) == came_after
       })
     }

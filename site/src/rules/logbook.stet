@@ -4,7 +4,7 @@ import json { Json }
 import time { Date }
 import ./entry {
   Entry, Maintenance, Mark, Work, are_oldest_first, comes_before, goes_just_ahead, goes_last,
-  is_later, is_past, late_turn_for, mark_predates, oldest_first, predates,
+  is_later, is_past, long_turn_for, mark_predates, oldest_first, predates,
 }
 import ./recovery { Recovery, is_back, latest_five }
 import ./standard { Standard, are_distinct, is_learned_from, is_settled }
@@ -105,7 +105,7 @@ spec fn keeps_places(before: [Entry], after: [Entry]) -> Bool {
 spec fn dates_of(entry: Entry) -> [Date] { (entry.earlier_dates else []) + [entry.date] }
 
 spec fn is_unmoved(was: Entry, now: Entry) -> Bool {
-  now.date == was.date and now.late_turn == was.late_turn and now.earlier_dates == was.earlier_dates
+  now.date == was.date and now.long_turn == was.long_turn and now.earlier_dates == was.earlier_dates
 }
 
 fn are_in_order(baselines: [Baseline]) -> Bool {

@@ -34,7 +34,7 @@ test "a correction keeps the earlier readings, unless they didn't change" {
 test "a baseline can start between two wafers of one day" {
   var log = Logbook()
   log.add_entry(day(5), wafer_of(100))
-  log.add_maintenance(Mark { date: day(5), after_entry: 1 }, :cleaning, starts_baseline: true)
+  log.add_maintenance(Mark { date: day(5), after_serial: 1 }, :cleaning, starts_baseline: true)
   log.add_entry(day(5), wafer_of(100))
   log.add_entry(day(4), wafer_of(100))
   expect (numbers_in(log, 0), numbers_in(log, 1)) == ([3, 1], [2])
@@ -53,7 +53,7 @@ test "a wafer isn't added on a side that another tab has changed" {
 
 test "a wafer isn't put on the wrong side of a start that names a wafer yet to be logged" {
   var log = march_log()
-  log.add_maintenance(Mark { date: day(11), after_entry: 99 }, :cleaning, starts_baseline: true)
+  log.add_maintenance(Mark { date: day(11), after_serial: 99 }, :cleaning, starts_baseline: true)
   expect log.add_entry_on(log.sides_on(day(11))[1], day(11), wafer_of(100)) fails :missing
 }
 

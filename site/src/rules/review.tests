@@ -62,7 +62,7 @@ test "work that isn't a recipe change leaves the machine watched by the earlier 
 
 test "a recipe change that's only marked on the timeline doesn't end the reference" {
   var log = cleaned_log([wafer_t])
-  log.add_maintenance(Mark { date: june(11), after_entry: 0 }, :recipe_change)
+  log.add_maintenance(Mark { date: june(11), after_serial: 0 }, :recipe_change)
   expect learners(log) == [none, 0]
 }
 

@@ -56,7 +56,7 @@ pub fn daily(wafers: [Wafer]) -> List<Entry> {
   List.filled_by(wafers.size, i => Entry { number: i + 1, date: day(i + 1), wafer: wafers[i] })
 }
 
-pub fn morning_of(number: Int) -> Mark { Mark { date: day(number), after_entry: 0 } }
+pub fn morning_of(number: Int) -> Mark { Mark { date: day(number), after_serial: 0 } }
 
 // Ten settled wafers, whose limits have been accepted. The last is below the middle line.
 pub fn march_log() -> Logbook {
@@ -131,7 +131,7 @@ pub fn june_log() -> Logbook {
 pub fn june_run_log() -> Logbook {
   var log = june_log()
   for number in 11..=18 { log.add_entry(june(number), wafer_h) }
-  log.add_maintenance(Mark { date: june(20), after_entry: 0 }, :cleaning, starts_baseline: true)
+  log.add_maintenance(Mark { date: june(20), after_serial: 0 }, :cleaning, starts_baseline: true)
   alternate(edit log, 21, 30)
   log.accept(1, log.entries_of(1))
   log
@@ -141,8 +141,12 @@ pub fn june_run_log() -> Logbook {
 pub fn busy_day_log() -> Logbook {
   var log = june_log()
   log.add_entry(june(11), wafer_a)
-  log.add_maintenance(Mark { date: june(11), after_entry: 0 }, :cleaning, starts_baseline: true)
-  log.add_maintenance(Mark { date: june(11), after_entry: 11 }, :part_change, starts_baseline: true)
+  log.add_maintenance(Mark { date: june(11), after_serial: 0 }, :cleaning, starts_baseline: true)
+  log.add_maintenance(
+    Mark { date: june(11), after_serial: 11 },
+    :part_change,
+    starts_baseline: true,
+  )
   log
 }
 

@@ -53,9 +53,9 @@ test "each kind of turn is saved under the names and values that earlier release
   expect from_backup(backup) == log
 }
 
-test "a late wafer's turn is refused if it's damaged" {
+test "a wafer's turn is refused if it's damaged" {
   var log = Logbook()
-  log.add_maintenance(Mark { date: day(1), after_entry: 0 }, :cleaning, starts_baseline: true)
+  log.add_maintenance(Mark { date: day(1), after_serial: 0 }, :cleaning, starts_baseline: true)
   log.add_entry_on(log.sides_on(day(1))[0], day(1), wafer_of(100))
   backup = to_backup(log)
   expect from_backup(backup) == log

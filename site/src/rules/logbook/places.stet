@@ -84,7 +84,7 @@ fn Logbook.side_of(self, index: Size, date: Date) -> Side? {
   }
 }
 
-// Each new wafer, and each move of one, takes the next of these for its turn.
+// Each new wafer, and each move of one, takes the next of these for its turn (../turns.stet).
 fn Logbook.next_serial(self) -> Int { @entries.size + (@dates_corrected else 0) + 1 }
 
 // No turn has a serial that's yet to be given out. A backup isn't refused over this.
@@ -111,14 +111,14 @@ fn Logbook.placed(self, entry: Entry, side: Side) -> Entry {
   claim if names_only_logged(self) and @sides_on(entry.date).has(side) { succeeds }
   claim if succeeds {
     @sides_on(entry.date).has(side)
-      and result == Entry { ..entry, late_turn: result.late_turn }
+      and result == Entry { ..entry, long_turn: result.long_turn }
       and belongs_to(result, @baselines, side.baseline)
       and if names_only_logged(self) { follows_all(result, self, side.baseline) }
   }
 
   if not @sides_on(entry.date).has(side) { fail Refusal.missing }
   (serial, next) = (@next_serial(), @end_of(side))
-  placed = Entry { ..entry, late_turn: late_turn_for(entry.number, serial, next: next) }
+  placed = Entry { ..entry, long_turn: long_turn_for(entry.number, serial, next: next) }
   proof if names_only_logged(self) {
     if next is some(mark) {
       goes_just_ahead(placed, serial, mark)

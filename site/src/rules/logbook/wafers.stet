@@ -22,9 +22,9 @@ pub fn Logbook.add_entry(
   note: Str = "",
 ) -> ignorable Int {
   claim {
-    late_turn = @entries[result - 1].late_turn
-    @entries == old @entries + [Entry { number: result, date, wafer, operator, note, late_turn }]
-      and if @dates_corrected is none { late_turn is none }
+    long_turn = @entries[result - 1].long_turn
+    @entries == old @entries + [Entry { number: result, date, wafer, operator, note, long_turn }]
+      and if @dates_corrected is none { long_turn is none }
   }
 
   claim changes_only_entries(old self, self)
@@ -41,8 +41,8 @@ pub fn Logbook.add_entry(
   }
 
   number = @entries.size + 1
-  turn = late_turn_for(number, @next_serial())
-  @entries.push(Entry { number, date, wafer, operator, note, late_turn: turn })
+  turn = long_turn_for(number, @next_serial())
+  @entries.push(Entry { number, date, wafer, operator, note, long_turn: turn })
   number
 }
 
@@ -63,7 +63,7 @@ pub fn Logbook.add_entry_on(
   claim if succeeds {
     added = @entries[result - 1]
     @entries == old @entries + [added]
-      and added == Entry { number: result, date, wafer, operator, note, late_turn: added.late_turn }
+      and added == Entry { number: result, date, wafer, operator, note, long_turn: added.long_turn }
       and belongs_to(added, @baselines, side.baseline)
   }
 
@@ -157,7 +157,7 @@ fn Logbook.moved(self, entry: Entry, to: Place) -> Entry {
         ..entry,
         date: to.date,
         earlier_dates: entry.dates(),
-        late_turn: result.late_turn,
+        long_turn: result.long_turn,
       }
       and belongs_to(result, @baselines, to.side.baseline)
       and if names_only_logged(self) { follows_all(result, self, to.side.baseline) }

@@ -1,6 +1,7 @@
 // Which dialog is open. There's only ever one, apart from a question on top of it.
 import widgets/dialog
 import ./accept_form { AcceptForm }
+import ./calendar
 import ./entry_form { EntryForm }
 import ./entry_sheet { EntrySheet }
 import ./files_sheet { FilesSheet }
@@ -22,7 +23,7 @@ var current: Dialog? = none
 
 pub fn open(wanted: Dialog) {
   // The computer may have just woken, and no timer runs while it sleeps.
-  lab.check_the_date()
+  calendar.check_the_date()
   @current = wanted
 }
 

@@ -6,6 +6,7 @@ import unicode
 import widgets/combobox
 import widgets/dialog
 import widgets/toasts
+import ./calendar
 import ./example_note { ExampleNote }
 import ./lab
 import ./rules/entry { Entry }
@@ -38,7 +39,7 @@ fn explain(refusal: Refusal) -> Text {
 pub view EntryForm(corrected: Entry? = none, on.close) {
   var readings: List<Text> =
     Spot.all.map(spot => corrected.map(it => "{it.wafer.at(spot)}") else "")
-  var date: Date? = corrected?.date else lab.today
+  var date: Date? = corrected?.date else calendar.today
   var operator = corrected?.operator else ""
   var note = corrected?.note else ""
   var problem: Text? = none
@@ -69,7 +70,7 @@ pub view EntryForm(corrected: Entry? = none, on.close) {
       return
     }
 
-    if words.problem_with_date(@date) is some(reason) { return refuse(reason, "entry-date") }
+    if calendar.problem_with_date(@date) is some(reason) { return refuse(reason, "entry-date") }
     day = copy (@date else return)
     chosen = copy (@side else return refuse(translate("Choose when it was coated."), "side-0"))
     if not await is_meant(wafer) { return }

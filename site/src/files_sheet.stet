@@ -5,6 +5,7 @@ import icons { Icon }
 import messages { translate }
 import uploads { FileButton }
 import widgets/dialog
+import ./calendar
 import ./lab
 import ./rules/logbook { Logbook }
 import ./rules/transfer { ImportProblem, Row }
@@ -45,7 +46,7 @@ pub view FilesSheet(on.close) {
     if lab.unread_text() is not none { return refuse(words.unreadable()) }
     text = await Files.read_text(file)
       else return refuse(translate("Save the file as “CSV UTF-8”, and try again."))
-    rows = transfer.from_csv(text, lab.today) catch e { return refuse(explain(e)) }
+    rows = transfer.from_csv(text, calendar.today) catch e { return refuse(explain(e)) }
     added = transfer.new_rows(lab.own_log, rows)
     if added.is_empty() { return refuse(translate("That file has no new wafers.")) }
     detail = import_detail(rows, added)
@@ -128,7 +129,7 @@ fn import_detail(rows: [Row], added: [Row]) -> Text {
 // that's wrong.
 fn restore_question(log: Logbook) -> Text {
   var sentences: List<Text> = [say(:replace(log.entries.size))]
-  if log.entries.first_where(it => it.date > lab.today and it.struck_because is none)
+  if log.entries.first_where(it => it.date > calendar.today and it.struck_because is none)
       is some(entry) {
     sentences.push(say(:future(entry.number)))
   }
@@ -141,7 +142,7 @@ fn restore_question(log: Logbook) -> Text {
 }
 
 fn download(text: Str, extension: Str) {
-  Files.download(File([text], "test-wafers-{lab.today}.{extension}"))
+  Files.download(File([text], "test-wafers-{calendar.today}.{extension}"))
 }
 
 // With no backup, the log is erased. The question is worded here, so no caller can ask another.

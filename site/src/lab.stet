@@ -1,10 +1,9 @@
 // The log that the page shows, and all that follows from it.
 import json
-import locale
 import messages { translate }
 import router
 import storage
-import time { Date }
+import ./calendar
 import ./first_visit
 import ./rules/example { example_log, simulate_wafer }
 import ./rules/findings { findings_of, flags_of }
@@ -13,8 +12,6 @@ import ./rules/review { review }
 import ./rules/transfer
 
 const storage_key = "logbook"
-
-pub var today = local_today()
 
 // This area outlasts a browser that's killed.
 live saved = storage.slot(storage_key, Logbook(), from_text: transfer.from_storage, area: :unsent)
@@ -28,7 +25,7 @@ pub live has_only_unread_text = @saved.is_unreadable and @saved.found is none
 
 // The example can be changed like any log, but is never saved. Each tab makes its own choice of
 // which to show, so that another tab can't swap the log behind an open form.
-var example = example_log(local_today())
+var example = example_log(calendar.today)
 pub var is_example = not (@has_own_log or first_visit.has_left_example)
 
 pub live own_log = @saved.value
@@ -79,14 +76,14 @@ pub fn show_own_log() {
 pub fn show_example() {
   claim never uses Storage.set
 
-  @example = example_log(@today)
+  @example = example_log(calendar.today)
   @is_example = true
 }
 
 pub fn extend_example() {
   claim never uses Storage.set
 
-  simulate_wafer(edit @example, @today)
+  simulate_wafer(edit @example, calendar.today)
 }
 
 pub fn replace_own_log(replacement: Logbook) {
@@ -112,15 +109,3 @@ task guard_unsaved_changes {
     )
   )
 }
-
-pub fn check_the_date() { @today = local_today() }
-
-// A lab's computer may keep the page open for weeks.
-task follow_the_date {
-  loop {
-    await sleep(30s)
-    check_the_date()
-  }
-}
-
-fn local_today() -> Date { locale.local_date(Clock.now()) else time.date(Clock.now()) }

@@ -3,6 +3,7 @@ import messages { translate }
 import time { Date }
 import unicode
 import widgets/dialog
+import ./calendar
 import ./example_note { ExampleNote }
 import ./lab
 import ./rules/entry { Work }
@@ -33,7 +34,7 @@ fn explain(refusal: Refusal) -> Text {
 
 pub view MaintenanceForm(on.close) {
   var work = Work.cleaning
-  var date: Date? = lab.today
+  var date: Date? = calendar.today
   var note = ""
   var starts_baseline = true
   var problem: Text? = none
@@ -51,7 +52,7 @@ pub view MaintenanceForm(on.close) {
   live reference = if @mark is some(mark) { lab.log.reference_after(@work, mark) } else { none }
 
   fn submit() {
-    @problem = words.problem_with_date(@date)
+    @problem = calendar.problem_with_date(@date)
     if @problem is not none { return }
     place = copy (@mark else return)
     (done, remark, starts) = (@work, Text(unicode.trim(@note)), @starts_baseline)

@@ -1,6 +1,7 @@
 // How the machine is doing, and the next thing to do.
 import icons { Icon }
 import messages { translate }
+import ./calendar
 import ./dialogs
 import ./keep_form { KeepButton }
 import ./lab
@@ -29,7 +30,7 @@ Say is translated
 type Tone = neutral | good | bad
 
 live period = lab.periods[lab.periods.size - 1]
-live outlook = outlook_of(@period, lab.findings, lab.today)
+live outlook = outlook_of(@period, lab.findings, calendar.today)
 
 pub view Status() {
   if lab.log.entries.is_empty() {
@@ -152,7 +153,7 @@ view Banner(
       <p class.muted={not lead.is_empty()}>{detail}</p>
     </div>
     children()
-    if not lab.charted.any(entry => entry.date == lab.today) {
+    if not lab.charted.any(entry => entry.date == calendar.today) {
       <span class="status warning">{translate("No wafer yet today")}</span>
     }
   </section>

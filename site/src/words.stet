@@ -2,8 +2,8 @@
 import locale
 import messages { translate }
 import time { Date }
-import ./lab
-import ./rules/entry { Entry, Maintenance, Work, earliest_date }
+import ./calendar
+import ./rules/entry { Entry, Maintenance, Work }
 import ./rules/findings { Badge }
 import ./rules/limits { Limits }
 import ./rules/logbook { Logbook, Refusal }
@@ -24,7 +24,7 @@ pub fn baseline_name(index: Int) -> Text { say(:baseline(index + 1)) }
 
 // The year is left out of a recent date, where it's obvious.
 pub fn day(date: Date) -> Text {
-  is_recent = time.days_between(date, lab.today).abs() < 300
+  is_recent = time.days_between(date, calendar.today).abs() < 300
   locale.date(date, if is_recent { :month_and_day } else { :medium })
 }
 
@@ -46,12 +46,6 @@ pub fn unreadable() -> Text {
 pub fn not_saved(refusal: Refusal) -> Text {
   if refusal is :unreadable { return unreadable() }
   translate("Nothing was saved, because the log has been changed in another tab.")
-}
-
-pub fn problem_with_date(date: Date?) -> Text? {
-  entered = date else return translate("Enter the date.")
-  if entered < earliest_date { return translate("That date is before 2000.") }
-  if entered > lab.today { translate("That date is in the future.") } else { none }
 }
 
 // An imported wafer goes after all the work of its day, which it may have come before.

@@ -13,6 +13,7 @@ import ./files_sheet
 import ./first_visit
 import ./history { History }
 import ./lab
+import ./saved_log
 import ./status { Status }
 import ./warnings { Warnings }
 import ./words
@@ -21,16 +22,16 @@ const config = site.Config { base: "./" }
 
 // Erasing or restoring the whole log is the one way to lose accepted limits, so it needs a yes,
 // and one to its own question.
-claim before lab.replace_own_log(_) { dialog.confirm(is_destructive: true) returned true }
-claim never uses lab.replace_own_log except [files_sheet.replace_if_sure]
+claim before saved_log.replace(_) { dialog.confirm(is_destructive: true) returned true }
+claim never uses saved_log.replace except [files_sheet.replace_if_sure]
 
 // Any other change would replace a saved log that can't be read, so it has to look for one first.
-claim before lab.change_own_log(_) { lab.unread_text returned none }
+claim before saved_log.write_change(_) { saved_log.find_unreadable_text returned none }
 
 // Nothing else writes to the browser. The last is in a module that can't reach the saved log.
 claim never uses Storage.set except [
-  lab.change_own_log,
-  lab.replace_own_log,
+  saved_log.write_change,
+  saved_log.replace,
   first_visit.leave_example,
 ]
 
@@ -101,18 +102,18 @@ view Notices() {
       </span>
       <button class="link" on.click={lab.extend_example()}>{translate("Simulate a wafer")}</button>
       <button class="link" on.click={lab.show_own_log()}>
-        if lab.has_own_log {
-          {translate("Back to your log")}
-        } else {
+        if saved_log.held is :nothing {
           {translate("Start your own log")}
+        } else {
+          {translate("Back to your log")}
         }
       </button>
     </p>
-  } else if lab.has_save_failed {
+  } else if saved_log.trouble is :unsaved_change {
     <p class="alert danger" role="alert">
       {translate("This browser couldn't save the latest change.")}
     </p>
-  } else if lab.is_unreadable {
+  } else if saved_log.trouble is :unreadable {
     <p class="alert danger" role="alert">{words.unreadable()}</p>
   }
 }

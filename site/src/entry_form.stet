@@ -12,6 +12,7 @@ import ./lab
 import ./rules/entry { Entry }
 import ./rules/logbook { Place, Refusal, Side }
 import ./rules/wafer { Spot, Wafer, read_thickness }
+import ./saved_log
 import ./words
 
 table Say                                | text: Literal? {
@@ -98,7 +99,7 @@ pub view EntryForm(corrected: Entry? = none, on.close) {
       return refuse(explain(refusal), "entry-date")
     }
 
-    if not lab.has_save_failed { toasts.show(say(:logged(number))) }
+    if saved_log.trouble is not :unsaved_change { toasts.show(say(:logged(number))) }
     on.close()
   }
 

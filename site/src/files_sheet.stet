@@ -9,6 +9,7 @@ import ./calendar
 import ./lab
 import ./rules/logbook { Logbook }
 import ./rules/transfer { ImportProblem, Row }
+import ./saved_log
 import ./words
 
 table Say                    | text: Literal? {
@@ -43,11 +44,11 @@ pub view FilesSheet(on.close) {
     skip if running
 
     @problem = none
-    if lab.unread_text() is not none { return refuse(words.unreadable()) }
+    saved_log.check_readable() catch _ { return refuse(words.unreadable()) }
     text = await Files.read_text(file)
       else return refuse(translate("Save the file as “CSV UTF-8”, and try again."))
     rows = transfer.from_csv(text, calendar.today) catch e { return refuse(explain(e)) }
-    added = transfer.new_rows(lab.own_log, rows)
+    added = transfer.new_rows(saved_log.log, rows)
     if added.is_empty() { return refuse(translate("That file has no new wafers.")) }
     detail = import_detail(rows, added)
     if not await dialog.confirm(say(:add(added.size)), detail: detail, accept: translate("Add")) {
@@ -80,7 +81,10 @@ pub view FilesSheet(on.close) {
         )}
       </p>
       <div class="row">
-        <button disabled={not lab.has_own_log} on.click={download(lab.backup(), "json")}>
+        <button
+          disabled={saved_log.held is :nothing}
+          on.click={download(saved_log.backup(), "json")}
+        >
           <Icon name={icons.download}/>{translate("Download a backup")}
         </button>
         <FileButton accept=".json" multiple={false} on.files={for file in value { restore(file) }}>
@@ -95,8 +99,8 @@ pub view FilesSheet(on.close) {
       </p>
       <div class="row">
         <button
-          disabled={lab.has_only_unread_text}
-          on.click={download(transfer.to_csv(lab.own_log), "csv")}
+          disabled={saved_log.held is :unreadable_text}
+          on.click={download(transfer.to_csv(saved_log.log), "csv")}
         >
           <Icon name={icons.download}/>{translate("Export CSV")}
         </button>
@@ -118,7 +122,7 @@ fn import_detail(rows: [Row], added: [Row]) -> Text {
   var sentences = List<Text>()
   repeats = rows.size - transfer.without_repeats(rows).size
   if repeats > 0 { sentences.push(say(:repeats(repeats))) }
-  if words.caution_about_order(lab.own_log, added.map(row => row.date)) is some(caution) {
+  if words.caution_about_order(saved_log.log, added.map(row => row.date)) is some(caution) {
     sentences.push(caution)
   }
 
@@ -158,7 +162,8 @@ fn replace_if_sure(backup: Logbook?) -> ignorable Bool {
     return false
   }
 
-  lab.replace_own_log(backup else Logbook())
+  saved_log.replace(backup else Logbook())
+  lab.show_own_log()
   true
 }
 

@@ -47,8 +47,8 @@
   "site/src/entry_form.Say.before: Before {work}, in {baseline}": "{work} 이전 ({baseline}에 포함)",
   "site/src/entry_form.Say.between: Between {earlier} and {later}, in {baseline}": "{earlier} 이후, {later} 이전 ({baseline}에 포함)",
   "site/src/entry_form.Say.after: After {work}, in {baseline}": "{work} 이후 ({baseline}에 포함)",
-  "site/src/entry_form.Say.leaves_settled_period: {baseline} learned its limits from this wafer, so it has to stay in that baseline.": "{baseline}의 관리 한계를 구할 때 쓰인 웨이퍼이므로, 다른 베이스라인으로 옮길 수 없습니다.",
-  "site/src/entry_form.Say.leaves_confirmation: The limits that {baseline} kept were confirmed by this wafer, so it has to stay in that baseline.": "{baseline}에서 유지한 관리 한계를 확인할 때 쓰인 웨이퍼이므로, 다른 베이스라인으로 옮길 수 없습니다.",
+  "site/src/refusals.Say.leaves_settled_period: {baseline} learned its limits from this wafer, so it has to stay in that baseline.": "{baseline}의 관리 한계를 구할 때 쓰인 웨이퍼이므로, 다른 베이스라인으로 옮길 수 없습니다.",
+  "site/src/refusals.Say.leaves_confirmation: The limits that {baseline} kept were confirmed by this wafer, so it has to stay in that baseline.": "{baseline}에서 유지한 관리 한계를 확인할 때 쓰인 웨이퍼이므로, 다른 베이스라인으로 옮길 수 없습니다.",
   "site/src/entry_sheet.Say.title: Wafer #{number}": "웨이퍼 #{number}",
   "site/src/entry_sheet.Say.struck: Struck out: {reason}": "제외됨: {reason}",
   "site/src/entry_sheet.Say.corrected: Corrected from {readings}": "정정 전: {readings}",
@@ -71,9 +71,9 @@
   "site/src/history.Say.limits_from: Limits from {baseline}": "{baseline}의 관리 한계",
   "site/src/keep_form.Say.is_back: After the maintenance ({work}), {numbers} are back to usual.": "정비({work}) 이후 웨이퍼 {numbers}에서 평소 수준으로 복귀했습니다.",
   "site/src/maintenance_form.Say.after_wafer: After wafer #{number}": "웨이퍼 #{number} 이후",
-  "site/src/maintenance_form.Say.already_starts: {baseline} already starts at that very place.": "바로 그 시점에 이미 {baseline}의 시작이 기록되어 있습니다.",
-  "site/src/maintenance_form.Say.cuts_settled_period: {baseline} learned its limits from {numbers}, so a new one has to start after those wafers.": "{baseline}의 관리 한계는 {numbers} 구간에서 구했으므로, 새 베이스라인은 그 웨이퍼들 이후에 시작해야 합니다.",
-  "site/src/maintenance_form.Say.cuts_confirmation: The limits that {baseline} kept were confirmed by {numbers}, so a new one has to start after those wafers.": "{baseline}에서 유지한 관리 한계는 웨이퍼 {numbers}에서 확인했으므로, 새 베이스라인은 그 웨이퍼들 이후에 시작해야 합니다.",
+  "site/src/refusals.Say.already_starts: {baseline} already starts at that very place.": "바로 그 시점에 이미 {baseline}의 시작이 기록되어 있습니다.",
+  "site/src/refusals.Say.cuts_settled_period: {baseline} learned its limits from {numbers}, so a new one has to start after those wafers.": "{baseline}의 관리 한계는 {numbers} 구간에서 구했으므로, 새 베이스라인은 그 웨이퍼들 이후에 시작해야 합니다.",
+  "site/src/refusals.Say.cuts_confirmation: The limits that {baseline} kept were confirmed by {numbers}, so a new one has to start after those wafers.": "{baseline}에서 유지한 관리 한계는 웨이퍼 {numbers}에서 확인했으므로, 새 베이스라인은 그 웨이퍼들 이후에 시작해야 합니다.",
   "site/src/maintenance_form.Say.provisional: Runs start over, and later wafers get provisional warnings against the limits from {baseline}.": "런을 처음부터 다시 세며, 이후 웨이퍼에는 {baseline}의 관리 한계를 기준으로 잠정 경고를 냅니다.",
   "site/src/movement_view.Say.edge_thinner: Against the center, the edge got {amount} nm thinner.": "중앙에 비해 가장자리가 {amount} nm 얇아졌습니다.",
   "site/src/movement_view.Say.edge_thicker: Against the center, the edge got {amount} nm thicker.": "중앙에 비해 가장자리가 {amount} nm 두꺼워졌습니다.",

@@ -5,8 +5,9 @@ import ./chart { Chart, DateAxis }
 import ./example_note { ExampleNote }
 import ./history { ReferenceLimits }
 import ./lab
+import ./problem_alert { ProblemAlert }
 import ./rules/entry { Entry }
-import ./rules/logbook { Reference, Refusal }
+import ./rules/logbook { Reference }
 import ./rules/numbering
 import ./rules/plot { Series }
 import ./rules/review { Period }
@@ -40,12 +41,8 @@ pub view AcceptForm(period: Period, on.close) {
 
   fn accept() {
     (index, shown) = (period.index, copy @stretch)
-    lab.change(log => log.accept(index, shown)) catch failure {
-      @problem = match failure {
-        Refusal(refusal) => words.not_saved(refusal)
-        else => words.not_saved(:missing)
-      }
-
+    lab.change(log => log.accept(index, shown)) catch refused {
+      @problem = refused.reason
       return
     }
 
@@ -68,11 +65,8 @@ pub view AcceptForm(period: Period, on.close) {
       if period.reference is some(reference) {
         <Comparison reference={reference} stretch={@stretch}/>
       }
-      if @problem is some(problem) {
-        <p class="alert danger" role="alert">{problem}</p>
-      } else {
-        <Judgment objection={@objection} count={@stretch.size}/>
-      }
+      <ProblemAlert problem={@problem}/>
+      if @problem is none { <Judgment objection={@objection} count={@stretch.size}/> }
       <footer>
         <small class="muted">{translate("Accepted limits can never be changed.")}</small>
         <button type="button" on.click={on.close()}>{translate("Cancel")}</button>

@@ -13,10 +13,10 @@ import ./files_sheet
 import ./first_visit
 import ./history { History }
 import ./lab
+import ./refusals
 import ./saved_log
 import ./status { Status }
 import ./warnings { Warnings }
-import ./words
 
 const config = site.Config { base: "./" }
 
@@ -114,6 +114,6 @@ view Notices() {
       {translate("This browser couldn't save the latest change.")}
     </p>
   } else if saved_log.trouble is :unreadable {
-    <p class="alert danger" role="alert">{words.unreadable()}</p>
+    <p class="alert danger" role="alert">{refusals.unreadable()}</p>
   }
 }

@@ -9,8 +9,9 @@ import widgets/toasts
 import ./calendar
 import ./example_note { ExampleNote }
 import ./lab
+import ./problem_alert { ProblemAlert }
 import ./rules/entry { Entry }
-import ./rules/logbook { Place, Refusal, Side }
+import ./rules/logbook { Place, Side }
 import ./rules/wafer { Spot, Wafer, read_thickness }
 import ./saved_log
 import ./words
@@ -23,19 +24,9 @@ table Say                                | text: Literal? {
   before(work: Text, baseline: Text)     | `Before {work}, in {baseline}`
   between(earlier: Text, later: Text, baseline: Text) | `Between {earlier} and {later}, in {baseline}`
   after(work: Text, baseline: Text)      | `After {work}, in {baseline}`
-  leaves_settled_period(baseline: Text)  | `{baseline} learned its limits from this wafer, so it has to stay in that baseline.`
-  leaves_confirmation(baseline: Text)    | `The limits that {baseline} kept were confirmed by this wafer, so it has to stay in that baseline.`
 }
 
 Say is translated
-
-fn explain(refusal: Refusal) -> Text {
-  match refusal {
-    :leaves(index, :settled_period(_)) => say(:leaves_settled_period(words.baseline_name(index)))
-    :leaves(index, :confirmation(_)) => say(:leaves_confirmation(words.baseline_name(index)))
-    else => words.not_saved(refusal)
-  }
-}
 
 pub view EntryForm(corrected: Entry? = none, on.close) {
   var readings: List<Text> =
@@ -84,8 +75,8 @@ pub view EntryForm(corrected: Entry? = none, on.close) {
 
   fn correct(shown: Entry, wafer: Wafer, to: Place?) {
     (name, remark) = (Text(unicode.trim(@operator)), Text(unicode.trim(@note)))
-    lab.change(log => log.correct(shown, wafer, name, remark, to: to)) catch refusal {
-      return refuse(explain(refusal), if to is none { "spot-center" } else { "entry-date" })
+    lab.change(log => log.correct(shown, wafer, name, remark, to: to)) catch refused {
+      return refuse(refused.reason, if to is none { "spot-center" } else { "entry-date" })
     }
 
     on.close()
@@ -95,8 +86,8 @@ pub view EntryForm(corrected: Entry? = none, on.close) {
     (name, remark) = (Text(unicode.trim(@operator)), Text(unicode.trim(@note)))
     number = lab.change(
       log => log.add_entry_on(chosen, day, wafer, operator: name, note: remark)
-    ) catch refusal {
-      return refuse(explain(refusal), "entry-date")
+    ) catch refused {
+      return refuse(refused.reason, "entry-date")
     }
 
     if saved_log.trouble is not :unsaved_change { toasts.show(say(:logged(number))) }
@@ -126,7 +117,7 @@ pub view EntryForm(corrected: Entry? = none, on.close) {
       if not @keeps_date and @sides.size > 1 {
         <SidePicker sides={@sides} chosen={@side} on.pick={@answer = value}/>
       }
-      if @problem is some(problem) { <p class="alert danger" role="alert">{problem}</p> }
+      <ProblemAlert problem={@problem}/>
       <footer>
         <button type="button" on.click={on.close()}>{translate("Cancel")}</button>
         <button class="primary">{translate("Save wafer")}</button>

@@ -7,6 +7,7 @@ import widgets/dialog
 import ./example_note { ExampleNote }
 import ./lab
 import ./movement_view { MovementView }
+import ./problem_alert { ProblemAlert }
 import ./rules/entry { Entry }
 import ./rules/movement { Movement }
 import ./rules/wafer { Measure, Spot }
@@ -27,8 +28,8 @@ pub view EntrySheet(entry: Entry, on.correct, on.close) {
 
   fn set_struck(reason: Text?) {
     number = entry.number
-    lab.change(log => log.set_struck(number, reason)) catch refusal {
-      @problem = words.not_saved(refusal)
+    lab.change(log => log.set_struck(number, reason)) catch refused {
+      @problem = refused.reason
       return
     }
 
@@ -48,7 +49,7 @@ pub view EntrySheet(entry: Entry, on.correct, on.close) {
       </hgroup>
       <Readings entry={entry}/>
       <Standing entry={entry}/>
-      if @problem is some(problem) { <p class="alert danger" role="alert">{problem}</p> }
+      <ProblemAlert problem={@problem}/>
       if @is_striking {
         <StrikeForm on.strike={set_struck(value)} on.back={@is_striking = false}/>
       } else {

@@ -7,6 +7,8 @@ import uploads { FileButton }
 import widgets/dialog
 import ./calendar
 import ./lab
+import ./problem_alert { ProblemAlert }
+import ./refusals
 import ./rules/logbook { Logbook }
 import ./rules/transfer { ImportProblem, Row }
 import ./saved_log
@@ -44,7 +46,7 @@ pub view FilesSheet(on.close) {
     skip if running
 
     @problem = none
-    saved_log.check_readable() catch _ { return refuse(words.unreadable()) }
+    saved_log.check_readable() catch _ { return refuse(refusals.unreadable()) }
     text = await Files.read_text(file)
       else return refuse(translate("Save the file as “CSV UTF-8”, and try again."))
     rows = transfer.from_csv(text, calendar.today) catch e { return refuse(explain(e)) }
@@ -56,8 +58,8 @@ pub view FilesSheet(on.close) {
     }
 
     lab.show_own_log()
-    lab.change(log => transfer.add_rows(edit log, rows)) catch refusal {
-      return refuse(words.not_saved(refusal))
+    lab.change(log => transfer.add_rows(edit log, rows)) catch refused {
+      return refuse(refused.reason)
     }
 
     await on.close()
@@ -112,7 +114,7 @@ pub view FilesSheet(on.close) {
           <Icon name={icons.upload}/>{translate("Import CSV")}
         </FileButton>
       </div>
-      if @problem is some(problem) { <p class="alert danger" role="alert">{problem}</p> }
+      <ProblemAlert problem={@problem}/>
       <div class="row"><button class="end" on.click={on.close()}>{translate("Close")}</button></div>
     </div>
   </dialog.Dialog>

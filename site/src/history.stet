@@ -165,7 +165,7 @@ action remove(done: Maintenance) {
     is_destructive: true,
   )
   if not is_sure { return }
-  lab.change(log => log.remove_maintenance(done)) catch refusal {
-    toasts.show(words.not_saved(refusal), kind: :error)
+  lab.change(log => log.remove_maintenance(done)) catch refused {
+    toasts.show(refused.reason, kind: :error)
   }
 }

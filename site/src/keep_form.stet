@@ -6,6 +6,7 @@ import ./dialogs
 import ./example_note { ExampleNote }
 import ./history { ReferenceLimits }
 import ./lab
+import ./problem_alert { ProblemAlert }
 import ./rules/entry { Entry, Maintenance }
 import ./rules/logbook { Reference }
 import ./rules/numbering
@@ -44,8 +45,8 @@ pub view KeepForm(offer: Offer, on.close) {
 
   fn keep() {
     shown = copy offer
-    lab.change(log => log.keep(shown.cause, shown.reference.standard, shown.wafers)) catch refusal {
-      @problem = words.not_saved(refusal)
+    lab.change(log => log.keep(shown.cause, shown.reference.standard, shown.wafers)) catch refused {
+      @problem = refused.reason
       return
     }
 
@@ -78,7 +79,7 @@ pub view KeepForm(offer: Offer, on.close) {
           </li>
         }
       </ul>
-      if @problem is some(problem) { <p class="alert danger" role="alert">{problem}</p> }
+      <ProblemAlert problem={@problem}/>
       <small class="muted">
         {translate("Kept limits can never be changed, and the maintenance can't be removed.")}
       </small>

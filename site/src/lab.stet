@@ -1,6 +1,7 @@
 // The log that the page shows, and all that follows from it.
 import ./calendar
 import ./first_visit
+import ./refusals
 import ./rules/example { example_log, simulate_wafer }
 import ./rules/findings { findings_of, flags_of }
 import ./rules/logbook { Logbook, Refusal, apply_change }
@@ -21,10 +22,25 @@ pub live maintenance = @log.maintenance()
 // The entries that are on the charts, oldest first.
 pub live charted = @periods.flat_map(period => period.entries)
 
-pub fn change<R: Owned, E>(make_change: pure fn(edit Logbook) -> R fails E | Refusal) -> R
-    fails E | Refusal {
-  if @is_example { return apply_change(edit @example, make_change) }
-  saved_log.change(make_change)
+// `reason` is a sentence to show to the person.
+pub data Refused { reason: Text }
+
+// Every form changes the log through here, so a refusal is worded the same wherever it's met.
+pub fn change<R: Owned>(make_change: pure fn(edit Logbook) -> R fails Refusal) -> R fails Refused {
+  {
+    if @is_example {
+      apply_change(edit @example, make_change)
+    } else {
+      saved_log.change(make_change)
+    }
+  } catch failure {
+    reason = match failure {
+      Refusal(refusal) => refusals.explain(refusal)
+      saved_log.Unreadable(_) => refusals.unreadable()
+    }
+
+    fail Refused { reason }
+  }
 }
 
 pub fn show_own_log() {

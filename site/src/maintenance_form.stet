@@ -6,31 +6,17 @@ import widgets/dialog
 import ./calendar
 import ./example_note { ExampleNote }
 import ./lab
+import ./problem_alert { ProblemAlert }
 import ./rules/entry { Work }
-import ./rules/logbook { Reference, Refusal }
-import ./rules/numbering
+import ./rules/logbook { Reference }
 import ./words
 
-table Say                        | text: Literal? {
-  after_wafer(number: Int)       | `After wafer #{number}`
-  already_starts(baseline: Text) | `{baseline} already starts at that very place.`
-  cuts_settled_period(baseline: Text, numbers: Text) | `{baseline} learned its limits from {numbers}, so a new one has to start after those wafers.`
-  cuts_confirmation(baseline: Text, numbers: Text) | `The limits that {baseline} kept were confirmed by {numbers}, so a new one has to start after those wafers.`
-  provisional(baseline: Text)    | `Runs start over, and later wafers get provisional warnings against the limits from {baseline}.`
+table Say                     | text: Literal? {
+  after_wafer(number: Int)    | `After wafer #{number}`
+  provisional(baseline: Text) | `Runs start over, and later wafers get provisional warnings against the limits from {baseline}.`
 }
 
 Say is translated
-
-fn explain(refusal: Refusal) -> Text {
-  match refusal {
-    :already_starts(index) => say(:already_starts(words.baseline_name(index)))
-    :cuts_off(index, :settled_period(numbers)) =>
-      say(:cuts_settled_period(words.baseline_name(index), numbering.shorten(numbers)))
-    :cuts_off(index, :confirmation(numbers)) =>
-      say(:cuts_confirmation(words.baseline_name(index), numbering.shorten(numbers)))
-    else => words.not_saved(refusal)
-  }
-}
 
 pub view MaintenanceForm(on.close) {
   var work = Work.cleaning
@@ -58,8 +44,8 @@ pub view MaintenanceForm(on.close) {
     (done, remark, starts) = (@work, Text(unicode.trim(@note)), @starts_baseline)
     lab.change(
       log => log.add_maintenance(place, done, note: remark, starts_baseline: starts)
-    ) catch refusal {
-      @problem = explain(refusal)
+    ) catch refused {
+      @problem = refused.reason
       return
     }
 
@@ -95,7 +81,7 @@ pub view MaintenanceForm(on.close) {
         is_dated={@mark is not none}
         reference={@reference}
       />
-      if @problem is some(problem) { <p class="alert danger" role="alert">{problem}</p> }
+      <ProblemAlert problem={@problem}/>
       <footer>
         <button type="button" on.click={on.close()}>{translate("Cancel")}</button>
         <button class="primary">{translate("Save")}</button>

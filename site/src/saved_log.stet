@@ -3,7 +3,7 @@ import json
 import messages { translate }
 import router
 import storage
-import ./rules/logbook { Logbook, Refusal, apply_change }
+import ./rules/logbook { Logbook, apply_change }
 import ./rules/transfer
 
 const storage_key = "logbook"
@@ -38,13 +38,15 @@ pub live trouble: Trouble? = if @slot.has_failed {
   none
 }
 
+pub data Unreadable {}
+
 // Fails if what's saved at this moment can't be read, since a change would replace it.
 pub fn check_readable() {
-  if find_unreadable_text() is not none { fail Refusal.unreadable }
+  if find_unreadable_text() is not none { fail Unreadable {} }
 }
 
-pub fn change<R: Owned, E>(make_change: pure fn(edit Logbook) -> R fails E | Refusal) -> R
-    fails E | Refusal {
+pub fn change<R: Owned, E>(make_change: pure fn(edit Logbook) -> R fails E) -> R
+    fails E | Unreadable {
   check_readable()
   write_change(make_change)
 }

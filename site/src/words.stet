@@ -6,7 +6,7 @@ import ./calendar
 import ./rules/entry { Entry, Maintenance, Work }
 import ./rules/findings { Badge }
 import ./rules/limits { Limits }
-import ./rules/logbook { Logbook, Refusal }
+import ./rules/logbook { Logbook }
 import ./rules/patterns { Pattern }
 import ./rules/plot { Series }
 import ./rules/standard { Warning }
@@ -35,18 +35,6 @@ pub fn days(first: Date, last: Date) -> Text {
 pub fn entry_name(entry: Entry) -> Text { "#{entry.number} · {day(entry.date)}" }
 
 pub fn range(limits: Limits) -> Text { "{limits.shown_lower()} – {limits.upper()} nm" }
-
-pub fn unreadable() -> Text {
-  translate(
-    "The log that's saved in this browser can't be read, so no change can be saved. In the ⋯ menu, download a backup, and then restore a backup or erase the log."
-  )
-}
-
-// For a refusal that isn't about what was entered.
-pub fn not_saved(refusal: Refusal) -> Text {
-  if refusal is :unreadable { return unreadable() }
-  translate("Nothing was saved, because the log has been changed in another tab.")
-}
 
 // An imported wafer goes after all the work of its day, which it may have come before.
 pub fn caution_about_order(log: Logbook, dates: [Date]) -> Text? {

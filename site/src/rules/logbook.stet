@@ -27,8 +27,8 @@ pub type Footing =
   | confirmation(List<Int>)  // It kept earlier limits, once these showed that the machine was back.
 
 pub type Refusal =
-  | missing     // Another tab has changed the log since it was shown.
-  | unreadable  // The log that's saved can't be read, and a change would replace it.
+  | missing      // Another tab has changed the log since it was shown.
+  | not_settled  // Limits can't be learned from those wafers.
   | already_accepted
   | already_starts(baseline: Size)     // It starts at the very place that a new one was to.
   | cuts_off(baseline: Size, Footing)  // A new baseline would take some of these wafers from it.

@@ -63,6 +63,12 @@ test "limits are accepted once" {
   expect log.accept(0, log.entries_of(0)) fails Refusal.already_accepted
 }
 
+test "limits aren't accepted from a stretch that isn't settled" {
+  var log = Logbook()
+  add_daily(edit log, settled_wafers(9))
+  expect log.accept(0, log.entries_of(0)) fails :not_settled
+}
+
 test "limits aren't accepted from entries that have changed, or are another baseline's" {
   var log = Logbook()
   add_daily(edit log, settled_wafers(12))

@@ -100,7 +100,7 @@ pub fn Logbook.accept(edit self, index: Size, settled: [Entry]) {
 
   if index >= @baselines.size { fail Refusal.missing }
   if @baselines[index].standard is not none { fail Refusal.already_accepted }
-  standard = Standard.learn(settled)
+  standard = Standard.learn(settled) catch _ { fail Refusal.not_settled }
   if not has_stretch(@entries_of(index), settled) { fail Refusal.missing }
   prove are_oldest_first(settled)
   prove every entry in settled { @entries.get(entry.number - 1) == entry }

@@ -57,41 +57,35 @@ pub view EntryForm(corrected: Entry? = none, on.close) {
     }
 
     wafer = Wafer.read(@readings) else panic("every reading is a thickness")
-    if copy corrected is some(shown) and @keeps_date {
-      if await is_meant(wafer) { correct(shown, wafer, none) }
-      return
+    var to: Place? = none
+    if not @keeps_date {
+      if calendar.problem_with_date(@date) is some(reason) { return refuse(reason, "entry-date") }
+      to = Place {
+        date: @date else return,
+        side: @side else return refuse(translate("Choose when it was coated."), "side-0"),
+      }
     }
 
-    if calendar.problem_with_date(@date) is some(reason) { return refuse(reason, "entry-date") }
-    day = copy (@date else return)
-    chosen = copy (@side else return refuse(translate("Choose when it was coated."), "side-0"))
     if not await is_meant(wafer) { return }
-    if copy corrected is some(shown) {
-      correct(shown, wafer, Place { date: day, side: chosen })
-    } else {
-      add(chosen, day, wafer)
-    }
-  }
-
-  fn correct(shown: Entry, wafer: Wafer, to: Place?) {
-    (name, remark) = (Text(unicode.trim(@operator)), Text(unicode.trim(@note)))
-    lab.change(log => log.correct(shown, wafer, name, remark, to: to)) catch refused {
+    save(wafer, to) catch refused {
       return refuse(refused.reason, if to is none { "spot-center" } else { "entry-date" })
     }
 
     on.close()
   }
 
-  fn add(chosen: Side, day: Date, wafer: Wafer) {
+  // `to` is none for a correction that leaves the date alone.
+  fn save(wafer: Wafer, to: Place?) {
     (name, remark) = (Text(unicode.trim(@operator)), Text(unicode.trim(@note)))
-    number = lab.change(
-      log => log.add_entry_on(chosen, day, wafer, operator: name, note: remark)
-    ) catch refused {
-      return refuse(refused.reason, "entry-date")
+    if copy corrected is some(shown) {
+      lab.change(log => log.correct(shown, wafer, name, remark, to: to))
+    } else {
+      place = to else panic("a new wafer has no date to leave alone")
+      number = lab.change(
+        log => log.add_entry_on(place.side, place.date, wafer, operator: name, note: remark)
+      )
+      if saved_log.trouble is not :unsaved_change { toasts.show(say(:logged(number))) }
     }
-
-    if saved_log.trouble is not :unsaved_change { toasts.show(say(:logged(number))) }
-    on.close()
   }
 
   <dialog.AlertDialog class="roomy" aria-labelledby="entry-title" on.close={on.close()}>

@@ -103,8 +103,8 @@ test "a struck wafer leaves a gap in a Korean warning's numbers" {
 }
 
 // One wafer's ordinary scatter is 1.86 nm, so 101.86 and 98.14 are the last readings that held.
-test "each verdict on the center and the edge says the same in both languages" {
-  verdicts: List<(Nm, Nm, Str, Str)> = [
+test "each sentence on what moved says the same in both languages" {
+  sentences: List<(Nm, Nm, Str, Str)> = [
     (
       101.87,
       101.87,
@@ -168,13 +168,13 @@ test "each verdict on the center and the edge says the same in both languages" {
   ]
   english_tab = open_with(march_log())
   korean_tab = open_in_korean(march_log())
-  for (center, edge, english, korean) in verdicts {
+  for (center, edge, english, korean) in sentences {
     // The tilt raises a warning on the spread, and moves neither the center nor the edge.
     var log = march_log()
     add_daily(edit log, [Wafer { ..wafer_of(edge, tilt: 5), center }])
     korean_tab.store(:unsent, "logbook", json.encode(log))
-    expect korean_tab.texts(css(".verdict")) == [korean]
-    expect english_tab.texts(css(".verdict")) == [english]
+    expect korean_tab.texts(css(".what-moved")) == [korean]
+    expect english_tab.texts(css(".what-moved")) == [english]
   }
 }
 

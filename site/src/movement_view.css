@@ -8,7 +8,7 @@
 
 figcaption { display: grid; gap: 0.375rem; margin: 0; color: inherit; font-size: 0.8125rem; }
 small { grid-column: 1 / -1; color: var(--muted-foreground); font-size: 0.75rem; }
-.verdict { line-height: 1.35; }
+.what-moved { line-height: 1.35; }
 
 .thicker { fill: light-dark(#f2793d, #d3581c); }
 .thinner { fill: light-dark(#4f9cf0, #2a72cf); }

@@ -22,16 +22,17 @@ table place_of(spot: Spot) -> (Int, Int) {
 // A circle with a notch at the bottom.
 const outline = "M -3 49.9 A 50 50 0 1 1 3 49.9 L 0 46 Z"
 
-pub fn verdict(movement: Movement) -> Text {
-  shape = shape_verdict(movement) else return parts_verdict(movement)
+// Says whether it was the center, the edge or the shape.
+pub fn what_moved(movement: Movement) -> Text {
+  shape = describe_shape(movement) else return describe_parts(movement)
   if movement.center.direction() == :steady and movement.edge.direction() == :steady {
     shape
   } else {
-    "{parts_verdict(movement)} {shape}"
+    "{describe_parts(movement)} {shape}"
   }
 }
 
-fn shape_verdict(movement: Movement) -> Text? {
+fn describe_shape(movement: Movement) -> Text? {
   shape = try movement.shape
   match shape.direction() {
     :thinner => say(:edge_thinner("{shape.amount.abs()}"))
@@ -40,7 +41,7 @@ fn shape_verdict(movement: Movement) -> Text? {
   }
 }
 
-fn parts_verdict(movement: Movement) -> Text {
+fn describe_parts(movement: Movement) -> Text {
   match (movement.center.direction(), movement.edge.direction()) {
     (:thicker, :thicker) => translate("Both the center and the edge got thicker.")
     (:thinner, :thinner) => translate("Both the center and the edge got thinner.")
@@ -68,7 +69,7 @@ pub view MovementView(movement: Movement, caption: Str) {
   <figure class="movement">
     <WaferMap movement={movement} full_scale={@full_scale}/>
     <figcaption>
-      <strong class="verdict">{verdict(movement)}</strong>
+      <strong class="what-moved">{what_moved(movement)}</strong>
       <ShiftBar label={translate("Center")} shift={movement.center} full_scale={@full_scale}/>
       <ShiftBar label={translate("Edge")} shift={movement.edge} full_scale={@full_scale}/>
     </figcaption>

@@ -7,8 +7,8 @@ import ./rules/wafer { Measure, Wafer }
 
 with Intl = messages.English {}
 
-fn verdict_on(measure: Measure, pattern: Pattern, wafers: [Wafer], standard: Standard) -> Text {
-  verdict(Movement.behind(Warning { measure, pattern, entries: daily(wafers) }, standard))
+fn what_moved_in(measure: Measure, pattern: Pattern, wafers: [Wafer], standard: Standard) -> Text {
+  what_moved(Movement.behind(Warning { measure, pattern, entries: daily(wafers) }, standard))
 }
 
 // The June log's spread has a standard deviation of 0.09 nm. So two standard errors are 0.19 nm for
@@ -43,8 +43,8 @@ test "just a warning on the spread names a change of shape, from two standard er
       "{alone} {against}"
     }
 
-    expect verdict_on(:spread, pattern, wafers, standard) == expected
-    expect verdict_on(:average, pattern, wafers, standard) == alone
+    expect what_moved_in(:spread, pattern, wafers, standard) == expected
+    expect what_moved_in(:average, pattern, wafers, standard) == alone
   }
 }
 
@@ -65,8 +65,8 @@ test "on simulated machines with much daily scatter, a thin edge is named, and s
   var rng = random.new(1), found = 0, blamed = 0
   for _ in 0..500 {
     standard = Standard.trial(daily(coat(learned, 100.0, edit rng)))
-    thin = verdict_on(:spread, pattern, coat(judged, 99.4, edit rng), standard)
-    sound = verdict_on(:spread, pattern, coat(judged, 100.0, edit rng), standard)
+    thin = what_moved_in(:spread, pattern, coat(judged, 99.4, edit rng), standard)
+    sound = what_moved_in(:spread, pattern, coat(judged, 100.0, edit rng), standard)
     if thin.ends_with("nm thinner.") { found += 1 }
     if sound.contains("Against the center") { blamed += 1 }
   }

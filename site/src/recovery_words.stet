@@ -42,7 +42,7 @@ fn reason(recovery: Recovery, reference: Reference) -> Text {
     :too_few => say(:too_few(recovery.wafers.size, wafers_to_judge))
     :far_off(offsets) => offsets
       .map(offset => {
-        moved = movement_view.verdict(recovery.movement(offset.measure, reference.standard))
+        moved = movement_view.what_moved(recovery.movement(offset.measure, reference.standard))
         "{describe(offset, 3)} {moved}"
       })
       .join(" ")

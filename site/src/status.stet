@@ -5,7 +5,7 @@ import ./calendar
 import ./dialogs
 import ./keep_form { KeepButton }
 import ./lab
-import ./movement_view { verdict }
+import ./movement_view { what_moved }
 import ./recovery_words
 import ./rules/findings { Finding }
 import ./rules/logbook { Reference }
@@ -92,7 +92,7 @@ pub view Status() {
 }
 
 fn describe(finding: Finding) -> Text {
-  "{words.badge_name(finding.badge())}. {verdict(finding.movement())}"
+  "{words.badge_name(finding.badge())}. {what_moved(finding.movement())}"
 }
 
 fn on_latest_wafer(current: [Finding]) -> List<Text> {

@@ -16,7 +16,7 @@ test "a wafer with a thin edge is named at once, with its limit and what moved" 
   expect tab.texts(css(".heading strong")) == ["Average: Low outlier", "Spread: High outlier"]
   expect tab.is_visible("This wafer is below the lower limit of 97.34 nm.")
   expect tab.texts(css(".culprit")) == ["#11 · Mar 1 96.40"]
-  expect tab.texts(css(".verdict")) == ["The edge got thinner, while the center held."]
+  expect tab.texts(css(".what-moved")) == ["The edge got thinner, while the center held."]
   expect tab.texts(css(".shift")) == ["Center 0.00 nm", "Edge −4.50 nm"]
   expect tab.texts(css(".map text")) == ["0.00", "−5.10", "−5.00", "−4.90", "−3.00"]
   expect tab.texts(css(".map text[x='-33']")) == ["−3.00"]
@@ -29,7 +29,7 @@ test "a wafer with a thin edge is named at once, with its limit and what moved" 
 }
 
 test "a warning on the spread compares the edge with the center, and so does the banner" {
-  (readings, verdict) = each(
+  (readings, moved) = each(
     ("102.05 100.40 100.40 100.40 100.40", "Against the center, the edge got 0.60 nm thinner."),
     (
       "106.55 104.90 104.90 104.90 104.90",
@@ -45,8 +45,8 @@ test "a warning on the spread compares the edge with the center, and so does the
   log_wafer_on(tab, "2026-06-11", readings)
 
   expect tab.texts(css(".heading strong")) == ["Spread: High outlier"]
-  expect tab.texts(css(".verdict")) == [verdict]
-  expect tab.texts(css(".banner p")) == ["Spread: High outlier. {verdict}"]
+  expect tab.texts(css(".what-moved")) == [moved]
+  expect tab.texts(css(".banner p")) == ["Spread: High outlier. {moved}"]
 }
 
 test "the eighth wafer of a run raises it, and just those eight are ringed on the chart" {
@@ -117,7 +117,7 @@ test "a warning after a cleaning is provisional in the list, the table and the w
   expect tab.texts(css(".heading .provisional")) == ["Provisional, against Baseline 1"]
   expect tab.is_visible("This wafer is below the lower limit of 95.84 nm.")
   expect tab.texts(css(".culprit")) == ["#11 · Jun 12 91.21"]
-  expect tab.texts(css(".verdict")) == ["Both the center and the edge got thinner."]
+  expect tab.texts(css(".what-moved")) == ["Both the center and the edge got thinner."]
 
   badge = "Average: Low outlier (Provisional, against Baseline 1)"
   expect tab.texts(css("tbody .badge")) == [badge]
@@ -139,11 +139,11 @@ test "a warning under accepted limits isn't provisional, though the next one is"
 test "a thin edge after three thick centers is blamed on the edge, with that wafer's figures" {
   wafers = [domed(114, 101), domed(114.10, 101), domed(114, 101), domed(102.05, 93)]
   tab = open_with(with_wafers(june_log(), wafers))
-  verdict =
+  moved =
     "The edge got thinner, while the center held. Against the center, the edge got 8.00 nm thinner."
-  expect tab.texts(css(".banner p")) == ["Spread: High outlier. {verdict}"]
+  expect tab.texts(css(".banner p")) == ["Spread: High outlier. {moved}"]
   expect tab.texts(css(".open .heading")) == ["Spread: High outlier #11–14 · Jun 11 – Jun 14 Now"]
-  expect tab.texts(css(".verdict")) == [verdict]
+  expect tab.texts(css(".what-moved")) == [moved]
   expect tab.texts(css(".shift")) == ["Center 0.00 nm", "Edge −8.00 nm"]
   expect tab.texts(css(".map text")) == ["0.00", "−8.00", "−8.00", "−8.00", "−8.00"]
   expect tab.texts(css(".movement > small")) == [
@@ -156,9 +156,9 @@ test "a thick center and then a thin one don't cancel out, provisional or not" {
   var log = june_log()
   if is_cleaned { start(edit log, :cleaning, 11) }
   tab = open_with(with_wafers(log, [domed(107, 101), domed(97.10, 101)]))
-  verdict =
+  moved =
     "The center got thinner, while the edge held. Against the center, the edge got 4.95 nm thicker."
-  expect tab.has_text(css(".banner"), verdict) and tab.texts(css(".verdict")) == [verdict]
+  expect tab.has_text(css(".banner"), moved) and tab.texts(css(".what-moved")) == [moved]
   expect tab.has_text(css(".banner h2"), "Not back") == is_cleaned
 }
 
@@ -166,7 +166,7 @@ test "a long run is still explained by all of its wafers" {
   wafers = List.filled(7, domed(105.05, 104)) + [domed(102.55, 101.50)]
   tab = open_with(with_wafers(june_log(), wafers))
   expect tab.texts(css(".open .heading small")) == ["#10–18 · Jun 10 – Jun 18"]
-  expect tab.texts(css(".verdict")) == ["Both the center and the edge got thicker."]
+  expect tab.texts(css(".what-moved")) == ["Both the center and the edge got thicker."]
   expect tab.texts(css(".shift")) == ["Center +2.51 nm", "Edge +2.50 nm"]
   expect tab.texts(css(".movement > small"))
     == ["Change from the settled period. Gray is ordinary scatter."]

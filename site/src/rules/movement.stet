@@ -35,14 +35,16 @@ pub fn Movement.behind(warning: Warning, standard: Standard) -> Movement {
   wafers = warning.entries.map(entry => entry.wafer)
   latest = wafers[wafers.size - 1]
   match warning.pattern {
-    :above_limit | :below_limit => Movement.of_run([latest], warning.measure, standard)
-    :run_above | :run_below => Movement.of_run(wafers, warning.measure, standard)
+    :above_limit | :below_limit => Movement.on_chart([latest], warning.measure, standard)
+    :run_above | :run_below => Movement.on_chart(wafers, warning.measure, standard)
     :climb | :fall => Movement.between(wafers[0], latest, standard)
       .with_shape(warning.measure, standard, variance_between)
   }
 }
 
-pub fn Movement.of_run(wafers: [Wafer], measure: Measure, standard: Standard) -> Movement {
+// How far the mean of one or more wafers is from usual. For the spread's chart, it has the shape
+// too.
+pub fn Movement.on_chart(wafers: [Wafer], measure: Measure, standard: Standard) -> Movement {
   movement = Movement.from_usual(wafers, standard)
   movement.with_shape(measure, standard, variance_from_usual(wafers.size, standard))
 }

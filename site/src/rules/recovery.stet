@@ -174,5 +174,5 @@ pub fn Recovery.numbers(self) -> List<Int> { @wafers.map(entry => entry.number) 
 
 // What a long run of these wafers on that chart would say about the center and the edge.
 pub fn Recovery.movement(self, measure: Measure, standard: Standard) -> Movement {
-  Movement.of_run(@wafers.map(entry => entry.wafer), measure, standard)
+  Movement.on_chart(@wafers.map(entry => entry.wafer), measure, standard)
 }

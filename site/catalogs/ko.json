@@ -47,8 +47,6 @@
   "site/src/entry_form.Say.before: Before {work}, in {baseline}": "{work} 이전 ({baseline}에 포함)",
   "site/src/entry_form.Say.between: Between {earlier} and {later}, in {baseline}": "{earlier} 이후, {later} 이전 ({baseline}에 포함)",
   "site/src/entry_form.Say.after: After {work}, in {baseline}": "{work} 이후 ({baseline}에 포함)",
-  "site/src/refusals.Say.leaves_settled_period: {baseline} learned its limits from this wafer, so it has to stay in that baseline.": "{baseline}의 관리 한계를 구할 때 쓰인 웨이퍼이므로, 다른 베이스라인으로 옮길 수 없습니다.",
-  "site/src/refusals.Say.leaves_confirmation: The limits that {baseline} kept were confirmed by this wafer, so it has to stay in that baseline.": "{baseline}에서 유지한 관리 한계를 확인할 때 쓰인 웨이퍼이므로, 다른 베이스라인으로 옮길 수 없습니다.",
   "site/src/entry_sheet.Say.title: Wafer #{number}": "웨이퍼 #{number}",
   "site/src/entry_sheet.Say.struck: Struck out: {reason}": "제외됨: {reason}",
   "site/src/entry_sheet.Say.corrected: Corrected from {readings}": "정정 전: {readings}",
@@ -62,18 +60,16 @@
   "site/src/files_sheet.Say.replace: Replace your log with this backup of {count, plural, one {# wafer} other {# wafers}}?": "내 일지를 이 백업(웨이퍼 {count}장)으로 바꿀까요?",
   "site/src/files_sheet.Say.future: Wafer #{number} is dated in the future.": "웨이퍼 #{number}의 날짜가 미래입니다.",
   "site/src/files_sheet.Say.altered: The limits of {baseline} don''t match its wafers, so the file may have been altered.": "{baseline}의 관리 한계가 웨이퍼 기록과 맞지 않습니다. 파일이 수정되었을 수 있습니다.",
+  "site/src/files_sheet.Say.counts_after: A wafer that''s added for the day a baseline started ({work}) counts as coated after that.": "베이스라인이 시작된 날({work})에 추가하는 웨이퍼는 그 정비 이후에 증착한 것으로 취급됩니다.",
   "site/src/history.Say.wafers: {count, plural, one {# wafer} other {# wafers}}": "웨이퍼 {count}장",
   "site/src/history.Say.learned_from: Learned from {numbers}": "산출 구간: {numbers}",
-  "site/src/history.Say.usually: usually {middle} nm": "중심선 {middle} nm",
   "site/src/history.Say.started: Started {baseline}": "{baseline} 시작",
   "site/src/history.Say.kept_from: Kept from {baseline}, which learned them from {numbers}": "{baseline}의 관리 한계 유지 (산출 구간: {numbers})",
   "site/src/history.Say.confirmed_by: Confirmed by {numbers}": "확인 웨이퍼: {numbers}",
-  "site/src/history.Say.limits_from: Limits from {baseline}": "{baseline}의 관리 한계",
   "site/src/keep_form.Say.is_back: After the maintenance ({work}), {numbers} are back to usual.": "정비({work}) 이후 웨이퍼 {numbers}에서 평소 수준으로 복귀했습니다.",
+  "site/src/limits_view.Say.usually: usually {middle} nm": "중심선 {middle} nm",
+  "site/src/limits_view.Say.limits_from: Limits from {baseline}": "{baseline}의 관리 한계",
   "site/src/maintenance_form.Say.after_wafer: After wafer #{number}": "웨이퍼 #{number} 이후",
-  "site/src/refusals.Say.already_starts: {baseline} already starts at that very place.": "바로 그 시점에 이미 {baseline}의 시작이 기록되어 있습니다.",
-  "site/src/refusals.Say.cuts_settled_period: {baseline} learned its limits from {numbers}, so a new one has to start after those wafers.": "{baseline}의 관리 한계는 {numbers} 구간에서 구했으므로, 새 베이스라인은 그 웨이퍼들 이후에 시작해야 합니다.",
-  "site/src/refusals.Say.cuts_confirmation: The limits that {baseline} kept were confirmed by {numbers}, so a new one has to start after those wafers.": "{baseline}에서 유지한 관리 한계는 웨이퍼 {numbers}에서 확인했으므로, 새 베이스라인은 그 웨이퍼들 이후에 시작해야 합니다.",
   "site/src/maintenance_form.Say.provisional: Runs start over, and later wafers get provisional warnings against the limits from {baseline}.": "런을 처음부터 다시 세며, 이후 웨이퍼에는 {baseline}의 관리 한계를 기준으로 잠정 경고를 냅니다.",
   "site/src/movement_view.Say.edge_thinner: Against the center, the edge got {amount} nm thinner.": "중앙에 비해 가장자리가 {amount} nm 얇아졌습니다.",
   "site/src/movement_view.Say.edge_thicker: Against the center, the edge got {amount} nm thicker.": "중앙에 비해 가장자리가 {amount} nm 두꺼워졌습니다.",
@@ -83,6 +79,11 @@
   "site/src/recovery_words.Say.below: {measure} is {amount} nm below usual, which is over {errors} standard errors ({bound} nm).": "{measure} 값이 평소보다 {amount} nm 낮아, 표준오차의 {errors}배({bound} nm)를 넘습니다.",
   "site/src/recovery_words.Say.judged_on: Judged on {numbers}, against the limits from {baseline}.": "판정 대상은 {numbers}이며, {baseline}의 관리 한계를 기준으로 했습니다.",
   "site/src/recovery_words.Say.to_be_judged: They''ll be judged against the limits from {baseline}.": "{baseline}의 관리 한계를 기준으로 판정합니다.",
+  "site/src/refusals.Say.leaves_settled_period: {baseline} learned its limits from this wafer, so it has to stay in that baseline.": "{baseline}의 관리 한계를 구할 때 쓰인 웨이퍼이므로, 다른 베이스라인으로 옮길 수 없습니다.",
+  "site/src/refusals.Say.leaves_confirmation: The limits that {baseline} kept were confirmed by this wafer, so it has to stay in that baseline.": "{baseline}에서 유지한 관리 한계를 확인할 때 쓰인 웨이퍼이므로, 다른 베이스라인으로 옮길 수 없습니다.",
+  "site/src/refusals.Say.already_starts: {baseline} already starts at that very place.": "바로 그 시점에 이미 {baseline}의 시작이 기록되어 있습니다.",
+  "site/src/refusals.Say.cuts_settled_period: {baseline} learned its limits from {numbers}, so a new one has to start after those wafers.": "{baseline}의 관리 한계는 {numbers} 구간에서 구했으므로, 새 베이스라인은 그 웨이퍼들 이후에 시작해야 합니다.",
+  "site/src/refusals.Say.cuts_confirmation: The limits that {baseline} kept were confirmed by {numbers}, so a new one has to start after those wafers.": "{baseline}에서 유지한 관리 한계는 웨이퍼 {numbers}에서 확인했으므로, 새 베이스라인은 그 웨이퍼들 이후에 시작해야 합니다.",
   "site/src/status.Say.future_baseline: A baseline starts in the future ({work})": "베이스라인의 시작일이 미래입니다 ({work})",
   "site/src/status.Say.future_wafer: A wafer is dated in the future ({entry})": "날짜가 미래인 웨이퍼가 있습니다 ({entry})",
   "site/src/status.Say.learning: {baseline} has no limits yet, so nothing is being flagged": "{baseline}에는 아직 관리 한계가 없어 경고를 내지 않습니다",
@@ -98,7 +99,6 @@
   "site/src/warnings.Say.fall: It fell at every step across these {count} wafers.": "웨이퍼 {count}장에 걸쳐 값이 계속 내렸습니다.",
   "site/src/warnings.Say.last_alone: Change from the settled period, for the last of these wafers (#{number}) alone.": "이 중 마지막 웨이퍼(#{number}) 한 장의 안정 구간 대비 변화량입니다.",
   "site/src/words.Say.baseline: Baseline {number}": "베이스라인 {number}",
-  "site/src/words.Say.counts_after: A wafer that''s added for the day a baseline started ({work}) counts as coated after that.": "베이스라인이 시작된 날({work})에 추가하는 웨이퍼는 그 정비 이후에 증착한 것으로 취급됩니다.",
   "site/src/words.Say.provisional: Provisional, against {baseline}": "잠정, {baseline} 기준",
   "document: Daily Test Wafer Chart": "일일 테스트 웨이퍼 관리도",
   "text: This page changed before you could answer “{text}”": "“{text}”에 답하기 전에 페이지가 바뀌었습니다",

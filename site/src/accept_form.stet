@@ -3,8 +3,8 @@ import messages { translate }
 import widgets/dialog
 import ./chart { Chart, DateAxis }
 import ./example_note { ExampleNote }
-import ./history { ReferenceLimits }
 import ./lab
+import ./limits_view { ReferenceLimits }
 import ./problem_alert { ProblemAlert }
 import ./rules/entry { Entry }
 import ./rules/logbook { Reference }

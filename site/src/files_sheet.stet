@@ -3,6 +3,7 @@
 import browser
 import icons { Icon }
 import messages { translate }
+import time { Date }
 import uploads { FileButton }
 import widgets/dialog
 import ./calendar
@@ -21,6 +22,7 @@ table Say                    | text: Literal? {
   bad_thickness(line: Int)   | `Line {line} needs five thicknesses in nm, with up to two decimals. Nothing was imported.`
   add(count: Int)            | `Add {count, plural, one {# wafer} other {# wafers}} to your log?`
   repeats(count: Int)        | `{count, plural, one {# repeated row is} other {# repeated rows are}} left out.`
+  counts_after(work: Text)   | `A wafer that''s added for the day a baseline started ({work}) counts as coated after that.`
   replace(count: Int)        | `Replace your log with this backup of {count, plural, one {# wafer} other {# wafers}}?`
   future(number: Int)        | `Wafer #{number} is dated in the future.`
   altered(baseline: Text)    | `The limits of {baseline} don''t match its wafers, so the file may have been altered.`
@@ -124,11 +126,22 @@ fn import_detail(rows: [Row], added: [Row]) -> Text {
   var sentences = List<Text>()
   repeats = rows.size - transfer.without_repeats(rows).size
   if repeats > 0 { sentences.push(say(:repeats(repeats))) }
-  if words.caution_about_order(saved_log.log, added.map(row => row.date)) is some(caution) {
+  if caution_about_order(saved_log.log, added.map(row => row.date)) is some(caution) {
     sentences.push(caution)
   }
 
   sentences.join(" ")
+}
+
+// An imported wafer goes after all the work of its day, which it may have come before.
+fn caution_about_order(log: Logbook, dates: [Date]) -> Text? {
+  starts = log.starts_on(dates)
+  if starts.is_empty() { return none }
+  caution = say(:counts_after(starts.map(words.maintenance_name).join(" / ")))
+  if not starts.all(start => log.can_remove(start.id)) { return caution }
+  remedy =
+    translate("If it came before, remove that maintenance, and log it again after the wafer.")
+  "{caution} {remedy}"
 }
 
 // Neither doubt refuses the backup, which may be the only copy, and it may be this computer's clock

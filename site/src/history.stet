@@ -1,5 +1,4 @@
 // The records behind the charts: wafers, baselines and maintenance.
-import icons { Icon }
 import messages { translate }
 import widgets/dialog
 import widgets/tabs
@@ -9,13 +8,12 @@ import ./dialogs
 import ./entries_table { EntriesTable }
 import ./keep_form { KeepButton }
 import ./lab
+import ./limits_view { FixedLimits }
 import ./recovery_words
 import ./rules/entry { Maintenance }
-import ./rules/logbook { Reference }
 import ./rules/numbering
 import ./rules/review { Period }
-import ./rules/standard { Standard, fewest_to_learn }
-import ./rules/wafer { Measure }
+import ./rules/standard { fewest_to_learn }
 import ./words
 
 table Say                                  | text: Literal? {
@@ -23,8 +21,6 @@ table Say                                  | text: Literal? {
   learned_from(numbers: Text)              | `Learned from {numbers}`
   kept_from(baseline: Text, numbers: Text) | `Kept from {baseline}, which learned them from {numbers}`
   confirmed_by(numbers: Text)              | `Confirmed by {numbers}`
-  limits_from(baseline: Text)              | `Limits from {baseline}`
-  usually(middle: Text)                    | `usually {middle} nm`
   started(baseline: Text)                  | `Started {baseline}`
 }
 
@@ -107,26 +103,6 @@ view BaselineItem(period: Period) {
       <span class="badge">{translate("no limits yet")}</span>
     }
   </li>
-}
-
-pub view ReferenceLimits(reference: Reference, children: view()) {
-  <div class="reference">
-    <h3>{say(:limits_from(words.baseline_name(reference.learned_by)))}</h3>
-    <FixedLimits standard={reference.standard}/>
-    children()
-  </div>
-}
-
-view FixedLimits(standard: Standard) {
-  <dl class="figures">
-    for measure in Measure.all {
-      limits = standard.limits(measure)
-      <div>
-        <dt><Icon name={icons.lock}/>" {words.measure_name(measure)}"</dt>
-        <dd>"{words.range(limits)} " <small>{say(:usually("{limits.middle}"))}</small></dd>
-      </div>
-    }
-  </dl>
 }
 
 view MaintenanceList() {

@@ -4,8 +4,8 @@ import messages { translate }
 import widgets/dialog
 import ./dialogs
 import ./example_note { ExampleNote }
-import ./history { ReferenceLimits }
 import ./lab
+import ./limits_view { ReferenceLimits }
 import ./problem_alert { ProblemAlert }
 import ./rules/entry { Entry, Maintenance }
 import ./rules/logbook { Reference }

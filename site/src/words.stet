@@ -6,7 +6,6 @@ import ./calendar
 import ./rules/entry { Entry, Maintenance, Work }
 import ./rules/findings { Badge }
 import ./rules/limits { Limits }
-import ./rules/logbook { Logbook }
 import ./rules/patterns { Pattern }
 import ./rules/plot { Series }
 import ./rules/standard { Warning }
@@ -15,7 +14,6 @@ import ./rules/wafer { Measure, Spot }
 table Say                     | text: Literal? {
   baseline(number: Int)       | `Baseline {number}`
   provisional(baseline: Text) | `Provisional, against {baseline}`
-  counts_after(work: Text)    | `A wafer that''s added for the day a baseline started ({work}) counts as coated after that.`
 }
 
 Say is translated
@@ -35,17 +33,6 @@ pub fn days(first: Date, last: Date) -> Text {
 pub fn entry_name(entry: Entry) -> Text { "#{entry.number} · {day(entry.date)}" }
 
 pub fn range(limits: Limits) -> Text { "{limits.shown_lower()} – {limits.upper()} nm" }
-
-// An imported wafer goes after all the work of its day, which it may have come before.
-pub fn caution_about_order(log: Logbook, dates: [Date]) -> Text? {
-  starts = log.starts_on(dates)
-  if starts.is_empty() { return none }
-  caution = say(:counts_after(starts.map(maintenance_name).join(" / ")))
-  if not starts.all(start => log.can_remove(start.id)) { return caution }
-  remedy =
-    translate("If it came before, remove that maintenance, and log it again after the wafer.")
-  "{caution} {remedy}"
-}
 
 pub fn series_name(series: Series) -> Text {
   match series {

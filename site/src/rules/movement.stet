@@ -1,6 +1,7 @@
 // Whether it was the center or the edge of the wafer that moved.
-import ./limits { Limits, mean }
+import ./limits { mean }
 import ./standard { Standard, Warning }
+import ./standard_error { two_errors, variance_between, variance_from_usual }
 import ./wafer { Measure, Nm, Spot, Wafer }
 
 pub type Direction = thinner | steady | thicker
@@ -52,15 +53,7 @@ pub fn Movement.on_chart(wafers: [Wafer], measure: Measure, standard: Standard) 
 fn Movement.with_shape(self, measure: Measure, standard: Standard, variance: F64) -> Movement {
   if measure != :spread { return self }
   amount = @edge.amount - @center.amount
-  Movement { ..self, shape: Shift { amount, noise: noise(standard.spread, variance) } }
-}
-
-// Each of the two wafers has its own scatter.
-const variance_between = 2.0
-
-// The usual figures are means of a few wafers too, so they add an error of their own.
-fn variance_from_usual(count: Size, standard: Standard) -> F64 {
-  1.0 / F64(count) + 1.0 / F64(standard.learned_from.size)
+  Movement { ..self, shape: Shift { amount, noise: two_errors(standard.spread, variance) } }
 }
 
 pub fn Movement.from_usual(wafers: [Wafer], standard: Standard) -> Movement {
@@ -70,8 +63,8 @@ pub fn Movement.from_usual(wafers: [Wafer], standard: Standard) -> Movement {
   center = mean(wafers.map(wafer => wafer.center)) - standard.center.middle
   edge = mean(wafers.map(wafer => wafer.edge())) - standard.edge.middle
   Movement {
-    center: Shift { amount: center, noise: noise(standard.center, variance) },
-    edge: Shift { amount: edge, noise: noise(standard.edge, variance) },
+    center: Shift { amount: center, noise: two_errors(standard.center, variance) },
+    edge: Shift { amount: edge, noise: two_errors(standard.edge, variance) },
     spots: Spot.all.map(spot => mean(wafers.map(wafer => wafer.at(spot))) - standard.usual(spot)),
   }
 }
@@ -80,33 +73,12 @@ fn Movement.between(first: Wafer, last: Wafer, standard: Standard) -> Movement {
   Movement {
     center: Shift {
       amount: last.center - first.center,
-      noise: noise(standard.center, variance_between),
+      noise: two_errors(standard.center, variance_between),
     },
     edge: Shift {
       amount: last.edge() - first.edge(),
-      noise: noise(standard.edge, variance_between),
+      noise: two_errors(standard.edge, variance_between),
     },
     spots: Spot.all.map(spot => last.at(spot) - first.at(spot)),
   }
-}
-
-// `variance` is that of the shift, as a multiple of one wafer's.
-fn noise(limits: Limits, variance: F64) -> Nm {
-  deviation = F64(limits.reach) / 3.0
-  Nm.from_float(2.0 * deviation * variance.sqrt(), :half_even)
-    else panic("it's less than the reach")
-}
-
-// Two and three standard errors of a mean's distance from one chart's middle.
-pub data Tolerance { two_errors: Nm, three_errors: Nm }
-
-pub fn Tolerance.of_mean(count: Size, measure: Measure, standard: Standard) -> Tolerance {
-  limits = standard.limits(measure)
-  variance = variance_from_usual(count, standard)
-
-  // The reach is three deviations already. Dividing it by three and multiplying back would tip some
-  // ties the wrong way.
-  three_errors = Nm.from_float(F64(limits.reach) * variance.sqrt(), :half_even)
-    else panic("it's about the size of the reach")
-  Tolerance { two_errors: noise(limits, variance), three_errors }
 }

@@ -1,9 +1,10 @@
 // Whether the machine came back to its earlier limits after maintenance.
 import ./entry { Entry, are_oldest_first }
 import ./limits { mean }
-import ./movement { Movement, Tolerance }
+import ./movement { Movement }
 import ./patterns { Pattern, shows }
 import ./standard { Standard, Warning, is_true_of, misses_none, values_of }
+import ./standard_error { three_errors, two_errors, variance_from_usual }
 import ./wafer { Measure, Nm }
 
 pub const wafers_to_judge = 5
@@ -21,6 +22,17 @@ pub type Verdict =
 
 // `wafers` are the ones that were judged, oldest first.
 pub data Recovery { wafers: List<Entry>, verdict: Verdict }
+
+// Two and three standard errors of a mean's distance from one chart's middle.
+data Tolerance { two_errors: Nm, three_errors: Nm }
+
+fn Tolerance.of_mean(count: Size, measure: Measure, standard: Standard) -> Tolerance {
+  (limits, variance) = (standard.limits(measure), variance_from_usual(count, standard))
+  Tolerance {
+    two_errors: two_errors(limits, variance),
+    three_errors: three_errors(limits, variance),
+  }
+}
 
 pub spec fn latest_five(entries: [Entry]) -> [Entry] { entries[max(0, entries.size - 5)..] }
 

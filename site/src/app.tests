@@ -1,5 +1,5 @@
 import test_tabs { css, open_tab }
-import ./helpers { log_wafer, open_with }
+import ./helpers { choose, log_wafer, open_with, readings_t }
 import ./rules/logbook { Logbook }
 import ./rules/samples { add_daily, morning_of, settled_wafers, shifted_log, wafer_of }
 
@@ -16,6 +16,25 @@ test "the example drifts until it's cleaned, and then settles under new limits" 
   tab.click("Set limits")
   tab.click("Accept limits")
   expect tab.texts(css(".banner h2")) == ["Only ordinary scatter"]
+}
+
+const readme: Str = embed "../../README.md"
+
+test "the README's example runs as it's shown" {
+  rows =
+    readme.lines().filter(line => line.starts_with("    date,") or line.starts_with("    2026-"))
+  tab = open_tab("/")
+  for label in ["Start your own log", "Open a file"] { tab.click(label) }
+  choose(tab, "csv", rows.map(row => row.trim()).join("\n"))
+  for label in ["Add", "Set limits"] { tab.click(label) }
+  limits = tab.texts(css(".preview h3"))
+  tab.click("Accept limits")
+  log_wafer(tab, readings_t)
+  expect tab.texts(css(".culprit")) == ["#11 · Mar 1 91.21"]
+
+  said = limits + tab.texts(css(".heading strong, .evidence > p, .what-moved"))
+  prose = readme.words().list().join(" ")
+  expect said.size == 5 and said.filter(text => not prose.contains("\"{text}\"")) == []
 }
 
 test "the page fits a phone" {

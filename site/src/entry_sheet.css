@@ -1,1 +1,1 @@
-p { overflow-wrap: anywhere; }
+p, .stack > :global(.alert) { overflow-wrap: anywhere; }
